@@ -1,0 +1,9 @@
+// Sets of small numbers, kept as one bit each in memory that the caller has set aside.
+
+pub fn words_for(count: Size) -> Size { (count + 63) / 64 }
+
+pub fn empty(count: Size) -> List<u64> { List.filled(words_for(count), u64(0)) }
+
+pub inline fn has(set: [u64], member: u32) -> Bool { (set[member >> 6] >> (member & 63)) & 1 == 1 }
+
+pub inline fn add(edit set: [u64], member: u32) { set[member >> 6] |= u64(1) << (member & 63) }

@@ -1,0 +1,66 @@
+import ./bits
+
+// Generated sets are described by stretches that are alternately left out and included, so that
+// they have runs and gaps of every length.
+type Stretch = Int where 0 <= it <= 300
+type Stretches = List<Stretch> where it.size <= 12
+
+const universe = 3_600
+
+fn members_of(stretches: Stretches) -> List<u32> {
+  var members = List<u32>(), position = 0
+  for i, length in stretches {
+    if i % 2 == 1 {
+      members.append(List.filled_by(length, k => u32(position + k)))
+    }
+
+    position += length
+  }
+
+  members
+}
+
+fn runs_of(members: [u32]) -> Runs {
+  var runs = Runs.new()
+  for member in members { runs.push(member) }
+  runs
+}
+
+fn bits_of(members: [u32], limit: Size = universe) -> List<u64> {
+  var set = bits.empty(limit)
+  for member in members { bits.add(edit set, member) }
+  set
+}
+
+test "the format, worked by hand" {
+  expect runs_of([]).packed() == []
+  expect runs_of([2, 3, 4, 9]).packed() == [5, 1, 8]
+  expect runs_of([64]).packed() == [0x80, 1]
+}
+
+test "pushing the last number again changes nothing" {
+  expect runs_of([2, 2, 3, 3, 9, 9]).edges == [2, 4, 9, 10]
+}
+
+test "a packed set adds exactly its members" (ours: Stretches, theirs: Stretches) {
+  var set = bits_of(members_of(theirs))
+  add_to(runs_of(members_of(ours)).packed(), edit set)
+  expect set == bits_of(members_of(ours) + members_of(theirs))
+}
+
+test "toggling a difference turns one set into the other" (ours: Stretches, theirs: Stretches) {
+  difference = runs_of(members_of(ours)).difference(runs_of(members_of(theirs)))
+  var set = bits_of(members_of(theirs))
+  toggle_in(difference.packed(), edit set)
+  expect set == bits_of(members_of(ours))
+}
+
+test "gaps and runs of every order of size are read back" {
+  gap = (1 << each(0..=20)) + each(-1, 0, 1)
+  members =
+    List.filled_by(each(1, 2, 17, 64, 65, 1_000), k => u32(gap + k)) + [u32(2 * gap + 1_001)]
+  limit = 2 * gap + 1_002
+  var set = bits.empty(limit)
+  toggle_in(runs_of(members).packed(), edit set)
+  expect set == bits_of(members, limit)
+}
