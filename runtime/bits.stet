@@ -7,3 +7,13 @@ pub fn empty(count: Size) -> List<u64> { List.filled(words_for(count), u64(0)) }
 pub inline fn has(set: [u64], member: u32) -> Bool { (set[member >> 6] >> (member & 63)) & 1 == 1 }
 
 pub inline fn add(edit set: [u64], member: u32) { set[member >> 6] |= u64(1) << (member & 63) }
+
+// Adds the members of one set to another, and empties the first.
+pub simd fn drain_into(edit from: [u64], edit to: [u64]) {
+  require from.size == to.size
+
+  for i in 0..from.size {
+    to[i] |= from[i]
+    from[i] = 0
+  }
+}

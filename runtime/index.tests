@@ -1,0 +1,67 @@
+import random
+import ./grid { Point }
+
+const total_moves = 150
+
+fn test_grid() -> Grid { Grid.new(Point {}, 1.0, 5, 4, 3) }
+
+// Each move sweeps a box, so neighboring cells have similar sets, as they do for a real arm.
+fn random_sweeps(edit rng: random.Rng) -> List<List<Cell>> {
+  List.filled_by(total_moves, _ => {
+    low = Point {
+      x: 6.0 * rng.float() - 2.0,
+      y: 5.0 * rng.float() - 2.0,
+      z: 4.0 * rng.float() - 2.0,
+    }
+
+    test_grid().cells_in_box(low, Point { x: low.x + 3.0, y: low.y + 2.5, z: low.z + 2.0 })
+  })
+}
+
+fn index_of(sweeps: [List<Cell>], max_chain: u8, grid: Grid = test_grid()) -> Index {
+  var moves_of_cell = List.filled(grid.cell_count, Runs.new())
+  for move, sweep in sweeps {
+    for cell in sweep { moves_of_cell[cell].push(u32(move)) }
+  }
+
+  Index.pack(grid, u32(sweeps.size), moves_of_cell, max_chain)
+}
+
+fn Index.chain_length(self, cell: Cell) -> Int {
+  if @entry(cell).1 is some(base) { 1 + @chain_length(base) } else { 0 }
+}
+
+test "the format, worked by hand" {
+  // Cell 1 is cell 0 with move 6 added. Cell 2 is swept by nothing, and cell 3 has little in common
+  // with its neighbors.
+  sweeps: List<List<Cell>> = [[0, 1], [3], [0, 1], [], [0, 1], [], [1]]
+  index = index_of(sweeps, 4, Grid.new(Point {}, 1.0, 2, 2, 1))
+  expect index.starts == [0, 4, 6, 6, 8]
+  expect index.entries == [0, 0, 2, 2, 1, 12, 0, 2]
+}
+
+test "the moves that are found are exactly those that sweep a given cell" (seed: u32) {
+  var rng = random.new(seed)
+  sweeps = random_sweeps(edit rng)
+  index = index_of(sweeps, each(0, 1, 3, 255))
+
+  // The scratch memory is reused, so anything that's left in it would show.
+  var scratch = index.scratch()
+  for count in [0, 1, 1, 1, 2, 2, 3, 5, 8, 20, 60] {
+    cells = List.filled_by(count, _ => u32(rng.below(60)))
+    var found = bits.empty(total_moves)
+    index.add_moves(cells, edit found, edit scratch)
+    for move, sweep in sweeps {
+      expect bits.has(found, u32(move)) == sweep.any(cell => cells.has(cell))
+    }
+  }
+}
+
+test "differences save space, and no chain is longer than was asked for" {
+  var rng = random.new(1)
+  sweeps = random_sweeps(edit rng)
+  max_chain = u8(each(1, 2, 4))
+  index = index_of(sweeps, max_chain)
+  expect index.byte_size() < index_of(sweeps, 0).byte_size()
+  expect List.filled_by(60, cell => index.chain_length(u32(cell))).max() == Int(max_chain)
+}
