@@ -1,0 +1,30 @@
+type FewPoses = u32 where it < 24
+type Step = offer(FewPoses, u8) | pop
+
+test "a Queue agrees with a plain map of costs" (steps: List<Step>) {
+  var queue = Queue.new(24), model = Map<u32, Int>()
+
+  // The pops at the end empty the queue, however many offers there were.
+  for step in steps + List.filled(24, Step.pop) {
+    match step {
+      :offer(pose, cost) => {
+        known = model.get(pose)
+        if known is some(lowest) and lowest <= cost { continue }
+        if known is none {
+          queue.push(Entry { cost, pose })
+        } else {
+          queue.lower(Entry { cost, pose })
+        }
+
+        model[pose] = cost
+      }
+      :pop => if model.values().min() is some(lowest) {
+        expect queue.lowest_cost() == lowest
+        entry = queue.pop()
+        expect entry.cost == lowest and model.swap_remove(entry.pose) == lowest
+      }
+    }
+
+    expect queue.size == model.size
+  }
+}
