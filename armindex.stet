@@ -4,9 +4,17 @@
 pub module
 
 import ./runtime/grid
+import ./runtime/network
+import ./runtime/roadmap
 
 pub type Point = grid.Point
 pub type Cell = grid.Cell
 pub type Extent = grid.Extent
 pub type Grid = grid.Grid
 pub type GridError = grid.GridError
+
+pub type PoseId = network.PoseId
+pub type MoveId = network.MoveId
+pub type Move = network.Move
+pub type Roadmap = roadmap.Roadmap
+pub type RecordError = roadmap.RecordError
