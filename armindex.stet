@@ -5,7 +5,9 @@ pub module
 
 import ./runtime/grid
 import ./runtime/network
+import ./runtime/planner
 import ./runtime/roadmap
+import ./runtime/search
 
 pub type Point = grid.Point
 pub type Cell = grid.Cell
@@ -18,3 +20,7 @@ pub type MoveId = network.MoveId
 pub type Move = network.Move
 pub type Roadmap = roadmap.Roadmap
 pub type RecordError = roadmap.RecordError
+
+pub type Planner = planner.Planner
+pub type Route = search.Route
+pub type PlanError = planner.PlanError

@@ -17,3 +17,9 @@ pub simd fn drain_into(edit from: [u64], edit to: [u64]) {
     from[i] = 0
   }
 }
+
+pub simd fn add_all(edit set: [u64], more: [u64]) {
+  require set.size == more.size
+
+  for i in 0..set.size { set[i] |= more[i] }
+}
