@@ -3,6 +3,7 @@
 
 pub module
 
+import ./offline/arm
 import ./runtime/grid
 import ./runtime/network
 import ./runtime/planner
@@ -14,6 +15,11 @@ pub type Cell = grid.Cell
 pub type Extent = grid.Extent
 pub type Grid = grid.Grid
 pub type GridError = grid.GridError
+
+pub type Axis = arm.Axis
+pub type Joint = arm.Joint
+pub type Arm = arm.Arm
+pub type ArmError = arm.ArmError
 
 pub type PoseId = network.PoseId
 pub type MoveId = network.MoveId
