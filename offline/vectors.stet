@@ -13,3 +13,25 @@ pub fn dot(a: Point, b: Point) -> F64 { a.x * b.x + a.y * b.y + a.z * b.z }
 pub fn length(a: Point) -> F64 { dot(a, a).sqrt() }
 
 pub fn distance(a: Point, b: Point) -> F64 { length(minus(a, b)) }
+
+// The straight line between two points, which may be the same.
+pub data Segment { from: Point, to: Point }
+
+// The displacement to a point from the nearest place on the segment.
+pub inline fn Segment.offset_to(self, point: Point) -> Point {
+  along = minus(@to, @from)
+  offset = minus(point, @from)
+  squared_length = dot(along, along)
+  if squared_length == 0.0 { return offset }
+  minus(offset, times(along, (dot(offset, along) / squared_length).clamp(0.0, 1.0)))
+}
+
+pub fn Segment.distance_to(self, point: Point) -> F64 { length(@offset_to(point)) }
+
+// The lowest and highest corners of the box that has everything within a margin of the segment.
+pub fn Segment.bounds(self, margin: F64) -> (Point, Point) {
+  low = Point { x: min(@from.x, @to.x), y: min(@from.y, @to.y), z: min(@from.z, @to.z) }
+  high = Point { x: max(@from.x, @to.x), y: max(@from.y, @to.y), z: max(@from.z, @to.z) }
+  padding = Point { x: margin, y: margin, z: margin }
+  (minus(low, padding), plus(high, padding))
+}

@@ -66,6 +66,10 @@ pub fn Grid.center(self, cell: Cell) -> Point {
   require cell < @cell_count
 
   (column, row, layer) = @coordinates(cell)
+  @center_at(column, row, layer)
+}
+
+fn Grid.center_at(self, column: Int, row: Int, layer: Int) -> Point {
   Point {
     x: @corner.x + (F64(column) + 0.5) * @cell_size,
     y: @corner.y + (F64(row) + 0.5) * @cell_size,
@@ -79,18 +83,25 @@ pub fn Grid.cells_in_box(self, low: Point, high: Point) -> List<Cell> fails Grid
   // An empty list for a bad reading would hide an obstacle.
   if not (low.x <= high.x and low.y <= high.y and low.z <= high.z) { fail GridError.bad_box }
 
-  (first_column, end_column) = @span(low.x - @corner.x, high.x - @corner.x, @columns)
-  (first_row, end_row) = @span(low.y - @corner.y, high.y - @corner.y, @rows)
-  (first_layer, end_layer) = @span(low.z - @corner.z, high.z - @corner.z, @layers)
   var cells = List<Cell>()
+  each_in_box(self, low, high, (cell, _) => cells.push(cell))
+  cells
+}
+
+// Calls visit with each of a box's cells, and that cell's center.
+pub inline fn each_in_box(grid: Grid, low: Point, high: Point, visit: fn(Cell, Point)) {
+  corner = grid.corner
+  (first_column, end_column) = grid.span(low.x - corner.x, high.x - corner.x, grid.columns)
+  (first_row, end_row) = grid.span(low.y - corner.y, high.y - corner.y, grid.rows)
+  (first_layer, end_layer) = grid.span(low.z - corner.z, high.z - corner.z, grid.layers)
   for layer in first_layer..end_layer {
     for row in first_row..end_row {
-      row_start = (layer * @rows + row) * @columns
-      for column in first_column..end_column { cells.push(u32(row_start + column)) }
+      row_start = (layer * grid.rows + row) * grid.columns
+      for column in first_column..end_column {
+        visit(u32(row_start + column), grid.center_at(column, row, layer))
+      }
     }
   }
-
-  cells
 }
 
 // Returns the range of cells along one axis that an interval meets, measured from the corner.

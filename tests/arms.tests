@@ -39,3 +39,15 @@ pub fn random_arm(edit rng: random.Rng) -> Arm {
 pub fn random_pose(arm: Arm, edit rng: random.Rng) -> List<F64> {
   arm.joints.map(each => each.low + (each.high - each.low) * rng.float())
 }
+
+// A point chosen at random from inside a link, or more often from its surface or its far end.
+pub fn random_point_of(start: Point, end: Point, radius: F64, edit rng: random.Rng) -> Point {
+  along = min(1.0, 1.5 * rng.float())
+  (x, y, z) = (rng.normal(), rng.normal(), rng.normal())
+  scale = radius * min(1.0, 3.0 * rng.float()) / (x * x + y * y + z * z).sqrt()
+  Point {
+    x: start.x + (end.x - start.x) * along + x * scale,
+    y: start.y + (end.y - start.y) * along + y * scale,
+    z: start.z + (end.z - start.z) * along + z * scale,
+  }
+}
