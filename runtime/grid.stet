@@ -49,6 +49,15 @@ pub fn is_in_range(point: Point) -> Bool {
   point.x.abs() <= max_length and point.y.abs() <= max_length and point.z.abs() <= max_length
 }
 
+// The corner where x, y and z are highest.
+pub fn Grid.far_corner(self) -> Point {
+  Point {
+    x: @corner.x + F64(@columns) * @cell_size,
+    y: @corner.y + F64(@rows) * @cell_size,
+    z: @corner.z + F64(@layers) * @cell_size,
+  }
+}
+
 // Returns the cell with these coordinates, or none if that's outside the grid.
 pub fn Grid.cell(self, column: Int, row: Int, layer: Int) -> Cell? {
   if not (0 <= column < @columns and 0 <= row < @rows and 0 <= layer < @layers) { return none }

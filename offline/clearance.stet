@@ -1,0 +1,72 @@
+// Keeps the arm away from the things that never move: the table, the grid's edges and itself.
+//
+// The arm has to stay inside the grid, since an obstacle outside it couldn't be reported.
+
+import ../runtime/grid { Grid, Point }
+import ./arm { Arm }
+import ./vectors { Segment, length }
+
+// A pose or a move may be refused if it comes closer than this to anything, in millimeters.
+const min_gap = 0.5
+
+pub fn is_pose_clear(arm: Arm, grid: Grid, pose: [F64]) -> Bool {
+  smallest_gap(arm, grid, arm.points(pose)) >= min_gap
+}
+
+// Checks the whole of a move, by steps that are each too short to close the smallest gap.
+pub fn is_move_clear(arm: Arm, grid: Grid, from: [F64], to: [F64]) -> Bool {
+  // The last link can travel farthest, and two links may be heading for each other.
+  closing = 2.0 * arm.travel(arm.joints.size - 1, from, to)
+  var fraction = 0.0
+  loop {
+    gap = smallest_gap(arm, grid, arm.points_between(from, to, fraction))
+    if gap < min_gap { return false }
+    if gap > closing * (1.0 - fraction) { return true }
+    fraction += gap / closing
+  }
+}
+
+fn smallest_gap(arm: Arm, grid: Grid, points: [Point]) -> F64 {
+  min(gap_to_edges(arm, grid, points), gap_to_itself(arm, points))
+}
+
+fn gap_to_edges(arm: Arm, grid: Grid, points: [Point]) -> F64 {
+  near = grid.corner
+  far = grid.far_corner()
+  var gap = F64.infinity(), is_at_base = true
+  for i, joint in arm.joints {
+    (low, high) = Segment { from: points[i], to: points[i + 1] }.bounds(joint.radius)
+    gap = min(gap, min(min(low.x - near.x, low.y - near.y), far.z - high.z))
+    gap = min(gap, min(far.x - high.x, far.y - high.y))
+
+    // The arm is mounted at its base, so that one end of a link may be on the table.
+    if not is_at_base { gap = min(gap, points[i].z - joint.radius - near.z) }
+    if length(joint.link) > 0.0 { is_at_base = false }
+    if not is_at_base { gap = min(gap, points[i + 1].z - joint.radius - near.z) }
+  }
+
+  gap
+}
+
+// Links that meet at a joint always overlap, and so do those with only a very short link between
+// them. Only the joints' limits can keep those apart.
+fn gap_to_itself(arm: Arm, points: [Point]) -> F64 {
+  var gap = F64.infinity()
+  for i, inner in arm.joints {
+    inner_line = Segment { from: points[i], to: points[i + 1] }
+    var between = 0.0
+    for j in i + 1..arm.joints.size {
+      thickness = inner.radius + arm.joints[j].radius
+      if between > thickness + min_gap {
+        gap = min(
+          gap,
+          inner_line.gap_to(Segment { from: points[j], to: points[j + 1] }) - thickness,
+        )
+      }
+
+      between += length(arm.joints[j].link)
+    }
+  }
+
+  gap
+}
