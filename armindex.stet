@@ -3,23 +3,26 @@
 
 pub module
 
-import ./offline/arm
-import ./runtime/grid
+import ./offline/arm as arms
+import ./offline/layout as layouts
+import ./runtime/grid as grids
 import ./runtime/network
 import ./runtime/planner
 import ./runtime/roadmap
 import ./runtime/search
 
-pub type Point = grid.Point
-pub type Cell = grid.Cell
-pub type Extent = grid.Extent
-pub type Grid = grid.Grid
-pub type GridError = grid.GridError
+pub type Point = grids.Point
+pub type Cell = grids.Cell
+pub type Extent = grids.Extent
+pub type Grid = grids.Grid
+pub type GridError = grids.GridError
 
-pub type Axis = arm.Axis
-pub type Joint = arm.Joint
-pub type Arm = arm.Arm
-pub type ArmError = arm.ArmError
+pub type Axis = arms.Axis
+pub type Joint = arms.Joint
+pub type Arm = arms.Arm
+pub type ArmError = arms.ArmError
+pub type Layout = layouts.Layout
+pub type LayoutError = layouts.LayoutError
 
 pub type PoseId = network.PoseId
 pub type MoveId = network.MoveId
@@ -30,3 +33,12 @@ pub type RecordError = roadmap.RecordError
 pub type Planner = planner.Planner
 pub type Route = search.Route
 pub type PlanError = planner.PlanError
+
+// Lays out a network of poses for an arm, and works out which cells each of its moves sweeps.
+//
+// Stations are the poses that you need the arm to reach. They become poses 0, 1, 2 and so on, and
+// on an empty table there's a route between any two. The same arguments give the same roadmap.
+pub fn lay_out(arm: Arm, grid: Grid, stations: [List<F64>], layout: Layout = Layout {}) -> Roadmap
+    fails LayoutError {
+  layouts.lay_out(arm, grid, stations, layout)
+}

@@ -1,0 +1,148 @@
+// Lays out a network of poses for an arm, and records it as a roadmap.
+
+import parallel
+import ../runtime/grid { Grid }
+import ../runtime/network { Move, PoseId }
+import ../runtime/planner { Planner }
+import ../runtime/roadmap { Roadmap, default_max_chain }
+import ./arm { Arm }
+import ./clearance { is_move_clear, is_pose_clear }
+import ./sweep { swept_cells }
+
+pub data Layout {
+  // How many poses to spread over the joints' ranges, besides the stations.
+  pose_count: u32 = 2_000,
+  // How many of its nearest poses each pose is joined to, where the way is clear.
+  neighbors: u16 = 8,
+  // How many differences a cell may be from one that's stored whole. With 0, all are stored whole.
+  max_chain: u8 = default_max_chain,
+}
+
+// A case that holds a number has the position of the station that's at fault.
+pub type LayoutError =
+  | bad_station(Int)
+  | station_collides(Int)
+  | station_cut_off(Int)
+  | too_cramped
+  | too_large
+
+LayoutError is Shown {
+  fn text(self) -> Text {
+    match self {
+      :bad_station(i) => "station {i} needs one angle for each joint, within that joint's limits"
+      :station_collides(i) => "at station {i} the arm hits the table or itself, or leaves the grid"
+      :station_cut_off(i) => "no route joins station {i} to station 0: try more poses or neighbors"
+      :too_cramped => "in nearly every pose the arm hits the table or itself, or leaves the grid"
+      :too_large => "a roadmap's counts and the size of its index have to fit in 32 bits"
+    }
+  }
+}
+
+// The search for poses gives up once fewer than one in this many have been clear.
+const tries_per_pose = 10_000
+
+// How many of the nearest poses are tried for each neighbor that's wanted.
+const tries_per_neighbor = 4
+
+pub fn lay_out(arm: Arm, grid: Grid, stations: [List<F64>], layout: Layout = Layout {}) -> Roadmap
+    fails LayoutError {
+  for i, station in stations {
+    if not arm.allows(station) { fail :bad_station(i) }
+    if not is_pose_clear(arm, grid, station) { fail :station_collides(i) }
+  }
+
+  if u32.of(stations.size + layout.pose_count) is none { fail :too_large }
+  poses = stations + spread_poses(arm, grid, layout.pose_count)
+  moves = join_neighbors(arm, grid, poses, layout.neighbors)
+  map = Roadmap.record(
+    grid,
+    poses,
+    moves,
+    id => swept_cells(arm, grid, poses[moves[id].from], poses[moves[id].to]),
+    layout.max_chain,
+  ) catch e {
+    if e is :too_large { fail :too_large }
+    panic("a network that's laid out here is valid")
+  }
+
+  var planner = Planner.new(map, 0)
+  for i in 1..stations.size {
+    route = planner.route(0, u32(i)) catch _ { panic("every station is a pose") }
+    if route is none { fail :station_cut_off(i) }
+  }
+
+  planner.map
+}
+
+// Takes the clear poses of a Halton sequence, which leaves smaller holes than random poses would.
+fn spread_poses(arm: Arm, grid: Grid, count: u32) -> List<List<F64>> fails LayoutError {
+  bases = first_primes(arm.joints.size)
+  var poses = List<List<F64>>(), tries = 0
+  while poses.size < count {
+    tries += 1
+    if tries > tries_per_pose * (poses.size + 1) { fail :too_cramped }
+    pose = List.filled_by(arm.joints.size, i => {
+      joint = arm.joints[i]
+      joint.low + (joint.high - joint.low) * mirrored_digits(tries, bases[i])
+    })
+
+    if is_pose_clear(arm, grid, pose) { poses.push(pose) }
+  }
+
+  poses
+}
+
+fn first_primes(count: Size) -> List<Int> {
+  var primes = List<Int>(), candidate = 2
+  while primes.size < count {
+    if primes.all(prime => candidate % prime != 0) { primes.push(candidate) }
+    candidate += 1
+  }
+
+  primes
+}
+
+// Mirrors a number's digits around the point, so that 123 in base 10 gives 0.321.
+fn mirrored_digits(number: Int, base: Int) -> F64 {
+  var rest = number, fraction = 0.0, place = 1.0
+  while rest > 0 {
+    place /= F64(base)
+    fraction += place * F64(rest % base)
+    rest /= base
+  }
+
+  fraction
+}
+
+fn join_neighbors(arm: Arm, grid: Grid, poses: [List<F64>], neighbors: u16) -> List<Move> {
+  moves_of_pose = parallel.filled_by(poses.size, pose => {
+    var moves = List<Move>()
+    for move in cheapest_moves(arm, poses, u32(pose), tries_per_neighbor * Int(neighbors)) {
+      if moves.size == neighbors { break }
+      if is_move_clear(arm, grid, poses[move.from], poses[move.to]) { moves.push(move) }
+    }
+
+    moves
+  })
+
+  // Two poses often choose each other.
+  var moves = moves_of_pose.flatten()
+  moves.sort_by(move => (move.from, move.to))
+  moves.dedup()
+  moves
+}
+
+// Returns the moves to a pose's nearest others, cheapest first. Each starts at its lower pose.
+fn cheapest_moves(arm: Arm, poses: [List<F64>], pose: PoseId, count: Size) -> List<Move> {
+  var moves = List<Move>()
+  for other in 0..u32(poses.size) {
+    if other == pose { continue }
+    cost = arm.cost(poses[pose], poses[other])
+    if moves.size == count and moves.last() is some(dearest) and dearest.cost <= cost { continue }
+    move = Move { from: min(pose, other), to: max(pose, other), cost }
+    moves.insert(moves.partition_point(kept => kept.cost <= cost), move)
+    moves.truncate(count)
+  }
+
+  moves
+}

@@ -1,0 +1,44 @@
+// Tests the whole package, from an arm's description to its route, against the real geometry.
+
+import armindex { Layout, Planner, Point }
+import random
+import ./arms { random_point_of, small_arm, small_grid }
+
+fn is_inside(point: Point, low: Point, high: Point) -> Bool {
+  low.x <= point.x <= high.x and low.y <= point.y <= high.y and low.z <= point.z <= high.z
+}
+
+test "an arm that follows its route touches neither the box nor the table" {
+  set_time_limit(120s)
+  arm = small_arm()
+  stations: List<List<F64>> = [[-70.0, 70.0, 30.0], [70.0, 70.0, 30.0]]
+  map = armindex.lay_out(arm, small_grid(), stations, Layout { pose_count: 120, neighbors: 6 })
+  var planner = Planner.new(map, 1), rng = random.new(1)
+  open_cost = planner.route(0, 1)?.cost else panic("stations are joined")
+  var detours = 0
+  for _ in 0..25 {
+    low = Point {
+      x: 40.0 + 120.0 * rng.float(),
+      y: 100.0 * rng.float() - 70.0,
+      z: 100.0 * rng.float(),
+    }
+
+    high = Point { x: low.x + 50.0, y: low.y + 40.0, z: low.z + 90.0 }
+    planner.place(0, map.grid.cells_in_box(low, high))
+    route = planner.route(0, 1) else continue
+    if route.cost > open_cost { detours += 1 }
+    poses = route.poses()
+    for i in 1..poses.size {
+      for _ in 0..200 {
+        points = arm.points_between(map.pose(poses[i - 1]), map.pose(poses[i]), rng.float())
+        for link, joint in arm.joints {
+          point = random_point_of(points[link], points[link + 1], joint.radius, edit rng)
+          expect not is_inside(point, low, high) and (link == 0 or point.z >= 0.0)
+        }
+      }
+    }
+  }
+
+  // A planner that never found a route would pass the rest of this test.
+  expect detours >= 10
+}
