@@ -7,6 +7,7 @@ import ../runtime/planner { Planner }
 import ../runtime/roadmap { Roadmap, default_max_chain }
 import ./arm { Arm }
 import ./clearance { is_move_clear, is_pose_clear }
+import ./order
 import ./sweep { swept_cells }
 
 pub data Layout {
@@ -53,7 +54,7 @@ pub fn lay_out(arm: Arm, grid: Grid, stations: [List<F64>], layout: Layout = Lay
 
   if u32.of(stations.size + layout.pose_count) is none { fail :too_large }
   poses = stations + spread_poses(arm, grid, layout.pose_count)
-  moves = join_neighbors(arm, grid, poses, layout.neighbors)
+  moves = order.by_place(arm, poses, join_neighbors(arm, grid, poses, layout.neighbors))
   map = Roadmap.record(
     grid,
     poses,
