@@ -37,7 +37,7 @@ test "the format, worked by hand" {
   sweeps: List<List<Cell>> = [[0, 1], [3], [0, 1], [], [0, 1], [], [1]]
   index = index_of(sweeps, 4, Grid.new(Point {}, 1.0, 2, 2, 1))
   expect index.starts == [0, 4, 6, 6, 8]
-  expect index.entries == [0, 0, 2, 2, 1, 12, 0, 2]
+  expect index.entries == [0, 1, 4 + 1, 4 + 1, 1, 6 * 4 + 1, 0, 4 + 1]
 }
 
 test "the moves that are found are exactly those that sweep a given cell" (seed: u32) {

@@ -1,10 +1,38 @@
 // Packs a set of move numbers as its runs of consecutive numbers.
 //
-// Each run is written as a varint of twice its distance from the end of the run before, or from 0
-// if it's the first. If the run has more than one number, that varint is one larger, and a second
-// one follows, which is the run's length less 2.
+// A reader starts at number 0. Each byte tells it to pass over a gap, and then to take a run. With
+// the byte's top six bits as n:
+//
+//   low two bits   n          gap             run
+//   1, 2 or 3      any        n               1, 2 or 3
+//   0              0 to 15    none            4 × (n + 1)
+//   0              16 to 47   64 × (n - 15)   none
+//   0              48 to 63   2^(n - 36)      none
+//
+// A real arm's runs are mostly short and close together, so most take one byte. No byte's run
+// crosses a multiple of 64, so each byte changes one word of a bit set, with no branch.
 
-import leb128
+// What a byte means. The mask has a bit for each number in the run.
+data Step { gap: u32, length: u8, mask: u64 }
+
+const steps: [Step; 256] = all_steps()
+
+fn all_steps() -> [Step; 256] {
+  var all = [Step { gap: 0, length: 0, mask: 0 }; 256]
+  for byte, edit step in all {
+    n = byte / 4
+    (gap, length) = match n {
+      _ if byte % 4 > 0 => (n, byte % 4)
+      0..=15 => (0, 4 * (n + 1))
+      16..=47 => (64 * (n - 15), 0)
+      else => (1 << (n - 36), 0)
+    }
+
+    step = Step { gap: u32(gap), length: u8(length), mask: u64((i128(1) << length) - 1) }
+  }
+
+  all
+}
 
 // A set, as the numbers at which its runs start and end, in rising order. A run doesn't include its
 // end, so [2, 5, 9, 10] is the set of 2, 3, 4 and 9.
@@ -39,15 +67,26 @@ pub fn Runs.difference(self, other: Runs) -> Runs {
 }
 
 pub fn Runs.packed(self) -> List<u8> {
-  var out = List<u8>(), position = u32(0)
+  var out = List<u8>(), position = 0
   for i in 0..@edges.size by 2 {
-    (start, end) = (@edges[i], @edges[i + 1])
-    leb128.put(edit out, u64(start - position) * 2 + u64(Int(end - start > 1)))
-    if end - start > 1 { leb128.put(edit out, u64(end - start - 2)) }
-    position = end
+    (start, end) = (Int(@edges[i]), Int(@edges[i + 1]))
+    while position < end {
+      from = max(position, start)
+      byte = next_byte(from - position, min(end - from, 64 - from % 64))
+      out.push(u8(byte))
+      position += Int(steps[byte].gap) + steps[byte].length
+    }
   }
 
   out
+}
+
+// Chooses a byte that covers as much as it can of a gap and the run after it.
+fn next_byte(gap: Int, length: Int) -> Int {
+  if gap >= 4_096 { return 4 * min(u64(gap).bit_width() + 35, 63) }
+  if gap >= 64 { return 4 * (15 + min(gap / 64, 32)) }
+  if gap == 0 and length >= 4 { return 4 * (length / 4 - 1) }
+  4 * gap + min(length, 3)
 }
 
 // Adds the members of a packed set to a bit set.
@@ -62,20 +101,11 @@ pub fn toggle_in(packed: [u8], edit set: [u64]) {
 
 // Calls visit with a word's position and some members in that word, until it has had each once.
 inline fn each_word(packed: [u8], visit: fn(Int, u64)) {
-  var at = 0, position = 0
-  while at < packed.size {
-    head = Int(leb128.read(packed, edit at) else panic("a packed set has whole varints"))
-    position += head / 2
-    var left = 1
-    if head % 2 == 1 {
-      left = Int(leb128.read(packed, edit at) else panic("a long run has a length")) + 2
-    }
-
-    while left > 0 {
-      count = min(left, 64 - position % 64)
-      visit(position / 64, (u64.max_value() >> (64 - count)) << (position % 64))
-      position += count
-      left -= count
-    }
+  var position = 0
+  for byte in packed {
+    step = steps[byte]
+    start = position + step.gap
+    visit(start >> 6, step.mask << (start & 63))
+    position = start + step.length
   }
 }

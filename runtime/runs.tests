@@ -34,8 +34,12 @@ fn bits_of(members: [u32], limit: Size = universe) -> List<u64> {
 
 test "the format, worked by hand" {
   expect runs_of([]).packed() == []
-  expect runs_of([2, 3, 4, 9]).packed() == [5, 1, 8]
-  expect runs_of([64]).packed() == [0x80, 1]
+  expect runs_of([2, 3, 4, 9]).packed() == [0b000010_11, 0b000100_01]
+  expect runs_of([4_096 + 128 + 5]).packed() == [48 << 2, 17 << 2, 0b000101_01]
+
+  // The run from 62 to 72 is cut at 64.
+  expect runs_of(List.filled_by(11, i => u32(62 + i))).packed()
+    == [0b111110_10, 1 << 2, 0b000000_01]
 }
 
 test "pushing the last number again changes nothing" {
@@ -63,4 +67,11 @@ test "gaps and runs of every order of size are read back" {
   var set = bits.empty(limit)
   toggle_in(runs_of(members).packed(), edit set)
   expect set == bits_of(members, limit)
+}
+
+test "the highest move number is reached by the longest gaps" {
+  packed = runs_of([u32.max_value() - 1]).packed()
+  var found = List<(Int, u64)>()
+  each_word(packed, (word, mask) => if mask != 0 { found.push((word, mask)) })
+  expect found == [((1 << 26) - 1, u64(1) << 62)]
 }
