@@ -29,6 +29,7 @@ pub type MoveId = network.MoveId
 pub type Move = network.Move
 pub type Roadmap = roadmap.Roadmap
 pub type RecordError = roadmap.RecordError
+pub type LoadError = roadmap.LoadError
 
 pub type Planner = planner.Planner
 pub type Route = search.Route

@@ -12,12 +12,12 @@ import ./runs { Runs }
 type Base = no_base | previous_column | previous_row | previous_layer
 
 pub type Index {
-  pub readonly move_count: u32,
+  move_count: u32,
   // How far back each Base's cell is, in the order of its cases.
   strides: [u32; 4],
   // A cell's entry runs from its start to the next cell's.
-  starts: List<u32>,
-  entries: List<u8>,
+  pub readonly starts: List<u32>,
+  pub readonly entries: List<u8>,
 }
 
 // The entries don't fit in the 4 GiB that a start can reach.
@@ -60,6 +60,25 @@ pub fn Index.pack(grid: Grid, move_count: u32, moves_of_cell: [Runs], max_chain:
   }
 
   Index { move_count, strides, starts, entries }
+}
+
+// Puts a saved index back together, or returns none if a lookup in it could go out of bounds.
+pub fn Index.restore(grid: Grid, move_count: u32, take starts: List<u32>, entries: [u8]) -> Index? {
+  require starts.size == grid.cell_count + 1
+
+  if starts[0] != 0 or not starts.is_sorted() or starts[grid.cell_count] != entries.size {
+    return none
+  }
+
+  strides = strides_of(grid)
+  for cell in 0..grid.cell_count {
+    entry = entries[starts[cell]..starts[cell + 1]]
+    base = entry.first() else continue
+    stride = try strides.get(base)
+    if stride > cell or not runs.is_valid(entry[1..], move_count) { return none }
+  }
+
+  Index { move_count, strides, starts, entries: copy entries }
 }
 
 pub fn Index.cell_count(self) -> Int { @starts.size - 1 }

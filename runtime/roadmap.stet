@@ -1,7 +1,12 @@
 // Everything that's worked out ahead of time: the poses, the moves and the index.
 
+import crc
+import cursor { Cursor }
 import parallel
-import ./grid { Cell, Grid }
+
+part roadmap_file
+
+import ./grid { Cell, Grid, Point }
 import ./index { Index }
 import ./network { Move, MoveId, Network, PoseId }
 import ./runs { Runs }

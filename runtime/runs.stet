@@ -89,6 +89,19 @@ fn next_byte(gap: Int, length: Int) -> Int {
   4 * gap + min(length, 3)
 }
 
+// Whether bytes from outside are a packed set of numbers that are all below a limit.
+pub fn is_valid(packed: [u8], limit: u32) -> Bool {
+  var position = 0
+  for byte in packed {
+    step = steps[byte]
+    start = position + step.gap
+    position = start + step.length
+    if start >= limit or position > limit or start % 64 + step.length > 64 { return false }
+  }
+
+  true
+}
+
 // Adds the members of a packed set to a bit set.
 pub fn add_to(packed: [u8], edit set: [u64]) {
   each_word(packed, (word, mask) => set[word] |= mask)

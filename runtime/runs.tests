@@ -75,3 +75,10 @@ test "the highest move number is reached by the longest gaps" {
   each_word(packed, (word, mask) => if mask != 0 { found.push((word, mask)) })
   expect found == [((1 << 26) - 1, u64(1) << 62)]
 }
+
+test "a set is valid only if it stays below the limit, and no run crosses a word" {
+  packed = runs_of([62, 63, 64, 65]).packed()
+  expect is_valid(packed, 66) and not is_valid(packed, 65)
+  expect not is_valid([0b111110_11], 100)
+  expect not is_valid([16 << 2], 64)
+}
