@@ -20,12 +20,16 @@ pub fn by_place(arm: Arm, poses: [List<F64>], moves: [Move]) -> List<Move> {
 }
 
 fn arrange(edit moves: [Placed]) {
+  claim terminates
+
   if moves.size < 2 { return }
   spreads = List.filled_by(moves[0].coordinates.size, axis => spread(moves, axis))
   widest = spreads.find_max_by(each => each) else panic("an arm has points")
   moves.sort_by(each => each.coordinates[widest])
 
   middle = moves.size / 2
+
+  // allow(deep-input): each call has half of the moves, so it goes fewer than 64 deep.
   arrange(edit moves[..middle])
   arrange(edit moves[middle..])
 }

@@ -20,6 +20,7 @@ pub simd fn drain_into(edit from: [u64], edit to: [u64]) {
 
 pub simd fn add_all(edit set: [u64], more: [u64]) {
   require set.size == more.size
+  claim every i in 0..set.size { set[i] == (old set)[i] | more[i] }
 
   for i in 0..set.size { set[i] |= more[i] }
 }

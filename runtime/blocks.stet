@@ -10,6 +10,12 @@ pub type Blocks {
   // The moves that at least one obstacle blocks.
   pub readonly all: List<u64>,
 }
+  claim every set in @by_obstacle { set.size == @all.size }
+  claim every move: u32 {
+    if move < 64 * @all.size {
+      bits.has(@all, move) == any set in @by_obstacle { bits.has(set, move) }
+    }
+  }
 
 pub fn Blocks.new(obstacle_count: Size, move_count: Size) -> Blocks {
   no_moves = bits.empty(move_count)
@@ -19,6 +25,7 @@ pub fn Blocks.new(obstacle_count: Size, move_count: Size) -> Blocks {
 // Replaces the moves that one obstacle blocks.
 pub fn Blocks.replace(edit self, obstacle: Size, moves: [u64]) {
   require obstacle < @by_obstacle.size, moves.size == @all.size
+  claim @by_obstacle == (old @by_obstacle).with_item_at(obstacle, moves)
 
   @by_obstacle[obstacle].copy_from(moves)
   @all.fill(0)

@@ -28,6 +28,7 @@ pub type Planner {
   scratch: Scratch,
   search: Search,
 }
+  claim @map.moves().size <= 64 * @blocks.all.size
 
 // Starts with an empty table, and sets aside all the memory that planning will need. The obstacles
 // are numbered from 0, and each takes one bit for every move.
@@ -43,9 +44,35 @@ pub fn Planner.new(take map: Roadmap, obstacle_count: Size) -> Planner {
 
 pub fn Planner.obstacle_count(self) -> Size { @blocks.by_obstacle.size }
 
+spec fn Planner.is_blocked_by_another(self, move: MoveId, obstacle: Int) -> Bool {
+  any other, set in @blocks.by_obstacle {
+    other != obstacle and move < 64 * set.size and bits.has(set, move)
+  }
+}
+
 // Says which cells an obstacle occupies now, in place of any that it occupied before. They may
 // repeat, come in any order, and overlap other obstacles. If this fails, nothing has changed.
 pub fn Planner.place(edit self, obstacle: Int, cells: [Cell]) fails PlanError {
+  claim never allocates
+  claim fails
+    == (not (0 <= obstacle < old @obstacle_count())
+      or cells.any(cell => cell >= old @map.grid.cell_count))
+  claim if fails { identical(self, old self) }
+
+  // What the other obstacles block is unchanged, and so it's still blocked.
+  claim @obstacle_count() == old @obstacle_count()
+  claim every other in 0..@obstacle_count() {
+    if other != obstacle {
+      @blocks.by_obstacle[other] == (old self).blocks.by_obstacle[other]
+    }
+  }
+
+  claim every move: MoveId {
+    if move < @map.moves().size and (old self).is_blocked_by_another(move, obstacle) {
+      @is_blocked(move)
+    }
+  }
+
   if not (0 <= obstacle < @obstacle_count()) { fail :no_such_obstacle(obstacle) }
   for cell in cells {
     if cell >= @map.grid.cell_count { fail :no_such_cell(cell) }
@@ -57,7 +84,25 @@ pub fn Planner.place(edit self, obstacle: Int, cells: [Cell]) fails PlanError {
 }
 
 // Takes an obstacle off the table, if it's there.
-pub fn Planner.remove(edit self, obstacle: Int) fails PlanError { @place(obstacle, []) }
+pub fn Planner.remove(edit self, obstacle: Int) fails PlanError {
+  claim never allocates
+  claim succeeds == (0 <= obstacle < old @obstacle_count())
+
+  // The obstacle blocks nothing now, and the others block what they did.
+  claim if succeeds {
+    @blocks.by_obstacle
+      == (old self).blocks.by_obstacle.with_item_at(obstacle, List.filled(@blocks.all.size, u64(0)))
+  }
+
+  // A move stays blocked exactly if another obstacle was blocking it.
+  claim every move: MoveId {
+    if succeeds and move < @map.moves().size {
+      @is_blocked(move) == (old self).is_blocked_by_another(move, obstacle)
+    }
+  }
+
+  @place(obstacle, [])
+}
 
 pub fn Planner.is_blocked(self, move: MoveId) -> Bool {
   require move < @map.moves().size
@@ -70,9 +115,17 @@ pub fn Planner.blocked_count(self) -> Int { @blocks.all.sum(word => word.count_o
 // Returns the cheapest route that uses no blocked move, or none if there isn't one. The route is
 // lent from the planner's own memory.
 pub fn Planner.route(edit self, from: PoseId, to: PoseId) -> edit Route? fails PlanError {
+  if not @find_route(from, to) { return none }
+  @search.found
+}
+
+// This is apart from `route` because a function that lends a place can't have claims.
+fn Planner.find_route(edit self, from: PoseId, to: PoseId) -> Bool fails PlanError {
+  claim never allocates
+
   for pose in [from, to] {
     if pose >= @map.pose_count() { fail :no_such_pose(pose) }
   }
 
-  @search.route(@map.network, @blocks.all, from, to)
+  @search.find(@map.network, @blocks.all, from, to)
 }

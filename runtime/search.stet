@@ -36,7 +36,7 @@ type Side {
 data Meeting { cost: Int = unreached, pose: PoseId = 0 }
 
 // All the memory that a search needs.
-pub type Search { forward: Side, backward: Side, found: Route }
+pub type Search { forward: Side, backward: Side, pub found: Route }
 
 pub fn Search.new(pose_count: u32) -> Search {
   ids = List.filled(pose_count, u32(0))
@@ -49,13 +49,8 @@ pub fn Search.new(pose_count: u32) -> Search {
   Search { forward: side, backward: side, found: Route { pose_room: ids, move_room: ids } }
 }
 
-pub fn Search.route(
-  edit self,
-  network: Network,
-  blocked: [u64],
-  from: PoseId,
-  to: PoseId,
-) -> edit Route? {
+// Returns whether there's a route, and if so leaves the cheapest in `found`.
+pub fn Search.find(edit self, network: Network, blocked: [u64], from: PoseId, to: PoseId) -> Bool {
   @forward.start_at(from)
   @backward.start_at(to)
   var best = if from == to { Meeting { cost: 0, pose: from } } else { Meeting {} }
@@ -69,7 +64,7 @@ pub fn Search.route(
     }
   }
 
-  if best.cost == unreached { return none }
+  if best.cost == unreached { return false }
 
   // Each half is traced outward from the meeting, so the first has to be turned around.
   edit poses = @found.pose_room
@@ -80,7 +75,7 @@ pub fn Search.route(
   rest = @backward.trace(network, best.pose, edit poses[middle..], edit moves[middle..])
   @found.move_count = middle + rest
   @found.cost = best.cost
-  @found
+  true
 }
 
 fn Side.start_at(edit self, pose: PoseId) {

@@ -21,7 +21,8 @@ fn expect_cheapest_routes(pose_count: u32, moves: [PlainMove], queries: [(u32, u
   var search = Search.new(pose_count)
   for (from, to) in queries {
     cheapest = plain.cheapest_cost(moves, from, to)
-    if search.route(graph, blocked, from, to) is some(route) {
+    if search.find(graph, blocked, from, to) {
+      route = search.found
       expect route.cost == cheapest
       expect route.poses().first() == from and route.poses().last() == to
       expect plain.cost_of_following(moves, route.poses(), route.moves()) == cheapest
@@ -38,7 +39,8 @@ fn open(from: Int, to: Int, cost: Int) -> PlainMove {
 test "the pose where the two searches first meet needn't be on the cheapest route" {
   graph = network_of(5, [open(0, 1, 6), open(1, 2, 6), open(0, 3, 4), open(4, 3, 3), open(4, 2, 4)])
   var search = Search.new(5)
-  route = search.route(graph, [0], 0, 2) else panic("nothing is blocked")
+  expect search.find(graph, [0], 0, 2)
+  route = search.found
   expect route.cost == 11 and route.poses() == [0, 3, 4, 2] and route.moves() == [2, 3, 4]
 }
 
