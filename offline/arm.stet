@@ -115,7 +115,7 @@ internal fn Arm.travel(self, link: Int, from: [F64], to: [F64]) -> F64 {
 fn Joint.milliseconds(self, from: F64, to: F64) -> F64 { (to - from).abs() * 1_000.0 / @speed }
 
 // How far the end of a joint's own link is from its axis.
-fn Joint.swing(self) -> F64 {
+internal fn Joint.swing(self) -> F64 {
   match @axis {
     :x => @link.y.hypot(@link.z)
     :y => @link.z.hypot(@link.x)

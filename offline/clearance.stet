@@ -33,16 +33,17 @@ fn smallest_gap(arm: Arm, grid: Grid, points: [Point]) -> F64 {
 fn gap_to_edges(arm: Arm, grid: Grid, points: [Point]) -> F64 {
   near = grid.corner
   far = grid.far_corner()
-  var gap = F64.infinity(), is_at_base = true
+  var gap = F64.infinity(), is_mounted = true
   for i, joint in arm.joints {
     (low, high) = Segment { from: points[i], to: points[i + 1] }.bounds(joint.radius)
     gap = min(gap, min(min(low.x - near.x, low.y - near.y), far.z - high.z))
     gap = min(gap, min(far.x - high.x, far.y - high.y))
 
-    // The arm is mounted at its base, so that one end of a link may be on the table.
-    if not is_at_base { gap = min(gap, points[i].z - joint.radius - near.z) }
-    if length(joint.link) > 0.0 { is_at_base = false }
-    if not is_at_base { gap = min(gap, points[i + 1].z - joint.radius - near.z) }
+    // A link's end that never moves is part of the arm's mount, and so may rest on the table.
+    if not is_mounted { gap = min(gap, points[i].z - joint.radius - near.z) }
+    end_can_move = if i == 0 { joint.swing() > 0.0 } else { length(joint.link) > 0.0 }
+    if end_can_move { is_mounted = false }
+    if not is_mounted { gap = min(gap, points[i + 1].z - joint.radius - near.z) }
   }
 
   gap

@@ -15,6 +15,12 @@ test "a base may be two joints in one place" {
   expect not is_pose_clear(arm, small_grid(), [0.0, 90.0])
 }
 
+test "a turntable may be wider than it's tall" {
+  arm = Arm.new(Point {}, [joint(:z, Point { z: 20.0 }, 50.0), joint(:y, Point { z: 100.0 }, 25.0)])
+  expect is_pose_clear(arm, small_grid(), [0.0, 80.0])
+  expect not is_pose_clear(arm, small_grid(), [0.0, 90.0])
+}
+
 test "the arm may not leave the grid on any side" {
   narrow = Grid.new(Point { x: -200.0, y: -200.0 }, 20.0, 20, 20, 13)
   expect is_pose_clear(small_arm(), narrow, [45.0, 90.0, 0.0])
