@@ -104,21 +104,28 @@ pub fn is_valid(packed: [u8], limit: u32) -> Bool {
 
 // Adds the members of a packed set to a bit set.
 pub fn add_to(packed: [u8], edit set: [u64]) {
-  each_word(packed, (word, mask) => set[word] |= mask)
+  each_word(packed, set.size, (word, mask) => set[word] |= mask)
 }
 
 // Flips the bits of a packed set's members.
 pub fn toggle_in(packed: [u8], edit set: [u64]) {
-  each_word(packed, (word, mask) => set[word] ^= mask)
+  each_word(packed, set.size, (word, mask) => set[word] ^= mask)
 }
 
 // Calls visit with a word's position and some members in that word, until it has had each once.
-inline fn each_word(packed: [u8], visit: fn(Int, u64)) {
+inline fn each_word(packed: [u8], word_count: Size, visit: fn(Int, u64)) {
   var position = 0
   for byte in packed {
     step = steps[byte]
     start = position + step.gap
-    visit(start >> 6, step.mask << (start & 63))
+    (word, shift) = (start >> 6, start & 63)
+
+    // With `require is_valid(…)` in place of this, every lookup would read its bytes twice.
+    if word >= word_count or shift + step.length > 64 {
+      panic("a packed set was made by `packed`, or passed `is_valid` when it was loaded")
+    }
+
+    visit(word, step.mask <<% shift)
     position = start + step.length
   }
 }

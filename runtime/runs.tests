@@ -72,7 +72,7 @@ test "gaps and runs of every order of size are read back" {
 test "the highest move number is reached by the longest gaps" {
   packed = runs_of([u32.max_value() - 1]).packed()
   var found = List<(Int, u64)>()
-  each_word(packed, (word, mask) => if mask != 0 { found.push((word, mask)) })
+  each_word(packed, 1 << 26, (word, mask) => if mask != 0 { found.push((word, mask)) })
   expect found == [((1 << 26) - 1, u64(1) << 62)]
 }
 
