@@ -13,3 +13,18 @@
 5. No move that's laid out takes the arm into the table, into itself, past a joint's limit or out of the grid.
 6. A saved roadmap loads as it was saved, and a damaged one is refused.
 7. Replanning computes no geometry and allocates no memory.
+
+## Other rules
+- A move can be made in either direction, at the same cost. A cost is at least 1, and includes no time for speeding up or slowing down.
+- A sweep includes both of the move's poses, so there's no route into or out of a pose that an obstacle touches.
+- The route from a pose to itself has no moves and costs 0, whatever is occupied.
+- If several routes are the cheapest, the same roadmap and blocked moves always give the same one.
+- A sweep errs on the safe side. It may include a cell that the arm only comes near, but none whose center stays 1.12 cells away.
+- A link is a rod with rounded ends. Anything that the arm carries has to fit within its last link.
+- Rule 5 has two exceptions. A link's end that never moves is part of the mount, and may rest on the table. And two links aren't checked against each other if they meet at a joint, or if the links between them are at most 0.5 mm longer than their two radii together, so the joints' limits have to keep those apart.
+- A pose or a move that comes within 0.5 mm of the table, the grid's edges or the arm itself may be left out. A station that does is refused.
+- Laying out fails if a station can't be joined to the others on an empty table, or if fewer than one pose in 10,000 is clear. Other poses may be cut off.
+- Joints turn, and don't slide or wrap around. Their limits are within ten turns of 0, lengths are at most a kilometer, and a cell is at least a micrometer, so that checking a move ends and rounding stays small.
+- The counts of cells, poses and moves, each cost, and the index's size in bytes have to fit in 32 bits.
+- The part of a box that's outside the grid is ignored, since a laid-out arm never goes there.
+- Removing an obstacle that isn't on the table does nothing.
