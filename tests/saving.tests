@@ -95,3 +95,14 @@ test "bad contents under a good checksum are refused, or else are safe to plan w
 
   expect refused > 0
 }
+
+test "counts that the bytes can't hold are refused, before memory is set aside for them" {
+  bytes = sample().to_bytes()
+  var body = copy bytes[..bytes.size - 4]
+
+  // These are the counts of joints, poses and moves.
+  body.store_le32(52, each(u32(0), u32.max_value()))
+  body.store_le32(56, each(u32(5), u32.max_value()))
+  body.store_le32(60, each(u32(70), u32.max_value()))
+  expect Roadmap.from_bytes(with_checksum(body)) fails :damaged
+}
