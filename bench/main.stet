@@ -2,44 +2,14 @@
 //
 // Usage: bench [POSES [CELL_SIZE_MM [MAX_CHAIN]]]
 
-import armindex { Arm, Cell, Grid, Joint, Layout, Planner, Point }
+import armindex { Cell, Grid, Layout, Planner, Point }
 import random
+import ./club { five_joint_arm }
 
 const obstacle_count = 8
 const frames = 2_000
 
 data BadArgument {}
-
-fn five_joint_arm() -> Arm {
-  Arm.new(Point {}, [
-    Joint {
-      axis: :z,
-      low: -170.0,
-      high: 170.0,
-      speed: 90.0,
-      link: Point { z: 100.0 },
-      radius: 40.0,
-    },
-    Joint {
-      axis: :y,
-      low: -30.0,
-      high: 100.0,
-      speed: 60.0,
-      link: Point { z: 200.0 },
-      radius: 25.0,
-    },
-    Joint {
-      axis: :y,
-      low: -20.0,
-      high: 140.0,
-      speed: 90.0,
-      link: Point { z: 180.0 },
-      radius: 20.0,
-    },
-    Joint { axis: :y, low: -90.0, high: 90.0, speed: 180.0, link: Point { z: 30.0 }, radius: 20.0 },
-    Joint { axis: :x, low: -60.0, high: 60.0, speed: 180.0, link: Point { z: 70.0 }, radius: 15.0 },
-  ])
-}
 
 // A box that stands on the table, away from the arm's base.
 fn random_box(grid: Grid, edit rng: random.Rng) -> List<Cell> {

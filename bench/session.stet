@@ -1,0 +1,98 @@
+// Times a club's session: a roadmap is laid out and saved, and then a controller loads it and
+// replans for 10,000 frames. The digests that it prints change if any answer does.
+//
+// Usage: session lay-out FILE
+//        session replan FILE
+
+import armindex { Grid, Layout, Planner, Point, Roadmap, Route }
+import io
+import random
+import ./club { five_joint_arm, station_count, stations }
+import ./scene { Scene, box_count }
+
+const frames = 10_000
+const camera = box_count
+
+data BadArguments {}
+
+fn lay_out(file: Path) {
+  grid = Grid.new(Point { x: -520.0, y: -520.0 }, 20.0, 52, 52, 31)
+  start = Clock.monotonic()
+  map = armindex.lay_out(five_joint_arm(), grid, stations(), Layout { pose_count: 20_000 })
+  bytes = map.to_bytes()
+  Log.line("laid out in {(Clock.monotonic() - start).ms()} ms")
+  Console.print("{map.moves().size} moves, index of {map.index_size()} bytes, file of {bytes.size}")
+  io.save(file, bytes)
+}
+
+fn mix(edit digest: u64, number: Int) { digest = (digest ^ u64(number)) *% 0x100000001b3 }
+
+fn place_box(edit planner: Planner, scene: Scene, box: Int) {
+  if scene.corners(box) is some((low, high)) {
+    planner.place(box, planner.map.grid.cells_in_box(low, high))
+  } else {
+    planner.remove(box)
+  }
+}
+
+fn replan(file: Path) {
+  start = Clock.monotonic()
+  var planner = Planner.new(Roadmap.from_bytes(io.read(file)), box_count + 1)
+  loading = Clock.monotonic() - start
+
+  var scene = Scene.new(planner.map.grid, 1), rng = random.new(2)
+  for box in 0..box_count { place_box(edit planner, scene, box) }
+
+  var boxes = 0s, readings = 0s, routing = 0s
+  var cells_seen = 0, routes_found = 0, blocked_digest = u64(0), route_digest = u64(0)
+  for frame in 0..frames {
+    box = scene.change()
+    before_box = Clock.monotonic()
+    place_box(edit planner, scene, box)
+    boxes += Clock.monotonic() - before_box
+
+    if frame % 5 == 0 {
+      cells = scene.camera_reading(frame)
+      cells_seen += cells.size
+      before_reading = Clock.monotonic()
+      planner.place(camera, cells)
+      readings += Clock.monotonic() - before_reading
+    }
+
+    to = rng.below(station_count)
+    from = if rng.chance(0.5) {
+      (to + 1 + rng.below(station_count - 1)) % station_count
+    } else {
+      rng.below(planner.map.pose_count())
+    }
+
+    before_route = Clock.monotonic()
+    found: read Route? = planner.route(u32(from), u32(to))
+    routing += Clock.monotonic() - before_route
+    if found is some(route) {
+      routes_found += 1
+      mix(edit route_digest, route.cost)
+      for pose in route.poses() { mix(edit route_digest, pose) }
+      for move in route.moves() { mix(edit route_digest, move) }
+    }
+
+    mix(edit blocked_digest, planner.blocked_count())
+  }
+
+  Log.line("{(loading + boxes + readings + routing).ms()} ms in all")
+  Log.line(
+    "loading {loading.ms()}, boxes {boxes.ms()}, camera {readings.ms()}, routes {routing.ms()}"
+  )
+  Console.print(
+    "a reading has {cells_seen / (frames / 5)} cells, and {routes_found} frames have a route"
+  )
+  Console.print("blocked moves {blocked_digest.hex(16)}, routes {route_digest.hex(16)}")
+}
+
+fn main() {
+  match Env.args() {
+    ["lay-out", file] => lay_out("{file}")
+    ["replan", file] => replan("{file}")
+    else => fail BadArguments {}
+  }
+}
