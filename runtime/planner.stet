@@ -37,7 +37,7 @@ pub fn Planner.new(take map: Roadmap, obstacle_count: Size) -> Planner {
     blocks: Blocks.new(obstacle_count, map.moves().size),
     moves_found: bits.empty(map.moves().size),
     scratch: map.index.scratch(),
-    search: Search.new(map.pose_count()),
+    search: Search.new(map.network),
     map,
   }
 }

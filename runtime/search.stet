@@ -1,11 +1,13 @@
-// Finds the cheapest route that avoids the blocked moves, by Dijkstra's algorithm from both ends.
+// Finds the cheapest route that avoids the blocked moves.
 //
-// A network of poses has many dimensions, so two searches of half the radius visit far fewer poses
-// than one would. And if obstacles wall in either end, that side runs out of poses almost at once.
+// The guided search finds every cheapest route, and nearly always there's just one. Among several,
+// the answer is the one that Dijkstra's algorithm from both ends would find, so that it depends
+// only on the network and the blocked moves, and not on how the search is steered.
 
 import ./bits
+import ./guided { Guided }
 import ./network { MoveId, Network, PoseId }
-import ./queue { Entry, Queue }
+import ./side { Side, unreached }
 
 // Its lists have room for the longest possible route, so that a search can reuse them.
 pub type Route {
@@ -22,108 +24,83 @@ pub fn Route.poses(self) -> [PoseId] { @pose_room[..@move_count + 1] }
 // The move at position i takes the arm from the pose at i to the next one.
 pub fn Route.moves(self) -> [MoveId] { @move_room[..@move_count] }
 
-const unreached = Int.max_value()
+// All the memory that a search needs. The two sides are for settling ties.
+pub type Search { guided: Guided, forward: Side, backward: Side, pub found: Route }
 
-// The search from one end.
-type Side {
-  // The cheapest way to each pose that has been found so far, and the last move on it.
-  costs: List<Int>,
-  arrivals: List<MoveId>,
-  queue: Queue,
-}
-
-// The cheapest route that has been found so far, and a pose on it that both sides have reached.
-data Meeting { cost: Int = unreached, pose: PoseId = 0 }
-
-// All the memory that a search needs.
-pub type Search { forward: Side, backward: Side, pub found: Route }
-
-pub fn Search.new(pose_count: u32) -> Search {
-  ids = List.filled(pose_count, u32(0))
-  side = Side {
-    costs: List.filled(pose_count, unreached),
-    arrivals: ids,
-    queue: Queue.new(pose_count),
+pub fn Search.new(network: Network) -> Search {
+  Search {
+    guided: Guided.new(network),
+    forward: Side.new(network.pose_count),
+    backward: Side.new(network.pose_count),
+    found: Route {
+      pose_room: List.filled(network.pose_count, u32(0)),
+      move_room: List.filled(network.pose_count, u32(0)),
+    },
   }
-
-  Search { forward: side, backward: side, found: Route { pose_room: ids, move_room: ids } }
 }
 
 // Returns whether there's a route, and if so leaves the cheapest in `found`.
 pub fn Search.find(edit self, network: Network, blocked: [u64], from: PoseId, to: PoseId) -> Bool {
-  @forward.start_at(from)
-  @backward.start_at(to)
-  var best = if from == to { Meeting { cost: 0, pose: from } } else { Meeting {} }
-  while @forward.queue.size > 0 and @backward.queue.size > 0 {
-    // Any route that hasn't been found yet leaves one frontier and crosses the other.
-    if @forward.queue.lowest_cost() + @backward.queue.lowest_cost() >= best.cost { break }
-    if @forward.queue.size <= @backward.queue.size {
-      @forward.advance(network, blocked, @backward.costs, edit best)
-    } else {
-      @backward.advance(network, blocked, @forward.costs, edit best)
-    }
+  cost = @guided.find(network, blocked, from, to) else return false
+  fork = @guided.fork(network, blocked) else {
+    @found.trace(network, @guided.forward, from, @guided.backward)
+    return true
   }
 
-  if best.cost == unreached { return false }
+  // Dijkstra's algorithm only has to run until its choice is plain. If one side gets past the whole
+  // fork before the two meet, that side has made the choice.
+  @forward.start_at(from, 0)
+  @backward.start_at(to, 0)
+  loop {
+    var meeting: PoseId? = none
+    if @forward.queue.size <= @backward.queue.size {
+      meeting = advance(edit @forward, @backward, network, blocked, cost)
+    } else {
+      meeting = advance(edit @backward, @forward, network, blocked, cost)
+    }
 
-  // Each half is traced outward from the meeting, so the first has to be turned around.
-  edit poses = @found.pose_room
-  edit moves = @found.move_room
-  middle = @forward.trace(network, best.pose, edit poses, edit moves)
-  poses[..middle + 1].reverse()
-  moves[..middle].reverse()
-  rest = @backward.trace(network, best.pose, edit poses[middle..], edit moves[middle..])
-  @found.move_count = middle + rest
-  @found.cost = best.cost
-  true
+    if meeting is some(pose) {
+      @found.trace(network, @forward, pose, @backward)
+    } else if @forward.costs[fork.rejoining] == @guided.forward.costs[fork.rejoining] {
+      @found.trace(network, @forward, fork.rejoining, @guided.backward)
+    } else if @backward.costs[fork.parting] == @guided.backward.costs[fork.parting] {
+      @found.trace(network, @guided.forward, fork.parting, @backward)
+    } else {
+      continue
+    }
+
+    return true
+  }
 }
 
-fn Side.start_at(edit self, pose: PoseId) {
-  @costs.fill(unreached)
-  @costs[pose] = 0
-  @queue.clear()
-  @queue.push(Entry { cost: 0, pose })
-}
-
-// Tries each exit of the cheapest pose in the queue.
-fn Side.advance(
-  edit self,
+// Tries each exit of the cheapest pose in a side's queue, until the sides meet on a cheapest route.
+fn advance(
+  edit side: Side,
+  other: Side,
   network: Network,
   blocked: [u64],
-  other_costs: [Int],
-  edit best: Meeting,
-) {
-  nearest = @queue.pop()
+  cheapest: Int,
+) -> PoseId? {
+  nearest = side.queue.pop()
   for exit in network.exits_of(nearest.pose) {
     cost = nearest.cost + exit.cost
-    known = @costs[exit.to]
-    if (cost >= known) | bits.has(blocked, exit.move) { continue }
-
-    @costs[exit.to] = cost
-    @arrivals[exit.to] = exit.move
-    entry = Entry { cost, pose: exit.to }
-    if known == unreached { @queue.push(entry) } else { @queue.lower(entry) }
-
-    rest = other_costs[exit.to]
-    if rest < best.cost - cost { best = Meeting { cost: cost + rest, pose: exit.to } }
+    if (cost >= side.costs[exit.to]) | bits.has(blocked, exit.move) { continue }
+    side.offer(exit.to, cost, exit.move, cost)
+    if other.costs[exit.to] == cheapest - cost { return exit.to }
   }
+
+  none
 }
 
-// Writes out the way from a pose back to this side's end, and returns how many moves it has.
-fn Side.trace(
-  self,
-  network: Network,
-  start: PoseId,
-  edit poses: [PoseId],
-  edit moves: [MoveId],
-) -> Int {
-  var count = 0
-  poses[0] = start
-  while @costs[poses[count]] > 0 {
-    moves[count] = @arrivals[poses[count]]
-    poses[count + 1] = network.moves[moves[count]].other_end(poses[count])
-    count += 1
-  }
-
-  count
+// Becomes the route through a pose that both sides have reached.
+fn Route.trace(edit self, network: Network, forward: Side, middle: PoseId, backward: Side) {
+  // Each half is traced outward from the middle, so the first has to be turned around.
+  edit poses = @pose_room
+  edit moves = @move_room
+  first = forward.trace(network, middle, edit poses, edit moves)
+  poses[..first + 1].reverse()
+  moves[..first].reverse()
+  rest = backward.trace(network, middle, edit poses[first..], edit moves[first..])
+  @move_count = first + rest
+  @cost = forward.costs[middle] + backward.costs[middle]
 }

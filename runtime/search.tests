@@ -1,5 +1,6 @@
 import random
 import ../tests/plain { PlainMove }
+import ../tests/plain_search { PlainRoute, plain_route }
 import ./network { Move }
 
 fn network_of(pose_count: u32, moves: [PlainMove]) -> Network {
@@ -18,7 +19,7 @@ fn expect_cheapest_routes(pose_count: u32, moves: [PlainMove], queries: [(u32, u
     if move.is_blocked { bits.add(edit blocked, u32(id)) }
   }
 
-  var search = Search.new(pose_count)
+  var search = Search.new(graph)
   for (from, to) in queries {
     cheapest = plain.cheapest_cost(moves, from, to)
     if search.find(graph, blocked, from, to) {
@@ -26,6 +27,8 @@ fn expect_cheapest_routes(pose_count: u32, moves: [PlainMove], queries: [(u32, u
       expect route.cost == cheapest
       expect route.poses().first() == from and route.poses().last() == to
       expect plain.cost_of_following(moves, route.poses(), route.moves()) == cheapest
+      expect plain_route(pose_count, moves, from, to)
+        == PlainRoute { cost: route.cost, poses: route.poses(), moves: route.moves() }
     } else {
       expect cheapest is none
     }
@@ -38,7 +41,7 @@ fn open(from: Int, to: Int, cost: Int) -> PlainMove {
 
 test "the pose where the two searches first meet needn't be on the cheapest route" {
   graph = network_of(5, [open(0, 1, 6), open(1, 2, 6), open(0, 3, 4), open(4, 3, 3), open(4, 2, 4)])
-  var search = Search.new(5)
+  var search = Search.new(graph)
   expect search.find(graph, [0], 0, 2)
   route = search.found
   expect route.cost == 11 and route.poses() == [0, 3, 4, 2] and route.moves() == [2, 3, 4]
@@ -73,4 +76,21 @@ test "routes in random networks are the cheapest, with many ties or few" (seed: 
 
   queries = List.filled_by(8, _ => (u32(rng.below(pose_count)), u32(rng.below(pose_count))))
   expect_cheapest_routes(u32(pose_count), moves, queries)
+}
+
+// Its routes are long, so a fork may be near either end or in the middle, and there may be several.
+test "ties on long routes are settled as the plain search settles them" (seed: u32) {
+  var rng = random.new(seed)
+  highest_cost = each(1, 4, 12, 20_000)
+  moves = List.filled_by(200, _ => {
+    from = rng.below(76)
+    to = from + 1 + rng.below(4)
+    PlainMove { from, to, cost: 1 + rng.below(highest_cost), is_blocked: rng.chance(0.1) }
+  })
+
+  expect_cheapest_routes(
+    80,
+    moves,
+    List.filled_by(6, _ => (u32(rng.below(80)), u32(rng.below(80)))),
+  )
 }
