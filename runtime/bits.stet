@@ -8,6 +8,19 @@ pub inline fn has(set: [u64], member: u32) -> Bool { (set[member >> 6] >> (membe
 
 pub inline fn add(edit set: [u64], member: u32) { set[member >> 6] |= u64(1) << (member & 63) }
 
+// The 64 bits from any position on. Those that are before or after the set are 0.
+pub inline fn window(set: [u64], position: Int) -> u64 {
+  (low, high) = (set.get(position >> 6) else 0, set.get((position >> 6) + 1) else 0)
+  (low >> (position & 63)) | ((high <<% 1) <<% (63 - (position & 63)))
+}
+
+// One word of a set, and its position there. Its bits are kept as bytes so that it takes only 12.
+pub type Word { pub readonly at: u32, bytes: [u8; 8] }
+
+pub inline fn Word.new(at: u32, bits: u64) -> Word { Word { at, bytes: bits.le_bytes() } }
+
+pub inline fn Word.bits(self) -> u64 { @bytes.load_le64(0) }
+
 // Adds the members of one set to another, and empties the first.
 pub simd fn drain_into(edit from: [u64], edit to: [u64]) {
   require from.size == to.size

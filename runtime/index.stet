@@ -86,7 +86,7 @@ pub fn Index.cell_count(self) -> Int { @starts.size - 1 }
 pub fn Index.byte_size(self) -> Int { 4 * @starts.size + @entries.size }
 
 // Returns a cell's packed set, and the cell that it's a difference from, if it has one.
-inline fn Index.entry(self, cell: Cell) -> ([u8], Cell?) {
+pub inline fn Index.entry(self, cell: Cell) -> ([u8], Cell?) {
   entry = @entries[@starts[cell]..@starts[cell + 1]]
   if entry.is_empty() { return (entry, none) }
   (entry[1..], if entry[0] == 0 { none } else { cell - @strides[entry[0]] })

@@ -1,7 +1,8 @@
 // The run-time half: occupied cells go in, and routes come out.
 
-import ./bits
+import ./bits { Word }
 import ./blocks { Blocks }
+import ./cache { Cache }
 import ./grid { Cell }
 import ./index { Scratch }
 import ./network { MoveId, PoseId }
@@ -23,17 +24,26 @@ PlanError is Shown {
 pub type Planner {
   pub readonly map: Roadmap,
   blocks: Blocks,
+  cache: Cache,
   // Working memory, which holds nothing that matters between calls.
   moves_found: List<u64>,
   scratch: Scratch,
+  shape: List<u64>,
+  shape_words: List<Word>,
   search: Search,
 }
   claim @map.moves().size <= 64 * @blocks.all.size
 
 // Starts with an empty table, and sets aside all the memory that planning will need. The obstacles
 // are numbered from 0, and each takes one bit for every move.
-pub fn Planner.new(take map: Roadmap, obstacle_count: Size) -> Planner {
+//
+// The cells that obstacles have been in are kept unpacked, in up to cache_size bytes. That's three
+// times the index's size unless you choose. A smaller cache gives the same answers, more slowly.
+pub fn Planner.new(take map: Roadmap, obstacle_count: Size, cache_size: Size? = none) -> Planner {
   Planner {
+    cache: Cache.new(map.grid, map.index, map.moves().size, cache_size else (3 * map.index_size())),
+    shape: bits.empty(map.grid.cell_count),
+    shape_words: List.filled(bits.words_for(map.grid.cell_count), Word.new(0, 0)),
     blocks: Blocks.new(obstacle_count, map.moves().size),
     moves_found: bits.empty(map.moves().size),
     scratch: map.index.scratch(),
@@ -54,20 +64,20 @@ spec fn Planner.is_blocked_by_another(self, move: MoveId, obstacle: Int) -> Bool
 // repeat, come in any order, and overlap other obstacles. If this fails, nothing has changed.
 pub fn Planner.place(edit self, obstacle: Int, cells: [Cell]) fails PlanError {
   claim never allocates
-  claim fails
+  tested claim fails
     == (not (0 <= obstacle < old @obstacle_count())
       or cells.any(cell => cell >= old @map.grid.cell_count))
-  claim if fails { identical(self, old self) }
+  tested claim if fails { identical(self, old self) }
 
   // What the other obstacles block is unchanged, and so it's still blocked.
-  claim @obstacle_count() == old @obstacle_count()
-  claim every other in 0..@obstacle_count() {
+  tested claim @obstacle_count() == old @obstacle_count()
+  tested claim every other in 0..@obstacle_count() {
     if other != obstacle {
       @blocks.by_obstacle[other] == (old self).blocks.by_obstacle[other]
     }
   }
 
-  claim every move: MoveId {
+  tested claim every move: MoveId {
     if move < @map.moves().size and (old self).is_blocked_by_another(move, obstacle) {
       @is_blocked(move)
     }
@@ -79,23 +89,41 @@ pub fn Planner.place(edit self, obstacle: Int, cells: [Cell]) fails PlanError {
   }
 
   @moves_found.fill(0)
-  @map.index.add_moves(cells, edit @moves_found, edit @scratch)
+  @look_up(cells)
   @blocks.replace(obstacle, @moves_found)
+}
+
+fn Planner.look_up(edit self, cells: [Cell]) {
+  // So many cells would push everything else out of the cache.
+  if cells.size > @map.grid.cell_count / 4 {
+    @map.index.add_moves(cells, edit @moves_found, edit @scratch)
+    return
+  }
+
+  for cell in cells { bits.add(edit @shape, cell) }
+  var count = 0
+  for at, word in @shape {
+    @shape_words[count] = Word.new(u32(at), word)
+    count += Int(word != 0)
+  }
+
+  @cache.add_moves(@map.index, @shape, @shape_words[..count], edit @moves_found)
+  @shape.fill(0)
 }
 
 // Takes an obstacle off the table, if it's there.
 pub fn Planner.remove(edit self, obstacle: Int) fails PlanError {
   claim never allocates
-  claim succeeds == (0 <= obstacle < old @obstacle_count())
+  tested claim succeeds == (0 <= obstacle < old @obstacle_count())
 
   // The obstacle blocks nothing now, and the others block what they did.
-  claim if succeeds {
+  tested claim if succeeds {
     @blocks.by_obstacle
       == (old self).blocks.by_obstacle.with_item_at(obstacle, List.filled(@blocks.all.size, u64(0)))
   }
 
   // A move stays blocked exactly if another obstacle was blocking it.
-  claim every move: MoveId {
+  tested claim every move: MoveId {
     if succeeds and move < @map.moves().size {
       @is_blocked(move) == (old self).is_blocked_by_another(move, obstacle)
     }

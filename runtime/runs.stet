@@ -113,7 +113,7 @@ pub fn toggle_in(packed: [u8], edit set: [u64]) {
 }
 
 // Calls visit with a word's position and some members in that word, until it has had each once.
-inline fn each_word(packed: [u8], word_count: Size, visit: fn(Int, u64)) {
+pub inline fn each_word(packed: [u8], word_count: Size, visit: fn(Int, u64)) {
   var position = 0
   for byte in packed {
     step = steps[byte]
