@@ -1,12 +1,21 @@
 // Sets of small numbers, kept as one bit each in memory that the caller has set aside.
 
-pub fn words_for(count: Size) -> Size { (count + 63) / 64 }
+// A set is a whole number of lines, and a line is as many words as are handled at once.
+pub const line_size = 8
+
+pub type Line = [u64; line_size]
+
+pub fn words_for(count: Size) -> Size { count.ceil_div(64 * line_size) * line_size }
 
 pub fn empty(count: Size) -> List<u64> { List.filled(words_for(count), u64(0)) }
 
 pub inline fn has(set: [u64], member: u32) -> Bool { (set[member >> 6] >> (member & 63)) & 1 == 1 }
 
 pub inline fn add(edit set: [u64], member: u32) { set[member >> 6] |= u64(1) << (member & 63) }
+
+pub inline fn add_each(edit set: [u64], members: [u32]) {
+  for member in members { add(edit set, member) }
+}
 
 // The 64 bits from any position on. Those that are before or after the set are 0.
 pub inline fn window(set: [u64], position: Int) -> u64 {
@@ -31,9 +40,26 @@ pub simd fn drain_into(edit from: [u64], edit to: [u64]) {
   }
 }
 
-pub simd fn add_all(edit set: [u64], more: [u64]) {
-  require set.size == more.size
-  claim every i in 0..set.size { set[i] == (old set)[i] | more[i] }
+pub inline fn line_at(set: [u64], at: Size) -> Line {
+  words = set[at..at + line_size]
+  var line = [u64(0); line_size]
+  for k in 0..line_size { line[k] = words[k] }
+  line
+}
 
-  for i in 0..set.size { set[i] |= more[i] }
+pub inline fn store_line(edit set: [u64], at: Size, line: Line) {
+  edit words = set[at..at + line_size]
+  for k in 0..line_size { words[k] = line[k] }
+}
+
+pub inline fn either(a: Line, b: Line) -> Line {
+  var line = a
+  for k in 0..line_size { line[k] |= b[k] }
+  line
+}
+
+pub inline fn is_same_line(a: Line, b: Line) -> Bool {
+  var difference = u64(0)
+  for k in 0..line_size { difference |= a[k] ^ b[k] }
+  difference == 0
 }

@@ -1,8 +1,9 @@
 // The run-time half: occupied cells go in, and routes come out.
 
-import ./bits { Word }
+import ./bits
 import ./blocks { Blocks }
 import ./cache { Cache }
+import ./footprints { Footprints }
 import ./grid { Cell }
 import ./index { Scratch }
 import ./network { MoveId, PoseId }
@@ -24,26 +25,24 @@ PlanError is Shown {
 pub type Planner {
   pub readonly map: Roadmap,
   blocks: Blocks,
+  footprints: Footprints,
   cache: Cache,
-  // Working memory, which holds nothing that matters between calls.
+  // Working memory, which holds nothing that matters between calls. `moves_found` is empty then.
   moves_found: List<u64>,
   scratch: Scratch,
-  shape: List<u64>,
-  shape_words: List<Word>,
   search: Search,
 }
   claim @map.moves().size <= 64 * @blocks.all.size
 
 // Starts with an empty table, and sets aside all the memory that planning will need. The obstacles
-// are numbered from 0, and each takes one bit for every move.
+// are numbered from 0, and each takes one bit for every move and two for every cell.
 //
 // The cells that obstacles have been in are kept unpacked, in up to cache_size bytes. That's three
 // times the index's size unless you choose. A smaller cache gives the same answers, more slowly.
 pub fn Planner.new(take map: Roadmap, obstacle_count: Size, cache_size: Size? = none) -> Planner {
   Planner {
     cache: Cache.new(map.grid, map.index, map.moves().size, cache_size else (3 * map.index_size())),
-    shape: bits.empty(map.grid.cell_count),
-    shape_words: List.filled(bits.words_for(map.grid.cell_count), Word.new(0, 0)),
+    footprints: Footprints.new(obstacle_count, map.grid.cell_count),
     blocks: Blocks.new(obstacle_count, map.moves().size),
     moves_found: bits.empty(map.moves().size),
     scratch: map.index.scratch(),
@@ -69,14 +68,8 @@ pub fn Planner.place(edit self, obstacle: Int, cells: [Cell]) fails PlanError {
       or cells.any(cell => cell >= old @map.grid.cell_count))
   tested claim if fails { identical(self, old self) }
 
-  // What the other obstacles block is unchanged, and so it's still blocked.
+  // What the other obstacles were found to block is still blocked.
   tested claim @obstacle_count() == old @obstacle_count()
-  tested claim every other in 0..@obstacle_count() {
-    if other != obstacle {
-      @blocks.by_obstacle[other] == (old self).blocks.by_obstacle[other]
-    }
-  }
-
   tested claim every move: MoveId {
     if move < @map.moves().size and (old self).is_blocked_by_another(move, obstacle) {
       @is_blocked(move)
@@ -84,31 +77,36 @@ pub fn Planner.place(edit self, obstacle: Int, cells: [Cell]) fails PlanError {
   }
 
   if not (0 <= obstacle < @obstacle_count()) { fail :no_such_obstacle(obstacle) }
-  for cell in cells {
-    if cell >= @map.grid.cell_count { fail :no_such_cell(cell) }
+  if first_outside(cells, @map.grid.cell_count) is some(cell) { fail :no_such_cell(cell) }
+
+  @footprints.move(obstacle, cells)
+  if cells.size > @map.grid.cell_count / 4 {
+    // So many cells would push everything else out of the cache.
+    @map.index.add_moves(cells, edit @moves_found, edit @scratch)
+  } else {
+    @look_up_given_cells(obstacle)
   }
 
-  @moves_found.fill(0)
-  @look_up(cells)
-  @blocks.replace(obstacle, @moves_found)
+  @blocks.replace(obstacle, edit @moves_found)
+
+  for other in 0..@obstacle_count() {
+    @footprints.take_over(other)
+    if @footprints.given_cells().is_empty() { continue }
+    @look_up_given_cells(other)
+    @blocks.add(other, edit @moves_found)
+  }
 }
 
-fn Planner.look_up(edit self, cells: [Cell]) {
-  // So many cells would push everything else out of the cache.
-  if cells.size > @map.grid.cell_count / 4 {
-    @map.index.add_moves(cells, edit @moves_found, edit @scratch)
-    return
-  }
+simd fn first_outside(cells: [Cell], cell_count: Int) -> Cell? {
+  var highest = u32(0)
+  for cell in cells { highest = max(highest, cell) }
+  if highest < cell_count { none } else { cells.first_where(cell => cell >= cell_count) }
+}
 
-  for cell in cells { bits.add(edit @shape, cell) }
-  var count = 0
-  for at, word in @shape {
-    @shape_words[count] = Word.new(u32(at), word)
-    count += Int(word != 0)
-  }
-
-  @cache.add_moves(@map.index, @shape, @shape_words[..count], edit @moves_found)
-  @shape.fill(0)
+// A move that this leaves out sweeps another of the obstacle's cells, whose owner has found it.
+fn Planner.look_up_given_cells(edit self, obstacle: Size) {
+  shape = @footprints.cells_of(obstacle)
+  @cache.add_moves(@map.index, shape, @footprints.given_cells(), edit @moves_found)
 }
 
 // Takes an obstacle off the table, if it's there.
@@ -116,16 +114,13 @@ pub fn Planner.remove(edit self, obstacle: Int) fails PlanError {
   claim never allocates
   tested claim succeeds == (0 <= obstacle < old @obstacle_count())
 
-  // The obstacle blocks nothing now, and the others block what they did.
-  tested claim if succeeds {
-    @blocks.by_obstacle
-      == (old self).blocks.by_obstacle.with_item_at(obstacle, List.filled(@blocks.all.size, u64(0)))
-  }
+  // The obstacle blocks nothing now.
+  tested claim if succeeds { @blocks.by_obstacle[obstacle].all(word => word == 0) }
 
-  // A move stays blocked exactly if another obstacle was blocking it.
+  // A move stays blocked if another obstacle was found to block it.
   tested claim every move: MoveId {
-    if succeeds and move < @map.moves().size {
-      @is_blocked(move) == (old self).is_blocked_by_another(move, obstacle)
+    if move < @map.moves().size and (old self).is_blocked_by_another(move, obstacle) {
+      @is_blocked(move)
     }
   }
 

@@ -141,3 +141,29 @@ test "a planner agrees with plain lists of cells, as obstacles change" (seed: u3
     }
   }
 }
+
+// Boxes slide over each other, and two sensors see parts of them, so cells keep changing owners.
+test "obstacles that overlap block exactly their cells' moves, whichever goes first" (seed: u32) {
+  var rng = random.new(seed)
+  grid = Grid.new(Point {}, 1.0, 9, 8, 6)
+  sweeps = List.filled_by(90, _ => cube_at(grid, u32(rng.below(432)), F64(rng.below(3))))
+  moves = List.filled(90, Move { from: 0, to: 1, cost: 1 })
+  map = Roadmap.record(grid, [[0.0], [1.0]], moves, id => sweeps[id])
+  var planner = Planner.new(map, 4, cache_size: each(0, 100_000))
+  var obstacles = List.filled(4, List<Cell>())
+  for _ in 0..16 {
+    obstacle = rng.below(4)
+    obstacles[obstacle] = match rng.below(8) {
+      0 => []
+      1 => List.filled_by(120, _ => u32(rng.below(432)))
+      2..=4 => obstacles.flatten().filter(_ => rng.chance(0.4))
+      else => cube_at(grid, u32(rng.below(150)), 3.0)
+    }
+
+    planner.place(obstacle, obstacles[obstacle])
+    occupied = Set.of(obstacles.flatten())
+    for id, sweep in sweeps {
+      expect planner.is_blocked(u32(id)) == sweep.any(cell => occupied.has(cell))
+    }
+  }
+}
