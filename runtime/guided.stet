@@ -4,31 +4,64 @@
 // out of poses almost at once.
 
 import ./bits
+import ./frontier { Frontier }
 import ./landmarks { Bearings, least_cost }
-import ./network { Network, PoseId }
-import ./side { Side, unreached }
+import ./network { Exit, Network, PoseId }
+import ./side { unreached }
 
-// The cheapest cost that has been found so far, and poses that lie on a route with that cost.
-type Meetings { cost: Int = unreached, poses: List<PoseId>, count: Size = 0 }
+// The search from the route's start, or the one from its goal.
+type Direction = Int where 0 <= it <= 1
+
+pub const forward = 0
+pub const backward = 1
+
+// All that the search reads about a pose. It takes 64 bytes, so that it arrives in one fetch.
+data Node {
+  bearings: Bearings,
+  // The cheapest way here that has been found so far, from each end.
+  costs: [Int; 2] = [unreached; 2],
+  first_exit: Size,
+  end_exit: Size,
+}
+
+// A list of poses whose memory is set aside in advance.
+type Poses { room: List<PoseId>, count: Size = 0 }
 
 pub type Guided {
-  bearings: List<Bearings>,
-  // After a search, both sides know the cheapest way to every pose of every cheapest route.
-  pub readonly forward: Side,
-  pub readonly backward: Side,
-  meetings: Meetings,
+  // After a search, both costs are exact for every pose of every cheapest route.
+  nodes: List<Node>,
+  frontiers: [Frontier; 2],
+  // The poses that have a cost, so that the next search needn't clear the others.
+  reached: Poses,
+  // The cheapest cost that has been found so far, and poses that lie on a route with that cost.
+  cheapest: Int = unreached,
+  on_route: Poses,
 }
 
 // The cheapest routes are all the same up to the pose where they part, and from where they rejoin.
 pub data Fork { parting: PoseId, rejoining: PoseId }
 
 pub fn Guided.new(network: Network) -> Guided {
+  bearings = landmarks.survey(network.pose_count, network.moves)
   Guided {
-    bearings: landmarks.survey(network.pose_count, network.moves),
-    forward: Side.new(network.pose_count),
-    backward: Side.new(network.pose_count),
-    meetings: Meetings { poses: List.filled(network.pose_count, u32(0)) },
+    nodes: List.filled_by(network.pose_count, pose => Node {
+      bearings: bearings[pose],
+      first_exit: network.starts[pose],
+      end_exit: network.starts[pose + 1],
+    }),
+    // A pose's exits are only tried once, so a move adds at most one entry, from its cheaper end.
+    frontiers: [Frontier.new(network.moves.size + 1), Frontier.new(network.moves.size + 1)],
+    reached: Poses.new(Int(network.pose_count) + 1),
+    on_route: Poses.new(network.pose_count),
   }
+}
+
+pub inline fn Guided.cost(self, direction: Direction, pose: PoseId) -> Int {
+  @nodes[pose].costs[direction]
+}
+
+inline fn exits_of(network: Network, node: read Node) -> [Exit] {
+  network.exits[node.first_exit..node.end_exit]
 }
 
 // Returns what the cheapest route costs, or none if there's no route.
@@ -39,113 +72,160 @@ pub simd fn Guided.find(
   from: PoseId,
   to: PoseId,
 ) -> Int? {
-  (start, goal) = (@bearings[from], @bearings[to])
-  @forward.start_at(from, priority(0, start, start, goal))
-  @backward.start_at(to, priority(0, goal, goal, start))
-  @meetings.cost = unreached
-  if from == to { @meetings.add(from, 0) }
+  for pose in @reached.all() { @nodes[pose].costs = [unreached; 2] }
+  (@reached.count, @cheapest) = (0, unreached)
 
-  while @forward.queue.size > 0 and @backward.queue.size > 0 {
-    // Any route that hasn't been found yet leaves one frontier and crosses the other.
-    least = @forward.queue.lowest_cost() + @backward.queue.lowest_cost()
-    if (least + 1) >> 1 > @meetings.cost { break }
-    if @forward.queue.size <= @backward.queue.size {
-      advance(edit @forward, @backward, network, blocked, @bearings, start, goal, edit @meetings)
-    } else {
-      advance(edit @backward, @forward, network, blocked, @bearings, goal, start, edit @meetings)
-    }
+  ends = [@nodes[from].bearings, @nodes[to].bearings]
+  bound = least_cost(ends[0], ends[1])
+  var firsts = [from, to]
+  for direction in 0..2 {
+    @frontiers[direction].clear()
+    @frontiers[direction].push(0, firsts[direction])
+    @reach(direction, firsts[direction], 0)
+    network.prefetch_exits(@nodes[firsts[direction]].first_exit)
   }
 
-  if @meetings.cost == unreached { return none }
+  loop {
+    // Any route that hasn't been found yet leaves one frontier and crosses the other.
+    least = bound + Int((@frontiers[forward].floor + @frontiers[backward].floor + 1) >> 1)
+    if least > @cheapest { break }
+
+    side = Int(@frontiers[forward].size > @frontiers[backward].size)
+    @advance(network, blocked, side, firsts[side], ends[side], ends[1 - side], bound)
+    firsts[side] = @frontiers[side].first() else break
+    network.prefetch_exits(@nodes[firsts[side]].first_exit)
+  }
+
+  if @cheapest == unreached { return none }
   @join_sides(network, blocked)
-  @meetings.cost
+  @cheapest
 }
 
-// A pose's priorities on the two sides add up to twice the cost of the route through it, and no
-// move leads to a lower priority. So the search can stop just as it would without the landmarks.
-inline fn priority(cost: Int, pose: Bearings, start: Bearings, goal: Bearings) -> Int {
-  2 * cost + least_cost(pose, goal) - least_cost(pose, start)
-}
-
-// Tries each exit of the first pose in a side's queue.
-inline fn advance(
-  edit side: Side,
-  other: Side,
+// Tries each exit of the first pose in a frontier.
+inline fn Guided.advance(
+  edit self,
   network: Network,
   blocked: [u64],
-  bearings: [Bearings],
+  direction: Direction,
+  pose: PoseId,
   start: Bearings,
   goal: Bearings,
-  edit meetings: Meetings,
+  bound: Int,
 ) {
-  pose = side.queue.pop().pose
-  so_far = side.costs[pose]
-  exits = network.exits_of(pose)
-  for exit in exits {
-    bearings.prefetch(exit.to)
-    side.costs.prefetch(exit.to)
-    other.costs.prefetch(exit.to)
-  }
+  node = @nodes[pose]
+  exits = network.exits[node.first_exit..node.end_exit]
+  for exit in exits { @nodes.prefetch(exit.to) }
+
+  edit frontier = @frontiers[direction]
+  frontier.remove_first()
+  so_far = node.costs[direction]
+  if frontier.floor > u64(priority_of(so_far, node.bearings, start, goal, bound)) { return }
 
   for exit in exits {
     cost = so_far + exit.cost
-    if (cost >= side.costs[exit.to]) | bits.has(blocked, exit.move) { continue }
-    side.offer(exit.to, cost, exit.move, priority(cost, bearings[exit.to], start, goal))
-
-    rest = other.costs[exit.to]
-    if rest <= meetings.cost - cost { meetings.add(exit.to, cost + rest) }
+    if (cost >= @cost(direction, exit.to)) | bits.has(blocked, exit.move) { continue }
+    @reach(direction, exit.to, cost)
+    priority = priority_of(cost, @nodes[exit.to].bearings, start, goal, bound)
+    @frontiers[direction].push(priority, exit.to)
   }
 }
 
-fn Meetings.add(edit self, pose: PoseId, cost: Int) {
-  if cost < @cost { (@cost, @count) = (cost, 0) }
-  @poses[@count] = pose
-  @count += 1
+// A pose's priorities on the two sides add up to twice what the route through it costs beyond the
+// bound between the ends. No move leads to a lower priority, so the search can stop just as it
+// would without the landmarks.
+inline fn priority_of(
+  cost: Int,
+  pose: Bearings,
+  start: Bearings,
+  goal: Bearings,
+  bound: Int,
+) -> Int {
+  2 * cost + (least_cost(pose, goal) - least_cost(pose, start) - bound)
+}
+
+// Records a cheaper way to a pose.
+inline fn Guided.reach(edit self, direction: Direction, pose: PoseId, cost: Int) {
+  edit costs = @nodes[pose].costs
+  rest = costs[1 - direction]
+  @reached.push_if(min(costs[direction], rest) == unreached, pose)
+  costs[direction] = cost
+
+  if rest == unreached or cost + rest > @cheapest { return }
+  if cost + rest < @cheapest { (@cheapest, @on_route.count) = (cost + rest, 0) }
+  @on_route.push_if(true, pose)
 }
 
 // Follows every cheapest route outward from where the sides met on it, and has each side reach the
 // poses that only the other had.
 fn Guided.join_sides(edit self, network: Network, blocked: [u64]) {
-  total = @meetings.cost
   var next = 0
-  while next < @meetings.count {
-    pose = @meetings.poses[next]
+  while next < @on_route.count {
+    node = @nodes[@on_route.room[next]]
     next += 1
-    (before, after) = (@forward.costs[pose], @backward.costs[pose])
-    for exit in network.exits_of(pose) {
-      is_earlier = @forward.costs[exit.to] == before - exit.cost
-      is_later = @backward.costs[exit.to] == after - exit.cost
-      if is_earlier == is_later or bits.has(blocked, exit.move) { continue }
-      if is_earlier and @backward.costs[exit.to] > after + exit.cost {
-        @backward.reach(exit.to, after + exit.cost, exit.move)
-        @meetings.add(exit.to, total)
-      } else if is_later and @forward.costs[exit.to] > before + exit.cost {
-        @forward.reach(exit.to, before + exit.cost, exit.move)
-        @meetings.add(exit.to, total)
+    for exit in exits_of(network, node) {
+      for direction in 0..2 {
+        if @cost(direction, exit.to) != node.costs[direction] - exit.cost { continue }
+        cost = node.costs[1 - direction] + exit.cost
+        if cost < @cost(1 - direction, exit.to) and not bits.has(blocked, exit.move) {
+          @reach(1 - direction, exit.to, cost)
+        }
       }
     }
   }
 }
 
+// Whether an exit from a pose of a cheapest route goes back along such a route, toward one end.
+inline fn Guided.leads_back(
+  self,
+  blocked: [u64],
+  direction: Direction,
+  cost: Int,
+  exit: Exit,
+) -> Bool {
+  @cost(direction, exit.to) == cost - exit.cost and not bits.has(blocked, exit.move)
+}
+
+// Returns the way from a pose of a cheapest route back toward one end, or none at that end.
+pub fn Guided.way_back(
+  self,
+  network: Network,
+  blocked: [u64],
+  direction: Direction,
+  pose: PoseId,
+) -> Exit? {
+  cost = @cost(direction, pose)
+  exits_of(network, @nodes[pose]).first_where(exit => @leads_back(blocked, direction, cost, exit))
+}
+
 // After a search that found a route, returns none if no other is as cheap.
 pub fn Guided.fork(self, network: Network, blocked: [u64]) -> Fork? {
   var fork: Fork? = none
-  for pose in @meetings.poses[..@meetings.count] {
-    (before, after) = (@forward.costs[pose], @backward.costs[pose])
+  for pose in @on_route.all() {
+    [before, after] = @nodes[pose].costs
     var ways_in = 0, ways_out = 0
-    for exit in network.exits_of(pose) {
+    for exit in exits_of(network, @nodes[pose]) {
       is_open = not bits.has(blocked, exit.move)
-      ways_in += Int(is_open & (@forward.costs[exit.to] == before - exit.cost))
-      ways_out += Int(is_open & (@backward.costs[exit.to] == after - exit.cost))
+      ways_in += Int(is_open & (@cost(forward, exit.to) == before - exit.cost))
+      ways_out += Int(is_open & (@cost(backward, exit.to) == after - exit.cost))
     }
 
     if ways_in <= 1 and ways_out <= 1 { continue }
     (parting, rejoining) = (fork?.parting else pose, fork?.rejoining else pose)
     fork = Fork {
-      parting: if before < @forward.costs[parting] { pose } else { parting },
-      rejoining: if before > @forward.costs[rejoining] { pose } else { rejoining },
+      parting: if before < @cost(forward, parting) { pose } else { parting },
+      rejoining: if before > @cost(forward, rejoining) { pose } else { rejoining },
     }
   }
 
   fork
+}
+
+fn Poses.new(capacity: Size) -> Poses { Poses { room: List.filled(capacity, u32(0)) } }
+
+inline fn Poses.all(self) -> [PoseId] { @room[..@count] }
+
+// This takes no branch, so there has to be room for the pose either way.
+inline fn Poses.push_if(edit self, is_wanted: Bool, pose: PoseId) {
+  @room[@count] = pose
+  @count += Int(is_wanted)
 }

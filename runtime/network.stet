@@ -14,8 +14,8 @@ pub type Network {
   pub readonly pose_count: u32,
   pub readonly moves: List<Move>,
   // A pose's exits run from its start to the next pose's.
-  starts: List<Size>,
-  exits: List<Exit>,
+  pub readonly starts: List<Size>,
+  pub readonly exits: List<Exit>,
 }
 
 // A free move is ruled out because it would let a cheapest route go around in circles.
@@ -48,6 +48,11 @@ pub fn Network.new(pose_count: u32, take moves: List<Move>) -> Network {
 
 pub inline fn Network.exits_of(self, pose: PoseId) -> [Exit] {
   @exits[@starts[pose]..@starts[pose + 1]]
+}
+
+// Starts fetching about as many exits as a pose has.
+pub inline fn Network.prefetch_exits(self, first: Size) {
+  for i in 0..3 { @exits.prefetch(first + 5 * i) }
 }
 
 pub fn Move.other_end(self, pose: PoseId) -> PoseId {

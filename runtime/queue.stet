@@ -1,56 +1,54 @@
-// A priority queue of poses. Unlike a Heap, it can lower a pose's cost in place, so it never holds
-// more entries than there are poses, and never allocates.
+// A priority queue of numbered items. Unlike a Heap, it can lower an item's cost in place, so it
+// never holds more entries than there are items, and never allocates.
+//
+// The order in which it gives up equal costs settles ties between routes, so that mustn't change.
 
-import ./network { PoseId }
-
-pub data Entry { cost: Int, pose: PoseId }
+pub data Entry { cost: Int, item: u32 }
 
 pub type Queue {
-  // The first `size` of these are a binary heap, with the lowest cost first.
-  entries: List<Entry>,
+  // From position 1 to `size`, these are a binary heap, with the lowest cost first.
+  costs: List<Int>,
+  items: List<u32>,
   pub readonly size: Size = 0,
-  // Where each pose that's in the queue is among the entries.
+  // Where each item that's in the queue is in the heap.
   positions: List<u32>,
-}
+} where costs.size == items.size
 
-pub fn Queue.new(pose_count: u32) -> Queue {
+pub fn Queue.new(item_count: u32) -> Queue {
   Queue {
-    entries: List.filled(pose_count, Entry { cost: 0, pose: 0 }),
-    positions: List.filled(pose_count, u32(0)),
+    costs: List.filled(Int(item_count) + 1, 0),
+    items: List.filled(Int(item_count) + 1, u32(0)),
+    positions: List.filled(item_count, u32(0)),
   }
 }
 
 pub fn Queue.clear(edit self) { @size = 0 }
 
-pub fn Queue.lowest_cost(self) -> Int {
-  require @size > 0
+// The cheapest item, and then some that are nearly as cheap.
+pub inline fn Queue.first_few(self, count: Size) -> [u32] { @items[1..min(count, @size) + 1] }
 
-  @entries[0].cost
-}
-
-// Adds a pose that isn't in the queue.
-pub fn Queue.push(edit self, entry: Entry) {
+// Adds an item that isn't in the queue.
+pub inline fn Queue.push(edit self, entry: Entry) {
   @size += 1
-  @lift(@size - 1, entry)
+  @lift(@size, entry)
 }
 
-// Lowers the cost of a pose that's in the queue.
-pub fn Queue.lower(edit self, entry: Entry) { @lift(@positions[entry.pose], entry) }
+// Lowers the cost of an item that's in the queue.
+pub inline fn Queue.lower(edit self, entry: Entry) { @lift(@positions[entry.item], entry) }
 
-pub fn Queue.pop(edit self) -> Entry {
+pub inline fn Queue.pop(edit self) -> Entry {
   require @size > 0
 
-  first = @entries[0]
+  first = @entry(1)
+  last = @entry(@size)
   @size -= 1
-  last = @entries[@size]
 
   // The last entry nearly always belongs near the bottom. So the gap is moved all the way down,
   // which takes no unpredictable branch, and the entry is lifted from there.
-  var gap = 0
-  while 2 * gap + 1 < @size {
-    left = 2 * gap + 1
-    child = left + Int((left + 1 < @size) & (@entries[left + 1].cost < @entries[left].cost))
-    @put(gap, @entries[child])
+  var gap = 1
+  while 2 * gap <= @size {
+    child = 2 * gap + Int((2 * gap < @size) & (@costs[2 * gap + 1] < @costs[2 * gap]))
+    @put(gap, @entry(child))
     gap = child
   }
 
@@ -61,17 +59,19 @@ pub fn Queue.pop(edit self) -> Entry {
 // Stores an entry in a gap, or as far above it as its cost calls for.
 inline fn Queue.lift(edit self, start: Int, entry: Entry) {
   var gap = start
-  while gap > 0 {
-    parent = (gap - 1) >> 1
-    if @entries[parent].cost <= entry.cost { break }
-    @put(gap, @entries[parent])
-    gap = parent
+  while gap > 1 and @costs[gap >> 1] > entry.cost {
+    @put(gap, @entry(gap >> 1))
+    gap >>= 1
   }
 
   @put(gap, entry)
 }
 
+inline fn Queue.entry(self, position: Int) -> Entry {
+  Entry { cost: @costs[position], item: @items[position] }
+}
+
 inline fn Queue.put(edit self, position: Int, entry: Entry) {
-  @entries[position] = entry
-  @positions[entry.pose] = u32(position)
+  (@costs[position], @items[position]) = (entry.cost, entry.item)
+  @positions[entry.item] = u32(position)
 }

@@ -11,17 +11,18 @@ test "a Queue agrees with a plain map of costs" (steps: List<Step>) {
         known = model.get(pose)
         if known is some(lowest) and lowest <= cost { continue }
         if known is none {
-          queue.push(Entry { cost, pose })
+          queue.push(Entry { cost, item: pose })
         } else {
-          queue.lower(Entry { cost, pose })
+          queue.lower(Entry { cost, item: pose })
         }
 
         model[pose] = cost
       }
       :pop => if model.values().min() is some(lowest) {
-        expect queue.lowest_cost() == lowest
+        first = queue.first_few(1)[0]
         entry = queue.pop()
-        expect entry.cost == lowest and model.swap_remove(entry.pose) == lowest
+        expect entry.item == first
+        expect entry.cost == lowest and model.swap_remove(entry.item) == lowest
       }
     }
 

@@ -4,10 +4,9 @@
 // the answer is the one that Dijkstra's algorithm from both ends would find, so that it depends
 // only on the network and the blocked moves, and not on how the search is steered.
 
-import ./bits
-import ./guided { Guided }
-import ./network { MoveId, Network, PoseId }
-import ./side { Side, unreached }
+import ./guided { Fork, Guided }
+import ./network { Exit, MoveId, Network, PoseId }
+import ./side { Side }
 
 // Its lists have room for the longest possible route, so that a search can reuse them.
 pub type Route {
@@ -42,65 +41,73 @@ pub fn Search.new(network: Network) -> Search {
 // Returns whether there's a route, and if so leaves the cheapest in `found`.
 pub fn Search.find(edit self, network: Network, blocked: [u64], from: PoseId, to: PoseId) -> Bool {
   cost = @guided.find(network, blocked, from, to) else return false
-  fork = @guided.fork(network, blocked) else {
-    @found.trace(network, @guided.forward, from, @guided.backward)
-    return true
+  choice = if @guided.fork(network, blocked) is some(fork) {
+    @settle(network, blocked, from, to, fork, cost)
+  } else {
+    Choice { middle: from }
   }
 
-  // Dijkstra's algorithm only has to run until its choice is plain. If one side gets past the whole
-  // fork before the two meet, that side has made the choice.
-  @forward.start_at(from, 0)
-  @backward.start_at(to, 0)
-  loop {
-    var meeting: PoseId? = none
-    if @forward.queue.size <= @backward.queue.size {
-      meeting = advance(edit @forward, @backward, network, blocked, cost)
-    } else {
-      meeting = advance(edit @backward, @forward, network, blocked, cost)
-    }
+  // Each half is traced outward from the middle, so the first has to be turned around.
+  (@found.cost, @found.move_count, @found.pose_room[0]) = (cost, 0, choice.middle)
+  @found.follow(pose => if choice.is_before_it {
+    @forward.way_back(network, pose)
+  } else {
+    @guided.way_back(network, blocked, guided.forward, pose)
+  })
 
-    if meeting is some(pose) {
-      @found.trace(network, @forward, pose, @backward)
-    } else if @forward.costs[fork.rejoining] == @guided.forward.costs[fork.rejoining] {
-      @found.trace(network, @forward, fork.rejoining, @guided.backward)
-    } else if @backward.costs[fork.parting] == @guided.backward.costs[fork.parting] {
-      @found.trace(network, @guided.forward, fork.parting, @backward)
-    } else {
-      continue
-    }
+  @found.pose_room[..@found.move_count + 1].reverse()
+  @found.move_room[..@found.move_count].reverse()
+  @found.follow(pose => if choice.is_after_it {
+    @backward.way_back(network, pose)
+  } else {
+    @guided.way_back(network, blocked, guided.backward, pose)
+  })
 
-    return true
-  }
+  true
 }
 
-// Tries each exit of the cheapest pose in a side's queue, until the sides meet on a cheapest route.
-fn advance(
-  edit side: Side,
-  other: Side,
+// A pose on the route, and on which sides of it Dijkstra's algorithm has chosen the way.
+data Choice { middle: PoseId, is_before_it: Bool = false, is_after_it: Bool = false }
+
+// Runs Dijkstra's algorithm only until its choice is plain. If one side gets past the whole fork
+// before the two meet, that side has made the choice.
+fn Search.settle(
+  edit self,
   network: Network,
   blocked: [u64],
+  from: PoseId,
+  to: PoseId,
+  fork: Fork,
   cheapest: Int,
-) -> PoseId? {
-  nearest = side.queue.pop()
-  for exit in network.exits_of(nearest.pose) {
-    cost = nearest.cost + exit.cost
-    if (cost >= side.costs[exit.to]) | bits.has(blocked, exit.move) { continue }
-    side.offer(exit.to, cost, exit.move, cost)
-    if other.costs[exit.to] == cheapest - cost { return exit.to }
-  }
+) -> Choice {
+  @forward.start_at(from)
+  @backward.start_at(to)
+  loop {
+    meeting = if @forward.queue.size <= @backward.queue.size {
+      @forward.advance(@backward, network, blocked, cheapest)
+    } else {
+      @backward.advance(@forward, network, blocked, cheapest)
+    }
 
-  none
+    if meeting is some(middle) {
+      return Choice { middle, is_before_it: true, is_after_it: true }
+    }
+
+    if @forward.costs[fork.rejoining] == @guided.cost(guided.forward, fork.rejoining) {
+      return Choice { middle: fork.rejoining, is_before_it: true }
+    }
+
+    if @backward.costs[fork.parting] == @guided.cost(guided.backward, fork.parting) {
+      return Choice { middle: fork.parting, is_after_it: true }
+    }
+  }
 }
 
-// Becomes the route through a pose that both sides have reached.
-fn Route.trace(edit self, network: Network, forward: Side, middle: PoseId, backward: Side) {
-  // Each half is traced outward from the middle, so the first has to be turned around.
-  edit poses = @pose_room
-  edit moves = @move_room
-  first = forward.trace(network, middle, edit poses, edit moves)
-  poses[..first + 1].reverse()
-  moves[..first].reverse()
-  rest = backward.trace(network, middle, edit poses[first..], edit moves[first..])
-  @move_count = first + rest
-  @cost = forward.costs[middle] + backward.costs[middle]
+// Adds moves at the route's end, for as long as `next` gives a way on from there.
+fn Route.follow(edit self, next: fn(PoseId) -> Exit?) {
+  while next(@pose_room[@move_count]) is some(exit) {
+    @move_room[@move_count] = exit.move
+    @move_count += 1
+    @pose_room[@move_count] = exit.to
+  }
 }

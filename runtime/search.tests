@@ -2,6 +2,7 @@ import random
 import ../tests/plain { PlainMove }
 import ../tests/plain_search { PlainRoute, plain_route }
 import ./network { Move }
+import ./bits
 
 fn network_of(pose_count: u32, moves: [PlainMove]) -> Network {
   Network.new(pose_count, moves.map(move => Move {
