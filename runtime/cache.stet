@@ -7,6 +7,7 @@
 import hint
 import masks
 import ./bits { Word }
+import ./bundles { Bundle, bundle_size }
 import ./grid { Cell, Grid }
 import ./index { Index }
 import ./inward { Inward }
@@ -24,39 +25,48 @@ type Bounds = [u32; whole + 2]
 
 data Lookup { cell: Cell, list: u8 }
 
-// Lookups are made this many at a time, so that their waits for memory overlap.
+// Lookups are made this many at a time, and then their bundles are read this many at a time, so
+// that the waits for memory overlap.
 const batch_size = 256
+const queue_size = 1_024
+
+// How many bundles ahead of the one that's being read are being fetched.
+const lead = 24
 
 pub type Cache {
   inward: Inward,
   bounds: List<Bounds>,
   // The lists are stored one after another from position 1, and are all dropped when this is full.
-  words: List<Word>,
+  bundles: List<Bundle>,
   used: Size = 1,
   // The cells whose list 0 is known to be empty.
   adds_nothing: List<u64>,
   // Working memory. `moves` and `is_touched` are zeros between calls.
   batch: List<Lookup>,
+  queue: List<u32>,
   moves: List<u64>,
   is_touched: List<u8>,
   neighbors_moves: List<[u64; 4]>,
+  words: List<Word>,
 }
 
 // Unpacking a cell may store its five lists and the whole lists of three neighbors.
-fn most_words_for_a_cell(word_count: Size) -> Int { 8 * word_count + 1 }
+fn most_for_a_cell(word_count: Size) -> Int { 8 * bundles.most_for(word_count) }
 
 pub fn Cache.new(grid: Grid, index: Index, move_count: Size, byte_size: Size) -> Cache {
   word_count = bits.words_for(move_count)
-  capacity = max(byte_size / 12, 1 + most_words_for_a_cell(word_count))
+  capacity = max(byte_size / 64, 1 + most_for_a_cell(word_count))
   Cache {
     inward: Inward.new(grid, index),
     bounds: List.filled(grid.cell_count, [u32(0); whole + 2]),
-    words: List.filled(min(capacity, u32.max_value()), Word.new(0, 0)),
+    bundles: List.filled(min(capacity, 1 << 31), Bundle {}),
     adds_nothing: bits.empty(grid.cell_count),
     batch: List.filled(batch_size + 64, Lookup { cell: 0, list: 0 }),
+    queue: List.filled(queue_size + bundles.most_for(word_count) + lead + 8, u32(0)),
     moves: List.filled(word_count, u64(0)),
     is_touched: List.filled(word_count.round_up(64), u8(0)),
     neighbors_moves: List.filled(word_count, [u64(0); 4]),
+    words: List.filled(word_count + 2 * bundle_size, Word.new(0, 0)),
   }
 }
 
@@ -95,31 +105,61 @@ pub simd fn Cache.add_moves(
 }
 
 simd fn Cache.add_batch(edit self, index: Index, count: Size, edit moves: [u64]) {
-  for lookup in @batch[..count] {
-    @words.prefetch(@bounds[lookup.cell][lookup.list])
-    @words.prefetch(Int(@bounds[lookup.cell][lookup.list]) + 5)
-  }
-
+  var queued = 0
   for i in 0..count {
     Lookup { cell, list } = @batch[i]
-    if @bounds[cell][list + 1] == 0 { @unpack(index, cell, list) }
-    for word in list_in(@words, @bounds[cell], list) { moves[word.at] |= word.bits() }
+    if @bounds[cell][list + 1] == 0 or queued >= queue_size {
+      // Unpacking may drop the lists that are in the queue.
+      @add_queue(replace(edit queued, 0), edit moves)
+      @unpack(index, cell, list)
+    }
+
+    // Nearly every list is done in one pass, which may write past its end.
+    (start, end) = (@bounds[cell][list], @bounds[cell][list + 1])
+    var next = start
+    loop {
+      edit slots = @queue[queued + (next - start)..][..8]
+      for k in 0..8 { slots[k] = next + u32(k) }
+      next += 8
+      if next >= end { break }
+    }
+
+    queued += end - start
+  }
+
+  @add_queue(queued, edit moves)
+}
+
+simd fn Cache.add_queue(self, count: Size, edit moves: [u64]) {
+  queue = @queue[..count + lead]
+  for i in 0..min(count, lead) { @bundles.prefetch(queue[i]) }
+  for i in 0..count {
+    @bundles.prefetch(queue[i + lead])
+    @bundles[queue[i]].each_word((at, found) => moves[at] |= found)
   }
 }
 
-inline fn list_in(words: [Word], bounds: read Bounds, list: u8) -> [Word] {
-  words[bounds[list]..bounds[list + 1]]
+inline fn each_word_in(all: [Bundle], bounds: read Bounds, list: u8, visit: fn(Int, u64)) {
+  for bundle in all[bounds[list]..bounds[list + 1]] { bundle.each_word(visit) }
 }
 
 fn Cache.unpack(edit self, index: Index, cell: Cell, list: u8) {
   hint.no_inline()
-  if @words.size - @used < most_words_for_a_cell(@moves.size) {
+  if @bounds[cell][list + 1] > 0 { return }
+  if @bundles.size - @used < most_for_a_cell(@moves.size) {
     @bounds.fill([0; whole + 2])
     @used = 1
   }
 
   @unpack_whole(index, cell)
   if list != whole { @unpack_differences(index, cell) }
+}
+
+// Stores the first `count` of `words` as one of a cell's lists.
+inline fn Cache.store(edit self, cell: Cell, list: Int, count: Size) {
+  @bounds[cell][list] = u32(@used)
+  @used = bundles.pack(edit @words, count, edit @bundles, @used)
+  @bounds[cell][list + 1] = u32(@used)
 }
 
 inline fn Cache.has_whole(self, cell: Cell) -> Bool { @bounds[cell][whole + 1] > 0 }
@@ -131,10 +171,10 @@ simd fn Cache.unpack_whole(edit self, index: Index, cell: Cell) {
   var next: Cell? = cell
   while next is some(link) {
     if @has_whole(link) {
-      for word in list_in(@words, @bounds[link], whole) {
-        @moves[word.at] ^= word.bits()
-        @is_touched[word.at] = 1
-      }
+      each_word_in(@bundles, @bounds[link], whole, (at, mask) => {
+        @moves[at] ^= mask
+        @is_touched[at] = 1
+      })
 
       break
     }
@@ -148,54 +188,47 @@ simd fn Cache.unpack_whole(edit self, index: Index, cell: Cell) {
     next = base
   }
 
-  var end = @used
+  var count = 0
   for first in 0..@is_touched.size by 64 {
     edit flags = @is_touched[first..first + 64]
     var rest = masks.bitmask_x64(k => flags[k] != 0)
-    if rest == 0 { continue }
     flags.fill(0)
     while rest != 0 {
       at = first + masks.first_set_bit(rest)
       rest = masks.clear_first_set_bit(rest)
       found = replace(edit @moves[at], 0)
-      @words[end] = Word.new(u32(at), found)
-      end += Int(found != 0)
+      @words[count] = Word.new(u32(at), found)
+      count += Int(found != 0)
     }
   }
 
-  @bounds[cell][whole] = u32(@used)
-  @bounds[cell][whole + 1] = u32(end)
-  @used = end
+  @store(cell, whole, count)
 }
 
 // Works out lists 0 to 3 from the whole lists of a cell and its neighbors.
 simd fn Cache.unpack_differences(edit self, index: Index, cell: Cell) {
-  for word in list_in(@words, @bounds[cell], whole) { @neighbors_moves[word.at] = [0; 4] }
+  each_word_in(@bundles, @bounds[cell], whole, (at, _) => @neighbors_moves[at] = [0; 4])
   for axis in 0..3 {
     neighbor = @inward.neighbor(cell, axis) else continue
     @unpack_whole(index, neighbor)
-    for word in list_in(@words, @bounds[neighbor], whole) {
-      @neighbors_moves[word.at][axis] = word.bits()
-    }
+    each_word_in(@bundles, @bounds[neighbor], whole, (at, theirs) => {
+      @neighbors_moves[at][axis] |= theirs
+    })
   }
 
-  var end = @used
-  @bounds[cell][0] = u32(end)
   for list in 0..4 {
-    for position in @bounds[cell][whole]..@bounds[cell][whole + 1] {
-      word = @words[position]
-      var own = word.bits()
+    var count = 0
+    each_word_in(@bundles, @bounds[cell], whole, (at, ours) => {
+      var own = ours
       for axis in 0..3 {
-        if list != axis + 1 { own &= ~@neighbors_moves[word.at][axis] }
+        if list != axis + 1 { own &= ~@neighbors_moves[at][axis] }
       }
 
-      @words[end] = Word.new(word.at, own)
-      end += Int(own != 0)
-    }
+      @words[count] = Word.new(u32(at), own)
+      count += Int(own != 0)
+    })
 
-    @bounds[cell][list + 1] = u32(end)
+    @store(cell, list, count)
+    if list == 0 and count == 0 { bits.add(edit @adds_nothing, cell) }
   }
-
-  if list_in(@words, @bounds[cell], 0).is_empty() { bits.add(edit @adds_nothing, cell) }
-  @used = end
 }
