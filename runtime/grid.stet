@@ -92,30 +92,49 @@ pub fn Grid.cells_in_box(self, low: Point, high: Point) -> List<Cell> fails Grid
   // An empty list for a bad reading would hide an obstacle.
   if not (low.x <= high.x and low.y <= high.y and low.z <= high.z) { fail GridError.bad_box }
 
-  var cells = List<Cell>()
-  each_in_box(self, low, high, (cell, _) => cells.push(cell))
+  [columns, rows, layers] = @spans(low, high)
+  width = columns.end - columns.first
+  var cells = List.filled(width * (rows.end - rows.first) * (layers.end - layers.first), u32(0))
+  var next = 0
+  for layer in layers.first..layers.end {
+    for row in rows.first..rows.end {
+      first = (layer * @rows + row) * @columns + columns.first
+      for i, edit cell in cells[next..next + width] { cell = u32(first + i) }
+      next += width
+    }
+  }
+
   cells
 }
 
 // Calls visit with each of a box's cells, and that cell's center.
 pub inline fn each_in_box(grid: Grid, low: Point, high: Point, visit: fn(Cell, Point)) {
-  corner = grid.corner
-  (first_column, end_column) = grid.span(low.x - corner.x, high.x - corner.x, grid.columns)
-  (first_row, end_row) = grid.span(low.y - corner.y, high.y - corner.y, grid.rows)
-  (first_layer, end_layer) = grid.span(low.z - corner.z, high.z - corner.z, grid.layers)
-  for layer in first_layer..end_layer {
-    for row in first_row..end_row {
+  [columns, rows, layers] = grid.spans(low, high)
+  for layer in layers.first..layers.end {
+    for row in rows.first..rows.end {
       row_start = (layer * grid.rows + row) * grid.columns
-      for column in first_column..end_column {
+      for column in columns.first..columns.end {
         visit(u32(row_start + column), grid.center_at(column, row, layer))
       }
     }
   }
 }
 
-// Returns the range of cells along one axis that an interval meets, measured from the corner.
-fn Grid.span(self, low: F64, high: F64, extent: Extent) -> (Int, Int) {
+// A range of cells along one axis, which doesn't include its end.
+pub data Span { first: Int, end: Int }
+
+// Returns the columns, the rows and the layers that a box meets.
+internal inline fn Grid.spans(self, low: Point, high: Point) -> [Span; 3] {
+  [
+    @span(low.x - @corner.x, high.x - @corner.x, @columns),
+    @span(low.y - @corner.y, high.y - @corner.y, @rows),
+    @span(low.z - @corner.z, high.z - @corner.z, @layers),
+  ]
+}
+
+// The interval is measured from the corner.
+inline fn Grid.span(self, low: F64, high: F64, extent: Extent) -> Span {
   first = (low / @cell_size).floor()
   end = (high / @cell_size).floor() + 1.0
-  (first.to_int_clamped(0, extent), end.to_int_clamped(0, extent))
+  Span { first: first.to_int_clamped(0, extent), end: end.to_int_clamped(0, extent) }
 }

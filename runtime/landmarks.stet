@@ -36,8 +36,8 @@ simd fn spread(moves: [Move], is_backward: Bool, edit all: [Bearings]) -> Bool {
     cost = u16(min(move.cost, u16.max_value()))
     var from = all[move.from], to = all[move.to]
     for k in 0..landmark_count {
-      ceiling = min(from[k], to[k]).saturating_add(cost)
-      changes[k] |= max(from[k], to[k]).saturating_sub(ceiling)
+      ceiling = min(min(from[k], to[k]), u16.max_value() - cost) + cost
+      changes[k] |= (from[k] ^ min(from[k], ceiling)) | (to[k] ^ min(to[k], ceiling))
       (from[k], to[k]) = (min(from[k], ceiling), min(to[k], ceiling))
     }
 

@@ -65,12 +65,13 @@ fn read_contents(edit input: Cursor) -> Roadmap {
   angles = input.bytes(angles_size).load_le64s(word => F64.from_bits(word))
   if not angles.all(angle => angle.is_finite()) { fail LoadError.damaged }
 
-  var moves = List<Move>()
-  for _ in 0..move_count {
-    move = Move { from: input.le32(), to: input.le32(), cost: input.le32() }
-    if not network.is_valid(move, pose_count) { fail LoadError.damaged }
-    moves.push(move)
-  }
+  move_bytes = input.bytes(12 * Int(move_count))
+  moves = List.filled_by(move_count, id => {
+    fields = move_bytes.chunk(id, 12)
+    Move { from: fields.load_le32(0), to: fields.load_le32(4), cost: fields.load_le32(8) }
+  })
+
+  if not moves.all(move => network.is_valid(move, pose_count)) { fail LoadError.damaged }
 
   starts = input.bytes(4 * (grid.cell_count + 1)).load_le32s(start => start)
   Roadmap {

@@ -12,13 +12,14 @@
 // A real arm's runs are mostly short and close together, so most take one byte. No byte's run
 // crosses a multiple of 64, so each byte changes one word of a bit set, with no branch.
 
-// What a byte means. The mask has a bit for each number in the run.
-data Step { gap: u32, length: u8, mask: u64 }
+// What a byte means. Its span is its gap and its run together, and the mask has a bit for each
+// number in the run.
+data Step { span: u32, length: u8, mask: u64 }
 
 const steps: [Step; 256] = all_steps()
 
 fn all_steps() -> [Step; 256] {
-  var all = [Step { gap: 0, length: 0, mask: 0 }; 256]
+  var all = [Step { span: 0, length: 0, mask: 0 }; 256]
   for byte, edit step in all {
     n = byte / 4
     (gap, length) = match n {
@@ -28,7 +29,7 @@ fn all_steps() -> [Step; 256] {
       else => (1 << (n - 36), 0)
     }
 
-    step = Step { gap: u32(gap), length: u8(length), mask: u64((i128(1) << length) - 1) }
+    step = Step { span: u32(gap + length), length: u8(length), mask: u64((i128(1) << length) - 1) }
   }
 
   all
@@ -74,7 +75,7 @@ pub fn Runs.packed(self) -> List<u8> {
       from = max(position, start)
       byte = next_byte(from - position, min(end - from, 64 - from % 64))
       out.push(u8(byte))
-      position += Int(steps[byte].gap) + steps[byte].length
+      position += steps[byte].span
     }
   }
 
@@ -91,15 +92,17 @@ fn next_byte(gap: Int, length: Int) -> Int {
 
 // Whether bytes from outside are a packed set of numbers that are all below a limit.
 pub fn is_valid(packed: [u8], limit: u32) -> Bool {
-  var position = 0
+  last = packed.last() else return true
+
+  // A run crosses a multiple of 64 if it starts before the word in which it ends.
+  var position = 0, crossings = 0
   for byte in packed {
-    step = steps[byte]
-    start = position + step.gap
-    position = start + step.length
-    if start >= limit or position > limit or start % 64 + step.length > 64 { return false }
+    position += steps[byte].span
+    crossings |= ((position - 1) & 63) + 1 - steps[byte].length
   }
 
-  true
+  // Positions only rise, so the last byte is the one that could pass the limit.
+  crossings >= 0 and position <= limit and position - steps[last].length < limit
 }
 
 // Adds the members of a packed set to a bit set.
@@ -117,7 +120,8 @@ pub inline fn each_word(packed: [u8], word_count: Size, visit: fn(Int, u64)) {
   var position = 0
   for byte in packed {
     step = steps[byte]
-    start = position + step.gap
+    position += step.span
+    start = position - step.length
     (word, shift) = (start >> 6, start & 63)
 
     // With `require is_valid(…)` in place of this, every lookup would read its bytes twice.
@@ -126,6 +130,5 @@ pub inline fn each_word(packed: [u8], word_count: Size, visit: fn(Int, u64)) {
     }
 
     visit(word, step.mask <<% shift)
-    position = start + step.length
   }
 }

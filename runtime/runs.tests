@@ -82,3 +82,27 @@ test "a set is valid only if it stays below the limit, and no run crosses a word
   expect not is_valid([0b111110_11], 100)
   expect not is_valid([16 << 2], 64)
 }
+
+test "any bytes are judged as they would be one at a time" (packed: List<u8>, slack: u8) {
+  var position = 0, highest = -1, crosses = false
+  for byte in packed {
+    (n, low) = (Int(byte) / 4, Int(byte) % 4)
+    length = if low > 0 { low } else if n < 16 { 4 * (n + 1) } else { 0 }
+    position += if low > 0 {
+      n
+    } else if n < 16 {
+      0
+    } else if n < 48 {
+      64 * (n - 15)
+    } else {
+      1 << (n - 36)
+    }
+
+    crosses = crosses or position % 64 + length > 64
+    highest = position + max(length - 1, 0)
+    position += length
+  }
+
+  limit = u32((position + slack % 3 - 1).clamp(0, u32.max_value()))
+  expect is_valid(packed, limit) == (highest < limit and not crosses)
+}
