@@ -91,18 +91,63 @@ fn next_byte(gap: Int, length: Int) -> Int {
 }
 
 // Whether bytes from outside are a packed set of numbers that are all below a limit.
-pub fn is_valid(packed: [u8], limit: u32) -> Bool {
+pub simd fn is_valid(packed: [u8], limit: u32) -> Bool {
   last = packed.last() else return true
 
-  // A run crosses a multiple of 64 if it starts before the word in which it ends.
-  var position = 0, crossings = 0
-  for byte in packed {
+  var position = 0, at = 0
+  while at + lanes <= packed.size {
+    position += span_of_lanes(packed[at..at + lanes], u8(position & 63)) else return false
+    at += lanes
+  }
+
+  for byte in packed[at..] {
     position += steps[byte].span
-    crossings |= ((position - 1) & 63) + 1 - steps[byte].length
+    if ((position - steps[byte].length) & 63) + steps[byte].length > 64 { return false }
   }
 
   // Positions only rise, so the last byte is the one that could pass the limit.
-  crossings >= 0 and position <= limit and position - steps[last].length < limit
+  position <= limit and position - steps[last].length < limit
+}
+
+const lanes = 32
+
+// Returns the total span of some bytes, or none if a run crosses a multiple of 64. The first byte
+// is read from a position that's `phase` past such a multiple.
+inline fn span_of_lanes(bytes: [u8], phase: u8) -> Int? {
+  require bytes.size == lanes
+
+  // A gap is either under 64 or a whole number of words.
+  var lengths = [u8(0); lanes], spans = [u8(0); lanes]
+  for k in 0..lanes {
+    (n, low) = (bytes[k] >> 2, bytes[k] & 3)
+    lengths[k] = if low > 0 { low } else if n < 16 { 4 * (n & 15) + 4 } else { 0 }
+    spans[k] = (if low > 0 { n } else { 0 }) + lengths[k]
+  }
+
+  var words = u32(0), rest = u16(0)
+  for k in 0..lanes { rest += spans[k] }
+  for k in 0..lanes {
+    n = if bytes[k] & 3 == 0 { u32(bytes[k] >> 2) } else { 0 }
+    words += if n >= 48 { u32(1) << (n - 42) } else { max(n, 15) - 15 }
+  }
+
+  // Only each run's end within its word matters, so these sums wrap.
+  ends = add_earlier(add_earlier(add_earlier(add_earlier(add_earlier(spans, 1), 2), 4), 8), 16)
+  var farthest = u8(0)
+  for k in 0..lanes {
+    farthest = max(farthest, ((ends[k] +% phase -% lengths[k]) & 63) + lengths[k])
+  }
+
+  if farthest > 64 { none } else { 64 * Int(words) + rest }
+}
+
+inline fn add_earlier(row: [u8; lanes], distance: Int) -> [u8; lanes] {
+  var sums = row
+  for k in 0..lanes {
+    sums[k] +%= if k >= distance { row[k - distance] } else { 0 }
+  }
+
+  sums
 }
 
 // Adds the members of a packed set to a bit set.

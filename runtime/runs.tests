@@ -1,3 +1,4 @@
+import random
 import ./bits
 
 // Generated sets are described by stretches that are alternately left out and included, so that
@@ -83,7 +84,8 @@ test "a set is valid only if it stays below the limit, and no run crosses a word
   expect not is_valid([16 << 2], 64)
 }
 
-test "any bytes are judged as they would be one at a time" (packed: List<u8>, slack: u8) {
+// Compares is_valid with a plain reading of the format, for a limit near the set's end.
+fn expect_plain_verdict(packed: [u8], slack: u8) {
   var position = 0, highest = -1, crosses = false
   for byte in packed {
     (n, low) = (Int(byte) / 4, Int(byte) % 4)
@@ -105,4 +107,25 @@ test "any bytes are judged as they would be one at a time" (packed: List<u8>, sl
 
   limit = u32((position + slack % 3 - 1).clamp(0, u32.max_value()))
   expect is_valid(packed, limit) == (highest < limit and not crosses)
+}
+
+test "any bytes are judged as they would be one at a time" (packed: List<u8>, slack: u8) {
+  expect_plain_verdict(packed, slack)
+}
+
+test "so is a long set, with any byte put into it" (seed: u32) {
+  var rng = random.new(seed), runs = Runs.new(), next = 0
+  for _ in 0..60 {
+    next += rng.below(1 << rng.below(14))
+    for _ in 0..1 + rng.below(1 << rng.below(6)) { runs.push(u32(replace(edit next, next + 1))) }
+  }
+
+  packed = runs.packed()
+  expect is_valid(packed, u32(next)) and not is_valid(packed, u32(next - 1))
+
+  // The bytes after the new one are gaps of 64, so that only it can cross a word.
+  for byte in 0..256 {
+    at = rng.below(packed.size)
+    expect_plain_verdict(concat([packed[..at], [u8(byte)], [u8(16 << 2); 32]]), u8(rng.below(3)))
+  }
 }
