@@ -112,7 +112,9 @@ internal fn Arm.travel(self, link: Int, from: [F64], to: [F64]) -> F64 {
   travel
 }
 
-fn Joint.milliseconds(self, from: F64, to: F64) -> F64 { (to - from).abs() * 1_000.0 / @speed }
+internal fn Joint.milliseconds(self, from: F64, to: F64) -> F64 {
+  (to - from).abs() * 1_000.0 / @speed
+}
 
 // How far the end of a joint's own link is from its axis.
 internal fn Joint.swing(self) -> F64 {

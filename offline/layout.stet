@@ -7,6 +7,7 @@ import ../runtime/planner { Planner }
 import ../runtime/roadmap { Roadmap, default_max_chain }
 import ./arm { Arm }
 import ./clearance { is_move_clear, is_pose_clear }
+import ./nearest { Tree }
 import ./order
 import ./sweep { swept_cells }
 
@@ -116,9 +117,10 @@ fn mirrored_digits(number: Int, base: Int) -> F64 {
 }
 
 fn join_neighbors(arm: Arm, grid: Grid, poses: [List<F64>], neighbors: u16) -> List<Move> {
+  tree = Tree.new(arm, poses)
   moves_of_pose = parallel.filled_by(poses.size, pose => {
     var moves = List<Move>()
-    for move in cheapest_moves(arm, poses, u32(pose), tries_per_neighbor * Int(neighbors)) {
+    for move in cheapest_moves(arm, tree, poses, u32(pose), tries_per_neighbor * Int(neighbors)) {
       if moves.size == neighbors { break }
       if is_move_clear(arm, grid, poses[move.from], poses[move.to]) { moves.push(move) }
     }
@@ -134,16 +136,13 @@ fn join_neighbors(arm: Arm, grid: Grid, poses: [List<F64>], neighbors: u16) -> L
 }
 
 // Returns the moves to a pose's nearest others, cheapest first. Each starts at its lower pose.
-fn cheapest_moves(arm: Arm, poses: [List<F64>], pose: PoseId, count: Size) -> List<Move> {
-  var moves = List<Move>()
-  for other in 0..u32(poses.size) {
-    if other == pose { continue }
-    cost = arm.cost(poses[pose], poses[other])
-    if moves.size == count and moves.last() is some(dearest) and dearest.cost <= cost { continue }
-    move = Move { from: min(pose, other), to: max(pose, other), cost }
-    moves.insert(moves.partition_point(kept => kept.cost <= cost), move)
-    moves.truncate(count)
-  }
-
-  moves
+fn cheapest_moves(
+  arm: Arm,
+  tree: Tree,
+  poses: [List<F64>],
+  pose: PoseId,
+  count: Size,
+) -> List<Move> {
+  tree.nearest(arm, pose, poses[pose], count)
+    .map(other => Move { from: min(pose, other.pose), to: max(pose, other.pose), cost: other.cost })
 }

@@ -23,9 +23,10 @@ test "the stations come first, and every pose and move is one that the arm can m
 test "a pose's nearest others are found, cheapest first" {
   poses: List<List<F64>> = [[90.0], [0.0], [9.0], [-45.0], [18.0], [-9.0]]
   arm = Arm.new(Point {}, [joint(:z, Point {})])
-  expect cheapest_moves(arm, poses, 2, 3).map(move => (move.from, move.to, move.cost))
+  tree = Tree.new(arm, poses)
+  expect cheapest_moves(arm, tree, poses, 2, 3).map(move => (move.from, move.to, move.cost))
     == [(1, 2, 100), (2, 4, 100), (2, 5, 200)]
-  expect cheapest_moves(arm, poses, 2, 0) == []
+  expect cheapest_moves(arm, tree, poses, 2, 0) == []
 }
 
 test "poses are spread by halves, thirds and fifths of the joints' ranges" {
