@@ -1,7 +1,7 @@
 // A jointed arm: where its links are in a pose, and how far and how fast they move.
 
 import ../runtime/grid { Point, is_in_range, max_length }
-import ./vectors { length, plus, times }
+import ./vectors { Segment, length, plus, times }
 
 // Ten turns either way. The work of checking a move grows with how far its joints turn.
 const max_angle = 3_600.0
@@ -75,10 +75,30 @@ pub fn Arm.points(self, pose: [F64]) -> List<Point> { @points_between(pose, pose
 pub fn Arm.points_between(self, from: [F64], to: [F64], fraction: F64) -> List<Point> {
   require from.size == @joints.size, to.size == @joints.size
 
-  // Where the current link's own x, y and z axes point.
-  var frame = [Point { x: 1.0 }, Point { y: 1.0 }, Point { z: 1.0 }]
   var points = List.filled(@joints.size + 1, @base)
-  for i, joint in @joints {
+  @each_end(@joints.size, from, to, fraction, (link, end) => points[link + 1] = end)
+  points
+}
+
+// The same, for just the two ends of one link.
+internal fn Arm.line_between(self, link: Size, from: [F64], to: [F64], fraction: F64) -> Segment {
+  var line = Segment { from: @base, to: @base }
+  @each_end(link + 1, from, to, fraction, (_, end) => line = Segment { from: line.to, to: end })
+  line
+}
+
+// Calls visit with the far end of each of the first few links.
+inline fn Arm.each_end(
+  self,
+  count: Size,
+  from: [F64],
+  to: [F64],
+  fraction: F64,
+  visit: fn(Int, Point),
+) {
+  // Where the current link's own x, y and z axes point.
+  var frame = [Point { x: 1.0 }, Point { y: 1.0 }, Point { z: 1.0 }], end = @base
+  for i, joint in @joints[..count] {
     angle = (from[i] + (to[i] - from[i]) * fraction).to_radians()
     (sin, cos) = (angle.sin(), angle.cos())
     (u, v) = ((Int(joint.axis) + 1) % 3, (Int(joint.axis) + 2) % 3)
@@ -87,10 +107,9 @@ pub fn Arm.points_between(self, from: [F64], to: [F64], fraction: F64) -> List<P
     frame[u] = turned_u
 
     level = plus(times(frame[0], joint.link.x), times(frame[1], joint.link.y))
-    points[i + 1] = plus(points[i], plus(level, times(frame[2], joint.link.z)))
+    end = plus(end, plus(level, times(frame[2], joint.link.z)))
+    visit(i, end)
   }
-
-  points
 }
 
 // A move's cost: the milliseconds that its slowest joint needs, rounded up, and at least 1.

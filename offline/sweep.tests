@@ -1,5 +1,6 @@
 import random
 import ../runtime/grid { Point }
+import ./arm { Joint }
 import ../tests/arms { joint, random_arm, random_point_of, random_pose, small_grid }
 
 test "a needle's quarter turn sweeps a quarter of a disk" {
@@ -62,4 +63,49 @@ test "a sweep has no cell that the arm stays well away from, and none twice" (se
       false
     })
   }
+}
+
+// Asks may_touch about every cell near each position of each link.
+fn plain_sweep(arm: Arm, grid: Grid, from: [F64], to: [F64]) -> List<Cell> {
+  var cells = Set<Cell>()
+  for link, each in arm.joints {
+    travel = arm.travel(link, from, to)
+    steps = 1 + ((travel / (max_step * grid.cell_size)).to_int() else panic("travel is bounded"))
+    reach = each.radius + travel / F64(2 * steps) + rounding_margin * grid.cell_size
+    for step in 0..=steps {
+      points = arm.points_between(from, to, F64(step) / F64(steps))
+      line = Segment { from: points[link], to: points[link + 1] }
+      (low, high) = line.bounds(reach)
+      for cell in grid.cells_in_box(low, high) {
+        if may_touch(line, reach, grid.center(cell), grid.cell_size) { cells.add(cell) }
+      }
+    }
+  }
+
+  cells.keys().sorted()
+}
+
+test "a sweep is exactly the plain one, even for a tiny arm far from the origin" (seed: u32) {
+  var rng = random.new(seed)
+  (size, far) = each((1.0, 0.0), (0.0001, 999_000.0), (500.0, -300_000.0))
+  joints = random_arm(edit rng).joints
+    .map(each => Joint { ..each, link: times(each.link, size), radius: each.radius * size })
+
+  arm = Arm.new(Point { x: far, y: far, z: far }, joints)
+  corner = far - 100.0 * size
+  grid = Grid.new(Point { x: corner, y: corner, z: corner }, 12.0 * size, 19, 17, 15)
+  from = random_pose(arm, edit rng)
+  to = from.map(angle => angle * 0.9)
+  expect swept_cells(arm, grid, from, to) == plain_sweep(arm, grid, from, to)
+}
+
+test "a cell at the very edge of a link's reach is decided as may_touch decides it" {
+  grid = Grid.new(Point {}, 10.0, 9, 9, 1)
+  line = Segment { from: Point { x: 5.0, y: 5.0, z: 5.0 }, to: Point { x: 15.0, y: 5.0, z: 5.0 } }
+
+  // The cell is 30 along and 40 across from the line's end, and sticks out 7 toward it.
+  nudge = each(-1e-9, 1e-9)
+  var swept = bits.empty(grid.cell_count + 64)
+  mark_cells(grid, line, 43.0 + nudge, edit swept)
+  expect bits.has(swept, 4 * 9 + 4) == (nudge > 0.0)
 }

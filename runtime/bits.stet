@@ -1,5 +1,7 @@
 // Sets of small numbers, kept as one bit each in memory that the caller has set aside.
 
+import masks
+
 // A set is a whole number of lines, and a line is as many words as are handled at once.
 pub const line_size = 8
 
@@ -21,6 +23,26 @@ pub inline fn add_each(edit set: [u64], members: [u32]) {
 pub inline fn window(set: [u64], position: Int) -> u64 {
   (low, high) = (set.get(position >> 6) else 0, set.get((position >> 6) + 1) else 0)
   (low >> (position & 63)) | ((high <<% 1) <<% (63 - (position & 63)))
+}
+
+// Adds the members whose bits are set in a window that starts at any position.
+pub inline fn add_window(edit set: [u64], position: Size, members: u64) {
+  set[position >> 6] |= members <<% (position & 63)
+  set[(position >> 6) + 1] |= (members >> 1) >> (63 - (position & 63))
+}
+
+pub simd fn members(set: [u64]) -> List<u32> {
+  var all = List.filled(set.sum(word => word.count_ones()), u32(0)), count = 0
+  for at, word in set {
+    var rest = word
+    while rest != 0 {
+      all[count] = u32(64 * at + masks.first_set_bit(rest))
+      rest = masks.clear_first_set_bit(rest)
+      count += 1
+    }
+  }
+
+  all
 }
 
 // One word of a set, and its position there. Its bits are kept as bytes so that it takes only 12.

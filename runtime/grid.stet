@@ -75,14 +75,14 @@ pub fn Grid.center(self, cell: Cell) -> Point {
   require cell < @cell_count
 
   (column, row, layer) = @coordinates(cell)
-  @center_at(column, row, layer)
+  center_at(self, column, row, layer)
 }
 
-fn Grid.center_at(self, column: Int, row: Int, layer: Int) -> Point {
+pub fn center_at(grid: Grid, column: Int, row: Int, layer: Int) -> Point {
   Point {
-    x: @corner.x + (F64(column) + 0.5) * @cell_size,
-    y: @corner.y + (F64(row) + 0.5) * @cell_size,
-    z: @corner.z + (F64(layer) + 0.5) * @cell_size,
+    x: grid.corner.x + (F64(column) + 0.5) * grid.cell_size,
+    y: grid.corner.y + (F64(row) + 0.5) * grid.cell_size,
+    z: grid.corner.z + (F64(layer) + 0.5) * grid.cell_size,
   }
 }
 
@@ -92,7 +92,7 @@ pub fn Grid.cells_in_box(self, low: Point, high: Point) -> List<Cell> fails Grid
   // An empty list for a bad reading would hide an obstacle.
   if not (low.x <= high.x and low.y <= high.y and low.z <= high.z) { fail GridError.bad_box }
 
-  [columns, rows, layers] = @spans(low, high)
+  [columns, rows, layers] = spans(self, low, high)
   width = columns.end - columns.first
   var cells = List.filled(width * (rows.end - rows.first) * (layers.end - layers.first), u32(0))
   var next = 0
@@ -107,28 +107,15 @@ pub fn Grid.cells_in_box(self, low: Point, high: Point) -> List<Cell> fails Grid
   cells
 }
 
-// Calls visit with each of a box's cells, and that cell's center.
-pub inline fn each_in_box(grid: Grid, low: Point, high: Point, visit: fn(Cell, Point)) {
-  [columns, rows, layers] = grid.spans(low, high)
-  for layer in layers.first..layers.end {
-    for row in rows.first..rows.end {
-      row_start = (layer * grid.rows + row) * grid.columns
-      for column in columns.first..columns.end {
-        visit(u32(row_start + column), grid.center_at(column, row, layer))
-      }
-    }
-  }
-}
-
 // A range of cells along one axis, which doesn't include its end.
 pub data Span { first: Int, end: Int }
 
 // Returns the columns, the rows and the layers that a box meets.
-internal inline fn Grid.spans(self, low: Point, high: Point) -> [Span; 3] {
+pub inline fn spans(grid: Grid, low: Point, high: Point) -> [Span; 3] {
   [
-    @span(low.x - @corner.x, high.x - @corner.x, @columns),
-    @span(low.y - @corner.y, high.y - @corner.y, @rows),
-    @span(low.z - @corner.z, high.z - @corner.z, @layers),
+    grid.span(low.x - grid.corner.x, high.x - grid.corner.x, grid.columns),
+    grid.span(low.y - grid.corner.y, high.y - grid.corner.y, grid.rows),
+    grid.span(low.z - grid.corner.z, high.z - grid.corner.z, grid.layers),
   ]
 }
 
