@@ -4,6 +4,7 @@
 // packed set of moves. With no base, that's the cell's own set. Otherwise it's the moves that sweep
 // exactly one of the cell and that neighbor, whose entry may be a difference too.
 
+import parallel
 import ./bits
 import ./grid { Cell, Grid }
 import ./runs { Runs }
@@ -30,34 +31,50 @@ fn strides_of(grid: Grid) -> [u32; 4] { [0, 1, u32(grid.columns), u32(grid.colum
 pub fn Index.pack(grid: Grid, move_count: u32, moves_of_cell: [Runs], max_chain: u8) -> Index {
   require moves_of_cell.size == grid.cell_count
 
+  // An entry's size with each base. A neighbor that's outside the grid gets the cell's own size.
   strides = strides_of(grid)
-  var starts: List<u32> = [0], entries = List<u8>()
-  var chain_lengths = List.filled(grid.cell_count, u8(0))
-  for cell, moves in moves_of_cell {
-    var best = moves.packed(), best_base = Base.no_base
-    if not best.is_empty() {
-      (column, row, layer) = grid.coordinates(u32(cell))
-      neighbors = [
-        (Base.previous_column, column),
-        (Base.previous_row, row),
-        (Base.previous_layer, layer),
-      ]
-      for (base, coordinate) in neighbors {
-        neighbor = cell - strides[Int(base)]
-        if coordinate == 0 or chain_lengths[neighbor] >= max_chain { continue }
-        difference = moves.difference(moves_of_cell[neighbor]).packed()
-        if difference.size < best.size {
-          (best, best_base) = (difference, base)
-          chain_lengths[cell] = chain_lengths[neighbor] + 1
-        }
-      }
-
-      entries.push(u8(Int(best_base)))
-      entries.extend(best)
+  sizes = parallel.filled_by(grid.cell_count, cell => {
+    moves = moves_of_cell[cell]
+    var each = [moves.packed_size(); 4]
+    if moves.is_empty() or max_chain == 0 { return each }
+    (column, row, layer) = grid.coordinates(u32(cell))
+    for axis, coordinate in [column, row, layer] {
+      if coordinate == 0 { continue }
+      each[axis + 1] = moves.difference(moves_of_cell[cell - strides[axis + 1]]).packed_size()
     }
 
-    starts.push(u32.of(entries.size) else fail TooLarge {})
+    each
+  })
+
+  var starts: List<u32> = [0], bases = List.filled(grid.cell_count, Base.no_base)
+  var chain_lengths = List.filled(grid.cell_count, u8(0))
+  for cell, size in sizes {
+    for base in Base.all {
+      neighbor = cell - strides[Int(base)]
+      if size[Int(base)] >= size[Int(bases[cell])] or chain_lengths[neighbor] >= max_chain {
+        continue
+      }
+
+      (bases[cell], chain_lengths[cell]) = (base, chain_lengths[neighbor] + 1)
+    }
+
+    length = if moves_of_cell[cell].is_empty() { 0 } else { 1 + size[Int(bases[cell])] }
+    starts.push(u32.of(starts[cell] + length) else fail TooLarge {})
   }
+
+  var entries = List.filled(starts[grid.cell_count], u8(0))
+  parallel.parts(edit entries, starts.map(start => Int(start)), (cell, edit entry) => {
+    if entry.is_empty() { return }
+    (moves, base) = (moves_of_cell[cell], Int(bases[cell]))
+    entry[0] = u8(base)
+    packed = if base == 0 {
+      moves.packed()
+    } else {
+      moves.difference(moves_of_cell[cell - strides[base]]).packed()
+    }
+
+    entry[1..].copy_from(packed)
+  })
 
   Index { move_count, strides, starts, entries }
 }

@@ -6,6 +6,7 @@ import parallel
 
 part roadmap_file
 
+import ./bits { Word }
 import ./grid { Cell, Grid, Point }
 import ./index { Index }
 import ./network { Move, MoveId, Network, PoseId }
@@ -14,8 +15,10 @@ import ./runs { Runs }
 // A longer chain of differences makes the index smaller, and an obstacle's edge slower to look up.
 pub const default_max_chain = 8
 
-// Sweeps are worked out this many at a time, since they take far more memory than the index does.
-const batch_size = 512
+// Sweeps are worked out this many at a time, so that few are held in memory, and each core takes a
+// share of them at a time. Both are multiples of 64.
+const batch_size = 8_192
+const share_size = 256
 
 // A case that holds a number has the position of the pose or the move that's at fault.
 pub type RecordError = bad_pose(Int) | bad_move(Int) | bad_sweep(Int) | too_large
@@ -65,12 +68,14 @@ pub fn Roadmap.record(
 
   var moves_of_cell = List.filled(grid.cell_count, Runs.new())
   for first in 0..moves.size by batch_size {
-    sweeps = parallel.filled_by(min(batch_size, moves.size - first), i => sweep(u32(first + i)))
-    for i, cells in sweeps {
-      for cell in cells {
-        if cell >= grid.cell_count { fail :bad_sweep(first + i) }
-        moves_of_cell[cell].push(u32(first + i))
-      }
+    end = min(first + batch_size, moves.size)
+    shares = parallel.filled_by((end - first).ceil_div(share_size), share => {
+      start = first + share * share_size
+      words_by_cell(grid, start, min(start + share_size, end), sweep)
+    })
+
+    for share in shares {
+      for (cell, word) in share { moves_of_cell[cell].push_word(word) }
     }
   }
 
@@ -81,6 +86,36 @@ pub fn Roadmap.record(
     network: Network.new(pose_count, copy moves),
     index: Index.pack(grid, move_count, moves_of_cell, max_chain) catch _ { fail :too_large },
   }
+}
+
+// Turns the sweeps of a range of moves around. For each 64 moves in turn, it lists the cells that
+// any of them sweeps, with the word that says which do.
+fn words_by_cell(
+  grid: Grid,
+  first: Size,
+  end: Size,
+  sweep: pure fn(MoveId) -> List<Cell>,
+) -> List<(Cell, Word)> fails RecordError {
+  var found = List<(Cell, Word)>()
+  var swept = List<Cell>()
+  var word_of = List.filled(grid.cell_count, u64(0))
+  for move in first..end {
+    for cell in sweep(u32(move)) {
+      if cell >= grid.cell_count { fail :bad_sweep(move) }
+      if word_of[cell] == 0 { swept.push(cell) }
+      word_of[cell] |= u64(1) << (move & 63)
+    }
+
+    if move & 63 == 63 or move == end - 1 {
+      for cell in swept {
+        found.push((cell, Word.new(u32(move >> 6), replace(edit word_of[cell], 0))))
+      }
+
+      swept.clear()
+    }
+  }
+
+  found
 }
 
 pub fn Roadmap.pose_count(self) -> u32 { @network.pose_count }

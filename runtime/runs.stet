@@ -12,6 +12,9 @@
 // A real arm's runs are mostly short and close together, so most take one byte. No byte's run
 // crosses a multiple of 64, so each byte changes one word of a bit set, with no branch.
 
+import masks
+import ./bits { Word }
+
 // What a byte means. Its span is its gap and its run together, and the mask has a bit for each
 // number in the run.
 data Step { span: u32, length: u8, mask: u64 }
@@ -35,51 +38,76 @@ fn all_steps() -> [Step; 256] {
   all
 }
 
-// A set, as the numbers at which its runs start and end, in rising order. A run doesn't include its
-// end, so [2, 5, 9, 10] is the set of 2, 3, 4 and 9.
-pub type Runs { edges: List<u32> = [] }
+// A set, as those words of its bit set that have a member, in rising order.
+pub type Runs { words: List<Word> = [] }
 
 pub fn Runs.new() -> Runs { Runs {} }
 
 // Adds a number, which can't be lower than any that's there.
 pub fn Runs.push(edit self, number: u32) {
-  if edit @edges.last() is some(end) and end >= number {
-    if end > number + 1 { panic("numbers are pushed in order") }
-    end = number + 1
+  @push_word(Word.new(number >> 6, u64(1) << (number & 63)))
+}
+
+// Adds the members of a word, which can't come before any word that's there.
+pub fn Runs.push_word(edit self, word: Word) {
+  if edit @words.last() is some(last) and last.at >= word.at {
+    if last.at > word.at { panic("numbers are pushed in order") }
+    last = Word.new(word.at, last.bits() | word.bits())
   } else {
-    @edges.extend([number, number + 1])
+    @words.push(word)
   }
 }
 
-// Returns the numbers that are in exactly one of the two sets. Its edges are likewise those that
-// just one of them has.
+pub fn Runs.is_empty(self) -> Bool { @words.is_empty() }
+
+// Returns the numbers that are in exactly one of the two sets.
 pub fn Runs.difference(self, other: Runs) -> Runs {
-  var edges = List<u32>(), i = 0, j = 0
-  while i < @edges.size and j < other.edges.size {
-    (ours, theirs) = (@edges[i], other.edges[j])
-    if ours != theirs { edges.push(min(ours, theirs)) }
-    i += Int(ours <= theirs)
-    j += Int(theirs <= ours)
+  var words = List<Word>(), i = 0, j = 0
+  words.reserve(@words.size + other.words.size)
+  while i < @words.size and j < other.words.size {
+    (ours, theirs) = (@words[i], other.words[j])
+    at = min(ours.at, theirs.at)
+    members = (if ours.at == at { ours.bits() } else { 0 })
+      ^ (if theirs.at == at { theirs.bits() } else { 0 })
+    if members != 0 { words.push(Word.new(at, members)) }
+    i += Int(ours.at == at)
+    j += Int(theirs.at == at)
   }
 
-  edges.extend(@edges[i..])
-  edges.extend(other.edges[j..])
-  Runs { edges }
+  words.extend(@words[i..])
+  words.extend(other.words[j..])
+  Runs { words }
 }
 
 pub fn Runs.packed(self) -> List<u8> {
-  var out = List<u8>(), position = 0
-  for i in 0..@edges.size by 2 {
-    (start, end) = (Int(@edges[i]), Int(@edges[i + 1]))
-    while position < end {
-      from = max(position, start)
-      byte = next_byte(from - position, min(end - from, 64 - from % 64))
-      out.push(u8(byte))
-      position += steps[byte].span
+  var out = List<u8>()
+  @each_byte(byte => out.push(byte))
+  out
+}
+
+pub fn Runs.packed_size(self) -> Size {
+  var size = 0
+  @each_byte(_ => size += 1)
+  size
+}
+
+inline fn Runs.each_byte(self, visit: fn(u8)) {
+  var position = 0
+  for word in @words {
+    // These have a bit for each run's first number, and for its last.
+    var firsts = word.bits() & ~(word.bits() <<% 1), lasts = word.bits() & ~(word.bits() >> 1)
+    while firsts != 0 {
+      start = 64 * Int(word.at) + firsts.trailing_zeros()
+      end = 64 * Int(word.at) + lasts.trailing_zeros() + 1
+      (firsts, lasts) = (masks.clear_first_set_bit(firsts), masks.clear_first_set_bit(lasts))
+      while position < end {
+        from = max(position, start)
+        byte = u8(next_byte(from - position, end - from))
+        visit(byte)
+        position += steps[byte].span
+      }
     }
   }
-
-  out
 }
 
 // Chooses a byte that covers as much as it can of a gap and the run after it.

@@ -44,7 +44,7 @@ test "the format, worked by hand" {
 }
 
 test "pushing the last number again changes nothing" {
-  expect runs_of([2, 2, 3, 3, 9, 9]).edges == [2, 4, 9, 10]
+  expect runs_of([2, 2, 3, 3, 9, 9]).packed() == runs_of([2, 3, 9]).packed()
 }
 
 test "a packed set adds exactly its members" (ours: Stretches, theirs: Stretches) {
