@@ -67,7 +67,7 @@ pub fn lay_out(arm: Arm, grid: Grid, stations: [List<F64>], layout: Layout = Lay
     panic("a network that's laid out here is valid")
   }
 
-  var planner = Planner.new(map, 0)
+  var planner = Planner.new(map, 0, cache_size: 0)
   for i in 1..stations.size {
     route = planner.route(0, u32(i)) catch _ { panic("every station is a pose") }
     if route is none { fail :station_cut_off(i) }

@@ -5,6 +5,7 @@
 import ./bits { Word }
 
 pub const bundle_size = 6
+pub const bundle_bytes = 64
 
 // A word's position in the set is the base plus its offset. A spare word has no bits.
 pub data Bundle {

@@ -7,7 +7,7 @@
 import hint
 import masks
 import ./bits { Word }
-import ./bundles { Bundle, bundle_size }
+import ./bundles { Bundle, bundle_bytes, bundle_size }
 import ./grid { Cell, Grid }
 import ./index { Index }
 import ./inward { Inward }
@@ -53,9 +53,20 @@ pub type Cache {
 // Unpacking a cell may store its five lists and the whole lists of three neighbors.
 fn most_for_a_cell(word_count: Size) -> Int { 8 * bundles.most_for(word_count) }
 
+// About how many bytes all the cells would take. Refilling the cache is slow, and memory that's
+// never written costs little.
+pub fn ample_size(index: Index) -> Size {
+  var swept_cells = 0
+  for cell in 0..index.cell_count() {
+    swept_cells += Int(index.starts[cell] < index.starts[cell + 1])
+  }
+
+  3 * index.entries.size + 5 * bundle_bytes * swept_cells
+}
+
 pub fn Cache.new(grid: Grid, index: Index, move_count: Size, byte_size: Size) -> Cache {
   word_count = bits.words_for(move_count)
-  capacity = max(byte_size / 64, 1 + most_for_a_cell(word_count))
+  capacity = max(byte_size / bundle_bytes, 1 + most_for_a_cell(word_count))
   Cache {
     inward: Inward.new(grid, index),
     bounds: List.filled(grid.cell_count, [u32(0); whole + 2]),

@@ -37,11 +37,16 @@ pub type Planner {
 // Starts with an empty table, and sets aside all the memory that planning will need. The obstacles
 // are numbered from 0, and each takes one bit for every move and two for every cell.
 //
-// The cells that obstacles have been in are kept unpacked, in up to cache_size bytes. That's three
-// times the index's size unless you choose. A smaller cache gives the same answers, more slowly.
+// The cells that obstacles have been in are kept unpacked, in up to cache_size bytes. Unless you
+// choose, that's enough for most of the grid. A smaller cache gives the same answers, more slowly.
 pub fn Planner.new(take map: Roadmap, obstacle_count: Size, cache_size: Size? = none) -> Planner {
   Planner {
-    cache: Cache.new(map.grid, map.index, map.moves().size, cache_size else (3 * map.index_size())),
+    cache: Cache.new(
+      map.grid,
+      map.index,
+      map.moves().size,
+      cache_size else cache.ample_size(map.index),
+    ),
     footprints: Footprints.new(obstacle_count, map.grid.cell_count),
     blocks: Blocks.new(obstacle_count, map.moves().size),
     moves_found: bits.empty(map.moves().size),
