@@ -21,6 +21,8 @@ pub fn Tree.new(arm: Arm, poses: [List<F64>]) -> Tree {
 }
 
 fn divide(arm: Arm, poses: [List<F64>], edit order: [PoseId], edit split_at: [Split]) {
+  claim terminates
+
   if order.size <= leaf_size { return }
   spreads = List.filled_by(arm.joints.size, joint => {
     var low = F64.infinity(), high = -F64.infinity()
@@ -61,6 +63,9 @@ fn Tree.search(
   end: Size,
   edit found: List<Neighbor>,
 ) {
+  claim terminates
+  decreases max(end - first, 0)
+
   if end - first <= leaf_size {
     for i in first..end {
       other = Neighbor { cost: arm.cost(angles, @angles.chunk(i, angles.size)), pose: @order[i] }
@@ -77,14 +82,17 @@ fn Tree.search(
 
   middle = first + (end - first) / 2
   Split { joint, angle } = @split_at[middle]
-  halves = [(first, middle), (middle, end)]
-  near = Int(angles[joint] >= angle)
+  (near, far) = if angles[joint] < angle {
+    ((first, middle), (middle, end))
+  } else {
+    ((middle, end), (first, middle))
+  }
 
   // allow(deep-input): each call has half of the poses, so it goes fewer than 64 deep.
-  @search(arm, pose, angles, count, halves[near].0, halves[near].1, edit found)
+  @search(arm, pose, angles, count, near.0, near.1, edit found)
   least = arm.joints[joint].milliseconds(angles[joint], angle)
   if found.size < count or least <= F64(found[count - 1].cost) {
-    @search(arm, pose, angles, count, halves[1 - near].0, halves[1 - near].1, edit found)
+    @search(arm, pose, angles, count, far.0, far.1, edit found)
   }
 }
 

@@ -63,24 +63,41 @@ pub simd fn drain_into(edit from: [u64], edit to: [u64]) {
 }
 
 pub inline fn line_at(set: [u64], at: Size) -> Line {
+  claim every k in 0..line_size { result[k] == set[at + k] }
+
   words = set[at..at + line_size]
   var line = [u64(0); line_size]
   for k in 0..line_size { line[k] = words[k] }
   line
 }
 
+// Whether a line that was taken from a set at some position has a member of that set.
+pub spec fn line_has(line: Line, at: Size, member: u32) -> Bool {
+  (line[Int(member >> 6) - at] >> (member & 63)) & 1 == 1
+}
+
 pub inline fn store_line(edit set: [u64], at: Size, line: Line) {
+  claim every i in 0..set.size {
+    set[i] == if at <= i < at + line_size { line[i - at] } else { (old set)[i] }
+  }
+
   edit words = set[at..at + line_size]
   for k in 0..line_size { words[k] = line[k] }
 }
 
 pub inline fn either(a: Line, b: Line) -> Line {
+  claim every k in 0..line_size { result[k] == a[k] | b[k] }
+
   var line = a
   for k in 0..line_size { line[k] |= b[k] }
   line
 }
 
 pub inline fn is_same_line(a: Line, b: Line) -> Bool {
+  claim if result {
+    every k in 0..line_size { a[k] == b[k] }
+  }
+
   var difference = u64(0)
   for k in 0..line_size { difference |= a[k] ^ b[k] }
   difference == 0

@@ -3,15 +3,16 @@
 // Each obstacle has its own bit set of moves that it blocks, so there are no counts that could
 // drift. An obstacle's moves are close together, so most of each set is passed over.
 
-import ./bits { line_size }
+import ./bits { Line, line_size }
 
 pub type Blocks {
   pub readonly by_obstacle: List<List<u64>>,
   // The moves that at least one obstacle blocks.
   pub readonly all: List<u64>,
 }
+  claim @all.size % line_size == 0
   claim every set in @by_obstacle { set.size == @all.size }
-  tested claim every move: u32 {
+  claim every move: u32 {
     if move < 64 * @all.size {
       bits.has(@all, move) == any set in @by_obstacle { bits.has(set, move) }
     }
@@ -25,31 +26,102 @@ pub fn Blocks.new(obstacle_count: Size, move_count: Size) -> Blocks {
 // Replaces the moves that one obstacle blocks, and empties the set that they came in.
 pub simd fn Blocks.replace(edit self, obstacle: Size, edit moves: [u64]) {
   require obstacle < @by_obstacle.size, moves.size == @all.size
-  tested claim @by_obstacle == (old @by_obstacle).with_item_at(obstacle, old moves)
+  claim @by_obstacle == (old @by_obstacle).with_item_at(obstacle, old moves)
 
-  for at in 0..moves.size by line_size {
+  for line_number in 0..moves.size / line_size {
+    invariant @has_same_others_as(old self, obstacle)
+    invariant every i in 0..moves.size {
+      if i < line_number * line_size {
+        @by_obstacle[obstacle][i] == (old moves)[i]
+      } else {
+        moves[i] == (old moves)[i]
+      }
+    }
+
+    at = line_number * line_size
     line = bits.line_at(moves, at)
     bits.store_line(edit moves, at, [0; line_size])
-    if bits.is_same_line(line, bits.line_at(@by_obstacle[obstacle], at)) { continue }
-
-    bits.store_line(edit @by_obstacle[obstacle], at, line)
-    var blocked = line
-    for set in @by_obstacle { blocked = bits.either(blocked, bits.line_at(set, at)) }
-    bits.store_line(edit @all, at, blocked)
+    if not bits.is_same_line(line, bits.line_at(@by_obstacle[obstacle], at)) {
+      @replace_line(obstacle, at, line)
+    }
   }
 }
 
 // Adds to the moves that one obstacle blocks, and empties the set that they came in.
 pub simd fn Blocks.add(edit self, obstacle: Size, edit moves: [u64]) {
   require obstacle < @by_obstacle.size, moves.size == @all.size
+  claim @has_same_others_as(old self, obstacle)
+  claim every i in 0..@all.size { @all[i] == (old @all)[i] | (old moves)[i] }
+
+  for line_number in 0..moves.size / line_size {
+    invariant @has_same_others_as(old self, obstacle)
+    invariant every i in 0..moves.size {
+      if i < line_number * line_size {
+        @all[i] == (old @all)[i] | (old moves)[i]
+      } else {
+        moves[i] == (old moves)[i] and @all[i] == (old @all)[i]
+      }
+    }
+
+    at = line_number * line_size
+    line = bits.line_at(moves, at)
+    if not bits.is_same_line(line, [0; line_size]) {
+      bits.store_line(edit moves, at, [0; line_size])
+      @add_line(obstacle, at, line)
+    }
+  }
+}
+
+spec fn Blocks.has_same_others_as(self, earlier: Blocks, obstacle: Size) -> Bool {
+  @all.size == earlier.all.size
+    and @by_obstacle.size == earlier.by_obstacle.size
+    and every other in 0..@by_obstacle.size {
+      other == obstacle or @by_obstacle[other] == earlier.by_obstacle[other]
+    }
+}
+
+inline fn Blocks.replace_line(edit self, obstacle: Size, at: Size, line: Line) {
+  require obstacle < @by_obstacle.size, at + line_size <= @all.size
+  claim @has_same_others_as(old self, obstacle)
+  claim every i in 0..@all.size {
+    @by_obstacle[obstacle][i]
+      == if at <= i < at + line_size { line[i - at] } else { (old @by_obstacle)[obstacle][i] }
+  }
+
+  bits.store_line(edit @by_obstacle[obstacle], at, line)
+  bits.store_line(edit @all, at, union_at(@by_obstacle, at))
+}
+
+inline fn union_at(sets: [List<u64>], at: Size) -> Line {
+  proved require every set in sets { at + line_size <= set.size }
+  claim every move: u32 {
+    if at <= move >> 6 < at + line_size {
+      bits.line_has(result, at, move) == any set in sets { bits.has(set, move) }
+    }
+  }
+
+  var union = [u64(0); line_size]
+  for done, set in sets {
+    invariant every move: u32 {
+      if at <= move >> 6 < at + line_size {
+        bits.line_has(union, at, move) == any i in 0..done { bits.has(sets[i], move) }
+      }
+    }
+
+    union = bits.either(union, bits.line_at(set, at))
+  }
+
+  union
+}
+
+inline fn Blocks.add_line(edit self, obstacle: Size, at: Size, line: Line) {
+  require obstacle < @by_obstacle.size, at + line_size <= @all.size
+  claim @has_same_others_as(old self, obstacle)
+  claim every i in 0..@all.size {
+    @all[i] == if at <= i < at + line_size { (old @all)[i] | line[i - at] } else { (old @all)[i] }
+  }
 
   edit set = @by_obstacle[obstacle]
-  for at in 0..moves.size by line_size {
-    line = bits.line_at(moves, at)
-    if bits.is_same_line(line, [0; line_size]) { continue }
-
-    bits.store_line(edit moves, at, [0; line_size])
-    bits.store_line(edit set, at, bits.either(line, bits.line_at(set, at)))
-    bits.store_line(edit @all, at, bits.either(line, bits.line_at(@all, at)))
-  }
+  bits.store_line(edit set, at, bits.either(line, bits.line_at(set, at)))
+  bits.store_line(edit @all, at, bits.either(line, bits.line_at(@all, at)))
 }

@@ -68,14 +68,14 @@ spec fn Planner.is_blocked_by_another(self, move: MoveId, obstacle: Int) -> Bool
 // repeat, come in any order, and overlap other obstacles. If this fails, nothing has changed.
 pub fn Planner.place(edit self, obstacle: Int, cells: [Cell]) fails PlanError {
   claim never allocates
-  tested claim fails
+  claim fails
     == (not (0 <= obstacle < old @obstacle_count())
       or cells.any(cell => cell >= old @map.grid.cell_count))
-  tested claim if fails { identical(self, old self) }
+  claim if fails { identical(self, old self) }
 
   // What the other obstacles were found to block is still blocked.
-  tested claim @obstacle_count() == old @obstacle_count()
-  tested claim every move: MoveId {
+  claim @obstacle_count() == old @obstacle_count()
+  claim every move: MoveId {
     if move < @map.moves().size and (old self).is_blocked_by_another(move, obstacle) {
       @is_blocked(move)
     }
@@ -93,8 +93,25 @@ pub fn Planner.place(edit self, obstacle: Int, cells: [Cell]) fails PlanError {
   }
 
   @blocks.replace(obstacle, edit @moves_found)
+  @hand_over_left_cells(obstacle)
+}
+
+// Has the other obstacles look up the cells of theirs that one has just left.
+fn Planner.hand_over_left_cells(edit self, obstacle: Size) {
+  require obstacle < @obstacle_count()
+  claim @obstacle_count() == old @obstacle_count() and @blocks.all.size == old @blocks.all.size
+  claim @blocks.by_obstacle[obstacle] == (old self).blocks.by_obstacle[obstacle]
+  claim every move: MoveId {
+    if move < @map.moves().size and (old self).is_blocked(move) { @is_blocked(move) }
+  }
 
   for other in 0..@obstacle_count() {
+    invariant @blocks.by_obstacle[obstacle] == (old self).blocks.by_obstacle[obstacle]
+    invariant every move: MoveId {
+      if move < @map.moves().size and (old self).is_blocked(move) { bits.has(@blocks.all, move) }
+    }
+
+    if other == obstacle { continue }
     @footprints.take_over(other)
     if @footprints.given_cells().is_empty() { continue }
     @look_up_given_cells(other)
@@ -117,19 +134,24 @@ fn Planner.look_up_given_cells(edit self, obstacle: Size) {
 // Takes an obstacle off the table, if it's there.
 pub fn Planner.remove(edit self, obstacle: Int) fails PlanError {
   claim never allocates
-  tested claim succeeds == (0 <= obstacle < old @obstacle_count())
+  claim succeeds == (0 <= obstacle < old @obstacle_count())
 
   // The obstacle blocks nothing now.
-  tested claim if succeeds { @blocks.by_obstacle[obstacle].all(word => word == 0) }
+  claim if succeeds { @blocks.by_obstacle[obstacle].all(word => word == 0) }
 
   // A move stays blocked if another obstacle was found to block it.
-  tested claim every move: MoveId {
+  claim every move: MoveId {
     if move < @map.moves().size and (old self).is_blocked_by_another(move, obstacle) {
       @is_blocked(move)
     }
   }
 
-  @place(obstacle, [])
+  if not (0 <= obstacle < @obstacle_count()) { fail :no_such_obstacle(obstacle) }
+
+  @footprints.move(obstacle, [])
+  @moves_found.fill(0)
+  @blocks.replace(obstacle, edit @moves_found)
+  @hand_over_left_cells(obstacle)
 }
 
 pub fn Planner.is_blocked(self, move: MoveId) -> Bool {
