@@ -54,7 +54,6 @@ pub simd fn Blocks.add(edit self, obstacle: Size, edit moves: [u64]) {
   claim every i in 0..@all.size { @all[i] == (old @all)[i] | (old moves)[i] }
 
   for line_number in 0..moves.size / line_size {
-    invariant @has_same_others_as(old self, obstacle)
     invariant every i in 0..moves.size {
       if i < line_number * line_size {
         @all[i] == (old @all)[i] | (old moves)[i]

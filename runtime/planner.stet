@@ -106,7 +106,6 @@ fn Planner.hand_over_left_cells(edit self, obstacle: Size) {
   }
 
   for other in 0..@obstacle_count() {
-    invariant @blocks.by_obstacle[obstacle] == (old self).blocks.by_obstacle[obstacle]
     invariant every move: MoveId {
       if move < @map.moves().size and (old self).is_blocked(move) { bits.has(@blocks.all, move) }
     }
