@@ -59,6 +59,13 @@ fn main() {
     // Some obstacles have holes, as a sensor's readings do, and some are taken away.
     share = [1.0, 0.1, 1.0, 0.5, 0.0][frame % 5]
     obstacles[frame % 4] = grid.cells_in_box(low, high).filter(_ => rng.chance(share))
+
+    // Some also lie on the others, as a reading of known boxes does.
+    if frame % 3 == 1 {
+      on_others = obstacles.flatten().filter(_ => rng.chance(0.6))
+      obstacles[frame % 4].append(on_others)
+    }
+
     planner.place(frame % 4, obstacles[frame % 4])
 
     var is_occupied = List.filled(grid.cell_count, false), open_moves = List<Move>()

@@ -1,8 +1,10 @@
 // Tests the whole package, from an arm's description to its route, against the real geometry.
 
-import armindex { Layout, Planner, Point }
+import armindex { Arm, Joint, Layout, Planner, Point }
 import random
 import ./arms { random_point_of, small_arm, small_grid }
+import ./plain { PlainMove }
+import ./plain_search { PlainRoute, plain_route }
 
 fn is_inside(point: Point, low: Point, high: Point) -> Bool {
   low.x <= point.x <= high.x and low.y <= point.y <= high.y and low.z <= point.z <= high.z
@@ -41,4 +43,38 @@ test "an arm that follows its route touches neither the box nor the table" {
 
   // A planner that never found a route would pass the rest of this test.
   expect detours >= 10
+}
+
+// The arm is so fast that its moves cost only a few milliseconds, and so many routes tie.
+test "in a laid-out network, each route is the very one that the plain search finds" {
+  set_time_limit(120s)
+  arm = Arm.new(Point {}, small_arm().joints.map(joint => Joint { ..joint, speed: 3_000.0 }))
+  map = armindex.lay_out(arm, small_grid(), [], Layout { pose_count: 150, neighbors: 6 })
+  var planner = Planner.new(map, 1), rng = random.new(1), routes = 0
+  for _ in 0..10 {
+    planner.place(0, List.filled_by(6, _ => u32(rng.below(map.grid.cell_count))))
+    model = List.filled_by(map.moves().size, id => {
+      move = map.moves()[id]
+      PlainMove {
+        from: move.from,
+        to: move.to,
+        cost: move.cost,
+        is_blocked: planner.is_blocked(u32(id)),
+      }
+    })
+
+    for _ in 0..20 {
+      (from, to) = (u32(rng.below(150)), u32(rng.below(150)))
+      expected = plain_route(150, model, from, to)
+      route = planner.route(from, to) else {
+        expect expected is none
+        continue
+      }
+
+      expect expected == PlainRoute { cost: route.cost, poses: route.poses(), moves: route.moves() }
+      routes += 1
+    }
+  }
+
+  expect routes >= 50
 }
