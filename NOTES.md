@@ -1,7 +1,7 @@
 # Notes
 
 ## Open questions about the spec
-- **Does "a small controller" mean a microcontroller?** Stet has no 32-bit target yet, so it's taken to mean a small 64-bit board. Planning uses whole numbers only, and all of its memory is set aside at the start.
+- **Does "a small controller" mean a microcontroller?** Stet has no 32-bit target yet, so it's taken to mean a small 64-bit board. Planning uses whole numbers only, and all of its memory is set aside at the start. Speed comes before memory, so by default that includes a cache of about four times the index's size, which is only written as it's used.
 - **What does "cheapest" measure?** It's taken to be time: the milliseconds that the slowest joint needs, added up over the route's moves.
 - **Where does a route start if the arm is partway through a move?** Routes run between the network's poses, so the caller has to finish the move or back out of it first.
 
@@ -18,7 +18,7 @@
 - A move can be made in either direction, at the same cost. A cost is at least 1, and includes no time for speeding up or slowing down.
 - A sweep includes both of the move's poses, so there's no route into or out of a pose that an obstacle touches.
 - The route from a pose to itself has no moves and costs 0, whatever is occupied.
-- If several routes are the cheapest, the same roadmap and blocked moves always give the same one.
+- If several routes are the cheapest, the same roadmap and blocked moves always give the same one, whatever was asked before. It's the one that tests/plain_search.tests finds.
 - A sweep errs on the safe side. It may include a cell that the arm only comes near, but none whose center stays 1.12 cells away.
 - A link is a rod with rounded ends. Anything that the arm carries has to fit within its last link.
 - Rule 5 has two exceptions. A link's end that never moves is part of the mount, and may rest on the table. And two links aren't checked against each other if they meet at a joint, or if the links between them are at most 0.5 mm longer than their two radii together, so the joints' limits have to keep those apart.
@@ -27,4 +27,5 @@
 - Joints turn, and don't slide or wrap around. Their limits are within ten turns of 0, lengths are at most a kilometer, and a cell is at least a micrometer, so that checking a move ends and rounding stays small.
 - The counts of cells, poses and moves, each cost, and the index's size in bytes have to fit in 32 bits.
 - The part of a box that's outside the grid is ignored, since a laid-out arm never goes there.
+- A planner's `cache_size` never changes an answer. One that's too small for a single cell is raised, and a full cache is emptied and starts again.
 - Removing an obstacle that isn't on the table does nothing.

@@ -36,6 +36,7 @@ Between one pose and the next, drive the joints so that they start and stop toge
 | `lay_out(arm, grid, stations, layout)` | Builds a roadmap. Stations are the poses that you need to reach. `Layout` sets how many other poses there are, and how many neighbors each has. |
 | `Roadmap.record(grid, poses, moves, sweep)` | Builds one from your own network and sweeps. |
 | `map.to_bytes()`, `Roadmap.from_bytes(bytes)` | Save and load it. |
+| `Planner.new(map, obstacle_count, cache_size)` | Sets aside all the memory for planning. `cache_size` is optional, and trades speed for memory. |
 | `planner.place(obstacle, cells)` | Puts an obstacle down, or moves it. A sensor's whole frame can be one obstacle. |
 | `planner.remove(obstacle)` | Takes it away. |
 | `planner.route(from, to)` | Returns the cheapest route, or none. It's lent by the planner, and is copied if you keep it while you replan. |
@@ -45,24 +46,35 @@ Between one pose and the next, drive the joints so that they start and stop toge
 The grid's floor is the tabletop, and the arm is kept inside the grid. NOTES.md has the finer rules.
 
 ## How it works
-Moves are numbered so that similar ones are neighbors (offline/order.stet). Each cell stores its moves as runs, most of which take one byte (runtime/runs.stet), or as the difference from a neighboring cell if that's shorter (runtime/index.stet). Each obstacle keeps a bit for every move, and a move is blocked if any of them has its bit set (runtime/blocks.stet). The search runs from both ends (runtime/search.stet). Nothing in runtime/ imports the arm's geometry, which is in offline/.
+Moves are numbered so that similar ones are neighbors (offline/order.stet). Each cell stores its moves as runs, most of which take one byte (runtime/runs.stet), or as the difference from a neighboring cell if that's shorter (runtime/index.stet). Nothing in runtime/ imports the arm's geometry, which is in offline/.
 
-These are bench/main.stet's figures for a five-joint arm among eight boxes, on a four-core x86-64 server. Only laying out uses more than one core.
+The first time that an obstacle is in a cell, the planner unpacks it, and keeps the few moves that its neighbors lack (runtime/cache.stet). A cell that several obstacles share is looked up for only one of them, and another takes it over when that one leaves (runtime/footprints.stet). Each obstacle keeps a bit for every move, and a move is blocked if any of them has its bit set (runtime/blocks.stet).
+
+The search runs from both ends (runtime/guided.stet). It's steered by each pose's cost from the first 16 poses, so routes to and from the first 16 stations are the quickest to find. Dijkstra's algorithm only runs to settle a tie (runtime/search.stet).
+
+## Speed
+These figures are from a shared four-core x86-64 server, where times vary by half from run to run. Only laying out uses more than one core.
+
+bench/session.stet is a club's session, with 20,000 poses, 96,686 moves and 83,824 cells. Laying out takes 2 s in 87 MB, and the file is 13.6 MB. Loading it and replanning for 10,000 frames among eight boxes and a depth camera takes 0.41 s at best: 25 ms to load, 15 µs to move a box, 25 µs to place a reading and 18 µs for a route. That takes 47 MB, of which 22 MB is the cache. With a `cache_size` of 6 MB, it takes 1.6 s and 31 MB.
+
+bench/main.stet puts a box in a new place in each of 2,000 frames, and asks for a route between any two poses.
 
 | Poses | Moves | Cells | Laying out | Index | Moving a box (median, 99%) | Routing (median, 99%) |
 |-:|-:|-:|-:|-:|-:|-:|
-| 500 | 2,494 | 10,816 of 40 mm | 0.04 s | 165 kB | 4 µs, 12 µs | 1 µs, 21 µs |
-| 5,000 | 24,621 | 83,824 of 20 mm | 1.2 s | 3.8 MB | 50 µs, 250 µs | 24 µs, 290 µs |
-| 50,000 | 239,489 | 670,592 of 10 mm | 56 s, in 1.8 GB | 107 MB | 0.9 ms, 4 ms | 0.4 ms, 9 ms |
+| 500 | 2,494 | 10,816 of 40 mm | 0.05 s | 165 kB | 3 µs, 40 µs | 2 µs, 40 µs |
+| 5,000 | 24,621 | 83,824 of 20 mm | 0.7 s | 3.8 MB | 10 µs, 440 µs | 8 µs, 210 µs |
+| 50,000 | 239,489 | 670,592 of 10 mm | 24 s, in 0.8 GB | 107 MB | 0.14 ms, 11 ms | 0.08 ms, 4 ms |
+
+The slow placings are those in cells that haven't been unpacked yet. The slow routes are mostly ties, and in a network where nearly every route ties, such as a lattice of equal costs, both searches run in full.
 
 ## What's proved
-- Removing or moving an obstacle never frees a move that another was found to block. After a removal, the blocked moves are exactly those that the other obstacles block. Finding the moves that an obstacle's cells block is only tested.
+- Removing or moving an obstacle never frees a move that was found for another. A move is blocked exactly when it has been found for some obstacle, and one that's removed has none. Finding the moves is only tested, and that includes handing a shared cell to the obstacle that's still in it.
 - `place` refuses exactly an unknown obstacle or a cell outside the grid, and then changes nothing.
 - `place`, `remove` and the search behind `route` never allocate.
 
 ## What's only tested
-- A move is blocked exactly when its recorded sweep includes an occupied cell. This is compared with plain lists of cells, in random networks and in a roadmap of 5,000 poses.
-- A route is the cheapest that uses no blocked move, and there's none only when no route is left. This is compared with a plain search, in the same networks.
+- A move is blocked exactly when its recorded sweep includes an occupied cell. This is compared with plain lists of cells, in random networks and in a roadmap of 5,000 poses, with obstacles that overlap. The random networks are also tried with the smallest cache.
+- A route is the cheapest that uses no blocked move, and there's none only when no route is left. This is compared with a plain search, in the same networks. Which of several cheapest routes is chosen is compared with a plain Dijkstra from both ends, in small networks.
 - A sweep has every cell that the arm touches. This is tried with random points of random arms.
 - The moves that are laid out stay within the joints' limits, and clear of the table, the grid's edges and the arm itself.
 - A saved roadmap loads as it was, and a damaged one is refused. Loading checks a CRC-32 and then every count, move and entry.
