@@ -3,7 +3,6 @@
 // Each link is looked at in a series of positions, and thickened by the farthest that it can be
 // from the nearest of them. So nothing is missed between one position and the next.
 
-import hint
 import ../runtime/bits
 import ../runtime/grid { Cell, Grid, Point, center_at, spans }
 import ./arm { Arm }
@@ -101,7 +100,6 @@ fn exactly(
   layer: Int,
   cells: u32,
 ) -> u32 {
-  hint.no_inline()
   var touched = u32(0)
   for k in 0..lanes {
     if (cells >> k) & 1 == 0 { continue }

@@ -4,7 +4,6 @@
 // since the others are added on a neighbor's turn. So each cell has five lists, and uses the one
 // that fits where it lies. Inside a box that's about one word, and on a face about five.
 
-import hint
 import masks
 import ./bits { Word }
 import ./bundles { Bundle, bundle_bytes, bundle_size }
@@ -155,7 +154,6 @@ inline fn each_word_in(all: [Bundle], bounds: read Bounds, list: u8, visit: fn(I
 }
 
 fn Cache.unpack(edit self, index: Index, cell: Cell, list: u8) {
-  hint.no_inline()
   if @bounds[cell][list + 1] > 0 { return }
   if @bundles.size - @used < most_for_a_cell(@moves.size) {
     @bounds.fill([0; whole + 2])

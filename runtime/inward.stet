@@ -2,7 +2,6 @@
 // work. An arm that reaches a cell has nearly always come through those, so a cell has few moves
 // that they lack. Any middle would give the same answers, since no walk inward can go in a circle.
 
-import arrays
 import ./bits
 import ./grid { Cell, Grid }
 import ./index { Index }
@@ -34,7 +33,8 @@ fn middle_of(grid: Grid, index: Index) -> [Int; 3] {
     for axis in 0..3 { sums[axis] += size * u64(coordinates[axis]) }
   })
 
-  arrays.map(sums, sum => Int(sum / u64(max(1, index.entries.size))))
+  total = u64(max(1, index.entries.size))
+  [Int(sums[0] / total), Int(sums[1] / total), Int(sums[2] / total)]
 }
 
 inline fn each_cell(grid: Grid, visit: fn(Int, [Int; 3])) {
