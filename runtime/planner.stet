@@ -134,6 +134,7 @@ fn Planner.look_up_given_cells(edit self, obstacle: Size) {
 pub fn Planner.remove(edit self, obstacle: Int) fails PlanError {
   claim never allocates
   claim succeeds == (0 <= obstacle < old @obstacle_count())
+  claim if fails { identical(self, old self) }
 
   // The obstacle blocks nothing now.
   claim if succeeds { @blocks.by_obstacle[obstacle].all(word => word == 0) }
@@ -171,6 +172,11 @@ pub fn Planner.route(edit self, from: PoseId, to: PoseId) -> edit Route? fails P
 // This is apart from `route` because a function that lends a place can't have claims.
 fn Planner.find_route(edit self, from: PoseId, to: PoseId) -> Bool fails PlanError {
   claim never allocates
+  claim fails == (max(from, to) >= @map.pose_count())
+  claim if fails { identical(self, old self) }
+
+  // Asking leaves the roadmap, the obstacles and the blocked moves alone.
+  claim identical(self, Planner { ..old self, search: @search })
 
   for pose in [from, to] {
     if pose >= @map.pose_count() { fail :no_such_pose(pose) }
