@@ -7,20 +7,68 @@ pub const line_size = 8
 
 pub type Line = [u64; line_size]
 
+// Whether a number is in a set, as claims put it. Unlike `has`, it takes any number.
+pub spec fn holds(set: [u64], member: Int) -> Bool {
+  0 <= member < 64 * set.size and has_bit(set[member / 64], member % 64)
+}
+
+// The same for a set of just one word, at some position.
+pub spec fn word_holds(at: Int, word: u64, member: Int) -> Bool {
+  member >= 0 and member / 64 == at and has_bit(word, member % 64)
+}
+
+pub spec fn is_empty(set: [u64]) -> Bool {
+  every i in 0..set.size { set[i] == 0 }
+}
+
 pub fn words_for(count: Size) -> Size { count.ceil_div(64 * line_size) * line_size }
 
 pub fn empty(count: Size) -> List<u64> { List.filled(words_for(count), u64(0)) }
 
-pub inline fn has(set: [u64], member: u32) -> Bool { (set[member >> 6] >> (member & 63)) & 1 == 1 }
+pub inline fn has(set: [u64], member: u32) -> Bool {
+  claim result == holds(set, member)
 
-pub inline fn add(edit set: [u64], member: u32) { set[member >> 6] |= u64(1) << (member & 63) }
+  (set[member >> 6] >> (member & 63)) & 1 == 1
+}
+
+pub inline fn add(edit set: [u64], member: u32) {
+  claim every n: Int { holds(set, n) == (holds(old set, n) or n == member) }
+
+  set[member >> 6] |= u64(1) << (member & 63)
+}
 
 pub inline fn add_each(edit set: [u64], members: [u32]) {
-  for member in members { add(edit set, member) }
+  claim every n: u32 { holds(set, n) == (holds(old set, n) or members.has(n)) }
+
+  for done, member in members {
+    invariant every n: u32 {
+      holds(set, n) == (holds(old set, n) or members[..done].has(n))
+    }
+
+    add(edit set, member)
+  }
+}
+
+pub inline fn add_word(edit set: [u64], at: Int, word: u64) {
+  claim every n: Int {
+    holds(set, n) == (holds(old set, n) or word_holds(at, word, n))
+  }
+
+  set[at] |= word
+}
+
+pub inline fn toggle_word(edit set: [u64], at: Int, word: u64) {
+  claim every n: Int {
+    holds(set, n) == (holds(old set, n) != word_holds(at, word, n))
+  }
+
+  set[at] ^= word
 }
 
 // The 64 bits from any position on. Those that are before or after the set are 0.
 pub inline fn window(set: [u64], position: Int) -> u64 {
+  claim every k in 0..64 { has_bit(result, k) == holds(set, position + k) }
+
   (low, high) = (set.get(position >> 6) else 0, set.get((position >> 6) + 1) else 0)
   (low >> (position & 63)) | ((high <<% 1) <<% (63 - (position & 63)))
 }
@@ -48,13 +96,19 @@ pub simd fn members(set: [u64]) -> List<u32> {
 // One word of a set, and its position there. Its bits are kept as bytes so that it takes only 12.
 pub type Word { pub readonly at: u32, bytes: [u8; 8] }
 
-pub inline fn Word.new(at: u32, bits: u64) -> Word { Word { at, bytes: bits.le_bytes() } }
+pub inline fn Word.new(at: u32, bits: u64) -> Word {
+  claim result.at == at and result.bits() == bits
+
+  Word { at, bytes: bits.le_bytes() }
+}
 
 pub inline fn Word.bits(self) -> u64 { @bytes.load_le64(0) }
 
 // Adds the members of one set to another, and empties the first.
 pub simd fn drain_into(edit from: [u64], edit to: [u64]) {
   require from.size == to.size
+  claim is_empty(from)
+  claim every n: Int { holds(to, n) == (holds(old to, n) or holds(old from, n)) }
 
   for i in 0..from.size {
     to[i] |= from[i]

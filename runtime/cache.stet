@@ -189,11 +189,7 @@ simd fn Cache.unpack_whole(edit self, index: Index, cell: Cell) {
     }
 
     (packed, base) = index.entry(link)
-    runs.each_word(packed, @moves.size, (at, mask) => {
-      @moves[at] ^= mask
-      @is_touched[at] = 1
-    })
-
+    runs.toggle_and_mark(packed, edit @moves, edit @is_touched)
     next = base
   }
 

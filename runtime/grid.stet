@@ -34,6 +34,7 @@ pub type Grid {
   pub readonly layers: Extent,   // Along z.
   pub readonly cell_count: Extent,
 }
+  claim @cell_count == @columns * @rows * @layers
 
 pub fn Grid.new(corner: Point, cell_size: F64, columns: Int, rows: Int, layers: Int) -> Grid
     fails GridError {

@@ -72,8 +72,13 @@ test "gaps and runs of every order of size are read back" {
 
 test "the highest move number is reached by the longest gaps" {
   packed = runs_of([u32.max_value() - 1]).packed()
-  var found = List<(Int, u64)>()
-  each_word(packed, 1 << 26, (word, mask) => if mask != 0 { found.push((word, mask)) })
+  var found = List<(Int, u64)>(), position = 0
+  for byte in packed {
+    (word, mask) = read_byte(byte, edit position)
+    expect word < 1 << 26
+    if mask != 0 { found.push((word, mask)) }
+  }
+
   expect found == [((1 << 26) - 1, u64(1) << 62)]
 }
 
