@@ -104,6 +104,20 @@ pub inline fn Word.new(at: u32, bits: u64) -> Word {
 
 pub inline fn Word.bits(self) -> u64 { @bytes.load_le64(0) }
 
+pub spec fn Word.holds(self, member: Int) -> Bool { word_holds(@at, @bits(), member) }
+
+// Whether a number is in one of a list's first words.
+pub spec fn is_listed(words: [Word], count: Int, member: Int) -> Bool {
+  any i in 0..min(count, words.size) { words[i].holds(member) }
+}
+
+// Whether a list's first words are in rising order.
+pub spec fn is_rising(words: [Word], count: Int) -> Bool {
+  every j in 0..min(count, words.size) {
+    every i in 0..j { words[i].at < words[j].at }
+  }
+}
+
 // Adds the members of one set to another, and empties the first.
 pub simd fn drain_into(edit from: [u64], edit to: [u64]) {
   require from.size == to.size

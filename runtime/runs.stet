@@ -15,6 +15,8 @@
 import masks
 import ./bits { Word }
 
+part runs_writer
+
 // The table above, as claims put it.
 spec fn length_of(byte: u8) -> Int {
   claim 0 <= result <= 64
@@ -97,86 +99,6 @@ fn all_steps() -> [Step; 256] {
   }
 
   all
-}
-
-// A set, as those words of its bit set that have a member, in rising order.
-pub type Runs { words: List<Word> = [] }
-
-pub fn Runs.new() -> Runs { Runs {} }
-
-// Adds a number, which can't be lower than any that's there.
-pub fn Runs.push(edit self, number: u32) {
-  @push_word(Word.new(number >> 6, u64(1) << (number & 63)))
-}
-
-// Adds the members of a word, which can't come before any word that's there.
-pub fn Runs.push_word(edit self, word: Word) {
-  if edit @words.last() is some(last) and last.at >= word.at {
-    if last.at > word.at { panic("numbers are pushed in order") }
-    last = Word.new(word.at, last.bits() | word.bits())
-  } else {
-    @words.push(word)
-  }
-}
-
-pub fn Runs.is_empty(self) -> Bool { @words.is_empty() }
-
-// Returns the numbers that are in exactly one of the two sets.
-pub fn Runs.difference(self, other: Runs) -> Runs {
-  var words = List<Word>(), i = 0, j = 0
-  words.reserve(@words.size + other.words.size)
-  while i < @words.size and j < other.words.size {
-    (ours, theirs) = (@words[i], other.words[j])
-    at = min(ours.at, theirs.at)
-    members = (if ours.at == at { ours.bits() } else { 0 })
-      ^ (if theirs.at == at { theirs.bits() } else { 0 })
-    if members != 0 { words.push(Word.new(at, members)) }
-    i += Int(ours.at == at)
-    j += Int(theirs.at == at)
-  }
-
-  words.extend(@words[i..])
-  words.extend(other.words[j..])
-  Runs { words }
-}
-
-pub fn Runs.packed(self) -> List<u8> {
-  var out = List<u8>()
-  @each_byte(byte => out.push(byte))
-  out
-}
-
-pub fn Runs.packed_size(self) -> Size {
-  var size = 0
-  @each_byte(_ => size += 1)
-  size
-}
-
-inline fn Runs.each_byte(self, visit: fn(u8)) {
-  var position = 0
-  for word in @words {
-    // These have a bit for each run's first number, and for its last.
-    var firsts = word.bits() & ~(word.bits() <<% 1), lasts = word.bits() & ~(word.bits() >> 1)
-    while firsts != 0 {
-      start = 64 * Int(word.at) + firsts.trailing_zeros()
-      end = 64 * Int(word.at) + lasts.trailing_zeros() + 1
-      (firsts, lasts) = (masks.clear_first_set_bit(firsts), masks.clear_first_set_bit(lasts))
-      while position < end {
-        from = max(position, start)
-        byte = u8(next_byte(from - position, end - from))
-        visit(byte)
-        position += steps[byte].span
-      }
-    }
-  }
-}
-
-// Chooses a byte that covers as much as it can of a gap and the run after it.
-fn next_byte(gap: Int, length: Int) -> Int {
-  if gap >= 4_096 { return 4 * min(u64(gap).bit_width() + 35, 63) }
-  if gap >= 64 { return 4 * (15 + min(gap / 64, 32)) }
-  if gap == 0 and length >= 4 { return 4 * (length / 4 - 1) }
-  4 * gap + min(length, 3)
 }
 
 // Whether bytes from outside are a packed set of numbers that are all below a limit.
