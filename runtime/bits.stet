@@ -49,6 +49,28 @@ pub inline fn add_each(edit set: [u64], members: [u32]) {
   }
 }
 
+// Empties a set, given a list of all its members.
+pub inline fn clear_each(edit set: [u64], members: [u32]) {
+  proved require set.size <= 1 << 26, every n: u32 { holds(set, n) == members.has(n) }
+  claim never panics
+  claim is_empty(set)
+
+  for done, member in members {
+    invariant every i in 0..set.size { set[i] == 0 or set[i] == (old set)[i] }
+    invariant every i in 0..done { not holds(set, members[i]) }
+
+    prove holds(old set, member)
+    set[member >> 6] = 0
+  }
+
+  prove every i in 0..set.size { set[i] == 0 } by {
+    if set[i] != 0 {
+      lowest = u32(64 * i + masks.first_set_bit(set[i]))
+      prove holds(set, lowest) and holds(old set, lowest)
+    }
+  }
+}
+
 pub inline fn add_word(edit set: [u64], at: Int, word: u64) {
   claim every n: Int {
     holds(set, n) == (holds(old set, n) or word_holds(at, word, n))

@@ -13,23 +13,69 @@ import ./runs { Runs }
 type Base = no_base | previous_column | previous_row | previous_layer
 
 pub type Index {
-  move_count: u32,
+  pub readonly move_count: u32,
   // How far back each Base's cell is, in the order of its cases.
   strides: [u32; 4],
   // A cell's entry runs from its start to the next cell's.
   pub readonly starts: List<u32>,
   pub readonly entries: List<u8>,
 }
+  claim 1 < @starts.size <= 1 << 32
+    and @starts[0] == 0
+    and @starts[@starts.size - 1] == @entries.size
+  claim @strides[0] == 0 and every base in 1..4 { @strides[base] > 0 }
+  claim every cell in 0..@starts.size - 1 { @starts[cell] <= @starts[cell + 1] <= @entries.size }
+  claim every cell in 0..@starts.size - 1 {
+    is_entry(entry_in(@entries, @starts, cell), cell, @strides, @move_count)
+  }
+
+spec fn entry_in(entries: [u8], starts: [u32], cell: Int) -> [u8] {
+  if not (0 <= cell < starts.size - 1 and starts[cell] <= starts[cell + 1] <= entries.size) {
+    return []
+  }
+
+  entries[starts[cell]..starts[cell + 1]]
+}
+
+spec fn is_entry(entry: [u8], cell: Int, strides: [u32; 4], move_count: Int) -> Bool {
+  entry.is_empty()
+    or (entry[0] < 4 and strides[entry[0]] <= cell and runs.is_packed(entry[1..], move_count))
+}
+
+// Whether the index says that a move sweeps a cell. This is what its bytes mean.
+pub spec fn Index.sweeps(self, move: Int, cell: Int) -> Bool {
+  decreases max(cell, 0)
+  claim if result { 0 <= cell < @cell_count() and 0 <= move < @move_count }
+
+  entry = entry_in(@entries, @starts, cell)
+  if entry.is_empty() { return false }
+  runs.holds(entry[1..], move) != (entry[0] != 0 and @sweeps(move, cell - @strides[entry[0]]))
+}
 
 // The entries don't fit in the 4 GiB that a start can reach.
 pub data TooLarge {}
 
-fn strides_of(grid: Grid) -> [u32; 4] { [0, 1, u32(grid.columns), u32(grid.columns * grid.rows)] }
+fn strides_of(grid: Grid) -> [u32; 4] {
+  claim never panics
+  claim result[0] == 0 and every base in 1..4 { result[base] > 0 }
+
+  [0, 1, u32(grid.columns), u32(grid.columns * grid.rows)]
+}
 
 // Packs the moves of each cell in whichever way is shortest. No cell is more than max_chain
 // differences away from one that's stored whole.
 pub fn Index.pack(grid: Grid, move_count: u32, moves_of_cell: [Runs], max_chain: u8) -> Index {
   require moves_of_cell.size == grid.cell_count
+  proved require are_all_below(moves_of_cell, move_count)
+  claim if succeeds {
+    result.cell_count() == grid.cell_count and result.move_count == move_count
+  }
+
+  claim if succeeds {
+    every cell, moves in moves_of_cell {
+      every move: Int { result.sweeps(move, cell) == moves.holds(move) }
+    }
+  }
 
   // An entry's size with each base. A neighbor that's outside the grid gets the cell's own size.
   strides = strides_of(grid)
@@ -49,6 +95,12 @@ pub fn Index.pack(grid: Grid, move_count: u32, moves_of_cell: [Runs], max_chain:
   var starts: List<u32> = [0], bases = List.filled(grid.cell_count, Base.no_base)
   var chain_lengths = List.filled(grid.cell_count, u8(0))
   for cell, size in sizes {
+    invariant starts.size == cell + 1 and starts[0] == 0
+    invariant every done in 0..cell {
+      starts[done] <= starts[done + 1] <= starts[cell]
+        and (starts[done] < starts[done + 1] or moves_of_cell[done].is_empty())
+    }
+
     for base in Base.all {
       neighbor = cell - strides[Int(base)]
       if size[Int(base)] >= size[Int(bases[cell])] or chain_lengths[neighbor] >= max_chain {
@@ -63,25 +115,142 @@ pub fn Index.pack(grid: Grid, move_count: u32, moves_of_cell: [Runs], max_chain:
   }
 
   var entries = List.filled(starts[grid.cell_count], u8(0))
+  write_entries(edit entries, starts, bases, strides, moves_of_cell, proof_only(move_count))
+  index = Index { move_count, strides, starts, entries }
+  proof differences_add_up(index, moves_of_cell, grid.cell_count)
+  index
+}
+
+pub spec fn are_all_below(sets: [Runs], limit: Int) -> Bool {
+  every set in sets {
+    every move: Int {
+      if set.holds(move) { move < limit }
+    }
+  }
+}
+
+// Whether an entry gives a cell's moves, if its base's are known.
+spec fn is_entry_for(
+  entry: [u8],
+  cell: Int,
+  strides: [u32; 4],
+  moves_of_cell: [Runs],
+  move_count: Int,
+) -> Bool {
+  opaque
+
+  require 0 <= cell < moves_of_cell.size
+
+  is_entry(entry, cell, strides, move_count) and every move: Int {
+    moves_of_cell[cell].holds(move)
+      == (entry.size > 0
+        and runs.holds(entry[1..], move)
+          != (entry[0] != 0 and moves_of_cell[cell - strides[entry[0]]].holds(move)))
+  }
+}
+
+fn write_entries(
+  edit entries: [u8],
+  starts: [u32],
+  bases: [Base],
+  strides: [u32; 4],
+  moves_of_cell: [Runs],
+  move_count: ProofOnly<u32>,
+) {
+  proved require starts.size == moves_of_cell.size + 1,
+    strides[0] == 0,
+    are_all_below(moves_of_cell, move_count)
+  proved require every cell, moves in moves_of_cell {
+    starts[cell] <= starts[cell + 1] <= entries.size
+      and (starts[cell] < starts[cell + 1] or moves.is_empty())
+  }
+
+  claim every cell in 0..moves_of_cell.size {
+    is_entry_for(entry_in(entries, starts, cell), cell, strides, moves_of_cell, move_count)
+  }
+
   parallel.parts(edit entries, starts.map(start => Int(start)), (cell, edit entry) => {
-    if entry.is_empty() { return }
-    (moves, base) = (moves_of_cell[cell], Int(bases[cell]))
-    entry[0] = u8(base)
-    packed = if base == 0 {
-      moves.packed()
-    } else {
-      moves.difference(moves_of_cell[cell - strides[base]]).packed()
+    invariant every done in 0..cell { starts[done + 1] <= starts[cell] }
+    invariant every done in 0..cell {
+      is_entry_for(
+        entries[starts[done]..starts[done + 1]],
+        done,
+        strides,
+        moves_of_cell,
+        move_count,
+      )
     }
 
-    entry[1..].copy_from(packed)
+    write_entry(edit entry, cell, bases[cell], strides, moves_of_cell, move_count)
   })
+}
 
-  Index { move_count, strides, starts, entries }
+fn write_entry(
+  edit entry: [u8],
+  cell: Size,
+  base: Base,
+  strides: [u32; 4],
+  moves_of_cell: [Runs],
+  move_count: ProofOnly<u32>,
+) {
+  proved require cell < moves_of_cell.size,
+    strides[0] == 0,
+    are_all_below(moves_of_cell, move_count)
+  proved require entry.size > 0 or moves_of_cell[cell].is_empty()
+  claim is_entry_for(entry, cell, strides, moves_of_cell, move_count)
+
+  if entry.is_empty() { return }
+  moves = moves_of_cell[cell]
+  entry[0] = u8(Int(base))
+  packed = if base is :no_base {
+    moves.packed()
+  } else {
+    moves.difference(moves_of_cell[cell - strides[Int(base)]]).packed()
+  }
+
+  proof runs.tight_set_is_packed(packed, move_count)
+  entry[1..].copy_from(packed)
+  prove entry[1..] == packed
+}
+
+proof fn differences_add_up(index: Index, moves_of_cell: [Runs], count: Int) {
+  require 0 <= count <= moves_of_cell.size
+  require every cell in 0..moves_of_cell.size {
+    is_entry_for(
+      entry_in(index.entries, index.starts, cell),
+      cell,
+      index.strides,
+      moves_of_cell,
+      index.move_count,
+    )
+  }
+
+  claim every cell in 0..count {
+    every move: Int { index.sweeps(move, cell) == moves_of_cell[cell].holds(move) }
+  }
+
+  if count > 0 {
+    differences_add_up(index, moves_of_cell, count - 1)
+    unfold is_entry_for(
+      entry_in(index.entries, index.starts, count - 1),
+      count - 1,
+      index.strides,
+      moves_of_cell,
+      index.move_count,
+    )
+    prove every move: Int {
+      index.sweeps(move, count - 1) == moves_of_cell[count - 1].holds(move)
+    }
+  }
 }
 
 // Puts a saved index back together, or returns none if a lookup in it could go out of bounds.
 pub fn Index.restore(grid: Grid, move_count: u32, take starts: List<u32>, entries: [u8]) -> Index? {
   require starts.size == grid.cell_count + 1
+  claim never panics
+  claim if result is some(index) {
+    index.starts == starts and index.entries == entries and index.move_count == move_count
+  }
 
   if starts[0] != 0 or not starts.is_sorted() or starts[grid.cell_count] != entries.size {
     return none
@@ -89,7 +258,12 @@ pub fn Index.restore(grid: Grid, move_count: u32, take starts: List<u32>, entrie
 
   strides = strides_of(grid)
   for cell in 0..grid.cell_count {
+    invariant every done in 0..cell {
+      is_entry(entry_in(entries, starts, done), done, strides, move_count)
+    }
+
     entry = entries[starts[cell]..starts[cell + 1]]
+    prove entry == entry_in(entries, starts, cell)
     base = entry.first() else continue
     stride = try strides.get(base)
     if stride > cell or not runs.is_valid(entry[1..], move_count) { return none }
@@ -102,9 +276,22 @@ pub fn Index.cell_count(self) -> Int { @starts.size - 1 }
 
 pub fn Index.byte_size(self) -> Int { 4 * @starts.size + @entries.size }
 
+pub spec fn Index.sweeps_base(self, move: Int, base: Cell?) -> Bool {
+  base is some(cell) and @sweeps(move, cell)
+}
+
 // Returns a cell's packed set, and the cell that it's a difference from, if it has one.
 pub inline fn Index.entry(self, cell: Cell) -> ([u8], Cell?) {
+  proved require cell < @cell_count()
+  claim never panics
+  claim runs.is_packed(result.0, @move_count)
+  claim if result.1 is some(base) { base < cell }
+  claim every move: Int {
+    @sweeps(move, cell) == (runs.holds(result.0, move) != @sweeps_base(move, result.1))
+  }
+
   entry = @entries[@starts[cell]..@starts[cell + 1]]
+  prove entry == entry_in(@entries, @starts, cell)
   if entry.is_empty() { return (entry, none) }
   (entry[1..], if entry[0] == 0 { none } else { cell - @strides[entry[0]] })
 }
@@ -112,7 +299,17 @@ pub inline fn Index.entry(self, cell: Cell) -> ([u8], Cell?) {
 // Working memory for Index.add_moves. Both sets are empty between calls.
 pub type Scratch { cells: List<u64>, moves: List<u64> }
 
+pub spec fn Scratch.is_ready_for(self, index: Index) -> Bool {
+  @cells.size == bits.words_for(index.cell_count())
+    and @moves.size == bits.words_for(index.move_count)
+    and bits.is_empty(@cells)
+    and bits.is_empty(@moves)
+}
+
 pub fn Index.scratch(self) -> Scratch {
+  claim never panics
+  claim result.is_ready_for(self)
+
   Scratch { cells: bits.empty(@cell_count()), moves: bits.empty(@move_count) }
 }
 
@@ -122,24 +319,122 @@ pub fn Index.scratch(self) -> Scratch {
 // on its own turn, and whatever differs between the two belongs to one or the other. So most cells
 // of a solid obstacle cost just one short difference.
 pub fn Index.add_moves(self, cells: [Cell], edit moves: [u64], edit scratch: Scratch) {
-  for cell in cells { bits.add(edit scratch.cells, cell) }
+  proved require scratch.is_ready_for(self), moves.size == bits.words_for(@move_count)
+  proved require every cell in cells { cell < @cell_count() }
+  claim never panics
+  claim scratch.is_ready_for(self)
+  claim every move: Int {
+    bits.holds(moves, move)
+      == (bits.holds(old moves, move) or any cell in cells { @sweeps(move, cell) })
+  }
 
-  for cell in cells {
-    (packed, base) = @entry(cell)
-    if base is some(neighbor) and not bits.has(scratch.cells, neighbor) {
-      runs.toggle_in(packed, edit scratch.moves)
-      var next: Cell? = neighbor
-      while next is some(link) and not bits.has(scratch.cells, link) {
-        (difference, further) = @entry(link)
-        runs.toggle_in(difference, edit scratch.moves)
-        next = further
+  bits.add_each(edit scratch.cells, cells)
+  spec given = scratch.cells
+  prove every cell in cells { bits.holds(given, cell) }
+
+  for done, cell in cells {
+    invariant bits.is_empty(scratch.moves)
+    invariant every move: Int {
+      if bits.holds(old moves, move) { bits.holds(moves, move) }
+    }
+
+    invariant every move: Int {
+      if bits.holds(moves, move) {
+        bits.holds(old moves, move) or @sweeps_one_before(move, given, @cell_count())
       }
+    }
 
-      bits.drain_into(edit scratch.moves, edit moves)
-    } else {
-      runs.add_to(packed, edit moves)
+    invariant every i in 0..done {
+      every move: Int {
+        if @sweeps(move, cells[i]) {
+          bits.holds(moves, move) or @sweeps_one_before(move, given, cells[i])
+        }
+      }
+    }
+
+    @add_chain(cell, scratch.cells, edit moves, edit scratch.moves)
+  }
+
+  prove every move: Int {
+    if @sweeps_one_before(move, given, @cell_count()) { bits.holds(moves, move) }
+  } by {
+    first_cell_adds_it(self, cells, given, moves, move, @cell_count())
+  }
+
+  bits.clear_each(edit scratch.cells, cells)
+}
+
+// Whether a move sweeps one of a set's cells that's below some number.
+spec fn Index.sweeps_one_before(self, move: Int, cells: [u64], end: Int) -> Bool {
+  any cell in 0..end { bits.holds(cells, cell) and @sweeps(move, cell) }
+}
+
+proof fn first_cell_adds_it(
+  index: Index,
+  cells: [Cell],
+  given: [u64],
+  moves: [u64],
+  move: Int,
+  end: Int,
+) {
+  require 0 <= end <= index.cell_count(),
+    every cell: Cell {
+      if bits.holds(given, cell) { cells.has(cell) }
+    }
+
+  require every cell in cells {
+    if index.sweeps(move, cell) {
+      bits.holds(moves, move) or index.sweeps_one_before(move, given, cell)
     }
   }
 
-  for cell in cells { scratch.cells[cell >> 6] = 0 }
+  claim if index.sweeps_one_before(move, given, end) { bits.holds(moves, move) }
+
+  if end > 0 {
+    first_cell_adds_it(index, cells, given, moves, move, end - 1)
+  }
+}
+
+// Adds the moves that differ between a given cell and the next given one on its chain.
+inline fn Index.add_chain(
+  self,
+  cell: Cell,
+  given: [u64],
+  edit moves: [u64],
+  edit differing: [u64],
+) {
+  proved require cell < @cell_count() <= 64 * given.size, bits.holds(given, cell)
+  proved require @move_count <= 64 * moves.size,
+    differing.size == moves.size,
+    bits.is_empty(differing)
+  claim never panics
+  claim bits.is_empty(differing)
+  claim every move: Int {
+    if bits.holds(old moves, move) { bits.holds(moves, move) }
+  }
+
+  claim every move: Int {
+    @sweeps_one_before(move, given, cell)
+      or bits.holds(moves, move) == (bits.holds(old moves, move) or @sweeps(move, cell))
+  }
+
+  (packed, base) = @entry(cell)
+  if base is some(neighbor) and not bits.has(given, neighbor) {
+    runs.toggle_in(packed, edit differing)
+    var next: Cell? = neighbor
+    while next is some(link) and not bits.has(given, link) {
+      invariant if next is some(earlier) { earlier < cell }
+      invariant every move: Int {
+        @sweeps(move, cell) == (bits.holds(differing, move) != @sweeps_base(move, next))
+      }
+
+      (difference, further) = @entry(link)
+      runs.toggle_in(difference, edit differing)
+      next = further
+    }
+
+    bits.drain_into(edit differing, edit moves)
+  } else {
+    runs.add_to(packed, edit moves)
+  }
 }

@@ -25,6 +25,7 @@ pub fn is_valid(move: Move, pose_count: u32) -> Bool {
 
 pub fn Network.new(pose_count: u32, take moves: List<Move>) -> Network {
   require moves.all(move => is_valid(move, pose_count))
+  claim result.pose_count == pose_count and result.moves == moves
 
   var starts = List<Size>.filled(Int(pose_count) + 1, 0)
   for move in moves {

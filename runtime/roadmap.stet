@@ -4,7 +4,7 @@ import crc
 import cursor { Cursor }
 import parallel
 
-part roadmap_file
+part roadmap_file, roadmap_sweeps
 
 import ./bits { Word }
 import ./grid { Cell, Grid, Point }
@@ -14,11 +14,6 @@ import ./runs { Runs }
 
 // A longer chain of differences makes the index smaller, and an obstacle's edge slower to look up.
 pub const default_max_chain = 8
-
-// Sweeps are worked out this many at a time, so that few are held in memory, and each core takes a
-// share of them at a time. Both are multiples of 64.
-const batch_size = 8_192
-const share_size = 256
 
 // A case that holds a number has the position of the pose or the move that's at fault.
 pub type RecordError = bad_pose(Int) | bad_move(Int) | bad_sweep(Int) | too_large
@@ -42,6 +37,10 @@ pub type Roadmap {
   internal readonly network: Network,
   internal readonly index: Index,
 }
+  claim @index.cell_count() == @grid.cell_count and @index.move_count == @network.moves.size
+
+// Whether a move's recorded sweep includes a cell.
+pub spec fn Roadmap.sweeps(self, move: Int, cell: Int) -> Bool { @index.sweeps(move, cell) }
 
 // Makes a roadmap from a network of your own. Each pose is a list of joint angles, and `sweep`
 // returns the cells that a move touches, in any order. The index is smallest if moves with similar
@@ -53,6 +52,16 @@ pub fn Roadmap.record(
   sweep: pure fn(MoveId) -> List<Cell>,
   max_chain: u8 = default_max_chain,
 ) -> Roadmap fails RecordError {
+  // The roadmap has the moves that it was given, and each one's sweep is recorded exactly.
+  claim if succeeds { result.moves() == moves }
+  claim if succeeds {
+    every move: MoveId {
+      every cell: Cell {
+        if move < moves.size { result.sweeps(move, cell) == sweep(move).has(cell) }
+      }
+    }
+  }
+
   pose_count = u32.of(poses.size) else fail :too_large
   move_count = u32.of(moves.size) else fail :too_large
   joint_count = u32.of(poses.first()?.size else 0) else fail :too_large
@@ -66,19 +75,7 @@ pub fn Roadmap.record(
     fail :bad_move(id)
   }
 
-  var moves_of_cell = List.filled(grid.cell_count, Runs.new())
-  for first in 0..moves.size by batch_size {
-    end = min(first + batch_size, moves.size)
-    shares = parallel.filled_by((end - first).ceil_div(share_size), share => {
-      start = first + share * share_size
-      words_by_cell(grid, start, min(start + share_size, end), sweep)
-    })
-
-    for share in shares {
-      for (cell, word) in share { moves_of_cell[cell].push_word(word) }
-    }
-  }
-
+  moves_of_cell = moves_by_cell(grid, move_count, sweep)
   Roadmap {
     grid,
     joint_count,
@@ -86,36 +83,6 @@ pub fn Roadmap.record(
     network: Network.new(pose_count, copy moves),
     index: Index.pack(grid, move_count, moves_of_cell, max_chain) catch _ { fail :too_large },
   }
-}
-
-// Turns the sweeps of a range of moves around. For each 64 moves in turn, it lists the cells that
-// any of them sweeps, with the word that says which do.
-fn words_by_cell(
-  grid: Grid,
-  first: Size,
-  end: Size,
-  sweep: pure fn(MoveId) -> List<Cell>,
-) -> List<(Cell, Word)> fails RecordError {
-  var found = List<(Cell, Word)>()
-  var swept = List<Cell>()
-  var word_of = List.filled(grid.cell_count, u64(0))
-  for move in first..end {
-    for cell in sweep(u32(move)) {
-      if cell >= grid.cell_count { fail :bad_sweep(move) }
-      if word_of[cell] == 0 { swept.push(cell) }
-      word_of[cell] |= u64(1) << (move & 63)
-    }
-
-    if move & 63 == 63 or move == end - 1 {
-      for cell in swept {
-        found.push((cell, Word.new(u32(move >> 6), replace(edit word_of[cell], 0))))
-      }
-
-      swept.clear()
-    }
-  }
-
-  found
 }
 
 pub fn Roadmap.pose_count(self) -> u32 { @network.pose_count }

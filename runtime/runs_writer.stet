@@ -110,6 +110,16 @@ pub spec fn is_tight(packed: [u8]) -> Bool {
   is_packed(packed, end) and end <= 1 << 38 and (end == 0 or holds(packed, end - 1))
 }
 
+pub proof fn tight_set_is_packed(packed: [u8], limit: Int) {
+  require is_tight(packed),
+    limit >= 0,
+    every n: Int {
+      if holds(packed, n) { n < limit }
+    }
+
+  claim is_packed(packed, limit)
+}
+
 // Returns how many bytes the set takes, and puts them in a list if they're to be kept.
 inline fn Runs.write(self, edit out: List<u8>, is_kept: Bool) -> Size {
   proved require out.is_empty()
