@@ -3,6 +3,8 @@
 // Every bundle has the same number of words, so reading one takes no branch that depends on it.
 
 import ./bits { Word }
+import ./runs { is_marked }
+import ./words { Words }
 
 pub const bundle_size = 6
 pub const bundle_bytes = 64
@@ -14,37 +16,218 @@ pub data Bundle {
   base: u32 = 0,
 }
 
-// Calls visit with each word's position and bits.
-pub inline fn Bundle.each_word(self, visit: fn(Int, u64)) {
-  for k in 0..bundle_size { visit(Int(@base) + @offsets[k], @words[k]) }
+pub inline fn Bundle.position(self, k: Int) -> Int { Int(@base) + @offsets[k] }
+
+// Whether a move is in one of a bundle's first words.
+pub spec fn Bundle.is_among(self, count: Int, move: Int) -> Bool {
+  any k in 0..min(count, bundle_size) { bits.word_holds(@position(k), @words[k], move) }
 }
 
-// Stores the first `count` words, which are in order, from a position on. Returns where they end.
-// The words after them are overwritten, and there have to be as many as a bundle holds.
-pub inline fn pack(edit words: [Word], count: Size, edit bundles: [Bundle], start: Size) -> Size {
-  if count == 0 { return start }
-  words[count..count + bundle_size].fill(Word.new(words[count - 1].at, 0))
+pub spec fn Bundle.holds(self, move: Int) -> Bool { @is_among(bundle_size, move) }
 
-  var next = 0, end = start
-  while next < count {
-    group = words[next..next + bundle_size]
-    edit bundle = bundles[end]
-    end += 1
-    bundle.base = group[0].at
-    if group[bundle_size - 1].at - bundle.base <= u16.max_value() {
-      for k in 0..bundle_size {
-        (bundle.words[k], bundle.offsets[k]) = (group[k].bits(), u16(group[k].at - bundle.base))
+// Whether the words that have bits are in rising order, and all come before a position.
+pub spec fn Bundle.rises_to(self, end: Int) -> Bool {
+  every k in 0..bundle_size {
+    @position(k) < end and every j in 0..k { @words[k] == 0 or @position(j) < @position(k) }
+  }
+}
+
+pub spec fn holds(list: [Bundle], move: Int) -> Bool {
+  any bundle in list { bundle.holds(move) }
+}
+
+pub spec fn rises_to(list: [Bundle], end: Int) -> Bool {
+  every j, bundle in list {
+    bundle.rises_to(end) and every i in 0..j { list[i].rises_to(bundle.base) }
+  }
+}
+
+pub inline fn Bundle.add_to(self, edit set: [u64]) {
+  proved require @rises_to(set.size)
+  claim never panics
+  claim every n: Int { bits.holds(set, n) == (bits.holds(old set, n) or @holds(n)) }
+
+  for k in 0..bundle_size {
+    invariant every n: Int {
+      bits.holds(set, n) == (bits.holds(old set, n) or @is_among(k, n))
+    }
+
+    bits.add_word(edit set, @position(k), @words[k])
+  }
+}
+
+// Flips the bits of a list's moves, and marks each word that it changes.
+pub inline fn toggle_and_mark(list: [Bundle], edit set: [u64], edit marks: [u8]) {
+  proved require rises_to(list, set.size), is_marked(set, marks)
+  claim never panics
+  claim every n: Int {
+    bits.holds(set, n) == (bits.holds(old set, n) != holds(list, n))
+  }
+
+  claim is_marked(set, marks)
+
+  for done, bundle in list {
+    invariant is_marked(set, marks)
+    invariant every n: Int {
+      bits.holds(set, n) == (bits.holds(old set, n) != holds(list[..done], n))
+    }
+
+    spec before = set
+    for k in 0..bundle_size {
+      invariant is_marked(set, marks)
+      invariant every n: Int {
+        bits.holds(set, n) == (bits.holds(before, n) != bundle.is_among(k, n))
       }
 
-      next += bundle_size
-    } else {
-      bundle = Bundle { base: group[0].at }
-      bundle.words[0] = group[0].bits()
-      next += 1
+      bits.toggle_word(edit set, bundle.position(k), bundle.words[k])
+      marks[bundle.position(k)] = 1
     }
+
+    prove every n: Int { not (bundle.holds(n) and holds(list[..done], n)) }
+  }
+}
+
+// Stores some words from a position on, and returns where they end. They all come before
+// `word_count`, and have to have room after them for as many as a bundle holds.
+pub inline fn pack(
+  edit words: Words,
+  edit bundles: [Bundle],
+  start: Size,
+  word_count: ProofOnly<Size>,
+) -> Size {
+  proved require words.rises_to(word_count), words.count + bundle_size <= words.room.size
+  proved require start + most_for(word_count) <= bundles.size
+  claim never panics
+  claim words.room.size == old words.room.size
+  claim start <= result <= start + most_for(word_count)
+    and bundles[..start] == (old bundles)[..start]
+  claim rises_to(bundles[start..result], word_count)
+  claim every n: Int { holds(bundles[start..result], n) == (old words).holds(n) }
+
+  count = words.count
+  if count == 0 { return start }
+  words.room[count..count + bundle_size].fill(Word.new(words.room[count - 1].at, 0))
+  padded = words.room[..]
+  prove is_padded(padded, count, word_count)
+  prove every n: Int { bits.is_listed(padded, count, n) == (old words).holds(n) }
+
+  var next = 0, end = start
+  spec var singles = 0
+  while next < count {
+    invariant 0 <= next
+      and start <= end <= start + most_for(word_count)
+      and bundles[..start] == (old bundles)[..start]
+    invariant 6 * (end - start - singles) <= next and singles <= distance_at(padded, count, next)
+    invariant rises_to(
+      bundles[start..end],
+      if next < count { Int(padded[next].at) } else { word_count },
+    )
+    invariant every n: Int {
+      holds(bundles[start..end], n) == bits.is_listed(padded, min(next, count), n)
+    }
+
+    spec before = bundles[start..end]
+    prove distance_at(padded, count, next) <= 5 * (word_count >> 16)
+    taken = bundles[end].fill(padded, next, proof_only(count), word_count)
+    spec later = if next + taken < count { Int(padded[next + taken].at) } else { word_count }
+    prove bundles[start..end + 1] == before + [bundles[end]]
+    proof one_more(before, bundles[end], later)
+    spec singles += if taken == 1 { 1 } else { 0 }
+    next += taken
+    end += 1
   }
 
   end
+}
+
+proof fn one_more(list: [Bundle], last: Bundle, end: Int) {
+  require rises_to(list, last.base), last.rises_to(end)
+  claim rises_to(list + [last], end)
+  claim every n: Int { holds(list + [last], n) == (holds(list, n) or last.holds(n)) }
+
+  prove last.position(0) < end
+}
+
+// Whether rising words are followed by a bundle's worth of spare ones, at the last one's position.
+spec fn is_padded(words: [Word], count: Int, end: Int) -> Bool {
+  0 < count <= words.size - bundle_size
+    and bits.is_rising(words, count)
+    and (every i in 0..count { words[i].at < end })
+    and every i in count..count + bundle_size {
+      words[i].at == words[count - 1].at and words[i].bits() == 0
+    }
+}
+
+// The multiples of 65,536 that come before each of the next five words, added up. This rises each
+// time that a word needs a bundle to itself.
+spec fn distance_at(words: [Word], count: Int, next: Int) -> Int {
+  require 0 < count <= words.size, next >= 0
+
+  region_of(words, count, next)
+    + region_of(words, count, next + 1)
+    + region_of(words, count, next + 2)
+    + region_of(words, count, next + 3)
+    + region_of(words, count, next + 4)
+}
+
+spec fn region_of(words: [Word], count: Int, i: Int) -> Int {
+  require 0 < count <= words.size, i >= 0
+
+  words[min(i, count - 1)].at / 65_536
+}
+
+// Takes the next six words, or just one if they're too far apart, and returns how many.
+inline fn Bundle.fill(
+  edit self,
+  words: [Word],
+  next: Size,
+  count: ProofOnly<Size>,
+  end: ProofOnly<Size>,
+) -> Size {
+  proved require is_padded(words, count, end), next < count
+  claim never panics
+  claim result == bundle_size or result == 1
+  claim distance_at(words, count, next + result)
+    >= distance_at(words, count, next) + Int(result == 1)
+  claim @base == words[next].at
+  claim @rises_to(if next + result < count { Int(words[next + result].at) } else { end })
+  claim every n: Int {
+    bits.is_listed(words, min(next + result, count), n)
+      == (bits.is_listed(words, next, n) or @holds(n))
+  }
+
+  prove every j in next..next + bundle_size {
+    every i in next..j { words[i].at <= words[j].at }
+  }
+
+  prove every i in next..next + 5 { region_of(words, count, i) <= region_of(words, count, i + 6) }
+  group = words[next..next + bundle_size]
+  @base = group[0].at
+  if group[bundle_size - 1].at - @base > u16.max_value() {
+    prove region_of(words, count, next) < region_of(words, count, next + 5)
+    self = Bundle { base: group[0].at }
+    @words[0] = group[0].bits()
+    prove every n: Int { @holds(n) == words[next].holds(n) }
+    return 1
+  }
+
+  for k in 0..bundle_size {
+    invariant every j in 0..k {
+      @words[j] == words[next + j].bits() and @position(j) == words[next + j].at
+    }
+
+    (@words[k], @offsets[k]) = (group[k].bits(), u16(group[k].at - @base))
+  }
+
+  prove every i in next..next + bundle_size {
+    @words[i - next] == words[i].bits() and @position(i - next) == words[i].at
+  }
+
+  prove every n: Int {
+    @holds(n) == any i in next..next + bundle_size { words[i].holds(n) }
+  }
+
+  bundle_size
 }
 
 // The most bundles that one set can take. Only the last five words before each multiple of 65,536

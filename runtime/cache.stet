@@ -11,6 +11,7 @@ import ./grid { Cell, Grid }
 import ./index { Index }
 import ./inward { Inward }
 import ./runs
+import ./words { Words }
 
 // List 0 has a cell's moves that none of its three neighbors has. Lists 1 to 3 ignore the neighbor
 // on the x, y or z axis, for when that one is outside the obstacle. This one has all of its moves.
@@ -46,7 +47,7 @@ pub type Cache {
   moves: List<u64>,
   is_touched: List<u8>,
   neighbors_moves: List<[u64; 4]>,
-  words: List<Word>,
+  words: Words,
 }
 
 // Unpacking a cell may store its five lists and the whole lists of three neighbors.
@@ -76,7 +77,7 @@ pub fn Cache.new(grid: Grid, index: Index, move_count: Size, byte_size: Size) ->
     moves: List.filled(word_count, u64(0)),
     is_touched: List.filled(word_count.round_up(64), u8(0)),
     neighbors_moves: List.filled(word_count, [u64(0); 4]),
-    words: List.filled(word_count + 2 * bundle_size, Word.new(0, 0)),
+    words: Words.new(word_count + 2 * bundle_size),
   }
 }
 
@@ -145,12 +146,14 @@ simd fn Cache.add_queue(self, count: Size, edit moves: [u64]) {
   for i in 0..min(count, lead) { @bundles.prefetch(queue[i]) }
   for i in 0..count {
     @bundles.prefetch(queue[i + lead])
-    @bundles[queue[i]].each_word((at, found) => moves[at] |= found)
+    @bundles[queue[i]].add_to(edit moves)
   }
 }
 
 inline fn each_word_in(all: [Bundle], bounds: read Bounds, list: u8, visit: fn(Int, u64)) {
-  for bundle in all[bounds[list]..bounds[list + 1]] { bundle.each_word(visit) }
+  for bundle in all[bounds[list]..bounds[list + 1]] {
+    for k in 0..bundle_size { visit(bundle.position(k), bundle.words[k]) }
+  }
 }
 
 fn Cache.unpack(edit self, index: Index, cell: Cell, list: u8) {
@@ -164,10 +167,10 @@ fn Cache.unpack(edit self, index: Index, cell: Cell, list: u8) {
   if list != whole { @unpack_differences(index, cell) }
 }
 
-// Stores the first `count` of `words` as one of a cell's lists.
-inline fn Cache.store(edit self, cell: Cell, list: Int, count: Size) {
+// Stores `words` as one of a cell's lists.
+inline fn Cache.store(edit self, cell: Cell, list: Int) {
   @bounds[cell][list] = u32(@used)
-  @used = bundles.pack(edit @words, count, edit @bundles, @used)
+  @used = bundles.pack(edit @words, edit @bundles, @used, proof_only(@moves.size))
   @bounds[cell][list + 1] = u32(@used)
 }
 
@@ -193,7 +196,7 @@ simd fn Cache.unpack_whole(edit self, index: Index, cell: Cell) {
     next = base
   }
 
-  var count = 0
+  @words.count = 0
   for first in 0..@is_touched.size by 64 {
     edit flags = @is_touched[first..first + 64]
     var rest = masks.bitmask_x64(k => flags[k] != 0)
@@ -202,12 +205,11 @@ simd fn Cache.unpack_whole(edit self, index: Index, cell: Cell) {
       at = first + masks.first_set_bit(rest)
       rest = masks.clear_first_set_bit(rest)
       found = replace(edit @moves[at], 0)
-      @words[count] = Word.new(u32(at), found)
-      count += Int(found != 0)
+      @words.push_unless_empty(u32(at), found)
     }
   }
 
-  @store(cell, whole, count)
+  @store(cell, whole)
 }
 
 // Works out lists 0 to 3 from the whole lists of a cell and its neighbors.
@@ -222,18 +224,17 @@ simd fn Cache.unpack_differences(edit self, index: Index, cell: Cell) {
   }
 
   for list in 0..4 {
-    var count = 0
+    @words.count = 0
     each_word_in(@bundles, @bounds[cell], whole, (at, ours) => {
       var own = ours
       for axis in 0..3 {
         if list != axis + 1 { own &= ~@neighbors_moves[at][axis] }
       }
 
-      @words[count] = Word.new(u32(at), own)
-      count += Int(own != 0)
+      @words.push_unless_empty(u32(at), own)
     })
 
-    @store(cell, list, count)
-    if list == 0 and count == 0 { bits.add(edit @adds_nothing, cell) }
+    @store(cell, list)
+    if list == 0 and @words.count == 0 { bits.add(edit @adds_nothing, cell) }
   }
 }
