@@ -6,24 +6,17 @@
 
 import masks
 import ./bits { Word }
-import ./bundles { Bundle, bundle_bytes, bundle_size }
+import ./bundles { Bundle, bundle_bytes }
 import ./grid { Cell, Grid }
 import ./index { Index }
 import ./inward { Inward }
-import ./runs
-import ./words { Words }
-
-// List 0 has a cell's moves that none of its three neighbors has. Lists 1 to 3 ignore the neighbor
-// on the x, y or z axis, for when that one is outside the obstacle. This one has all of its moves.
-const whole = 5
+import ./lists { ListId, Lists, whole }
+import ./unpacker { Unpacker, are_right, belongs }
 
 // The list to use, by a bit for each axis whose neighbor is outside the obstacle.
 const list_for: [u8; 8] = [0, 1, 2, whole, 3, whole, whole, whole]
 
-// List n runs from bound n to the next, which is 0 if the list hasn't been unpacked.
-type Bounds = [u32; whole + 2]
-
-data Lookup { cell: Cell, list: u8 }
+data Lookup { cell: Cell, list: ListId }
 
 // Lookups are made this many at a time, and then their bundles are read this many at a time, so
 // that the waits for memory overlap.
@@ -33,29 +26,43 @@ const queue_size = 1_024
 // How many bundles ahead of the one that's being read are being fetched.
 const lead = 24
 
+// Unpacking a cell may store its five lists and the whole lists of three neighbors.
+const lists_per_cell = 8
+
 pub type Cache {
-  inward: Inward,
-  bounds: List<Bounds>,
-  // The lists are stored one after another from position 1, and are all dropped when this is full.
-  bundles: List<Bundle>,
-  used: Size = 1,
+  pub readonly inward: Inward,
+  lists: Lists,
   // The cells whose list 0 is known to be empty.
   adds_nothing: List<u64>,
-  // Working memory. `moves` and `is_touched` are zeros between calls.
+  // Working memory.
   batch: List<Lookup>,
   queue: List<u32>,
-  moves: List<u64>,
-  is_touched: List<u8>,
-  neighbors_moves: List<[u64; 4]>,
-  words: Words,
+  unpacker: Unpacker,
 }
+  claim @unpacker.moves.size == @lists.word_count and @batch.size == batch_size + 64
+  claim @queue.size == queue_size + bundles.most_for(@lists.word_count) + lead + 8
+  claim @lists.bundles.size > lists_per_cell * bundles.most_for(@lists.word_count)
+  claim @lists.bounds.size <= 64 * @adds_nothing.size
+  claim every cell: Cell {
+    every id: ListId {
+      id == whole or (@lists.stored(cell, id) is none) == (@lists.stored(cell, 0) is none)
+    }
+  }
 
-// Unpacking a cell may store its five lists and the whole lists of three neighbors.
-fn most_for_a_cell(word_count: Size) -> Int { 8 * bundles.most_for(word_count) }
+// Whether all that the cache has kept agrees with an index.
+pub spec fn Cache.agrees_with(self, index: Index) -> Bool {
+  are_right(@lists, index, @inward) and every cell: Cell {
+    every move: Int {
+      not (bits.holds(@adds_nothing, cell) and belongs(index, @inward, cell, 0, move))
+    }
+  }
+}
 
 // About how many bytes all the cells would take. Refilling the cache is slow, and memory that's
 // never written costs little.
 pub fn ample_size(index: Index) -> Size {
+  claim never panics
+
   var swept_cells = 0
   for cell in 0..index.cell_count() {
     swept_cells += Int(index.starts[cell] < index.starts[cell + 1])
@@ -64,25 +71,64 @@ pub fn ample_size(index: Index) -> Size {
   3 * index.entries.size + 5 * bundle_bytes * swept_cells
 }
 
-pub fn Cache.new(grid: Grid, index: Index, move_count: Size, byte_size: Size) -> Cache {
-  word_count = bits.words_for(move_count)
-  capacity = max(byte_size / bundle_bytes, 1 + most_for_a_cell(word_count))
+pub fn Cache.new(grid: Grid, index: Index, byte_size: Size) -> Cache {
+  proved require index.cell_count() == grid.cell_count
+  claim never panics
+  claim result.agrees_with(index)
+
+  word_count = bits.words_for(index.move_count)
+  capacity = max(byte_size / bundle_bytes, 1 + lists_per_cell * bundles.most_for(word_count))
   Cache {
     inward: Inward.new(grid, index),
-    bounds: List.filled(grid.cell_count, [u32(0); whole + 2]),
-    bundles: List.filled(min(capacity, 1 << 31), Bundle {}),
+    lists: Lists.new(grid.cell_count, word_count, min(capacity, 1 << 31)),
     adds_nothing: bits.empty(grid.cell_count),
     batch: List.filled(batch_size + 64, Lookup { cell: 0, list: 0 }),
     queue: List.filled(queue_size + bundles.most_for(word_count) + lead + 8, u32(0)),
-    moves: List.filled(word_count, u64(0)),
-    is_touched: List.filled(word_count.round_up(64), u8(0)),
-    neighbors_moves: List.filled(word_count, [u64(0); 4]),
-    words: Words.new(word_count + 2 * bundle_size),
+    unpacker: Unpacker.new(word_count),
+  }
+}
+
+// Whether a move sweeps a cell of a shape that's less than some distance from the middle.
+pub spec fn sweeps_within(
+  index: Index,
+  inward: Inward,
+  shape: [u64],
+  distance: Int,
+  move: Int,
+) -> Bool {
+  any cell: Cell {
+    bits.holds(shape, cell) and inward.distance(cell) < distance and index.sweeps(move, cell)
+  }
+}
+
+// Whether a set has each of a cell's moves, apart from any that sweep a shape farther inward.
+pub spec fn is_covered(
+  index: Index,
+  inward: Inward,
+  shape: [u64],
+  cell: Cell,
+  moves: [u64],
+) -> Bool {
+  every move: Int {
+    if index.sweeps(move, cell) {
+      bits.holds(moves, move) or sweeps_within(index, inward, shape, inward.distance(cell), move)
+    }
+  }
+}
+
+// Whether a set has kept its moves, and gained none that misses a shape.
+pub spec fn grew_within(index: Index, shape: [u64], before: [u64], after: [u64]) -> Bool {
+  every move: Int {
+    if bits.holds(before, move) {
+      bits.holds(after, move)
+    } else {
+      not bits.holds(after, move) or index.sweeps_any(move, shape)
+    }
   }
 }
 
 // Adds the moves of some of a shape's cells to a bit set. It may leave out a move that also sweeps
-// a cell of the shape that's farther inward, and it adds none that misses the cells.
+// a cell of the shape that's farther inward, and it adds none that misses the shape.
 pub simd fn Cache.add_moves(
   edit self,
   index: Index,
@@ -90,151 +136,265 @@ pub simd fn Cache.add_moves(
   cells: [Word],
   edit moves: [u64],
 ) {
-  var count = 0
-  for word in cells {
-    x = @inward.exposed(shape, word.at, word.bits(), 0)
-    y = @inward.exposed(shape, word.at, word.bits(), 1)
-    z = @inward.exposed(shape, word.at, word.bits(), 2)
-    var rest = x | y | z | (word.bits() & ~@adds_nothing[word.at])
-    while rest != 0 {
-      bit = masks.first_set_bit(rest)
-      rest = masks.clear_first_set_bit(rest)
-      cell = 64 * word.at + u32(bit)
-      list = list_for[((x >> bit) & 1) + 2 * ((y >> bit) & 1) + 4 * ((z >> bit) & 1)]
-      @bounds.prefetch(cell)
-      @batch[count] = Lookup { cell, list }
-      count += 1
+  proved require @agrees_with(index), moves.size == bits.words_for(index.move_count)
+  proved require every word in cells { is_part_of(word, shape, index.cell_count()) }
+  claim never panics
+  claim @agrees_with(index) and grew_within(index, shape, old moves, moves)
+  claim every cell: Cell {
+    if bits.is_listed(cells, cells.size, cell) { is_covered(index, @inward, shape, cell, moves) }
+  }
+
+  var count: Size = 0
+  for done, word in cells {
+    invariant @agrees_with(index) and grew_within(index, shape, old moves, moves)
+    invariant count < batch_size and every i in 0..count { @batch[i].suits(@inward, shape) }
+    invariant every cell: Cell {
+      if bits.is_listed(cells, done, cell) {
+        is_covered(index, @inward, shape, cell, moves) or is_batched(@batch, count, cell)
+      }
+    }
+
+    list_lookups(@lists, @inward, shape, word, @adds_nothing[word.at], edit @batch, edit count)
+    prove every cell: Cell {
+      if word.holds(cell) and not is_batched(@batch, count, cell) {
+        is_covered(index, @inward, shape, cell, moves)
+      }
+    } by {
+      prove bits.holds(@adds_nothing, cell)
+      list_covers_cell(index, @inward, shape, Lookup { cell, list: 0 }, moves)
     }
 
     if count >= batch_size {
-      @add_batch(index, count, edit moves)
+      @add_batch(index, proof_only(shape), count, edit moves)
       count = 0
     }
   }
 
-  @add_batch(index, count, edit moves)
+  @add_batch(index, proof_only(shape), count, edit moves)
 }
 
-simd fn Cache.add_batch(edit self, index: Index, count: Size, edit moves: [u64]) {
-  var queued = 0
-  for i in 0..count {
-    Lookup { cell, list } = @batch[i]
-    if @bounds[cell][list + 1] == 0 or queued >= queue_size {
+// Whether a word is within the grid, and has only cells of a shape.
+pub spec fn is_part_of(word: Word, shape: [u64], cell_count: Int) -> Bool {
+  64 * word.at < cell_count and every cell: Int {
+    if word.holds(cell) { cell < cell_count and bits.holds(shape, cell) }
+  }
+}
+
+// Whether a lookup is of a shape's cell, and counts on no neighbor that's outside the shape.
+spec fn Lookup.suits(self, inward: Inward, shape: [u64]) -> Bool {
+  @cell < inward.grid.cell_count
+    and bits.holds(shape, @cell)
+    and (@list == whole or every axis in 0..3 {
+      @list == axis + 1 or not inward.is_exposed(shape, @cell, axis)
+    })
+}
+
+spec fn is_batched(batch: [Lookup], count: Int, cell: Cell) -> Bool {
+  any i in 0..min(count, batch.size) { batch[i].cell == cell }
+}
+
+proof fn list_covers_cell(
+  index: Index,
+  inward: Inward,
+  shape: [u64],
+  lookup: Lookup,
+  moves: [u64],
+) {
+  require lookup.suits(inward, shape)
+  require every move: Int {
+    if belongs(index, inward, lookup.cell, lookup.list, move) { bits.holds(moves, move) }
+  }
+
+  claim is_covered(index, inward, shape, lookup.cell, moves)
+}
+
+// Adds a lookup for each cell of a word, unless it would be of a list 0 that's known to be empty.
+inline fn list_lookups(
+  lists: Lists,
+  inward: Inward,
+  shape: [u64],
+  word: Word,
+  adds_nothing: u64,
+  edit batch: [Lookup],
+  edit count: Size,
+) {
+  proved require is_part_of(word, shape, inward.grid.cell_count), count + 64 <= batch.size
+  claim never panics
+  claim old count <= count <= old count + 64
+  claim every i in 0..count {
+    if i < old count { batch[i] == (old batch)[i] } else { batch[i].suits(inward, shape) }
+  }
+
+  claim every cell: Cell {
+    if word.holds(cell) and not is_batched(batch, count, cell) {
+      has_bit(adds_nothing, cell % 64) and Lookup { cell, list: 0 }.suits(inward, shape)
+    }
+  }
+
+  x = inward.exposed(shape, word.at, word.bits(), 0)
+  y = inward.exposed(shape, word.at, word.bits(), 1)
+  z = inward.exposed(shape, word.at, word.bits(), 2)
+  var rest = x | y | z | (word.bits() & ~adds_nothing)
+  spec wanted = rest
+  spec var done = 0
+  while rest != 0 {
+    invariant 0 <= done <= 64 and old count <= count <= old count + done
+    invariant every k in 0..64 { has_bit(rest, k) == (k >= done and has_bit(wanted, k)) }
+    invariant every i in 0..count {
+      if i < old count { batch[i] == (old batch)[i] } else { batch[i].suits(inward, shape) }
+    }
+
+    invariant every cell: Cell {
+      if bits.word_holds(word.at, wanted, cell) and cell % 64 < done {
+        is_batched(batch, count, cell)
+      }
+    }
+
+    bit = masks.first_set_bit(rest)
+    rest = masks.clear_first_set_bit(rest)
+    next = 64 * word.at + u32(bit)
+    prove word.holds(next)
+    lists.bounds.prefetch(next)
+    batch[count] = Lookup { cell: next, list: list_at(x, y, z, bit) }
+    prove batch[count].suits(inward, shape)
+    count += 1
+    spec done = bit + 1
+  }
+}
+
+inline fn list_at(x: u64, y: u64, z: u64, bit: Int) -> ListId {
+  require 0 <= bit < 64
+  claim never panics
+  claim result == whole
+    or ((result == 1 or not has_bit(x, bit))
+      and (result == 2 or not has_bit(y, bit))
+      and (result == 3 or not has_bit(z, bit)))
+
+  list_for[((x >> bit) & 1) + 2 * ((y >> bit) & 1) + 4 * ((z >> bit) & 1)]
+}
+
+simd fn Cache.add_batch(
+  edit self,
+  index: Index,
+  shape: ProofOnly<List<u64>>,
+  count: Size,
+  edit moves: [u64],
+) {
+  proved require @agrees_with(index), moves.size == @lists.word_count
+  proved require count <= @batch.size, every i in 0..count { @batch[i].suits(@inward, shape) }
+  claim never panics
+  claim @agrees_with(index) and grew_within(index, shape, old moves, moves)
+  claim every i in 0..count { is_covered(index, @inward, shape, @batch[i].cell, moves) }
+
+  var queued: Size = 0
+  for done in 0..count {
+    invariant @agrees_with(index) and is_queue_of(@lists, @queue, queued)
+    invariant every move: Int {
+      (bits.holds(moves, move) or is_queued(@lists, @queue, queued, move))
+        == (bits.holds(old moves, move) or any i in 0..done {
+          belongs(index, @inward, @batch[i].cell, @batch[i].list, move)
+        })
+    }
+
+    Lookup { cell, list } = @batch[done]
+    if not @lists.has(cell, list) or queued >= queue_size {
       // Unpacking may drop the lists that are in the queue.
-      @add_queue(replace(edit queued, 0), edit moves)
+      add_queue(@lists, @queue, replace(edit queued, 0), edit moves)
       @unpack(index, cell, list)
     }
 
-    // Nearly every list is done in one pass, which may write past its end.
-    (start, end) = (@bounds[cell][list], @bounds[cell][list + 1])
-    var next = start
-    loop {
-      edit slots = @queue[queued + (next - start)..][..8]
-      for k in 0..8 { slots[k] = next + u32(k) }
-      next += 8
-      if next >= end { break }
-    }
-
-    queued += end - start
+    enqueue(@lists, cell, list, edit @queue, edit queued)
   }
 
-  @add_queue(queued, edit moves)
+  add_queue(@lists, @queue, queued, edit moves)
+  prove every i in 0..count { is_covered(index, @inward, shape, @batch[i].cell, moves) } by {
+    list_covers_cell(index, @inward, shape, @batch[i], moves)
+  }
 }
 
-simd fn Cache.add_queue(self, count: Size, edit moves: [u64]) {
-  queue = @queue[..count + lead]
-  for i in 0..min(count, lead) { @bundles.prefetch(queue[i]) }
+spec fn is_queue_of(lists: Lists, queue: [u32], count: Int) -> Bool {
+  0 <= count <= queue.size - lead and every i in 0..count {
+    queue[i] < lists.bundles.size and lists.bundles[queue[i]].rises_to(lists.word_count)
+  }
+}
+
+spec fn is_queued(lists: Lists, queue: [u32], count: Int, move: Int) -> Bool {
+  any i in 0..min(count, queue.size) {
+    queue[i] < lists.bundles.size and lists.bundles[queue[i]].holds(move)
+  }
+}
+
+// Queues the position of each of a list's bundles.
+inline fn enqueue(lists: Lists, cell: Cell, id: ListId, edit queue: [u32], edit count: Size) {
+  spec list = lists.stored(cell, id) else []
+
+  proved require lists.stored(cell, id) is not none, bundles.rises_to(list, lists.word_count)
+  proved require is_queue_of(lists, queue, count),
+    count + bundles.most_for(lists.word_count) + lead <= queue.size
+  claim never panics
+  claim is_queue_of(lists, queue, count)
+  claim every move: Int {
+    is_queued(lists, queue, count, move)
+      == (is_queued(lists, old queue, old count, move) or bundles.holds(list, move))
+  }
+
+  // Nearly every list is done in one pass, which may write past its end.
+  (start, end) = (lists.bounds[cell][id], lists.bounds[cell][id + 1])
+  var next = start
+  loop {
+    invariant start <= next <= end
+    invariant every i in 0..count + next - start {
+      queue[i] == if i < count { Int((old queue)[i]) } else { start + i - count }
+    }
+
+    edit slots = queue[count + (next - start)..][..8]
+    for k in 0..8 { slots[k] = next + u32(k) }
+    next += 8
+    if next >= end { break }
+  }
+
+  prove every i in 0..list.size {
+    queue[count + i] == start + i and lists.bundles[queue[count + i]] == list[i]
+  }
+
+  prove every i in count..count + list.size {
+    queue[i] == start + i - count and lists.bundles[queue[i]] == list[i - count]
+  }
+
+  count += end - start
+}
+
+simd fn add_queue(lists: Lists, queue: [u32], count: Size, edit moves: [u64]) {
+  proved require is_queue_of(lists, queue, count), moves.size == lists.word_count
+  claim never panics
+  claim every move: Int {
+    bits.holds(moves, move) == (bits.holds(old moves, move) or is_queued(lists, queue, count, move))
+  }
+
+  ahead = queue[..count + lead]
+  for i in 0..min(count, lead) { lists.bundles.prefetch(ahead[i]) }
   for i in 0..count {
-    @bundles.prefetch(queue[i + lead])
-    @bundles[queue[i]].add_to(edit moves)
-  }
-}
-
-inline fn each_word_in(all: [Bundle], bounds: read Bounds, list: u8, visit: fn(Int, u64)) {
-  for bundle in all[bounds[list]..bounds[list + 1]] {
-    for k in 0..bundle_size { visit(bundle.position(k), bundle.words[k]) }
-  }
-}
-
-fn Cache.unpack(edit self, index: Index, cell: Cell, list: u8) {
-  if @bounds[cell][list + 1] > 0 { return }
-  if @bundles.size - @used < most_for_a_cell(@moves.size) {
-    @bounds.fill([0; whole + 2])
-    @used = 1
-  }
-
-  @unpack_whole(index, cell)
-  if list != whole { @unpack_differences(index, cell) }
-}
-
-// Stores `words` as one of a cell's lists.
-inline fn Cache.store(edit self, cell: Cell, list: Int) {
-  @bounds[cell][list] = u32(@used)
-  @used = bundles.pack(edit @words, edit @bundles, @used, proof_only(@moves.size))
-  @bounds[cell][list + 1] = u32(@used)
-}
-
-inline fn Cache.has_whole(self, cell: Cell) -> Bool { @bounds[cell][whole + 1] > 0 }
-
-simd fn Cache.unpack_whole(edit self, index: Index, cell: Cell) {
-  if @has_whole(cell) { return }
-
-  // The chain of differences is followed until it reaches a cell that has been unpacked.
-  var next: Cell? = cell
-  while next is some(link) {
-    if @has_whole(link) {
-      each_word_in(@bundles, @bounds[link], whole, (at, mask) => {
-        @moves[at] ^= mask
-        @is_touched[at] = 1
-      })
-
-      break
+    invariant every move: Int {
+      bits.holds(moves, move) == (bits.holds(old moves, move) or is_queued(lists, queue, i, move))
     }
 
-    (packed, base) = index.entry(link)
-    runs.toggle_and_mark(packed, edit @moves, edit @is_touched)
-    next = base
+    lists.bundles.prefetch(ahead[i + lead])
+    lists.bundles[ahead[i]].add_to(edit moves)
   }
-
-  @words.count = 0
-  for first in 0..@is_touched.size by 64 {
-    edit flags = @is_touched[first..first + 64]
-    var rest = masks.bitmask_x64(k => flags[k] != 0)
-    flags.fill(0)
-    while rest != 0 {
-      at = first + masks.first_set_bit(rest)
-      rest = masks.clear_first_set_bit(rest)
-      found = replace(edit @moves[at], 0)
-      @words.push_unless_empty(u32(at), found)
-    }
-  }
-
-  @store(cell, whole)
 }
 
-// Works out lists 0 to 3 from the whole lists of a cell and its neighbors.
-simd fn Cache.unpack_differences(edit self, index: Index, cell: Cell) {
-  each_word_in(@bundles, @bounds[cell], whole, (at, _) => @neighbors_moves[at] = [0; 4])
-  for axis in 0..3 {
-    neighbor = @inward.neighbor(cell, axis) else continue
-    @unpack_whole(index, neighbor)
-    each_word_in(@bundles, @bounds[neighbor], whole, (at, theirs) => {
-      @neighbors_moves[at][axis] |= theirs
-    })
-  }
+fn Cache.unpack(edit self, index: Index, cell: Cell, list: ListId) {
+  proved require @agrees_with(index), cell < index.cell_count()
+  claim never panics
+  claim @agrees_with(index) and @lists.stored(cell, list) is not none
 
-  for list in 0..4 {
-    @words.count = 0
-    each_word_in(@bundles, @bounds[cell], whole, (at, ours) => {
-      var own = ours
-      for axis in 0..3 {
-        if list != axis + 1 { own &= ~@neighbors_moves[at][axis] }
-      }
+  if @lists.has(cell, list) { return }
+  if not @lists.has_room_for(lists_per_cell) { @lists.clear() }
 
-      @words.push_unless_empty(u32(at), own)
-    })
+  @unpacker.unpack_whole(edit @lists, index, proof_only(@inward), cell)
+  if list == whole { return }
 
-    @store(cell, list)
-    if list == 0 and @words.count == 0 { bits.add(edit @adds_nothing, cell) }
-  }
+  @unpacker.unpack_differences(edit @lists, index, @inward, cell)
+  prove @lists.stored(cell, 0) is not none
+  if @lists.get(cell, 0).is_empty() { bits.add(edit @adds_nothing, cell) }
 }

@@ -22,7 +22,7 @@ fn expect_exact_lookups(grid: Grid, byte_size: Size, edit rng: random.Rng) {
   }
 
   index = Index.pack(grid, total_moves, moves_of_cell, 3)
-  var cache = Cache.new(grid, index, total_moves, byte_size)
+  var cache = Cache.new(grid, index, byte_size)
   for share in [1.0, 0.7, 0.2, 1.0, 0.9, 0.0] {
     var shape = bits.empty(grid.cell_count), found = bits.empty(total_moves)
     for cell in random_sweep(grid, edit rng) + random_sweep(grid, edit rng) {
@@ -53,7 +53,7 @@ test "a shape may have more cells than one batch" {
   for cell, edit moves in moves_of_cell { moves.push(u32(cell)) }
   index = Index.pack(grid, 630, moves_of_cell, 3)
 
-  var cache = Cache.new(grid, index, 630, each(0, 100_000))
+  var cache = Cache.new(grid, index, each(0, 100_000))
   var shape = bits.empty(630), found = bits.empty(630)
   for cell in 5..u32(625) { bits.add(edit shape, cell) }
   cache.add_moves(

@@ -276,6 +276,10 @@ pub fn Index.cell_count(self) -> Int { @starts.size - 1 }
 
 pub fn Index.byte_size(self) -> Int { 4 * @starts.size + @entries.size }
 
+pub spec fn Index.sweeps_any(self, move: Int, cells: [u64]) -> Bool {
+  any cell: Cell { bits.holds(cells, cell) and @sweeps(move, cell) }
+}
+
 pub spec fn Index.sweeps_base(self, move: Int, base: Cell?) -> Bool {
   base is some(cell) and @sweeps(move, cell)
 }

@@ -41,12 +41,7 @@ pub type Planner {
 // choose, that's enough for most of the grid. A smaller cache gives the same answers, more slowly.
 pub fn Planner.new(take map: Roadmap, obstacle_count: Size, cache_size: Size? = none) -> Planner {
   Planner {
-    cache: Cache.new(
-      map.grid,
-      map.index,
-      map.moves().size,
-      cache_size else cache.ample_size(map.index),
-    ),
+    cache: Cache.new(map.grid, map.index, cache_size else cache.ample_size(map.index)),
     footprints: Footprints.new(obstacle_count, map.grid.cell_count),
     blocks: Blocks.new(obstacle_count, map.moves().size),
     moves_found: bits.empty(map.moves().size),

@@ -1,0 +1,92 @@
+// The cache's memory: five numbered lists of moves for each cell, any of which may be missing.
+
+import ./bundles { Bundle, bundle_size }
+import ./grid { Cell }
+import ./words { Words }
+
+// The lists are 0 to 3, and this one.
+pub const whole = 5
+
+pub type ListId = u8 where it <= whole and it != 4
+
+// List n runs from bound n to the next, which is 0 if the list is missing.
+type Bounds = [u32; whole + 2]
+
+pub type Lists {
+  // How many words a set of all the moves takes.
+  pub readonly word_count: Size,
+  pub readonly bounds: List<Bounds>,
+  // The lists are stored one after another from position 1.
+  pub readonly bundles: List<Bundle>,
+  pub readonly used: Size = 1,
+}
+  claim 1 <= @used <= @bundles.size <= 1 << 31
+  claim every bounds in @bounds {
+    every id: ListId {
+      bounds[id + 1] == 0
+        or bounds[id] <= bounds[id + 1] <= min(@used, bounds[id] + bundles.most_for(@word_count))
+    }
+  }
+
+pub fn Lists.new(cell_count: Size, word_count: Size, capacity: Size) -> Lists {
+  proved require 1 <= capacity <= 1 << 31
+
+  Lists {
+    word_count,
+    bounds: List.filled(cell_count, [u32(0); whole + 2]),
+    bundles: List.filled(capacity, Bundle {}),
+  }
+}
+
+pub inline fn Lists.has(self, cell: Cell, id: ListId) -> Bool { @bounds[cell][id + 1] > 0 }
+
+pub inline fn Lists.get(self, cell: Cell, id: ListId) -> [Bundle] {
+  proved require cell < @bounds.size, @has(cell, id)
+  claim never panics
+  claim @stored(cell, id) == some(result)
+
+  @bundles[@bounds[cell][id]..@bounds[cell][id + 1]]
+}
+
+pub spec fn Lists.stored(self, cell: Cell, id: ListId) -> [Bundle]? {
+  if cell >= @bounds.size or @bounds[cell][id + 1] == 0 { return none }
+  @bundles[@bounds[cell][id]..@bounds[cell][id + 1]]
+}
+
+// Whether this many more lists are sure to fit.
+pub inline fn Lists.has_room_for(self, count: u8) -> Bool {
+  @used + count * bundles.most_for(@word_count) <= @bundles.size
+}
+
+pub fn Lists.clear(edit self) {
+  claim @used == 1 and every cell: Cell {
+    every id: ListId { @stored(cell, id) is none }
+  }
+
+  @bounds.fill([0; whole + 2])
+  @used = 1
+}
+
+// Lists 0 to 3 share their bounds, so a cell's have to be stored one straight after another.
+pub inline fn Lists.store(edit self, cell: Cell, id: ListId, edit words: Words) {
+  proved require cell < @bounds.size, @has_room_for(1)
+  proved require id == 0 or id == whole or @bounds[cell][id] == @used
+  proved require id >= 3 or @bounds[cell][id + 2] == 0
+  proved require words.rises_to(@word_count), @word_count + bundle_size <= words.room.size
+  claim never panics
+  claim words.room.size == old words.room.size
+  claim @used <= old @used + bundles.most_for(@word_count) and @bounds[cell][id + 1] == @used
+  claim @stored(cell, id) is some(list)
+    and bundles.rises_to(list, @word_count)
+    and every move: Int { bundles.holds(list, move) == (old words).holds(move) }
+  claim every other: Cell {
+    every its: ListId {
+      (other == cell and its == id) or @stored(other, its) == (old self).stored(other, its)
+    }
+  }
+
+  start = @used
+  @used = bundles.pack(edit words, edit @bundles, start, proof_only(@word_count))
+  @bounds[cell][id] = u32(start)
+  @bounds[cell][id + 1] = u32(@used)
+}

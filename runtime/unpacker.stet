@@ -1,0 +1,356 @@
+// Works out the cache's lists for a cell, and stores them.
+//
+// List 0 has a cell's moves that none of its three inward neighbors has. Lists 1 to 3 ignore the
+// neighbor on the x, y or z axis, for when that one is outside the obstacle. The whole list has all
+// of its moves.
+
+import masks
+import ./bits
+import ./bundles { Bundle, bundle_size }
+import ./grid { Cell }
+import ./index { Index }
+import ./inward { Axis, Inward }
+import ./lists { ListId, Lists, whole }
+import ./runs { is_marked }
+import ./words { Words }
+
+pub spec fn belongs(index: Index, inward: Inward, cell: Cell, id: ListId, move: Int) -> Bool {
+  cell < inward.grid.cell_count
+    and index.sweeps(move, cell)
+    and (id == whole or every axis in 0..3 {
+      id == axis + 1 or not index.sweeps_base(move, inward.neighbor(cell, axis))
+    })
+}
+
+// Whether each list that's stored has just the moves that belong in it.
+pub spec fn are_right(lists: Lists, index: Index, inward: Inward) -> Bool {
+  lists.bounds.size == index.cell_count()
+    and inward.grid.cell_count == index.cell_count()
+    and lists.word_count == bits.words_for(index.move_count)
+    and every cell: Cell {
+      every id: ListId {
+        if lists.stored(cell, id) is some(list) {
+          bundles.rises_to(list, lists.word_count) and every move: Int {
+            bundles.holds(list, move) == belongs(index, inward, cell, id, move)
+          }
+        }
+      }
+    }
+}
+
+// Working memory.
+pub type Unpacker {
+  pub readonly moves: List<u64>,
+  marks: List<u8>,
+  neighbors_moves: List<[u64; 4]>,
+  words: Words,
+}
+  claim @moves.size <= 1 << 26 and @marks.size == @moves.size.round_up(64)
+  claim @neighbors_moves.size == @moves.size and @words.room.size == @moves.size + bundle_size
+  claim bits.is_empty(@moves) and every mark in @marks { mark == 0 }
+
+pub fn Unpacker.new(word_count: Size) -> Unpacker {
+  proved require word_count <= 1 << 26
+
+  Unpacker {
+    moves: List.filled(word_count, u64(0)),
+    marks: List.filled(word_count.round_up(64), u8(0)),
+    neighbors_moves: List.filled(word_count, [u64(0); 4]),
+    words: Words.new(word_count + bundle_size),
+  }
+}
+
+pub simd fn Unpacker.unpack_whole(
+  edit self,
+  edit lists: Lists,
+  index: Index,
+  inward: ProofOnly<Inward>,
+  cell: Cell,
+) {
+  proved require are_right(lists, index, inward), @moves.size == lists.word_count
+  proved require cell < index.cell_count(), lists.has_room_for(1)
+  claim never panics
+  claim are_right(lists, index, inward) and lists.stored(cell, whole) is not none
+  claim lists.used <= old lists.used + bundles.most_for(lists.word_count)
+  claim only_gained_wholes(old lists, lists)
+
+  if lists.has(cell, whole) { return }
+
+  // The chain of differences is followed until it reaches a cell that has been unpacked.
+  var next: Cell? = cell
+  while next is some(link) {
+    invariant is_marked(@moves, @marks) and if next is some(earlier) { earlier <= cell }
+    invariant every move: Int {
+      index.sweeps(move, cell) == (bits.holds(@moves, move) != index.sweeps_base(move, next))
+    }
+
+    if lists.has(link, whole) {
+      bundles.toggle_and_mark(lists.get(link, whole), edit @moves, edit @marks)
+      next = none
+    } else {
+      (packed, base) = index.entry(link)
+      runs.toggle_and_mark(packed, edit @moves, edit @marks)
+      next = base
+    }
+  }
+
+  drain_marked(edit @moves, edit @marks, edit @words)
+  prove every move: Int { @words.holds(move) == index.sweeps(move, cell) }
+  lists.store(cell, whole, edit @words)
+}
+
+pub spec fn only_gained_wholes(before: Lists, after: Lists) -> Bool {
+  every cell: Cell {
+    every id: ListId {
+      if before.stored(cell, id) is none {
+        id == whole or after.stored(cell, id) is none
+      } else {
+        after.stored(cell, id) is not none
+      }
+    }
+  }
+}
+
+// Lists a set's words, and clears them and their marks.
+inline fn drain_marked(edit set: [u64], edit marks: [u8], edit words: Words) {
+  proved require is_marked(set, marks),
+    marks.size % 64 == 0,
+    set.size < words.room.size,
+    set.size <= 1 << 26
+  claim never panics
+  claim bits.is_empty(set) and every mark in marks { mark == 0 }
+  claim words.room.size == old words.room.size and words.rises_to(set.size)
+  claim every n: Int { words.holds(n) == bits.holds(old set, n) }
+
+  words.count = 0
+  for group in 0..marks.size / 64 {
+    invariant words.room.size == old words.room.size and words.rises_to(min(64 * group, set.size))
+    invariant every i in 0..marks.size {
+      marks[i] == if i < 64 * group { 0 } else { (old marks)[i] }
+    }
+
+    invariant every i in 0..set.size {
+      set[i] == if i < 64 * group { 0 } else { (old set)[i] }
+    }
+
+    invariant every n: Int {
+      (words.holds(n) or bits.holds(set, n)) == bits.holds(old set, n)
+    }
+
+    first = 64 * group
+    edit flags = marks[first..first + 64]
+    var rest = masks.bitmask_x64(k => flags[k] != 0)
+    flags.fill(0)
+    spec var done = first
+    while rest != 0 {
+      invariant first <= done <= first + 64
+      invariant words.room.size == old words.room.size and words.rises_to(min(done, set.size))
+      invariant every i in first..first + 64 {
+        has_bit(rest, i - first) == (i >= done and (old marks)[i] != 0)
+      }
+
+      invariant every i in 0..set.size {
+        set[i] == if i < done { 0 } else { (old set)[i] }
+      }
+
+      invariant every n: Int {
+        (words.holds(n) or bits.holds(set, n)) == bits.holds(old set, n)
+      }
+
+      at = first + masks.first_set_bit(rest)
+      prove at >= done and (old marks)[at] != 0
+      rest = masks.clear_first_set_bit(rest)
+      words.push_unless_empty(u32(at), replace(edit set[at], 0))
+      spec done = at + 1
+    }
+  }
+}
+
+// Works out lists 0 to 3 from the whole lists of a cell and its neighbors.
+pub simd fn Unpacker.unpack_differences(
+  edit self,
+  edit lists: Lists,
+  index: Index,
+  inward: Inward,
+  cell: Cell,
+) {
+  proved require are_right(lists, index, inward),
+    @moves.size == lists.word_count,
+    lists.has_room_for(7)
+  proved require every id: ListId { (lists.stored(cell, id) is not none) == (id == whole) }
+  claim never panics
+  claim are_right(lists, index, inward) and every id: ListId { lists.stored(cell, id) is not none }
+  claim every other: Cell {
+    every id: ListId {
+      other == cell
+        or id == whole
+        or (lists.stored(other, id) is none) == ((old lists).stored(other, id) is none)
+    }
+  }
+
+  prove lists.stored(cell, whole) is not none
+  forget_neighbors(lists.get(cell, whole), edit @neighbors_moves)
+  for axis in 0..3 {
+    invariant are_right(lists, index, inward) and only_gained_wholes(old lists, lists)
+    invariant @moves.size == lists.word_count and lists.has_room_for(u8(7 - axis))
+    invariant are_noted(@neighbors_moves, index, inward, cell, axis)
+
+    neighbor = inward.neighbor(cell, axis) else continue
+    @unpack_whole(edit lists, index, proof_only(inward), neighbor)
+    note_neighbor(lists.get(neighbor, whole), axis, edit @neighbors_moves)
+  }
+
+  spec before = lists
+  for id in 0..u8(4) {
+    invariant are_right(lists, index, inward) and lists.has_room_for(4 - id)
+    invariant id == 0 or lists.bounds[cell][id] == lists.used
+    invariant @words.room.size == @moves.size + bundle_size
+    invariant every other: Cell {
+      every its: ListId {
+        (lists.stored(other, its) is none)
+          == (before.stored(other, its) is none and (other != cell or its >= id))
+      }
+    }
+
+    prove lists.stored(cell, whole) is not none and (id == 3 or lists.stored(cell, id + 1) is none)
+    list_own(lists.get(cell, whole), id, @neighbors_moves, edit @words)
+    prove every move: Int { @words.holds(move) == belongs(index, inward, cell, id, move) }
+    lists.store(cell, id, edit @words)
+  }
+}
+
+spec fn is_noted(theirs: [[u64; 4]], axis: Axis, move: Int) -> Bool {
+  0 <= move < 64 * theirs.size and has_bit(theirs[move / 64][axis], move % 64)
+}
+
+// Whether the notes say which of a cell's moves its neighbors on the first axes have.
+spec fn are_noted(theirs: [[u64; 4]], index: Index, inward: Inward, cell: Cell, axes: Int) -> Bool {
+  require cell < inward.grid.cell_count
+
+  every move: Int {
+    every axis in 0..3 {
+      not index.sweeps(move, cell)
+        or is_noted(theirs, axis, move)
+          == (axis < axes and index.sweeps_base(move, inward.neighbor(cell, axis)))
+    }
+  }
+}
+
+inline fn forget_neighbors(list: [Bundle], edit theirs: [[u64; 4]]) {
+  proved require bundles.rises_to(list, theirs.size)
+  claim never panics
+  claim every move: Int {
+    every axis in 0..3 {
+      not (bundles.holds(list, move) and is_noted(theirs, axis, move))
+    }
+  }
+
+  for done, bundle in list {
+    invariant every i in 0..done {
+      every j in 0..bundle_size { theirs[list[i].position(j)] == [0; 4] }
+    }
+
+    for k in 0..bundle_size {
+      invariant every j in 0..k { theirs[bundle.position(j)] == [0; 4] }
+      invariant every i in 0..done {
+        every j in 0..bundle_size { theirs[list[i].position(j)] == [0; 4] }
+      }
+
+      theirs[bundle.position(k)] = [0; 4]
+    }
+  }
+}
+
+inline fn note_neighbor(list: [Bundle], axis: Axis, edit theirs: [[u64; 4]]) {
+  proved require bundles.rises_to(list, theirs.size)
+  claim never panics
+  claim every move: Int {
+    every each in 0..3 {
+      is_noted(theirs, each, move)
+        == (is_noted(old theirs, each, move) or (each == axis and bundles.holds(list, move)))
+    }
+  }
+
+  for done, bundle in list {
+    invariant every move: Int {
+      every each in 0..3 {
+        is_noted(theirs, each, move)
+          == (is_noted(old theirs, each, move)
+            or (each == axis and bundles.holds(list[..done], move)))
+      }
+    }
+
+    spec before = theirs
+    for k in 0..bundle_size {
+      invariant every move: Int {
+        every each in 0..3 {
+          is_noted(theirs, each, move)
+            == (is_noted(before, each, move) or (each == axis and bundle.is_among(k, move)))
+        }
+      }
+
+      theirs[bundle.position(k)][axis] |= bundle.words[k]
+    }
+  }
+}
+
+spec fn is_own(theirs: [[u64; 4]], id: ListId, move: Int) -> Bool {
+  every axis in 0..3 { id == axis + 1 or not is_noted(theirs, axis, move) }
+}
+
+// Lists those moves of a cell's whole list that belong in another of its lists.
+inline fn list_own(list: [Bundle], id: ListId, theirs: [[u64; 4]], edit words: Words) {
+  proved require bundles.rises_to(list, theirs.size),
+    theirs.size < words.room.size,
+    theirs.size <= 1 << 26
+  claim never panics
+  claim words.room.size == old words.room.size and words.rises_to(theirs.size)
+  claim every move: Int {
+    words.holds(move) == (bundles.holds(list, move) and is_own(theirs, id, move))
+  }
+
+  words.count = 0
+  spec var end = 0
+  for done, bundle in list {
+    invariant words.room.size == old words.room.size and words.rises_to(end) and end <= theirs.size
+    invariant every i in done..list.size { end <= list[i].base }
+    invariant every move: Int {
+      words.holds(move) == (bundles.holds(list[..done], move) and is_own(theirs, id, move))
+    }
+
+    spec before = words
+    for k in 0..bundle_size {
+      invariant words.room.size == old words.room.size
+        and words.rises_to(end)
+        and end <= theirs.size
+      invariant every i in done + 1..list.size { end <= list[i].base }
+      invariant every j in k..bundle_size { bundle.words[j] == 0 or end <= bundle.position(j) }
+      invariant every move: Int {
+        words.holds(move)
+          == (before.holds(move) or (bundle.is_among(k, move) and is_own(theirs, id, move)))
+      }
+
+      at = bundle.position(k)
+      own = own_bits(bundle.words[k], id, theirs, at)
+      words.push_unless_empty(u32(at), own)
+      spec end = if own == 0 { end } else { at + 1 }
+    }
+  }
+}
+
+inline fn own_bits(ours: u64, id: ListId, theirs: [[u64; 4]], at: Int) -> u64 {
+  proved require 0 <= at < theirs.size
+  claim never panics
+  claim ours != 0 or result == 0
+  claim every move: Int {
+    bits.word_holds(at, result, move)
+      == (bits.word_holds(at, ours, move) and is_own(theirs, id, move))
+  }
+
+  var own = ours
+  for axis in 0..3 {
+    if id != axis + 1 { own &= ~theirs[at][axis] }
+  }
+
+  own
+}
