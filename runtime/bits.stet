@@ -162,8 +162,8 @@ pub inline fn line_at(set: [u64], at: Size) -> Line {
 }
 
 // Whether a line that was taken from a set at some position has a member of that set.
-pub spec fn line_has(line: Line, at: Size, member: u32) -> Bool {
-  (line[Int(member >> 6) - at] >> (member & 63)) & 1 == 1
+pub spec fn line_has(line: Line, at: Size, member: Int) -> Bool {
+  has_bit(line[member / 64 - at], member % 64)
 }
 
 pub inline fn store_line(edit set: [u64], at: Size, line: Line) {

@@ -12,10 +12,8 @@ pub type Blocks {
 }
   claim @all.size % line_size == 0
   claim every set in @by_obstacle { set.size == @all.size }
-  claim every move: u32 {
-    if move < 64 * @all.size {
-      bits.has(@all, move) == any set in @by_obstacle { bits.has(set, move) }
-    }
+  claim every move: Int {
+    bits.holds(@all, move) == any set in @by_obstacle { bits.holds(set, move) }
   }
 
 pub fn Blocks.new(obstacle_count: Size, move_count: Size) -> Blocks {
@@ -26,13 +24,15 @@ pub fn Blocks.new(obstacle_count: Size, move_count: Size) -> Blocks {
 // Replaces the moves that one obstacle blocks, and empties the set that they came in.
 pub simd fn Blocks.replace(edit self, obstacle: Size, edit moves: [u64]) {
   require obstacle < @by_obstacle.size, moves.size == @all.size
+  claim never panics
   claim @by_obstacle == (old @by_obstacle).with_item_at(obstacle, old moves)
+  claim bits.is_empty(moves)
 
   for line_number in 0..moves.size / line_size {
     invariant @has_same_others_as(old self, obstacle)
     invariant every i in 0..moves.size {
       if i < line_number * line_size {
-        @by_obstacle[obstacle][i] == (old moves)[i]
+        @by_obstacle[obstacle][i] == (old moves)[i] and moves[i] == 0
       } else {
         moves[i] == (old moves)[i]
       }
@@ -52,13 +52,26 @@ pub simd fn Blocks.add(edit self, obstacle: Size, edit moves: [u64]) {
   require obstacle < @by_obstacle.size, moves.size == @all.size
   claim @has_same_others_as(old self, obstacle)
   claim every i in 0..@all.size { @all[i] == (old @all)[i] | (old moves)[i] }
+  claim every move: Int {
+    bits.holds(@by_obstacle[obstacle], move)
+      == (bits.holds((old @by_obstacle)[obstacle], move) or bits.holds(old moves, move))
+  }
+
+  claim bits.is_empty(moves)
+  claim never panics
 
   for line_number in 0..moves.size / line_size {
+    invariant @has_same_others_as(old self, obstacle)
     invariant every i in 0..moves.size {
+      before = (old @by_obstacle)[obstacle][i]
       if i < line_number * line_size {
-        @all[i] == (old @all)[i] | (old moves)[i]
+        moves[i] == 0
+          and @all[i] == (old @all)[i] | (old moves)[i]
+          and @by_obstacle[obstacle][i] == before | (old moves)[i]
       } else {
-        moves[i] == (old moves)[i] and @all[i] == (old @all)[i]
+        moves[i] == (old moves)[i]
+          and @all[i] == (old @all)[i]
+          and @by_obstacle[obstacle][i] == before
       }
     }
 
@@ -93,17 +106,17 @@ inline fn Blocks.replace_line(edit self, obstacle: Size, at: Size, line: Line) {
 
 inline fn union_at(sets: [List<u64>], at: Size) -> Line {
   proved require every set in sets { at + line_size <= set.size }
-  claim every move: u32 {
-    if at <= move >> 6 < at + line_size {
-      bits.line_has(result, at, move) == any set in sets { bits.has(set, move) }
+  claim every move: Int {
+    if 64 * at <= move < 64 * (at + line_size) {
+      bits.line_has(result, at, move) == any set in sets { bits.holds(set, move) }
     }
   }
 
   var union = [u64(0); line_size]
   for done, set in sets {
-    invariant every move: u32 {
-      if at <= move >> 6 < at + line_size {
-        bits.line_has(union, at, move) == any i in 0..done { bits.has(sets[i], move) }
+    invariant every move: Int {
+      if 64 * at <= move < 64 * (at + line_size) {
+        bits.line_has(union, at, move) == any i in 0..done { bits.holds(sets[i], move) }
       }
     }
 
@@ -118,6 +131,12 @@ inline fn Blocks.add_line(edit self, obstacle: Size, at: Size, line: Line) {
   claim @has_same_others_as(old self, obstacle)
   claim every i in 0..@all.size {
     @all[i] == if at <= i < at + line_size { (old @all)[i] | line[i - at] } else { (old @all)[i] }
+  }
+
+  claim every i in 0..@all.size {
+    before = (old @by_obstacle)[obstacle][i]
+    @by_obstacle[obstacle][i]
+      == if at <= i < at + line_size { before | line[i - at] } else { before }
   }
 
   edit set = @by_obstacle[obstacle]
