@@ -116,6 +116,24 @@ pub spec fn is_covered(
   }
 }
 
+pub proof fn more_moves_still_cover(
+  index: Index,
+  inward: Inward,
+  shape: [u64],
+  fewer: [u64],
+  more: [u64],
+) {
+  require every move: Int {
+    if bits.holds(fewer, move) { bits.holds(more, move) }
+  }
+
+  claim every cell: Cell {
+    if is_covered(index, inward, shape, cell, fewer) {
+      is_covered(index, inward, shape, cell, more)
+    }
+  }
+}
+
 // Whether a set has kept its moves, and gained none that misses a shape.
 pub spec fn grew_within(index: Index, shape: [u64], before: [u64], after: [u64]) -> Bool {
   every move: Int {

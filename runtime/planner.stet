@@ -1,12 +1,10 @@
 // The run-time half: occupied cells go in, and routes come out.
 
 import ./bits
-import ./blocks { Blocks }
-import ./cache { Cache }
-import ./footprints { Footprints }
+import ./cache
 import ./grid { Cell }
-import ./index { Scratch }
 import ./network { MoveId, PoseId }
+import ./obstacles { Obstacles }
 import ./roadmap { Roadmap }
 import ./search { Route, Search }
 
@@ -22,17 +20,23 @@ PlanError is Shown {
   }
 }
 
-pub type Planner {
-  pub readonly map: Roadmap,
-  blocks: Blocks,
-  footprints: Footprints,
-  cache: Cache,
-  // Working memory, which holds nothing that matters between calls. `moves_found` is empty then.
-  moves_found: List<u64>,
-  scratch: Scratch,
-  search: Search,
+pub type Planner { pub readonly map: Roadmap, obstacles: Obstacles, search: Search }
+  claim @obstacles.agree_with(@map.index)
+
+// Whether an obstacle is in a cell. The claims of `new`, `place` and `remove` say that these are
+// just the cells that it was last placed in.
+pub spec fn Planner.occupies(self, obstacle: Int, cell: Cell) -> Bool {
+  @obstacles.footprints.occupies(obstacle, cell)
 }
-  claim @map.moves().size <= 64 * @blocks.all.size
+
+// Whether a move's recorded sweep includes a cell that an obstacle is in.
+pub spec fn Planner.is_in_the_way(self, obstacle: Int, move: MoveId) -> Bool {
+  any cell: Cell { @occupies(obstacle, cell) and @map.sweeps(move, cell) }
+}
+
+pub spec fn Planner.is_another_in_the_way(self, obstacle: Int, move: MoveId) -> Bool {
+  any other in 0..@obstacle_count() { other != obstacle and @is_in_the_way(other, move) }
+}
 
 // Starts with an empty table, and sets aside all the memory that planning will need. The obstacles
 // are numbered from 0, and each takes one bit for every move and two for every cell.
@@ -40,77 +44,58 @@ pub type Planner {
 // The cells that obstacles have been in are kept unpacked, in up to cache_size bytes. Unless you
 // choose, that's enough for most of the grid. A smaller cache gives the same answers, more slowly.
 pub fn Planner.new(take map: Roadmap, obstacle_count: Size, cache_size: Size? = none) -> Planner {
+  claim identical(result.map, map) and result.obstacle_count() == obstacle_count
+  claim every obstacle: Int {
+    every cell: Cell { not result.occupies(obstacle, cell) }
+  }
+
+  cache_bytes = cache_size else cache.ample_size(map.index)
   Planner {
-    cache: Cache.new(map.grid, map.index, cache_size else cache.ample_size(map.index)),
-    footprints: Footprints.new(obstacle_count, map.grid.cell_count),
-    blocks: Blocks.new(obstacle_count, map.moves().size),
-    moves_found: bits.empty(map.moves().size),
-    scratch: map.index.scratch(),
+    obstacles: Obstacles.new(map.grid, map.index, obstacle_count, cache_bytes),
     search: Search.new(map.network),
     map,
   }
 }
 
-pub fn Planner.obstacle_count(self) -> Size { @blocks.by_obstacle.size }
-
-spec fn Planner.is_blocked_by_another(self, move: MoveId, obstacle: Int) -> Bool {
-  any other, set in @blocks.by_obstacle {
-    other != obstacle and move < 64 * set.size and bits.has(set, move)
-  }
-}
+pub fn Planner.obstacle_count(self) -> Size { @obstacles.count() }
 
 // Says which cells an obstacle occupies now, in place of any that it occupied before. They may
 // repeat, come in any order, and overlap other obstacles. If this fails, nothing has changed.
 pub fn Planner.place(edit self, obstacle: Int, cells: [Cell]) fails PlanError {
   claim never allocates
+  claim never panics
   claim fails
     == (not (0 <= obstacle < old @obstacle_count())
       or cells.any(cell => cell >= old @map.grid.cell_count))
   claim if fails { identical(self, old self) }
+  claim identical(@map, old @map) and @obstacle_count() == old @obstacle_count()
 
-  // What the other obstacles were found to block is still blocked.
-  claim @obstacle_count() == old @obstacle_count()
+  // The obstacle is in just these cells, and the others are where they were.
+  claim every each: Int {
+    every cell: Cell {
+      @occupies(each, cell)
+        == if succeeds and each == obstacle {
+          cells.has(cell)
+        } else {
+          (old self).occupies(each, cell)
+        }
+    }
+  }
+
+  // What the others blocked stays blocked, and any other move is blocked just if it sweeps a cell.
   claim every move: MoveId {
-    if move < @map.moves().size and (old self).is_blocked_by_another(move, obstacle) {
+    if succeeds and move < @map.moves().size {
       @is_blocked(move)
+        == ((old self).is_another_in_the_way(obstacle, move)
+          or any cell in cells { @map.sweeps(move, cell) })
     }
   }
 
   if not (0 <= obstacle < @obstacle_count()) { fail :no_such_obstacle(obstacle) }
   if first_outside(cells, @map.grid.cell_count) is some(cell) { fail :no_such_cell(cell) }
 
-  @footprints.move(obstacle, cells)
-  if cells.size > @map.grid.cell_count / 4 {
-    // So many cells would push everything else out of the cache.
-    @map.index.add_moves(cells, edit @moves_found, edit @scratch)
-  } else {
-    @look_up_given_cells(obstacle)
-  }
-
-  @blocks.replace(obstacle, edit @moves_found)
-  @hand_over_left_cells(obstacle)
-}
-
-// Has the other obstacles look up the cells of theirs that one has just left.
-fn Planner.hand_over_left_cells(edit self, obstacle: Size) {
-  require obstacle < @obstacle_count()
-  claim @obstacle_count() == old @obstacle_count() and @blocks.all.size == old @blocks.all.size
-  claim @blocks.by_obstacle[obstacle] == (old self).blocks.by_obstacle[obstacle]
-  claim every move: MoveId {
-    if move < @map.moves().size and (old self).is_blocked(move) { @is_blocked(move) }
-  }
-
-  for other in 0..@obstacle_count() {
-    invariant every move: MoveId {
-      if move < @map.moves().size and (old self).is_blocked(move) { bits.has(@blocks.all, move) }
-    }
-
-    if other == obstacle { continue }
-    @footprints.take_over(other)
-    if @footprints.given_cells().is_empty() { continue }
-    @look_up_given_cells(other)
-    @blocks.add(other, edit @moves_found)
-  }
+  @obstacles.move(@map.index, obstacle, cells)
+  prove every cell in cells { @occupies(obstacle, cell) }
 }
 
 simd fn first_outside(cells: [Cell], cell_count: Int) -> Cell? {
@@ -119,43 +104,49 @@ simd fn first_outside(cells: [Cell], cell_count: Int) -> Cell? {
   if highest < cell_count { none } else { cells.first_where(cell => cell >= cell_count) }
 }
 
-// A move that this leaves out sweeps another of the obstacle's cells, whose owner has found it.
-fn Planner.look_up_given_cells(edit self, obstacle: Size) {
-  shape = @footprints.cells_of(obstacle)
-  @cache.add_moves(@map.index, shape, @footprints.given_cells(), edit @moves_found)
-}
-
 // Takes an obstacle off the table, if it's there.
 pub fn Planner.remove(edit self, obstacle: Int) fails PlanError {
   claim never allocates
+  claim never panics
   claim succeeds == (0 <= obstacle < old @obstacle_count())
   claim if fails { identical(self, old self) }
+  claim identical(@map, old @map) and @obstacle_count() == old @obstacle_count()
 
-  // The obstacle blocks nothing now.
-  claim if succeeds { @blocks.by_obstacle[obstacle].all(word => word == 0) }
+  // The obstacle is in no cell, and the others are where they were.
+  claim every each: Int {
+    every cell: Cell {
+      @occupies(each, cell) == (each != obstacle and (old self).occupies(each, cell))
+    }
+  }
 
-  // A move stays blocked if another obstacle was found to block it.
+  // What the others blocked stays blocked, and every other move is free.
   claim every move: MoveId {
-    if move < @map.moves().size and (old self).is_blocked_by_another(move, obstacle) {
-      @is_blocked(move)
+    if move < @map.moves().size {
+      @is_blocked(move) == (old self).is_another_in_the_way(obstacle, move)
     }
   }
 
   if not (0 <= obstacle < @obstacle_count()) { fail :no_such_obstacle(obstacle) }
 
-  @footprints.move(obstacle, [])
-  @moves_found.fill(0)
-  @blocks.replace(obstacle, edit @moves_found)
-  @hand_over_left_cells(obstacle)
+  @obstacles.move(@map.index, obstacle, [])
 }
 
 pub fn Planner.is_blocked(self, move: MoveId) -> Bool {
   require move < @map.moves().size
+  claim never panics
 
-  bits.has(@blocks.all, move)
+  // A move is blocked exactly when its recorded sweep includes an occupied cell.
+  claim result == any obstacle in 0..@obstacle_count() { @is_in_the_way(obstacle, move) }
+
+  proof obstacles.blocked_moves_are_exact(@obstacles, @map.index, move)
+  bits.has(@obstacles.blocks.all, move)
 }
 
-pub fn Planner.blocked_count(self) -> Int { @blocks.all.sum(word => word.count_ones()) }
+pub fn Planner.blocked_count(self) -> Int {
+  claim never panics
+
+  @obstacles.blocks.all.sum(word => word.count_ones())
+}
 
 // Returns the cheapest route that uses no blocked move, or none if there isn't one. The route is
 // lent from the planner's own memory.
@@ -177,5 +168,5 @@ fn Planner.find_route(edit self, from: PoseId, to: PoseId) -> Bool fails PlanErr
     if pose >= @map.pose_count() { fail :no_such_pose(pose) }
   }
 
-  @search.find(@map.network, @blocks.all, from, to)
+  @search.find(@map.network, @obstacles.blocks.all, from, to)
 }

@@ -1,0 +1,279 @@
+// The obstacles on the table, and the moves that they block.
+//
+// An obstacle's set has the moves of each cell that it owns, apart from any that also sweep one of
+// its cells farther inward. Every occupied cell has an owner. So of the occupied cells that a move
+// sweeps, the one that's nearest the middle blocks it.
+
+import ./bits
+import ./blocks { Blocks }
+import ./cache { Cache, grew_within, is_covered }
+import ./footprints { Footprints }
+import ./grid { Cell, Grid }
+import ./index { Index, Scratch }
+
+pub type Obstacles {
+  pub readonly blocks: Blocks,
+  pub readonly footprints: Footprints,
+  cache: Cache,
+  // Working memory, which holds nothing that matters between calls. `moves_found` is empty then.
+  moves_found: List<u64>,
+  scratch: Scratch,
+}
+
+pub fn Obstacles.count(self) -> Size { @blocks.by_obstacle.size }
+
+// What holds between calls.
+pub spec fn Obstacles.agree_with(self, index: Index) -> Bool {
+  @are_ready_for(index)
+    and (every obstacle in 0..@count() { @has_its_moves(index, obstacle) })
+    and every obstacle in 0..@count() {
+      every cell: Int {
+        if @footprints.occupies(obstacle, cell) { @footprints.has_owner(cell) }
+      }
+    }
+}
+
+spec fn Obstacles.are_ready_for(self, index: Index) -> Bool {
+  @footprints.obstacle_count() == @count()
+    and @footprints.cell_count == index.cell_count()
+    and @blocks.all.size == bits.words_for(index.move_count)
+    and @moves_found.size == @blocks.all.size
+    and bits.is_empty(@moves_found)
+    and @scratch.is_ready_for(index)
+    and @cache.agrees_with(index)
+}
+
+// Whether an obstacle's set covers the cells that it owns, and has no move that misses it.
+spec fn Obstacles.has_its_moves(self, index: Index, obstacle: Int) -> Bool {
+  require 0 <= obstacle < @count()
+
+  (shape, moves) = (@footprints.shape(obstacle), @blocks.by_obstacle[obstacle])
+  (every move: Int {
+    if bits.holds(moves, move) { index.sweeps_any(move, shape) }
+  })
+    and every cell: Cell {
+      if @footprints.owns(obstacle, cell) { is_covered(index, @cache.inward, shape, cell, moves) }
+    }
+}
+
+pub fn Obstacles.new(grid: Grid, index: Index, count: Size, cache_size: Size) -> Obstacles {
+  proved require index.cell_count() == grid.cell_count
+  claim never panics
+  claim result.agree_with(index) and result.count() == count
+  claim every obstacle: Int {
+    every cell: Cell { not result.footprints.occupies(obstacle, cell) }
+  }
+
+  Obstacles {
+    cache: Cache.new(grid, index, cache_size),
+    footprints: Footprints.new(count, grid.cell_count),
+    blocks: Blocks.new(count, index.move_count),
+    moves_found: bits.empty(index.move_count),
+    scratch: index.scratch(),
+  }
+}
+
+// An obstacle that's given no cells is off the table.
+pub fn Obstacles.move(edit self, index: Index, obstacle: Size, cells: [Cell]) {
+  proved require @agree_with(index), obstacle < @count()
+  proved require every cell in cells { cell < index.cell_count() }
+  claim never panics
+  claim @count() == old @count() and @agree_with(index)
+  claim every cell: Cell { @footprints.occupies(obstacle, cell) == cells.has(cell) }
+  claim every other: Int {
+    other == obstacle or @footprints.shape(other) == (old @footprints).shape(other)
+  }
+
+  @footprints.move(obstacle, cells)
+  spec shape = @footprints.shape(obstacle)
+  if cells.size > index.cell_count() / 4 {
+    // So many cells would push everything else out of the cache.
+    index.add_moves(cells, edit @moves_found, edit @scratch)
+    prove every cell in cells { @footprints.occupies(obstacle, cell) }
+    prove every cell: Cell {
+      if @footprints.owns(obstacle, cell) { cells.has(cell) }
+    } by {
+      prove @footprints.occupies(obstacle, cell)
+    }
+  } else {
+    @look_up_given_cells(index, obstacle)
+  }
+
+  prove every move: Int {
+    if bits.holds(@moves_found, move) { index.sweeps_any(move, shape) }
+  }
+
+  prove every cell: Cell {
+    if @footprints.owns(obstacle, cell) {
+      is_covered(index, @cache.inward, shape, cell, @moves_found)
+    }
+  }
+
+  @blocks.replace(obstacle, edit @moves_found)
+  prove every other in 0..@count() { @has_its_moves(index, other) } by {
+    prove (old self).has_its_moves(index, other)
+    cases other == obstacle
+  }
+
+  @hand_over_left_cells(index, obstacle)
+}
+
+// Has the other obstacles look up the cells of theirs that one has just left.
+fn Obstacles.hand_over_left_cells(edit self, index: Index, leaver: Size) {
+  proved require @are_ready_for(index),
+    every obstacle in 0..@count() { @has_its_moves(index, obstacle) }
+  proved require @are_handed_over(leaver, 0)
+  claim never panics
+  claim @count() == old @count() and @agree_with(index)
+  claim every obstacle: Int {
+    @footprints.shape(obstacle) == (old @footprints).shape(obstacle)
+  }
+
+  for other in 0..@count() {
+    invariant @count() == old @count() and @are_ready_for(index) and @are_handed_over(leaver, other)
+    invariant every obstacle in 0..@count() { @has_its_moves(index, obstacle) }
+    invariant every obstacle: Int {
+      @footprints.shape(obstacle) == (old @footprints).shape(obstacle)
+    }
+
+    if other != leaver { @take_over(index, other) }
+  }
+}
+
+// Whether an occupied cell only lacks an owner if it was just left, and its obstacles are yet to
+// have their turn.
+spec fn Obstacles.are_handed_over(self, leaver: Int, turns: Int) -> Bool {
+  every obstacle in 0..@count() {
+    every cell: Int {
+      if @footprints.occupies(obstacle, cell) and not @footprints.has_owner(cell) {
+        obstacle >= turns and obstacle != leaver and @footprints.left.holds(cell)
+      }
+    }
+  }
+}
+
+inline fn Obstacles.take_over(edit self, index: Index, heir: Size) {
+  proved require heir < @count(),
+    @are_ready_for(index),
+    every obstacle in 0..@count() { @has_its_moves(index, obstacle) }
+  claim never panics
+  claim @count() == old @count() and @are_ready_for(index)
+  claim every obstacle in 0..@count() { @has_its_moves(index, obstacle) } by {
+    prove (old self).has_its_moves(index, obstacle)
+    cases obstacle == heir
+  }
+
+  claim every obstacle: Int {
+    @footprints.shape(obstacle) == (old @footprints).shape(obstacle)
+  }
+
+  claim every cell: Int {
+    @footprints.has_owner(cell)
+      == ((old @footprints).has_owner(cell)
+        or (@footprints.occupies(heir, cell) and @footprints.left.holds(cell)))
+  }
+
+  @footprints.take_over(heir)
+  if @footprints.given_cells().is_empty() { return }
+  @look_up_given_cells(index, heir)
+  spec found = @moves_found
+  @blocks.add(heir, edit @moves_found)
+  prove @has_its_moves(index, heir) by {
+    (shape, moves) = (@footprints.shape(heir), @blocks.by_obstacle[heir])
+    before = (old @blocks).by_obstacle[heir]
+    prove (old self).has_its_moves(index, heir) and shape == (old @footprints).shape(heir)
+    prove every move: Int {
+      if bits.holds(found, move) { index.sweeps_any(move, shape) }
+    }
+
+    prove every move: Int {
+      if bits.holds(before, move) { index.sweeps_any(move, shape) }
+    }
+
+    cache.more_moves_still_cover(index, @cache.inward, shape, found, moves)
+    cache.more_moves_still_cover(index, @cache.inward, shape, before, moves)
+  }
+}
+
+// A move that this leaves out sweeps another of the obstacle's cells, whose owner has found it.
+fn Obstacles.look_up_given_cells(edit self, index: Index, obstacle: Size) {
+  spec shape = (old @footprints).shape(obstacle)
+
+  proved require obstacle < @count(), @are_ready_for(index)
+  proved require every cell: Int {
+    if @footprints.given.holds(cell) { @footprints.owns(obstacle, cell) }
+  }
+
+  claim never panics
+  claim @cache.agrees_with(index) and grew_within(index, shape, old @moves_found, @moves_found)
+  claim every cell: Cell {
+    if @footprints.given.holds(cell) { is_covered(index, @cache.inward, shape, cell, @moves_found) }
+  }
+
+  given = @footprints.given_cells()
+  prove every cell: Int {
+    bits.is_listed(given, given.size, cell) == @footprints.given.holds(cell)
+  }
+
+  prove every word in given {
+    every cell: Int {
+      if word.holds(cell) { @footprints.given.holds(cell) }
+    }
+  }
+
+  @cache.add_moves(index, @footprints.cells_of(obstacle), given, edit @moves_found)
+}
+
+pub proof fn blocked_moves_are_exact(obstacles: Obstacles, index: Index, move: Int) {
+  require obstacles.agree_with(index), 0 <= move < 1 << 32
+  claim bits.holds(obstacles.blocks.all, move) == any obstacle in 0..obstacles.count() {
+    any cell: Cell {
+      obstacles.footprints.occupies(obstacle, cell) and index.sweeps(move, cell)
+    }
+  }
+
+  prove every obstacle in 0..obstacles.count() {
+    if bits.holds(obstacles.blocks.by_obstacle[obstacle], move) {
+      index.sweeps_any(move, obstacles.footprints.shape(obstacle))
+    }
+  } by {
+    prove obstacles.has_its_moves(index, obstacle)
+  }
+
+  prove every cell: Cell {
+    if obstacles.footprints.has_owner(cell) and index.sweeps(move, cell) {
+      bits.holds(obstacles.blocks.all, move)
+    }
+  } by {
+    inner_cells_block(obstacles, index, move, obstacles.cache.inward.distance(cell) + 1)
+  }
+}
+
+proof fn inner_cells_block(obstacles: Obstacles, index: Index, move: Int, distance: Int) {
+  spec footprints = obstacles.footprints
+  spec inward = obstacles.cache.inward
+
+  require obstacles.agree_with(index), 0 <= move < 1 << 32, distance >= 0
+
+  claim every cell: Cell {
+    if inward.distance(cell) < distance
+        and footprints.has_owner(cell)
+        and index.sweeps(move, cell) {
+      bits.holds(obstacles.blocks.all, move)
+    }
+  }
+
+  if distance == 0 { return }
+  inner_cells_block(obstacles, index, move, distance - 1)
+  prove every owner in 0..obstacles.count() {
+    every cell: Cell {
+      if inward.distance(cell) < distance
+          and footprints.owns(owner, cell)
+          and index.sweeps(move, cell) {
+        bits.holds(obstacles.blocks.all, move)
+      }
+    }
+  } by {
+    prove obstacles.has_its_moves(index, owner)
+  }
+}
