@@ -25,7 +25,7 @@
 - A pose or a move that comes within 0.5 mm of the table, the grid's edges or the arm itself may be left out. A station that does is refused.
 - Laying out fails if a station can't be joined to the others on an empty table, or if fewer than one pose in 10,000 is clear. Other poses may be cut off.
 - Joints turn, and don't slide or wrap around. Their limits are within ten turns of 0, lengths are at most a kilometer, and a cell is at least a micrometer, so that checking a move ends and rounding stays small.
-- The counts of cells, poses and moves, each cost, and the index's size in bytes have to fit in 32 bits.
+- The counts of cells and moves, each cost, and the index's size in bytes have to fit in 32 bits. There may be 2^29 poses, so that no sum in a search can overflow.
 - The part of a box that's outside the grid is ignored, since a laid-out arm never goes there.
 - A planner's `cache_size` never changes an answer. One that's too small for a single cell is raised, and a full cache is emptied and starts again.
 - Removing an obstacle that isn't on the table does nothing.

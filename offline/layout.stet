@@ -35,7 +35,7 @@ LayoutError is Shown {
       :station_collides(i) => "at station {i} the arm hits the table or itself, or leaves the grid"
       :station_cut_off(i) => "no route joins station {i} to station 0: try more poses or neighbors"
       :too_cramped => "in nearly every pose the arm hits the table or itself, or leaves the grid"
-      :too_large => "a roadmap's counts and the size of its index have to fit in 32 bits"
+      :too_large => "a roadmap may have 2^29 poses, and its moves and index have to fit in 32 bits"
     }
   }
 }
@@ -53,7 +53,7 @@ pub fn lay_out(arm: Arm, grid: Grid, stations: [List<F64>], layout: Layout = Lay
     if not is_pose_clear(arm, grid, station) { fail :station_collides(i) }
   }
 
-  if u32.of(stations.size + layout.pose_count) is none { fail :too_large }
+  if stations.size + layout.pose_count > network.max_pose_count { fail :too_large }
   poses = stations + spread_poses(arm, grid, layout.pose_count)
   moves = order.by_place(arm, poses, join_neighbors(arm, grid, poses, layout.neighbors))
   map = Roadmap.record(

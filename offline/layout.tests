@@ -50,3 +50,8 @@ test "stations that can't be joined are refused" {
 test "a grid that's too small for the arm is refused" {
   expect lay_out(small_arm(), Grid.new(Point {}, 10.0, 2, 2, 2), []) fails :too_cramped
 }
+
+test "more poses than a search could add up the costs of are refused" {
+  huge = Layout { pose_count: network.max_pose_count - 1 }
+  expect lay_out(small_arm(), small_grid(), stations, huge) fails :too_large
+}

@@ -24,7 +24,7 @@ RecordError is Shown {
       :bad_pose(pose) => "pose {pose} needs one finite angle for each joint"
       :bad_move(move) => "move {move} has to join two different poses, and cost at least 1"
       :bad_sweep(move) => "move {move} sweeps a cell that isn't in the grid"
-      :too_large => "a roadmap's counts and the size of its index have to fit in 32 bits"
+      :too_large => "a roadmap may have 2^29 poses, and its moves and index have to fit in 32 bits"
     }
   }
 }
@@ -62,7 +62,8 @@ pub fn Roadmap.record(
     }
   }
 
-  pose_count = u32.of(poses.size) else fail :too_large
+  if poses.size > network.max_pose_count { fail :too_large }
+  pose_count = u32(poses.size)
   move_count = u32.of(moves.size) else fail :too_large
   joint_count = u32.of(poses.first()?.size else 0) else fail :too_large
   for id, pose in poses {

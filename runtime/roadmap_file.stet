@@ -44,6 +44,11 @@ pub fn Roadmap.to_bytes(self) -> List<u8> {
 
 // The memory that this takes is in proportion to the bytes, whatever counts they give.
 pub fn Roadmap.from_bytes(bytes: [u8]) -> Roadmap fails LoadError {
+  claim never panics
+  claim if succeeds {
+    crc.crc32(0, bytes[..bytes.size - 4]) == bytes.load_le32(bytes.size - 4)
+  }
+
   if not bytes.starts_with(magic) { fail :not_a_roadmap }
   if bytes.size < 12 { fail :damaged }
   if bytes.load_le32(4) != version { fail :unknown_version(bytes.load_le32(4)) }
@@ -60,6 +65,7 @@ fn read_contents(edit input: Cursor) -> Roadmap {
   grid = Grid.new(corner, read_float(edit input), input.le32(), input.le32(), input.le32())
   (joint_count, pose_count, move_count) = (input.le32(), input.le32(), input.le32())
   if (joint_count == 0) != (pose_count == 0) { fail LoadError.damaged }
+  if pose_count > network.max_pose_count { fail LoadError.damaged }
 
   angles_size = (8 * Int(joint_count)).checked_mul(pose_count) else fail LoadError.damaged
   angles = input.bytes(angles_size).load_le64s(word => F64.from_bits(word))
