@@ -1,7 +1,7 @@
 type Step = add(u32) | remove_first
 
 test "a Frontier agrees with a plain list of priorities" (steps: List<Step>) {
-  var frontier = Frontier.new(steps.size), model = Map<u32, Int>()
+  var frontier = Frontier.new(u32(steps.size)), model = Map<u32, Int>()
   scale = each(1, 1 << 20)
 
   // The removals at the end empty the frontier.
@@ -21,6 +21,6 @@ test "a Frontier agrees with a plain list of priorities" (steps: List<Step>) {
       }
     }
 
-    expect frontier.size == model.size
+    expect frontier.size() == model.size
   }
 }

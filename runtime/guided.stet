@@ -50,7 +50,10 @@ pub fn Guided.new(network: Network) -> Guided {
       end_exit: network.starts[pose + 1],
     }),
     // A pose's exits are only tried once, so a move adds at most one entry, from its cheaper end.
-    frontiers: [Frontier.new(network.moves.size + 1), Frontier.new(network.moves.size + 1)],
+    frontiers: [
+      Frontier.new(u32(network.moves.size + 1)),
+      Frontier.new(u32(network.moves.size + 1)),
+    ],
     reached: Poses.new(Int(network.pose_count) + 1),
     on_route: Poses.new(network.pose_count),
   }
@@ -90,7 +93,7 @@ pub simd fn Guided.find(
     least = bound + Int((@frontiers[forward].floor + @frontiers[backward].floor + 1) >> 1)
     if least > @cheapest { break }
 
-    side = Int(@frontiers[forward].size > @frontiers[backward].size)
+    side = Int(@frontiers[forward].size() > @frontiers[backward].size())
     @advance(network, blocked, side, firsts[side], ends[side], ends[1 - side], bound)
     firsts[side] = @frontiers[side].first() else break
     network.prefetch_exits(@nodes[firsts[side]].first_exit)
