@@ -14,7 +14,39 @@ pub type Queue {
   positions: List<u32>,
 } where costs.size == items.size
 
+pub spec fn Queue.item_count(self) -> Int { @positions.size }
+
+pub spec fn Queue.is_valid(self) -> Bool { @is_valid_around(0) }
+
+pub spec fn Queue.holds(self, item: u32, cost: Int) -> Bool { @holds_around(0, item, cost) }
+
+// While an entry is being moved, the heap has a gap at one position. A gap of 0 means none.
+spec fn Queue.is_valid_around(self, gap: Int) -> Bool {
+  0 <= gap <= @size <= @positions.size < 1 << 32
+    and @costs.size == @positions.size + 1
+    and (every i in 1..=@size {
+      i == gap or (@items[i] < @positions.size and @positions[@items[i]] == i)
+    })
+    and every i in 2..=@size {
+      if i / 2 == gap {
+        gap == 1 or @costs[gap / 2] <= @costs[i]
+      } else {
+        i == gap or @costs[i / 2] <= @costs[i]
+      }
+    }
+}
+
+spec fn Queue.holds_around(self, gap: Int, item: u32, cost: Int) -> Bool {
+  position = @positions.get(item) else return false
+  1 <= position <= min(@size, @costs.size - 1)
+    and position != gap
+    and @items[position] == item
+    and @costs[position] == cost
+}
+
 pub fn Queue.new(item_count: u32) -> Queue {
+  claim result.is_valid() and result.item_count() == item_count
+
   Queue {
     costs: List.filled(Int(item_count) + 1, 0),
     items: List.filled(Int(item_count) + 1, u32(0)),
@@ -25,28 +57,80 @@ pub fn Queue.new(item_count: u32) -> Queue {
 pub fn Queue.clear(edit self) { @size = 0 }
 
 // The cheapest item, and then some that are nearly as cheap.
-pub inline fn Queue.first_few(self, count: Size) -> [u32] { @items[1..min(count, @size) + 1] }
+pub inline fn Queue.first_few(self, count: Size) -> [u32] {
+  proved require @is_valid()
+  claim never panics
+  claim every item in result { item < @item_count() }
+
+  @items[1..min(count, @size) + 1]
+}
 
 // Adds an item that isn't in the queue.
 pub inline fn Queue.push(edit self, entry: Entry) {
+  proved require @is_valid(), max(@size, entry.item) < @item_count()
+  proved require every cost: Int { not @holds(entry.item, cost) }
+  claim never panics
+  claim @is_valid() and @size == old @size + 1 and @has_changed_to(old self, entry)
+
+  prove every i in 1..=@size { @holds(@items[i], @costs[i]) }
   @size += 1
   @lift(@size, entry)
 }
 
 // Lowers the cost of an item that's in the queue.
-pub inline fn Queue.lower(edit self, entry: Entry) { @lift(@positions[entry.item], entry) }
+pub inline fn Queue.lower(edit self, entry: Entry) {
+  proved require @is_valid(), any cost: Int { @holds(entry.item, cost) and entry.cost <= cost }
+  claim never panics
+  claim @is_valid() and @has_changed_to(old self, entry)
+
+  @lift(@positions[entry.item], entry)
+}
+
+// Whether one item has a new cost, and the others are as they were.
+pub spec fn Queue.has_changed_to(self, earlier: Queue, entry: Entry) -> Bool {
+  every item: u32 {
+    every cost: Int {
+      @holds(item, cost)
+        == if item == entry.item { cost == entry.cost } else { earlier.holds(item, cost) }
+    }
+  }
+}
 
 pub inline fn Queue.pop(edit self) -> Entry {
   require @size > 0
+  proved require @is_valid()
+  claim never panics
+  claim @is_valid() and @size == old @size - 1 and (old self).holds(result.item, result.cost)
+  claim every item: u32 {
+    every cost: Int {
+      @holds(item, cost) == (item != result.item and (old self).holds(item, cost))
+    }
+  }
 
+  claim every item: u32 {
+    every cost: Int {
+      if (old self).holds(item, cost) { result.cost <= cost }
+    }
+  }
+
+  prove every i in 1..=@size { @costs[1] <= @costs[i] } by { first_is_cheapest(self, i) }
   first = @entry(1)
   last = @entry(@size)
   @size -= 1
+  if @size == 0 { return first }
 
   // The last entry nearly always belongs near the bottom. So the gap is moved all the way down,
   // which takes no unpredictable branch, and the entry is lifted from there.
   var gap = 1
   while 2 * gap <= @size {
+    invariant gap >= 1 and @is_valid_around(gap)
+    invariant every item: u32 {
+      every cost: Int {
+        @holds_around(gap, item, cost)
+          == (item != first.item and item != last.item and (old self).holds(item, cost))
+      }
+    }
+
     child = 2 * gap + Int((2 * gap < @size) & (@costs[2 * gap + 1] < @costs[2 * gap]))
     @put(gap, @entry(child))
     gap = child
@@ -56,15 +140,50 @@ pub inline fn Queue.pop(edit self) -> Entry {
   first
 }
 
+proof fn first_is_cheapest(queue: Queue, position: Int) {
+  require queue.is_valid(), 1 <= position <= queue.size
+  claim queue.costs[1] <= queue.costs[position]
+
+  if position > 1 { first_is_cheapest(queue, position / 2) }
+}
+
 // Stores an entry in a gap, or as far above it as its cost calls for.
 inline fn Queue.lift(edit self, start: Int, entry: Entry) {
+  proved require @may_lift(start, entry)
+  claim never panics
+  claim @is_valid()
+  claim every item: u32 {
+    every cost: Int {
+      @holds(item, cost)
+        == if item == entry.item {
+          cost == entry.cost
+        } else {
+          (old self).holds_around(start, item, cost)
+        }
+    }
+  }
+
   var gap = start
   while gap > 1 and @costs[gap >> 1] > entry.cost {
+    invariant @may_lift(gap, entry)
+    invariant every item: u32 {
+      every cost: Int {
+        @holds_around(gap, item, cost) == (old self).holds_around(start, item, cost)
+      }
+    }
+
     @put(gap, @entry(gap >> 1))
     gap >>= 1
   }
 
   @put(gap, entry)
+}
+
+// Whether an entry isn't in the heap, and belongs in its gap or above it.
+spec fn Queue.may_lift(self, gap: Int, entry: Entry) -> Bool {
+  gap >= 1 and @is_valid_around(gap) and entry.item < @positions.size and every i in 1..=@size {
+    (i == gap or @items[i] != entry.item) and (i / 2 != gap or entry.cost <= @costs[i])
+  }
 }
 
 inline fn Queue.entry(self, position: Int) -> Entry {
