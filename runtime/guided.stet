@@ -7,7 +7,7 @@ import ./bits
 import ./frontier { Frontier }
 import ./landmarks { Bearings, least_cost }
 import ./network { Exit, Network, PoseId }
-import ./side { unreached }
+import ./ways { unreached }
 
 // The search from the route's start, or the one from its goal.
 type Direction = Int where 0 <= it <= 1

@@ -60,7 +60,11 @@ pub fn Queue.clear(edit self) { @size = 0 }
 pub inline fn Queue.first_few(self, count: Size) -> [u32] {
   proved require @is_valid()
   claim never panics
-  claim every item in result { item < @item_count() }
+  claim every item in result {
+    any cost: Int { @holds(item, cost) }
+  }
+
+  prove every i in 1..=@size { @holds(@items[i], @costs[i]) }
 
   @items[1..min(count, @size) + 1]
 }

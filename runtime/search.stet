@@ -7,6 +7,7 @@
 import ./guided { Fork, Guided }
 import ./network { Exit, MoveId, Network, PoseId }
 import ./side { Side }
+import ./ways as routes { Ways }
 
 // Its lists have room for the longest possible route, so that a search can reuse them.
 pub type Route {
@@ -40,6 +41,9 @@ pub fn Search.new(network: Network) -> Search {
 
 // Returns whether there's a route, and if so leaves the cheapest in `found`.
 pub fn Search.find(edit self, network: Network, blocked: [u64], from: PoseId, to: PoseId) -> Bool {
+  ways: ProofOnly<Ways> = proof_only(Ways { network, blocked })
+  start: ProofOnly<PoseId> = proof_only(from)
+  goal: ProofOnly<PoseId> = proof_only(to)
   cost = @guided.find(network, blocked, from, to) else return false
   choice = if @guided.fork(network, blocked) is some(fork) {
     @settle(network, blocked, from, to, fork, cost)
@@ -50,7 +54,7 @@ pub fn Search.find(edit self, network: Network, blocked: [u64], from: PoseId, to
   // Each half is traced outward from the middle, so the first has to be turned around.
   (@found.cost, @found.move_count, @found.pose_room[0]) = (cost, 0, choice.middle)
   @found.follow(pose => if choice.is_before_it {
-    @forward.way_back(network, pose)
+    @forward.way_back(network, pose, ways, start)
   } else {
     @guided.way_back(network, blocked, guided.forward, pose)
   })
@@ -58,7 +62,7 @@ pub fn Search.find(edit self, network: Network, blocked: [u64], from: PoseId, to
   @found.pose_room[..@found.move_count + 1].reverse()
   @found.move_room[..@found.move_count].reverse()
   @found.follow(pose => if choice.is_after_it {
-    @backward.way_back(network, pose)
+    @backward.way_back(network, pose, ways, goal)
   } else {
     @guided.way_back(network, blocked, guided.backward, pose)
   })
@@ -80,13 +84,14 @@ fn Search.settle(
   fork: Fork,
   cheapest: Int,
 ) -> Choice {
-  @forward.start_at(from)
-  @backward.start_at(to)
+  ways: ProofOnly<Ways> = proof_only(Ways { network, blocked })
+  @forward.start_at(from, ways)
+  @backward.start_at(to, ways)
   loop {
     meeting = if @forward.queue.size <= @backward.queue.size {
-      @forward.advance(@backward, network, blocked, cheapest)
+      @forward.advance(@backward, network, blocked, cheapest, proof_only(from))
     } else {
-      @backward.advance(@forward, network, blocked, cheapest)
+      @backward.advance(@forward, network, blocked, cheapest, proof_only(to))
     }
 
     if meeting is some(middle) {

@@ -1,7 +1,7 @@
 // What a route is, and which is the cheapest, as claims put it. Nothing here is ever run.
 
 import ./bits
-import ./network { Exit, MoveId, Network, PoseId }
+import ./network { Exit, MoveId, Network, PoseId, max_move_cost }
 
 // A search's cost for a pose that it has found no way to.
 pub const unreached = Int.max_value()
@@ -378,5 +378,101 @@ pub proof fn lowering_is_supported(
   unfold ways.supports(start, lowered)
   prove every pose in 0..ways.network.pose_count {
     if pose == exit.to or ways.has_way_in(costs, pose) { ways.has_way_in(lowered, pose) }
+  }
+}
+
+// Whether a search has found the cheapest way to a pose.
+pub spec fn Ways.is_exact(self, start: PoseId, costs: [Int], pose: PoseId) -> Bool {
+  pose < costs.size and costs[pose] != unreached and @is_least(start, pose, costs[pose])
+}
+
+// Whether an exit goes back along a cheapest route, or else the pose is the start.
+pub spec fn Ways.is_way_back(self, start: PoseId, costs: [Int], pose: PoseId, way: Exit?) -> Bool {
+  require pose < costs.size
+
+  exit = way else return pose == start
+  @is_exit(pose, exit)
+    and @is_exact(start, costs, exit.to)
+    and costs[exit.to] + exit.cost == costs[pose]
+}
+
+pub proof fn way_in_is_way_back(ways: Ways, start: PoseId, costs: [Int], pose: PoseId, exit: Exit) {
+  require ways.supports(start, costs), ways.is_exact(start, costs, pose), ways.is_exit(pose, exit)
+  require costs[exit.to] + exit.cost <= costs[pose]
+  claim ways.is_way_back(start, costs, pose, exit)
+
+  cost_has_a_route(ways, start, costs, exit.to)
+  last_step_is_exact(ways, start, exit.to, pose, costs[exit.to], exit.cost, costs[pose])
+}
+
+// Whether an exit from a pose that costs `so_far` gives no cheaper way to where it leads.
+pub spec fn Ways.is_tried(self, costs: [Int], so_far: Int, exit: Exit) -> Bool {
+  bits.holds(@blocked, exit.move) or (exit.to < costs.size and costs[exit.to] <= so_far + exit.cost)
+}
+
+pub spec fn Ways.are_tried(self, costs: [Int], so_far: Int, exits: [Exit], count: Int) -> Bool {
+  every i in 0..min(count, exits.size) { @is_tried(costs, so_far, exits[i]) }
+}
+
+// Whether a search has reached each pose that's a step from this one, and as cheaply.
+pub spec fn Ways.has_tried(self, costs: [Int], pose: PoseId) -> Bool {
+  opaque
+
+  costs.size == @network.pose_count and every to: PoseId {
+    every cost: u32 {
+      if @is_step(pose, to, cost) { costs[to] <= costs[pose] + cost and costs[to] < unreached }
+    }
+  }
+}
+
+pub proof fn all_exits_are_tried(ways: Ways, costs: [Int], pose: PoseId, exits: [Exit]) {
+  require pose < costs.size,
+    costs.size == ways.network.pose_count,
+    costs[pose] + max_move_cost < unreached
+  require ways.are_exits(pose, exits), ways.are_tried(costs, costs[pose], exits, exits.size)
+  claim ways.has_tried(costs, pose)
+
+  unfold ways.has_tried(costs, pose)
+}
+
+pub proof fn others_stay_tried(ways: Ways, costs: [Int], lowered: PoseId, cost: Int) {
+  require lowered < costs.size, cost <= costs[lowered]
+  claim every pose: PoseId {
+    if pose != lowered and ways.has_tried(costs, pose) {
+      ways.has_tried(costs.with_item_at(lowered, cost), pose)
+    }
+  } by {
+    unfold ways.has_tried(costs, pose)
+    unfold ways.has_tried(costs.with_item_at(lowered, cost), pose)
+  }
+}
+
+// A search that has nothing left to try has matched every route.
+pub proof fn finished_search_is_complete(
+  ways: Ways,
+  costs: [Int],
+  start: PoseId,
+  goal: PoseId,
+  budget: Int,
+) {
+  require ways.supports(start, costs), goal < costs.size, ways.is_within(start, goal, budget)
+  require every pose in 0..ways.network.pose_count {
+    costs[pose] == unreached or ways.has_tried(costs, pose)
+  }
+
+  decreases budget
+  claim costs[goal] <= budget and costs[goal] != unreached
+
+  if goal == start { return }
+  unfold ways.is_within(start, goal, budget)
+  prove every via: PoseId {
+    every cost: u32 {
+      if ways.is_step(via, goal, cost) and ways.is_within(start, via, budget - cost) {
+        costs[goal] <= budget and costs[goal] != unreached
+      }
+    }
+  } by {
+    finished_search_is_complete(ways, costs, start, via, budget - cost)
+    unfold ways.has_tried(costs, via)
   }
 }
