@@ -4,6 +4,7 @@
 // the answer is the one that Dijkstra's algorithm from both ends would find, so that it depends
 // only on the network and the blocked moves, and not on how the search is steered.
 
+import ./costs
 import ./guided { Fork, Guided }
 import ./network { Exit, MoveId, Network, PoseId }
 import ./side { Side }
@@ -56,7 +57,7 @@ pub fn Search.find(edit self, network: Network, blocked: [u64], from: PoseId, to
   @found.follow(pose => if choice.is_before_it {
     @forward.way_back(network, pose, ways, start)
   } else {
-    @guided.way_back(network, blocked, guided.forward, pose)
+    @guided.way_back(network, blocked, costs.forward, pose)
   })
 
   @found.pose_room[..@found.move_count + 1].reverse()
@@ -64,7 +65,7 @@ pub fn Search.find(edit self, network: Network, blocked: [u64], from: PoseId, to
   @found.follow(pose => if choice.is_after_it {
     @backward.way_back(network, pose, ways, goal)
   } else {
-    @guided.way_back(network, blocked, guided.backward, pose)
+    @guided.way_back(network, blocked, costs.backward, pose)
   })
 
   true
@@ -98,11 +99,11 @@ fn Search.settle(
       return Choice { middle, is_before_it: true, is_after_it: true }
     }
 
-    if @forward.costs[fork.rejoining] == @guided.cost(guided.forward, fork.rejoining) {
+    if @forward.costs[fork.rejoining] == @guided.cost(costs.forward, fork.rejoining) {
       return Choice { middle: fork.rejoining, is_before_it: true }
     }
 
-    if @backward.costs[fork.parting] == @guided.cost(guided.backward, fork.parting) {
+    if @backward.costs[fork.parting] == @guided.cost(costs.backward, fork.parting) {
       return Choice { middle: fork.parting, is_after_it: true }
     }
   }
