@@ -5,29 +5,32 @@
 
 import ./bits
 import ./costs { Costs, Direction, backward, forward }
-import ./frontier { Frontier }
-import ./landmarks { Bearings, least_cost }
+import ./course as courses { Course, Progress }
+import ./front { Front, Heading }
+import ./landmarks { least_cost }
 import ./network { Exit, Network, PoseId }
-import ./ways { unreached }
+import ./ways as routes { Ways, unreached }
 
 pub type Guided {
   // After a search, both costs are exact for every pose of every cheapest route.
   pub readonly costs: Costs,
-  frontiers: [Frontier; 2],
+  fronts: [Front; 2],
 }
 
 // The cheapest routes are all the same up to the pose where they part, and from where they rejoin.
 pub data Fork { parting: PoseId, rejoining: PoseId }
 
+pub spec fn Guided.is_ready_for(self, network: Network) -> Bool {
+  @costs.network == network
+    and @fronts[forward].is_ready_for(network)
+    and @fronts[backward].is_ready_for(network)
+}
+
 pub fn Guided.new(network: Network) -> Guided {
-  Guided {
-    costs: Costs.new(network),
-    // A pose's exits are only tried once, so a move adds at most one entry, from its cheaper end.
-    frontiers: [
-      Frontier.new(u32(network.moves.size + 1)),
-      Frontier.new(u32(network.moves.size + 1)),
-    ],
-  }
+  claim never panics
+  claim result.is_ready_for(network)
+
+  Guided { costs: Costs.new(network), fronts: [Front.new(network), Front.new(network)] }
 }
 
 pub inline fn Guided.cost(self, direction: Direction, pose: PoseId) -> Int {
@@ -35,81 +38,122 @@ pub inline fn Guided.cost(self, direction: Direction, pose: PoseId) -> Int {
 }
 
 // Returns what the cheapest route costs, or none if there's no route.
-pub simd fn Guided.find(
-  edit self,
-  network: Network,
-  blocked: [u64],
-  from: PoseId,
-  to: PoseId,
-) -> Int? {
-  @costs.clear()
-  ends = [@costs.bearings_of(from), @costs.bearings_of(to)]
-  bound = least_cost(ends[0], ends[1])
-  var firsts = [from, to]
-  for direction in 0..2 {
-    @frontiers[direction].clear()
-    @frontiers[direction].push(0, firsts[direction])
-    @costs.reach(direction, firsts[direction], 0)
-    @costs.prefetch_exits(network, firsts[direction])
-  }
-
-  loop {
-    // Any route that hasn't been found yet leaves one frontier and crosses the other.
-    least = bound + Int((@frontiers[forward].floor + @frontiers[backward].floor + 1) >> 1)
-    if least > @costs.cheapest { break }
-
-    side = Int(@frontiers[forward].size() > @frontiers[backward].size())
-    @advance(network, blocked, side, firsts[side], ends[side], ends[1 - side], bound)
-    firsts[side] = @frontiers[side].first() else break
-    @costs.prefetch_exits(network, firsts[side])
-  }
-
+pub fn Guided.find(edit self, network: Network, blocked: [u64], from: PoseId, to: PoseId) -> Int? {
+  @meet(network, blocked, from, to)
   if @costs.cheapest == unreached { return none }
   @join_sides(network, blocked)
   @costs.cheapest
 }
 
-// Tries each exit of the first pose in a frontier.
-inline fn Guided.advance(
-  edit self,
-  network: Network,
-  blocked: [u64],
-  direction: Direction,
-  pose: PoseId,
-  start: Bearings,
-  goal: Bearings,
-  bound: Int,
-) {
-  exits = @costs.exits_of(network, pose)
-  for exit in exits { @costs.prefetch(exit.to) }
+// Searches from both ends, until no route could be cheaper than one that the sides have met on.
+simd fn Guided.meet(edit self, network: Network, blocked: [u64], from: PoseId, to: PoseId) {
+  spec ways = Ways { network, blocked }
 
-  edit frontier = @frontiers[direction]
-  frontier.remove_first()
-  so_far = @costs.get(direction, pose)
-  if frontier.floor > u64(priority_of(so_far, @costs.bearings_of(pose), start, goal, bound)) {
-    return
-  }
+  proved require @is_ready_for(network),
+    max(from, to) < network.pose_count,
+    network.moves.size <= 64 * blocked.size
+  claim never panics
+  claim @is_ready_for(network) and are_supported(@costs, ways, from, to)
+  claim is_unbeaten(ways, from, to, @costs.cheapest)
 
-  for exit in exits {
-    cost = so_far + exit.cost
-    if (cost >= @cost(direction, exit.to)) | bits.has(blocked, exit.move) { continue }
-    @costs.reach(direction, exit.to, cost)
-    priority = priority_of(cost, @costs.bearings_of(exit.to), start, goal, bound)
-    @frontiers[direction].push(priority, exit.to)
+  spec ahead = Course { ways, bearings: @costs.bearings, start: from, goal: to }
+  spec behind = ahead.reversed()
+  proof courses.biases_cancel(ahead, from)
+
+  @costs.clear()
+  ends = [@costs.bearings_of(from), @costs.bearings_of(to)]
+  bound = least_cost(ends[0], ends[1])
+  @start_at(network, forward, from, proof_only(ahead))
+  @start_at(network, backward, to, proof_only(behind))
+
+  var firsts = [from, to]
+  loop {
+    invariant @fronts[forward].is_under_way(ahead, @costs.by_direction[forward])
+    invariant @fronts[backward].is_under_way(behind, @costs.by_direction[backward])
+    invariant every each in 0..2 { @fronts[each].frontier.starts_with(firsts[each]) }
+
+    // Any route that hasn't been found yet leaves one frontier and crosses the other.
+    floors = @fronts[forward].frontier.floor + @fronts[backward].frontier.floor
+    if bound + Int((floors + 1) >> 1) > @costs.cheapest {
+      proof floors_are_high_enough(self, ahead)
+      return
+    }
+
+    side = Int(@fronts[forward].frontier.size() > @fronts[backward].frontier.size())
+    course: ProofOnly<Course> = proof_only(if side == forward { ahead } else { behind })
+    heading = Heading { start: ends[side], goal: ends[1 - side], bound }
+    @fronts[side].advance(edit @costs, network, blocked, side, firsts[side], heading, course)
+    firsts[side] = @fronts[side].first(course, proof_only(@costs.by_direction[side])) else {
+      proof one_side_is_enough(@costs, ways, from, to, side)
+      return
+    }
+
+    @costs.prefetch_exits(network, firsts[side])
   }
 }
 
-// A pose's priorities on the two sides add up to twice what the route through it costs beyond the
-// bound between the ends. No move leads to a lower priority, so the search can stop just as it
-// would without the landmarks.
-inline fn priority_of(
-  cost: Int,
-  pose: Bearings,
-  start: Bearings,
-  goal: Bearings,
-  bound: Int,
-) -> Int {
-  2 * cost + (least_cost(pose, goal) - least_cost(pose, start) - bound)
+inline fn Guided.start_at(
+  edit self,
+  network: Network,
+  direction: Direction,
+  start: PoseId,
+  course: ProofOnly<Course>,
+) {
+  @costs.reach(direction, start, 0)
+  @costs.prefetch_exits(network, start)
+  @fronts[direction].start_at(start, course, proof_only(@costs.by_direction[direction]))
+}
+
+spec fn are_supported(costs: Costs, ways: Ways, from: PoseId, to: PoseId) -> Bool {
+  ways.supports(from, costs.by_direction[forward])
+    and ways.supports(to, costs.by_direction[backward])
+}
+
+// A number of any size.
+pub spec data Budget { cost: Int }
+
+// Whether no route is cheaper than a cost. For `unreached`, that means that there's no route.
+pub spec fn is_unbeaten(ways: Ways, from: PoseId, to: PoseId, cost: Int) -> Bool {
+  every budget: Budget {
+    if ways.is_within(from, to, budget.cost) { cost <= budget.cost and cost != unreached }
+  }
+}
+
+proof fn floors_are_high_enough(guided: Guided, course: Course) {
+  spec (ahead, behind) = (guided.fronts[forward], guided.fronts[backward])
+  spec (costs, cheapest) = (guided.costs.by_direction, guided.costs.cheapest)
+
+  require ahead.is_under_way(course, costs[forward]),
+    behind.is_under_way(course.reversed(), costs[backward])
+  require 2 * (cheapest - course.bound()) < ahead.frontier.floor + behind.frontier.floor
+
+  claim is_unbeaten(course.ways, course.start, course.goal, cheapest)
+
+  front.nothing_is_left_below_floor(ahead, course, costs[forward])
+  front.nothing_is_left_below_floor(behind, course.reversed(), costs[backward])
+  first = Progress { costs: costs[forward], floor: ahead.frontier.floor }
+  second = Progress { costs: costs[backward], floor: behind.frontier.floor }
+  prove every budget: Budget {
+    if course.ways.is_within(course.start, course.goal, budget.cost) { cheapest <= budget.cost }
+  } by {
+    courses.sides_have_met(course, first, second, cheapest, course.goal, budget.cost, 0)
+  }
+}
+
+// A side that has run out of poses has reached the other end by a cheapest route, if there is one.
+proof fn one_side_is_enough(costs: Costs, ways: Ways, from: PoseId, to: PoseId, side: Direction) {
+  require are_supported(costs, ways, from, to), ways.has_tried_all(costs.by_direction[side])
+  claim is_unbeaten(ways, from, to, costs.cheapest)
+
+  (start, goal) = if side == forward { (from, to) } else { (to, from) }
+  prove every budget: Budget {
+    if ways.is_within(from, to, budget.cost) {
+      costs.cheapest <= budget.cost and costs.cheapest != unreached
+    }
+  } by {
+    routes.routes_join(ways, to, from, to, 0, budget.cost)
+    routes.finished_search_is_complete(ways, costs.by_direction[side], start, goal, budget.cost)
+  }
 }
 
 // Follows every cheapest route outward from where the sides met on it, and has each side reach the

@@ -14,6 +14,13 @@ pub data Exit { to: PoseId, move: MoveId, cost: u32 }
 pub const max_pose_count = 1 << 29
 pub const max_move_cost = (1 << 32) - 1
 
+// A search numbers an entry for each move and one more, from 1, in 32 bits.
+pub const max_move_count = (1 << 32) - 2
+
+pub fn is_too_large(pose_count: Int, move_count: Int) -> Bool {
+  pose_count > max_pose_count or move_count > max_move_count
+}
+
 pub type Network {
   pub readonly pose_count: u32,
   pub readonly moves: List<Move>,
@@ -21,7 +28,7 @@ pub type Network {
   pub readonly starts: List<Size>,
   pub readonly exits: List<Exit>,
 }
-  claim @pose_count <= max_pose_count and @moves.size < 1 << 32
+  claim @pose_count <= max_pose_count and @moves.size <= max_move_count
   claim every move in @moves { is_valid(move, @pose_count) }
   claim @starts.size == @pose_count + 1
   claim every pose in 0..@pose_count { @starts[pose] <= @starts[pose + 1] <= @exits.size }
@@ -52,7 +59,7 @@ pub fn is_valid(move: Move, pose_count: u32) -> Bool {
 }
 
 pub fn Network.new(pose_count: u32, take moves: List<Move>) -> Network {
-  require pose_count <= max_pose_count, moves.size < 1 << 32
+  require pose_count <= max_pose_count, moves.size <= max_move_count
   require moves.all(move => is_valid(move, pose_count))
   claim never panics
   claim result.pose_count == pose_count and result.moves == moves

@@ -62,9 +62,8 @@ pub fn Roadmap.record(
     }
   }
 
-  if poses.size > network.max_pose_count { fail :too_large }
-  pose_count = u32(poses.size)
-  move_count = u32.of(moves.size) else fail :too_large
+  if network.is_too_large(poses.size, moves.size) { fail :too_large }
+  (pose_count, move_count) = (u32(poses.size), u32(moves.size))
   joint_count = u32.of(poses.first()?.size else 0) else fail :too_large
   for id, pose in poses {
     if pose.is_empty() or pose.size != joint_count or not pose.all(angle => angle.is_finite()) {

@@ -65,7 +65,7 @@ fn read_contents(edit input: Cursor) -> Roadmap {
   grid = Grid.new(corner, read_float(edit input), input.le32(), input.le32(), input.le32())
   (joint_count, pose_count, move_count) = (input.le32(), input.le32(), input.le32())
   if (joint_count == 0) != (pose_count == 0) { fail LoadError.damaged }
-  if pose_count > network.max_pose_count { fail LoadError.damaged }
+  if network.is_too_large(pose_count, move_count) { fail LoadError.damaged }
 
   angles_size = (8 * Int(joint_count)).checked_mul(pose_count) else fail LoadError.damaged
   angles = input.bytes(angles_size).load_le64s(word => F64.from_bits(word))

@@ -447,6 +447,12 @@ pub proof fn others_stay_tried(ways: Ways, costs: [Int], lowered: PoseId, cost: 
   }
 }
 
+pub spec fn Ways.has_tried_all(self, costs: [Int]) -> Bool {
+  every pose: PoseId {
+    pose >= costs.size or costs[pose] == unreached or @has_tried(costs, pose)
+  }
+}
+
 // A search that has nothing left to try has matched every route.
 pub proof fn finished_search_is_complete(
   ways: Ways,
@@ -456,9 +462,7 @@ pub proof fn finished_search_is_complete(
   budget: Int,
 ) {
   require ways.supports(start, costs), goal < costs.size, ways.is_within(start, goal, budget)
-  require every pose in 0..ways.network.pose_count {
-    costs[pose] == unreached or ways.has_tried(costs, pose)
-  }
+  require ways.has_tried_all(costs)
 
   decreases budget
   claim costs[goal] <= budget and costs[goal] != unreached
