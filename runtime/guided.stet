@@ -4,7 +4,7 @@
 // out of poses almost at once.
 
 import ./bits
-import ./costs { Costs, Direction, backward, forward }
+import ./costs { Costs, Direction, backward, forward, max_cost }
 import ./course as courses { Course, Progress }
 import ./front { Front, Heading }
 import ./landmarks { least_cost }
@@ -33,16 +33,61 @@ pub fn Guided.new(network: Network) -> Guided {
   Guided { costs: Costs.new(network), fronts: [Front.new(network), Front.new(network)] }
 }
 
-pub inline fn Guided.cost(self, direction: Direction, pose: PoseId) -> Int {
-  @costs.get(direction, pose)
-}
-
 // Returns what the cheapest route costs, or none if there's no route.
 pub fn Guided.find(edit self, network: Network, blocked: [u64], from: PoseId, to: PoseId) -> Int? {
+  spec ways = Ways { network, blocked }
+
+  proved require @is_ready_for(network),
+    max(from, to) < network.pose_count,
+    network.moves.size <= 64 * blocked.size
+  claim never panics
+  claim @is_ready_for(network) and is_unbeaten(ways, from, to, result else unreached)
+  claim if result is some(cost) {
+    cost == @costs.cheapest and is_solved(@costs, ways, from, to) and @costs.on_route.has(from)
+  }
+
   @meet(network, blocked, from, to)
   if @costs.cheapest == unreached { return none }
-  @join_sides(network, blocked)
+
+  proof meeting_has_a_route(@costs, ways, from, to, @costs.on_route.room[0])
+  join_sides(edit @costs, network, blocked, proof_only(from), proof_only(to))
   @costs.cheapest
+}
+
+// Whether the cheapest cost that has been found is that of a cheapest route.
+pub spec fn is_solved(costs: Costs, ways: Ways, from: PoseId, to: PoseId) -> Bool {
+  costs.network == ways.network
+    and are_supported(costs, ways, from, to)
+    and costs.cheapest <= max_cost
+    and ways.is_least(from, to, costs.cheapest)
+}
+
+proof fn meeting_has_a_route(costs: Costs, ways: Ways, from: PoseId, to: PoseId, pose: PoseId) {
+  require are_supported(costs, ways, from, to),
+    costs.on_route.has(pose),
+    is_unbeaten(ways, from, to, costs.cheapest)
+  claim ways.is_least(from, to, costs.cheapest)
+
+  (ahead, behind) = (costs.by_direction[forward], costs.by_direction[backward])
+  routes.cost_has_a_route(ways, from, ahead, pose)
+  routes.cost_has_a_route(ways, to, behind, pose)
+  routes.routes_join(ways, from, to, pose, ahead[pose], behind[pose])
+  budget_is_no_lower(ways, from, to, costs.cheapest, Budget { cost: costs.cheapest - 1 })
+}
+
+pub proof fn budget_is_no_lower(ways: Ways, from: PoseId, to: PoseId, cost: Int, budget: Budget) {
+  require is_unbeaten(ways, from, to, cost)
+  claim if ways.is_within(from, to, budget.cost) { cost <= budget.cost and cost != unreached }
+}
+
+pub proof fn meeting_is_exact(costs: Costs, ways: Ways, from: PoseId, to: PoseId, pose: PoseId) {
+  spec (ahead, behind) = (costs.by_direction[forward], costs.by_direction[backward])
+
+  require is_solved(costs, ways, from, to), costs.on_route.has(pose)
+
+  claim ways.is_middle(from, to, ahead, behind, pose, costs.cheapest)
+
+  routes.middle_is_exact(ways, from, to, ahead, behind, pose, costs.cheapest)
 }
 
 // Searches from both ends, until no route could be cheaper than one that the sides have met on.
@@ -55,6 +100,9 @@ simd fn Guided.meet(edit self, network: Network, blocked: [u64], from: PoseId, t
   claim never panics
   claim @is_ready_for(network) and are_supported(@costs, ways, from, to)
   claim is_unbeaten(ways, from, to, @costs.cheapest)
+  claim @costs.cheapest == unreached or @costs.cheapest <= max_cost by {
+    prove @costs.cheapest == unreached or @costs.on_route.has(@costs.on_route.room[0])
+  }
 
   spec ahead = Course { ways, bearings: @costs.bearings, start: from, goal: to }
   spec behind = ahead.reversed()
@@ -158,32 +206,141 @@ proof fn one_side_is_enough(costs: Costs, ways: Ways, from: PoseId, to: PoseId, 
 
 // Follows every cheapest route outward from where the sides met on it, and has each side reach the
 // poses that only the other had.
-fn Guided.join_sides(edit self, network: Network, blocked: [u64]) {
+fn join_sides(
+  edit costs: Costs,
+  network: Network,
+  blocked: [u64],
+  from: ProofOnly<PoseId>,
+  to: ProofOnly<PoseId>,
+) {
+  spec ways = Ways { network, blocked }
+
+  proved require is_solved(costs, ways, from, to), network.moves.size <= 64 * blocked.size
+  claim never panics
+  claim is_solved(costs, ways, from, to)
+    and costs.cheapest == old costs.cheapest
+    and costs.on_route.has(from)
+
+  // The lead is nearer to the start than any pose that has had its turn, until it's the start.
+  spec var lead = costs.on_route.room[0]
   var next = 0
-  while next < @costs.on_route.count {
-    pose = @costs.on_route.room[next]
-    next += 1
-    for exit in @costs.exits_of(network, pose) {
-      for direction in 0..2 {
-        if @cost(direction, exit.to) != @cost(direction, pose) - exit.cost { continue }
-        cost = @cost(1 - direction, pose) + exit.cost
-        if cost < @cost(1 - direction, exit.to) and not bits.has(blocked, exit.move) {
-          @costs.reach(1 - direction, exit.to, cost)
-        }
-      }
+  while next < costs.on_route.count {
+    invariant is_solved(costs, ways, from, to) and costs.cheapest == old costs.cheapest
+    invariant 0 <= next <= costs.on_route.count and costs.on_route.has(lead)
+    invariant lead == from or every i in 0..next {
+      costs.by_direction[forward][costs.on_route.room[i]] > costs.by_direction[forward][lead]
     }
+
+    spec before = costs
+    pose = costs.on_route.room[next]
+    prove every i in 0..=next { before.on_route.has(before.on_route.room[i]) }
+    nearer = spread_from(edit costs, network, blocked, pose, from, to)
+    spec lead = if before.by_direction[forward][pose] <= before.by_direction[forward][lead]
+        and lead != from {
+      nearer
+    } else {
+      lead
+    }
+
+    next += 1
   }
 }
 
-// Whether an exit from a pose of a cheapest route goes back along such a route, toward one end.
-inline fn Guided.leads_back(
-  self,
+// Whether the poses that were on the route still are, in the same order and at the same costs.
+spec fn keeps_route(before: Costs, after: Costs) -> Bool {
+  after.network == before.network
+    and after.cheapest == before.cheapest
+    and after.on_route.goes_on_from(before.on_route)
+    and every pose: PoseId {
+      if before.on_route.has(pose) {
+        after.on_route.has(pose)
+          and after.by_direction[forward][pose] == before.by_direction[forward][pose]
+      }
+    }
+}
+
+// Puts on the route each pose that a cheapest route has next to this one. For the proof, it returns
+// one that's nearer to the start, if it isn't given the start itself.
+inline fn spread_from(
+  edit costs: Costs,
+  network: Network,
+  blocked: [u64],
+  pose: PoseId,
+  from: ProofOnly<PoseId>,
+  to: ProofOnly<PoseId>,
+) -> ProofOnly<PoseId> {
+  spec ways = Ways { network, blocked }
+  spec ahead = (old costs).by_direction[forward]
+
+  proved require is_solved(costs, ways, from, to),
+    network.moves.size <= 64 * blocked.size,
+    costs.on_route.has(pose)
+  claim never panics
+  claim is_solved(costs, ways, from, to) and keeps_route(old costs, costs)
+  claim costs.on_route.has(result)
+    and (result == from or costs.by_direction[forward][result] < ahead[pose])
+
+  exits = costs.exits_of(network, pose)
+  proof routes.exits_are_steps(ways, pose, exits)
+  proof meeting_is_exact(costs, ways, from, to, pose)
+  proof routes.an_exit_leads_back(ways, from, ahead, pose, exits)
+
+  spec var nearer = pose
+  for done, exit in exits {
+    invariant is_solved(costs, ways, from, to)
+      and keeps_route(old costs, costs)
+      and costs.on_route.has(nearer)
+    invariant every each in 0..network.pose_count {
+      costs.by_direction[forward][each] <= ahead[each]
+    }
+
+    invariant costs.by_direction[forward][nearer] < ahead[pose]
+      or (nearer == pose and every i in 0..done { not ways.leads_back(ahead, pose, exits[i]) })
+
+    proof if ways.leads_back(ahead, pose, exit) {
+      routes.way_in_is_way_back(ways, from, costs.by_direction[forward], pose, exit)
+    }
+
+    cross(edit costs, blocked, forward, pose, exit, proof_only(ways), from, to)
+    cross(edit costs, blocked, backward, pose, exit, proof_only(ways), from, to)
+    spec nearer = if ways.leads_back(ahead, pose, exit) { exit.to } else { nearer }
+  }
+
+  proof_only(nearer)
+}
+
+// If an exit from a pose on the route leads back toward one end, has the other side take it.
+inline fn cross(
+  edit costs: Costs,
   blocked: [u64],
   direction: Direction,
-  cost: Int,
+  pose: PoseId,
   exit: Exit,
-) -> Bool {
-  @cost(direction, exit.to) == cost - exit.cost and not bits.has(blocked, exit.move)
+  ways: ProofOnly<Ways>,
+  from: ProofOnly<PoseId>,
+  to: ProofOnly<PoseId>,
+) {
+  proved require is_solved(costs, ways, from, to),
+    costs.on_route.has(pose),
+    exit.leaves(pose, ways.network.moves)
+  proved require ways.blocked == blocked, exit.move < 64 * blocked.size
+  claim never panics
+  claim is_solved(costs, ways, from, to) and keeps_route(old costs, costs)
+  claim every each in 0..ways.network.pose_count {
+    costs.by_direction[forward][each] <= (old costs).by_direction[forward][each]
+  }
+
+  claim if ways.leads_back((old costs).by_direction[direction], pose, exit) {
+    costs.on_route.has(exit.to)
+  }
+
+  if costs.get(direction, exit.to) != costs.get(direction, pose) - exit.cost { return }
+  cost = costs.get(1 - direction, pose) + exit.cost
+  if cost < costs.get(1 - direction, exit.to) and not bits.has(blocked, exit.move) {
+    spec start = if direction == forward { to } else { from }
+    proof routes.lowering_is_supported(ways, start, costs.by_direction[1 - direction], pose, exit)
+    costs.reach(1 - direction, exit.to, cost)
+  }
 }
 
 // Returns the way from a pose of a cheapest route back toward one end, or none at that end.
@@ -193,30 +350,66 @@ pub fn Guided.way_back(
   blocked: [u64],
   direction: Direction,
   pose: PoseId,
+  start: ProofOnly<PoseId>,
 ) -> Exit? {
-  cost = @cost(direction, pose)
-  @costs.exits_of(network, pose).first_where(exit => @leads_back(blocked, direction, cost, exit))
+  spec ways = Ways { network, blocked }
+  spec known = @costs.by_direction[direction]
+
+  proved require @costs.network == network, network.moves.size <= 64 * blocked.size
+  proved require ways.supports(start, known), ways.is_exact(start, known, pose)
+  claim never panics
+  claim ways.is_way_back(start, known, pose, result)
+
+  cost = @costs.get(direction, pose)
+  exits = @costs.exits_of(network, pose)
+  proof routes.exits_are_steps(ways, pose, exits)
+  proof routes.an_exit_leads_back(ways, start, known, pose, exits)
+  for done, exit in exits {
+    invariant every i in 0..done { not ways.leads_back(known, pose, exits[i]) }
+
+    if @costs.get(direction, exit.to) == cost - exit.cost and not bits.has(blocked, exit.move) {
+      proof routes.way_in_is_way_back(ways, start, known, pose, exit)
+      return exit
+    }
+  }
+
+  none
 }
 
 // After a search that found a route, returns none if no other is as cheap.
 pub fn Guided.fork(self, network: Network, blocked: [u64]) -> Fork? {
+  proved require @costs.network == network, network.moves.size <= 64 * blocked.size
+  claim never panics
+  claim if result is some(found) { found.is_on_route(@costs) }
+
   var fork: Fork? = none
   for pose in @costs.on_route.room[..@costs.on_route.count] {
-    (before, after) = (@cost(forward, pose), @cost(backward, pose))
+    invariant if fork is some(found) { found.is_on_route(@costs) }
+
+    prove @costs.on_route.has(pose)
+    (before, after) = (@costs.get(forward, pose), @costs.get(backward, pose))
+    exits = @costs.exits_of(network, pose)
     var ways_in = 0, ways_out = 0
-    for exit in @costs.exits_of(network, pose) {
+    for exit in exits {
+      invariant @costs.cheapest > 0 or (ways_in == 0 and ways_out == 0)
+
+      prove exits.has(exit)
       is_open = not bits.has(blocked, exit.move)
-      ways_in += Int(is_open & (@cost(forward, exit.to) == before - exit.cost))
-      ways_out += Int(is_open & (@cost(backward, exit.to) == after - exit.cost))
+      ways_in += Int(is_open & (@costs.get(forward, exit.to) == before - exit.cost))
+      ways_out += Int(is_open & (@costs.get(backward, exit.to) == after - exit.cost))
     }
 
     if ways_in <= 1 and ways_out <= 1 { continue }
     (parting, rejoining) = (fork?.parting else pose, fork?.rejoining else pose)
     fork = Fork {
-      parting: if before < @cost(forward, parting) { pose } else { parting },
-      rejoining: if before > @cost(forward, rejoining) { pose } else { rejoining },
+      parting: if before < @costs.get(forward, parting) { pose } else { parting },
+      rejoining: if before > @costs.get(forward, rejoining) { pose } else { rejoining },
     }
   }
 
   fork
+}
+
+pub spec fn Fork.is_on_route(self, costs: Costs) -> Bool {
+  costs.cheapest > 0 and costs.on_route.has(@parting) and costs.on_route.has(@rejoining)
 }

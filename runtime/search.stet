@@ -57,7 +57,7 @@ pub fn Search.find(edit self, network: Network, blocked: [u64], from: PoseId, to
   @found.follow(pose => if choice.is_before_it {
     @forward.way_back(network, pose, ways, start)
   } else {
-    @guided.way_back(network, blocked, costs.forward, pose)
+    @guided.way_back(network, blocked, costs.forward, pose, start)
   })
 
   @found.pose_room[..@found.move_count + 1].reverse()
@@ -65,7 +65,7 @@ pub fn Search.find(edit self, network: Network, blocked: [u64], from: PoseId, to
   @found.follow(pose => if choice.is_after_it {
     @backward.way_back(network, pose, ways, goal)
   } else {
-    @guided.way_back(network, blocked, costs.backward, pose)
+    @guided.way_back(network, blocked, costs.backward, pose, goal)
   })
 
   true
@@ -99,11 +99,11 @@ fn Search.settle(
       return Choice { middle, is_before_it: true, is_after_it: true }
     }
 
-    if @forward.costs[fork.rejoining] == @guided.cost(costs.forward, fork.rejoining) {
+    if @forward.costs[fork.rejoining] == @guided.costs.get(costs.forward, fork.rejoining) {
       return Choice { middle: fork.rejoining, is_before_it: true }
     }
 
-    if @backward.costs[fork.parting] == @guided.cost(costs.backward, fork.parting) {
+    if @backward.costs[fork.parting] == @guided.costs.get(costs.backward, fork.parting) {
       return Choice { middle: fork.parting, is_after_it: true }
     }
   }

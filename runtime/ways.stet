@@ -405,6 +405,72 @@ pub proof fn way_in_is_way_back(ways: Ways, start: PoseId, costs: [Int], pose: P
   last_step_is_exact(ways, start, exit.to, pose, costs[exit.to], exit.cost, costs[pose])
 }
 
+pub spec fn Ways.leads_back(self, costs: [Int], pose: PoseId, exit: Exit) -> Bool {
+  max(pose, exit.to) < costs.size
+    and costs[exit.to] + exit.cost == costs[pose]
+    and not bits.holds(@blocked, exit.move)
+}
+
+pub proof fn an_exit_leads_back(
+  ways: Ways,
+  start: PoseId,
+  costs: [Int],
+  pose: PoseId,
+  exits: [Exit],
+) {
+  require ways.supports(start, costs),
+    ways.is_exact(start, costs, pose),
+    ways.are_exits(pose, exits)
+  claim pose == start or any exit in exits { ways.leads_back(costs, pose, exit) }
+
+  cost_has_a_route(ways, start, costs, pose)
+  prove every via: PoseId {
+    every cost: u32 {
+      if ways.is_step(pose, via, cost) and costs[via] + cost <= costs[pose] {
+        costs[via] + cost == costs[pose]
+      }
+    }
+  } by {
+    cost_has_a_route(ways, start, costs, via)
+    last_step_is_exact(ways, start, via, pose, costs[via], cost, costs[pose])
+  }
+}
+
+// Whether two searches' costs to a pose are exact, and add up to a total.
+pub spec fn Ways.is_middle(
+  self,
+  from: PoseId,
+  to: PoseId,
+  ahead: [Int],
+  behind: [Int],
+  pose: PoseId,
+  total: Int,
+) -> Bool {
+  @supports(from, ahead)
+    and @supports(to, behind)
+    and @is_exact(from, ahead, pose)
+    and @is_exact(to, behind, pose)
+    and ahead[pose] + behind[pose] == total
+}
+
+pub proof fn middle_is_exact(
+  ways: Ways,
+  from: PoseId,
+  to: PoseId,
+  ahead: [Int],
+  behind: [Int],
+  pose: PoseId,
+  total: Int,
+) {
+  require ways.supports(from, ahead), ways.supports(to, behind), pose < ahead.size
+  require ways.is_least(from, to, total), ahead[pose] + behind[pose] == total, total < unreached
+  claim ways.is_middle(from, to, ahead, behind, pose, total)
+
+  cost_has_a_route(ways, from, ahead, pose)
+  cost_has_a_route(ways, to, behind, pose)
+  halves_are_least(ways, from, to, pose, ahead[pose], behind[pose], total)
+}
+
 // Whether an exit from a pose that costs `so_far` gives no cheaper way to where it leads.
 pub spec fn Ways.is_tried(self, costs: [Int], so_far: Int, exit: Exit) -> Bool {
   bits.holds(@blocked, exit.move) or (exit.to < costs.size and costs[exit.to] <= so_far + exit.cost)
