@@ -9,7 +9,7 @@ import ./runtime/grid as grids
 import ./runtime/network
 import ./runtime/planner
 import ./runtime/roadmap
-import ./runtime/search
+import ./runtime/route
 
 pub type Point = grids.Point
 pub type Cell = grids.Cell
@@ -32,7 +32,7 @@ pub type RecordError = roadmap.RecordError
 pub type LoadError = roadmap.LoadError
 
 pub type Planner = planner.Planner
-pub type Route = search.Route
+pub type Route = route.Route
 pub type PlanError = planner.PlanError
 
 // Lays out a network of poses for an arm, and works out which cells each of its moves sweeps.

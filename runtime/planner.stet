@@ -3,10 +3,15 @@
 import ./bits
 import ./cache
 import ./grid { Cell }
+import ./guided { Budget }
 import ./network { MoveId, PoseId }
 import ./obstacles { Obstacles }
 import ./roadmap { Roadmap }
-import ./search { Route, Search }
+import ./route as routes { Route }
+import ./search { Search }
+import ./ways { Ways, unreached }
+
+part planner_routes
 
 pub type PlanError = no_such_obstacle(Int) | no_such_cell(Cell) | no_such_pose(PoseId)
 
@@ -21,7 +26,7 @@ PlanError is Shown {
 }
 
 pub type Planner { pub readonly map: Roadmap, obstacles: Obstacles, search: Search }
-  claim @obstacles.agree_with(@map.index)
+  claim @obstacles.agree_with(@map.index) and @search.is_ready_for(@map.network)
 
 // Whether an obstacle is in a cell. The claims of `new`, `place` and `remove` say that these are
 // just the cells that it was last placed in.
@@ -44,6 +49,8 @@ pub spec fn Planner.is_another_in_the_way(self, obstacle: Int, move: MoveId) -> 
 // The cells that obstacles have been in are kept unpacked, in up to cache_size bytes. Unless you
 // choose, that's enough for most of the grid. A smaller cache gives the same answers, more slowly.
 pub fn Planner.new(take map: Roadmap, obstacle_count: Size, cache_size: Size? = none) -> Planner {
+  claim never panics
+  claim result.has_room_for_routes()
   claim identical(result.map, map) and result.obstacle_count() == obstacle_count
   claim every obstacle: Int {
     every cell: Cell { not result.occupies(obstacle, cell) }
@@ -68,7 +75,8 @@ pub fn Planner.place(edit self, obstacle: Int, cells: [Cell]) fails PlanError {
     == (not (0 <= obstacle < old @obstacle_count())
       or cells.any(cell => cell >= old @map.grid.cell_count))
   claim if fails { identical(self, old self) }
-  claim identical(@map, old @map) and @obstacle_count() == old @obstacle_count()
+  claim identical(self, Planner { ..old self, obstacles: @obstacles })
+  claim @obstacle_count() == old @obstacle_count()
 
   // The obstacle is in just these cells, and the others are where they were.
   claim every each: Int {
@@ -110,7 +118,8 @@ pub fn Planner.remove(edit self, obstacle: Int) fails PlanError {
   claim never panics
   claim succeeds == (0 <= obstacle < old @obstacle_count())
   claim if fails { identical(self, old self) }
-  claim identical(@map, old @map) and @obstacle_count() == old @obstacle_count()
+  claim identical(self, Planner { ..old self, obstacles: @obstacles })
+  claim @obstacle_count() == old @obstacle_count()
 
   // The obstacle is in no cell, and the others are where they were.
   claim every each: Int {
@@ -146,27 +155,4 @@ pub fn Planner.blocked_count(self) -> Int {
   claim never panics
 
   @obstacles.blocks.all.sum(word => word.count_ones())
-}
-
-// Returns the cheapest route that uses no blocked move, or none if there isn't one. The route is
-// lent from the planner's own memory.
-pub fn Planner.route(edit self, from: PoseId, to: PoseId) -> edit Route? fails PlanError {
-  if not @find_route(from, to) { return none }
-  @search.found
-}
-
-// This is apart from `route` because a function that lends a place can't have claims.
-fn Planner.find_route(edit self, from: PoseId, to: PoseId) -> Bool fails PlanError {
-  claim never allocates
-  claim fails == (max(from, to) >= @map.pose_count())
-  claim if fails { identical(self, old self) }
-
-  // Asking leaves the roadmap, the obstacles and the blocked moves alone.
-  claim identical(self, Planner { ..old self, search: @search })
-
-  for pose in [from, to] {
-    if pose >= @map.pose_count() { fail :no_such_pose(pose) }
-  }
-
-  @search.find(@map.network, @obstacles.blocks.all, from, to)
 }

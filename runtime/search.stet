@@ -4,75 +4,87 @@
 // the answer is the one that Dijkstra's algorithm from both ends would find, so that it depends
 // only on the network and the blocked moves, and not on how the search is steered.
 
-import ./costs
-import ./guided { Fork, Guided }
-import ./network { Exit, MoveId, Network, PoseId }
+import ./costs { Direction }
+import ./guided { Fork, Guided, is_solved, is_unbeaten }
+import ./network { Network, PoseId }
+import ./route { Rest, Route }
 import ./side { Side }
-import ./ways as routes { Ways }
-
-// Its lists have room for the longest possible route, so that a search can reuse them.
-pub type Route {
-  // The total of its moves' costs.
-  pub readonly cost: Int = 0,
-  move_count: Size = 0,
-  pose_room: List<PoseId>,
-  move_room: List<MoveId>,
-}
-
-// The poses that the arm passes through, including the first and the last.
-pub fn Route.poses(self) -> [PoseId] { @pose_room[..@move_count + 1] }
-
-// The move at position i takes the arm from the pose at i to the next one.
-pub fn Route.moves(self) -> [MoveId] { @move_room[..@move_count] }
+import ./ways as routes { Ways, unreached }
 
 // All the memory that a search needs. The two sides are for settling ties.
 pub type Search { guided: Guided, forward: Side, backward: Side, pub found: Route }
 
+pub spec fn Search.is_ready_for(self, network: Network) -> Bool {
+  @guided.is_ready_for(network)
+    and @forward.is_ready_for(network.pose_count)
+    and @backward.is_ready_for(network.pose_count)
+}
+
 pub fn Search.new(network: Network) -> Search {
+  claim never panics
+  claim result.is_ready_for(network) and route.has_room_for(result.found, network.pose_count)
+
   Search {
     guided: Guided.new(network),
     forward: Side.new(network.pose_count),
     backward: Side.new(network.pose_count),
-    found: Route {
-      pose_room: List.filled(network.pose_count, u32(0)),
-      move_room: List.filled(network.pose_count, u32(0)),
-    },
+    found: route.with_room_for(network.pose_count),
   }
 }
 
 // Returns whether there's a route, and if so leaves the cheapest in `found`.
 pub fn Search.find(edit self, network: Network, blocked: [u64], from: PoseId, to: PoseId) -> Bool {
-  ways: ProofOnly<Ways> = proof_only(Ways { network, blocked })
-  start: ProofOnly<PoseId> = proof_only(from)
-  goal: ProofOnly<PoseId> = proof_only(to)
+  spec ways = Ways { network, blocked }
+
+  proved require @is_ready_for(network), route.has_room_for(@found, network.pose_count)
+  proved require max(from, to) < network.pose_count, network.moves.size <= 64 * blocked.size
+  claim never panics
+  claim @is_ready_for(network) and route.has_room_for(@found, network.pose_count)
+  claim is_unbeaten(ways, from, to, if result { @found.cost } else { unreached })
+  claim if result { route.leads(@found, ways, from, to) }
+
   cost = @guided.find(network, blocked, from, to) else return false
+  proof guided.meeting_is_exact(@guided.costs, ways, from, to, from)
   choice = if @guided.fork(network, blocked) is some(fork) {
     @settle(network, blocked, from, to, fork, cost)
   } else {
     Choice { middle: from }
   }
 
+  prove @can_trace(choice, ways, from, to)
+  spec before = costs_in(@guided, costs.forward, @forward, choice.is_before_it)[choice.middle]
+  proof routes.turn_around(ways, from, choice.middle, before)
+
   // Each half is traced outward from the middle, so the first has to be turned around.
-  (@found.cost, @found.move_count, @found.pose_room[0]) = (cost, 0, choice.middle)
-  @found.follow(pose => if choice.is_before_it {
-    @forward.way_back(network, pose, ways, start)
-  } else {
-    @guided.way_back(network, blocked, costs.forward, pose, start)
-  })
+  route.start_at(edit @found, choice.middle, proof_only(ways))
+  first = Half {
+    direction: costs.forward,
+    is_settled: choice.is_before_it,
+    middle: choice.middle,
+    end: from,
+  }
 
-  @found.pose_room[..@found.move_count + 1].reverse()
-  @found.move_room[..@found.move_count].reverse()
-  @found.follow(pose => if choice.is_after_it {
-    @backward.way_back(network, pose, ways, goal)
-  } else {
-    @guided.way_back(network, blocked, costs.backward, pose, goal)
-  })
-
+  first.trace(edit @found, @guided, @forward, network, blocked, proof_only(choice.middle))
+  route.turn_around(edit @found, proof_only(ways), proof_only(choice.middle), proof_only(from))
+  second = Half { ..first, direction: costs.backward, is_settled: choice.is_after_it, end: to }
+  second.trace(edit @found, @guided, @backward, network, blocked, proof_only(from))
   true
 }
 
 // A pose on the route, and on which sides of it Dijkstra's algorithm has chosen the way.
 data Choice { middle: PoseId, is_before_it: Bool = false, is_after_it: Bool = false }
+
+spec fn costs_in(guided: Guided, direction: Direction, side: Side, is_settled: Bool) -> [Int] {
+  if is_settled { side.costs } else { guided.costs.by_direction[direction] }
+}
+
+spec fn Search.can_trace(self, choice: Choice, ways: Ways, from: PoseId, to: PoseId) -> Bool {
+  ahead = costs_in(@guided, costs.forward, @forward, choice.is_before_it)
+  behind = costs_in(@guided, costs.backward, @backward, choice.is_after_it)
+  ways.is_middle(from, to, ahead, behind, choice.middle, @guided.costs.cheapest)
+    and (not choice.is_before_it or @forward.is_traceable(ways, from))
+    and (not choice.is_after_it or @backward.is_traceable(ways, to))
+}
 
 // Runs Dijkstra's algorithm only until its choice is plain. If one side gets past the whole fork
 // before the two meet, that side has made the choice.
@@ -85,35 +97,91 @@ fn Search.settle(
   fork: Fork,
   cheapest: Int,
 ) -> Choice {
-  ways: ProofOnly<Ways> = proof_only(Ways { network, blocked })
-  @forward.start_at(from, ways)
-  @backward.start_at(to, ways)
+  spec ways = Ways { network, blocked }
+  spec known = old @guided.costs
+
+  proved require @is_ready_for(network), network.moves.size <= 64 * blocked.size
+  proved require is_solved(known, ways, from, to),
+    fork.is_on_route(known),
+    cheapest == known.cheapest
+  claim never panics
+  claim @is_ready_for(network) and @can_trace(result, ways, from, to)
+
+  proof routes.turn_around(ways, from, to, cheapest)
+  @forward.start_at(from, proof_only(ways))
+  @backward.start_at(to, proof_only(ways))
   loop {
+    invariant @forward.is_under_way(ways, from) and @forward.costs[to] != cheapest
+    invariant @backward.is_under_way(ways, to) and @backward.costs[from] != cheapest
+
+    proof side.queue_lasts(@forward, ways, from, to, cheapest)
+    proof side.queue_lasts(@backward, ways, to, from, cheapest)
     meeting = if @forward.queue.size <= @backward.queue.size {
       @forward.advance(@backward, network, blocked, cheapest, proof_only(from))
     } else {
       @backward.advance(@forward, network, blocked, cheapest, proof_only(to))
     }
 
+    spec (ahead, behind) = (@forward.costs, @backward.costs)
     if meeting is some(middle) {
+      proof routes.middle_is_exact(ways, from, to, ahead, behind, middle, cheapest)
       return Choice { middle, is_before_it: true, is_after_it: true }
     }
 
     if @forward.costs[fork.rejoining] == @guided.costs.get(costs.forward, fork.rejoining) {
+      spec rest = known.by_direction[costs.backward]
+      proof routes.middle_is_exact(ways, from, to, ahead, rest, fork.rejoining, cheapest)
       return Choice { middle: fork.rejoining, is_before_it: true }
     }
 
     if @backward.costs[fork.parting] == @guided.costs.get(costs.backward, fork.parting) {
+      spec rest = known.by_direction[costs.forward]
+      proof routes.middle_is_exact(ways, from, to, rest, behind, fork.parting, cheapest)
       return Choice { middle: fork.parting, is_after_it: true }
     }
   }
 }
 
-// Adds moves at the route's end, for as long as `next` gives a way on from there.
-fn Route.follow(edit self, next: fn(PoseId) -> Exit?) {
-  while next(@pose_room[@move_count]) is some(exit) {
-    @move_room[@move_count] = exit.move
-    @move_count += 1
-    @pose_room[@move_count] = exit.to
+// The part of a route between its middle and one end.
+data Half { direction: Direction, is_settled: Bool, middle: PoseId, end: PoseId }
+
+// Adds this half's moves to a route that has got as far as the middle.
+fn Half.trace(
+  self,
+  edit found: Route,
+  guided: Guided,
+  side: Side,
+  network: Network,
+  blocked: [u64],
+  from: ProofOnly<PoseId>,
+) {
+  spec ways = Ways { network, blocked }
+  spec known = costs_in(guided, @direction, side, @is_settled)
+  spec total = old found.cost + known[@middle]
+
+  proved require guided.costs.network == network, network.moves.size <= 64 * blocked.size
+  proved require ways.supports(@end, known), not @is_settled or side.is_traceable(ways, @end)
+  proved require from < network.pose_count, route.leads(found, ways, from, @middle)
+  proved require ways.is_exact(@end, known, @middle),
+    ways.is_least(from, @end, total),
+    total < unreached
+  claim never panics
+  claim route.leads(found, ways, from, @end) and found.cost == total
+
+  var pose = @middle
+  loop {
+    invariant route.leads(found, ways, from, pose) and ways.is_exact(@end, known, pose)
+    invariant found.cost + known[pose] == total
+
+    way = if @is_settled {
+      side.way_back(network, pose, proof_only(ways), proof_only(@end))
+    } else {
+      guided.way_back(network, blocked, @direction, pose, proof_only(@end))
+    }
+
+    exit = way else return
+    spec rest = Rest { from, last: pose, goal: @end, cost: known[pose] }
+    route.extend(edit found, exit, proof_only(ways), proof_only(rest))
+    pose = exit.to
   }
 }

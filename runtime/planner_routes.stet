@@ -1,0 +1,118 @@
+// Asking a planner for a route.
+
+part of planner
+
+// Whether some moves lead through some poses from one end to the other, with no obstacle in the way
+// of any.
+pub spec fn Planner.is_route(
+  self,
+  from: PoseId,
+  to: PoseId,
+  poses: [PoseId],
+  moves: [MoveId],
+) -> Bool {
+  poses.size == moves.size + 1
+    and poses[0] == from
+    and poses[moves.size] == to
+    and every i, move in moves {
+      move < @map.moves().size
+        and @map.moves()[move].joins(poses[i], poses[i + 1])
+        and @is_clear(move)
+    }
+}
+
+pub spec fn Planner.is_clear(self, move: MoveId) -> Bool {
+  opaque
+
+  not any obstacle in 0..@obstacle_count() { @is_in_the_way(obstacle, move) }
+}
+
+// Whether an answer is a cheapest route, or else is none because there's no route.
+pub spec fn Planner.is_best(self, from: PoseId, to: PoseId, answer: Route?) -> Bool {
+  (if answer is some(found) {
+    @is_route(from, to, found.poses(), found.moves())
+      and found.cost == @ways().cost_of(found.moves())
+  })
+    and every poses: List<PoseId> {
+      every moves: List<MoveId> {
+        if @is_route(from, to, poses, moves) {
+          answer is some(found) and found.cost <= @ways().cost_of(moves)
+        }
+      }
+    }
+}
+
+spec fn Planner.ways(self) -> Ways {
+  Ways { network: @map.network, blocked: @obstacles.blocks.all }
+}
+
+// Returns the cheapest route that uses no blocked move, or none if there isn't one. The route is
+// lent from the planner's own memory.
+pub fn Planner.route(edit self, from: PoseId, to: PoseId) -> edit Route? fails PlanError {
+  if not @find_route(from, to) { return none }
+  @search.found
+}
+
+// A function that lends a place can't have claims, so this one makes them of a call of `route`.
+pub fn route_is_best(edit planner: Planner, from: PoseId, to: PoseId) -> Route? fails PlanError {
+  require planner.has_room_for_routes()
+  claim never panics
+  claim fails == (max(from, to) >= planner.map.pose_count())
+  claim if fails { identical(planner, old planner) } else { planner.is_best(from, to, result) }
+
+  // Asking leaves the roadmap, the obstacles and the blocked moves alone.
+  claim identical(planner, Planner { ..old planner, search: planner.search })
+  claim planner.has_room_for_routes()
+
+  planner.route(from, to)
+}
+
+// This is only false if a caller has stored a smaller roadmap's route over the one that was lent.
+fn Planner.has_room_for_routes(self) -> Bool {
+  routes.has_room_for(@search.found, @map.pose_count())
+}
+
+fn Planner.find_route(edit self, from: PoseId, to: PoseId) -> Bool fails PlanError {
+  require @has_room_for_routes()
+  claim never allocates
+  claim never panics
+  claim fails == (max(from, to) >= @map.pose_count())
+  claim if fails { identical(self, old self) }
+  claim identical(self, Planner { ..old self, search: @search }) and @has_room_for_routes()
+  claim if succeeds {
+    @is_best(from, to, if result { @search.found } else { none })
+  }
+
+  for pose in [from, to] {
+    if pose >= @map.pose_count() { fail :no_such_pose(pose) }
+  }
+
+  is_found = @search.find(@map.network, @obstacles.blocks.all, from, to)
+  proof search_gives_the_best(self, from, to, if is_found { @search.found } else { none })
+  is_found
+}
+
+proof fn search_gives_the_best(planner: Planner, from: PoseId, to: PoseId, answer: Route?) {
+  spec (open, cost) = (planner.ways(), answer?.cost else unreached)
+
+  require guided.is_unbeaten(open, from, to, cost)
+  require if answer is some(found) { routes.leads(found, open, from, to) }
+
+  claim planner.is_best(from, to, answer)
+
+  prove every move: MoveId { planner.is_clear(move) != bits.holds(open.blocked, move) } by {
+    unfold planner.is_clear(move)
+    obstacles.blocked_moves_are_exact(planner.obstacles, planner.map.index, move)
+  }
+
+  prove every poses: List<PoseId> {
+    every moves: List<MoveId> {
+      if planner.is_route(from, to, poses, moves) {
+        cost <= open.cost_of(moves) and cost != unreached
+      }
+    }
+  } by {
+    ways.route_is_within(open, from, to, poses, moves)
+    guided.budget_is_no_lower(open, from, to, cost, Budget { cost: open.cost_of(moves) })
+  }
+}
