@@ -75,6 +75,7 @@ pub inline fn Buckets.push(edit self, bucket: Bucket, entry: u32, priority: u64,
   claim never panics
   claim @only_changed(old self, entry) and @is_in(entry, bucket) and @firsts[bucket] == entry
   claim @entries[entry].priority == priority and @entries[entry].pose == pose
+  claim @size == old @size + 1
 
   next = replace(edit @firsts[bucket], entry)
   @entries[entry] = Entry { priority, pose, next }
@@ -89,6 +90,7 @@ pub inline fn Buckets.pop(edit self, bucket: Bucket) -> u32 {
   proved require @firsts[bucket] != 0
   claim never panics
   claim result == (old @firsts)[bucket] and @only_changed(old self, result) and not @has(result)
+  claim @size == old @size - 1
 
   entry = @firsts[bucket]
   @firsts[bucket] = @entries[entry].next

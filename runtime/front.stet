@@ -159,6 +159,7 @@ pub inline fn Front.first(
   proved require @is_under_way(course, costs)
   claim never panics
   claim @is_under_way(course, costs)
+  claim @frontier.turns_left() == (old @frontier).turns_left()
   claim if result is some(first) {
     @frontier.starts_with(first)
   } else {
@@ -185,6 +186,7 @@ pub inline fn Front.advance(
   claim never panics
   claim @is_under_way(course, costs.by_direction[direction])
   claim costs.by_direction[1 - direction] == (old costs).by_direction[1 - direction]
+  claim @frontier.turns_left() < (old @frontier).turns_left()
 
   prove pose < network.pose_count and costs.by_direction[direction][pose] != unreached
   exits = costs.exits_of(network, pose)

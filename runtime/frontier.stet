@@ -87,6 +87,9 @@ pub spec fn Frontier.starts_with(self, pose: PoseId) -> Bool {
 // How many poses can be added between one `clear` and the next.
 pub spec fn Frontier.capacity(self) -> Int { @buckets.entries.size - 1 }
 
+// The most poses that can still be removed before the next `clear`.
+pub spec fn Frontier.turns_left(self) -> Int { @capacity() - @added + @size() }
+
 pub fn Frontier.new(capacity: u32) -> Frontier {
   claim result.capacity() == capacity
 
@@ -112,6 +115,7 @@ pub inline fn Frontier.push(edit self, priority: Int, pose: PoseId) {
   claim never panics
   claim @capacity() == (old self).capacity() and @added == old @added + 1
   claim priority > @floor or @starts_with(pose)
+  claim @size() == old @size() + 1
   claim every its: Int {
     every each: PoseId {
       @holds(its, each) == ((old self).holds(its, each) or (its == priority and each == pose))
@@ -125,7 +129,7 @@ pub inline fn Frontier.push(edit self, priority: Int, pose: PoseId) {
 // Raises the floor to the lowest priority, and returns a pose that has it.
 pub inline fn Frontier.first(edit self) -> PoseId? {
   claim never panics
-  claim @capacity() == (old self).capacity() and @floor >= old @floor
+  claim @capacity() == (old self).capacity() and @size() == old @size() and @floor >= old @floor
   claim every priority: Int {
     every pose: PoseId { @holds(priority, pose) == (old self).holds(priority, pose) }
   }
@@ -150,7 +154,10 @@ inline fn Frontier.raise_floor(edit self, bucket: Bucket) {
     has_bit(@buckets.filled, bucket),
     every lower in 0..bucket { not has_bit(@buckets.filled, lower) }
   claim never panics
-  claim @capacity() == (old self).capacity() and @floor >= old @floor and @buckets.firsts[0] != 0
+  claim @capacity() == (old self).capacity()
+    and @size() == old @size()
+    and @floor >= old @floor
+    and @buckets.firsts[0] != 0
   claim every priority: Int {
     every pose: PoseId { @holds(priority, pose) == (old self).holds(priority, pose) }
   }
@@ -174,7 +181,8 @@ inline fn Frontier.raise_floor(edit self, bucket: Bucket) {
 
   @floor = lowest
   while @buckets.firsts[bucket] != 0 {
-    invariant @buckets.entries.size == before.entries.size
+    decreases @buckets.places[@buckets.firsts[bucket]].height
+    invariant @buckets.entries.size == before.entries.size and @buckets.size == before.size
     invariant every i, entry in @buckets.entries {
       entry.priority == before.entries[i].priority
         and entry.pose == before.entries[i].pose
@@ -202,6 +210,7 @@ inline fn lowest_in(all: Buckets, bucket: Bucket) -> u64 {
   var lowest = all.entries[next].priority
   while next != 0 {
     invariant next == 0 or all.is_in(next, bucket)
+    decreases all.places[next].height
     invariant any i, entry in all.entries { all.is_in(i, bucket) and entry.priority == lowest }
     invariant every i, entry in all.entries {
       if all.is_in(i, bucket) and all.places[i].height > all.places[next].height {
@@ -219,7 +228,7 @@ inline fn lowest_in(all: Buckets, bucket: Bucket) -> u64 {
 pub inline fn Frontier.remove_first(edit self) {
   proved require any pose: PoseId { @starts_with(pose) }
   claim never panics
-  claim @capacity() == (old self).capacity()
+  claim @capacity() == (old self).capacity() and @size() == old @size() - 1
   claim every priority: Int {
     every pose: PoseId {
       @holds(priority, pose)

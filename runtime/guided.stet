@@ -119,6 +119,7 @@ simd fn Guided.meet(edit self, network: Network, blocked: [u64], from: PoseId, t
     invariant @fronts[forward].is_under_way(ahead, @costs.by_direction[forward])
     invariant @fronts[backward].is_under_way(behind, @costs.by_direction[backward])
     invariant every each in 0..2 { @fronts[each].frontier.starts_with(firsts[each]) }
+    decreases @fronts[forward].frontier.turns_left() + @fronts[backward].frontier.turns_left()
 
     // Any route that hasn't been found yet leaves one frontier and crosses the other.
     floors = @fronts[forward].frontier.floor + @fronts[backward].frontier.floor
@@ -225,6 +226,7 @@ fn join_sides(
   spec var lead = costs.on_route.room[0]
   var next = 0
   while next < costs.on_route.count {
+    decreases network.pose_count - next
     invariant is_solved(costs, ways, from, to) and costs.cheapest == old costs.cheapest
     invariant 0 <= next <= costs.on_route.count and costs.on_route.has(lead)
     invariant lead == from or every i in 0..next {

@@ -427,6 +427,7 @@ inline fn Index.add_chain(
     runs.toggle_in(packed, edit differing)
     var next: Cell? = neighbor
     while next is some(link) and not bits.has(given, link) {
+      decreases if next is some(earlier) { earlier + 1 } else { 0 }
       invariant if next is some(earlier) { earlier < cell }
       invariant every move: Int {
         @sweeps(move, cell) == (bits.holds(differing, move) != @sweeps_base(move, next))

@@ -50,6 +50,7 @@ pub spec fn Planner.is_another_in_the_way(self, obstacle: Int, move: MoveId) -> 
 // choose, that's enough for most of the grid. A smaller cache gives the same answers, more slowly.
 pub fn Planner.new(take map: Roadmap, obstacle_count: Size, cache_size: Size? = none) -> Planner {
   claim never panics
+  claim terminates
   claim result.has_room_for_routes()
   claim identical(result.map, map) and result.obstacle_count() == obstacle_count
   claim every obstacle: Int {
@@ -71,6 +72,7 @@ pub fn Planner.obstacle_count(self) -> Size { @obstacles.count() }
 pub fn Planner.place(edit self, obstacle: Int, cells: [Cell]) fails PlanError {
   claim never allocates
   claim never panics
+  claim terminates
   claim fails
     == (not (0 <= obstacle < old @obstacle_count())
       or cells.any(cell => cell >= old @map.grid.cell_count))
@@ -116,6 +118,7 @@ simd fn first_outside(cells: [Cell], cell_count: Int) -> Cell? {
 pub fn Planner.remove(edit self, obstacle: Int) fails PlanError {
   claim never allocates
   claim never panics
+  claim terminates
   claim succeeds == (0 <= obstacle < old @obstacle_count())
   claim if fails { identical(self, old self) }
   claim identical(self, Planner { ..old self, obstacles: @obstacles })

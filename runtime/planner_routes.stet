@@ -57,6 +57,7 @@ pub fn Planner.route(edit self, from: PoseId, to: PoseId) -> edit Route? fails P
 pub fn route_is_best(edit planner: Planner, from: PoseId, to: PoseId) -> Route? fails PlanError {
   require planner.has_room_for_routes()
   claim never panics
+  claim terminates
   claim fails == (max(from, to) >= planner.map.pose_count())
   claim if fails { identical(planner, old planner) } else { planner.is_best(from, to, result) }
 
@@ -76,6 +77,7 @@ fn Planner.find_route(edit self, from: PoseId, to: PoseId) -> Bool fails PlanErr
   require @has_room_for_routes()
   claim never allocates
   claim never panics
+  claim terminates
   claim fails == (max(from, to) >= @map.pose_count())
   claim if fails { identical(self, old self) }
   claim identical(self, Planner { ..old self, search: @search }) and @has_room_for_routes()

@@ -45,6 +45,7 @@ pub fn Roadmap.to_bytes(self) -> List<u8> {
 // The memory that this takes is in proportion to the bytes, whatever counts they give.
 pub fn Roadmap.from_bytes(bytes: [u8]) -> Roadmap fails LoadError {
   claim never panics
+  claim terminates
   claim if succeeds {
     crc.crc32(0, bytes[..bytes.size - 4]) == bytes.load_le32(bytes.size - 4)
   }

@@ -113,6 +113,7 @@ fn Search.settle(
   loop {
     invariant @forward.is_under_way(ways, from) and @forward.costs[to] != cheapest
     invariant @backward.is_under_way(ways, to) and @backward.costs[from] != cheapest
+    decreases @forward.turns_left() + @backward.turns_left()
 
     proof side.queue_lasts(@forward, ways, from, to, cheapest)
     proof side.queue_lasts(@backward, ways, to, from, cheapest)
@@ -172,6 +173,7 @@ fn Half.trace(
   loop {
     invariant route.leads(found, ways, from, pose) and ways.is_exact(@end, known, pose)
     invariant found.cost + known[pose] == total
+    decreases known[pose]
 
     way = if @is_settled {
       side.way_back(network, pose, proof_only(ways), proof_only(@end))

@@ -99,6 +99,9 @@ pub spec fn Side.is_under_way(self, ways: Ways, start: PoseId) -> Bool {
   @is_traceable(ways, start) and @is_in_order() and @has_tried_all_but(ways, -1)
 }
 
+// The most poses that can still leave the queue.
+pub spec fn Side.turns_left(self) -> Int { @costs.size - @visit_count + @queue.size }
+
 pub fn Side.new(pose_count: u32) -> Side {
   claim result.is_ready_for(pose_count)
 
@@ -146,6 +149,7 @@ pub simd fn Side.advance(
   proved require network.moves.size <= 64 * blocked.size, 0 <= cheapest < unreached
   claim never panics
   claim @is_traceable(ways, start)
+  claim @turns_left() < (old self).turns_left()
   claim if result is some(middle) {
     middle < network.pose_count and @costs[middle] + other.costs[middle] == cheapest
   } else {
@@ -159,6 +163,7 @@ pub simd fn Side.advance(
 
   var first = 0
   while first < exits.size {
+    invariant @turns_left() < (old self).turns_left()
     invariant 0 <= first <= exits.size
       and @is_trying(ways, start, pose, so_far)
       and ways.are_tried(@costs, so_far, exits, first)
@@ -167,6 +172,7 @@ pub simd fn Side.advance(
     end = min(first + 64, exits.size)
     var better = better_exits(exits, first, end, so_far, @costs, blocked)
     while better != 0 {
+      invariant @turns_left() < (old self).turns_left()
       invariant @is_trying(ways, start, pose, so_far)
       invariant has_not_arrived(old @costs, @costs, other.costs, cheapest)
       invariant every k in 0..64 {
@@ -222,6 +228,7 @@ inline fn Side.take_nearest(
   proved require @is_under_way(ways, start), @queue.size > 0
   claim never panics
   claim @is_trying(ways, start, result.0, result.1)
+  claim @turns_left() < (old self).turns_left()
 
   nearest = @queue.pop()
   @floor = proof_only(nearest.cost)
@@ -273,6 +280,7 @@ inline fn Side.take_exit(
     ways.is_exit(from, exit),
     so_far + exit.cost < @costs[exit.to]
   claim never panics
+  claim @turns_left() == (old self).turns_left()
   claim @is_trying(ways, start, from, so_far)
     and @costs == (old @costs).with_item_at(exit.to, so_far + exit.cost)
 
@@ -293,6 +301,7 @@ inline fn Side.offer(edit self, pose: PoseId, cost: Int, arrival: MoveId) {
   claim @costs == (old @costs).with_item_at(pose, cost)
     and @is_ready_for(@costs.size)
     and @is_in_order()
+  claim @turns_left() == (old self).turns_left()
   claim every each: PoseId { @is_done_with(each) == (old self).is_done_with(each) }
   claim @arrival_at(pose) == arrival and every each: PoseId {
     if each != pose and each < @costs.size and @costs[each] != unreached {

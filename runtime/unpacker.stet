@@ -79,6 +79,7 @@ pub simd fn Unpacker.unpack_whole(
   // The chain of differences is followed until it reaches a cell that has been unpacked.
   var next: Cell? = cell
   while next is some(link) {
+    decreases if next is some(earlier) { earlier + 1 } else { 0 }
     invariant is_marked(@moves, @marks) and if next is some(earlier) { earlier <= cell }
     invariant every move: Int {
       index.sweeps(move, cell) == (bits.holds(@moves, move) != index.sweeps_base(move, next))
