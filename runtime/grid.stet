@@ -35,9 +35,16 @@ pub type Grid {
   pub readonly cell_count: Extent,
 }
   claim @cell_count == @columns * @rows * @layers
+  claim is_in_range(@corner) and min_cell_size <= @cell_size <= max_length
 
 pub fn Grid.new(corner: Point, cell_size: F64, columns: Int, rows: Int, layers: Int) -> Grid
     fails GridError {
+  claim succeeds
+    == (is_in_range(corner)
+      and min_cell_size <= cell_size <= max_length
+      and min(columns, min(rows, layers)) >= 1
+      and columns * rows * layers < 1 << 32)
+
   if not is_in_range(corner) { fail GridError.bad_corner }
   if not (min_cell_size <= cell_size <= max_length) { fail GridError.bad_cell_size }
   if [columns, rows, layers].any(n => Extent.of(n) is none) { fail GridError.bad_cell_count }

@@ -62,14 +62,16 @@ fn strides_of(grid: Grid) -> [u32; 4] {
   [0, 1, u32(grid.columns), u32(grid.columns * grid.rows)]
 }
 
+pub spec fn Index.is_for(self, grid: Grid) -> Bool {
+  @cell_count() == grid.cell_count and @strides == strides_of(grid)
+}
+
 // Packs the moves of each cell in whichever way is shortest. No cell is more than max_chain
 // differences away from one that's stored whole.
 pub fn Index.pack(grid: Grid, move_count: u32, moves_of_cell: [Runs], max_chain: u8) -> Index {
   require moves_of_cell.size == grid.cell_count
   proved require are_all_below(moves_of_cell, move_count)
-  claim if succeeds {
-    result.cell_count() == grid.cell_count and result.move_count == move_count
-  }
+  claim if succeeds { result.is_for(grid) and result.move_count == move_count }
 
   claim if succeeds {
     every cell, moves in moves_of_cell {
@@ -244,12 +246,25 @@ proof fn differences_add_up(index: Index, moves_of_cell: [Runs], count: Int) {
   }
 }
 
+pub spec fn Index.is_made_of(
+  self,
+  grid: Grid,
+  move_count: u32,
+  starts: [u32],
+  entries: [u8],
+) -> Bool {
+  @is_for(grid) and @move_count == move_count and @starts == starts and @entries == entries
+}
+
 // Puts a saved index back together, or returns none if a lookup in it could go out of bounds.
 pub fn Index.restore(grid: Grid, move_count: u32, take starts: List<u32>, entries: [u8]) -> Index? {
   require starts.size == grid.cell_count + 1
   claim never panics
-  claim if result is some(index) {
-    index.starts == starts and index.entries == entries and index.move_count == move_count
+  claim if result is some(index) { index.is_made_of(grid, move_count, starts, entries) }
+
+  // No real index is refused.
+  claim every saved: Index {
+    if saved.is_made_of(grid, move_count, starts, entries) { result == saved }
   }
 
   if starts[0] != 0 or not starts.is_sorted() or starts[grid.cell_count] != entries.size {

@@ -1,7 +1,7 @@
 // Everything that's worked out ahead of time: the poses, the moves and the index.
 
 import crc
-import cursor { Cursor }
+import cursor
 import parallel
 
 part roadmap_file, roadmap_sweeps
@@ -37,7 +37,10 @@ pub type Roadmap {
   internal readonly network: Network,
   internal readonly index: Index,
 }
-  claim @index.cell_count() == @grid.cell_count and @index.move_count == @network.moves.size
+  claim @index.is_for(@grid) and @index.move_count == @network.moves.size
+  claim (@joint_count == 0) == (@network.pose_count == 0)
+  claim @angles.size == @joint_count * @network.pose_count
+    and every angle in @angles { angle.is_finite() }
 
 // Whether a move's recorded sweep includes a cell.
 pub spec fn Roadmap.sweeps(self, move: Int, cell: Int) -> Bool { @index.sweeps(move, cell) }
@@ -65,10 +68,16 @@ pub fn Roadmap.record(
   if network.is_too_large(poses.size, moves.size) { fail :too_large }
   (pose_count, move_count) = (u32(poses.size), u32(moves.size))
   joint_count = u32.of(poses.first()?.size else 0) else fail :too_large
+  var angles = List<F64>()
   for id, pose in poses {
+    invariant angles.size == joint_count * id and every angle in angles { angle.is_finite() }
+    invariant id == 0 or joint_count > 0
+
     if pose.is_empty() or pose.size != joint_count or not pose.all(angle => angle.is_finite()) {
       fail :bad_pose(id)
     }
+
+    angles.extend(pose)
   }
 
   if moves.find_where(move => not network.is_valid(move, pose_count)) is some(id) {
@@ -79,7 +88,7 @@ pub fn Roadmap.record(
   Roadmap {
     grid,
     joint_count,
-    angles: poses.flatten(),
+    angles,
     network: Network.new(pose_count, copy moves),
     index: Index.pack(grid, move_count, moves_of_cell, max_chain) catch _ { fail :too_large },
   }
@@ -90,6 +99,7 @@ pub fn Roadmap.pose_count(self) -> u32 { @network.pose_count }
 // Returns a pose's angle for each joint.
 pub fn Roadmap.pose(self, id: PoseId) -> [F64] {
   require id < @pose_count()
+  claim never panics
 
   @angles.chunk(id, @joint_count)
 }

@@ -28,17 +28,134 @@ LoadError is Shown {
   }
 }
 
+// A saved roadmap loads, and has the same grid, poses, moves and index.
+pub proof fn loads_as_it_was_saved(map: Roadmap) {
+  claim Roadmap.from_bytes(map.to_bytes()).is_same_as(map)
+}
+
+spec fn Roadmap.is_same_as(self, other: Roadmap) -> Bool {
+  identical(@grid, other.grid)
+    and @joint_count == other.joint_count
+    and @pose_count() == other.pose_count()
+    and identical(@angles, other.angles)
+    and @moves() == other.moves()
+    and @index == other.index
+}
+
+// The format above, as claims put it.
+spec fn Roadmap.is_saved_in(self, bytes: [u8]) -> Bool {
+  end = bytes.size - 4
+  8 <= end <= (1 << 48) - 4
+    and bytes.starts_with(magic)
+    and bytes.load_le32(4) == version
+    and @has_contents(bytes[8..end])
+    and bytes.load_le32(end) == crc.crc32(0, bytes[..end])
+}
+
+spec fn Roadmap.has_contents(self, bytes: [u8]) -> Bool {
+  moves_at = 56 + 8 * @angles.size
+  index_at = moves_at + 12 * @moves().size
+  index_at <= bytes.size
+    and is_grid(bytes[..44], @grid)
+    and are_u32s(bytes[44..56], [@joint_count, @pose_count(), @index.move_count])
+    and are_floats(bytes[56..moves_at], @angles)
+    and are_moves(bytes[moves_at..index_at], @moves())
+    and is_index(bytes[index_at..], @index)
+}
+
+spec fn are_u32s(bytes: [u8], numbers: [u32]) -> Bool {
+  bytes.size == 4 * numbers.size and every i, number in numbers { has_le32(bytes, 4 * i, number) }
+}
+
+spec fn are_floats(bytes: [u8], numbers: [F64]) -> Bool {
+  bytes.size == 8 * numbers.size
+    and every i, number in numbers { has_le64(bytes, 8 * i, number.bits()) }
+}
+
+spec fn is_grid(bytes: [u8], grid: Grid) -> Bool {
+  bytes.size == 44
+    and has_le64(bytes, 0, grid.corner.x.bits())
+    and has_le64(bytes, 8, grid.corner.y.bits())
+    and has_le64(bytes, 16, grid.corner.z.bits())
+    and has_le64(bytes, 24, grid.cell_size.bits())
+    and has_le32(bytes, 32, u32(grid.columns))
+    and has_le32(bytes, 36, u32(grid.rows))
+    and has_le32(bytes, 40, u32(grid.layers))
+}
+
+spec fn are_moves(bytes: [u8], moves: [Move]) -> Bool {
+  bytes.size == 12 * moves.size and every i, move in moves { has_move(bytes, 12 * i, move) }
+}
+
+spec fn has_move(bytes: [u8], at: Int, move: Move) -> Bool {
+  has_le32(bytes, at, move.from)
+    and has_le32(bytes, at + 4, move.to)
+    and has_le32(bytes, at + 8, move.cost)
+}
+
+spec fn is_index(bytes: [u8], index: Index) -> Bool {
+  end = 4 * index.starts.size
+  end <= bytes.size and are_u32s(bytes[..end], index.starts) and bytes[end..] == index.entries
+}
+
 pub fn Roadmap.to_bytes(self) -> List<u8> {
+  claim @is_saved_in(result)
+
   var out = copy magic.bytes
   out.put_le32(version)
-  out.put_le64s([@grid.corner.x, @grid.corner.y, @grid.corner.z, @grid.cell_size], n => n.bits())
-  out.put_le32s([@grid.columns, @grid.rows, @grid.layers], n => u32(n))
-  out.put_le32s([@joint_count, @pose_count(), u32(@moves().size)], n => n)
-  out.put_le64s(@angles, angle => angle.bits())
-  for move in @moves() { out.put_le32s([move.from, move.to, move.cost], n => n) }
-  out.put_le32s(@index.starts, start => start)
+  out.append(grid_bytes(@grid))
+  out.append(u32_bytes([@joint_count, @pose_count(), @index.move_count]))
+  out.append(float_bytes(@angles))
+  out.append(move_bytes(@moves()))
+  out.append(u32_bytes(@index.starts))
   out.extend(@index.entries)
+  spec body = out
+  prove @has_contents(body[8..])
   out.put_le32(crc.crc32(0, out))
+  prove out[..body.size] == body and out[8..body.size] == body[8..]
+  out
+}
+
+fn grid_bytes(grid: Grid) -> List<u8> {
+  claim is_grid(result, grid)
+
+  var out = List<u8>()
+  for length in [grid.corner.x, grid.corner.y, grid.corner.z, grid.cell_size] {
+    out.put_le64(length.bits())
+  }
+
+  for extent in [grid.columns, grid.rows, grid.layers] { out.put_le32(u32(extent)) }
+  out
+}
+
+fn u32_bytes(numbers: [u32]) -> List<u8> {
+  claim are_u32s(result, numbers)
+
+  var out = List<u8>()
+  out.put_le32s(numbers, number => number)
+  out
+}
+
+fn float_bytes(numbers: [F64]) -> List<u8> {
+  claim are_floats(result, numbers)
+
+  var out = List<u8>()
+  out.put_le64s(numbers, number => number.bits())
+  out
+}
+
+fn move_bytes(moves: [Move]) -> List<u8> {
+  claim are_moves(result, moves)
+
+  var out = List<u8>()
+  for done, move in moves {
+    invariant out.size == 12 * done and every i in 0..done { has_move(out, 12 * i, moves[i]) }
+
+    out.put_le32(move.from)
+    out.put_le32(move.to)
+    out.put_le32(move.cost)
+  }
+
   out
 }
 
@@ -50,6 +167,10 @@ pub fn Roadmap.from_bytes(bytes: [u8]) -> Roadmap fails LoadError {
     crc.crc32(0, bytes[..bytes.size - 4]) == bytes.load_le32(bytes.size - 4)
   }
 
+  claim every saved: Roadmap {
+    if saved.is_saved_in(bytes) { succeeds and result.is_same_as(saved) }
+  }
+
   if not bytes.starts_with(magic) { fail :not_a_roadmap }
   if bytes.size < 12 { fail :damaged }
   if bytes.load_le32(4) != version { fail :unknown_version(bytes.load_le32(4)) }
@@ -57,37 +178,124 @@ pub fn Roadmap.from_bytes(bytes: [u8]) -> Roadmap fails LoadError {
   if crc.crc32(0, bytes[..end]) != bytes.load_le32(end) { fail :damaged }
 
   // A checksum only shows that nothing changed on the way, so the contents are checked too.
-  var input = cursor.new(bytes[8..end])
-  read_contents(edit input) catch _ { fail :damaged }
+  read_contents(bytes[8..end]) catch _ { fail :damaged }
 }
 
-fn read_contents(edit input: Cursor) -> Roadmap {
-  corner = Point { x: read_float(edit input), y: read_float(edit input), z: read_float(edit input) }
-  grid = Grid.new(corner, read_float(edit input), input.le32(), input.le32(), input.le32())
-  (joint_count, pose_count, move_count) = (input.le32(), input.le32(), input.le32())
+fn read_contents(bytes: [u8]) -> Roadmap {
+  claim never panics
+  claim every saved: Roadmap {
+    if saved.has_contents(bytes) { succeeds and result.is_same_as(saved) }
+  }
+
+  var input = cursor.new(bytes)
+  grid = read_grid(input.bytes(44))
+  counts = read_u32s(input.bytes(12))
+  (joint_count, pose_count, move_count) = (counts[0], counts[1], counts[2])
+  prove every saved: Roadmap {
+    if saved.has_contents(bytes) {
+      identical(grid, saved.grid)
+        and joint_count == saved.joint_count
+        and pose_count == saved.pose_count()
+        and move_count == saved.moves().size
+    }
+  }
+
   if (joint_count == 0) != (pose_count == 0) { fail LoadError.damaged }
   if network.is_too_large(pose_count, move_count) { fail LoadError.damaged }
 
-  angles_size = (8 * Int(joint_count)).checked_mul(pose_count) else fail LoadError.damaged
-  angles = input.bytes(angles_size).load_le64s(word => F64.from_bits(word))
+  angles_size = (Int(joint_count) * Int(pose_count)).checked_mul(8) else fail LoadError.damaged
+  angles = read_floats(input.bytes(angles_size))
   if not angles.all(angle => angle.is_finite()) { fail LoadError.damaged }
 
-  move_bytes = input.bytes(12 * Int(move_count))
-  moves = List.filled_by(move_count, id => {
-    fields = move_bytes.chunk(id, 12)
-    Move { from: fields.load_le32(0), to: fields.load_le32(4), cost: fields.load_le32(8) }
-  })
-
+  moves = read_moves(input.bytes(12 * Int(move_count)))
   if not moves.all(move => network.is_valid(move, pose_count)) { fail LoadError.damaged }
 
-  starts = input.bytes(4 * (grid.cell_count + 1)).load_le32s(start => start)
   Roadmap {
     grid,
     joint_count,
     angles,
     network: Network.new(pose_count, moves),
-    index: Index.restore(grid, move_count, starts, input.rest) else fail LoadError.damaged,
+    index: read_index(input.rest, grid, move_count) else fail LoadError.damaged,
   }
 }
 
-fn read_float(edit input: Cursor) -> F64 { F64.from_bits(input.le64()) }
+fn read_grid(bytes: [u8]) -> Grid {
+  require bytes.size == 44
+  claim never panics
+  claim every saved: Grid {
+    if is_grid(bytes, saved) { succeeds and identical(result, saved) }
+  }
+
+  corner = Point { x: float_at(bytes, 0), y: float_at(bytes, 8), z: float_at(bytes, 16) }
+  cell_size = float_at(bytes, 24)
+  (columns, rows, layers) = (bytes.load_le32(32), bytes.load_le32(36), bytes.load_le32(40))
+  prove every saved: Grid {
+    if is_grid(bytes, saved) {
+      identical(corner, saved.corner)
+        and identical(cell_size, saved.cell_size)
+        and columns == saved.columns
+        and rows == saved.rows
+        and layers == saved.layers
+    }
+  }
+
+  Grid.new(corner, cell_size, columns, rows, layers)
+}
+
+fn float_at(bytes: [u8], at: Size) -> F64 {
+  claim every saved: F64 {
+    if has_le64(bytes, at, saved.bits()) { identical(result, saved) }
+  }
+
+  F64.from_bits(bytes.load_le64(at))
+}
+
+fn read_u32s(bytes: [u8]) -> List<u32> {
+  require bytes.size % 4 == 0
+  claim never panics
+  claim 4 * result.size == bytes.size
+  claim every saved: List<u32> {
+    if are_u32s(bytes, saved) { result == saved }
+  }
+
+  bytes.load_le32s(number => number)
+}
+
+fn read_floats(bytes: [u8]) -> List<F64> {
+  require bytes.size % 8 == 0
+  claim never panics
+  claim 8 * result.size == bytes.size
+  claim every saved: List<F64> {
+    if are_floats(bytes, saved) { identical(result, saved) }
+  }
+
+  bytes.load_le64s(word => F64.from_bits(word))
+}
+
+fn read_moves(bytes: [u8]) -> List<Move> {
+  claim never panics
+  claim result.size == bytes.size / 12
+  claim every saved: List<Move> {
+    if are_moves(bytes, saved) { result == saved }
+  }
+
+  List.filled_by(bytes.size / 12, id => Move {
+    from: bytes.load_le32(12 * id),
+    to: bytes.load_le32(12 * id + 4),
+    cost: bytes.load_le32(12 * id + 8),
+  })
+}
+
+fn read_index(bytes: [u8], grid: Grid, move_count: u32) -> Index? {
+  claim never panics
+  claim if result is some(index) { index.is_for(grid) and index.move_count == move_count }
+  claim every saved: Index {
+    if is_index(bytes, saved) and saved.is_for(grid) and saved.move_count == move_count {
+      result == saved
+    }
+  }
+
+  end = 4 * (grid.cell_count + 1)
+  if end > bytes.size { return none }
+  Index.restore(grid, move_count, read_u32s(bytes[..end]), bytes[end..])
+}
