@@ -16,7 +16,12 @@ pub data Bundle {
   base: u32 = 0,
 }
 
-pub inline fn Bundle.position(self, k: Int) -> Int { Int(@base) + @offsets[k] }
+pub inline fn Bundle.position(self, k: Int) -> Int {
+  require 0 <= k < bundle_size
+  claim never panics
+
+  Int(@base) + @offsets[k]
+}
 
 // Whether a move is in one of a bundle's first words.
 pub spec fn Bundle.is_among(self, count: Int, move: Int) -> Bool {

@@ -26,7 +26,7 @@ pub type Footprints {
   pub readonly given: Words,
   pub readonly left: Words,
 }
-  claim 64 * @owned.size == @cell_count.round_up(64 * 64)
+  claim @owned.size == 64 * @cell_count.ceil_div(64 * 64)
   claim @given.room.size == @owned.size and @given.rises_to(@cell_count.ceil_div(64))
   claim @left.room.size == @owned.size and @left.rises_to(@cell_count.ceil_div(64))
   claim every footprint in @by_obstacle { footprint.is_valid(@owned.size, @cell_count) }

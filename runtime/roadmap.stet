@@ -55,8 +55,8 @@ pub fn Roadmap.record(
   sweep: pure fn(MoveId) -> List<Cell>,
   max_chain: u8 = default_max_chain,
 ) -> Roadmap fails RecordError {
-  // The roadmap has the moves that it was given, and each one's sweep is recorded exactly.
-  claim if succeeds { result.moves() == moves }
+  // The roadmap has the grid and the moves that it was given, and each sweep is recorded exactly.
+  claim if succeeds { identical(result.grid, grid) and result.moves() == moves }
   claim if succeeds {
     every move: MoveId {
       every cell: Cell {
@@ -92,6 +92,26 @@ pub fn Roadmap.record(
     network: Network.new(pose_count, copy moves),
     index: Index.pack(grid, move_count, moves_of_cell, max_chain) catch _ { fail :too_large },
   }
+}
+
+// The claims of `record` are only proved for the closures that this package passes it. This one
+// can give any sweeps at all.
+pub fn any_sweeps_are_recorded(
+  grid: Grid,
+  poses: [List<F64>],
+  moves: [Move],
+  sweeps: [List<Cell>],
+) -> Roadmap fails RecordError {
+  require sweeps.size == moves.size
+  claim if succeeds {
+    every move: MoveId {
+      every cell: Cell {
+        if move < moves.size { result.sweeps(move, cell) == sweeps[move].has(cell) }
+      }
+    }
+  }
+
+  Roadmap.record(grid, poses, moves, move => sweeps[move])
 }
 
 pub fn Roadmap.pose_count(self) -> u32 { @network.pose_count }

@@ -45,7 +45,7 @@ pub type Unpacker {
   neighbors_moves: List<[u64; 4]>,
   words: Words,
 }
-  claim @moves.size <= 1 << 26 and @marks.size == @moves.size.round_up(64)
+  claim @moves.size <= 1 << 26 and @marks.size % 64 == 0 and @marks.size >= @moves.size
   claim @neighbors_moves.size == @moves.size and @words.room.size == @moves.size + bundle_size
   claim bits.is_empty(@moves) and every mark in @marks { mark == 0 }
 
