@@ -36,3 +36,13 @@ test "a bad pose, move or sweep is refused" {
   )
   expect Roadmap.record(grid, two_poses, [only_move, bad], _ => []) fails :bad_move(1)
 }
+
+test "of several bad sweeps, the first is reported" {
+  first = each(1, share_size, batch_size + 3)
+  moves = List.filled(2 * batch_size, only_move)
+  expect Roadmap.record(row_of_cells(), two_poses, moves, id => if id < first {
+    [0]
+  } else {
+    [7]
+  }) fails :bad_sweep(first)
+}

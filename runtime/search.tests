@@ -95,3 +95,15 @@ test "ties on long routes are settled as the plain search settles them" (seed: u
     List.filled_by(6, _ => (u32(rng.below(80)), u32(rng.below(80)))),
   )
 }
+
+// Dijkstra's algorithm tries a pose's exits 64 at a time.
+test "ties among hundreds of exits are settled as the plain search settles them" {
+  first_cheap = each(0, 63, 64, 127, 128, 140)
+  var moves = List<PlainMove>()
+  for spoke in 0..150 {
+    moves.push(open(0, 2 + spoke, if spoke < first_cheap { 3 } else { 2 }))
+    moves.push(open(2 + spoke, 1, 2))
+  }
+
+  expect_cheapest_routes(152, moves, [(0, 1), (1, 0), (2, 151)])
+}
