@@ -13,6 +13,8 @@
 5. No move that's laid out takes the arm into the table, into itself, past a joint's limit or out of the grid.
 6. A saved roadmap loads as it was saved, and a damaged one is refused.
 7. Replanning computes no geometry and allocates no memory.
+8. Planning never panics or hangs, on any roadmap that was accepted.
+9. Asking for a route, or making a call that's refused, changes no obstacle and no blocked move.
 
 ## Other rules
 - A move can be made in either direction, at the same cost. A cost is at least 1, and includes no time for speeding up or slowing down.
@@ -25,7 +27,7 @@
 - A pose or a move that comes within 0.5 mm of the table, the grid's edges or the arm itself may be left out. A station that does is refused.
 - Laying out fails if a station can't be joined to the others on an empty table, or if fewer than one pose in 10,000 is clear. Other poses may be cut off.
 - Joints turn, and don't slide or wrap around. Their limits are within ten turns of 0, lengths are at most a kilometer, and a cell is at least a micrometer, so that checking a move ends and rounding stays small.
-- The counts of cells and moves, each cost, and the index's size in bytes have to fit in 32 bits. There may be 2^29 poses, so that no sum in a search can overflow.
+- The count of cells, each cost, and the index's size in bytes have to fit in 32 bits. There may be 2^29 poses and 2^32 - 2 moves, so that nothing in a search can overflow.
 - The part of a box that's outside the grid is ignored, since a laid-out arm never goes there.
 - A planner's `cache_size` never changes an answer. One that's too small for a single cell is raised, and a full cache is emptied and starts again.
 - Removing an obstacle that isn't on the table does nothing.

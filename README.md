@@ -39,7 +39,7 @@ Between one pose and the next, drive the joints so that they start and stop toge
 | `Planner.new(map, obstacle_count, cache_size)` | Sets aside all the memory for planning. `cache_size` is optional, and trades speed for memory. |
 | `planner.place(obstacle, cells)` | Puts an obstacle down, or moves it. A sensor's whole frame can be one obstacle. |
 | `planner.remove(obstacle)` | Takes it away. |
-| `planner.route(from, to)` | Returns the cheapest route, or none. It's lent by the planner, and is copied if you keep it while you replan. |
+| `planner.route(from, to)` | Returns the cheapest route, or none. It's lent by the planner, and is copied if you keep it while you replan. Don't store another route over it. |
 | `planner.is_blocked(move)` | Says whether a move is blocked, as for the rest of a route that's under way. |
 | `grid.cell(column, row, layer)`, `grid.cells_in_box(low, high)` | Help you to name occupied cells. The second allocates its list. |
 
@@ -48,9 +48,9 @@ The grid's floor is the tabletop, and the arm is kept inside the grid. NOTES.md 
 ## How it works
 Moves are numbered so that similar ones are neighbors (offline/order.stet). Each cell stores its moves as runs, most of which take one byte (runtime/runs.stet), or as the difference from a neighboring cell if that's shorter (runtime/index.stet). Nothing in runtime/ imports the arm's geometry, which is in offline/.
 
-The first time that an obstacle is in a cell, the planner unpacks it, and keeps the few moves that its neighbors lack (runtime/cache.stet). A cell that several obstacles share is looked up for only one of them, and another takes it over when that one leaves (runtime/footprints.stet). Each obstacle keeps a bit for every move, and a move is blocked if any of them has its bit set (runtime/blocks.stet).
+The first time that an obstacle is in a cell, the planner unpacks it, and keeps the few moves that its neighbors lack (runtime/cache.stet and unpacker.stet). A cell that several obstacles share is looked up for only one of them, and another takes it over when that one leaves (runtime/footprints.stet). Each obstacle keeps a bit for every move, and a move is blocked if any of them has its bit set (runtime/blocks.stet). runtime/obstacles.stet puts these together, and says why no move is missed.
 
-The search runs from both ends (runtime/guided.stet). It's steered by each pose's cost from the first 16 poses, so routes to and from the first 16 stations are the quickest to find. Dijkstra's algorithm only runs to settle a tie (runtime/search.stet).
+The search runs from both ends (runtime/guided.stet). It's steered by each pose's cost from the first 16 poses, so routes to and from the first 16 stations are the quickest to find. Dijkstra's algorithm only runs to settle a tie (runtime/search.stet). runtime/ways.stet and course.stet have the reasoning behind both searches, and no code. To read any file without its proofs, run `stet doc FILE --code`.
 
 ## Speed
 These figures are from a shared four-core x86-64 server, where times vary by half from run to run. Only laying out uses more than one core.
@@ -68,15 +68,33 @@ bench/main.stet puts a box in a new place in each of 2,000 frames, and asks for 
 The slow placings are those in cells that haven't been unpacked yet. The slow routes are mostly ties, and in a network where nearly every route ties, such as a lattice of equal costs, both searches run in full.
 
 ## What's proved
-- Removing or moving an obstacle never frees a move that was found for another. A move is blocked exactly when it has been found for some obstacle, and one that's removed has none. Finding the moves is only tested, and that includes handing a shared cell to the obstacle that's still in it.
-- `place` refuses exactly an unknown obstacle or a cell outside the grid, and then changes nothing.
+These hold for any roadmap that `lay_out`, `record` or `from_bytes` returns, any number of obstacles and any `cache_size`.
+
+Obstacles (runtime/planner.stet):
+- A move is blocked exactly when its recorded sweep includes a cell that some obstacle was last placed in. That covers the runs, the differences, the cache and the cells that obstacles share.
+- Removing or moving an obstacle never frees a move that another still blocks, and leaves the others where they were. `remove` frees every other move, and after `place` any other move is blocked just if it sweeps one of the new cells.
+- `place` refuses exactly an unknown obstacle or a cell outside the grid, `remove` an unknown obstacle, and `route` an unknown pose. A refused call changes nothing.
+
+Routes (runtime/planner_routes.stet):
+- A route joins its two ends by the roadmap's moves, uses no blocked move, and costs what it says. No such route is cheaper, and the answer is none only when there's none.
+- Asking for a route leaves the roadmap, the obstacles and the blocked moves alone.
+
+Roadmaps (runtime/roadmap.stet and roadmap_file.stet):
+- If `record` succeeds, each move's recorded sweep is exactly the cells that it was given. The proofs start there, and say nothing of whether those are the cells that the arm touches.
+- What `to_bytes` wrote always loads, with the same grid, poses, moves and index. Bytes whose CRC-32 is wrong are refused.
+
+Running:
+- `from_bytes`, on any bytes, and `Planner.new`, `place`, `remove` and `route` never panic and always come to an end, unless memory runs out. The one exception is that `route` panics if you've overwritten the route that it lent with one from a smaller roadmap. Nothing is proved about how long they take.
 - `place`, `remove` and the search behind `route` never allocate.
 
 ## What's only tested
-- A move is blocked exactly when its recorded sweep includes an occupied cell. This is compared with plain lists of cells, in random networks and in a roadmap of 5,000 poses, with obstacles that overlap. The random networks are also tried with the smallest cache.
-- A route is the cheapest that uses no blocked move, and there's none only when no route is left. This is compared with a plain search, in the same networks. Which of several cheapest routes is chosen is compared with a plain Dijkstra from both ends, in small networks.
-- A sweep has every cell that the arm touches. This is tried with random points of random arms.
-- The moves that are laid out stay within the joints' limits, and clear of the table, the grid's edges and the arm itself.
-- A saved roadmap loads as it was, and a damaged one is refused. Loading checks a CRC-32 and then every count, move and entry.
+- A sweep has every cell that the arm touches. This is tried with random points of random arms. That `lay_out` gives each move its own sweep is tried in a roadmap of 5,000 poses.
+- The moves that are laid out stay within the joints' limits, and clear of the table, the grid's edges and the arm itself, and each costs its slowest joint's time.
+- `record` and `lay_out` accept valid input, and keep the angles that they were given.
+- Which of several cheapest routes is chosen. This is compared with a plain Dijkstra from both ends, in small networks.
+- `blocked_count` counts the blocked moves, and `grid.cell` and `grid.cells_in_box` name the right cells.
+- A saved roadmap that has been changed, shortened or lengthened is refused. A CRC-32 can miss damage, and then the roadmap is still safe to plan with, but isn't the one that was saved.
 
-Indexes and sums that aren't proved safe are checked at run time. Asking `is_blocked`, `map.pose`, `grid.center` or `grid.coordinates` about a number that's out of range is a panic, as is giving `arm.points` the wrong number of angles.
+Blocked moves and routes are also compared with plain lists of cells and a plain search, in random networks and at real size, in case a claim says the wrong thing. That replanning computes no geometry rests on what runtime/ imports, which nothing checks.
+
+Indexes and sums that aren't proved safe, as in laying out and recording, are checked at run time. Asking `is_blocked`, `map.pose`, `grid.center` or `grid.coordinates` about a number that's out of range is a panic, as is giving `arm.points` the wrong number of angles.
