@@ -55,19 +55,10 @@ pub inline fn clear_each(edit set: [u64], members: [u32]) {
   claim never panics
   claim is_empty(set)
 
-  for done, member in members {
+  for member in members {
     invariant every i in 0..set.size { set[i] == 0 or set[i] == (old set)[i] }
-    invariant every i in 0..done { not holds(set, members[i]) }
 
-    prove holds(old set, member)
     set[member >> 6] = 0
-  }
-
-  prove every i in 0..set.size { set[i] == 0 } by {
-    if set[i] != 0 {
-      lowest = u32(64 * i + masks.first_set_bit(set[i]))
-      prove holds(set, lowest) and holds(old set, lowest)
-    }
   }
 }
 

@@ -61,7 +61,6 @@ pub simd fn Blocks.add(edit self, obstacle: Size, edit moves: [u64]) {
   claim never panics
 
   for line_number in 0..moves.size / line_size {
-    invariant @has_same_others_as(old self, obstacle)
     invariant every i in 0..moves.size {
       before = (old @by_obstacle)[obstacle][i]
       if i < line_number * line_size {

@@ -52,13 +52,7 @@ pub inline fn Bundle.add_to(self, edit set: [u64]) {
   claim never panics
   claim every n: Int { bits.holds(set, n) == (bits.holds(old set, n) or @holds(n)) }
 
-  for k in 0..bundle_size {
-    invariant every n: Int {
-      bits.holds(set, n) == (bits.holds(old set, n) or @is_among(k, n))
-    }
-
-    bits.add_word(edit set, @position(k), @words[k])
-  }
+  for k in 0..bundle_size { bits.add_word(edit set, @position(k), @words[k]) }
 }
 
 // Flips the bits of a list's moves, and marks each word that it changes.
@@ -71,15 +65,9 @@ pub inline fn toggle_and_mark(list: [Bundle], edit set: [u64], edit marks: [u8])
 
   claim is_marked(set, marks)
 
-  for done, bundle in list {
-    invariant is_marked(set, marks)
-    invariant every n: Int {
-      bits.holds(set, n) == (bits.holds(old set, n) != holds(list[..done], n))
-    }
-
+  for bundle in list {
     spec before = set
     for k in 0..bundle_size {
-      invariant is_marked(set, marks)
       invariant every n: Int {
         bits.holds(set, n) == (bits.holds(before, n) != bundle.is_among(k, n))
       }
@@ -87,8 +75,6 @@ pub inline fn toggle_and_mark(list: [Bundle], edit set: [u64], edit marks: [u8])
       bits.toggle_word(edit set, bundle.position(k), bundle.words[k])
       marks[bundle.position(k)] = 1
     }
-
-    prove every n: Int { not (bundle.holds(n) and holds(list[..done], n)) }
   }
 }
 
@@ -114,14 +100,10 @@ pub inline fn pack(
   words.room[count..count + bundle_size].fill(Word.new(words.room[count - 1].at, 0))
   padded = words.room[..]
   prove is_padded(padded, count, word_count)
-  prove every n: Int { bits.is_listed(padded, count, n) == (old words).holds(n) }
 
   var next = 0, end = start
   spec var singles = 0
   while next < count {
-    invariant 0 <= next
-      and start <= end <= start + most_for(word_count)
-      and bundles[..start] == (old bundles)[..start]
     invariant 6 * (end - start - singles) <= next and singles <= distance_at(padded, count, next)
     invariant rises_to(
       bundles[start..end],
@@ -131,26 +113,14 @@ pub inline fn pack(
       holds(bundles[start..end], n) == bits.is_listed(padded, min(next, count), n)
     }
 
-    spec before = bundles[start..end]
     prove distance_at(padded, count, next) <= 5 * (word_count >> 16)
     taken = bundles[end].fill(padded, next, proof_only(count), word_count)
-    spec later = if next + taken < count { Int(padded[next + taken].at) } else { word_count }
-    prove bundles[start..end + 1] == before + [bundles[end]]
-    proof one_more(before, bundles[end], later)
     spec singles += if taken == 1 { 1 } else { 0 }
     next += taken
     end += 1
   }
 
   end
-}
-
-proof fn one_more(list: [Bundle], last: Bundle, end: Int) {
-  require rises_to(list, last.base), last.rises_to(end)
-  claim rises_to(list + [last], end)
-  claim every n: Int { holds(list + [last], n) == (holds(list, n) or last.holds(n)) }
-
-  prove last.position(0) < end
 }
 
 // Whether rising words are followed by a bundle's worth of spare ones, at the last one's position.
@@ -201,31 +171,17 @@ inline fn Bundle.fill(
       == (bits.is_listed(words, next, n) or @holds(n))
   }
 
-  prove every j in next..next + bundle_size {
-    every i in next..j { words[i].at <= words[j].at }
-  }
-
   prove every i in next..next + 5 { region_of(words, count, i) <= region_of(words, count, i + 6) }
   group = words[next..next + bundle_size]
   @base = group[0].at
   if group[bundle_size - 1].at - @base > u16.max_value() {
-    prove region_of(words, count, next) < region_of(words, count, next + 5)
     self = Bundle { base: group[0].at }
     @words[0] = group[0].bits()
-    prove every n: Int { @holds(n) == words[next].holds(n) }
     return 1
   }
 
   for k in 0..bundle_size {
-    invariant every j in 0..k {
-      @words[j] == words[next + j].bits() and @position(j) == words[next + j].at
-    }
-
     (@words[k], @offsets[k]) = (group[k].bits(), u16(group[k].at - @base))
-  }
-
-  prove every i in next..next + bundle_size {
-    @words[i - next] == words[i].bits() and @position(i - next) == words[i].at
   }
 
   prove every n: Int {

@@ -116,24 +116,6 @@ pub spec fn is_covered(
   }
 }
 
-pub proof fn more_moves_still_cover(
-  index: Index,
-  inward: Inward,
-  shape: [u64],
-  fewer: [u64],
-  more: [u64],
-) {
-  require every move: Int {
-    if bits.holds(fewer, move) { bits.holds(more, move) }
-  }
-
-  claim every cell: Cell {
-    if is_covered(index, inward, shape, cell, fewer) {
-      is_covered(index, inward, shape, cell, more)
-    }
-  }
-}
-
 // Whether a set has kept its moves, and gained none that misses a shape.
 pub spec fn grew_within(index: Index, shape: [u64], before: [u64], after: [u64]) -> Bool {
   every move: Int {
@@ -178,7 +160,6 @@ pub simd fn Cache.add_moves(
         is_covered(index, @inward, shape, cell, moves)
       }
     } by {
-      prove bits.holds(@adds_nothing, cell)
       list_covers_cell(index, @inward, shape, Lookup { cell, list: 0 }, moves)
     }
 
@@ -258,9 +239,6 @@ inline fn list_lookups(
   while rest != 0 {
     invariant 0 <= done <= 64 and old count <= count <= old count + done
     invariant every k in 0..64 { has_bit(rest, k) == (k >= done and has_bit(wanted, k)) }
-    invariant every i in 0..count {
-      if i < old count { batch[i] == (old batch)[i] } else { batch[i].suits(inward, shape) }
-    }
 
     invariant every cell: Cell {
       if bits.word_holds(word.at, wanted, cell) and cell % 64 < done {
@@ -274,7 +252,6 @@ inline fn list_lookups(
     prove word.holds(next)
     lists.bounds.prefetch(next)
     batch[count] = Lookup { cell: next, list: list_at(x, y, z, bit) }
-    prove batch[count].suits(inward, shape)
     count += 1
     spec done = bit + 1
   }
@@ -360,7 +337,6 @@ inline fn enqueue(lists: Lists, cell: Cell, id: ListId, edit queue: [u32], edit 
   (start, end) = (lists.bounds[cell][id], lists.bounds[cell][id + 1])
   var next = start
   loop {
-    invariant start <= next <= end
     invariant every i in 0..count + next - start {
       queue[i] == if i < count { Int((old queue)[i]) } else { start + i - count }
     }
@@ -373,10 +349,6 @@ inline fn enqueue(lists: Lists, cell: Cell, id: ListId, edit queue: [u32], edit 
 
   prove every i in 0..list.size {
     queue[count + i] == start + i and lists.bundles[queue[count + i]] == list[i]
-  }
-
-  prove every i in count..count + list.size {
-    queue[i] == start + i - count and lists.bundles[queue[i]] == list[i - count]
   }
 
   count += end - start
@@ -392,10 +364,6 @@ simd fn add_queue(lists: Lists, queue: [u32], count: Size, edit moves: [u64]) {
   ahead = queue[..count + lead]
   for i in 0..min(count, lead) { lists.bundles.prefetch(ahead[i]) }
   for i in 0..count {
-    invariant every move: Int {
-      bits.holds(moves, move) == (bits.holds(old moves, move) or is_queued(lists, queue, i, move))
-    }
-
     lists.bundles.prefetch(ahead[i + lead])
     lists.bundles[ahead[i]].add_to(edit moves)
   }
@@ -413,6 +381,5 @@ fn Cache.unpack(edit self, index: Index, cell: Cell, list: ListId) {
   if list == whole { return }
 
   @unpacker.unpack_differences(edit @lists, index, @inward, cell)
-  prove @lists.stored(cell, 0) is not none
   if @lists.get(cell, 0).is_empty() { bits.add(edit @adds_nothing, cell) }
 }

@@ -37,26 +37,11 @@ pub spec fn Course.priority(self, pose: PoseId, cost: Int) -> Int { 2 * cost + @
 pub proof fn no_step_lowers_priority(course: Course, from: PoseId, to: PoseId, cost: u32) {
   require course.is_valid(), course.ways.is_step(from, to, cost)
   claim course.bias(from) <= course.bias(to) + 2 * cost
-
-  unfold course.ways.is_step(from, to, cost)
-  unfold course.bias(from)
-  unfold course.bias(to)
-  all = course.bearings
-  bounds_are_close(all[from], all[to], all[course.goal], cost)
-  bounds_are_close(all[to], all[from], all[course.start], cost)
-}
-
-proof fn bounds_are_close(a: Bearings, b: Bearings, end: Bearings, cost: Int) {
-  require landmarks.are_within(a, b, cost)
-  claim least_cost(a, end) <= least_cost(b, end) + cost
 }
 
 pub proof fn biases_cancel(course: Course, pose: PoseId) {
   claim course.bias(pose) + course.reversed().bias(pose) == -2 * course.bound()
   claim course.reversed().bound() == course.bound()
-
-  unfold course.bias(pose)
-  unfold course.reversed().bias(pose)
 }
 
 // Whether a side has tried the exits of each pose whose priority is below a floor.
@@ -79,7 +64,6 @@ proof fn low_routes_are_found(course: Course, costs: [Int], floor: Int, pose: Po
   claim costs[pose] <= budget and costs[pose] != unreached
 
   if pose == course.start { return }
-  unfold ways.is_within(course.start, pose, budget)
   prove every via: PoseId {
     every cost: u32 {
       if ways.is_step(via, pose, cost) and ways.is_within(course.start, via, budget - cost) {
@@ -87,9 +71,7 @@ proof fn low_routes_are_found(course: Course, costs: [Int], floor: Int, pose: Po
       }
     }
   } by {
-    no_step_lowers_priority(course, via, pose, cost)
     low_routes_are_found(course, costs, floor, via, budget - cost)
-    unfold ways.has_tried(costs, via)
   }
 }
 
@@ -124,7 +106,6 @@ pub proof fn sides_have_met(
   claim cheapest <= before + after
 
   if pose == course.start { return }
-  unfold ways.is_within(course.start, pose, before)
   prove every via: PoseId {
     every cost: u32 {
       if ways.is_step(via, pose, cost) and ways.is_within(course.start, via, before - cost) {
@@ -133,12 +114,11 @@ pub proof fn sides_have_met(
     }
   } by {
     if course.priority(via, before - cost) < ahead.floor {
+      // The forward side has tried this step, so the sides have met at its end.
       low_routes_are_found(course, ahead.costs, ahead.floor, via, before - cost)
-      unfold ways.has_tried(ahead.costs, via)
     } else {
+      // Otherwise the pose before it is below the backward side's floor.
       biases_cancel(course, via)
-      routes.step_back(ways, via, pose, cost)
-      routes.step_on(ways, course.goal, pose, via, after, cost)
       low_routes_are_found(course.reversed(), behind.costs, behind.floor, via, after + cost)
       sides_have_met(course, ahead, behind, cheapest, via, before - cost, after + cost)
     }

@@ -156,13 +156,7 @@ inline fn words_around(cells: [Cell], cell_count: ProofOnly<Extent>) -> (Size, S
   claim every cell in cells { 64 * result.0 <= cell < 64 * result.1 }
 
   var lowest = u32.max_value(), highest = u32(0)
-  for done, cell in cells {
-    invariant highest < cell_count
-      and (done == 0 or lowest <= highest)
-      and every i in 0..done { lowest <= cells[i] <= highest }
-
-    (lowest, highest) = (min(lowest, cell), max(highest, cell))
-  }
+  for cell in cells { (lowest, highest) = (min(lowest, cell), max(highest, cell)) }
 
   if cells.is_empty() { (0, 0) } else { (Int(lowest >> 6), Int(highest >> 6) + 1) }
 }
@@ -204,7 +198,6 @@ inline fn Scan.reassign(
 
   (given.count, left.count) = (0, 0)
   for group in @first..@end {
-    invariant given.room.size == size and left.room.size == size
     invariant given.rises_to(min(64 * group, word_count))
       and left.rises_to(min(64 * group, word_count))
     invariant is_reassigned(cells, old ours, old owned, ours, owned, given, left, 64 * group)
@@ -231,7 +224,6 @@ inline fn Scan.reassign(
       spec member = 64 * at + masks.first_set_bit(cells[at] | ours[at])
       prove bits.holds(cells, member) or bits.holds(ours, member)
       prove at < word_count
-      prove is_reassigned(cells, old ours, old owned, ours, owned, given, left, at)
 
       rest = masks.clear_first_set_bit(rest)
       others = owned[at] & ~ours[at]
@@ -240,10 +232,6 @@ inline fn Scan.reassign(
       owned[at] = cells[at] | others
       given.push_unless_empty(u32(at), ours[at])
       spec done = at + 1
-    }
-
-    prove every cell in 64 * done..64 * (start + 64) {
-      not bits.holds(cells, cell) and not bits.holds(ours, cell)
     }
   }
 }

@@ -143,7 +143,6 @@ pub inline fn Front.start_at(
   claim never panics
   claim @is_under_way(course, costs) and @frontier.starts_with(start)
 
-  proof routes.start_is_supported(course.ways, start, costs)
   @frontier.clear()
   @frontier.push(0, start)
   @is_closed = proof_only(costs.map(_ => false))
@@ -239,9 +238,4 @@ inline fn Front.push(
   @is_spent = proof_only(@is_spent.with_item_at(exit.move, true))
   prove @is_spent.count_of(true) == @frontier.added
   @frontier.push(priority, exit.to)
-}
-
-pub proof fn nothing_is_left_below_floor(front: Front, course: Course, costs: [Int]) {
-  require front.is_under_way(course, costs)
-  claim course.is_searched_below(costs, front.frontier.floor)
 }

@@ -47,7 +47,6 @@ inline fn bucket_for(priority: u64, floor: u64) -> Bucket {
   claim never panics
   claim result == bucket_of(priority, floor)
 
-  proof unfold bucket_of(priority, floor)
   (priority ^ floor).bit_width()
 }
 
@@ -60,9 +59,6 @@ proof fn floor_rises(floor: u64, lowest: u64, priority: u64) {
   claim if its == bucket { bucket_of(priority, lowest) < bucket }
   claim if its > bucket { bucket_of(priority, lowest) == its and priority > lowest }
 
-  unfold bucket_of(lowest, floor)
-  unfold bucket_of(priority, floor)
-  unfold bucket_of(priority, lowest)
   if its > bucket {
     prove (lowest ^ floor) >> (its - 1) == 0 and (priority ^ floor) >> (its - 1) == 1
     prove lowest >> (its - 1) == floor >> (its - 1)
@@ -144,7 +140,6 @@ pub inline fn Frontier.first(edit self) -> PoseId? {
 
   if @buckets.filled == 0 { return none }
   if @buckets.filled & 1 == 0 { @raise_floor(@buckets.filled.trailing_zeros()) }
-  prove has_bit(@buckets.filled, 0)
   @buckets.entries[@buckets.firsts[0]].pose
 }
 
@@ -175,14 +170,12 @@ inline fn Frontier.raise_floor(edit self, bucket: Bucket) {
         }
     }
   } by {
-    prove before.places[i].bucket >= bucket
     floor_rises(@floor, lowest, entry.priority)
   }
 
   @floor = lowest
   while @buckets.firsts[bucket] != 0 {
     decreases @buckets.places[@buckets.firsts[bucket]].height
-    invariant @buckets.entries.size == before.entries.size and @buckets.size == before.size
     invariant every i, entry in @buckets.entries {
       entry.priority == before.entries[i].priority
         and entry.pose == before.entries[i].pose
@@ -211,7 +204,6 @@ inline fn lowest_in(all: Buckets, bucket: Bucket) -> u64 {
   while next != 0 {
     invariant next == 0 or all.is_in(next, bucket)
     decreases all.places[next].height
-    invariant any i, entry in all.entries { all.is_in(i, bucket) and entry.priority == lowest }
     invariant every i, entry in all.entries {
       if all.is_in(i, bucket) and all.places[i].height > all.places[next].height {
         lowest <= entry.priority

@@ -72,12 +72,6 @@ proof fn meeting_has_a_route(costs: Costs, ways: Ways, from: PoseId, to: PoseId,
   routes.cost_has_a_route(ways, from, ahead, pose)
   routes.cost_has_a_route(ways, to, behind, pose)
   routes.routes_join(ways, from, to, pose, ahead[pose], behind[pose])
-  budget_is_no_lower(ways, from, to, costs.cheapest, Budget { cost: costs.cheapest - 1 })
-}
-
-pub proof fn budget_is_no_lower(ways: Ways, from: PoseId, to: PoseId, cost: Int, budget: Budget) {
-  require is_unbeaten(ways, from, to, cost)
-  claim if ways.is_within(from, to, budget.cost) { cost <= budget.cost and cost != unreached }
 }
 
 pub proof fn meeting_is_exact(costs: Costs, ways: Ways, from: PoseId, to: PoseId, pose: PoseId) {
@@ -178,8 +172,6 @@ proof fn floors_are_high_enough(guided: Guided, course: Course) {
 
   claim is_unbeaten(course.ways, course.start, course.goal, cheapest)
 
-  front.nothing_is_left_below_floor(ahead, course, costs[forward])
-  front.nothing_is_left_below_floor(behind, course.reversed(), costs[backward])
   first = Progress { costs: costs[forward], floor: ahead.frontier.floor }
   second = Progress { costs: costs[backward], floor: behind.frontier.floor }
   prove every budget: Budget {
@@ -227,7 +219,6 @@ fn join_sides(
   var next = 0
   while next < costs.on_route.count {
     decreases network.pose_count - next
-    invariant is_solved(costs, ways, from, to) and costs.cheapest == old costs.cheapest
     invariant 0 <= next <= costs.on_route.count and costs.on_route.has(lead)
     invariant lead == from or every i in 0..next {
       costs.by_direction[forward][costs.on_route.room[i]] > costs.by_direction[forward][lead]
@@ -235,7 +226,6 @@ fn join_sides(
 
     spec before = costs
     pose = costs.on_route.room[next]
-    prove every i in 0..=next { before.on_route.has(before.on_route.room[i]) }
     nearer = spread_from(edit costs, network, blocked, pose, from, to)
     spec lead = if before.by_direction[forward][pose] <= before.by_direction[forward][lead]
         and lead != from {
@@ -366,9 +356,7 @@ pub fn Guided.way_back(
   exits = @costs.exits_of(network, pose)
   proof routes.exits_are_steps(ways, pose, exits)
   proof routes.an_exit_leads_back(ways, start, known, pose, exits)
-  for done, exit in exits {
-    invariant every i in 0..done { not ways.leads_back(known, pose, exits[i]) }
-
+  for exit in exits {
     if @costs.get(direction, exit.to) == cost - exit.cost and not bits.has(blocked, exit.move) {
       proof routes.way_in_is_way_back(ways, start, known, pose, exit)
       return exit
@@ -386,8 +374,6 @@ pub fn Guided.fork(self, network: Network, blocked: [u64]) -> Fork? {
 
   var fork: Fork? = none
   for pose in @costs.on_route.room[..@costs.on_route.count] {
-    invariant if fork is some(found) { found.is_on_route(@costs) }
-
     prove @costs.on_route.has(pose)
     (before, after) = (@costs.get(forward, pose), @costs.get(backward, pose))
     exits = @costs.exits_of(network, pose)

@@ -210,9 +210,7 @@ fn write_entry(
     moves.difference(moves_of_cell[cell - strides[Int(base)]]).packed()
   }
 
-  proof runs.tight_set_is_packed(packed, move_count)
   entry[1..].copy_from(packed)
-  prove entry[1..] == packed
 }
 
 proof fn differences_add_up(index: Index, moves_of_cell: [Runs], count: Int) {
@@ -231,19 +229,7 @@ proof fn differences_add_up(index: Index, moves_of_cell: [Runs], count: Int) {
     every move: Int { index.sweeps(move, cell) == moves_of_cell[cell].holds(move) }
   }
 
-  if count > 0 {
-    differences_add_up(index, moves_of_cell, count - 1)
-    unfold is_entry_for(
-      entry_in(index.entries, index.starts, count - 1),
-      count - 1,
-      index.strides,
-      moves_of_cell,
-      index.move_count,
-    )
-    prove every move: Int {
-      index.sweeps(move, count - 1) == moves_of_cell[count - 1].holds(move)
-    }
-  }
+  if count > 0 { differences_add_up(index, moves_of_cell, count - 1) }
 }
 
 pub spec fn Index.is_made_of(
@@ -273,12 +259,7 @@ pub fn Index.restore(grid: Grid, move_count: u32, take starts: List<u32>, entrie
 
   strides = strides_of(grid)
   for cell in 0..grid.cell_count {
-    invariant every done in 0..cell {
-      is_entry(entry_in(entries, starts, done), done, strides, move_count)
-    }
-
     entry = entries[starts[cell]..starts[cell + 1]]
-    prove entry == entry_in(entries, starts, cell)
     base = entry.first() else continue
     stride = try strides.get(base)
     if stride > cell or not runs.is_valid(entry[1..], move_count) { return none }
@@ -310,7 +291,6 @@ pub inline fn Index.entry(self, cell: Cell) -> ([u8], Cell?) {
   }
 
   entry = @entries[@starts[cell]..@starts[cell + 1]]
-  prove entry == entry_in(@entries, @starts, cell)
   if entry.is_empty() { return (entry, none) }
   (entry[1..], if entry[0] == 0 { none } else { cell - @strides[entry[0]] })
 }
@@ -349,10 +329,8 @@ pub fn Index.add_moves(self, cells: [Cell], edit moves: [u64], edit scratch: Scr
 
   bits.add_each(edit scratch.cells, cells)
   spec given = scratch.cells
-  prove every cell in cells { bits.holds(given, cell) }
 
   for done, cell in cells {
-    invariant bits.is_empty(scratch.moves)
     invariant every move: Int {
       if bits.holds(old moves, move) { bits.holds(moves, move) }
     }
@@ -363,6 +341,7 @@ pub fn Index.add_moves(self, cells: [Cell], edit moves: [u64], edit scratch: Scr
       }
     }
 
+    // A move that a cell's turn left out sweeps a lower one of the cells.
     invariant every i in 0..done {
       every move: Int {
         if @sweeps(move, cells[i]) {

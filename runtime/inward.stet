@@ -78,7 +78,6 @@ pub fn Inward.new(grid: Grid, index: Index) -> Inward {
     invariant is_at(grid, cell, at) and are_marked(halves, grid, middle, cell)
 
     proof coordinates_of(grid, cell, at[0], at[1], at[2])
-    prove every axis in 0..3 { at[axis] == coordinate(grid, cell, axis) }
     mark(edit halves[cell >> 6], cell & 63, at, middle)
     move_on(grid, edit at, proof_only(cell))
   }
@@ -115,7 +114,6 @@ fn middle_of(grid: Grid, index: Index) -> Coordinates {
     invariant is_at(grid, cell, at)
     invariant x.weight == index.starts[cell] and y.weight == x.weight and z.weight == x.weight
 
-    proof coordinates_of(grid, cell, at[0], at[1], at[2])
     size = index.starts[cell + 1] - index.starts[cell]
     x.add(at[0], size)
     y.add(at[1], size)
@@ -137,8 +135,6 @@ inline fn Mean.add(edit self, value: Int, weight: u32) {
   claim never panics
   claim @weight == old @weight + weight
 
-  prove weight * value <= weight * (@extent - 1)
-  prove (@weight + weight) * (@extent - 1) < 1 << 64
   @sum += u64(weight) * u64(value)
   @weight += weight
 }
@@ -175,10 +171,6 @@ proof fn coordinates_of(grid: Grid, cell: Int, column: Int, row: Int, layer: Int
     coordinate(grid, cell, 1) == row,
     coordinate(grid, cell, 2) == layer
   claim cell >= 0 and (cell < grid.cell_count) == (layer < grid.layers)
-
-  prove cell / grid.columns == layer * grid.rows + row
-  prove (layer * grid.rows + row) / grid.rows == layer
-  prove (layer * grid.rows + row < grid.layers * grid.rows) == (layer < grid.layers)
 }
 
 proof fn step_is_inward(inward: Inward, cell: Int, axis: Axis, step: Int) {
@@ -197,8 +189,6 @@ proof fn step_is_inward(inward: Inward, cell: Int, axis: Axis, step: Int) {
   if axis == 0 { coordinates_of(grid, next, x + step, y, z) }
   if axis == 1 { coordinates_of(grid, next, x, y + step, z) }
   if axis == 2 { coordinates_of(grid, next, x, y, z + step) }
-  unfold inward.distance(next)
-  unfold inward.distance(cell)
 }
 
 // A cell that's level with the middle on an axis has no neighbor on it.

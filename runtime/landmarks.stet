@@ -81,15 +81,6 @@ inline fn pull_together(edit from: Bearings, edit to: Bearings, cost: u16, edit 
   }
 
   for k in 0..landmark_count {
-    invariant every j in 0..landmark_count {
-      if changes[j] == 0 {
-        (old changes)[j] == 0
-          and from[j] == (old from)[j]
-          and to[j] == (old to)[j]
-          and (j >= k or (from[j] <= to[j] + cost and to[j] <= from[j] + cost))
-      }
-    }
-
     ceiling = min(min(from[k], to[k]), u16.max_value() - cost) + cost
     changes[k] |= (from[k] ^ min(from[k], ceiling)) | (to[k] ^ min(to[k], ceiling))
     (from[k], to[k]) = (min(from[k], ceiling), min(to[k], ceiling))
@@ -110,13 +101,7 @@ fn cut_off_unsettled(moves: [Move], edit all: [Bearings]) {
       }
     }
 
-    spec before = ceilings
     for k in 0..landmark_count {
-      invariant every j in 0..landmark_count { ceilings[j] <= before[j] }
-      invariant every j in 0..k {
-        is_cut_off(all[move.from][j], all[move.to][j], move.cost, ceilings[j])
-      }
-
       (from, to) = (all[move.from][k], all[move.to][k])
       if max(from, to) - min(from, to) > move.cost { ceilings[k] = min(ceilings[k], min(from, to)) }
     }
@@ -153,12 +138,7 @@ pub inline fn least_cost(a: Bearings, b: Bearings) -> Int {
     and not are_within(a, b, result - 1)
 
   var most = u16(0)
-  for k in 0..landmark_count {
-    invariant every j in 0..k { max(a[j], b[j]) - min(a[j], b[j]) <= most }
-    invariant most == 0 or any j in 0..k { max(a[j], b[j]) - min(a[j], b[j]) == most }
-
-    most = max(most, max(a[k], b[k]) - min(a[k], b[k]))
-  }
+  for k in 0..landmark_count { most = max(most, max(a[k], b[k]) - min(a[k], b[k])) }
 
   most
 }

@@ -124,7 +124,6 @@ fn starts_of(pose_count: u32, moves: [Move]) -> List<Size> {
   var starts = List<Size>.filled(Int(pose_count) + 1, 0)
   for done, move in moves {
     invariant starts[0] == 0 and ends_before(moves, done, 0) == 0
-    invariant every pose in 0..pose_count { starts[pose + 1] == ends_at(moves, done, pose) }
 
     starts[move.from + 1] += 1
     starts[move.to + 1] += 1

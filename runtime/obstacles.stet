@@ -92,8 +92,6 @@ pub fn Obstacles.move(edit self, index: Index, obstacle: Size, cells: [Cell]) {
     prove every cell in cells { @footprints.occupies(obstacle, cell) }
     prove every cell: Cell {
       if @footprints.owns(obstacle, cell) { cells.has(cell) }
-    } by {
-      prove @footprints.occupies(obstacle, cell)
     }
   } else {
     @look_up_given_cells(index, obstacle)
@@ -110,10 +108,6 @@ pub fn Obstacles.move(edit self, index: Index, obstacle: Size, cells: [Cell]) {
   }
 
   @blocks.replace(obstacle, edit @moves_found)
-  prove every other in 0..@count() { @has_its_moves(index, other) } by {
-    prove (old self).has_its_moves(index, other)
-    cases other == obstacle
-  }
 
   @hand_over_left_cells(index, obstacle)
 }
@@ -131,10 +125,6 @@ fn Obstacles.hand_over_left_cells(edit self, index: Index, leaver: Size) {
 
   for other in 0..@count() {
     invariant @count() == old @count() and @are_ready_for(index) and @are_handed_over(leaver, other)
-    invariant every obstacle in 0..@count() { @has_its_moves(index, obstacle) }
-    invariant every obstacle: Int {
-      @footprints.shape(obstacle) == (old @footprints).shape(obstacle)
-    }
 
     if other != leaver { @take_over(index, other) }
   }
@@ -158,10 +148,7 @@ inline fn Obstacles.take_over(edit self, index: Index, heir: Size) {
     every obstacle in 0..@count() { @has_its_moves(index, obstacle) }
   claim never panics
   claim @count() == old @count() and @are_ready_for(index)
-  claim every obstacle in 0..@count() { @has_its_moves(index, obstacle) } by {
-    prove (old self).has_its_moves(index, obstacle)
-    cases obstacle == heir
-  }
+  claim every obstacle in 0..@count() { @has_its_moves(index, obstacle) }
 
   claim every obstacle: Int {
     @footprints.shape(obstacle) == (old @footprints).shape(obstacle)
@@ -180,18 +167,9 @@ inline fn Obstacles.take_over(edit self, index: Index, heir: Size) {
   @blocks.add(heir, edit @moves_found)
   prove @has_its_moves(index, heir) by {
     (shape, moves) = (@footprints.shape(heir), @blocks.by_obstacle[heir])
-    before = (old @blocks).by_obstacle[heir]
-    prove (old self).has_its_moves(index, heir) and shape == (old @footprints).shape(heir)
     prove every move: Int {
       if bits.holds(found, move) { index.sweeps_any(move, shape) }
     }
-
-    prove every move: Int {
-      if bits.holds(before, move) { index.sweeps_any(move, shape) }
-    }
-
-    cache.more_moves_still_cover(index, @cache.inward, shape, found, moves)
-    cache.more_moves_still_cover(index, @cache.inward, shape, before, moves)
   }
 }
 
@@ -211,15 +189,6 @@ fn Obstacles.look_up_given_cells(edit self, index: Index, obstacle: Size) {
   }
 
   given = @footprints.given_cells()
-  prove every cell: Int {
-    bits.is_listed(given, given.size, cell) == @footprints.given.holds(cell)
-  }
-
-  prove every word in given {
-    every cell: Int {
-      if word.holds(cell) { @footprints.given.holds(cell) }
-    }
-  }
 
   @cache.add_moves(index, @footprints.cells_of(obstacle), given, edit @moves_found)
 }
@@ -236,8 +205,6 @@ pub proof fn blocked_moves_are_exact(obstacles: Obstacles, index: Index, move: I
     if bits.holds(obstacles.blocks.by_obstacle[obstacle], move) {
       index.sweeps_any(move, obstacles.footprints.shape(obstacle))
     }
-  } by {
-    prove obstacles.has_its_moves(index, obstacle)
   }
 
   prove every cell: Cell {

@@ -103,7 +103,6 @@ proof fn search_gives_the_best(planner: Planner, from: PoseId, to: PoseId, answe
   claim planner.is_best(from, to, answer)
 
   prove every move: MoveId { planner.is_clear(move) != bits.holds(open.blocked, move) } by {
-    unfold planner.is_clear(move)
     obstacles.blocked_moves_are_exact(planner.obstacles, planner.map.index, move)
   }
 
@@ -115,6 +114,5 @@ proof fn search_gives_the_best(planner: Planner, from: PoseId, to: PoseId, answe
     }
   } by {
     ways.route_is_within(open, from, to, poses, moves)
-    guided.budget_is_no_lower(open, from, to, cost, Budget { cost: open.cost_of(moves) })
   }
 }

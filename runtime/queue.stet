@@ -117,7 +117,7 @@ pub inline fn Queue.pop(edit self) -> Entry {
     }
   }
 
-  prove every i in 1..=@size { @costs[1] <= @costs[i] } by { first_is_cheapest(self, i) }
+  prove every i in 1..=@size { @costs[1] <= @costs[i] }
   first = @entry(1)
   last = @entry(@size)
   @size -= 1
@@ -127,14 +127,6 @@ pub inline fn Queue.pop(edit self) -> Entry {
   // which takes no unpredictable branch, and the entry is lifted from there.
   var gap = 1
   while 2 * gap <= @size {
-    invariant gap >= 1 and @is_valid_around(gap)
-    invariant every item: u32 {
-      every cost: Int {
-        @holds_around(gap, item, cost)
-          == (item != first.item and item != last.item and (old self).holds(item, cost))
-      }
-    }
-
     child = 2 * gap + Int((2 * gap < @size) & (@costs[2 * gap + 1] < @costs[2 * gap]))
     @put(gap, @entry(child))
     gap = child
@@ -142,13 +134,6 @@ pub inline fn Queue.pop(edit self) -> Entry {
 
   @lift(gap, last)
   first
-}
-
-proof fn first_is_cheapest(queue: Queue, position: Int) {
-  require queue.is_valid(), 1 <= position <= queue.size
-  claim queue.costs[1] <= queue.costs[position]
-
-  if position > 1 { first_is_cheapest(queue, position / 2) }
 }
 
 // Stores an entry in a gap, or as far above it as its cost calls for.
@@ -170,11 +155,6 @@ inline fn Queue.lift(edit self, start: Int, entry: Entry) {
   var gap = start
   while gap > 1 and @costs[gap >> 1] > entry.cost {
     invariant @may_lift(gap, entry)
-    invariant every item: u32 {
-      every cost: Int {
-        @holds_around(gap, item, cost) == (old self).holds_around(start, item, cost)
-      }
-    }
 
     @put(gap, @entry(gap >> 1))
     gap >>= 1

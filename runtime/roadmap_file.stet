@@ -109,10 +109,7 @@ pub fn Roadmap.to_bytes(self) -> List<u8> {
   out.append(move_bytes(@moves()))
   out.append(u32_bytes(@index.starts))
   out.extend(@index.entries)
-  spec body = out
-  prove @has_contents(body[8..])
   out.put_le32(crc.crc32(0, out))
-  prove out[..body.size] == body and out[8..body.size] == body[8..]
   out
 }
 

@@ -95,19 +95,7 @@ fn push_words(edit moves_of_cell: [Runs], words: [(Cell, Word)]) {
     }
   }
 
-  for done, (swept, word) in words {
-    invariant every i in 0..done { words[i].0 < moves_of_cell.size }
-    invariant every cell: Cell {
-      every move: Int {
-        if cell < moves_of_cell.size {
-          moves_of_cell[cell].holds(move)
-            == ((old moves_of_cell)[cell].holds(move) or is_paired(words, done, cell, move))
-        }
-      }
-    }
-
-    moves_of_cell[swept].push_word(word)
-  }
+  for (swept, word) in words { moves_of_cell[swept].push_word(word) }
 }
 
 // A failure is a case here, since a proof knows little of a parallel loop that can fail.
@@ -203,13 +191,7 @@ inline fn Column.drain_into(edit self, at: u32, edit found: List<(Cell, Word)>) 
     }
   }
 
-  for done, next in @swept {
-    invariant every cell: Cell {
-      if cell < @word_of.size {
-        @word_of[cell] == if @swept[..done].has(cell) { 0 } else { (old @word_of)[cell] }
-      }
-    }
-
+  for next in @swept {
     invariant every cell: Cell {
       every move: Int {
         (is_paired(found, found.size, cell, move) or @holds(at, cell, move))
@@ -217,15 +199,8 @@ inline fn Column.drain_into(edit self, at: u32, edit found: List<(Cell, Word)>) 
       }
     }
 
-    spec before = found
     word = Word.new(at, replace(edit @word_of[next], 0))
     found.push((next, word))
-    prove every cell: Cell {
-      every move: Int {
-        is_paired(found, found.size, cell, move)
-          == (is_paired(before, before.size, cell, move) or (cell == next and word.holds(move)))
-      }
-    }
   }
 
   @swept.clear()

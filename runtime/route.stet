@@ -66,15 +66,12 @@ pub inline fn extend(edit route: Route, exit: Exit, ways: ProofOnly<Ways>, rest:
   claim leads(route, ways, rest.from, exit.to) and route.cost == old route.cost + exit.cost
 
   spec (poses, moves) = (route.poses() + [exit.to], route.moves() + [exit.move])
-  prove ways.is_route(rest.from, exit.to, poses, moves)
-    and ways.cost_of(moves) == route.cost + exit.cost
   proof routes.cheapest_route_fits(ways, poses, moves, rest.goal, rest.cost - exit.cost)
 
   route.move_room[route.move_count] = exit.move
   route.move_count += 1
   route.pose_room[route.move_count] = exit.to
   route.cost += exit.cost
-  prove route.poses() == poses and route.moves() == moves
 }
 
 pub fn turn_around(

@@ -73,9 +73,9 @@ pub spec fn is_packed(packed: [u8], limit: Int) -> Bool {
 }
 
 proof fn steps_follow_the_table(byte: u8) {
-  claim steps[byte].length == length_of(byte) by { cases byte }
-  claim steps[byte].span == gap_of(byte) + length_of(byte) by { cases byte }
-  claim steps[byte].mask == (1 << length_of(byte)) - 1 by { cases byte }
+  claim steps[byte].length == length_of(byte)
+  claim steps[byte].span == gap_of(byte) + length_of(byte)
+  claim steps[byte].mask == (1 << length_of(byte)) - 1
 }
 
 // What a byte means. Its span is its gap and its run together, and the mask has a bit for each
@@ -112,7 +112,6 @@ pub simd fn is_valid(packed: [u8], limit: u32) -> Bool {
   var position = 0, at = 0
   while at + lanes <= packed.size {
     invariant position == position_after(packed, at)
-    invariant every i in 0..at { stays_in_word(packed, i) }
 
     position += span_of_lanes(packed, at, u8(position & 63)) else return false
     at += lanes
@@ -125,7 +124,6 @@ pub simd fn is_valid(packed: [u8], limit: u32) -> Bool {
     proof steps_follow_the_table(packed[next])
     step = steps[packed[next]]
     position += step.span
-    prove stays_in_word(packed, next) == (((position - step.length) & 63) + step.length <= 64)
     if ((position - step.length) & 63) + step.length > 64 { return false }
   }
 
@@ -164,28 +162,18 @@ inline fn span_of_lanes(packed: [u8], at: Size, phase: u8) -> Int? {
         and spans[j] == gap_of(packed[at + j]) % 64 + length_of(packed[at + j])
     }
 
-    proof gap_in_words(bytes[k])
     (n, low) = (bytes[k] >> 2, bytes[k] & 3)
     lengths[k] = if low > 0 { low } else if n < 16 { 4 * (n & 15) + 4 } else { 0 }
     spans[k] = (if low > 0 { n } else { 0 }) + lengths[k]
   }
 
   var words = u32(0), rest = u16(0)
-  for k in 0..lanes {
-    invariant rest == total_of(spans, k) and rest <= 255 * k
-
-    rest += spans[k]
-  }
+  for k in 0..lanes { rest += spans[k] }
 
   for k in 0..lanes {
     invariant position_after(packed, at + k)
       == position_after(packed, at) + 64 * words + total_of(spans, k)
-    invariant words <= k << 21
-    invariant every j in 0..k {
-      position_after(packed, at + j) % 64 == (phase + total_of(spans, j)) % 64
-    }
 
-    proof gap_in_words(bytes[k])
     n = if bytes[k] & 3 == 0 { u32(bytes[k] >> 2) } else { 0 }
     words += if n >= 48 { u32(1) << (n - 42) } else { max(n, 15) - 15 }
   }
@@ -197,23 +185,11 @@ inline fn span_of_lanes(packed: [u8], at: Size, phase: u8) -> Int? {
 
     shift = (ends[k] +% phase -% lengths[k]) & 63
     prove position_after(packed, at + k) % 64 == (phase + total_of(spans, k)) % 64
-    prove shift == (total_of(spans, k + 1) + phase - lengths[k]) % 64
-    prove shift == start_of(packed, at + k) % 64
     prove stays_in_word(packed, at + k) == (shift + lengths[k] <= 64)
     farthest = max(farthest, shift + lengths[k])
   }
 
   if farthest > 64 { none } else { 64 * Int(words) + rest }
-}
-
-proof fn gap_in_words(byte: u8) {
-  spec n = Int(byte >> 2)
-
-  claim gap_of(byte) % 64 == if byte & 3 > 0 { n } else { 0 } by { cases byte }
-  claim gap_of(byte) / 64
-      == if byte & 3 > 0 { 0 } else if n >= 48 { 1 << (n - 42) } else { max(n, 15) - 15 } by {
-    cases byte
-  }
 }
 
 // The sum of a row's first lanes.

@@ -40,7 +40,6 @@ pub fn Runs.difference(self, other: Runs) -> Runs {
   words.reserve(@words.size + other.words.size)
   while i < @words.size or j < other.words.size {
     invariant @is_split_at(i, done) and other.is_split_at(j, done)
-    invariant bits.is_rising(words, words.size) and every word in words { word.at < done }
     invariant every n: Int {
       bits.is_listed(words, words.size, n) == (n < 64 * done and @holds(n) != other.holds(n))
     }
@@ -110,16 +109,6 @@ pub spec fn is_tight(packed: [u8]) -> Bool {
   is_packed(packed, end) and end <= 1 << 38 and (end == 0 or holds(packed, end - 1))
 }
 
-pub proof fn tight_set_is_packed(packed: [u8], limit: Int) {
-  require is_tight(packed),
-    limit >= 0,
-    every n: Int {
-      if holds(packed, n) { n < limit }
-    }
-
-  claim is_packed(packed, limit)
-}
-
 // Returns how many bytes the set takes, and puts them in a list if they're to be kept.
 inline fn Runs.write(self, edit out: List<u8>, is_kept: Bool) -> Size {
   proved require out.is_empty()
@@ -129,8 +118,6 @@ inline fn Runs.write(self, edit out: List<u8>, is_kept: Bool) -> Size {
 
   var position = 0, size = 0
   for done, word in @words {
-    invariant 0 <= position and (done == @words.size or position <= 64 * @words[done].at)
-    invariant if is_kept { is_tight(out) and position == position_after(out, out.size) }
     invariant if is_kept {
       every n: Int { holds(out, n) == bits.is_listed(@words, done, n) }
     }
@@ -165,7 +152,6 @@ inline fn write_word(
     invariant firsts == firsts_of(rest) and lasts == lasts_of(rest)
     invariant 0 <= done <= 64 and 0 <= position <= 64 * at + done
     invariant every k in 0..64 { has_bit(rest, k) == (k >= done and has_bit(members, k)) }
-    invariant if is_kept { is_tight(out) and position == position_after(out, out.size) }
     invariant if is_kept {
       every n: Int {
         holds(out, n)
@@ -175,8 +161,6 @@ inline fn write_word(
 
     proof lowest_run(rest)
     (start, end) = (firsts.trailing_zeros(), lasts.trailing_zeros() + 1)
-    prove has_bit(rest, start) and done <= start
-    prove every k in done..end { has_bit(members, k) == (k >= start) }
     (firsts, lasts) = (masks.clear_first_set_bit(firsts), masks.clear_first_set_bit(lasts))
     size += write_run(64 * Int(at) + start, 64 * Int(at) + end, edit position, edit out, is_kept)
     spec rest = without_lowest_run(rest)
@@ -225,7 +209,6 @@ inline fn write_run(
 
   var size = 0
   while position < end {
-    invariant 0 <= position <= end
     invariant if is_kept {
       is_packed(out, end) and position == position_after(out, out.size)
     }
@@ -238,10 +221,7 @@ inline fn write_run(
 
     from = max(position, start)
     byte = next_byte(from - position, end - from)
-    if is_kept {
-      proof earlier_bytes_stand(out, out + [byte], out.size)
-      out.push(byte)
-    }
+    if is_kept { out.push(byte) }
 
     proof steps_follow_the_table(byte)
     position += steps[byte].span
@@ -249,14 +229,6 @@ inline fn write_run(
   }
 
   size
-}
-
-proof fn earlier_bytes_stand(packed: [u8], longer: [u8], count: Int) {
-  require packed.is_prefix_of(longer), 0 <= count <= packed.size
-  claim every at in 0..=count { position_after(longer, at) == position_after(packed, at) }
-  claim every n: Int { is_among(longer, count, n) == is_among(packed, count, n) }
-
-  if count > 0 { earlier_bytes_stand(packed, longer, count - 1) }
 }
 
 // Chooses a byte that covers as much as it can of a gap and the run after it.

@@ -44,14 +44,12 @@ pub fn Search.find(edit self, network: Network, blocked: [u64], from: PoseId, to
   claim if result { route.leads(@found, ways, from, to) }
 
   cost = @guided.find(network, blocked, from, to) else return false
-  proof guided.meeting_is_exact(@guided.costs, ways, from, to, from)
   choice = if @guided.fork(network, blocked) is some(fork) {
     @settle(network, blocked, from, to, fork, cost)
   } else {
     Choice { middle: from }
   }
 
-  prove @can_trace(choice, ways, from, to)
   spec before = costs_in(@guided, costs.forward, @forward, choice.is_before_it)[choice.middle]
   proof routes.turn_around(ways, from, choice.middle, before)
 
@@ -171,7 +169,6 @@ fn Half.trace(
 
   var pose = @middle
   loop {
-    invariant route.leads(found, ways, from, pose) and ways.is_exact(@end, known, pose)
     invariant found.cost + known[pose] == total
     decreases known[pose]
 

@@ -130,7 +130,6 @@ pub fn Side.start_at(edit self, start: PoseId, ways: ProofOnly<Ways>) {
   (@visit_count, @highest_cost, @floor) = (0, 0, proof_only(0))
   @queue.clear()
   @offer(start, 0, 0)
-  proof routes.start_is_supported(ways, start, @costs)
 }
 
 // Tries each exit of the cheapest pose in the queue. Returns the pose where it meets the other side
@@ -163,18 +162,14 @@ pub simd fn Side.advance(
 
   var first = 0
   while first < exits.size {
-    invariant @turns_left() < (old self).turns_left()
     invariant 0 <= first <= exits.size
       and @is_trying(ways, start, pose, so_far)
       and ways.are_tried(@costs, so_far, exits, first)
-    invariant has_not_arrived(old @costs, @costs, other.costs, cheapest)
 
     end = min(first + 64, exits.size)
     var better = better_exits(exits, first, end, so_far, @costs, blocked)
     while better != 0 {
-      invariant @turns_left() < (old self).turns_left()
       invariant @is_trying(ways, start, pose, so_far)
-      invariant has_not_arrived(old @costs, @costs, other.costs, cheapest)
       invariant every k in 0..64 {
         if has_bit(better, k) {
           first + k < end and not bits.holds(blocked, exits[first + k].move)
@@ -253,13 +248,7 @@ inline fn better_exits(
   }
 
   var better = u64(0)
-  for i, exit in exits[first..end] {
-    invariant every k in 0..64 {
-      has_bit(better, k) == (k < i and is_better(exits[first + k], so_far, costs, blocked))
-    }
-
-    better |= u64(is_better(exit, so_far, costs, blocked)) << i
-  }
+  for i, exit in exits[first..end] { better |= u64(is_better(exit, so_far, costs, blocked)) << i }
 
   better
 }
@@ -286,7 +275,6 @@ inline fn Side.take_exit(
 
   proof routes.lowering_is_supported(ways, start, @costs, from, exit)
   proof routes.others_stay_tried(ways, @costs, exit.to, so_far + exit.cost)
-  prove not @is_done_with(exit.to)
   @offer(exit.to, so_far + exit.cost, exit.move)
 }
 
@@ -311,7 +299,6 @@ inline fn Side.offer(edit self, pose: PoseId, cost: Int, arrival: MoveId) {
 
   @highest_cost = max(@highest_cost, cost)
   if replace(edit @costs[pose], cost) == unreached {
-    prove @costs.count(each => each != unreached) == @visit_count + 1
     @visits[@visit_count] = Visit { pose, arrival }
     @visit_to[pose] = @visit_count
     @queue.push(Entry { cost, item: @visit_count })
@@ -331,9 +318,6 @@ pub proof fn queue_lasts(side: Side, ways: Ways, start: PoseId, goal: PoseId, ch
   claim side.queue.size > 0 or side.costs[goal] == cheapest
 
   if side.queue.size > 0 { return }
-  prove every pose in 0..ways.network.pose_count {
-    side.costs[pose] == unreached or side.is_done_with(pose)
-  }
 
   routes.finished_search_is_complete(ways, side.costs, start, goal, cheapest)
   routes.cost_has_a_route(ways, start, side.costs, goal)

@@ -80,7 +80,6 @@ pub simd fn Unpacker.unpack_whole(
   var next: Cell? = cell
   while next is some(link) {
     decreases if next is some(earlier) { earlier + 1 } else { 0 }
-    invariant is_marked(@moves, @marks) and if next is some(earlier) { earlier <= cell }
     invariant every move: Int {
       index.sweeps(move, cell) == (bits.holds(@moves, move) != index.sweeps_base(move, next))
     }
@@ -96,7 +95,6 @@ pub simd fn Unpacker.unpack_whole(
   }
 
   drain_marked(edit @moves, edit @marks, edit @words)
-  prove every move: Int { @words.holds(move) == index.sweeps(move, cell) }
   lists.store(cell, whole, edit @words)
 }
 
@@ -132,10 +130,6 @@ inline fn drain_marked(edit set: [u64], edit marks: [u8], edit words: Words) {
 
     invariant every i in 0..set.size {
       set[i] == if i < 64 * group { 0 } else { (old set)[i] }
-    }
-
-    invariant every n: Int {
-      (words.holds(n) or bits.holds(set, n)) == bits.holds(old set, n)
     }
 
     first = 64 * group
@@ -204,8 +198,6 @@ pub simd fn Unpacker.unpack_differences(
   spec before = lists
   for id in 0..u8(4) {
     invariant are_right(lists, index, inward) and lists.has_room_for(4 - id)
-    invariant id == 0 or lists.bounds[cell][id] == lists.used
-    invariant @words.room.size == @moves.size + bundle_size
     invariant every other: Cell {
       every its: ListId {
         (lists.stored(other, its) is none)
@@ -251,14 +243,7 @@ inline fn forget_neighbors(list: [Bundle], edit theirs: [[u64; 4]]) {
       every j in 0..bundle_size { theirs[list[i].position(j)] == [0; 4] }
     }
 
-    for k in 0..bundle_size {
-      invariant every j in 0..k { theirs[bundle.position(j)] == [0; 4] }
-      invariant every i in 0..done {
-        every j in 0..bundle_size { theirs[list[i].position(j)] == [0; 4] }
-      }
-
-      theirs[bundle.position(k)] = [0; 4]
-    }
+    for k in 0..bundle_size { theirs[bundle.position(k)] = [0; 4] }
   }
 }
 
@@ -272,15 +257,7 @@ inline fn note_neighbor(list: [Bundle], axis: Axis, edit theirs: [[u64; 4]]) {
     }
   }
 
-  for done, bundle in list {
-    invariant every move: Int {
-      every each in 0..3 {
-        is_noted(theirs, each, move)
-          == (is_noted(old theirs, each, move)
-            or (each == axis and bundles.holds(list[..done], move)))
-      }
-    }
-
+  for bundle in list {
     spec before = theirs
     for k in 0..bundle_size {
       invariant every move: Int {
@@ -314,10 +291,6 @@ inline fn list_own(list: [Bundle], id: ListId, theirs: [[u64; 4]], edit words: W
   spec var end = 0
   for done, bundle in list {
     invariant words.room.size == old words.room.size and words.rises_to(end) and end <= theirs.size
-    invariant every i in done..list.size { end <= list[i].base }
-    invariant every move: Int {
-      words.holds(move) == (bundles.holds(list[..done], move) and is_own(theirs, id, move))
-    }
 
     spec before = words
     for k in 0..bundle_size {

@@ -77,7 +77,6 @@ pub proof fn exits_are_steps(ways: Ways, pose: PoseId, exits: [Exit]) {
   require every exit: Exit { exits.has(exit) == exit.leaves(pose, ways.network.moves) }
   claim ways.are_exits(pose, exits)
 
-  prove every exit in exits { exits.has(exit) }
   prove every move: MoveId {
     every to: PoseId {
       if ways.is_open(move, pose, to) {
@@ -106,20 +105,6 @@ pub spec fn Ways.is_least(self, from: PoseId, to: PoseId, cost: Int) -> Bool {
   @is_within(from, to, cost) and not @is_within(from, to, cost - 1)
 }
 
-pub proof fn step_back(ways: Ways, from: PoseId, to: PoseId, cost: u32) {
-  claim ways.is_step(from, to, cost) == ways.is_step(to, from, cost)
-
-  unfold ways.is_step(from, to, cost)
-  unfold ways.is_step(to, from, cost)
-}
-
-pub proof fn step_on(ways: Ways, from: PoseId, via: PoseId, to: PoseId, budget: Int, cost: u32) {
-  require ways.is_within(from, via, budget), ways.is_step(via, to, cost)
-  claim ways.is_within(from, to, budget + cost)
-
-  unfold ways.is_within(from, to, budget + cost)
-}
-
 // Routes from two ends that meet at a pose make one from end to end.
 pub proof fn routes_join(
   ways: Ways,
@@ -138,7 +123,6 @@ pub proof fn routes_join(
     return
   }
 
-  unfold ways.is_within(to, middle, second)
   prove every via: PoseId {
     every cost: u32 {
       if ways.is_step(via, middle, cost) and ways.is_within(to, via, second - cost) {
@@ -146,8 +130,6 @@ pub proof fn routes_join(
       }
     }
   } by {
-    step_back(ways, via, middle, cost)
-    step_on(ways, from, middle, via, first, cost)
     routes_join(ways, from, to, via, first + cost, second - cost)
   }
 }
@@ -157,7 +139,6 @@ pub proof fn more_is_enough(ways: Ways, from: PoseId, to: PoseId, budget: Int, m
   claim if ways.is_within(from, to, budget) and budget <= more { ways.is_within(from, to, more) }
 
   if from == to or budget > more { return }
-  unfold ways.is_within(from, to, budget)
   prove every via: PoseId {
     every cost: u32 {
       if ways.is_step(via, to, cost) and ways.is_within(from, via, budget - cost) {
@@ -166,7 +147,6 @@ pub proof fn more_is_enough(ways: Ways, from: PoseId, to: PoseId, budget: Int, m
     }
   } by {
     more_is_enough(ways, from, via, budget - cost, more - cost)
-    step_on(ways, from, via, to, more - cost, cost)
   }
 }
 
@@ -219,7 +199,6 @@ pub proof fn last_step_is_exact(
   require ways.is_least(from, to, total), before + cost <= total
   claim before + cost == total and ways.is_least(from, via, before)
 
-  step_on(ways, to, to, via, 0, cost)
   halves_are_least(ways, from, to, via, before, cost, total)
 }
 
@@ -239,11 +218,6 @@ pub proof fn stretch_is_within(
 
   if first == last { return }
   stretch_is_within(ways, poses, moves, first, last - 1)
-  move = moves[last - 1]
-  exit = Exit { to: poses[last], move, cost: ways.network.moves[move].cost }
-  prove ways.is_exit(poses[last - 1], exit)
-  prove ways.cost_of(moves[..last]) == ways.cost_of(moves[..last - 1]) + exit.cost
-  step_on(ways, poses[first], poses[last - 1], poses[last], cost - exit.cost, exit.cost)
 }
 
 pub proof fn route_is_within(
@@ -278,11 +252,9 @@ pub proof fn cheapest_route_fits(
     pose < ways.network.pose_count and ways.is_least(poses[0], pose, ways.cost_of(moves[..i]))
   } by {
     (so_far, total) = (ways.cost_of(moves[..i]), ways.cost_of(moves))
-    stretch_is_within(ways, poses, moves, 0, i)
     stretch_is_within(ways, poses, moves, i, moves.size)
     routes_join(ways, goal, pose, poses[moves.size], rest, total - so_far)
     halves_are_least(ways, poses[0], goal, pose, so_far, rest + total - so_far, total + rest)
-    prove i == 0 or ways.is_open(moves[i - 1], poses[i - 1], pose)
   }
 
   prove every j in 0..poses.size {
@@ -331,7 +303,6 @@ pub proof fn cost_has_a_route(ways: Ways, start: PoseId, costs: [Int], pose: Pos
   claim ways.is_within(start, pose, costs[pose])
   claim pose == start or ways.has_way_in(costs, pose)
 
-  unfold ways.supports(start, costs)
   prove every via: PoseId {
     every cost: u32 {
       if ways.is_step(pose, via, cost) and costs[via] + cost <= costs[pose] {
@@ -340,8 +311,6 @@ pub proof fn cost_has_a_route(ways: Ways, start: PoseId, costs: [Int], pose: Pos
     }
   } by {
     cost_has_a_route(ways, start, costs, via)
-    step_back(ways, via, pose, cost)
-    step_on(ways, start, via, pose, costs[via], cost)
     more_is_enough(ways, start, pose, costs[via] + cost, costs[pose])
   }
 }
@@ -350,13 +319,6 @@ pub spec fn is_fresh(costs: [Int], start: PoseId) -> Bool {
   start < costs.size and every pose, cost in costs {
     cost == if pose == start { 0 } else { unreached }
   }
-}
-
-pub proof fn start_is_supported(ways: Ways, start: PoseId, costs: [Int]) {
-  require costs.size == ways.network.pose_count, is_fresh(costs, start)
-  claim ways.supports(start, costs)
-
-  unfold ways.supports(start, costs)
 }
 
 pub proof fn lowering_is_supported(
@@ -373,12 +335,6 @@ pub proof fn lowering_is_supported(
     costs[via] + exit.cost < costs[exit.to]
 
   claim ways.supports(start, lowered)
-
-  unfold ways.supports(start, costs)
-  unfold ways.supports(start, lowered)
-  prove every pose in 0..ways.network.pose_count {
-    if pose == exit.to or ways.has_way_in(costs, pose) { ways.has_way_in(lowered, pose) }
-  }
 }
 
 // Whether a search has found the cheapest way to a pose.
@@ -402,7 +358,6 @@ pub proof fn way_in_is_way_back(ways: Ways, start: PoseId, costs: [Int], pose: P
   claim ways.is_way_back(start, costs, pose, exit)
 
   cost_has_a_route(ways, start, costs, exit.to)
-  last_step_is_exact(ways, start, exit.to, pose, costs[exit.to], exit.cost, costs[pose])
 }
 
 pub spec fn Ways.leads_back(self, costs: [Int], pose: PoseId, exit: Exit) -> Bool {
@@ -423,7 +378,6 @@ pub proof fn an_exit_leads_back(
     ways.are_exits(pose, exits)
   claim pose == start or any exit in exits { ways.leads_back(costs, pose, exit) }
 
-  cost_has_a_route(ways, start, costs, pose)
   prove every via: PoseId {
     every cost: u32 {
       if ways.is_step(pose, via, cost) and costs[via] + cost <= costs[pose] {
@@ -497,8 +451,6 @@ pub proof fn all_exits_are_tried(ways: Ways, costs: [Int], pose: PoseId, exits: 
     costs[pose] + max_move_cost < unreached
   require ways.are_exits(pose, exits), ways.are_tried(costs, costs[pose], exits, exits.size)
   claim ways.has_tried(costs, pose)
-
-  unfold ways.has_tried(costs, pose)
 }
 
 pub proof fn others_stay_tried(ways: Ways, costs: [Int], lowered: PoseId, cost: Int) {
@@ -507,9 +459,6 @@ pub proof fn others_stay_tried(ways: Ways, costs: [Int], lowered: PoseId, cost: 
     if pose != lowered and ways.has_tried(costs, pose) {
       ways.has_tried(costs.with_item_at(lowered, cost), pose)
     }
-  } by {
-    unfold ways.has_tried(costs, pose)
-    unfold ways.has_tried(costs.with_item_at(lowered, cost), pose)
   }
 }
 
@@ -534,7 +483,6 @@ pub proof fn finished_search_is_complete(
   claim costs[goal] <= budget and costs[goal] != unreached
 
   if goal == start { return }
-  unfold ways.is_within(start, goal, budget)
   prove every via: PoseId {
     every cost: u32 {
       if ways.is_step(via, goal, cost) and ways.is_within(start, via, budget - cost) {
@@ -543,6 +491,5 @@ pub proof fn finished_search_is_complete(
     }
   } by {
     finished_search_is_complete(ways, costs, start, via, budget - cost)
-    unfold ways.has_tried(costs, via)
   }
 }
