@@ -256,7 +256,7 @@ pub fn add_to(packed: [u8], edit set: [u64]) {
       bits.holds(set, n) == (bits.holds(old set, n) or is_among(packed, at, n))
     }
 
-    (word, mask) = read_byte(byte, edit position)
+    (word, mask) = read_byte(byte, edit position, set.size)
     bits.add_word(edit set, word, mask)
   }
 }
@@ -276,7 +276,7 @@ pub fn toggle_in(packed: [u8], edit set: [u64]) {
       bits.holds(set, n) == (bits.holds(old set, n) != is_among(packed, at, n))
     }
 
-    (word, mask) = read_byte(byte, edit position)
+    (word, mask) = read_byte(byte, edit position, set.size)
     bits.toggle_word(edit set, word, mask)
   }
 }
@@ -305,7 +305,7 @@ pub inline fn toggle_and_mark(packed: [u8], edit set: [u64], edit marks: [u8]) {
       bits.holds(set, n) == (bits.holds(old set, n) != is_among(packed, at, n))
     }
 
-    (word, mask) = read_byte(byte, edit position)
+    (word, mask) = read_byte(byte, edit position, set.size)
     bits.toggle_word(edit set, word, mask)
     marks[word] = 1
   }
@@ -313,10 +313,10 @@ pub inline fn toggle_and_mark(packed: [u8], edit set: [u64], edit marks: [u8]) {
 
 // Moves a reader past a byte. Returns the position of the word that has its run, and the run's
 // bits.
-inline fn read_byte(byte: u8, edit position: Int) -> (Int, u64) {
+inline fn read_byte(byte: u8, edit position: Int, word_count: Size) -> (Int, u64) {
   spec first = old position + gap_of(byte)
 
-  proved require position >= 0, first % 64 + length_of(byte) <= 64, first < 1 << 62
+  proved require position >= 0, first % 64 + length_of(byte) <= 64, first < 64 * word_count
   claim never panics
   claim position == first + length_of(byte) and result.0 == first / 64
   claim every n: Int {
@@ -327,6 +327,12 @@ inline fn read_byte(byte: u8, edit position: Int) -> (Int, u64) {
   step = steps[byte]
   position += step.span
   start = position - step.length
+
+  // Every caller in the package is proved not to get here, but a test's calls aren't.
+  if start >> 6 >= word_count {
+    panic("a packed set was made by `packed`, or passed `is_valid` when it was loaded")
+  }
+
   proof shifted_run(step.mask, step.length, start & 63)
   (start >> 6, step.mask <<% (start & 63))
 }

@@ -74,7 +74,7 @@ test "the highest move number is reached by the longest gaps" {
   packed = runs_of([u32.max_value() - 1]).packed()
   var found = List<(Int, u64)>(), position = 0
   for byte in packed {
-    (word, mask) = read_byte(byte, edit position)
+    (word, mask) = read_byte(byte, edit position, 1 << 26)
     expect word < 1 << 26
     if mask != 0 { found.push((word, mask)) }
   }
