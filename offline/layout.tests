@@ -55,3 +55,8 @@ test "more poses than a search could add up the costs of are refused" {
   huge = Layout { pose_count: network.max_pose_count - 1 }
   expect lay_out(small_arm(), small_grid(), stations, huge) fails :too_large
 }
+
+test "an arm that would swing through the table from below is refused" {
+  sunken = Arm.new(Point { z: -100.0 }, [joint(:y, Point { z: 200.0 })])
+  expect lay_out(sunken, small_grid(), [[-45.0], [45.0]], sparse) fails :station_collides(0)
+}
