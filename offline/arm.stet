@@ -6,6 +6,9 @@ import ./vectors { Segment, length, plus, times }
 // Ten turns either way. The work of checking a move grows with how far its joints turn.
 const max_angle = 3_600.0
 
+// Rounding shifts a joint by far less than this, in millimeters.
+pub const max_rounding = 1e-6
+
 pub type Axis = x | y | z
 
 // A joint that turns, and the link that it carries. Angles are in degrees, and a positive one turns

@@ -3,7 +3,7 @@
 // The arm has to stay inside the grid, since an obstacle outside it couldn't be reported.
 
 import ../runtime/grid { Grid, Point }
-import ./arm { Arm }
+import ./arm { Arm, max_rounding }
 import ./vectors { Segment, length }
 
 // A pose or a move may be refused if it comes closer than this to anything, in millimeters.
@@ -43,6 +43,9 @@ fn gap_to_edges(arm: Arm, grid: Grid, points: [Point]) -> F64 {
     if not is_mounted { gap = min(gap, points[i].z - joint.radius - near.z) }
     end_can_move = if i == 0 { joint.swing() > 0.0 } else { length(joint.link) > 0.0 }
     if end_can_move { is_mounted = false }
+
+    // A link that swung from under the table would cut through it.
+    if not is_mounted and points[i].z < near.z - max_rounding { return points[i].z - near.z }
     if not is_mounted { gap = min(gap, points[i + 1].z - joint.radius - near.z) }
   }
 
