@@ -21,6 +21,13 @@ test "a turntable may be wider than it's tall" {
   expect not is_pose_clear(arm, small_grid(), [0.0, 90.0])
 }
 
+test "a wide turntable may stand on a fixed plate" {
+  plate = arm.Joint { ..joint(:z, Point { z: 10.0 }, 60.0), low: 0.0, high: 0.0 }
+  turntable = joint(:z, Point { z: 20.0 }, 50.0)
+  arm = Arm.new(Point {}, [plate, turntable, joint(:y, Point { z: 100.0 })])
+  expect is_pose_clear(arm, small_grid(), [0.0, 0.0, 0.0])
+}
+
 test "the arm may not leave the grid on any side" {
   narrow = Grid.new(Point { x: -200.0, y: -200.0 }, 20.0, 20, 20, 13)
   expect is_pose_clear(small_arm(), narrow, [45.0, 90.0, 0.0])
