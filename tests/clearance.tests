@@ -66,6 +66,15 @@ fn room(arm: Arm, still_count: Int, points: [Point]) -> F64 {
   gaps.min() else panic("an arm has a link")
 }
 
+fn is_accepted(arm: Arm, stations: [List<F64>]) -> Bool {
+  _ = armindex.lay_out(arm, cramped_grid(), stations, Layout { pose_count: 0 }) catch e {
+    expect e is :station_collides(_) | :station_cut_off(_)
+    return false
+  }
+
+  true
+}
+
 test "no move that's laid out hits the table or the arm, or leaves the grid" (seed: u32) {
   var rng = random.new(seed)
   for _ in 0..4 {
@@ -82,11 +91,14 @@ test "no move that's laid out hits the table or the arm, or leaves the grid" (se
   }
 }
 
-fn is_accepted(arm: Arm, stations: [List<F64>]) -> Bool {
-  _ = armindex.lay_out(arm, cramped_grid(), stations, Layout { pose_count: 0 }) catch e {
-    expect e is :station_collides(_) | :station_cut_off(_)
-    return false
+test "a station is accepted exactly when it has half a millimeter of room" (seed: u32) {
+  var rng = random.new(seed)
+  for _ in 0..10 {
+    arm = mounted_arm(edit rng)
+    still_count = count_still_points(arm, edit rng)
+    for _ in 0..5 {
+      pose = random_pose(arm, edit rng)
+      expect is_accepted(arm, [pose]) == (room(arm, still_count, arm.points(pose)) >= 0.5)
+    }
   }
-
-  true
 }
