@@ -23,7 +23,7 @@
 - If several routes are the cheapest, the same roadmap and blocked moves always give the same one, whatever was asked before. It's the one that tests/plain_search.tests finds.
 - A sweep errs on the safe side. It may include a cell that the arm only comes near, but none whose center stays 1.12 cells away.
 - A link is a rod with rounded ends. Anything that the arm carries has to fit within its last link.
-- Rule 5 has two exceptions. A link's end that never moves is part of the mount, and may rest on the table. The mount may come up through the table, but a link that moves can't start under it. And two links aren't checked against each other if they meet at a joint, or if the links between them are at most 0.5 mm longer than their two radii together, so the joints' limits have to keep those apart.
+- Rule 5 has two exceptions. The mount may rest on the table, and so may the end of the link that pivots on it. The mount is the links before the first whose end can move, such as a turntable, or a plate whose joint has equal limits. It may come up through the table, but a link that moves can't start under it. And two links aren't checked against each other if they meet at a joint, or if the links between them are at most 0.5 mm longer than their two radii together, so the joints' limits have to keep those apart.
 - A pose or a move that comes within 0.5 mm of the table, the grid's edges or the arm itself may be left out. A station that does is refused.
 - Laying out fails if a station can't be joined to the others on an empty table, or if fewer than one pose in 10,000 is clear. Other poses may be cut off.
 - Joints turn, and don't slide or wrap around. Their limits are within ten turns of 0, lengths are at most a kilometer, and a cell is at least a micrometer, so that checking a move ends and rounding stays small.

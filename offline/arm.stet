@@ -1,7 +1,7 @@
 // A jointed arm: where its links are in a pose, and how far and how fast they move.
 
 import ../runtime/grid { Point, is_in_range, max_length }
-import ./vectors { Segment, length, plus, times }
+import ./vectors { Segment, distance, length, plus, times }
 
 // Ten turns either way. The work of checking a move grows with how far its joints turn.
 const max_angle = 3_600.0
@@ -42,7 +42,14 @@ ArmError is Shown {
 }
 
 // The first joint is at the base.
-pub type Arm { pub readonly base: Point, pub readonly joints: List<Joint> }
+pub type Arm {
+  pub readonly base: Point,
+  pub readonly joints: List<Joint>,
+  // How many links, from the base on, have no end that can move. They make up the arm's mount.
+  internal readonly mount_links: Size,
+}
+
+Arm is Equal
 
 pub fn Arm.new(base: Point, joints: [Joint]) -> Arm fails ArmError {
   if joints.is_empty() { fail :no_joints }
@@ -57,7 +64,25 @@ pub fn Arm.new(base: Point, joints: [Joint]) -> Arm fails ArmError {
     if not (is_in_range(joint.link) and 0.0 <= joint.radius <= max_length) { fail :bad_link(i) }
   }
 
-  Arm { base, joints: copy joints }
+  var arm = Arm { base, joints: copy joints, mount_links: joints.size }
+  for joint in 0..joints.size {
+    if arm.first_link_moved_by(joint) is some(link) { arm.mount_links = min(arm.mount_links, link) }
+  }
+
+  arm
+}
+
+// Turns just one joint, by up to half a turn, and returns the first link whose end has moved.
+fn Arm.first_link_moved_by(self, joint: Size) -> Size? {
+  var pose = @joints.map(each => each.low)
+  before = @points(pose)
+  pose[joint] = min(pose[joint] + 180.0, @joints[joint].high)
+  after = @points(pose)
+  for link in joint..@joints.size {
+    if distance(before[link + 1], after[link + 1]) > max_rounding { return link }
+  }
+
+  none
 }
 
 // Whether a pose has an angle for each joint, within that joint's limits.

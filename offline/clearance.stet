@@ -33,20 +33,18 @@ fn smallest_gap(arm: Arm, grid: Grid, points: [Point]) -> F64 {
 fn gap_to_edges(arm: Arm, grid: Grid, points: [Point]) -> F64 {
   near = grid.corner
   far = grid.far_corner()
-  var gap = F64.infinity(), is_mounted = true
+  var gap = F64.infinity()
   for i, joint in arm.joints {
     (low, high) = Segment { from: points[i], to: points[i + 1] }.bounds(joint.radius)
     gap = min(gap, min(min(low.x - near.x, low.y - near.y), far.z - high.z))
     gap = min(gap, min(far.x - high.x, far.y - high.y))
 
-    // A link's end that never moves is part of the arm's mount, and so may rest on the table.
-    if not is_mounted { gap = min(gap, points[i].z - joint.radius - near.z) }
-    end_can_move = if i == 0 { joint.swing() > 0.0 } else { length(joint.link) > 0.0 }
-    if end_can_move { is_mounted = false }
-
-    // A link that swung from under the table would cut through it.
-    if not is_mounted and points[i].z < near.z - max_rounding { return points[i].z - near.z }
-    if not is_mounted { gap = min(gap, points[i + 1].z - joint.radius - near.z) }
+    // The mount may rest on the table, and so may the end of the link that pivots on it. But a link
+    // that swung from under the table would cut through it.
+    if i < arm.mount_links { continue }
+    if points[i].z < near.z - max_rounding { return points[i].z - near.z }
+    if i > arm.mount_links { gap = min(gap, points[i].z - joint.radius - near.z) }
+    gap = min(gap, points[i + 1].z - joint.radius - near.z)
   }
 
   gap
