@@ -62,6 +62,18 @@ test "a route that the caller keeps isn't changed by replanning" {
   expect first.cost == 10 and first.poses() == [0, 2]
 }
 
+test "planning carries on after a smaller roadmap's route is stored over the one that was lent" {
+  lone_pose = Roadmap.record(Grid.new(Point {}, 1.0, 1, 1, 1), [[0.0]], [], _ => [])
+  var planner = triangle(), other = Planner.new(lone_pose, 0)
+  edit lent = planner.route(0, 2) else panic("nothing is blocked")
+  edit smaller = other.route(0, 0) else panic("no move is needed")
+  swap(edit lent, edit smaller)
+
+  planner.place(0, [0])
+  detour = planner.route(0, 2) else panic("cell 2 is free")
+  expect detour.cost == 15 and detour.poses() == [0, 1, 2] and detour.moves() == [1, 2]
+}
+
 test "a number that's out of range is refused, and changes nothing" {
   var planner = triangle()
   planner.place(0, [0])
