@@ -55,7 +55,6 @@ pub fn Planner.route(edit self, from: PoseId, to: PoseId) -> edit Route? fails P
 
 // A function that lends a place can't have claims, so this one makes them of a call of `route`.
 pub fn route_is_best(edit planner: Planner, from: PoseId, to: PoseId) -> Route? fails PlanError {
-  require planner.has_room_for_routes()
   claim never panics
   claim terminates
   claim fails == (max(from, to) >= planner.map.pose_count())
