@@ -39,7 +39,7 @@ Between one pose and the next, drive the joints so that they start and stop toge
 | `Planner.new(map, obstacle_count, cache_size)` | Sets aside all the memory for planning. `cache_size` is optional, and trades speed for memory. |
 | `planner.place(obstacle, cells)` | Puts an obstacle down, or moves it. A sensor's whole frame can be one obstacle. |
 | `planner.remove(obstacle)` | Takes it away. |
-| `planner.route(from, to)` | Returns the cheapest route, or none. It's lent by the planner, and is copied if you keep it while you replan. Don't store another route over it. |
+| `planner.route(from, to)` | Returns the cheapest route, or none. It's lent by the planner, and is copied if you keep it while you replan. |
 | `planner.is_blocked(move)` | Says whether a move is blocked, as for the rest of a route that's under way. |
 | `grid.cell(column, row, layer)`, `grid.cells_in_box(low, high)` | Help you to name occupied cells. The second allocates its list. |
 
@@ -84,7 +84,7 @@ Roadmaps (runtime/roadmap.stet and roadmap_file.stet):
 - What `to_bytes` wrote always loads, with the same grid, poses, moves and index. Bytes whose CRC-32 is wrong are refused.
 
 Running:
-- `from_bytes`, on any bytes, and `Planner.new`, `place`, `remove` and `route` never panic and always come to an end, unless memory runs out. The one exception is that `route` panics if you've overwritten the route that it lent with one from a smaller roadmap. Nothing is proved about how long they take.
+- `from_bytes`, on any bytes, and `Planner.new`, `place`, `remove` and `route` never panic and always come to an end, unless memory runs out. Nothing is proved about how long they take.
 - `place`, `remove` and the search behind `route` never allocate.
 
 ## What's only tested
@@ -92,6 +92,7 @@ Running:
 - The moves that are laid out stay within the joints' limits, and clear of the table, the grid's edges and the arm itself, and each costs its slowest joint's time.
 - `record` and `lay_out` accept valid input, and keep the angles that they were given.
 - Which of several cheapest routes is chosen. This is compared with a plain Dijkstra from both ends, in small networks.
+- `route` allocates nothing outside its search, unless you've written over the route that it lent.
 - `blocked_count` counts the blocked moves, and `grid.cell` and `grid.cells_in_box` name the right cells.
 - A saved roadmap that has been changed, shortened or lengthened is refused. A CRC-32 can miss damage, and then the roadmap is still safe to plan with, but isn't the one that was saved.
 

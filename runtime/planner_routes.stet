@@ -49,6 +49,11 @@ spec fn Planner.ways(self) -> Ways {
 // Returns the cheapest route that uses no blocked move, or none if there isn't one. The route is
 // lent from the planner's own memory.
 pub fn Planner.route(edit self, from: PoseId, to: PoseId) -> edit Route? fails PlanError {
+  for pose in [from, to] {
+    if pose >= @map.pose_count() { fail :no_such_pose(pose) }
+  }
+
+  if not @has_room_for_routes() { @search.found = routes.with_room_for(@map.pose_count()) }
   if not @find_route(from, to) { return none }
   @search.found
 }
@@ -62,7 +67,7 @@ pub fn route_is_best(edit planner: Planner, from: PoseId, to: PoseId) -> Route? 
 
   // Asking leaves the roadmap, the obstacles and the blocked moves alone.
   claim identical(planner, Planner { ..old planner, search: planner.search })
-  claim planner.has_room_for_routes()
+  claim if succeeds { planner.has_room_for_routes() }
 
   planner.route(from, to)
 }
@@ -72,21 +77,13 @@ fn Planner.has_room_for_routes(self) -> Bool {
   routes.has_room_for(@search.found, @map.pose_count())
 }
 
-fn Planner.find_route(edit self, from: PoseId, to: PoseId) -> Bool fails PlanError {
-  require @has_room_for_routes()
+fn Planner.find_route(edit self, from: PoseId, to: PoseId) -> Bool {
+  require @has_room_for_routes(), max(from, to) < @map.pose_count()
   claim never allocates
   claim never panics
   claim terminates
-  claim fails == (max(from, to) >= @map.pose_count())
-  claim if fails { identical(self, old self) }
   claim identical(self, Planner { ..old self, search: @search }) and @has_room_for_routes()
-  claim if succeeds {
-    @is_best(from, to, if result { @search.found } else { none })
-  }
-
-  for pose in [from, to] {
-    if pose >= @map.pose_count() { fail :no_such_pose(pose) }
-  }
+  claim @is_best(from, to, if result { @search.found } else { none })
 
   is_found = @search.find(@map.network, @obstacles.blocks.all, from, to)
   proof search_gives_the_best(self, from, to, if is_found { @search.found } else { none })

@@ -2,6 +2,7 @@
 
 import armindex { Cell, Grid, Move, Planner, Point, Roadmap }
 import random
+import sim
 import ./plain { PlainMove }
 
 // There are two ways from pose 0 to pose 2. Move 0 goes straight there through cells 0 and 1. Moves
@@ -72,6 +73,11 @@ test "planning carries on after a smaller roadmap's route is stored over the one
   planner.place(0, [0])
   detour = planner.route(0, 2) else panic("cell 2 is free")
   expect detour.cost == 15 and detour.poses() == [0, 1, 2] and detour.moves() == [1, 2]
+}
+
+test "asking for a route and reading it allocates nothing" {
+  var planner = triangle(), cost: Int? = none
+  expect sim.bytes_allocated(() => cost = planner.route(0, 2)?.cost) == 0 and cost == 10
 }
 
 test "a number that's out of range is refused, and changes nothing" {
