@@ -2,6 +2,7 @@
 // time is the best of several, and is compared with another from the same machine.
 
 import armindex { Cell, Grid, Planner, Point }
+import random
 import ../bench/club { five_joint_arm }
 
 // How many times longer than its yardstick a placing may take.
@@ -43,4 +44,11 @@ fn main() {
   var planner = Planner.new(armindex.lay_out(five_joint_arm(), grid, []), 1)
   box = grid.cells_in_box(Point { x: 150.0, y: -100.0 }, Point { x: 350.0, y: 100.0, z: 200.0 })
   check_repeats(edit planner, box.filter(cell => cell % 3 == 0), 640 * 480)
+
+  // The planner has one way for small obstacles and another for large ones.
+  var rng = random.new(1)
+  for share in [0.4, 0.3, 0.2, 0.03, 0.003] {
+    cells = List.filled_by(grid.cell_count, cell => u32(cell)).filter(_ => rng.chance(share))
+    for pixel_count in [160 * 120, 640 * 480] { check_repeats(edit planner, cells, pixel_count) }
+  }
 }
