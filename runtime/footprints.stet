@@ -96,6 +96,12 @@ pub fn Footprints.cells_of(self, obstacle: Size) -> [u64] { @by_obstacle[obstacl
 
 pub fn Footprints.given_cells(self) -> [Word] { @given.room[..@given.count] }
 
+pub fn Footprints.given_count(self) -> Int {
+  claim never panics
+
+  @given_cells().sum(word => word.bits().count_ones())
+}
+
 // Puts an obstacle in other cells, and gives it those that no other obstacle owns. After this,
 // `take_over` has to be called for each of the others.
 pub simd fn Footprints.move(edit self, obstacle: Size, cells: [Cell]) {

@@ -330,33 +330,16 @@ pub fn Index.add_moves(self, cells: [Cell], edit moves: [u64], edit scratch: Scr
   bits.add_each(edit scratch.cells, cells)
   spec given = scratch.cells
 
-  for done, cell in cells {
+  // Going through the grid gives each cell one turn, however often it's listed.
+  for cell in 0..u32(@cell_count()) {
     invariant every move: Int {
-      if bits.holds(old moves, move) { bits.holds(moves, move) }
+      bits.holds(moves, move)
+        == (bits.holds(old moves, move) or @sweeps_one_before(move, given, cell))
     }
 
-    invariant every move: Int {
-      if bits.holds(moves, move) {
-        bits.holds(old moves, move) or @sweeps_one_before(move, given, @cell_count())
-      }
+    if bits.has(scratch.cells, cell) {
+      @add_chain(cell, scratch.cells, edit moves, edit scratch.moves)
     }
-
-    // A move that a cell's turn left out sweeps a lower one of the cells.
-    invariant every i in 0..done {
-      every move: Int {
-        if @sweeps(move, cells[i]) {
-          bits.holds(moves, move) or @sweeps_one_before(move, given, cells[i])
-        }
-      }
-    }
-
-    @add_chain(cell, scratch.cells, edit moves, edit scratch.moves)
-  }
-
-  prove every move: Int {
-    if @sweeps_one_before(move, given, @cell_count()) { bits.holds(moves, move) }
-  } by {
-    first_cell_adds_it(self, cells, given, moves, move, @cell_count())
   }
 
   bits.clear_each(edit scratch.cells, cells)
@@ -365,32 +348,6 @@ pub fn Index.add_moves(self, cells: [Cell], edit moves: [u64], edit scratch: Scr
 // Whether a move sweeps one of a set's cells that's below some number.
 spec fn Index.sweeps_one_before(self, move: Int, cells: [u64], end: Int) -> Bool {
   any cell in 0..end { bits.holds(cells, cell) and @sweeps(move, cell) }
-}
-
-proof fn first_cell_adds_it(
-  index: Index,
-  cells: [Cell],
-  given: [u64],
-  moves: [u64],
-  move: Int,
-  end: Int,
-) {
-  require 0 <= end <= index.cell_count(),
-    every cell: Cell {
-      if bits.holds(given, cell) { cells.has(cell) }
-    }
-
-  require every cell in cells {
-    if index.sweeps(move, cell) {
-      bits.holds(moves, move) or index.sweeps_one_before(move, given, cell)
-    }
-  }
-
-  claim if index.sweeps_one_before(move, given, end) { bits.holds(moves, move) }
-
-  if end > 0 {
-    first_cell_adds_it(index, cells, given, moves, move, end - 1)
-  }
 }
 
 // Adds the moves that differ between a given cell and the next given one on its chain.

@@ -86,7 +86,7 @@ pub fn Obstacles.move(edit self, index: Index, obstacle: Size, cells: [Cell]) {
 
   @footprints.move(obstacle, cells)
   spec shape = @footprints.shape(obstacle)
-  if cells.size > index.cell_count() / 4 {
+  if @footprints.given_count() > index.cell_count() / 4 {
     // So many cells would push everything else out of the cache.
     index.add_moves(cells, edit @moves_found, edit @scratch)
     prove every cell in cells { @footprints.occupies(obstacle, cell) }
