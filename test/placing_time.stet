@@ -1,18 +1,19 @@
 // Checks that the time to place an obstacle stays in proportion to the work that it calls for. Each
 // time is the best of several, and is compared with another from the same machine.
 
-import armindex { Cell, Grid, Planner, Point }
+import armindex { Cell, Grid, Layout, Planner, Point, Roadmap }
 import random
 import ../bench/club { five_joint_arm }
 
 // How many times longer than its yardstick a placing may take.
 const slack = 10
+const tries = 5
 
 data TooSlow { what: Text, time: Duration, yardstick: Duration }
 
 fn best_time<E>(work: fn() fails E) -> Duration fails E {
   var best = 24h
-  for _ in 0..5 {
+  for _ in 0..tries {
     start = Clock.monotonic()
     work()
     best = min(best, Clock.monotonic() - start)
@@ -24,6 +25,15 @@ fn best_time<E>(work: fn() fails E) -> Duration fails E {
 fn compare(what: Str, time: Duration, yardstick: Duration) {
   Console.print("{what}: {time}, against {yardstick}")
   if time > yardstick * slack { fail TooSlow { what, time, yardstick } }
+}
+
+fn table_grid(cell_size: Int) -> Grid {
+  (across, up) = (1_040 / cell_size, 640 / cell_size)
+  Grid.new(Point { x: -520.0, y: -520.0 }, F64(cell_size), across, across, up)
+}
+
+fn box_in(grid: Grid) -> List<Cell> {
+  grid.cells_in_box(Point { x: 150.0, y: -100.0 }, Point { x: 350.0, y: 100.0, z: 200.0 })
 }
 
 // A camera has many pixels in each cell, and all but the first should only have to be read.
@@ -39,11 +49,10 @@ fn check_repeats(edit planner: Planner, cells: [Cell], pixel_count: Size) {
   compare("{pixel_count} pixels in {hits.count(n => n > 0)} cells", repeated, once + reading * 3)
 }
 
-fn main() {
-  grid = Grid.new(Point { x: -520.0, y: -520.0 }, 40.0, 26, 26, 16)
+fn check_camera_frames() {
+  grid = table_grid(40)
   var planner = Planner.new(armindex.lay_out(five_joint_arm(), grid, []), 1)
-  box = grid.cells_in_box(Point { x: 150.0, y: -100.0 }, Point { x: 350.0, y: 100.0, z: 200.0 })
-  check_repeats(edit planner, box.filter(cell => cell % 3 == 0), 640 * 480)
+  check_repeats(edit planner, box_in(grid).filter(cell => cell % 3 == 0), 640 * 480)
 
   // The planner has one way for small obstacles and another for large ones.
   var rng = random.new(1)
@@ -51,4 +60,25 @@ fn main() {
     cells = List.filled_by(grid.cell_count, cell => u32(cell)).filter(_ => rng.chance(share))
     for pixel_count in [160 * 120, 640 * 480] { check_repeats(edit planner, cells, pixel_count) }
   }
+}
+
+// The time to place a box in cells that haven't been unpacked yet.
+fn first_placing(map: Roadmap, cache_size: Size?) -> Duration {
+  box = box_in(map.grid)
+  var planners = List.filled_by(tries, _ => Planner.new(map, 1, cache_size)), next = 0
+  best_time(() => {
+    planners[next].place(0, box)
+    next += 1
+  })
+}
+
+// At worst, a small cache should only mean that every placing unpacks its cells again.
+fn check_small_caches() {
+  map = armindex.lay_out(five_joint_arm(), table_grid(10), [], Layout { pose_count: 200 })
+  compare("a cache of 0 bytes", first_placing(map, 0), first_placing(map, none))
+}
+
+fn main() {
+  check_camera_frames()
+  check_small_caches()
 }
