@@ -74,8 +74,13 @@ fn first_placing(map: Roadmap, cache_size: Size?) -> Duration {
 
 // At worst, a small cache should only mean that every placing unpacks its cells again.
 fn check_small_caches() {
-  map = armindex.lay_out(five_joint_arm(), table_grid(10), [], Layout { pose_count: 200 })
-  compare("a cache of 0 bytes", first_placing(map, 0), first_placing(map, none))
+  for cell_size in [40, 20, 10] {
+    map = armindex.lay_out(five_joint_arm(), table_grid(cell_size), [], Layout { pose_count: 200 })
+    unpacking = first_placing(map, none)
+    for bytes in [100_000, 10_000, 2_000, 0] {
+      compare("{bytes} bytes for cells of {cell_size} mm", first_placing(map, bytes), unpacking)
+    }
+  }
 }
 
 fn main() {
