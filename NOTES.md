@@ -29,6 +29,6 @@
 - Joints turn, and don't slide or wrap around. Their limits are within ten turns of 0, lengths are at most a kilometer, and a cell is at least a micrometer, so that checking a move ends and rounding stays small.
 - The count of cells, each cost, and the index's size in bytes have to fit in 32 bits. There may be 2^29 poses and 2^32 - 2 moves, so that nothing in a search can overflow.
 - The part of a box that's outside the grid is ignored, since a laid-out arm never goes there.
-- A planner's `cache_size` never changes an answer. One that's too small for a single cell is raised, and a full cache is emptied and starts again.
+- A planner's `cache_size` never changes an answer. It's raised if need be, to what one cell could take plus a byte for each cell of the grid, and a full cache is emptied and starts again. It doesn't count the cache's table, of 28 bytes for each cell.
 - Rule 7 has one exception. If you store a smaller roadmap's route over the one that `route` lent, its next call allocates the memory that you took away.
 - Removing an obstacle that isn't on the table does nothing.

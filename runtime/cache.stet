@@ -77,7 +77,11 @@ pub fn Cache.new(grid: Grid, index: Index, byte_size: Size) -> Cache {
   claim result.agrees_with(index)
 
   word_count = bits.words_for(index.move_count)
-  capacity = max(byte_size / bundle_bytes, 1 + lists_per_cell * bundles.most_for(word_count))
+
+  // Emptying the cache takes time for each cell of the grid, so it has to be able to store a byte
+  // for each before that happens again.
+  least = 1 + lists_per_cell * bundles.most_for(word_count) + grid.cell_count / bundle_bytes
+  capacity = max(byte_size / bundle_bytes, least)
   Cache {
     inward: Inward.new(grid, index),
     lists: Lists.new(grid.cell_count, word_count, min(capacity, 1 << 31)),
