@@ -46,7 +46,7 @@ Between one pose and the next, drive the joints so that they start and stop toge
 The grid's floor is the tabletop, and the arm is kept inside the grid. NOTES.md has the finer rules.
 
 ## How it works
-Moves are numbered so that similar ones are neighbors (offline/order.stet). Each cell stores its moves as runs, most of which take one byte (runtime/runs.stet), or as the difference from a neighboring cell if that's shorter (runtime/index.stet). Nothing in runtime/ imports the arm's geometry, which is in offline/.
+Moves are numbered so that similar ones are neighbors (offline/order.stet). Each cell stores its moves as runs, most of which take one byte (runtime/runs.stet), or as the difference from a neighboring cell if that's shorter (runtime/index.stet). The arm's geometry is in offline/, and a line in package.stet stops anything in runtime/ from calling it.
 
 The first time that an obstacle is in a cell, the planner unpacks it, and keeps the few moves that its neighbors lack (runtime/cache.stet and unpacker.stet). A cell that several obstacles share is looked up for only one of them, and another takes it over when that one leaves (runtime/footprints.stet). Each obstacle keeps a bit for every move, and a move is blocked if any of them has its bit set (runtime/blocks.stet). runtime/obstacles.stet puts these together, and says why no move is missed.
 
@@ -96,6 +96,6 @@ Running:
 - `blocked_count` counts the blocked moves, and `grid.cell` and `grid.cells_in_box` name the right cells.
 - A saved roadmap that has been changed, shortened or lengthened is refused. A CRC-32 can miss damage, and then the roadmap is still safe to plan with, but isn't the one that was saved.
 
-Blocked moves and routes are also compared with plain lists of cells and a plain search, in random networks and at real size, in case a claim says the wrong thing. That replanning computes no geometry rests on what runtime/ imports, which nothing checks.
+Blocked moves and routes are also compared with plain lists of cells and a plain search, in random networks and at real size, in case a claim says the wrong thing.
 
 Indexes and sums that aren't proved safe, as in laying out and recording, are checked at run time. Asking `is_blocked`, `map.pose`, `grid.center` or `grid.coordinates` about a number that's out of range is a panic, as is giving `arm.points` the wrong number of angles.
