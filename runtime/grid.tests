@@ -1,4 +1,11 @@
+import random
+
 fn small_grid() -> Grid { Grid.new(Point { x: -20.0, y: -10.0 }, 10.0, 4, 3, 2) }
+
+fn whole_point(edit rng: random.Rng, low: Int, high: Int) -> Point {
+  at = List.filled_by(3, _ => F64(low + rng.below(high - low)))
+  Point { x: at[0], y: at[1], z: at[2] }
+}
 
 test "cells are numbered along x, then y, then z" {
   grid = small_grid()
@@ -25,8 +32,43 @@ test "a box is cut off at the edges of the grid" {
   expect grid.cells_in_box(Point { z: -9.0 }, Point { z: -1.0 }) == []
 }
 
+// All the lengths are whole, so there's no rounding, and a box often ends on a cell's face.
+test "in any grid, cells are where they're said to be, and a box has just those it meets" (
+  seed: u32,
+) {
+  var rng = random.new(seed)
+  (corner, size) = (whole_point(edit rng, -5, 5), F64(1 + rng.below(4)))
+  grid = Grid.new(corner, size, 1 + rng.below(6), 1 + rng.below(6), 1 + rng.below(6))
+  (low, sides) = (whole_point(edit rng, -8, 8), whole_point(edit rng, 0, 16))
+  high = Point { x: low.x + sides.x, y: low.y + sides.y, z: low.z + sides.z }
+
+  var met = List<Cell>(), cell = u32(0)
+  for layer in 0..grid.layers {
+    for row in 0..grid.rows {
+      for column in 0..grid.columns {
+        x = corner.x + F64(column) * size
+        y = corner.y + F64(row) * size
+        z = corner.z + F64(layer) * size
+        expect grid.cell(column, row, layer) == cell
+        expect grid.coordinates(cell) == (column, row, layer)
+        expect grid.center(cell)
+          == Point { x: x + size / 2.0, y: y + size / 2.0, z: z + size / 2.0 }
+        is_reached = x <= high.x and y <= high.y and z <= high.z
+        if is_reached and low.x < x + size and low.y < y + size and low.z < z + size {
+          met.push(cell)
+        }
+
+        cell += 1
+      }
+    }
+  }
+
+  expect grid.cells_in_box(low, high) == met
+}
+
 test "a box that's inside out, or isn't made of numbers, is refused" {
-  expect small_grid().cells_in_box(Point { y: 5.0 }, Point {}) fails :bad_box
+  low = each(Point { x: 5.0 }, Point { y: 5.0 }, Point { z: 5.0 })
+  expect small_grid().cells_in_box(low, Point {}) fails :bad_box
   expect small_grid().cells_in_box(Point {}, Point { z: F64.nan() }) fails :bad_box
 }
 
