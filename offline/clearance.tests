@@ -47,6 +47,20 @@ test "a move between clear poses is refused if it hits something on the way" {
   expect not is_move_clear(small_arm(), narrow, [45.0, 90.0, 0.0], [-45.0, 90.0, 0.0])
 }
 
+// The move's length is varied so that the moment falls at every place between two of its steps.
+test "a move is refused if a needle only flicks through the arm's own column" {
+  arm = Arm.new(Point {}, [
+    joint(:z, Point { z: 100.0 }, 0.0),
+    joint(:z, Point { x: 50.0 }, 0.0),
+    joint(:z, Point { x: -51.0, z: -20.0 }, 0.0),
+  ])
+
+  expect is_move_clear(arm, small_grid(), [0.0, 0.0, 5.0], [0.0, 0.0, 60.0])
+  for start in 5..60 {
+    expect not is_move_clear(arm, small_grid(), [0.0, 0.0, F64(-start)], [0.0, 0.0, 60.0])
+  }
+}
+
 test "a move is clear exactly when a close look finds nothing in the way" (seed: u32) {
   var rng = random.new(seed)
   arm = random_arm(edit rng)

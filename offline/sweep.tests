@@ -18,7 +18,7 @@ test "a needle's quarter turn sweeps a quarter of a disk" {
 
 test "no point of the arm is ever in a cell that the sweep leaves out" (seed: u32) {
   var rng = random.new(seed)
-  arm = random_arm(edit rng)
+  arm = random_arm(edit rng, max_joints: each(4, 8))
   grid = small_grid()
   (from, to) = (random_pose(arm, edit rng), random_pose(arm, edit rng))
   swept = Set.of(swept_cells(arm, grid, from, to))

@@ -76,6 +76,10 @@ fn main() {
       if not is_blocked { open_moves.push(moves[id]) }
     }
 
+    if planner.blocked_count() != moves.size - open_moves.size {
+      fail Mismatch { frame, what: "the count of blocked moves" }
+    }
+
     costs = plain_costs(built.pose_count(), open_moves)
     for to in 0..built.pose_count() by 25 {
       if planner.route(0, to)?.cost != costs[to] { fail Mismatch { frame, what: "pose {to}" } }

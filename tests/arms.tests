@@ -21,8 +21,8 @@ pub fn small_arm() -> Arm {
 pub fn small_grid() -> Grid { Grid.new(Point { x: -240.0, y: -240.0 }, 40.0, 12, 12, 7) }
 
 // Its axes and links point every which way, and some links have no length or no thickness.
-pub fn random_arm(edit rng: random.Rng) -> Arm {
-  joints = List.filled_by(1 + rng.below(4), _ => {
+pub fn random_arm(edit rng: random.Rng, max_joints: Size = 4) -> Arm {
+  joints = List.filled_by(1 + rng.below(max_joints), _ => {
     size = if rng.chance(0.15) { 0.0 } else { 120.0 }
     link = Point {
       x: size * (rng.float() - 0.5),
