@@ -106,3 +106,18 @@ test "counts that the bytes can't hold are refused, before memory is set aside f
   body.store_le32(60, each(u32(70), u32.max_value()))
   expect Roadmap.from_bytes(with_checksum(body)) fails :damaged
 }
+
+test "a chain of differences that's longer than any max_chain allows is refused" {
+  // Every cell has the same moves, so each is stored as one byte that refers to the one before.
+  grid = Grid.new(Point {}, 1.0, 257, 1, 1)
+  moves = [Move { from: 0, to: 1, cost: 1 }]
+  all = List.filled_by(257, cell => u32(cell))
+  bytes = Roadmap.record(grid, [[0.0], [1.0]], moves, _ => all, max_chain: 255).to_bytes()
+  expect Roadmap.from_bytes(bytes).to_bytes() == bytes
+
+  // The last cell had to be stored whole. This makes it the 256th difference instead.
+  var body = copy bytes[..bytes.size - 4]
+  expect body.last_items(4) == [1, 1, 0, 1]
+  body[body.size - 2] = 1
+  expect Roadmap.from_bytes(with_checksum(body)) fails :damaged
+}
