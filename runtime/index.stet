@@ -12,6 +12,9 @@ import ./runs { Runs }
 // The neighbors are all earlier cells, so a chain of differences always ends.
 type Base = no_base | previous_column | previous_row | previous_layer
 
+// The most that `pack` can be asked to allow. It bounds the work of looking up a cell.
+const longest_chain = u8.max_value()
+
 pub type Index {
   pub readonly move_count: u32,
   // How far back each Base's cell is, in the order of its cases.
@@ -29,6 +32,10 @@ pub type Index {
     is_entry(entry_in(@entries, @starts, cell), cell, @strides, @move_count)
   }
 
+  claim every cell in 0..@starts.size - 1 {
+    chain_from(cell, @entries, @starts, @strides) <= longest_chain
+  }
+
 spec fn entry_in(entries: [u8], starts: [u32], cell: Int) -> [u8] {
   if not (0 <= cell < starts.size - 1 and starts[cell] <= starts[cell + 1] <= entries.size) {
     return []
@@ -40,6 +47,15 @@ spec fn entry_in(entries: [u8], starts: [u32], cell: Int) -> [u8] {
 spec fn is_entry(entry: [u8], cell: Int, strides: [u32; 4], move_count: Int) -> Bool {
   entry.is_empty()
     or (entry[0] < 4 and strides[entry[0]] <= cell and runs.is_packed(entry[1..], move_count))
+}
+
+// How many differences a cell is away from one that's stored whole.
+spec fn chain_from(cell: Int, entries: [u8], starts: [u32], strides: [u32; 4]) -> Int {
+  decreases max(cell, 0)
+
+  entry = entry_in(entries, starts, cell)
+  if entry.is_empty() or entry[0] >= 4 or not (0 < strides[entry[0]] <= cell) { return 0 }
+  1 + chain_from(cell - strides[entry[0]], entries, starts, strides)
 }
 
 // Whether the index says that a move sweeps a cell. This is what its bytes mean.
