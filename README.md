@@ -82,6 +82,7 @@ Routes (runtime/planner_routes.stet):
 Roadmaps (runtime/roadmap.stet and roadmap_file.stet):
 - If `record` succeeds, each move's recorded sweep is exactly the cells that it was given. The proofs start there, and say nothing of whether those are the cells that the arm touches.
 - What `to_bytes` wrote always loads, with the same grid, poses, moves and index. Bytes whose CRC-32 is wrong are refused.
+- No cell is stored more than 255 differences away from a whole one, even in a roadmap that was loaded (runtime/index.stet).
 
 Running:
 - `from_bytes`, on any bytes, and `Planner.new`, `place`, `remove` and `route` never panic and always come to an end, unless memory runs out. Nothing is proved about how long they take.

@@ -53,9 +53,12 @@ spec fn is_entry(entry: [u8], cell: Int, strides: [u32; 4], move_count: Int) -> 
 spec fn chain_from(cell: Int, entries: [u8], starts: [u32], strides: [u32; 4]) -> Int {
   decreases max(cell, 0)
 
-  entry = entry_in(entries, starts, cell)
-  if entry.is_empty() or entry[0] >= 4 or not (0 < strides[entry[0]] <= cell) { return 0 }
-  1 + chain_from(cell - strides[entry[0]], entries, starts, strides)
+  stride = stride_in(entry_in(entries, starts, cell), strides)
+  if 0 < stride <= cell { 1 + chain_from(cell - stride, entries, starts, strides) } else { 0 }
+}
+
+spec fn stride_in(entry: [u8], strides: [u32; 4]) -> Int {
+  if entry.is_empty() or entry[0] >= 4 { 0 } else { strides[entry[0]] }
 }
 
 // Whether the index says that a move sweeps a cell. This is what its bytes mean.
@@ -119,7 +122,17 @@ pub fn Index.pack(grid: Grid, move_count: u32, moves_of_cell: [Runs], max_chain:
         and (starts[done] < starts[done + 1] or moves_of_cell[done].is_empty())
     }
 
+    invariant every each in 0..grid.cell_count {
+      is_counted(each, strides[Int(bases[each])], chain_lengths)
+        and (each < cell or bases[each] is :no_base)
+    }
+
     for base in Base.all {
+      invariant every each in 0..grid.cell_count {
+        is_counted(each, strides[Int(bases[each])], chain_lengths)
+          and (each <= cell or bases[each] is :no_base)
+      }
+
       neighbor = cell - strides[Int(base)]
       if size[Int(base)] >= size[Int(bases[cell])] or chain_lengths[neighbor] >= max_chain {
         continue
@@ -134,9 +147,38 @@ pub fn Index.pack(grid: Grid, move_count: u32, moves_of_cell: [Runs], max_chain:
 
   var entries = List.filled(starts[grid.cell_count], u8(0))
   write_entries(edit entries, starts, bases, strides, moves_of_cell, proof_only(move_count))
+  proof chains_are_counted(entries, starts, strides, chain_lengths, grid.cell_count)
   index = Index { move_count, strides, starts, entries }
   proof differences_add_up(index, moves_of_cell, grid.cell_count)
   index
+}
+
+// Whether a cell's chain is counted as longer than its base's, if it has one.
+spec fn is_counted(cell: Int, stride: Int, chain_lengths: [u8]) -> Bool {
+  require 0 <= cell < chain_lengths.size
+
+  if 0 < stride <= cell { chain_lengths[cell] > chain_lengths[cell - stride] }
+}
+
+proof fn chains_are_counted(
+  entries: [u8],
+  starts: [u32],
+  strides: [u32; 4],
+  chain_lengths: [u8],
+  count: Int,
+) {
+  require 0 <= count <= chain_lengths.size
+  require every cell in 0..count {
+    is_counted(cell, stride_in(entry_in(entries, starts, cell), strides), chain_lengths)
+  }
+
+  claim every cell in 0..count {
+    chain_from(cell, entries, starts, strides) <= chain_lengths[cell]
+  }
+
+  if count > 0 {
+    chains_are_counted(entries, starts, strides, chain_lengths, count - 1)
+  }
 }
 
 pub spec fn are_all_below(sets: [Runs], limit: Int) -> Bool {
@@ -167,6 +209,8 @@ spec fn is_entry_for(
   }
 }
 
+spec fn has_base(entry: [u8], base: Base) -> Bool { entry.is_empty() or entry[0] == Int(base) }
+
 fn write_entries(
   edit entries: [u8],
   starts: [u32],
@@ -176,6 +220,7 @@ fn write_entries(
   move_count: ProofOnly<u32>,
 ) {
   proved require starts.size == moves_of_cell.size + 1,
+    bases.size == moves_of_cell.size,
     strides[0] == 0,
     are_all_below(moves_of_cell, move_count)
   proved require every cell, moves in moves_of_cell {
@@ -185,6 +230,10 @@ fn write_entries(
 
   claim every cell in 0..moves_of_cell.size {
     is_entry_for(entry_in(entries, starts, cell), cell, strides, moves_of_cell, move_count)
+  }
+
+  claim every cell in 0..moves_of_cell.size {
+    has_base(entry_in(entries, starts, cell), bases[cell])
   }
 
   parallel.parts(edit entries, starts.map(start => Int(start)), (cell, edit entry) => {
@@ -197,6 +246,10 @@ fn write_entries(
         moves_of_cell,
         move_count,
       )
+    }
+
+    invariant every done in 0..cell {
+      has_base(entries[starts[done]..starts[done + 1]], bases[done])
     }
 
     write_entry(edit entry, cell, bases[cell], strides, moves_of_cell, move_count)
@@ -215,7 +268,7 @@ fn write_entry(
     strides[0] == 0,
     are_all_below(moves_of_cell, move_count)
   proved require entry.size > 0 or moves_of_cell[cell].is_empty()
-  claim is_entry_for(entry, cell, strides, moves_of_cell, move_count)
+  claim is_entry_for(entry, cell, strides, moves_of_cell, move_count) and has_base(entry, base)
 
   if entry.is_empty() { return }
   moves = moves_of_cell[cell]
@@ -258,7 +311,8 @@ pub spec fn Index.is_made_of(
   @is_for(grid) and @move_count == move_count and @starts == starts and @entries == entries
 }
 
-// Puts a saved index back together, or returns none if a lookup in it could go out of bounds.
+// Puts a saved index back together, or returns none if a lookup in it could go out of bounds or
+// follow too long a chain.
 pub fn Index.restore(grid: Grid, move_count: u32, take starts: List<u32>, entries: [u8]) -> Index? {
   require starts.size == grid.cell_count + 1
   claim never panics
@@ -274,11 +328,19 @@ pub fn Index.restore(grid: Grid, move_count: u32, take starts: List<u32>, entrie
   }
 
   strides = strides_of(grid)
+  var chain_lengths = List.filled(grid.cell_count, u8(0))
   for cell in 0..grid.cell_count {
+    invariant every each, length in chain_lengths {
+      length == if each < cell { chain_from(each, entries, starts, strides) } else { 0 }
+    }
+
     entry = entries[starts[cell]..starts[cell + 1]]
     base = entry.first() else continue
     stride = try strides.get(base)
     if stride > cell or not runs.is_valid(entry[1..], move_count) { return none }
+    if stride == 0 { continue }
+    if chain_lengths[cell - stride] == longest_chain { return none }
+    chain_lengths[cell] = chain_lengths[cell - stride] + 1
   }
 
   Index { move_count, strides, starts, entries: copy entries }
