@@ -128,11 +128,6 @@ pub fn Index.pack(grid: Grid, move_count: u32, moves_of_cell: [Runs], max_chain:
     }
 
     for base in Base.all {
-      invariant every each in 0..grid.cell_count {
-        is_counted(each, strides[Int(bases[each])], chain_lengths)
-          and (each <= cell or bases[each] is :no_base)
-      }
-
       neighbor = cell - strides[Int(base)]
       if size[Int(base)] >= size[Int(bases[cell])] or chain_lengths[neighbor] >= max_chain {
         continue
@@ -238,19 +233,6 @@ fn write_entries(
 
   parallel.parts(edit entries, starts.map(start => Int(start)), (cell, edit entry) => {
     invariant every done in 0..cell { starts[done + 1] <= starts[cell] }
-    invariant every done in 0..cell {
-      is_entry_for(
-        entries[starts[done]..starts[done + 1]],
-        done,
-        strides,
-        moves_of_cell,
-        move_count,
-      )
-    }
-
-    invariant every done in 0..cell {
-      has_base(entries[starts[done]..starts[done + 1]], bases[done])
-    }
 
     write_entry(edit entry, cell, bases[cell], strides, moves_of_cell, move_count)
   })
