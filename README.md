@@ -43,7 +43,7 @@ Between one pose and the next, drive the joints so that they start and stop toge
 | `planner.is_blocked(move)` | Says whether a move is blocked, as for the rest of a route that's under way. |
 | `grid.cell(column, row, layer)`, `grid.cells_in_box(low, high)` | Help you to name occupied cells. The second allocates its list. |
 
-The grid's floor is the tabletop, and the arm is kept inside the grid. NOTES.md has the finer rules.
+The grid's floor is the tabletop, and the arm is kept inside the grid. Two things are up to you: give the joints limits that keep nearby links out of each other, and have the first link that swings pivot at least its radius above the table. NOTES.md has the finer rules.
 
 ## How it works
 Moves are numbered so that similar ones are neighbors (offline/order.stet). Each cell stores its moves as runs, most of which take one byte (runtime/runs.stet), or as the difference from a neighboring cell if that's shorter (runtime/index.stet). The arm's geometry is in offline/, and a line in package.stet stops anything in runtime/ from calling it.
@@ -90,11 +90,12 @@ Running:
 
 ## What's only tested
 - A sweep has every cell that the arm touches. This is tried with random points of random arms. That `lay_out` gives each move its own sweep is tried in a roadmap of 5,000 poses.
-- The moves that are laid out stay within the joints' limits, and clear of the table, the grid's edges and the arm itself, and each costs its slowest joint's time.
+- The moves that are laid out stay within the joints' limits, and clear of the table, the grid's edges and the arm itself, and each costs its slowest joint's time. NOTES.md has two exceptions.
 - `record` and `lay_out` accept valid input, and keep the angles that they were given.
 - Which of several cheapest routes is chosen. This is compared with a plain Dijkstra from both ends, in small networks.
 - `route` allocates nothing outside its search, unless you've written over the route that it lent.
 - `blocked_count` counts the blocked moves, and `grid.cell` and `grid.cells_in_box` name the right cells.
+- Neither repeated cells nor a small `cache_size` makes `place` slow out of proportion. test/placing_time.stet times both.
 - A saved roadmap that has been changed, shortened or lengthened is refused. A CRC-32 can miss damage, and then the roadmap is still safe to plan with, but isn't the one that was saved.
 
 Blocked moves and routes are also compared with plain lists of cells and a plain search, in random networks and at real size, in case a claim says the wrong thing.
