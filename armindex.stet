@@ -10,6 +10,7 @@ import ./runtime/network
 import ./runtime/planner
 import ./runtime/roadmap
 import ./runtime/route
+import ./runtime/stretches
 
 pub type Point = grids.Point
 pub type Cell = grids.Cell
@@ -27,6 +28,7 @@ pub type LayoutError = layouts.LayoutError
 pub type PoseId = network.PoseId
 pub type MoveId = network.MoveId
 pub type Move = network.Move
+pub type StretchCount = stretches.StretchCount
 pub type Roadmap = roadmap.Roadmap
 pub type RecordError = roadmap.RecordError
 pub type LoadError = roadmap.LoadError

@@ -3,6 +3,9 @@
 // A cell that no move sweeps has an empty entry. Any other entry is a byte for its Base, and then a
 // packed set of moves. With no base, that's the cell's own set. Otherwise it's the moves that sweep
 // exactly one of the cell and that neighbor, whose entry may be a difference too.
+//
+// If a roadmap's moves are divided into stretches, each stretch counts as a move of its own, both
+// here and in all that builds or looks up an index. stretches.stet puts them together again.
 
 import parallel
 import ./bits

@@ -9,6 +9,7 @@ import ./obstacles { Obstacles }
 import ./roadmap { Roadmap }
 import ./route as routes { Route }
 import ./search { Search }
+import ./stretches { BlockedMoves }
 import ./ways { Ways, unreached }
 
 part planner_routes
@@ -25,7 +26,13 @@ PlanError is Shown {
   }
 }
 
-pub type Planner { pub readonly map: Roadmap, obstacles: Obstacles, search: Search }
+pub type Planner {
+  pub readonly map: Roadmap,
+  // Like the index, this counts each stretch as a move.
+  obstacles: Obstacles,
+  blocked_moves: BlockedMoves,
+  search: Search,
+}
   claim @obstacles.agree_with(@map.index) and @search.is_ready_for(@map.network)
 
 // Whether an obstacle is in a cell. The claims of `new`, `place` and `remove` say that these are
@@ -44,7 +51,7 @@ pub spec fn Planner.is_another_in_the_way(self, obstacle: Int, move: MoveId) -> 
 }
 
 // Starts with an empty table, and sets aside all the memory that planning will need. The obstacles
-// are numbered from 0, and each takes one bit for every move and two for every cell.
+// are numbered from 0, and each takes one bit for every stretch and two for every cell.
 //
 // The cells that obstacles have been in are kept unpacked, in up to cache_size bytes. Unless you
 // choose, that's enough for most of the grid. A smaller cache gives the same answers, more slowly.
@@ -60,6 +67,7 @@ pub fn Planner.new(take map: Roadmap, obstacle_count: Size, cache_size: Size? = 
   cache_bytes = cache_size else cache.ample_size(map.index)
   Planner {
     obstacles: Obstacles.new(map.grid, map.index, obstacle_count, cache_bytes),
+    blocked_moves: BlockedMoves.new(map.moves().size, map.stretch_count),
     search: Search.new(map.network),
     map,
   }
@@ -105,6 +113,7 @@ pub fn Planner.place(edit self, obstacle: Int, cells: [Cell]) fails PlanError {
   if first_outside(cells, @map.grid.cell_count) is some(cell) { fail :no_such_cell(cell) }
 
   @obstacles.move(@map.index, obstacle, cells)
+  @blocked_moves.update(@obstacles.blocks.all)
   prove every cell in cells { @occupies(obstacle, cell) }
 }
 
@@ -141,6 +150,7 @@ pub fn Planner.remove(edit self, obstacle: Int) fails PlanError {
   if not (0 <= obstacle < @obstacle_count()) { fail :no_such_obstacle(obstacle) }
 
   @obstacles.move(@map.index, obstacle, [])
+  @blocked_moves.update(@obstacles.blocks.all)
 }
 
 pub fn Planner.is_blocked(self, move: MoveId) -> Bool {
@@ -151,11 +161,11 @@ pub fn Planner.is_blocked(self, move: MoveId) -> Bool {
   claim result == any obstacle in 0..@obstacle_count() { @is_in_the_way(obstacle, move) }
 
   proof obstacles.blocked_moves_are_exact(@obstacles, @map.index, move)
-  bits.has(@obstacles.blocks.all, move)
+  bits.has(@blocked_moves.all(@obstacles.blocks.all), move)
 }
 
 pub fn Planner.blocked_count(self) -> Int {
   claim never panics
 
-  @obstacles.blocks.all.sum(word => word.count_ones())
+  @blocked_moves.all(@obstacles.blocks.all).sum(word => word.count_ones())
 }

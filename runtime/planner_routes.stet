@@ -43,7 +43,7 @@ pub spec fn Planner.is_best(self, from: PoseId, to: PoseId, answer: Route?) -> B
 }
 
 spec fn Planner.ways(self) -> Ways {
-  Ways { network: @map.network, blocked: @obstacles.blocks.all }
+  Ways { network: @map.network, blocked: @blocked_moves.all(@obstacles.blocks.all) }
 }
 
 // Returns the cheapest route that uses no blocked move, or none if there isn't one. The route is
@@ -85,7 +85,7 @@ fn Planner.find_route(edit self, from: PoseId, to: PoseId) -> Bool {
   claim identical(self, Planner { ..old self, search: @search }) and @has_room_for_routes()
   claim @is_best(from, to, if result { @search.found } else { none })
 
-  is_found = @search.find(@map.network, @obstacles.blocks.all, from, to)
+  is_found = @search.find(@map.network, @blocked_moves.all(@obstacles.blocks.all), from, to)
   proof search_gives_the_best(self, from, to, if is_found { @search.found } else { none })
   is_found
 }

@@ -11,12 +11,18 @@ import ./grid { Cell, Grid, Point }
 import ./index { Index }
 import ./network { Move, MoveId, Network, PoseId }
 import ./runs { Runs }
+import ./stretches { StretchCount }
 
 // A longer chain of differences makes the index smaller, and an obstacle's edge slower to look up.
 pub const default_max_chain = 8
 
 // A case that holds a number has the position of the pose or the move that's at fault.
-pub type RecordError = bad_pose(Int) | bad_move(Int) | bad_sweep(Int) | too_large
+pub type RecordError =
+  | bad_pose(Int)
+  | bad_move(Int)
+  | bad_sweep(Int)
+  | too_large
+  | bad_stretch_count
 
 RecordError is Shown {
   fn text(self) -> Text {
@@ -24,7 +30,9 @@ RecordError is Shown {
       :bad_pose(pose) => "pose {pose} needs one finite angle for each joint"
       :bad_move(move) => "move {move} has to join two different poses, and cost at least 1"
       :bad_sweep(move) => "move {move} sweeps a cell that isn't in the grid"
-      :too_large => "a roadmap may have 2^29 poses, and its moves and index have to fit in 32 bits"
+      :too_large =>
+        "a roadmap may have 2^29 poses, and its stretches and index have to fit in 32 bits"
+      :bad_stretch_count => "a move has to have from 1 to 16 stretches"
     }
   }
 }
@@ -32,18 +40,27 @@ RecordError is Shown {
 pub type Roadmap {
   pub readonly grid: Grid,
   pub readonly joint_count: u32,
+  // How many equal shares of its time each move is divided into, each with its own sweep.
+  pub readonly stretch_count: StretchCount,
   // The first pose's angles, then the second's, and so on.
   angles: List<F64>,
   internal readonly network: Network,
   internal readonly index: Index,
 }
-  claim @index.is_for(@grid) and @index.move_count == @network.moves.size
+  claim @index.is_for(@grid) and @index.move_count == @network.moves.size * @stretch_count
   claim (@joint_count == 0) == (@network.pose_count == 0)
   claim @angles.size == @joint_count * @network.pose_count
     and every angle in @angles { angle.is_finite() }
 
-// Whether a move's recorded sweep includes a cell.
-pub spec fn Roadmap.sweeps(self, move: Int, cell: Int) -> Bool { @index.sweeps(move, cell) }
+// Whether the recorded sweep of one of a move's stretches includes a cell.
+pub spec fn Roadmap.stretch_sweeps(self, move: Int, stretch: Int, cell: Int) -> Bool {
+  @index.sweeps(move * @stretch_count + stretch, cell)
+}
+
+// A move's recorded sweep is those of its stretches together.
+pub spec fn Roadmap.sweeps(self, move: Int, cell: Int) -> Bool {
+  any stretch in 0..@stretch_count { @stretch_sweeps(move, stretch, cell) }
+}
 
 // Makes a roadmap from a network of your own. Each pose is a list of joint angles, and `sweep`
 // returns the cells that a move touches, in any order. The index is smallest if moves with similar
@@ -65,8 +82,22 @@ pub fn Roadmap.record(
     }
   }
 
-  if network.is_too_large(poses.size, moves.size) { fail :too_large }
-  (pose_count, move_count) = (u32(poses.size), u32(moves.size))
+  Roadmap.record_stretches(grid, poses, moves, 1, (move, _) => sweep(move), max_chain)
+}
+
+// The same, with every move divided into 1 to 16 stretches. `sweep` is given a move and one of its
+// stretches, which count from 0 at the move's first pose.
+pub fn Roadmap.record_stretches(
+  grid: Grid,
+  poses: [List<F64>],
+  moves: [Move],
+  stretch_count: Int,
+  sweep: pure fn(MoveId, Int) -> List<Cell>,
+  max_chain: u8 = default_max_chain,
+) -> Roadmap fails RecordError {
+  count = StretchCount.of(stretch_count) else fail :bad_stretch_count
+  if network.is_too_large(poses.size, moves.size * count) { fail :too_large }
+  (pose_count, stretch_total) = (u32(poses.size), u32(moves.size * count))
   joint_count = u32.of(poses.first()?.size else 0) else fail :too_large
   var angles = List<F64>()
   for id, pose in poses {
@@ -84,13 +115,23 @@ pub fn Roadmap.record(
     fail :bad_move(id)
   }
 
-  moves_of_cell = moves_by_cell(grid, move_count, sweep)
+  stretches_of_cell = moves_by_cell(
+    grid,
+    stretch_total,
+    id => sweep(u32(id / count), id % count),
+  ) catch :bad_sweep(id) {
+    fail :bad_sweep(id / count)
+  }
+
   Roadmap {
     grid,
     joint_count,
+    stretch_count: count,
     angles,
     network: Network.new(pose_count, copy moves),
-    index: Index.pack(grid, move_count, moves_of_cell, max_chain) catch _ { fail :too_large },
+    index: Index.pack(grid, stretch_total, stretches_of_cell, max_chain) catch _ {
+      fail :too_large
+    },
   }
 }
 

@@ -8,7 +8,7 @@ const only_move = Move { from: 0, to: 1, cost: 5 }
 
 test "a roadmap gives back its poses and moves" {
   map = Roadmap.record(row_of_cells(), two_poses, [only_move], _ => [3, 1, 3])
-  expect map.pose_count() == 2 and map.joint_count == 2
+  expect map.pose_count() == 2 and map.joint_count == 2 and map.stretch_count == 1
   expect map.pose(1) == [90.0, -45.0]
   expect map.moves() == [only_move]
 }
@@ -45,4 +45,24 @@ test "of several bad sweeps, the first is reported" {
   } else {
     [7]
   }) fails :bad_sweep(first)
+}
+
+test "a move may have from 1 to 16 stretches" {
+  grid = row_of_cells()
+  for count in 1..=16 {
+    map = Roadmap.record_stretches(grid, two_poses, [only_move], count, (_, _) => [0])
+    expect map.stretch_count == count and map.moves() == [only_move]
+  }
+
+  bad = each(0, 17, -1, 257, Int.min_value(), Int.max_value())
+  expect Roadmap.record_stretches(grid, two_poses, [only_move], bad, (_, _) => [
+    0,
+  ]) fails :bad_stretch_count
+}
+
+test "a stretch with a cell outside the grid is refused, by its move's number" {
+  (moves, bad) = ([only_move; 3], each(0..5))
+  expect Roadmap.record_stretches(row_of_cells(), two_poses, moves, 5, (move, stretch) => {
+    if move == 1 and stretch == bad { [7] } else { [6] }
+  }) fails :bad_sweep(1)
 }

@@ -1,7 +1,8 @@
 // Turns a roadmap into bytes and back, to carry it to the controller. Numbers are little-endian.
 //
 //   4 bytes   "ARMX"
-//   u32       the format's version, which is 1
+//   u32       the format's version, which is 1 if a move has one stretch, and otherwise 2
+//   u32       only in version 2, how many stretches a move has
 //   4 F64s    the grid's corner, as x, y and z, and the size of a cell
 //   3 u32s    its columns, rows and layers
 //   3 u32s    how many joints, poses and moves there are
@@ -14,7 +15,6 @@
 part of roadmap
 
 const magic = "ARMX"
-const version = 1
 
 pub type LoadError = not_a_roadmap | unknown_version(u32) | damaged
 
@@ -22,13 +22,13 @@ LoadError is Shown {
   fn text(self) -> Text {
     match self {
       :not_a_roadmap => "these bytes aren't a saved roadmap"
-      :unknown_version(found) => "the roadmap is in format {found}, and only {version} is known"
+      :unknown_version(found) => "the roadmap is in format {found}, and only 1 and 2 are known"
       :damaged => "the roadmap is damaged or incomplete"
     }
   }
 }
 
-// A saved roadmap loads, and has the same grid, poses, moves and index.
+// A saved roadmap loads, and has the same grid, poses, moves, stretches and index.
 pub proof fn loads_as_it_was_saved(map: Roadmap) {
   claim Roadmap.from_bytes(map.to_bytes()).is_same_as(map)
 }
@@ -36,6 +36,7 @@ pub proof fn loads_as_it_was_saved(map: Roadmap) {
 spec fn Roadmap.is_same_as(self, other: Roadmap) -> Bool {
   identical(@grid, other.grid)
     and @joint_count == other.joint_count
+    and @stretch_count == other.stretch_count
     and @pose_count() == other.pose_count()
     and identical(@angles, other.angles)
     and @moves() == other.moves()
@@ -44,11 +45,13 @@ spec fn Roadmap.is_same_as(self, other: Roadmap) -> Bool {
 
 // The format above, as claims put it.
 spec fn Roadmap.is_saved_in(self, bytes: [u8]) -> Bool {
+  (version, start) = if @stretch_count == 1 { (1, 8) } else { (2, 12) }
   end = bytes.size - 4
-  8 <= end <= (1 << 48) - 4
+  start <= end <= (1 << 48) - 4
     and bytes.starts_with(magic)
     and bytes.load_le32(4) == version
-    and @has_contents(bytes[8..end])
+    and (version == 1 or bytes.load_le32(8) == @stretch_count)
+    and @has_contents(bytes[start..end])
     and bytes.load_le32(end) == crc.crc32(0, bytes[..end])
 }
 
@@ -57,7 +60,7 @@ spec fn Roadmap.has_contents(self, bytes: [u8]) -> Bool {
   index_at = moves_at + 12 * @moves().size
   index_at <= bytes.size
     and is_grid(bytes[..44], @grid)
-    and are_u32s(bytes[44..56], [@joint_count, @pose_count(), @index.move_count])
+    and are_u32s(bytes[44..56], [@joint_count, @pose_count(), u32(@moves().size)])
     and are_floats(bytes[56..moves_at], @angles)
     and are_moves(bytes[moves_at..index_at], @moves())
     and is_index(bytes[index_at..], @index)
@@ -101,15 +104,26 @@ spec fn is_index(bytes: [u8], index: Index) -> Bool {
 pub fn Roadmap.to_bytes(self) -> List<u8> {
   claim @is_saved_in(result)
 
-  var out = copy magic.bytes
-  out.put_le32(version)
+  var out = header_bytes(@stretch_count)
   out.append(grid_bytes(@grid))
-  out.append(u32_bytes([@joint_count, @pose_count(), @index.move_count]))
+  out.append(u32_bytes([@joint_count, @pose_count(), u32(@moves().size)]))
   out.append(float_bytes(@angles))
   out.append(move_bytes(@moves()))
   out.append(u32_bytes(@index.starts))
   out.extend(@index.entries)
   out.put_le32(crc.crc32(0, out))
+  out
+}
+
+fn header_bytes(stretch_count: StretchCount) -> List<u8> {
+  var out = copy magic.bytes
+  if stretch_count == 1 {
+    out.put_le32(1)
+  } else {
+    out.put_le32(2)
+    out.put_le32(u32(stretch_count))
+  }
+
   out
 }
 
@@ -170,18 +184,32 @@ pub fn Roadmap.from_bytes(bytes: [u8]) -> Roadmap fails LoadError {
 
   if not bytes.starts_with(magic) { fail :not_a_roadmap }
   if bytes.size < 12 { fail :damaged }
-  if bytes.load_le32(4) != version { fail :unknown_version(bytes.load_le32(4)) }
+  (stretch_count, start) = read_header(bytes)
   end = bytes.size - 4
   if crc.crc32(0, bytes[..end]) != bytes.load_le32(end) { fail :damaged }
 
   // A checksum only shows that nothing changed on the way, so the contents are checked too.
-  read_contents(bytes[8..end]) catch _ { fail :damaged }
+  read_contents(bytes[start..end], stretch_count) catch _ { fail :damaged }
 }
 
-fn read_contents(bytes: [u8]) -> Roadmap {
+// Returns how many stretches a move has, and where the contents start.
+fn read_header(bytes: [u8]) -> (StretchCount, Size) fails LoadError {
+  require bytes.size >= 12
+
+  version = bytes.load_le32(4)
+  if version == 1 { return (1, 8) }
+  if version != 2 { fail :unknown_version(version) }
+  stretch_count = StretchCount.of(bytes.load_le32(8)) else fail :damaged
+  if stretch_count == 1 or bytes.size < 16 { fail :damaged }
+  (stretch_count, 12)
+}
+
+fn read_contents(bytes: [u8], stretch_count: StretchCount) -> Roadmap {
   claim never panics
   claim every saved: Roadmap {
-    if saved.has_contents(bytes) { succeeds and result.is_same_as(saved) }
+    if saved.has_contents(bytes) and saved.stretch_count == stretch_count {
+      succeeds and result.is_same_as(saved)
+    }
   }
 
   var input = cursor.new(bytes)
@@ -199,6 +227,7 @@ fn read_contents(bytes: [u8]) -> Roadmap {
 
   if (joint_count == 0) != (pose_count == 0) { fail LoadError.damaged }
   if network.is_too_large(pose_count, move_count) { fail LoadError.damaged }
+  stretch_total = u32.of(move_count * stretch_count) else fail LoadError.damaged
 
   angles_size = (Int(joint_count) * Int(pose_count)).checked_mul(8) else fail LoadError.damaged
   angles = read_floats(input.bytes(angles_size))
@@ -210,9 +239,10 @@ fn read_contents(bytes: [u8]) -> Roadmap {
   Roadmap {
     grid,
     joint_count,
+    stretch_count,
     angles,
     network: Network.new(pose_count, moves),
-    index: read_index(input.rest, grid, move_count) else fail LoadError.damaged,
+    index: read_index(input.rest, grid, stretch_total) else fail LoadError.damaged,
   }
 }
 

@@ -48,6 +48,22 @@ test "a move stays blocked until the last obstacle in its sweep has gone" {
   expect not planner.is_blocked(0)
 }
 
+test "a move is blocked, and counted once, while any of its stretches has an occupied cell" {
+  (grid, count) = (Grid.new(Point {}, 1.0, 16, 2, 1), each(2..=16))
+  moves = [Move { from: 0, to: 1, cost: 9 }, Move { from: 0, to: 1, cost: 5 }]
+  map = Roadmap.record_stretches(grid, [[0.0], [1.0]], moves, count, (move, stretch) => [
+    16 * move + u32(stretch),
+  ])
+  var planner = Planner.new(map, count)
+  for stretch in 0..count { planner.place(stretch, [16 + u32(stretch)]) }
+  for stretch in 0..count {
+    expect planner.is_blocked(1) and planner.blocked_count() == 1 and planner.route(0, 1)?.cost == 9
+    planner.remove(stretch)
+  }
+
+  expect planner.blocked_count() == 0 and planner.route(0, 1)?.cost == 5
+}
+
 test "staying put takes no moves, even among obstacles" {
   var planner = triangle()
   planner.place(0, [0, 1, 2, 3])
