@@ -5,11 +5,12 @@ import ../runtime/grid { Grid }
 import ../runtime/network { Move, PoseId }
 import ../runtime/planner { Planner }
 import ../runtime/roadmap { Roadmap, default_max_chain }
+import ../runtime/stretches { StretchCount }
 import ./arm { Arm }
 import ./clearance { is_move_clear, is_pose_clear }
 import ./nearest { Tree }
 import ./order
-import ./sweep { swept_cells }
+import ./sweep { stretch_cells }
 
 pub data Layout {
   // How many poses to spread over the joints' ranges, besides the stations.
@@ -18,6 +19,9 @@ pub data Layout {
   neighbors: u16 = 8,
   // How many differences a cell may be from one that's stored whole. With 0, all are stored whole.
   max_chain: u8 = default_max_chain,
+  // How many stretches each move is divided into, from 1 to 16. With more, an arm that's partway
+  // through a blocked move is likelier to have a way out.
+  stretch_count: Int = 1,
 }
 
 // A case that holds a number has the position of the station that's at fault.
@@ -27,6 +31,7 @@ pub type LayoutError =
   | station_cut_off(Int)
   | too_cramped
   | too_large
+  | bad_stretch_count
 
 LayoutError is Shown {
   fn text(self) -> Text {
@@ -35,7 +40,9 @@ LayoutError is Shown {
       :station_collides(i) => "at station {i} the arm hits the table or itself, or leaves the grid"
       :station_cut_off(i) => "no route joins station {i} to station 0: try more poses or neighbors"
       :too_cramped => "in nearly every pose the arm hits the table or itself, or leaves the grid"
-      :too_large => "a roadmap may have 2^29 poses, and its moves and index have to fit in 32 bits"
+      :too_large =>
+        "a roadmap may have 2^29 poses, and its stretches and index have to fit in 32 bits"
+      :bad_stretch_count => "a move has to have from 1 to 16 stretches"
     }
   }
 }
@@ -48,6 +55,7 @@ const tries_per_neighbor = 4
 
 pub fn lay_out(arm: Arm, grid: Grid, stations: [List<F64>], layout: Layout = Layout {}) -> Roadmap
     fails LayoutError {
+  if StretchCount.of(layout.stretch_count) is none { fail :bad_stretch_count }
   for i, station in stations {
     if not arm.allows(station) { fail :bad_station(i) }
     if not is_pose_clear(arm, grid, station) { fail :station_collides(i) }
@@ -56,13 +64,10 @@ pub fn lay_out(arm: Arm, grid: Grid, stations: [List<F64>], layout: Layout = Lay
   if stations.size + layout.pose_count > network.max_pose_count { fail :too_large }
   poses = stations + spread_poses(arm, grid, layout.pose_count)
   moves = order.by_place(arm, poses, join_neighbors(arm, grid, poses, layout.neighbors))
-  map = Roadmap.record(
-    grid,
-    poses,
-    moves,
-    id => swept_cells(arm, grid, poses[moves[id].from], poses[moves[id].to]),
-    layout.max_chain,
-  ) catch e {
+  map = Roadmap.record_stretches(grid, poses, moves, layout.stretch_count, (id, stretch) => {
+    (from, to) = (moves[id].from, moves[id].to)
+    stretch_cells(arm, grid, poses[from], poses[to], stretch, layout.stretch_count)
+  }, layout.max_chain) catch e {
     if e is :too_large { fail :too_large }
     panic("a network that's laid out here is valid")
   }

@@ -20,6 +20,20 @@ test "the stations come first, and every pose and move is one that the arm can m
   }
 }
 
+test "the number of stretches changes no pose, move or cost" {
+  stretch_count = each(2, 7, 16)
+  whole = lay_out(small_arm(), small_grid(), stations, sparse)
+  divided = lay_out(small_arm(), small_grid(), stations, Layout { ..sparse, stretch_count })
+  expect whole.stretch_count == 1 and divided.stretch_count == stretch_count
+  expect divided.moves() == whole.moves() and divided.pose_count() == whole.pose_count()
+  for id in 0..whole.pose_count() { expect divided.pose(id) == whole.pose(id) }
+}
+
+test "a number of stretches that's out of range is refused" {
+  layout = Layout { ..sparse, stretch_count: each(-1, 0, 17) }
+  expect lay_out(small_arm(), small_grid(), stations, layout) fails :bad_stretch_count
+}
+
 test "a pose's nearest others are found, cheapest first" {
   poses: List<List<F64>> = [[90.0], [0.0], [9.0], [-45.0], [18.0], [-9.0]]
   arm = Arm.new(Point {}, [joint(:z, Point {})])

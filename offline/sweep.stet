@@ -1,4 +1,4 @@
-// Works out which cells a move sweeps.
+// Works out which cells a move sweeps, or one stretch of it.
 //
 // Each link is looked at in a series of positions, and thickened by the farthest that it can be
 // from the nearest of them. So nothing is missed between one position and the next.
@@ -17,14 +17,29 @@ const rounding_margin = 0.001
 // Returns every cell that the arm touches between two poses, including those poses. It may also
 // return a cell that the arm only comes near, but none whose center stays 1.12 cells away.
 pub fn swept_cells(arm: Arm, grid: Grid, from: [F64], to: [F64]) -> List<Cell> {
+  stretch_cells(arm, grid, from, to, 0, 1)
+}
+
+// The same, for one of a number of equal stretches of the way, including both of its ends.
+pub fn stretch_cells(
+  arm: Arm,
+  grid: Grid,
+  from: [F64],
+  to: [F64],
+  stretch: Int,
+  stretch_count: Int,
+) -> List<Cell> {
+  require 0 <= stretch < stretch_count
+
   // Cells are marked a row of lanes at a time, which may reach past the last one.
   var swept = bits.empty(grid.cell_count + 64)
   for link, joint in arm.joints {
-    travel = arm.travel(link, from, to)
+    travel = arm.travel(link, from, to) / F64(stretch_count)
     steps = 1 + ((travel / (max_step * grid.cell_size)).to_int() else panic("travel is bounded"))
     reach = joint.radius + travel / F64(2 * steps) + rounding_margin * grid.cell_size
     for step in 0..=steps {
-      mark_cells(grid, arm.line_between(link, from, to, F64(step) / F64(steps)), reach, edit swept)
+      fraction = F64(stretch * steps + step) / F64(stretch_count * steps)
+      mark_cells(grid, arm.line_between(link, from, to, fraction), reach, edit swept)
     }
   }
 

@@ -31,6 +31,24 @@ test "no point of the arm is ever in a cell that the sweep leaves out" (seed: u3
   }
 }
 
+test "a stretch's sweep has every cell that the arm is in, from end to end" (seed: u32) {
+  var rng = random.new(seed)
+  arm = random_arm(edit rng, max_joints: 8)
+  grid = Grid.new(Point { x: -240.0, y: -240.0 }, 15.0, 32, 32, 18)
+  (from, to) = (random_pose(arm, edit rng), random_pose(arm, edit rng))
+  count = 2 + rng.below(15)
+  stretch = rng.below(count)
+  swept = Set.of(stretch_cells(arm, grid, from, to, stretch, count))
+  for _ in 0..300 {
+    share = (1.2 * rng.float() - 0.1).clamp(0.0, 1.0)
+    points = arm.points_between(from, to, (F64(stretch) + share) / F64(count))
+    for link, each in arm.joints {
+      point = random_point_of(points[link], points[link + 1], each.radius, edit rng)
+      expect grid.cells_in_box(point, point).all(cell => swept.has(cell))
+    }
+  }
+}
+
 // The tip's path is a circle that only just cuts the corner of one cell, and the move's length is
 // varied so that the moment falls at every place between two of the sweep's positions.
 test "a cell that's only grazed, for an instant, is swept" {
@@ -58,6 +76,31 @@ test "a sweep has no cell that the arm stays well away from, and none twice" (se
       for link, each in arm.joints {
         gap = Segment { from: points[link], to: points[link + 1] }.distance_to(grid.center(cell))
         if gap <= each.radius + 1.12 * grid.cell_size + 2.0 { return true }
+      }
+
+      false
+    })
+  }
+}
+
+test "a stretch's sweep has no cell that the arm stays well away from in that stretch" (seed: u32) {
+  var rng = random.new(seed)
+  arm = random_arm(edit rng)
+  grid = small_grid()
+  (from, to) = (random_pose(arm, edit rng), random_pose(arm, edit rng))
+  count = 2 + rng.below(15)
+  stretch = rng.below(count)
+  positions = List.filled_by(201, step => {
+    arm.points_between(from, to, (F64(stretch) + F64(step) / 200.0) / F64(count))
+  })
+
+  for cell in stretch_cells(arm, grid, from, to, stretch, count) {
+    expect positions.any(points => {
+      for link, each in arm.joints {
+        // A link is never farther than this from the nearest of this test's own positions.
+        slack = arm.travel(link, from, to) / F64(400 * count)
+        gap = Segment { from: points[link], to: points[link + 1] }.distance_to(grid.center(cell))
+        if gap <= each.radius + 1.12 * grid.cell_size + slack { return true }
       }
 
       false
