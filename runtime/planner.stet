@@ -32,6 +32,7 @@ pub type Planner {
   obstacles: Obstacles,
   blocked_moves: BlockedMoves,
   search: Search,
+  found: Route,
 }
   claim @obstacles.agree_with(@map.index) and @search.is_ready_for(@map.network)
 
@@ -69,6 +70,7 @@ pub fn Planner.new(take map: Roadmap, obstacle_count: Size, cache_size: Size? = 
     obstacles: Obstacles.new(map.grid, map.index, obstacle_count, cache_bytes),
     blocked_moves: BlockedMoves.new(map.moves().size, map.stretch_count),
     search: Search.new(map.network),
+    found: routes.with_room_for(map.pose_count()),
     map,
   }
 }

@@ -11,8 +11,8 @@ import ./route { Rest, Route }
 import ./side { Side }
 import ./ways as routes { Ways, unreached }
 
-// All the memory that a search needs. The two sides are for settling ties.
-pub type Search { guided: Guided, forward: Side, backward: Side, pub found: Route }
+// All the working memory that a search needs. The two sides are for settling ties.
+pub type Search { guided: Guided, forward: Side, backward: Side }
 
 pub spec fn Search.is_ready_for(self, network: Network) -> Bool {
   @guided.is_ready_for(network)
@@ -22,26 +22,32 @@ pub spec fn Search.is_ready_for(self, network: Network) -> Bool {
 
 pub fn Search.new(network: Network) -> Search {
   claim never panics
-  claim result.is_ready_for(network) and route.has_room_for(result.found, network.pose_count)
+  claim result.is_ready_for(network)
 
   Search {
     guided: Guided.new(network),
     forward: Side.new(network.pose_count),
     backward: Side.new(network.pose_count),
-    found: route.with_room_for(network.pose_count),
   }
 }
 
 // Returns whether there's a route, and if so leaves the cheapest in `found`.
-pub fn Search.find(edit self, network: Network, blocked: [u64], from: PoseId, to: PoseId) -> Bool {
+pub fn Search.find(
+  edit self,
+  network: Network,
+  blocked: [u64],
+  from: PoseId,
+  to: PoseId,
+  edit found: Route,
+) -> Bool {
   spec ways = Ways { network, blocked }
 
-  proved require @is_ready_for(network), route.has_room_for(@found, network.pose_count)
+  proved require @is_ready_for(network), route.has_room_for(found, network.pose_count)
   proved require max(from, to) < network.pose_count, network.moves.size <= 64 * blocked.size
   claim never panics
-  claim @is_ready_for(network) and route.has_room_for(@found, network.pose_count)
-  claim is_unbeaten(ways, from, to, if result { @found.cost } else { unreached })
-  claim if result { route.leads(@found, ways, from, to) }
+  claim @is_ready_for(network) and route.has_room_for(found, network.pose_count)
+  claim is_unbeaten(ways, from, to, if result { found.cost } else { unreached })
+  claim if result { route.leads(found, ways, from, to) }
 
   cost = @guided.find(network, blocked, from, to) else return false
   choice = if @guided.fork(network, blocked) is some(fork) {
@@ -54,7 +60,7 @@ pub fn Search.find(edit self, network: Network, blocked: [u64], from: PoseId, to
   proof routes.turn_around(ways, from, choice.middle, before)
 
   // Each half is traced outward from the middle, so the first has to be turned around.
-  route.start_at(edit @found, choice.middle, proof_only(ways))
+  route.start_at(edit found, choice.middle, proof_only(ways))
   first = Half {
     direction: costs.forward,
     is_settled: choice.is_before_it,
@@ -62,10 +68,10 @@ pub fn Search.find(edit self, network: Network, blocked: [u64], from: PoseId, to
     end: from,
   }
 
-  first.trace(edit @found, @guided, @forward, network, blocked, proof_only(choice.middle))
-  route.turn_around(edit @found, proof_only(ways), proof_only(choice.middle), proof_only(from))
+  first.trace(edit found, @guided, @forward, network, blocked, proof_only(choice.middle))
+  route.turn_around(edit found, proof_only(ways), proof_only(choice.middle), proof_only(from))
   second = Half { ..first, direction: costs.backward, is_settled: choice.is_after_it, end: to }
-  second.trace(edit @found, @guided, @backward, network, blocked, proof_only(from))
+  second.trace(edit found, @guided, @backward, network, blocked, proof_only(from))
   true
 }
 

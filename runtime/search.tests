@@ -20,16 +20,15 @@ fn expect_cheapest_routes(pose_count: u32, moves: [PlainMove], queries: [(u32, u
     if move.is_blocked { bits.add(edit blocked, u32(id)) }
   }
 
-  var search = Search.new(graph)
+  var search = Search.new(graph), found = route.with_room_for(graph.pose_count)
   for (from, to) in queries {
     cheapest = plain.cheapest_cost(moves, from, to)
-    if search.find(graph, blocked, from, to) {
-      route = search.found
-      expect route.cost == cheapest
-      expect route.poses().first() == from and route.poses().last() == to
-      expect plain.cost_of_following(moves, route.poses(), route.moves()) == cheapest
+    if search.find(graph, blocked, from, to, edit found) {
+      expect found.cost == cheapest
+      expect found.poses().first() == from and found.poses().last() == to
+      expect plain.cost_of_following(moves, found.poses(), found.moves()) == cheapest
       expect plain_route(pose_count, moves, from, to)
-        == PlainRoute { cost: route.cost, poses: route.poses(), moves: route.moves() }
+        == PlainRoute { cost: found.cost, poses: found.poses(), moves: found.moves() }
     } else {
       expect cheapest is none
     }
@@ -42,10 +41,9 @@ fn open(from: Int, to: Int, cost: Int) -> PlainMove {
 
 test "the pose where the two searches first meet needn't be on the cheapest route" {
   graph = network_of(5, [open(0, 1, 6), open(1, 2, 6), open(0, 3, 4), open(4, 3, 3), open(4, 2, 4)])
-  var search = Search.new(graph)
-  expect search.find(graph, [0], 0, 2)
-  route = search.found
-  expect route.cost == 11 and route.poses() == [0, 3, 4, 2] and route.moves() == [2, 3, 4]
+  var search = Search.new(graph), found = route.with_room_for(graph.pose_count)
+  expect search.find(graph, [0], 0, 2, edit found)
+  expect found.cost == 11 and found.poses() == [0, 3, 4, 2] and found.moves() == [2, 3, 4]
 }
 
 test "a route may pass through every pose, at the highest cost that moves can have" {
