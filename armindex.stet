@@ -35,6 +35,7 @@ pub type LoadError = roadmap.LoadError
 
 pub type Planner = planner.Planner
 pub type Route = route.Route
+pub type WayOut = planner.WayOut
 pub type PlanError = planner.PlanError
 
 // Lays out a network of poses for an arm, and works out which cells each of its moves sweeps.

@@ -4,7 +4,7 @@ import ./bits
 import ./cache
 import ./grid { Cell }
 import ./guided { Budget }
-import ./network { MoveId, PoseId }
+import ./network { Move, MoveId, PoseId }
 import ./obstacles { Obstacles }
 import ./roadmap { Roadmap }
 import ./route as routes { Route }
@@ -12,9 +12,14 @@ import ./search { Search }
 import ./stretches { BlockedMoves }
 import ./ways { Ways, unreached }
 
-part planner_routes
+part planner_routes, planner_way_out
 
-pub type PlanError = no_such_obstacle(Int) | no_such_cell(Cell) | no_such_pose(PoseId)
+pub type PlanError =
+  | no_such_obstacle(Int)
+  | no_such_cell(Cell)
+  | no_such_pose(PoseId)
+  | no_such_move(MoveId)
+  | no_such_place(Int)
 
 PlanError is Shown {
   fn text(self) -> Text {
@@ -22,6 +27,8 @@ PlanError is Shown {
       :no_such_obstacle(obstacle) => "obstacle {obstacle} is outside the planner's obstacle_count"
       :no_such_cell(cell) => "cell {cell} isn't in the grid"
       :no_such_pose(pose) => "pose {pose} isn't in the roadmap"
+      :no_such_move(move) => "move {move} isn't in the roadmap"
+      :no_such_place(place) => "a place of {place} ms isn't between 0 and the move's cost"
     }
   }
 }
@@ -32,7 +39,8 @@ pub type Planner {
   obstacles: Obstacles,
   blocked_moves: BlockedMoves,
   search: Search,
-  found: Route,
+  // The latest answer. `route` only uses the route in it.
+  answer: WayOut,
 }
   claim @obstacles.agree_with(@map.index) and @search.is_ready_for(@map.network)
 
@@ -70,7 +78,7 @@ pub fn Planner.new(take map: Roadmap, obstacle_count: Size, cache_size: Size? = 
     obstacles: Obstacles.new(map.grid, map.index, obstacle_count, cache_bytes),
     blocked_moves: BlockedMoves.new(map.moves().size, map.stretch_count),
     search: Search.new(map.network),
-    found: routes.with_room_for(map.pose_count()),
+    answer: WayOut { route: routes.with_room_for(map.pose_count()) },
     map,
   }
 }

@@ -53,9 +53,9 @@ pub fn Planner.route(edit self, from: PoseId, to: PoseId) -> edit Route? fails P
     if pose >= @map.pose_count() { fail :no_such_pose(pose) }
   }
 
-  if not @has_room_for_routes() { @found = routes.with_room_for(@map.pose_count()) }
+  @make_room_for_routes()
   if not @find_route(from, to) { return none }
-  @found
+  @answer.route
 }
 
 // A function that lends a place can't have claims, so this one makes them of a call of `route`.
@@ -66,27 +66,43 @@ pub fn route_is_best(edit planner: Planner, from: PoseId, to: PoseId) -> Route? 
   claim if fails { identical(planner, old planner) } else { planner.is_best(from, to, result) }
 
   // Asking leaves the roadmap, the obstacles and the blocked moves alone.
-  claim identical(planner, Planner { ..old planner, search: planner.search, found: planner.found })
+  claim identical(planner, Planner {
+    ..old planner,
+    search: planner.search,
+    answer: planner.answer,
+  })
+
   claim if succeeds { planner.has_room_for_routes() }
 
   planner.route(from, to)
 }
 
 // This is only false if a caller has stored a smaller roadmap's route over the one that was lent.
-fn Planner.has_room_for_routes(self) -> Bool { routes.has_room_for(@found, @map.pose_count()) }
+fn Planner.has_room_for_routes(self) -> Bool {
+  routes.has_room_for(@answer.route, @map.pose_count())
+}
+
+fn Planner.make_room_for_routes(edit self) {
+  if not @has_room_for_routes() { @answer.route = routes.with_room_for(@map.pose_count()) }
+}
 
 fn Planner.find_route(edit self, from: PoseId, to: PoseId) -> Bool {
   require @has_room_for_routes(), max(from, to) < @map.pose_count()
   claim never allocates
   claim never panics
   claim terminates
-  claim identical(self, Planner { ..old self, search: @search, found: @found })
+  claim identical(self, Planner { ..old self, search: @search, answer: @answer })
     and @has_room_for_routes()
-  claim @is_best(from, to, if result { @found } else { none })
+  claim @is_best(from, to, if result { @answer.route } else { none })
 
-  is_found =
-    @search.find(@map.network, @blocked_moves.all(@obstacles.blocks.all), from, to, edit @found)
-  proof search_gives_the_best(self, from, to, if is_found { @found } else { none })
+  is_found = @search.find(
+    @map.network,
+    @blocked_moves.all(@obstacles.blocks.all),
+    from,
+    to,
+    edit @answer.route,
+  )
+  proof search_gives_the_best(self, from, to, if is_found { @answer.route } else { none })
   is_found
 }
 
