@@ -39,3 +39,32 @@ pub fn cost_of_following(moves: [PlainMove], poses: [u32], move_ids: [u32]) -> I
 
   cost
 }
+
+pub data PlainWayOut { end: Int, time_to_end: Int, total: Int }
+
+// The best end to drive to from a place on a move, given which of its stretches are blocked.
+pub fn way_out(
+  moves: [PlainMove],
+  move: PlainMove,
+  blocked_stretches: [Bool],
+  place: Int,
+  goal: Int,
+) -> PlainWayOut? {
+  // Times are multiplied by the number of stretches, so that every border is a whole number.
+  arm_at = place * blocked_stretches.size
+  var can_go_back = true, can_go_on = true
+  for stretch, is_blocked in blocked_stretches {
+    if is_blocked and stretch * move.cost < arm_at { can_go_back = false }
+    if is_blocked and (stretch + 1) * move.cost > arm_at { can_go_on = false }
+  }
+
+  var ways = List<PlainWayOut>()
+  ends = [(can_go_back, move.from, place), (can_go_on, move.to, move.cost - place)]
+  for (is_open, end, time_to_end) in ends {
+    if is_open and cheapest_cost(moves, end, goal) is some(cost) {
+      ways.push(PlainWayOut { end, time_to_end, total: time_to_end + cost })
+    }
+  }
+
+  ways.min_by(way => (way.total, way.time_to_end, way.end != move.from))
+}
