@@ -2,27 +2,16 @@
 //
 // Usage: bench [POSES [CELL_SIZE_MM [MAX_CHAIN]]]
 
-import armindex { Cell, Grid, Layout, Planner, Point }
+import armindex { Grid, Layout, Planner, Point }
 import random
 import ./club { five_joint_arm }
+import ./scene { random_box }
+import ./timing { summary }
 
 const obstacle_count = 8
 const frames = 2_000
 
 data BadArgument {}
-
-// A box that stands on the table, away from the arm's base.
-fn random_box(grid: Grid, edit rng: random.Rng) -> List<Cell> {
-  (bearing, range) = ((360.0 * rng.float()).to_radians(), 220.0 + 250.0 * rng.float())
-  (x, y, half) = (range * bearing.cos(), range * bearing.sin(), 30.0 + 40.0 * rng.float())
-  top = Point { x: x + half, y: y + half, z: 100.0 + 250.0 * rng.float() }
-  grid.cells_in_box(Point { x: x - half, y: y - half }, top)
-}
-
-fn summary(times: [Duration]) -> Text {
-  micros = times.map(time => time.micros()).sorted()
-  "median {micros[micros.size / 2]} us, 99% within {micros[micros.size * 99 / 100]} us"
-}
 
 fn argument(position: Int, usual: Int, low: Int, high: Int) -> Int {
   arguments = Env.args()

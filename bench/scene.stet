@@ -107,3 +107,11 @@ pub fn Scene.camera_reading(edit self, frame: Int) -> List<Cell> {
   @rng.shuffle(edit cells)
   cells
 }
+
+// A box that stands on the table, away from the arm's base.
+pub fn random_box(grid: Grid, edit rng: random.Rng) -> List<Cell> {
+  (bearing, range) = ((360.0 * rng.float()).to_radians(), 220.0 + 250.0 * rng.float())
+  (x, y, half) = (range * bearing.cos(), range * bearing.sin(), 30.0 + 40.0 * rng.float())
+  top = Point { x: x + half, y: y + half, z: 100.0 + 250.0 * rng.float() }
+  grid.cells_in_box(Point { x: x - half, y: y - half }, top)
+}

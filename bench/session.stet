@@ -1,24 +1,28 @@
 // Times a club's session: a roadmap is laid out and saved, and then a controller loads it and
 // replans for 10,000 frames. The digests that it prints change if any answer does.
 //
-// Usage: session lay-out FILE
+// Usage: session lay-out FILE [STRETCHES]
 //        session replan FILE
+//        session partway FILE
 
 import armindex { Grid, Layout, Planner, Point, Roadmap, Route }
 import io
 import random
 import ./club { five_joint_arm, station_count, stations }
-import ./scene { Scene, box_count }
+import ./scene { Scene, box_count, random_box }
+import ./timing { summary }
 
 const frames = 10_000
+const partway_frames = 2_000
 const camera = box_count
 
 data BadArguments {}
 
-fn lay_out(file: Path) {
+fn lay_out(file: Path, stretch_count: Int) {
   grid = Grid.new(Point { x: -520.0, y: -520.0 }, 20.0, 52, 52, 31)
+  layout = Layout { pose_count: 20_000, stretch_count }
   start = Clock.monotonic()
-  map = armindex.lay_out(five_joint_arm(), grid, stations(), Layout { pose_count: 20_000 })
+  map = armindex.lay_out(five_joint_arm(), grid, stations(), layout)
   bytes = map.to_bytes()
   Log.line("laid out in {(Clock.monotonic() - start).ms()} ms")
   Console.print("{map.moves().size} moves, index of {map.index_size()} bytes, file of {bytes.size}")
@@ -89,10 +93,38 @@ fn replan(file: Path) {
   Console.print("blocked moves {blocked_digest.hex(16)}, routes {route_digest.hex(16)}")
 }
 
+// In each frame a box is put in a new place, and the arm is anywhere on any move.
+fn replan_from_partway(file: Path) {
+  var planner = Planner.new(Roadmap.from_bytes(io.read(file)), box_count), rng = random.new(1)
+  var times = List<Duration>(), blocked = 0, escapes = 0
+  for frame in 0..partway_frames {
+    cells = random_box(planner.map.grid, edit rng)
+    move = u32(rng.below(planner.map.moves().size))
+    place = rng.below(planner.map.moves()[move].cost + 1)
+    goal = u32(rng.below(planner.map.pose_count()))
+
+    start = Clock.monotonic()
+    planner.place(frame % box_count, cells)
+    has_way_out = planner.route_from_move(move, place, goal) is not none
+    times.push(Clock.monotonic() - start)
+
+    if planner.is_blocked(move) {
+      blocked += 1
+      escapes += Int(has_way_out)
+    }
+  }
+
+  Console.print("moving a box and asking from partway: {summary(times)}")
+  Console.print("the first 100 frames: {summary(times[..100])}")
+  Console.print("the arm's move was blocked in {blocked} frames, and {escapes} had a way out")
+}
+
 fn main() {
   match Env.args() {
-    ["lay-out", file] => lay_out("{file}")
+    ["lay-out", file] => lay_out("{file}", 1)
+    ["lay-out", file, count] => lay_out("{file}", count.to_int() else fail BadArguments {})
     ["replan", file] => replan("{file}")
+    ["partway", file] => replan_from_partway("{file}")
     else => fail BadArguments {}
   }
 }
