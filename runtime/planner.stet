@@ -76,7 +76,7 @@ pub fn Planner.new(take map: Roadmap, obstacle_count: Size, cache_size: Size? = 
   cache_bytes = cache_size else cache.ample_size(map.index)
   Planner {
     obstacles: Obstacles.new(map.grid, map.index, obstacle_count, cache_bytes),
-    blocked_moves: BlockedMoves.new(map.moves().size, map.stretch_count),
+    blocked_moves: BlockedMoves.new(u32(map.moves().size), map.stretch_count),
     search: Search.new(map.network),
     answer: WayOut { route: routes.with_room_for(map.pose_count()) },
     map,

@@ -10,17 +10,21 @@ pub spec fn has_one_of(set: [u64], move: Int, count: StretchCount) -> Bool {
   any stretch in 0..count { bits.holds(set, move * count + stretch) }
 }
 
-// The moves that have a blocked stretch, as the bit set that a search needs.
+// The moves that have a blocked stretch, as the bit set that a search needs. If a move has just one
+// stretch, both lists are empty, and the stretches' own set is used.
 pub type BlockedMoves {
   stretch_count: StretchCount,
-  // If a move has just one stretch, this takes no memory, and the stretches' own set is used.
-  moves: List<u64>,
+  moves: List<u64> = [],
+  // The blocked stretches as of the last update.
+  stretches: List<u64> = [],
 }
 
-pub fn BlockedMoves.new(move_count: Size, stretch_count: StretchCount) -> BlockedMoves {
+pub fn BlockedMoves.new(move_count: u32, stretch_count: StretchCount) -> BlockedMoves {
+  if stretch_count == 1 { return BlockedMoves { stretch_count } }
   BlockedMoves {
     stretch_count,
-    moves: if stretch_count == 1 { [] } else { bits.empty(move_count) },
+    moves: bits.empty(move_count),
+    stretches: bits.empty(move_count * stretch_count),
   }
 }
 
@@ -30,9 +34,18 @@ pub inline fn BlockedMoves.all(self, blocked_stretches: [u64]) -> [u64] {
 }
 
 pub fn BlockedMoves.update(edit self, blocked_stretches: [u64]) {
+  if @stretch_count == 1 { return }
+
+  // An obstacle's stretches are close together, so most words are passed over.
   for at in 0..@moves.size {
-    @moves[at] = word_of_moves(blocked_stretches, at, @stretch_count)
+    first = min(at * @stretch_count, @stretches.size)
+    end = min(first + @stretch_count, @stretches.size)
+    if blocked_stretches[first..end] != @stretches[first..end] {
+      @moves[at] = word_of_moves(blocked_stretches, at, @stretch_count)
+    }
   }
+
+  @stretches.copy_from(blocked_stretches)
 }
 
 // Returns one word of the set of moves that have a stretch in another set.
