@@ -43,6 +43,8 @@ pub type Planner {
   answer: WayOut,
 }
   claim @obstacles.agree_with(@map.index) and @search.is_ready_for(@map.network)
+  claim @blocked_moves.is_ready_for(@map.moves().size, @map.stretch_count)
+  claim @blocked_moves.is_up_to_date(@obstacles.blocks.all)
 
 // Whether an obstacle is in a cell. The claims of `new`, `place` and `remove` say that these are
 // just the cells that it was last placed in.
@@ -57,6 +59,15 @@ pub spec fn Planner.is_in_the_way(self, obstacle: Int, move: MoveId) -> Bool {
 
 pub spec fn Planner.is_another_in_the_way(self, obstacle: Int, move: MoveId) -> Bool {
   any other in 0..@obstacle_count() { other != obstacle and @is_in_the_way(other, move) }
+}
+
+// Whether the recorded sweep of one of a move's stretches includes an occupied cell.
+pub spec fn Planner.is_stretch_blocked(self, move: MoveId, stretch: Int) -> Bool {
+  any obstacle in 0..@obstacle_count() {
+    any cell: Cell {
+      @occupies(obstacle, cell) and @map.stretch_sweeps(move, stretch, cell)
+    }
+  }
 }
 
 // Starts with an empty table, and sets aside all the memory that planning will need. The obstacles
@@ -95,7 +106,12 @@ pub fn Planner.place(edit self, obstacle: Int, cells: [Cell]) fails PlanError {
     == (not (0 <= obstacle < old @obstacle_count())
       or cells.any(cell => cell >= old @map.grid.cell_count))
   claim if fails { identical(self, old self) }
-  claim identical(self, Planner { ..old self, obstacles: @obstacles })
+  claim identical(self, Planner {
+    ..old self,
+    obstacles: @obstacles,
+    blocked_moves: @blocked_moves,
+  })
+
   claim @obstacle_count() == old @obstacle_count()
 
   // The obstacle is in just these cells, and the others are where they were.
@@ -140,7 +156,12 @@ pub fn Planner.remove(edit self, obstacle: Int) fails PlanError {
   claim terminates
   claim succeeds == (0 <= obstacle < old @obstacle_count())
   claim if fails { identical(self, old self) }
-  claim identical(self, Planner { ..old self, obstacles: @obstacles })
+  claim identical(self, Planner {
+    ..old self,
+    obstacles: @obstacles,
+    blocked_moves: @blocked_moves,
+  })
+
   claim @obstacle_count() == old @obstacle_count()
 
   // The obstacle is in no cell, and the others are where they were.
@@ -170,8 +191,43 @@ pub fn Planner.is_blocked(self, move: MoveId) -> Bool {
   // A move is blocked exactly when its recorded sweep includes an occupied cell.
   claim result == any obstacle in 0..@obstacle_count() { @is_in_the_way(obstacle, move) }
 
-  proof obstacles.blocked_moves_are_exact(@obstacles, @map.index, move)
+  proof blocked_moves_are_exact(self, move)
   bits.has(@blocked_moves.all(@obstacles.blocks.all), move)
+}
+
+proof fn blocked_moves_are_exact(planner: Planner, move: MoveId) {
+  spec (map, blocked) = (planner.map, planner.obstacles.blocks.all)
+
+  require move < map.moves().size
+
+  claim bits.holds(planner.blocked_moves.all(blocked), move)
+    == any obstacle in 0..planner.obstacle_count() { planner.is_in_the_way(obstacle, move) }
+
+  stretches.moves_follow_their_stretches(
+    planner.blocked_moves,
+    blocked,
+    map.moves().size,
+    map.stretch_count,
+    move,
+  )
+  prove every stretch in 0..map.stretch_count {
+    bits.holds(blocked, move * map.stretch_count + stretch)
+      == planner.is_stretch_blocked(move, stretch)
+  } by {
+    blocked_stretches_are_exact(planner, move, stretch)
+  }
+}
+
+proof fn blocked_stretches_are_exact(planner: Planner, move: MoveId, stretch: Int) {
+  spec number = move * planner.map.stretch_count + stretch
+
+  require move < planner.map.moves().size, 0 <= stretch < planner.map.stretch_count
+
+  claim 0 <= number < planner.map.index.move_count
+  claim bits.holds(planner.obstacles.blocks.all, number)
+    == planner.is_stretch_blocked(move, stretch)
+
+  obstacles.blocked_moves_are_exact(planner.obstacles, planner.map.index, number)
 }
 
 pub fn Planner.blocked_count(self) -> Int {

@@ -114,8 +114,10 @@ proof fn search_gives_the_best(planner: Planner, from: PoseId, to: PoseId, answe
 
   claim planner.is_best(from, to, answer)
 
-  prove every move: MoveId { planner.is_clear(move) != bits.holds(open.blocked, move) } by {
-    obstacles.blocked_moves_are_exact(planner.obstacles, planner.map.index, move)
+  prove every move: MoveId {
+    if move < planner.map.moves().size { planner.is_clear(move) != bits.holds(open.blocked, move) }
+  } by {
+    blocked_moves_are_exact(planner, move)
   }
 
   prove every poses: List<PoseId> {

@@ -95,6 +95,24 @@ pub fn Roadmap.record_stretches(
   sweep: pure fn(MoveId, Int) -> List<Cell>,
   max_chain: u8 = default_max_chain,
 ) -> Roadmap fails RecordError {
+  claim if succeeds {
+    identical(result.grid, grid)
+      and result.moves() == moves
+      and result.stretch_count == stretch_count
+  }
+
+  claim if succeeds {
+    every move: MoveId {
+      every stretch in 0..stretch_count {
+        every cell: Cell {
+          if move < moves.size {
+            result.stretch_sweeps(move, stretch, cell) == sweep(move, stretch).has(cell)
+          }
+        }
+      }
+    }
+  }
+
   count = StretchCount.of(stretch_count) else fail :bad_stretch_count
   if network.is_too_large(poses.size, moves.size * count) { fail :too_large }
   (pose_count, stretch_total) = (u32(poses.size), u32(moves.size * count))
@@ -115,12 +133,24 @@ pub fn Roadmap.record_stretches(
     fail :bad_move(id)
   }
 
-  stretches_of_cell = moves_by_cell(
-    grid,
-    stretch_total,
-    id => sweep(u32(id / count), id % count),
-  ) catch :bad_sweep(id) {
+  packed = pack_sweeps(grid, stretch_total, max_chain, id => {
+    sweep(u32(id / count), id % count)
+  }) catch :bad_sweep(id) {
     fail :bad_sweep(id / count)
+  }
+
+  prove every move: MoveId {
+    every stretch in 0..count {
+      every cell: Cell {
+        if move < moves.size {
+          packed.sweeps(move * count + stretch, cell) == sweep(move, stretch).has(cell)
+        }
+      }
+    }
+  } by {
+    stretches.numbers_are_distinct(move, stretch, moves.size, count)
+    number = u32(move * count + stretch)
+    prove packed.sweeps(number, cell) == sweep(u32(number / count), number % count).has(cell)
   }
 
   Roadmap {
@@ -129,9 +159,7 @@ pub fn Roadmap.record_stretches(
     stretch_count: count,
     angles,
     network: Network.new(pose_count, copy moves),
-    index: Index.pack(grid, stretch_total, stretches_of_cell, max_chain) catch _ {
-      fail :too_large
-    },
+    index: packed,
   }
 }
 
@@ -153,6 +181,30 @@ pub fn any_sweeps_are_recorded(
   }
 
   Roadmap.record(grid, poses, moves, move => sweeps[move])
+}
+
+// The same for `record_stretches`.
+pub fn any_stretches_are_recorded(
+  grid: Grid,
+  poses: [List<F64>],
+  moves: [Move],
+  count: Int,
+  sweeps: [List<List<Cell>>],
+) -> Roadmap fails RecordError {
+  require sweeps.size == moves.size, sweeps.all(move => move.size == count)
+  claim if succeeds {
+    every move: MoveId {
+      every stretch in 0..count {
+        every cell: Cell {
+          if move < moves.size {
+            result.stretch_sweeps(move, stretch, cell) == sweeps[move][stretch].has(cell)
+          }
+        }
+      }
+    }
+  }
+
+  Roadmap.record_stretches(grid, poses, moves, count, (move, stretch) => sweeps[move][stretch])
 }
 
 pub fn Roadmap.pose_count(self) -> u32 { @network.pose_count }

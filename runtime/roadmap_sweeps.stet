@@ -7,6 +7,25 @@ part of roadmap
 const batch_size = 8_192
 const share_size = 256
 
+fn pack_sweeps(
+  grid: Grid,
+  move_count: u32,
+  max_chain: u8,
+  sweep: pure fn(MoveId) -> List<Cell>,
+) -> Index fails RecordError {
+  claim if succeeds { result.is_for(grid) and result.move_count == move_count }
+  claim if succeeds {
+    every move: MoveId {
+      every cell: Cell {
+        if move < move_count { result.sweeps(move, cell) == sweep(move).has(cell) }
+      }
+    }
+  }
+
+  moves_of_cell = moves_by_cell(grid, move_count, sweep)
+  Index.pack(grid, move_count, moves_of_cell, max_chain) catch _ { fail :too_large }
+}
+
 // Turns all the sweeps around, into the set of moves that sweep each cell.
 fn moves_by_cell(grid: Grid, move_count: u32, sweep: pure fn(MoveId) -> List<Cell>) -> List<Runs>
     fails RecordError {
@@ -133,6 +152,11 @@ fn words_by_cell(
     if move & 63 == 63 or move == end - 1 {
       column.drain_into(u32(move >> 6), edit found)
       spec listed = move + 1
+      prove every cell: Cell {
+        every other: Int { not column.holds((move + 1) / 64, cell, other) }
+      }
+    } else {
+      prove (move + 1) / 64 == move / 64
     }
   }
 
