@@ -2,6 +2,7 @@
 
 import ./bits
 import ./cache
+import ./costs { max_cost }
 import ./grid { Cell }
 import ./guided { Budget }
 import ./network { Move, MoveId, PoseId }

@@ -95,6 +95,14 @@ fn Planner.find_route(edit self, from: PoseId, to: PoseId) -> Bool {
     and @has_room_for_routes()
   claim @is_best(from, to, if result { @answer.route } else { none })
 
+  // The same in the search's terms, in which the answers of several calls can be compared.
+  claim guided.is_unbeaten(@ways(), from, to, if result { @answer.route.cost } else { unreached })
+  claim if result {
+    is_open_route(@answer.route, @ways(), from, to)
+  } else {
+    identical(@answer, old @answer)
+  }
+
   is_found = @search.find(
     @map.network,
     @blocked_moves.all(@obstacles.blocks.all),
@@ -106,6 +114,12 @@ fn Planner.find_route(edit self, from: PoseId, to: PoseId) -> Bool {
   is_found
 }
 
+spec fn is_open_route(route: Route, open: Ways, from: PoseId, to: PoseId) -> Bool {
+  routes.leads(route, open, from, to)
+    and open.is_within(from, to, route.cost)
+    and route.cost <= max_cost
+}
+
 proof fn search_gives_the_best(planner: Planner, from: PoseId, to: PoseId, answer: Route?) {
   spec (open, cost) = (planner.ways(), answer?.cost else unreached)
 
@@ -114,12 +128,7 @@ proof fn search_gives_the_best(planner: Planner, from: PoseId, to: PoseId, answe
 
   claim planner.is_best(from, to, answer)
 
-  prove every move: MoveId {
-    if move < planner.map.moves().size { planner.is_clear(move) != bits.holds(open.blocked, move) }
-  } by {
-    blocked_moves_are_exact(planner, move)
-  }
-
+  clear_moves_are_open(planner)
   prove every poses: List<PoseId> {
     every moves: List<MoveId> {
       if planner.is_route(from, to, poses, moves) {
@@ -128,5 +137,15 @@ proof fn search_gives_the_best(planner: Planner, from: PoseId, to: PoseId, answe
     }
   } by {
     ways.route_is_within(open, from, to, poses, moves)
+  }
+}
+
+proof fn clear_moves_are_open(planner: Planner) {
+  claim every move: MoveId {
+    if move < planner.map.moves().size {
+      planner.is_clear(move) != bits.holds(planner.ways().blocked, move)
+    }
+  } by {
+    blocked_moves_are_exact(planner, move)
   }
 }

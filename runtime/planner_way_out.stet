@@ -12,6 +12,76 @@ pub type WayOut {
   pub readonly total: Int = 0,
 }
 
+pub spec fn Planner.time_to(self, move: MoveId, place: Int, end: PoseId) -> Int {
+  require move < @map.moves().size
+
+  if end == @map.moves()[move].from { place } else { @map.moves()[move].cost - place }
+}
+
+// The way back travels each stretch that starts before the arm's place, and the way on travels each
+// that ends after it.
+pub spec fn Planner.travels(self, move: MoveId, place: Int, end: PoseId, stretch: Int) -> Bool {
+  require move < @map.moves().size
+
+  Move { from, cost, .. } = @map.moves()[move]
+  if end == from {
+    stretch * cost < place * @map.stretch_count
+  } else {
+    (stretch + 1) * cost > place * @map.stretch_count
+  }
+}
+
+// Whether a pose is an end of the move, and the way there travels no blocked stretch.
+pub spec fn Planner.is_way_open(self, move: MoveId, place: Int, end: PoseId) -> Bool {
+  require move < @map.moves().size
+
+  (end == @map.moves()[move].from or end == @map.moves()[move].to)
+    and every stretch in 0..@map.stretch_count {
+      not (@travels(move, place, end, stretch) and @is_stretch_blocked(move, stretch))
+    }
+}
+
+// Whether an answer is the best open way and route together, or else is none because there's none.
+pub spec fn Planner.is_best_way_out(
+  self,
+  move: MoveId,
+  place: Int,
+  goal: PoseId,
+  answer: WayOut?,
+) -> Bool {
+  require move < @map.moves().size
+
+  (if answer is some(way) {
+    @is_way_open(move, place, way.end)
+      and way.time_to_end == @time_to(move, place, way.end)
+      and @is_best(way.end, goal, way.route)
+      and way.total == way.time_to_end + way.route.cost
+  })
+    and every end: PoseId {
+      every poses: List<PoseId> {
+        every moves: List<MoveId> {
+          if @is_way_open(move, place, end) and @is_route(end, goal, poses, moves) {
+            time = @time_to(move, place, end)
+            answer is some(way)
+              and way.is_no_worse_than(
+                end,
+                time,
+                time + @ways().cost_of(moves),
+                @map.moves()[move].from,
+              )
+          }
+        }
+      }
+    }
+}
+
+// The lower total wins, then the nearer end, and then the move's first pose.
+spec fn WayOut.is_no_worse_than(self, end: PoseId, time: Int, total: Int, first: PoseId) -> Bool {
+  if @total != total { return @total < total }
+  if @time_to_end != time { return @time_to_end < time }
+  @end == end or @end == first
+}
+
 // Returns the cheapest way to a goal for an arm that's on a move, or none if there isn't one. Its
 // place is in milliseconds from the move's first pose, whichever way it was going.
 //
@@ -29,14 +99,111 @@ pub fn Planner.route_from_move(edit self, move: MoveId, place: Int, goal: PoseId
   @answer
 }
 
+// A function that lends a place can't have claims, so this one makes them of `route_from_move`.
+pub fn way_out_is_best(edit planner: Planner, move: MoveId, place: Int, goal: PoseId) -> WayOut?
+    fails PlanError {
+  spec moves = (old planner).map.moves()
+
+  claim never panics
+  claim terminates
+  claim succeeds
+    == (move < moves.size and 0 <= place <= moves[move].cost and goal < planner.map.pose_count())
+  claim if fails {
+    identical(planner, old planner)
+  } else {
+    planner.is_best_way_out(move, place, goal, result)
+  }
+
+  // Asking leaves the roadmap, the obstacles and the blocked moves alone.
+  claim identical(planner, Planner {
+    ..old planner,
+    search: planner.search,
+    answer: planner.answer,
+  })
+
+  claim if succeeds { planner.has_room_for_routes() }
+
+  planner.route_from_move(move, place, goal)
+}
+
+// An arm on an open way is never in a stretch whose sweep has an occupied cell. This doesn't go by
+// `travels`. It cuts each millisecond into a tick for each stretch, so that no tick spans a border.
+pub proof fn open_ways_are_safe(
+  planner: Planner,
+  move: MoveId,
+  place: Int,
+  end: PoseId,
+  tick: Int,
+) {
+  require move < planner.map.moves().size
+
+  spec (its, count) = (planner.map.moves()[move], planner.map.stretch_count)
+  spec last_place = if end == its.from { 0 } else { its.cost }
+
+  require 0 <= place <= its.cost, planner.is_way_open(move, place, end)
+  require min(place, last_place) * count <= tick < max(place, last_place) * count
+
+  claim not planner.is_stretch_blocked(move, tick / its.cost)
+}
+
 // The part of a move between the arm and one end.
 data Leg { end: PoseId, time: u32, is_open: Bool }
 
 fn Planner.find_way_out(edit self, move: MoveId, place: u32, goal: PoseId) -> Bool {
+  require @has_room_for_routes(), goal < @map.pose_count()
+  require move < @map.moves().size, place <= @map.moves()[move].cost
+  claim never allocates
+  claim never panics
+  claim terminates
+  claim identical(self, Planner { ..old self, search: @search, answer: @answer })
+    and @has_room_for_routes()
+  claim @is_best_way_out(move, place, goal, if result { @answer } else { none })
+
   Move { from, to, cost } = @map.moves()[move]
   back = Leg { end: from, time: place, is_open: @is_clear_between(move, 0, place) }
   onward = Leg { end: to, time: cost - place, is_open: @is_clear_between(move, place, cost) }
   (nearer, farther) = if back.time <= onward.time { (back, onward) } else { (onward, back) }
+  is_found = @go_by_cheaper(nearer, farther, goal)
+  proof legs_give_the_best(
+    self,
+    move,
+    place,
+    goal,
+    nearer,
+    farther,
+    if is_found { @answer } else { none },
+  )
+  is_found
+}
+
+// Whether no stretch is blocked between two places on a move. A stretch that only has its border at
+// one of them doesn't count.
+fn Planner.is_clear_between(self, move: MoveId, earlier: u32, later: u32) -> Bool {
+  require move < @map.moves().size, earlier <= later <= @map.moves()[move].cost
+  claim never panics
+  claim result == every stretch in 0..@map.stretch_count {
+    (count, cost) = (@map.stretch_count, @map.moves()[move].cost)
+    not (earlier * count < (stretch + 1) * cost
+      and stretch * cost < later * count
+      and @is_stretch_blocked(move, stretch))
+  }
+
+  (count, cost) = (@map.stretch_count, Int(@map.moves()[move].cost))
+  for stretch in earlier * count / cost..(later * count).ceil_div(cost) {
+    proof blocked_stretches_are_exact(self, move, stretch)
+    if bits.has(@obstacles.blocks.all, u32(move * count + stretch)) { return false }
+  }
+
+  true
+}
+
+// A tie goes to the nearer leg.
+fn Planner.go_by_cheaper(edit self, nearer: Leg, farther: Leg, goal: PoseId) -> Bool {
+  require @has_room_for_routes(), max(nearer.end, max(farther.end, goal)) < @map.pose_count()
+  claim never panics
+  claim identical(self, Planner { ..old self, search: @search, answer: @answer })
+    and @has_room_for_routes()
+  claim is_by_cheaper(if result { @answer } else { none }, nearer, farther, @ways(), goal)
 
   if not @go_by(farther, goal) { return @go_by(nearer, goal) }
   farther_total = @answer.total
@@ -46,23 +213,100 @@ fn Planner.find_way_out(edit self, move: MoveId, place: u32, goal: PoseId) -> Bo
   true
 }
 
-// Whether no stretch is blocked between two places on a move. A stretch that only has its border at
-// one of them doesn't count.
-fn Planner.is_clear_between(self, move: MoveId, earlier: u32, later: u32) -> Bool {
-  (count, cost) = (@map.stretch_count, Int(@map.moves()[move].cost))
-  for stretch in earlier * count / cost..(later * count).ceil_div(cost) {
-    if bits.has(@obstacles.blocks.all, u32(move * count + stretch)) { return false }
-  }
-
-  true
-}
-
 // Makes the answer a leg and the cheapest route from its end. If the leg isn't open or there's no
 // such route, this returns false and leaves the answer alone.
 fn Planner.go_by(edit self, leg: Leg, goal: PoseId) -> Bool {
+  require @has_room_for_routes(), max(leg.end, goal) < @map.pose_count()
+  claim never panics
+  claim identical(self, Planner { ..old self, search: @search, answer: @answer })
+    and @has_room_for_routes()
+  claim if result {
+    @answer.is_best_by(leg, @ways(), goal)
+  } else {
+    leg.is_dead_end(@ways(), goal) and identical(@answer, old @answer)
+  }
+
   if not (leg.is_open and @find_route(leg.end, goal)) { return false }
   @answer.end = leg.end
   @answer.time_to_end = leg.time
   @answer.total = leg.time + @answer.route.cost
   true
+}
+
+spec fn WayOut.is_best_by(self, leg: Leg, open: Ways, goal: PoseId) -> Bool {
+  leg.is_open
+    and @end == leg.end
+    and @time_to_end == leg.time
+    and @total == leg.time + @route.cost
+    and is_open_route(@route, open, @end, goal)
+    and guided.is_unbeaten(open, @end, goal, @route.cost)
+}
+
+spec fn Leg.is_dead_end(self, open: Ways, goal: PoseId) -> Bool {
+  not @is_open or guided.is_unbeaten(open, @end, goal, unreached)
+}
+
+spec fn Leg.takes_at_least(self, total: Int, open: Ways, goal: PoseId) -> Bool {
+  every budget: Budget {
+    if @is_open and open.is_within(@end, goal, budget.cost) { @time + budget.cost >= total }
+  }
+}
+
+spec fn is_by_cheaper(
+  answer: WayOut?,
+  nearer: Leg,
+  farther: Leg,
+  open: Ways,
+  goal: PoseId,
+) -> Bool {
+  way = answer else return nearer.is_dead_end(open, goal) and farther.is_dead_end(open, goal)
+  (way.is_best_by(nearer, open, goal) and farther.takes_at_least(way.total, open, goal))
+    or (way.is_best_by(farther, open, goal) and nearer.takes_at_least(way.total + 1, open, goal))
+}
+
+spec fn Planner.is_leg(self, move: MoveId, place: Int, leg: Leg) -> Bool {
+  require move < @map.moves().size
+
+  leg.time == @time_to(move, place, leg.end) and leg.is_open == @is_way_open(move, place, leg.end)
+}
+
+proof fn legs_give_the_best(
+  planner: Planner,
+  move: MoveId,
+  place: Int,
+  goal: PoseId,
+  nearer: Leg,
+  farther: Leg,
+  answer: WayOut?,
+) {
+  spec open = planner.ways()
+
+  require move < planner.map.moves().size, planner.map.moves()[move].joins(nearer.end, farther.end)
+  require planner.is_leg(move, place, nearer), planner.is_leg(move, place, farther)
+  require nearer.time < farther.time
+    or (nearer.time == farther.time and nearer.end == planner.map.moves()[move].from)
+  require is_by_cheaper(answer, nearer, farther, open, goal)
+
+  claim planner.is_best_way_out(move, place, goal, answer)
+
+  if answer is some(way) { search_gives_the_best(planner, way.end, goal, way.route) }
+  clear_moves_are_open(planner)
+  prove every end: PoseId {
+    every poses: List<PoseId> {
+      every moves: List<MoveId> {
+        if planner.is_way_open(move, place, end) and planner.is_route(end, goal, poses, moves) {
+          time = planner.time_to(move, place, end)
+          answer is some(way)
+            and way.is_no_worse_than(
+              end,
+              time,
+              time + open.cost_of(moves),
+              planner.map.moves()[move].from,
+            )
+        }
+      }
+    }
+  } by {
+    ways.route_is_within(open, end, goal, poses, moves)
+  }
 }

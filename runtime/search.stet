@@ -47,7 +47,10 @@ pub fn Search.find(
   claim never panics
   claim @is_ready_for(network) and route.has_room_for(found, network.pose_count)
   claim is_unbeaten(ways, from, to, if result { found.cost } else { unreached })
-  claim if result { route.leads(found, ways, from, to) }
+  claim if result { route.leads(found, ways, from, to) } else { identical(found, old found) }
+  claim if result {
+    ways.is_within(from, to, found.cost) and found.cost <= costs.max_cost
+  }
 
   cost = @guided.find(network, blocked, from, to) else return false
   choice = if @guided.fork(network, blocked) is some(fork) {
