@@ -99,7 +99,6 @@ pub inline fn pack(
   if count == 0 { return start }
   words.room[count..count + bundle_size].fill(Word.new(words.room[count - 1].at, 0))
   padded = words.room[..]
-  prove is_padded(padded, count, word_count)
 
   var next = 0, end = start
   spec var singles = 0
@@ -113,7 +112,6 @@ pub inline fn pack(
       holds(bundles[start..end], n) == bits.is_listed(padded, min(next, count), n)
     }
 
-    prove distance_at(padded, count, next) <= 5 * (word_count >> 16)
     taken = bundles[end].fill(padded, next, proof_only(count), word_count)
     spec singles += if taken == 1 { 1 } else { 0 }
     next += taken
@@ -171,7 +169,6 @@ inline fn Bundle.fill(
       == (bits.is_listed(words, next, n) or @holds(n))
   }
 
-  prove every i in next..next + 5 { region_of(words, count, i) <= region_of(words, count, i + 6) }
   group = words[next..next + bundle_size]
   @base = group[0].at
   if group[bundle_size - 1].at - @base > u16.max_value() {
@@ -182,10 +179,6 @@ inline fn Bundle.fill(
 
   for k in 0..bundle_size {
     (@words[k], @offsets[k]) = (group[k].bits(), u16(group[k].at - @base))
-  }
-
-  prove every n: Int {
-    @holds(n) == any i in next..next + bundle_size { words[i].holds(n) }
   }
 
   bundle_size

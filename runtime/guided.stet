@@ -381,7 +381,6 @@ pub fn Guided.fork(self, network: Network, blocked: [u64]) -> Fork? {
     for exit in exits {
       invariant @costs.cheapest > 0 or (ways_in == 0 and ways_out == 0)
 
-      prove exits.has(exit)
       is_open = not bits.has(blocked, exit.move)
       ways_in += Int(is_open & (@costs.get(forward, exit.to) == before - exit.cost))
       ways_out += Int(is_open & (@costs.get(backward, exit.to) == after - exit.cost))

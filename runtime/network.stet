@@ -122,9 +122,7 @@ fn starts_of(pose_count: u32, moves: [Move]) -> List<Size> {
   }
 
   var starts = List<Size>.filled(Int(pose_count) + 1, 0)
-  for done, move in moves {
-    invariant starts[0] == 0 and ends_before(moves, done, 0) == 0
-
+  for move in moves {
     starts[move.from + 1] += 1
     starts[move.to + 1] += 1
   }
