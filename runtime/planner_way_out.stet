@@ -137,13 +137,13 @@ pub proof fn open_ways_are_safe(
 ) {
   require move < planner.map.moves().size
 
-  spec (its, count) = (planner.map.moves()[move], planner.map.stretch_count)
-  spec last_place = if end == its.from { 0 } else { its.cost }
+  spec (cost, count) = (planner.map.moves()[move].cost, planner.map.stretch_count)
+  spec last_place = if end == planner.map.moves()[move].from { 0 } else { cost }
 
-  require 0 <= place <= its.cost, planner.is_way_open(move, place, end)
+  require 0 <= place <= cost, planner.is_way_open(move, place, end)
   require min(place, last_place) * count <= tick < max(place, last_place) * count
 
-  claim not planner.is_stretch_blocked(move, tick / its.cost)
+  claim not planner.is_stretch_blocked(move, tick / cost)
 }
 
 // The part of a move between the arm and one end.
@@ -232,6 +232,8 @@ fn Planner.go_by(edit self, leg: Leg, goal: PoseId) -> Bool {
   @answer.total = leg.time + @answer.route.cost
   true
 }
+
+// The rest is for the proof, in the search's terms.
 
 spec fn WayOut.is_best_by(self, leg: Leg, open: Ways, goal: PoseId) -> Bool {
   leg.is_open
