@@ -36,8 +36,8 @@
 - A pose or a move that comes within 0.5 mm of the table, the grid's edges or the arm itself may be left out. A station that does is refused.
 - Laying out fails if a station can't be joined to the others on an empty table, or if fewer than one pose in 10,000 is clear. Other poses may be cut off.
 - Joints turn, and don't slide or wrap around. Their limits are within ten turns of 0, lengths are at most a kilometer, and a cell is at least a micrometer, so that checking a move ends and rounding stays small.
-- The count of cells, each cost, and the index's size in bytes have to fit in 32 bits. There may be 2^29 poses and 2^32 - 2 moves, so that nothing in a search can overflow.
+- The count of cells, each cost, and the index's size in bytes have to fit in 32 bits. There may be 2^29 poses and 2^32 - 2 moves, so that nothing in a search can overflow. Each stretch counts as a move there.
 - The part of a box that's outside the grid is ignored, since a laid-out arm never goes there.
 - A planner's `cache_size` never changes an answer. It's raised if need be, to what one cell could take plus a byte for each cell of the grid, and a full cache is emptied and starts again. It doesn't count the cache's table, of 28 bytes for each cell.
-- Rule 7 has one exception. If you store a smaller roadmap's route over the one that `route` lent, the next request for a route allocates the memory that you took away.
+- Rule 7 has one exception. If you store a smaller roadmap's route over the one that `route` or `route_from_move` lent, the next request for a route allocates the memory that you took away.
 - Removing an obstacle that isn't on the table does nothing.

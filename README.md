@@ -33,22 +33,57 @@ Between one pose and the next, drive the joints so that they start and stop toge
 
 | Call | What it does |
 |-|-|
-| `lay_out(arm, grid, stations, layout)` | Builds a roadmap. Stations are the poses that you need to reach. `Layout` sets how many other poses there are, and how many neighbors each has. |
+| `lay_out(arm, grid, stations, layout)` | Builds a roadmap. Stations are the poses that you need to reach. `Layout` sets how many other poses there are, how many neighbors each has, and how many stretches a move has. |
 | `Roadmap.record(grid, poses, moves, sweep)` | Builds one from your own network and sweeps. |
+| `Roadmap.record_stretches(grid, poses, moves, stretch_count, sweep)` | The same with stretches, where `sweep` is `(move, stretch) => cells`. |
+| `map.stretch_count` | Says how many stretches each move has. |
 | `map.to_bytes()`, `Roadmap.from_bytes(bytes)` | Save and load it. |
 | `Planner.new(map, obstacle_count, cache_size)` | Sets aside all the memory for planning. `cache_size` is optional, and trades speed for memory. |
 | `planner.place(obstacle, cells)` | Puts an obstacle down, or moves it. A sensor's whole frame can be one obstacle. |
 | `planner.remove(obstacle)` | Takes it away. |
 | `planner.route(from, to)` | Returns the cheapest route, or none. It's lent by the planner, and is copied if you keep it while you replan. |
+| `planner.route_from_move(move, place, goal)` | Returns the cheapest `WayOut` from partway through a move, or none. It's lent in the same way. |
 | `planner.is_blocked(move)` | Says whether a move is blocked, as for the rest of a route that's under way. |
 | `grid.cell(column, row, layer)`, `grid.cells_in_box(low, high)` | Help you to name occupied cells. The second allocates its list. |
 
 The grid's floor is the tabletop, and the arm is kept inside the grid. Two things are up to you: give the joints limits that keep nearby links out of each other, and have the first link that swings pivot at least its radius above the table. NOTES.md has the finer rules.
 
+## Replanning partway through a move
+An obstacle may block the move that's under way, though the arm itself is clear. To tell where, have every move divided into 1 to 16 *stretches*, which are equal shares of its time, each with its own sweep. The default is 1. With the arm above, and `Layout` imported too:
+
+```stet
+var planner = Planner.new(armindex.lay_out(arm, grid, stations, Layout { stretch_count: 8 }), 1)
+
+// The arm is 50 ms into its route's fourth move, which it may be making in either direction.
+route = planner.route(0, 1) else return
+id = route.moves()[3]
+move = planner.map.moves()[id]
+came_from = route.poses()[3]
+place = if came_from == move.from { 50 } else { move.cost - 50 }
+
+// A bottle is put down ahead of it, and blocks that move.
+planner.place(0, grid.cells_in_box(Point { x: 170.0, y: -35.0 }, Point { x: 240.0, y: 35.0, z: 250.0 }))
+way = planner.route_from_move(id, place, goal: 1) else {
+  Console.print("There's no way out, so stop and wait.")
+  return
+}
+
+Console.print("{if way.end == came_from { "Back out" } else { "Go on" }} for {way.time_to_end} ms.")
+Console.print("Then make {way.route.moves().size} moves, for a total of {way.total} ms.")
+```
+```text
+Back out for 50 ms.
+Then make 15 moves, for a total of 2385 ms.
+```
+
+The place is in whole milliseconds from the move's first pose, `move.from`, whichever way the arm was going. The way to an end is open if no stretch that it travels has an occupied cell in its sweep. From inside a stretch, both ways travel that stretch, so there's no way out if an obstacle is in its sweep. Drive along the move's own path to `way.end`, and then follow `way.route`.
+
 ## How it works
 Moves are numbered so that similar ones are neighbors (offline/order.stet). Each cell stores its moves as runs, most of which take one byte (runtime/runs.stet), or as the difference from a neighboring cell if that's shorter (runtime/index.stet). The arm's geometry is in offline/, and a line in package.stet stops anything in runtime/ from calling it.
 
 The first time that an obstacle is in a cell, the planner unpacks it, and keeps the few moves that its neighbors lack (runtime/cache.stet and unpacker.stet). A cell that several obstacles share is looked up for only one of them, and another takes it over when that one leaves (runtime/footprints.stet). Each obstacle keeps a bit for every move, and a move is blocked if any of them has its bit set (runtime/blocks.stet). runtime/obstacles.stet puts these together, and says why no move is missed.
+
+With stretches, the index and the obstacles count each stretch as a move, and the blocked stretches are then folded into blocked moves (runtime/stretches.stet). A request from partway reads the bits of its own move's stretches, and searches from each end that it can reach (runtime/planner_way_out.stet).
 
 The search runs from both ends (runtime/guided.stet). It's steered by each pose's cost from the first 16 poses, so routes to and from the first 16 stations are the quickest to find. Dijkstra's algorithm only runs to settle a tie (runtime/search.stet). runtime/ways.stet and course.stet have the reasoning behind both searches, and no code. To read any file without its proofs, run `stet doc FILE --code`.
 
@@ -67,11 +102,21 @@ bench/main.stet puts a box in a new place in each of 2,000 frames, and asks for 
 
 The slow placings are those in cells that haven't been unpacked yet. The slow routes are mostly ties, and in a network where nearly every route ties, such as a lattice of equal costs, both searches run in full.
 
+This is what stretches cost on the session's roadmap, of 20,000 poses and 20 mm cells. The last column is from `session partway`, which puts a box in a new place in each of 2,000 frames and asks from partway through any move.
+
+| Stretches | File | Laying out | The session's 10,000 frames | Moving a box and asking (median, 99%) |
+|-:|-:|-:|-:|-:|
+| 1 | 13.6 MB | 2 s, in 87 MB | 0.4 s, in 47 MB | 0.06 ms, 1.4 ms |
+| 4 | 30.8 MB | 3 s, in 190 MB | 0.7 s, in 96 MB | 0.10 ms, 2 ms |
+| 8 | 43.7 MB | 4 s, in 290 MB | 1.0 s, in 137 MB | 0.14 ms, 3 ms |
+
+While the cache fills, frames are slower: with 8 stretches, the median of the first 100 is 0.6 ms.
+
 ## What's proved
-These hold for any roadmap that `lay_out`, `record` or `from_bytes` returns, any number of obstacles and any `cache_size`.
+These hold for any roadmap that `lay_out`, `record`, `record_stretches` or `from_bytes` returns, any number of stretches and obstacles, and any `cache_size`.
 
 Obstacles (runtime/planner.stet):
-- A move is blocked exactly when its recorded sweep includes a cell that some obstacle was last placed in. That covers the runs, the differences, the cache and the cells that obstacles share.
+- A move is blocked exactly when its recorded sweep includes a cell that some obstacle was last placed in. Its sweep is those of its stretches together. That covers the runs, the differences, the cache and the cells that obstacles share.
 - Removing or moving an obstacle never frees a move that another still blocks, and leaves the others where they were. `remove` frees every other move, and after `place` any other move is blocked just if it sweeps one of the new cells.
 - `place` refuses exactly an unknown obstacle or a cell outside the grid, `remove` an unknown obstacle, and `route` an unknown pose. A refused call changes nothing.
 
@@ -79,25 +124,32 @@ Routes (runtime/planner_routes.stet):
 - A route joins its two ends by the roadmap's moves, uses no blocked move, and costs what it says. No such route is cheaper, and the answer is none only when there's none.
 - Asking for a route leaves the roadmap, the obstacles and the blocked moves alone.
 
+From partway through a move (runtime/planner_way_out.stet):
+- The way to the answer's end travels no stretch whose recorded sweep has an occupied cell. Its route is a cheapest one from that end, and its time and total are what it says.
+- No open way and route together are cheaper, and the answer is none only when there's none. A tie goes to the nearer end, and then to the move's first pose.
+- `route_from_move` refuses exactly an unknown move or goal, or a place out of range. It leaves the roadmap, the obstacles and the blocked moves alone.
+
 Roadmaps (runtime/roadmap.stet and roadmap_file.stet):
-- If `record` succeeds, each move's recorded sweep is exactly the cells that it was given. The proofs start there, and say nothing of whether those are the cells that the arm touches.
-- What `to_bytes` wrote always loads, with the same grid, poses, moves and index. Bytes whose CRC-32 is wrong are refused.
+- If `record` succeeds, each move's recorded sweep is exactly the cells that it was given, and so is each stretch's after `record_stretches`. The proofs start there, and say nothing of whether those are the cells that the arm touches.
+- What `to_bytes` wrote always loads, with the same grid, poses, moves, stretches and index. Bytes whose CRC-32 is wrong are refused.
 - No cell is stored more than 255 differences away from a whole one, even in a roadmap that was loaded (runtime/index.stet).
 
 Running:
-- `from_bytes`, on any bytes, and `Planner.new`, `place`, `remove` and `route` never panic and always come to an end, unless memory runs out. Nothing is proved about how long they take.
-- `place`, `remove` and the search behind `route` never allocate.
+- `from_bytes`, on any bytes, and `Planner.new`, `place`, `remove`, `route` and `route_from_move` never panic and always come to an end, unless memory runs out. Nothing is proved about how long they take.
+- `place`, `remove` and the searches behind `route` and `route_from_move` never allocate.
 
 ## What's only tested
-- A sweep has every cell that the arm touches. This is tried with random points of random arms. That `lay_out` gives each move its own sweep is tried in a roadmap of 5,000 poses.
+- A move's or a stretch's sweep has every cell that the arm touches there, and none that it stays well away from. This is tried with random points of random arms. That `lay_out` gives each move its own sweep is tried in a roadmap of 5,000 poses, and each stretch in one of 20,000.
 - The moves that are laid out stay within the joints' limits, and clear of the table, the grid's edges and the arm itself, and each costs its slowest joint's time. NOTES.md has two exceptions.
-- `record` and `lay_out` accept valid input, and keep the angles that they were given.
+- `record`, `record_stretches` and `lay_out` accept valid input, and keep the angles that they were given. The number of stretches changes no pose, move or cost.
+- Which error a refused call gives.
+- A file from before there were stretches loads with one.
 - Which of several cheapest routes is chosen. This is compared with a plain Dijkstra from both ends, in small networks.
-- `route` allocates nothing outside its search, unless you've written over the route that it lent.
+- `route` and `route_from_move` allocate nothing outside their searches, unless you've written over what one of them lent.
 - `blocked_count` counts the blocked moves, and `grid.cell` and `grid.cells_in_box` name the right cells.
 - Neither repeated cells nor a small `cache_size` makes `place` slow out of proportion. test/placing_time.stet times both.
 - A saved roadmap that has been changed, shortened or lengthened is refused. A CRC-32 can miss damage, and then the roadmap is still safe to plan with, but isn't the one that was saved.
 
-Blocked moves and routes are also compared with plain lists of cells and a plain search, in random networks and at real size, in case a claim says the wrong thing.
+Blocked moves, routes and ways out are also compared with plain lists of cells and a plain search, in random networks and at real size, in case a claim says the wrong thing.
 
 Indexes and sums that aren't proved safe, as in laying out and recording, are checked at run time. Asking `is_blocked`, `map.pose`, `grid.center` or `grid.coordinates` about a number that's out of range is a panic, as is giving `arm.points` the wrong number of angles.
