@@ -1,20 +1,22 @@
 # Notes
 
 ## Open questions about the spec
-- **Does the limit of 2^32 - 2 moves count each stretch?** It does, since the index numbers stretches in 32 bits. So with 16 stretches there may be 268 million moves, and more are refused as too large. A laid-out roadmap's index reaches its own limit long before that.
+- **Should naming a part also excuse a sensor's reading of it?** It doesn't. A reading that's placed as another obstacle still blocks in the part's cells, since the planner can't tell the part from a hand that's on it. So leave the part's cells out of that reading.
 
 ## Rules that must always hold
 1. A move is blocked exactly when its recorded sweep includes an occupied cell. Its sweep is those of its stretches together.
-2. The route that I get uses no blocked move, and is the cheapest one left. I'm told that there's none only when there's none.
+2. The route that I get uses no blocked move, unless only the obstacle that I named blocks it, and is the cheapest one left. I'm told that there's none only when there's none.
 3. Removing or moving an obstacle never frees a move that another still blocks.
 4. A move's recorded sweep has every cell that the arm touches on the way, so an unblocked move hits nothing. A laid-out stretch's sweep has every cell that the arm touches in that stretch, including at both of its ends.
 5. No move that's laid out takes the arm into the table, into itself, past a joint's limit or out of the grid.
 6. A saved roadmap loads as it was saved, with its stretches, and a damaged one is refused.
 7. Replanning computes no geometry and allocates no memory.
 8. Planning never panics or hangs, on any roadmap that was accepted.
-9. Asking for a route, or making a call that's refused, changes no obstacle and no blocked move.
-10. From partway through a move, the way that I'm sent along travels no stretch whose sweep has an occupied cell, however obstacles have overlapped, moved or gone.
+9. Asking for a route, even one that names an obstacle, or making a call that's refused, changes no obstacle and no blocked move.
+10. From partway through a move, the way that I'm sent along travels no stretch whose sweep has a cell of an obstacle that I didn't name, however obstacles have overlapped, moved or gone.
 11. No open way and route together are cheaper than that answer, and I'm told that there's none only when there's none.
+12. The obstacle that I name is never the reason that I get a dearer route, or none.
+13. Naming an obstacle lasts for that request alone. One that names none gets the same answer as if none had ever been named.
 
 ## Other rules
 - The controller is a 64-bit board. Planning uses whole numbers only, and all of its memory is set aside at the start. Speed comes before memory, so by default that includes a cache of about four times the index's size, which is only written as it's used.
@@ -27,7 +29,10 @@
 - A place on a move is in whole milliseconds from its first pose, from 0 to its cost, whichever way the arm was going. It assumes a steady speed, so an arm that's a quarter of the way there is at a quarter of the cost, however long that took.
 - The way to an end of a move is open exactly when no stretch that it travels has an occupied cell in its sweep. From inside a stretch both ways travel it, and from a border each travels only the stretches on its side. The way to an end that the arm is at is always open.
 - If both ends give the same total, the nearer one is chosen, and then the move's first pose.
-- If a request from partway through a move has several faults, its error names the first of the move, the place and the goal.
+- Either kind of request may name one obstacle that the arm may touch. It gets the very answer that it would if that obstacle had been removed, ties included, and the other rules here apply to that table. So any other obstacle still blocks, even in the same cells, and naming one that isn't on the table makes no difference.
+- README.md has to warn that any link may touch the named obstacle, anywhere along the route.
+- Naming a number that isn't one of the planner's obstacles is refused, even from a pose to itself.
+- If a request has several faults, its error names the first of the start, the goal and the obstacle. From partway through a move, it's the first of the move, the place, the goal and the obstacle.
 - A sweep errs on the safe side. It may include a cell that the arm only comes near in that move or stretch, but none whose center stays 1.12 cells away. Which of those it includes depends on the number of stretches, so a near miss may block a move with one number and not with another.
 - A file from before there were stretches loads with one. A roadmap with one stretch is still saved in that format, and one with more is saved in format 2, which older programs refuse as unknown.
 - A link is a rod with rounded ends. Anything that the arm carries has to fit within its last link.
@@ -36,7 +41,7 @@
 - A pose or a move that comes within 0.5 mm of the table, the grid's edges or the arm itself may be left out. A station that does is refused.
 - Laying out fails if a station can't be joined to the others on an empty table, or if fewer than one pose in 10,000 is clear. Other poses may be cut off.
 - Joints turn, and don't slide or wrap around. Their limits are within ten turns of 0, lengths are at most a kilometer, and a cell is at least a micrometer, so that checking a move ends and rounding stays small.
-- The count of cells, each cost, and the index's size in bytes have to fit in 32 bits. There may be 2^29 poses and 2^32 - 2 moves, so that nothing in a search can overflow. Each stretch counts as a move there.
+- The count of cells, each cost, and the index's size in bytes have to fit in 32 bits. There may be 2^29 poses and 2^32 - 2 moves, so that nothing in a search can overflow. The owner has settled that each stretch counts as a move there, so with 16 stretches there may be 268 million moves.
 - The part of a box that's outside the grid is ignored, since a laid-out arm never goes there.
 - A planner's `cache_size` never changes an answer. It's raised if need be, to what one cell could take plus a byte for each cell of the grid, and a full cache is emptied and starts again. It doesn't count the cache's table, of 28 bytes for each cell.
 - Rule 7 has one exception. If you store a smaller roadmap's route over the one that `route` or `route_from_move` lent, the next request for a route allocates the memory that you took away.
