@@ -83,6 +83,26 @@ pub simd fn Blocks.add(edit self, obstacle: Size, edit moves: [u64]) {
   }
 }
 
+// Fills a set with the moves that are in the set of any obstacle but one.
+pub simd fn Blocks.unite_others(self, obstacle: Size, edit moves: [u64]) {
+  require obstacle < @by_obstacle.size, moves.size == @all.size
+
+  for line_number in 0..moves.size / line_size {
+    at = line_number * line_size
+    has_none = bits.is_same_line(bits.line_at(@by_obstacle[obstacle], at), [0; line_size])
+    line = if has_none {
+      bits.line_at(@all, at)
+    } else {
+      bits.either(
+        union_at(@by_obstacle[..obstacle], at),
+        union_at(@by_obstacle[obstacle + 1..], at),
+      )
+    }
+
+    bits.store_line(edit moves, at, line)
+  }
+}
+
 spec fn Blocks.has_same_others_as(self, earlier: Blocks, obstacle: Size) -> Bool {
   @all.size == earlier.all.size
     and @by_obstacle.size == earlier.by_obstacle.size

@@ -102,6 +102,16 @@ pub fn Footprints.given_count(self) -> Int {
   @given_cells().sum(word => word.bits().count_ones())
 }
 
+// Lists the cells that one obstacle owns and another is in.
+pub fn Footprints.list_shared(self, owner: Size, other: Size, edit shared: Words) {
+  ours = @by_obstacle[owner]
+  theirs = @by_obstacle[other]
+  shared.count = 0
+  for at in max(ours.first, theirs.first)..min(ours.end, theirs.end) {
+    shared.push_unless_empty(u32(at), ours.owned[at] & theirs.cells[at])
+  }
+}
+
 // Puts an obstacle in other cells, and gives it those that no other obstacle owns. After this,
 // `take_over` has to be called for each of the others.
 pub simd fn Footprints.move(edit self, obstacle: Size, cells: [Cell]) {

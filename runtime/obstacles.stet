@@ -10,6 +10,7 @@ import ./cache { Cache, grew_within, is_covered }
 import ./footprints { Footprints }
 import ./grid { Cell, Grid }
 import ./index { Index, Scratch }
+import ./words { Words }
 
 pub type Obstacles {
   pub readonly blocks: Blocks,
@@ -18,6 +19,7 @@ pub type Obstacles {
   // Working memory, which holds nothing that matters between calls. `moves_found` is empty then.
   moves_found: List<u64>,
   scratch: Scratch,
+  shared_cells: Words,
 }
 
 pub fn Obstacles.count(self) -> Size { @blocks.by_obstacle.size }
@@ -70,6 +72,7 @@ pub fn Obstacles.new(grid: Grid, index: Index, count: Size, cache_size: Size) ->
     blocks: Blocks.new(count, index.move_count),
     moves_found: bits.empty(index.move_count),
     scratch: index.scratch(),
+    shared_cells: Words.new(bits.words_for(grid.cell_count)),
   }
 }
 
@@ -191,6 +194,19 @@ fn Obstacles.look_up_given_cells(edit self, index: Index, obstacle: Size) {
   given = @footprints.given_cells()
 
   @cache.add_moves(index, @footprints.cells_of(obstacle), given, edit @moves_found)
+}
+
+// Fills a set with the moves that would still be blocked if one obstacle were taken away.
+pub fn Obstacles.find_blocked_without(edit self, index: Index, obstacle: Size, edit moves: [u64]) {
+  @blocks.unite_others(obstacle, edit moves)
+
+  // The others' sets aren't enough, since they haven't looked up the cells that this one owns.
+  for other in 0..@count() {
+    if other == obstacle { continue }
+    @footprints.list_shared(obstacle, other, edit @shared_cells)
+    cells = @shared_cells.room[..@shared_cells.count]
+    @cache.add_moves(index, @footprints.cells_of(other), cells, edit moves)
+  }
 }
 
 pub proof fn blocked_moves_are_exact(obstacles: Obstacles, index: Index, move: Int) {

@@ -1,0 +1,38 @@
+import random
+import ./grid { Point }
+import ./network { Move }
+import ./roadmap { Roadmap }
+
+fn random_cube(grid: Grid, side: F64, edit rng: random.Rng) -> List<Cell> {
+  low = grid.center(u32(rng.below(grid.cell_count)))
+  grid.cells_in_box(low, Point { x: low.x + side, y: low.y + side, z: low.z + side })
+}
+
+test "without one obstacle, just the others' moves are blocked, whoever owns a cell" (seed: u32) {
+  var rng = random.new(seed)
+  grid = Grid.new(Point {}, 1.0, 7, 6, 5)
+  sweeps = List.filled_by(50, _ => random_cube(grid, F64(rng.below(3)), edit rng))
+  moves = List.filled(sweeps.size, Move { from: 0, to: 1, cost: 1 })
+  index = Roadmap.record(grid, [[0.0], [1.0]], moves, id => sweeps[id]).index
+
+  var obstacles = Obstacles.new(grid, index, 3, cache_size: [0, 100_000][rng.below(2)])
+  var cells = List.filled(3, List<Cell>()), blocked = bits.empty(moves.size)
+  for _ in 0..12 {
+    moved = rng.below(3)
+    cells[moved] = match rng.below(8) {
+      0 => []
+      1 => List.filled_by(90, _ => u32(rng.below(grid.cell_count)))
+      2..=4 => cells.flatten().filter(_ => rng.chance(0.4))
+      else => random_cube(grid, 3.0, edit rng)
+    }
+
+    obstacles.move(index, moved, cells[moved])
+
+    left_out = rng.below(3)
+    obstacles.find_blocked_without(index, left_out, edit blocked)
+    occupied = Set.of(cells[(left_out + 1) % 3] + cells[(left_out + 2) % 3])
+    for id, sweep in sweeps {
+      expect bits.has(blocked, u32(id)) == sweep.any(cell => occupied.has(cell))
+    }
+  }
+}
