@@ -39,6 +39,9 @@ pub type Planner {
   // Like the index, this counts each stretch as a move.
   obstacles: Obstacles,
   blocked_moves: BlockedMoves,
+  // What the other obstacles block. Each request that names an obstacle works these out again.
+  others_stretches: List<u64>,
+  others_moves: BlockedMoves,
   search: Search,
   // The latest answer. `route` only uses the route in it.
   answer: WayOut,
@@ -89,6 +92,8 @@ pub fn Planner.new(take map: Roadmap, obstacle_count: Size, cache_size: Size? = 
   Planner {
     obstacles: Obstacles.new(map.grid, map.index, obstacle_count, cache_bytes),
     blocked_moves: BlockedMoves.new(u32(map.moves().size), map.stretch_count),
+    others_stretches: bits.empty(map.index.move_count),
+    others_moves: BlockedMoves.new(u32(map.moves().size), map.stretch_count),
     search: Search.new(map.network),
     answer: WayOut { route: routes.with_room_for(map.pose_count()) },
     map,

@@ -48,13 +48,17 @@ spec fn Planner.ways(self) -> Ways {
 
 // Returns the cheapest route that uses no blocked move, or none if there isn't one. The route is
 // lent from the planner's own memory.
-pub fn Planner.route(edit self, from: PoseId, to: PoseId) -> edit Route? fails PlanError {
+//
+// If you name an obstacle that the arm may touch, the answer is as if that one weren't on the
+// table. So any link may touch it, anywhere along the route.
+pub fn Planner.route(edit self, from: PoseId, to: PoseId, may_touch: Int? = none) -> edit Route?
+    fails PlanError {
   for pose in [from, to] {
     if pose >= @map.pose_count() { fail :no_such_pose(pose) }
   }
 
-  @make_room_for_routes()
-  if not @find_route(from, to) { return none }
+  @prepare_for(may_touch)
+  if not @find_route(from, to, may_touch) { return none }
   @answer.route
 }
 
@@ -82,11 +86,18 @@ fn Planner.has_room_for_routes(self) -> Bool {
   routes.has_room_for(@answer.route, @map.pose_count())
 }
 
-fn Planner.make_room_for_routes(edit self) {
+// A request's other faults are reported before this one's, so check for them first.
+fn Planner.prepare_for(edit self, may_touch: Int?) fails PlanError {
+  if may_touch is some(obstacle) {
+    if not (0 <= obstacle < @obstacle_count()) { fail :no_such_obstacle(obstacle) }
+    @obstacles.find_blocked_without(@map.index, obstacle, edit @others_stretches)
+    @others_moves.update(@others_stretches)
+  }
+
   if not @has_room_for_routes() { @answer.route = routes.with_room_for(@map.pose_count()) }
 }
 
-fn Planner.find_route(edit self, from: PoseId, to: PoseId) -> Bool {
+fn Planner.find_route(edit self, from: PoseId, to: PoseId, may_touch: Int?) -> Bool {
   require @has_room_for_routes(), max(from, to) < @map.pose_count()
   claim never allocates
   claim never panics
@@ -103,13 +114,13 @@ fn Planner.find_route(edit self, from: PoseId, to: PoseId) -> Bool {
     identical(@answer, old @answer)
   }
 
-  is_found = @search.find(
-    @map.network,
-    @blocked_moves.all(@obstacles.blocks.all),
-    from,
-    to,
-    edit @answer.route,
-  )
+  blocked = if may_touch is none {
+    @blocked_moves.all(@obstacles.blocks.all)
+  } else {
+    @others_moves.all(@others_stretches)
+  }
+
+  is_found = @search.find(@map.network, blocked, from, to, edit @answer.route)
   proof search_gives_the_best(self, from, to, if is_found { @answer.route } else { none })
   is_found
 }

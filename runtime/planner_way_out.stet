@@ -94,7 +94,7 @@ pub fn Planner.route_from_move(edit self, move: MoveId, place: Int, goal: PoseId
   if not (0 <= place <= @map.moves()[move].cost) { fail :no_such_place(place) }
   if goal >= @map.pose_count() { fail :no_such_pose(goal) }
 
-  @make_room_for_routes()
+  @prepare_for(none)
   if not @find_way_out(move, u32(place), goal) { return none }
   @answer
 }
@@ -226,7 +226,7 @@ fn Planner.go_by(edit self, leg: Leg, goal: PoseId) -> Bool {
     leg.is_dead_end(@ways(), goal) and identical(@answer, old @answer)
   }
 
-  if not (leg.is_open and @find_route(leg.end, goal)) { return false }
+  if not (leg.is_open and @find_route(leg.end, goal, none)) { return false }
   @answer.end = leg.end
   @answer.time_to_end = leg.time
   @answer.total = leg.time + @answer.route.cost
