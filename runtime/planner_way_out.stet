@@ -88,14 +88,21 @@ spec fn WayOut.is_no_worse_than(self, end: PoseId, time: Int, total: Int, first:
 // The way to an end is open if no stretch that it travels has an occupied cell, even if the move as
 // a whole is blocked. A tie goes to the nearer end, and then to the move's first pose. The answer
 // is lent from the planner's own memory.
-pub fn Planner.route_from_move(edit self, move: MoveId, place: Int, goal: PoseId) -> edit WayOut?
-    fails PlanError {
+//
+// As with `route`, an obstacle that the arm may touch counts as off the table, on this move too.
+pub fn Planner.route_from_move(
+  edit self,
+  move: MoveId,
+  place: Int,
+  goal: PoseId,
+  may_touch: Int? = none,
+) -> edit WayOut? fails PlanError {
   if move >= @map.moves().size { fail :no_such_move(move) }
   if not (0 <= place <= @map.moves()[move].cost) { fail :no_such_place(place) }
   if goal >= @map.pose_count() { fail :no_such_pose(goal) }
 
-  @prepare_for(none)
-  if not @find_way_out(move, u32(place), goal) { return none }
+  @prepare_for(may_touch)
+  if not @find_way_out(move, u32(place), goal, may_touch) { return none }
   @answer
 }
 
@@ -149,7 +156,13 @@ pub proof fn open_ways_are_safe(
 // The part of a move between the arm and one end.
 data Leg { end: PoseId, time: u32, is_open: Bool }
 
-fn Planner.find_way_out(edit self, move: MoveId, place: u32, goal: PoseId) -> Bool {
+fn Planner.find_way_out(
+  edit self,
+  move: MoveId,
+  place: u32,
+  goal: PoseId,
+  may_touch: Int?,
+) -> Bool {
   require @has_room_for_routes(), goal < @map.pose_count()
   require move < @map.moves().size, place <= @map.moves()[move].cost
   claim never allocates
@@ -160,10 +173,15 @@ fn Planner.find_way_out(edit self, move: MoveId, place: u32, goal: PoseId) -> Bo
   claim @is_best_way_out(move, place, goal, if result { @answer } else { none })
 
   Move { from, to, cost } = @map.moves()[move]
-  back = Leg { end: from, time: place, is_open: @is_clear_between(move, 0, place) }
-  onward = Leg { end: to, time: cost - place, is_open: @is_clear_between(move, place, cost) }
+  back = Leg { end: from, time: place, is_open: @is_clear_between(move, 0, place, may_touch) }
+  onward = Leg {
+    end: to,
+    time: cost - place,
+    is_open: @is_clear_between(move, place, cost, may_touch),
+  }
+
   (nearer, farther) = if back.time <= onward.time { (back, onward) } else { (onward, back) }
-  is_found = @go_by_cheaper(nearer, farther, goal)
+  is_found = @go_by_cheaper(nearer, farther, goal, may_touch)
   proof legs_give_the_best(
     self,
     move,
@@ -178,7 +196,7 @@ fn Planner.find_way_out(edit self, move: MoveId, place: u32, goal: PoseId) -> Bo
 
 // Whether no stretch is blocked between two places on a move. A stretch that only has its border at
 // one of them doesn't count.
-fn Planner.is_clear_between(self, move: MoveId, earlier: u32, later: u32) -> Bool {
+fn Planner.is_clear_between(self, move: MoveId, earlier: u32, later: u32, may_touch: Int?) -> Bool {
   require move < @map.moves().size, earlier <= later <= @map.moves()[move].cost
   claim never panics
   claim result == every stretch in 0..@map.stretch_count {
@@ -189,33 +207,43 @@ fn Planner.is_clear_between(self, move: MoveId, earlier: u32, later: u32) -> Boo
   }
 
   (count, cost) = (@map.stretch_count, Int(@map.moves()[move].cost))
+  blocked = if may_touch is none { @obstacles.blocks.all } else { @others_stretches }
   for stretch in earlier * count / cost..(later * count).ceil_div(cost) {
     proof blocked_stretches_are_exact(self, move, stretch)
-    if bits.has(@obstacles.blocks.all, u32(move * count + stretch)) { return false }
+    if bits.has(blocked, u32(move * count + stretch)) { return false }
   }
 
   true
 }
 
 // A tie goes to the nearer leg.
-fn Planner.go_by_cheaper(edit self, nearer: Leg, farther: Leg, goal: PoseId) -> Bool {
+fn Planner.go_by_cheaper(
+  edit self,
+  nearer: Leg,
+  farther: Leg,
+  goal: PoseId,
+  may_touch: Int?,
+) -> Bool {
   require @has_room_for_routes(), max(nearer.end, max(farther.end, goal)) < @map.pose_count()
   claim never panics
   claim identical(self, Planner { ..old self, search: @search, answer: @answer })
     and @has_room_for_routes()
   claim is_by_cheaper(if result { @answer } else { none }, nearer, farther, @ways(), goal)
 
-  if not @go_by(farther, goal) { return @go_by(nearer, goal) }
+  if not @go_by(farther, goal, may_touch) { return @go_by(nearer, goal, may_touch) }
   farther_total = @answer.total
 
   // There's only room for one route, so the first has to be found again if it's the cheaper.
-  if @go_by(nearer, goal) and @answer.total > farther_total { return @go_by(farther, goal) }
+  if @go_by(nearer, goal, may_touch) and @answer.total > farther_total {
+    return @go_by(farther, goal, may_touch)
+  }
+
   true
 }
 
 // Makes the answer a leg and the cheapest route from its end. If the leg isn't open or there's no
 // such route, this returns false and leaves the answer alone.
-fn Planner.go_by(edit self, leg: Leg, goal: PoseId) -> Bool {
+fn Planner.go_by(edit self, leg: Leg, goal: PoseId, may_touch: Int?) -> Bool {
   require @has_room_for_routes(), max(leg.end, goal) < @map.pose_count()
   claim never panics
   claim identical(self, Planner { ..old self, search: @search, answer: @answer })
@@ -226,7 +254,7 @@ fn Planner.go_by(edit self, leg: Leg, goal: PoseId) -> Bool {
     leg.is_dead_end(@ways(), goal) and identical(@answer, old @answer)
   }
 
-  if not (leg.is_open and @find_route(leg.end, goal, none)) { return false }
+  if not (leg.is_open and @find_route(leg.end, goal, may_touch)) { return false }
   @answer.end = leg.end
   @answer.time_to_end = leg.time
   @answer.total = leg.time + @answer.route.cost

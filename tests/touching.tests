@@ -89,3 +89,54 @@ test "a route that names an obstacle allocates nothing" {
   expect sim.bytes_allocated(() => cost = planner.route(0, 3, may_touch: 0)?.cost) == 0
   expect cost == 510
 }
+
+// The end of move 0 to drive to, the time to get there and the total.
+fn ask_from(
+  edit planner: Planner,
+  place: Int,
+  goal: PoseId,
+  may_touch: Int? = none,
+) -> (PoseId, Int, Int)? {
+  way = try planner.route_from_move(0, place, goal, may_touch)
+  (way.end, way.time_to_end, way.total)
+}
+
+test "a way out may go through the named obstacle, and a tie still goes to the nearer end" {
+  var planner = each_planner(network(), 3)
+  planner.place(0, [3])
+  expect ask_from(edit planner, 301, goal: 1) is none
+  expect ask_from(edit planner, 301, goal: 1, may_touch: 0) == (1, 99, 99)
+  expect ask_from(edit planner, 150, goal: 1) == (0, 150, 550)
+  expect ask_from(edit planner, 150, goal: 1, may_touch: 0) == (1, 250, 250)
+  expect ask_from(edit planner, 100, goal: 2, may_touch: 0) == (0, 100, 400)
+}
+
+test "another obstacle in the named one's cell still closes a way, whichever came first" {
+  var planner = each_planner(network(), 3)
+  for obstacle in 0..2 { planner.place(obstacle, [3]) }
+  for named in 0..3 {
+    expect ask_from(edit planner, 301, goal: 1, may_touch: named) is none
+    expect ask_from(edit planner, 150, goal: 1, may_touch: named) == (0, 150, 550)
+  }
+}
+
+test "a way out that names an unknown obstacle is refused, after any other fault" {
+  var planner = each_planner(network(), 3)
+  for unknown in [3, -1] {
+    expect planner.route_from_move(0, 150, 1, may_touch: unknown) fails :no_such_obstacle(unknown)
+    expect planner.route_from_move(0, 0, 0, may_touch: unknown) fails :no_such_obstacle(unknown)
+  }
+
+  expect planner.route_from_move(4, 150, 1, may_touch: 3) fails :no_such_move(4)
+  expect planner.route_from_move(0, 401, 1, may_touch: 3) fails :no_such_place(401)
+  expect planner.route_from_move(0, 150, 4, may_touch: 3) fails :no_such_pose(4)
+}
+
+test "a way out that names an obstacle allocates nothing" {
+  var planner = each_planner(network(), 3), total: Int? = none
+  planner.place(0, [3, 5])
+  planner.place(1, [5])
+  allocated =
+    sim.bytes_allocated(() => total = planner.route_from_move(0, 150, 1, may_touch: 0)?.total)
+  expect allocated == 0 and total == 250
+}
