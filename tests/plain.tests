@@ -3,6 +3,16 @@
 
 pub data PlainMove { from: Int, to: Int, cost: Int, is_blocked: Bool }
 
+// The cells of every obstacle but the one that the arm may touch.
+pub fn cells_to_avoid(obstacles: [List<u32>], may_touch: Int?) -> Set<u32> {
+  var avoided = Set<u32>()
+  for obstacle, cells in obstacles {
+    if may_touch != obstacle { avoided.extend(cells) }
+  }
+
+  avoided
+}
+
 // The cost of the cheapest route that uses no blocked move, by trying every move until none helps.
 pub fn cheapest_cost(moves: [PlainMove], from: Int, to: Int) -> Int? {
   var costs = Map.of_pairs([(from, 0)])

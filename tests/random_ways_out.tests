@@ -4,14 +4,14 @@ import armindex { Cell, Grid, Move, Planner, Point, Roadmap }
 import random
 import ./plain { PlainMove, PlainWayOut }
 
-const pose_count = 16
-const cell_count = 120
+pub const pose_count = 16
+pub const cell_count = 120
 
-fn random_cells(count: Int, edit rng: random.Rng) -> List<Cell> {
+pub fn random_cells(count: Int, edit rng: random.Rng) -> List<Cell> {
   List.filled_by(count, _ => u32(rng.below(cell_count)))
 }
 
-fn random_moves(lowest_cost: Int, highest_cost: Int, edit rng: random.Rng) -> List<Move> {
+pub fn random_moves(lowest_cost: Int, highest_cost: Int, edit rng: random.Rng) -> List<Move> {
   List.filled_by(70, _ => {
     from = rng.below(pose_count)
     to = (from + 1 + rng.below(pose_count - 1)) % pose_count
@@ -21,7 +21,7 @@ fn random_moves(lowest_cost: Int, highest_cost: Int, edit rng: random.Rng) -> Li
 }
 
 // Half of the places are at or next to a border or an end.
-fn random_place(cost: Int, stretch_count: Int, edit rng: random.Rng) -> Int {
+pub fn random_place(cost: Int, stretch_count: Int, edit rng: random.Rng) -> Int {
   if rng.chance(0.5) { return rng.below(cost + 1) }
   (rng.below(stretch_count + 1) * cost / stretch_count + rng.below(3) - 1).clamp(0, cost)
 }

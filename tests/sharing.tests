@@ -4,6 +4,7 @@
 
 import armindex { Cell, Grid, Move, Planner, Point, Roadmap }
 import random
+import ./plain
 
 const cell_count = 52 * 52 * 31
 
@@ -62,4 +63,24 @@ test "a dozen obstacles that jump around the grid block exactly their cells' mov
       expect planner.is_blocked(u32(id)) == sweep.any(cell => occupied.has(cell))
     }
   }
+}
+
+test "naming one of a dozen obstacles opens a move just if no other is in its sweep" {
+  var rng = random.new(1), opened = 0
+  spots: List<Cell> = [0, 63, 64, 4_095, 4_096, 40_959, cell_count - 1]
+  for swept in spots {
+    var planner = planner_for([[swept]], 12), obstacles = List.filled(12, List<Cell>())
+    for _ in 0..40 {
+      moved = rng.below(12)
+      obstacles[moved] = spots.filter(_ => rng.chance(0.15))
+      planner.place(moved, obstacles[moved])
+      for named in 0..12 {
+        is_open = planner.route(0, 1, may_touch: named) is not none
+        expect is_open != plain.cells_to_avoid(obstacles, named).has(swept)
+        if is_open and planner.is_blocked(0) { opened += 1 }
+      }
+    }
+  }
+
+  expect opened >= 30
 }
