@@ -1,6 +1,6 @@
 // The club's arm, which both benchmarks use.
 
-import armindex { Arm, Joint, Point }
+import armindex { Arm, Cell, Grid, Joint, Point }
 
 pub fn five_joint_arm() -> Arm {
   Arm.new(Point {}, [
@@ -42,4 +42,11 @@ pub fn stations() -> List<List<F64>> {
     [shoulder, elbow, wrist] = reaches[i % 4]
     [F64(i) * 28.0 - 154.0, shoulder, elbow, wrist, 0.0].list()
   })
+}
+
+// A part that's 30 mm each way, around the arm's tip at a station.
+pub fn part_at(grid: Grid, station: Int) -> List<Cell> {
+  Point { x, y, z } = five_joint_arm().points(stations()[station]).last() else panic("it has a tip")
+  low = Point { x: x - 15.0, y: y - 15.0, z: z - 15.0 }
+  grid.cells_in_box(low, Point { x: x + 15.0, y: y + 15.0, z: z + 15.0 })
 }

@@ -4,17 +4,20 @@
 // Usage: session lay-out FILE [STRETCHES]
 //        session replan FILE
 //        session partway FILE
+//        session fetch FILE
 
 import armindex { Grid, Layout, Planner, Point, Roadmap, Route }
 import io
 import random
-import ./club { five_joint_arm, station_count, stations }
+import ./club { five_joint_arm, part_at, station_count, stations }
 import ./scene { Scene, box_count, random_box }
 import ./timing { summary }
 
 const frames = 10_000
 const partway_frames = 2_000
+const fetches = 2_000
 const camera = box_count
+const wanted_part = camera + 1
 
 data BadArguments {}
 
@@ -119,12 +122,48 @@ fn replan_from_partway(file: Path) {
   Console.print("the arm's move was blocked in {blocked} frames, and {escapes} had a way out")
 }
 
+// Before each fetch, a part is put at a station and several boxes are pushed around.
+fn fetch_parts(file: Path) {
+  var planner = Planner.new(Roadmap.from_bytes(io.read(file)), wanted_part + 1)
+  var scene = Scene.new(planner.map.grid, 1), rng = random.new(2)
+  var from_poses = List<Duration>(), from_moves = List<Duration>(), reached = 0
+  for fetch in 0..fetches {
+    station = u32(rng.below(station_count))
+    planner.place(wanted_part, part_at(planner.map.grid, station))
+    for _ in 0..box_count {
+      box = scene.change()
+      place_box(edit planner, scene, box)
+    }
+
+    planner.place(camera, scene.camera_reading(fetch))
+    id = u32(rng.below(planner.map.moves().size))
+    move = planner.map.moves()[id]
+    place = rng.below(move.cost + 1)
+
+    start = Clock.monotonic()
+    if fetch % 2 == 0 {
+      reached += Int(planner.route(move.from, station, may_touch: wanted_part) is not none)
+      from_poses.push(Clock.monotonic() - start)
+    } else {
+      reached += Int(
+        planner.route_from_move(id, place, station, may_touch: wanted_part) is not none
+      )
+      from_moves.push(Clock.monotonic() - start)
+    }
+  }
+
+  Console.print("naming a part, from a pose: {summary(from_poses)}")
+  Console.print("naming a part, from partway: {summary(from_moves)}")
+  Console.print("{reached} of {fetches} parts could be reached")
+}
+
 fn main() {
   match Env.args() {
     ["lay-out", file] => lay_out("{file}", 1)
     ["lay-out", file, count] => lay_out("{file}", count.to_int() else fail BadArguments {})
     ["replan", file] => replan("{file}")
     ["partway", file] => replan_from_partway("{file}")
+    ["fetch", file] => fetch_parts("{file}")
     else => fail BadArguments {}
   }
 }
