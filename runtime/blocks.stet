@@ -83,11 +83,21 @@ pub simd fn Blocks.add(edit self, obstacle: Size, edit moves: [u64]) {
   }
 }
 
+pub spec fn Blocks.another_has(self, obstacle: Int, move: Int) -> Bool {
+  any other, set in @by_obstacle { other != obstacle and bits.holds(set, move) }
+}
+
 // Fills a set with the moves that are in the set of any obstacle but one.
 pub simd fn Blocks.unite_others(self, obstacle: Size, edit moves: [u64]) {
   require obstacle < @by_obstacle.size, moves.size == @all.size
+  claim never panics
+  claim every move: Int { bits.holds(moves, move) == @another_has(obstacle, move) }
 
   for line_number in 0..moves.size / line_size {
+    invariant every move in 0..64 * line_number * line_size {
+      bits.holds(moves, move) == @another_has(obstacle, move)
+    }
+
     at = line_number * line_size
     has_none = bits.is_same_line(bits.line_at(@by_obstacle[obstacle], at), [0; line_size])
     line = if has_none {

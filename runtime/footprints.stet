@@ -46,7 +46,7 @@ pub type Footprints {
 spec fn Footprint.is_valid(self, word_count: Int, cell_count: Int) -> Bool {
   @cells.size == word_count
     and @owned.size == word_count
-    and @first <= @end <= word_count
+    and @first <= @end <= cell_count.ceil_div(64) <= word_count
     and every cell: Int {
       if bits.holds(@cells, cell) {
         64 * @first <= cell < min(64 * @end, cell_count)
@@ -104,10 +104,22 @@ pub fn Footprints.given_count(self) -> Int {
 
 // Lists the cells that one obstacle owns and another is in.
 pub fn Footprints.list_shared(self, owner: Size, other: Size, edit shared: Words) {
+  proved require max(owner, other) < @obstacle_count(), @cell_count <= 64 * shared.room.size
+  claim never panics
+  claim shared.room.size == old shared.room.size and shared.rises_to(@cell_count.ceil_div(64))
+  claim every cell: Int {
+    shared.holds(cell) == (@owns(owner, cell) and @occupies(other, cell))
+  }
+
   ours = @by_obstacle[owner]
   theirs = @by_obstacle[other]
   shared.count = 0
   for at in max(ours.first, theirs.first)..min(ours.end, theirs.end) {
+    invariant shared.room.size == old shared.room.size and shared.rises_to(at)
+    invariant every cell: Int {
+      shared.holds(cell) == (cell < 64 * at and @owns(owner, cell) and @occupies(other, cell))
+    }
+
     shared.push_unless_empty(u32(at), ours.owned[at] & theirs.cells[at])
   }
 }

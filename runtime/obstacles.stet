@@ -42,6 +42,7 @@ spec fn Obstacles.are_ready_for(self, index: Index) -> Bool {
     and @moves_found.size == @blocks.all.size
     and bits.is_empty(@moves_found)
     and @scratch.is_ready_for(index)
+    and index.cell_count() <= 64 * @shared_cells.room.size
     and @cache.agrees_with(index)
 }
 
@@ -196,19 +197,6 @@ fn Obstacles.look_up_given_cells(edit self, index: Index, obstacle: Size) {
   @cache.add_moves(index, @footprints.cells_of(obstacle), given, edit @moves_found)
 }
 
-// Fills a set with the moves that would still be blocked if one obstacle were taken away.
-pub fn Obstacles.find_blocked_without(edit self, index: Index, obstacle: Size, edit moves: [u64]) {
-  @blocks.unite_others(obstacle, edit moves)
-
-  // The others' sets aren't enough, since they haven't looked up the cells that this one owns.
-  for other in 0..@count() {
-    if other == obstacle { continue }
-    @footprints.list_shared(obstacle, other, edit @shared_cells)
-    cells = @shared_cells.room[..@shared_cells.count]
-    @cache.add_moves(index, @footprints.cells_of(other), cells, edit moves)
-  }
-}
-
 pub proof fn blocked_moves_are_exact(obstacles: Obstacles, index: Index, move: Int) {
   require obstacles.agree_with(index), 0 <= move < 1 << 32
   claim bits.holds(obstacles.blocks.all, move) == any obstacle in 0..obstacles.count() {
@@ -258,5 +246,140 @@ proof fn inner_cells_block(obstacles: Obstacles, index: Index, move: Int, distan
     }
   } by {
     prove obstacles.has_its_moves(index, owner)
+  }
+}
+
+// Whether a move sweeps a cell of any obstacle but one.
+pub spec fn Obstacles.block_without(self, index: Index, obstacle: Int, move: Int) -> Bool {
+  any other in 0..@count() {
+    other != obstacle and index.sweeps_any(move, @footprints.shape(other))
+  }
+}
+
+// Fills a set with the moves that would still be blocked if one obstacle were taken away.
+pub fn Obstacles.find_blocked_without(edit self, index: Index, obstacle: Size, edit moves: [u64]) {
+  proved require @agree_with(index), obstacle < @count(), moves.size == @blocks.all.size
+  claim never panics
+  claim @agree_with(index)
+  claim identical(@footprints, old @footprints) and identical(@blocks, old @blocks)
+  claim every move: Int {
+    bits.holds(moves, move) == @block_without(index, obstacle, move)
+  }
+
+  @blocks.unite_others(obstacle, edit moves)
+
+  // The others' sets aren't enough, since they haven't looked up the cells that this one owns.
+  for other in 0..@count() {
+    invariant @are_ready_for(index) and identical(@cache.inward, old @cache.inward)
+    invariant @are_found_without(index, obstacle, other, moves)
+
+    if other != obstacle { @look_up_shared_cells(index, obstacle, other, edit moves) }
+  }
+
+  prove every move: Int {
+    every cell: Cell {
+      every other in 0..@count() {
+        if other != obstacle and @footprints.occupies(other, cell) and index.sweeps(move, cell) {
+          bits.holds(moves, move)
+        }
+      }
+    }
+  } by {
+    others_cells_block(self, index, obstacle, moves, move, @cache.inward.distance(cell) + 1)
+  }
+}
+
+// Adds the moves that an obstacle would find if it took over its cells from their owner.
+fn Obstacles.look_up_shared_cells(
+  edit self,
+  index: Index,
+  owner: Size,
+  other: Size,
+  edit moves: [u64],
+) {
+  spec shape = (old @footprints).shape(other)
+
+  proved require @are_ready_for(index), max(owner, other) < @count(), moves.size == @blocks.all.size
+  claim never panics
+  claim @are_ready_for(index) and grew_within(index, shape, old moves, moves)
+  claim every cell: Cell {
+    if @footprints.owns(owner, cell) and @footprints.occupies(other, cell) {
+      is_covered(index, @cache.inward, shape, cell, moves)
+    }
+  }
+
+  @footprints.list_shared(owner, other, edit @shared_cells)
+  cells = @shared_cells.room[..@shared_cells.count]
+  @cache.add_moves(index, @footprints.cells_of(other), cells, edit moves)
+}
+
+// Whether a set has the others' sets and no move that misses them all, and covers the cells that
+// the first few of them share with the one that's left out.
+spec fn Obstacles.are_found_without(
+  self,
+  index: Index,
+  obstacle: Int,
+  turns: Int,
+  moves: [u64],
+) -> Bool {
+  (every move: Int {
+    if bits.holds(moves, move) {
+      @block_without(index, obstacle, move)
+    } else {
+      not @blocks.another_has(obstacle, move)
+    }
+  })
+    and every other in 0..turns {
+      every cell: Cell {
+        if other != obstacle
+            and @footprints.owns(obstacle, cell)
+            and @footprints.occupies(other, cell) {
+          is_covered(index, @cache.inward, @footprints.shape(other), cell, moves)
+        }
+      }
+    }
+}
+
+// Of the others' cells that a move sweeps, the one that's nearest the middle puts it in the set.
+proof fn others_cells_block(
+  obstacles: Obstacles,
+  index: Index,
+  obstacle: Int,
+  moves: [u64],
+  move: Int,
+  distance: Int,
+) {
+  spec footprints = obstacles.footprints
+  spec inward = obstacles.cache.inward
+
+  require obstacles.agree_with(index), distance >= 0
+  require obstacles.are_found_without(index, obstacle, obstacles.count(), moves)
+
+  claim bits.holds(moves, move) or every other in 0..obstacles.count() {
+    other == obstacle
+      or not cache.sweeps_within(index, inward, footprints.shape(other), distance, move)
+  }
+
+  if distance == 0 or bits.holds(moves, move) { return }
+  others_cells_block(obstacles, index, obstacle, moves, move, distance - 1)
+  prove every owner in 0..obstacles.count() {
+    every cell: Cell {
+      if inward.distance(cell) < distance
+          and footprints.owns(owner, cell)
+          and index.sweeps(move, cell) {
+        owner == obstacle
+      }
+    }
+  } by {
+    prove obstacles.has_its_moves(index, owner)
+    prove owner == obstacle or not bits.holds(obstacles.blocks.by_obstacle[owner], move)
+  }
+
+  prove every cell: Cell {
+    if inward.distance(cell) < distance
+        and footprints.has_owner(cell)
+        and index.sweeps(move, cell) {
+      footprints.owns(obstacle, cell)
+    }
   }
 }

@@ -49,6 +49,8 @@ pub type Planner {
   claim @obstacles.agree_with(@map.index) and @search.is_ready_for(@map.network)
   claim @blocked_moves.is_ready_for(@map.moves().size, @map.stretch_count)
   claim @blocked_moves.is_up_to_date(@obstacles.blocks.all)
+  claim @others_stretches.size == @obstacles.blocks.all.size
+  claim @others_moves.is_ready_for(@map.moves().size, @map.stretch_count)
 
 // Whether an obstacle is in a cell. The claims of `new`, `place` and `remove` say that these are
 // just the cells that it was last placed in.
@@ -65,10 +67,11 @@ pub spec fn Planner.is_another_in_the_way(self, obstacle: Int, move: MoveId) -> 
   any other in 0..@obstacle_count() { other != obstacle and @is_in_the_way(other, move) }
 }
 
-// Whether the recorded sweep of one of a move's stretches includes an occupied cell.
-pub spec fn Planner.is_stretch_blocked(self, move: MoveId, stretch: Int) -> Bool {
+// Whether the recorded sweep of one of a move's stretches includes a cell of an obstacle that the
+// arm may not touch.
+pub spec fn Planner.is_stretch_blocked(self, move: MoveId, stretch: Int, may_touch: Int?) -> Bool {
   any obstacle in 0..@obstacle_count() {
-    any cell: Cell {
+    may_touch != obstacle and any cell: Cell {
       @occupies(obstacle, cell) and @map.stretch_sweeps(move, stretch, cell)
     }
   }
@@ -197,20 +200,45 @@ pub fn Planner.is_blocked(self, move: MoveId) -> Bool {
   // A move is blocked exactly when its recorded sweep includes an occupied cell.
   claim result == any obstacle in 0..@obstacle_count() { @is_in_the_way(obstacle, move) }
 
-  proof blocked_moves_are_exact(self, move)
+  proof blocked_moves_are_exact(self, move, none)
   bits.has(@blocked_moves.all(@obstacles.blocks.all), move)
 }
 
-proof fn blocked_moves_are_exact(planner: Planner, move: MoveId) {
-  spec (map, blocked) = (planner.map, planner.obstacles.blocks.all)
+// The sets that a request goes by.
+spec fn Planner.stretches_to_avoid(self, may_touch: Int?) -> [u64] {
+  if may_touch is none { @obstacles.blocks.all } else { @others_stretches }
+}
 
-  require move < map.moves().size
+spec fn Planner.moves_to_avoid(self, may_touch: Int?) -> [u64] {
+  if may_touch is none {
+    @blocked_moves.all(@obstacles.blocks.all)
+  } else {
+    @others_moves.all(@others_stretches)
+  }
+}
 
-  claim bits.holds(planner.blocked_moves.all(blocked), move)
-    == any obstacle in 0..planner.obstacle_count() { planner.is_in_the_way(obstacle, move) }
+// Whether those sets are up to date.
+spec fn Planner.knows_what_to_avoid(self, may_touch: Int?) -> Bool {
+  if may_touch is some(obstacle) {
+    @others_moves.is_up_to_date(@others_stretches) and every number: Int {
+      bits.holds(@others_stretches, number)
+        == @obstacles.block_without(@map.index, obstacle, number)
+    }
+  }
+}
+
+proof fn blocked_moves_are_exact(planner: Planner, move: MoveId, may_touch: Int?) {
+  spec (map, blocked) = (planner.map, planner.stretches_to_avoid(may_touch))
+
+  require move < map.moves().size, planner.knows_what_to_avoid(may_touch)
+
+  claim bits.holds(planner.moves_to_avoid(may_touch), move)
+    == any obstacle in 0..planner.obstacle_count() {
+      may_touch != obstacle and planner.is_in_the_way(obstacle, move)
+    }
 
   stretches.moves_follow_their_stretches(
-    planner.blocked_moves,
+    if may_touch is none { planner.blocked_moves } else { planner.others_moves },
     blocked,
     map.moves().size,
     map.stretch_count,
@@ -218,20 +246,26 @@ proof fn blocked_moves_are_exact(planner: Planner, move: MoveId) {
   )
   prove every stretch in 0..map.stretch_count {
     bits.holds(blocked, move * map.stretch_count + stretch)
-      == planner.is_stretch_blocked(move, stretch)
+      == planner.is_stretch_blocked(move, stretch, may_touch)
   } by {
-    blocked_stretches_are_exact(planner, move, stretch)
+    blocked_stretches_are_exact(planner, move, stretch, may_touch)
   }
 }
 
-proof fn blocked_stretches_are_exact(planner: Planner, move: MoveId, stretch: Int) {
+proof fn blocked_stretches_are_exact(
+  planner: Planner,
+  move: MoveId,
+  stretch: Int,
+  may_touch: Int?,
+) {
   spec number = move * planner.map.stretch_count + stretch
 
   require move < planner.map.moves().size, 0 <= stretch < planner.map.stretch_count
+  require planner.knows_what_to_avoid(may_touch)
 
   claim 0 <= number < planner.map.index.move_count
-  claim bits.holds(planner.obstacles.blocks.all, number)
-    == planner.is_stretch_blocked(move, stretch)
+  claim bits.holds(planner.stretches_to_avoid(may_touch), number)
+    == planner.is_stretch_blocked(move, stretch, may_touch)
 
   obstacles.blocked_moves_are_exact(planner.obstacles, planner.map.index, number)
 }

@@ -3,13 +3,14 @@
 part of planner
 
 // Whether some moves lead through some poses from one end to the other, with no obstacle in the way
-// of any.
+// of any, apart from one that the arm may touch.
 pub spec fn Planner.is_route(
   self,
   from: PoseId,
   to: PoseId,
   poses: [PoseId],
   moves: [MoveId],
+  may_touch: Int?,
 ) -> Bool {
   poses.size == moves.size + 1
     and poses[0] == from
@@ -17,33 +18,41 @@ pub spec fn Planner.is_route(
     and every i, move in moves {
       move < @map.moves().size
         and @map.moves()[move].joins(poses[i], poses[i + 1])
-        and @is_clear(move)
+        and @is_clear(move, may_touch)
     }
 }
 
-pub spec fn Planner.is_clear(self, move: MoveId) -> Bool {
+pub spec fn Planner.is_clear(self, move: MoveId, may_touch: Int?) -> Bool {
   opaque
 
-  not any obstacle in 0..@obstacle_count() { @is_in_the_way(obstacle, move) }
+  not any obstacle in 0..@obstacle_count() {
+    may_touch != obstacle and @is_in_the_way(obstacle, move)
+  }
 }
 
 // Whether an answer is a cheapest route, or else is none because there's no route.
-pub spec fn Planner.is_best(self, from: PoseId, to: PoseId, answer: Route?) -> Bool {
+pub spec fn Planner.is_best(
+  self,
+  from: PoseId,
+  to: PoseId,
+  answer: Route?,
+  may_touch: Int?,
+) -> Bool {
   (if answer is some(found) {
-    @is_route(from, to, found.poses(), found.moves())
-      and found.cost == @ways().cost_of(found.moves())
+    @is_route(from, to, found.poses(), found.moves(), may_touch)
+      and found.cost == @ways(may_touch).cost_of(found.moves())
   })
     and every poses: List<PoseId> {
       every moves: List<MoveId> {
-        if @is_route(from, to, poses, moves) {
-          answer is some(found) and found.cost <= @ways().cost_of(moves)
+        if @is_route(from, to, poses, moves, may_touch) {
+          answer is some(found) and found.cost <= @ways(may_touch).cost_of(moves)
         }
       }
     }
 }
 
-spec fn Planner.ways(self) -> Ways {
-  Ways { network: @map.network, blocked: @blocked_moves.all(@obstacles.blocks.all) }
+spec fn Planner.ways(self, may_touch: Int?) -> Ways {
+  Ways { network: @map.network, blocked: @moves_to_avoid(may_touch) }
 }
 
 // Returns the cheapest route that uses no blocked move, or none if there isn't one. The route is
@@ -63,22 +72,42 @@ pub fn Planner.route(edit self, from: PoseId, to: PoseId, may_touch: Int? = none
 }
 
 // A function that lends a place can't have claims, so this one makes them of a call of `route`.
-pub fn route_is_best(edit planner: Planner, from: PoseId, to: PoseId) -> Route? fails PlanError {
+pub fn route_is_best(
+  edit planner: Planner,
+  from: PoseId,
+  to: PoseId,
+  may_touch: Int? = none,
+) -> Route? fails PlanError {
   claim never panics
   claim terminates
-  claim fails == (max(from, to) >= planner.map.pose_count())
-  claim if fails { identical(planner, old planner) } else { planner.is_best(from, to, result) }
+  claim fails == (max(from, to) >= planner.map.pose_count() or not planner.can_name(may_touch))
+  claim if fails {
+    identical(planner, old planner)
+  } else {
+    planner.is_best(from, to, result, may_touch)
+  }
 
   // Asking leaves the roadmap, the obstacles and the blocked moves alone.
-  claim identical(planner, Planner {
-    ..old planner,
-    search: planner.search,
-    answer: planner.answer,
-  })
+  claim planner.has_same_table_as(old planner)
+  claim if may_touch is none {
+    identical(planner, Planner { ..old planner, search: planner.search, answer: planner.answer })
+  }
 
   claim if succeeds { planner.has_room_for_routes() }
 
-  planner.route(from, to)
+  planner.route(from, to, may_touch)
+}
+
+pub spec fn Planner.can_name(self, may_touch: Int?) -> Bool {
+  if may_touch is some(obstacle) { 0 <= obstacle < @obstacle_count() }
+}
+
+// Whether only the cache, working memory and the latest answer differ.
+pub spec fn Planner.has_same_table_as(self, earlier: Planner) -> Bool {
+  identical(@map, earlier.map)
+    and identical(@obstacles.footprints, earlier.obstacles.footprints)
+    and identical(@obstacles.blocks, earlier.obstacles.blocks)
+    and identical(@blocked_moves, earlier.blocked_moves)
 }
 
 // This is only false if a caller has stored a smaller roadmap's route over the one that was lent.
@@ -88,28 +117,54 @@ fn Planner.has_room_for_routes(self) -> Bool {
 
 // A request's other faults are reported before this one's, so check for them first.
 fn Planner.prepare_for(edit self, may_touch: Int?) fails PlanError {
+  claim never panics
+  claim succeeds == (old self).can_name(may_touch)
+  claim @has_same_table_as(old self)
+  claim if fails {
+    identical(self, old self)
+  } else {
+    @has_room_for_routes() and @knows_what_to_avoid(may_touch)
+  }
+
+  claim if may_touch is none { identical(self, Planner { ..old self, answer: @answer }) }
+
   if may_touch is some(obstacle) {
     if not (0 <= obstacle < @obstacle_count()) { fail :no_such_obstacle(obstacle) }
-    @obstacles.find_blocked_without(@map.index, obstacle, edit @others_stretches)
-    @others_moves.update(@others_stretches)
+    @leave_out(obstacle)
   }
 
   if not @has_room_for_routes() { @answer.route = routes.with_room_for(@map.pose_count()) }
 }
 
+fn Planner.leave_out(edit self, obstacle: Size) {
+  require obstacle < @obstacle_count()
+  claim never allocates
+  claim never panics
+  claim @has_same_table_as(old self) and @knows_what_to_avoid(obstacle)
+
+  @obstacles.find_blocked_without(@map.index, obstacle, edit @others_stretches)
+  @others_moves.update(@others_stretches)
+}
+
 fn Planner.find_route(edit self, from: PoseId, to: PoseId, may_touch: Int?) -> Bool {
   require @has_room_for_routes(), max(from, to) < @map.pose_count()
+  proved require @knows_what_to_avoid(may_touch)
   claim never allocates
   claim never panics
   claim terminates
   claim identical(self, Planner { ..old self, search: @search, answer: @answer })
     and @has_room_for_routes()
-  claim @is_best(from, to, if result { @answer.route } else { none })
+  claim @is_best(from, to, if result { @answer.route } else { none }, may_touch)
 
   // The same in the search's terms, in which the answers of several calls can be compared.
-  claim guided.is_unbeaten(@ways(), from, to, if result { @answer.route.cost } else { unreached })
+  claim guided.is_unbeaten(
+    @ways(may_touch),
+    from,
+    to,
+    if result { @answer.route.cost } else { unreached },
+  )
   claim if result {
-    is_open_route(@answer.route, @ways(), from, to)
+    is_open_route(@answer.route, @ways(may_touch), from, to)
   } else {
     identical(@answer, old @answer)
   }
@@ -121,7 +176,13 @@ fn Planner.find_route(edit self, from: PoseId, to: PoseId, may_touch: Int?) -> B
   }
 
   is_found = @search.find(@map.network, blocked, from, to, edit @answer.route)
-  proof search_gives_the_best(self, from, to, if is_found { @answer.route } else { none })
+  proof search_gives_the_best(
+    self,
+    from,
+    to,
+    if is_found { @answer.route } else { none },
+    may_touch,
+  )
   is_found
 }
 
@@ -131,18 +192,24 @@ spec fn is_open_route(route: Route, open: Ways, from: PoseId, to: PoseId) -> Boo
     and route.cost <= max_cost
 }
 
-proof fn search_gives_the_best(planner: Planner, from: PoseId, to: PoseId, answer: Route?) {
-  spec (open, cost) = (planner.ways(), answer?.cost else unreached)
+proof fn search_gives_the_best(
+  planner: Planner,
+  from: PoseId,
+  to: PoseId,
+  answer: Route?,
+  may_touch: Int?,
+) {
+  spec (open, cost) = (planner.ways(may_touch), answer?.cost else unreached)
 
-  require guided.is_unbeaten(open, from, to, cost)
+  require planner.knows_what_to_avoid(may_touch), guided.is_unbeaten(open, from, to, cost)
   require if answer is some(found) { routes.leads(found, open, from, to) }
 
-  claim planner.is_best(from, to, answer)
+  claim planner.is_best(from, to, answer, may_touch)
 
-  clear_moves_are_open(planner)
+  clear_moves_are_open(planner, may_touch)
   prove every poses: List<PoseId> {
     every moves: List<MoveId> {
-      if planner.is_route(from, to, poses, moves) {
+      if planner.is_route(from, to, poses, moves, may_touch) {
         cost <= open.cost_of(moves) and cost != unreached
       }
     }
@@ -151,12 +218,13 @@ proof fn search_gives_the_best(planner: Planner, from: PoseId, to: PoseId, answe
   }
 }
 
-proof fn clear_moves_are_open(planner: Planner) {
+proof fn clear_moves_are_open(planner: Planner, may_touch: Int?) {
+  require planner.knows_what_to_avoid(may_touch)
   claim every move: MoveId {
     if move < planner.map.moves().size {
-      planner.is_clear(move) != bits.holds(planner.ways().blocked, move)
+      planner.is_clear(move, may_touch) != bits.holds(planner.ways(may_touch).blocked, move)
     }
   } by {
-    blocked_moves_are_exact(planner, move)
+    blocked_moves_are_exact(planner, move, may_touch)
   }
 }

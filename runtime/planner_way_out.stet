@@ -32,12 +32,18 @@ pub spec fn Planner.travels(self, move: MoveId, place: Int, end: PoseId, stretch
 }
 
 // Whether a pose is an end of the move, and the way there travels no blocked stretch.
-pub spec fn Planner.is_way_open(self, move: MoveId, place: Int, end: PoseId) -> Bool {
+pub spec fn Planner.is_way_open(
+  self,
+  move: MoveId,
+  place: Int,
+  end: PoseId,
+  may_touch: Int?,
+) -> Bool {
   require move < @map.moves().size
 
   (end == @map.moves()[move].from or end == @map.moves()[move].to)
     and every stretch in 0..@map.stretch_count {
-      not (@travels(move, place, end, stretch) and @is_stretch_blocked(move, stretch))
+      not (@travels(move, place, end, stretch) and @is_stretch_blocked(move, stretch, may_touch))
     }
 }
 
@@ -48,25 +54,27 @@ pub spec fn Planner.is_best_way_out(
   place: Int,
   goal: PoseId,
   answer: WayOut?,
+  may_touch: Int?,
 ) -> Bool {
   require move < @map.moves().size
 
   (if answer is some(way) {
-    @is_way_open(move, place, way.end)
+    @is_way_open(move, place, way.end, may_touch)
       and way.time_to_end == @time_to(move, place, way.end)
-      and @is_best(way.end, goal, way.route)
+      and @is_best(way.end, goal, way.route, may_touch)
       and way.total == way.time_to_end + way.route.cost
   })
     and every end: PoseId {
       every poses: List<PoseId> {
         every moves: List<MoveId> {
-          if @is_way_open(move, place, end) and @is_route(end, goal, poses, moves) {
+          if @is_way_open(move, place, end, may_touch)
+              and @is_route(end, goal, poses, moves, may_touch) {
             time = @time_to(move, place, end)
             answer is some(way)
               and way.is_no_worse_than(
                 end,
                 time,
-                time + @ways().cost_of(moves),
+                time + @ways(may_touch).cost_of(moves),
                 @map.moves()[move].from,
               )
           }
@@ -107,50 +115,59 @@ pub fn Planner.route_from_move(
 }
 
 // A function that lends a place can't have claims, so this one makes them of `route_from_move`.
-pub fn way_out_is_best(edit planner: Planner, move: MoveId, place: Int, goal: PoseId) -> WayOut?
-    fails PlanError {
+pub fn way_out_is_best(
+  edit planner: Planner,
+  move: MoveId,
+  place: Int,
+  goal: PoseId,
+  may_touch: Int? = none,
+) -> WayOut? fails PlanError {
   spec moves = (old planner).map.moves()
 
   claim never panics
   claim terminates
   claim succeeds
-    == (move < moves.size and 0 <= place <= moves[move].cost and goal < planner.map.pose_count())
+    == (move < moves.size
+      and 0 <= place <= moves[move].cost
+      and goal < planner.map.pose_count()
+      and planner.can_name(may_touch))
   claim if fails {
     identical(planner, old planner)
   } else {
-    planner.is_best_way_out(move, place, goal, result)
+    planner.is_best_way_out(move, place, goal, result, may_touch)
   }
 
   // Asking leaves the roadmap, the obstacles and the blocked moves alone.
-  claim identical(planner, Planner {
-    ..old planner,
-    search: planner.search,
-    answer: planner.answer,
-  })
+  claim planner.has_same_table_as(old planner)
+  claim if may_touch is none {
+    identical(planner, Planner { ..old planner, search: planner.search, answer: planner.answer })
+  }
 
   claim if succeeds { planner.has_room_for_routes() }
 
-  planner.route_from_move(move, place, goal)
+  planner.route_from_move(move, place, goal, may_touch)
 }
 
-// An arm on an open way is never in a stretch whose sweep has an occupied cell. This doesn't go by
-// `travels`. It cuts each millisecond into a tick for each stretch, so that no tick spans a border.
+// An arm on an open way is never in a stretch that an obstacle blocks, unless it may touch that
+// one. This doesn't go by `travels`. It cuts each millisecond into a tick for each stretch, so that
+// no tick spans a border.
 pub proof fn open_ways_are_safe(
   planner: Planner,
   move: MoveId,
   place: Int,
   end: PoseId,
   tick: Int,
+  may_touch: Int?,
 ) {
   require move < planner.map.moves().size
 
   spec (cost, count) = (planner.map.moves()[move].cost, planner.map.stretch_count)
   spec last_place = if end == planner.map.moves()[move].from { 0 } else { cost }
 
-  require 0 <= place <= cost, planner.is_way_open(move, place, end)
+  require 0 <= place <= cost, planner.is_way_open(move, place, end, may_touch)
   require min(place, last_place) * count <= tick < max(place, last_place) * count
 
-  claim not planner.is_stretch_blocked(move, tick / cost)
+  claim not planner.is_stretch_blocked(move, tick / cost, may_touch)
 }
 
 // The part of a move between the arm and one end.
@@ -165,12 +182,13 @@ fn Planner.find_way_out(
 ) -> Bool {
   require @has_room_for_routes(), goal < @map.pose_count()
   require move < @map.moves().size, place <= @map.moves()[move].cost
+  proved require @knows_what_to_avoid(may_touch)
   claim never allocates
   claim never panics
   claim terminates
   claim identical(self, Planner { ..old self, search: @search, answer: @answer })
     and @has_room_for_routes()
-  claim @is_best_way_out(move, place, goal, if result { @answer } else { none })
+  claim @is_best_way_out(move, place, goal, if result { @answer } else { none }, may_touch)
 
   Move { from, to, cost } = @map.moves()[move]
   back = Leg { end: from, time: place, is_open: @is_clear_between(move, 0, place, may_touch) }
@@ -190,6 +208,7 @@ fn Planner.find_way_out(
     nearer,
     farther,
     if is_found { @answer } else { none },
+    may_touch,
   )
   is_found
 }
@@ -198,18 +217,19 @@ fn Planner.find_way_out(
 // one of them doesn't count.
 fn Planner.is_clear_between(self, move: MoveId, earlier: u32, later: u32, may_touch: Int?) -> Bool {
   require move < @map.moves().size, earlier <= later <= @map.moves()[move].cost
+  proved require @knows_what_to_avoid(may_touch)
   claim never panics
   claim result == every stretch in 0..@map.stretch_count {
     (count, cost) = (@map.stretch_count, @map.moves()[move].cost)
     not (earlier * count < (stretch + 1) * cost
       and stretch * cost < later * count
-      and @is_stretch_blocked(move, stretch))
+      and @is_stretch_blocked(move, stretch, may_touch))
   }
 
   (count, cost) = (@map.stretch_count, Int(@map.moves()[move].cost))
   blocked = if may_touch is none { @obstacles.blocks.all } else { @others_stretches }
   for stretch in earlier * count / cost..(later * count).ceil_div(cost) {
-    proof blocked_stretches_are_exact(self, move, stretch)
+    proof blocked_stretches_are_exact(self, move, stretch, may_touch)
     if bits.has(blocked, u32(move * count + stretch)) { return false }
   }
 
@@ -225,10 +245,11 @@ fn Planner.go_by_cheaper(
   may_touch: Int?,
 ) -> Bool {
   require @has_room_for_routes(), max(nearer.end, max(farther.end, goal)) < @map.pose_count()
+  proved require @knows_what_to_avoid(may_touch)
   claim never panics
   claim identical(self, Planner { ..old self, search: @search, answer: @answer })
     and @has_room_for_routes()
-  claim is_by_cheaper(if result { @answer } else { none }, nearer, farther, @ways(), goal)
+  claim is_by_cheaper(if result { @answer } else { none }, nearer, farther, @ways(may_touch), goal)
 
   if not @go_by(farther, goal, may_touch) { return @go_by(nearer, goal, may_touch) }
   farther_total = @answer.total
@@ -245,13 +266,14 @@ fn Planner.go_by_cheaper(
 // such route, this returns false and leaves the answer alone.
 fn Planner.go_by(edit self, leg: Leg, goal: PoseId, may_touch: Int?) -> Bool {
   require @has_room_for_routes(), max(leg.end, goal) < @map.pose_count()
+  proved require @knows_what_to_avoid(may_touch)
   claim never panics
   claim identical(self, Planner { ..old self, search: @search, answer: @answer })
     and @has_room_for_routes()
   claim if result {
-    @answer.is_best_by(leg, @ways(), goal)
+    @answer.is_best_by(leg, @ways(may_touch), goal)
   } else {
-    leg.is_dead_end(@ways(), goal) and identical(@answer, old @answer)
+    leg.is_dead_end(@ways(may_touch), goal) and identical(@answer, old @answer)
   }
 
   if not (leg.is_open and @find_route(leg.end, goal, may_touch)) { return false }
@@ -294,10 +316,11 @@ spec fn is_by_cheaper(
     or (way.is_best_by(farther, open, goal) and nearer.takes_at_least(way.total + 1, open, goal))
 }
 
-spec fn Planner.is_leg(self, move: MoveId, place: Int, leg: Leg) -> Bool {
+spec fn Planner.is_leg(self, move: MoveId, place: Int, leg: Leg, may_touch: Int?) -> Bool {
   require move < @map.moves().size
 
-  leg.time == @time_to(move, place, leg.end) and leg.is_open == @is_way_open(move, place, leg.end)
+  leg.time == @time_to(move, place, leg.end)
+    and leg.is_open == @is_way_open(move, place, leg.end, may_touch)
 }
 
 proof fn legs_give_the_best(
@@ -308,23 +331,29 @@ proof fn legs_give_the_best(
   nearer: Leg,
   farther: Leg,
   answer: WayOut?,
+  may_touch: Int?,
 ) {
-  spec open = planner.ways()
+  spec open = planner.ways(may_touch)
 
   require move < planner.map.moves().size, planner.map.moves()[move].joins(nearer.end, farther.end)
-  require planner.is_leg(move, place, nearer), planner.is_leg(move, place, farther)
+  require planner.is_leg(move, place, nearer, may_touch),
+    planner.is_leg(move, place, farther, may_touch)
   require nearer.time < farther.time
     or (nearer.time == farther.time and nearer.end == planner.map.moves()[move].from)
-  require is_by_cheaper(answer, nearer, farther, open, goal)
+  require planner.knows_what_to_avoid(may_touch), is_by_cheaper(answer, nearer, farther, open, goal)
 
-  claim planner.is_best_way_out(move, place, goal, answer)
+  claim planner.is_best_way_out(move, place, goal, answer, may_touch)
 
-  if answer is some(way) { search_gives_the_best(planner, way.end, goal, way.route) }
-  clear_moves_are_open(planner)
+  if answer is some(way) {
+    search_gives_the_best(planner, way.end, goal, way.route, may_touch)
+  }
+
+  clear_moves_are_open(planner, may_touch)
   prove every end: PoseId {
     every poses: List<PoseId> {
       every moves: List<MoveId> {
-        if planner.is_way_open(move, place, end) and planner.is_route(end, goal, poses, moves) {
+        if planner.is_way_open(move, place, end, may_touch)
+            and planner.is_route(end, goal, poses, moves, may_touch) {
           time = planner.time_to(move, place, end)
           answer is some(way)
             and way.is_no_worse_than(
