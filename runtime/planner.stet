@@ -13,7 +13,7 @@ import ./search { Search }
 import ./stretches { BlockedMoves }
 import ./ways { Ways, unreached }
 
-part planner_routes, planner_way_out
+part planner_routes, planner_touching, planner_way_out
 
 pub type PlanError =
   | no_such_obstacle(Int)
