@@ -105,12 +105,6 @@ pub fn Obstacles.move(edit self, index: Index, obstacle: Size, cells: [Cell]) {
     if bits.holds(@moves_found, move) { index.sweeps_any(move, shape) }
   }
 
-  prove every cell: Cell {
-    if @footprints.owns(obstacle, cell) {
-      is_covered(index, @cache.inward, shape, cell, @moves_found)
-    }
-  }
-
   @blocks.replace(obstacle, edit @moves_found)
 
   @hand_over_left_cells(index, obstacle)
@@ -271,6 +265,8 @@ pub fn Obstacles.find_blocked_without(edit self, index: Index, obstacle: Size, e
   // The others' sets aren't enough, since they haven't looked up the cells that this one owns.
   for other in 0..@count() {
     invariant @are_ready_for(index) and identical(@cache.inward, old @cache.inward)
+
+    // Each turn covers one more obstacle's shared cells.
     invariant @are_found_without(index, obstacle, other, moves)
 
     if other != obstacle { @look_up_shared_cells(index, obstacle, other, edit moves) }
@@ -369,17 +365,6 @@ proof fn others_cells_block(
           and index.sweeps(move, cell) {
         owner == obstacle
       }
-    }
-  } by {
-    prove obstacles.has_its_moves(index, owner)
-    prove owner == obstacle or not bits.holds(obstacles.blocks.by_obstacle[owner], move)
-  }
-
-  prove every cell: Cell {
-    if inward.distance(cell) < distance
-        and footprints.has_owner(cell)
-        and index.sweeps(move, cell) {
-      footprints.owns(obstacle, cell)
     }
   }
 }
