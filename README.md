@@ -41,9 +41,9 @@ Between one pose and the next, drive the joints so that they start and stop toge
 | `Planner.new(map, obstacle_count, cache_size)` | Sets aside all the memory for planning. `cache_size` is optional, and trades speed for memory. |
 | `planner.place(obstacle, cells)` | Puts an obstacle down, or moves it. A sensor's whole frame can be one obstacle. |
 | `planner.remove(obstacle)` | Takes it away. |
-| `planner.route(from, to)` | Returns the cheapest route, or none. It's lent by the planner, and is copied if you keep it while you replan. |
-| `planner.route_from_move(move, place, goal)` | Returns the cheapest `WayOut` from partway through a move, or none. It's lent in the same way. |
-| `planner.is_blocked(move)` | Says whether a move is blocked, as for the rest of a route that's under way. |
+| `planner.route(from, to, may_touch)` | Returns the cheapest route, or none. It's lent by the planner, and is copied if you keep it while you replan. `may_touch` is optional, and names one obstacle that the arm may touch. |
+| `planner.route_from_move(move, place, goal, may_touch)` | Returns the cheapest `WayOut` from partway through a move, or none. It's lent in the same way, and `may_touch` is the same. |
+| `planner.is_blocked(move)` | Says whether a move is blocked, as for the rest of a route that's under way. It counts every obstacle, even one that the route may touch. |
 | `grid.cell(column, row, layer)`, `grid.cells_in_box(low, high)` | Help you to name occupied cells. The second allocates its list. |
 
 The grid's floor is the tabletop, and the arm is kept inside the grid. Two things are up to you: give the joints limits that keep nearby links out of each other, and have the first link that swings pivot at least its radius above the table. NOTES.md has the finer rules.
@@ -78,12 +78,39 @@ Then make 15 moves, for a total of 2385 ms.
 
 The place is in whole milliseconds from the move's first pose, `move.from`, whichever way the arm was going. The way to an end is open if no stretch that it travels has an occupied cell in its sweep. From inside a stretch, both ways travel that stretch, so there's no way out if an obstacle is in its sweep. Drive along the move's own path to `way.end`, and then follow `way.route`.
 
+## Fetching a part
+A part on the table is an obstacle, so it blocks the station that picks it up. Name it as `may_touch`, and that one request is answered as if the part weren't there. With the arm above:
+
+```stet
+var planner = Planner.new(armindex.lay_out(arm, grid, stations), obstacle_count: 2)
+
+// A gear lies at station 1, and a bottle stands on the way there.
+(gear, bottle) = (0, 1)
+planner.place(gear, grid.cells_in_box(Point { x: 114.0, y: 209.0 }, Point { x: 144.0, y: 239.0, z: 30.0 }))
+planner.place(bottle, grid.cells_in_box(Point { x: 170.0, y: -35.0 }, Point { x: 240.0, y: 35.0, z: 250.0 }))
+if planner.route(0, 1) is none { Console.print("The gear blocks its own station.") }
+
+route = planner.route(0, 1, may_touch: gear) else return
+Console.print("Fetching it takes {route.cost} ms, going around the bottle.")
+```
+```text
+The gear blocks its own station.
+Fetching it takes 2643 ms, going around the bottle.
+```
+
+**Warning: any link may touch the named obstacle, anywhere along the route.** It isn't just the tip, or just the last move, so the arm may knock the part over on its way. Only name something that's safe to hit.
+
+- Name the part again whenever you replan, as in `planner.route_from_move(id, place, goal: 1, may_touch: gear)`. `is_blocked` still counts the part, so to check a fetch that's under way, ask again.
+- Every other obstacle still blocks, even in the part's own cells. If a sensor's frame is another obstacle and it sees the part, leave the part's cells out of that frame.
+
 ## How it works
 Moves are numbered so that similar ones are neighbors (offline/order.stet). Each cell stores its moves as runs, most of which take one byte (runtime/runs.stet), or as the difference from a neighboring cell if that's shorter (runtime/index.stet). The arm's geometry is in offline/, and a line in package.stet stops anything in runtime/ from calling it.
 
 The first time that an obstacle is in a cell, the planner unpacks it, and keeps the few moves that its neighbors lack (runtime/cache.stet and unpacker.stet). A cell that several obstacles share is looked up for only one of them, and another takes it over when that one leaves (runtime/footprints.stet). Each obstacle keeps a bit for every move, and a move is blocked if any of them has its bit set (runtime/blocks.stet). runtime/obstacles.stet puts these together, and says why no move is missed.
 
 With stretches, the index and the obstacles count each stretch as a move, and the blocked stretches are then folded into blocked moves (runtime/stretches.stet). A request from partway reads the bits of its own move's stretches, and searches from each end that it can reach (runtime/planner_way_out.stet).
+
+A request that names an obstacle goes by a second set of blocked stretches, which it builds from the other obstacles' sets. It also looks up the cells that they share with the named one, if they had left those to it.
 
 The search runs from both ends (runtime/guided.stet). It's steered by each pose's cost from the first 16 poses, so routes to and from the first 16 stations are the quickest to find. Dijkstra's algorithm only runs to settle a tie (runtime/search.stet). runtime/ways.stet and course.stet have the reasoning behind both searches, and no code. To read any file without its proofs, run `stet doc FILE --code`.
 
@@ -112,22 +139,29 @@ This is what stretches cost on the session's roadmap, of 20,000 poses and 20 mm 
 
 While the cache fills, frames are slower: with 8 stretches, the median of the first 100 is 0.6 ms.
 
+`session fetch` names a 30 mm part at a station, among the moving boxes and the camera. With 8 stretches, either kind of request takes a median of 0.07 ms, and 99% take up to about 1 ms. The cells that the named obstacle shares with others may be looked up on every request, which is only slow if the cache can't hold them. With a `cache_size` of 0, that takes 0.2 ms for the part and 3 ms for a box.
+
 ## What's proved
 These hold for any roadmap that `lay_out`, `record`, `record_stretches` or `from_bytes` returns, any number of stretches and obstacles, and any `cache_size`.
 
 Obstacles (runtime/planner.stet):
 - A move is blocked exactly when its recorded sweep includes a cell that some obstacle was last placed in. Its sweep is those of its stretches together. That covers the runs, the differences, the cache and the cells that obstacles share.
 - Removing or moving an obstacle never frees a move that another still blocks, and leaves the others where they were. `remove` frees every other move, and after `place` any other move is blocked just if it sweeps one of the new cells.
-- `place` refuses exactly an unknown obstacle or a cell outside the grid, `remove` an unknown obstacle, and `route` an unknown pose. A refused call changes nothing.
+- `place` refuses exactly an unknown obstacle or a cell outside the grid, `remove` an unknown obstacle, and `route` an unknown pose or obstacle. A refused call changes nothing.
 
-Routes (runtime/planner_routes.stet):
+Routes, with no obstacle named (runtime/planner_routes.stet):
 - A route joins its two ends by the roadmap's moves, uses no blocked move, and costs what it says. No such route is cheaper, and the answer is none only when there's none.
 - Asking for a route leaves the roadmap, the obstacles and the blocked moves alone.
 
-From partway through a move (runtime/planner_way_out.stet):
+From partway through a move, with no obstacle named (runtime/planner_way_out.stet):
 - The way to the answer's end travels no stretch whose recorded sweep has an occupied cell. Its route is a cheapest one from that end, and its time and total are what it says.
 - No open way and route together are cheaper, and the answer is none only when there's none. A tie goes to the nearer end, and then to the move's first pose.
 - `route_from_move` refuses exactly an unknown move or goal, or a place out of range. It leaves the roadmap, the obstacles and the blocked moves alone.
+
+With an obstacle named (those two files, and runtime/planner_touching.stet):
+- The answer is all that's said above, for the table as it would be with that obstacle removed. So the named one is never the reason for a dearer answer or for none, and every other still blocks, even in the same cells.
+- The only further thing that's refused is a number that isn't one of the planner's obstacles.
+- The request leaves the roadmap, the obstacles and the blocked moves alone.
 
 Roadmaps (runtime/roadmap.stet and roadmap_file.stet):
 - If `record` succeeds, each move's recorded sweep is exactly the cells that it was given, and so is each stretch's after `record_stretches`. The proofs start there, and say nothing of whether those are the cells that the arm touches.
@@ -136,7 +170,7 @@ Roadmaps (runtime/roadmap.stet and roadmap_file.stet):
 
 Running:
 - `from_bytes`, on any bytes, and `Planner.new`, `place`, `remove`, `route` and `route_from_move` never panic and always come to an end, unless memory runs out. Nothing is proved about how long they take.
-- `place`, `remove` and the searches behind `route` and `route_from_move` never allocate.
+- `place`, `remove`, leaving out a named obstacle, and the searches behind `route` and `route_from_move` never allocate.
 
 ## What's only tested
 - A move's or a stretch's sweep has every cell that the arm touches there, and none that it stays well away from. This is tried with random points of random arms. That `lay_out` gives each move its own sweep is tried in a roadmap of 5,000 poses, and each stretch in one of 20,000.
@@ -144,7 +178,7 @@ Running:
 - `record`, `record_stretches` and `lay_out` accept valid input, and keep the angles that they were given. The number of stretches changes no pose, move or cost.
 - Which error a refused call gives.
 - A file from before there were stretches loads with one.
-- Which of several cheapest routes is chosen. This is compared with a plain Dijkstra from both ends, in small networks.
+- Which of several cheapest routes is chosen. This is compared with a plain Dijkstra from both ends, in small networks, with and without an obstacle named. At real size, naming one is compared with removing it.
 - `route` and `route_from_move` allocate nothing outside their searches, unless you've written over what one of them lent.
 - `blocked_count` counts the blocked moves, and `grid.cell` and `grid.cells_in_box` name the right cells.
 - Neither repeated cells nor a small `cache_size` makes `place` slow out of proportion. test/placing_time.stet times both.
