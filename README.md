@@ -144,33 +144,34 @@ While the cache fills, frames are slower: with 8 stretches, the median of the fi
 ## What's proved
 These hold for any roadmap that `lay_out`, `record`, `record_stretches` or `from_bytes` returns, any number of stretches and obstacles, and any `cache_size`.
 
+The proofs go by the sweeps that were recorded and the cells that you place. That a sweep has every cell that the arm touches is only tested, so it isn't proved that the arm hits nothing.
+
 Obstacles (runtime/planner.stet):
-- A move is blocked exactly when its recorded sweep includes a cell that some obstacle was last placed in. Its sweep is those of its stretches together. That covers the runs, the differences, the cache and the cells that obstacles share.
-- Removing or moving an obstacle never frees a move that another still blocks, and leaves the others where they were. `remove` frees every other move, and after `place` any other move is blocked just if it sweeps one of the new cells.
-- `place` refuses exactly an unknown obstacle or a cell outside the grid, `remove` an unknown obstacle, and `route` an unknown pose or obstacle. A refused call changes nothing.
+- A move is blocked exactly when the recorded sweep of one of its stretches includes an occupied cell. An obstacle occupies just the cells that it was last placed in, until it's removed.
+- Removing or moving an obstacle leaves the others where they were, and never frees a move that one of them still blocks.
 
 Routes, with no obstacle named (runtime/planner_routes.stet):
 - A route joins its two ends by the roadmap's moves, uses no blocked move, and costs what it says. No such route is cheaper, and the answer is none only when there's none.
-- Asking for a route leaves the roadmap, the obstacles and the blocked moves alone.
 
 From partway through a move, with no obstacle named (runtime/planner_way_out.stet):
-- The way to the answer's end travels no stretch whose recorded sweep has an occupied cell. Its route is a cheapest one from that end, and its time and total are what it says.
-- No open way and route together are cheaper, and the answer is none only when there's none. A tie goes to the nearer end, and then to the move's first pose.
-- `route_from_move` refuses exactly an unknown move or goal, or a place out of range. It leaves the roadmap, the obstacles and the blocked moves alone.
+- The drive to `way.end` travels no stretch whose recorded sweep has an occupied cell. `way.route` is a cheapest route from there, and `way.time_to_end` and `way.total` are right.
+- No other open way and route have a lower total, and the answer is none only when there's none. A tie goes to the nearer end, and then to the move's first pose.
 
 With an obstacle named (those two files, and runtime/planner_touching.stet):
-- The answer is all that's said above, for the table as it would be with that obstacle removed. So the named one is never the reason for a dearer answer or for none, and every other still blocks, even in the same cells.
-- The only further thing that's refused is a number that isn't one of the planner's obstacles.
-- The request leaves the roadmap, the obstacles and the blocked moves alone.
+- Both kinds of request keep the rules above, as if that obstacle had been removed. So it's never the reason for a dearer answer or for none, and every other obstacle still blocks, even in the same cells.
+- Naming lasts for one request. No request changes the roadmap, the obstacles or the blocked moves, whether it names an obstacle or not.
+
+Refusals:
+- `place`, `remove`, `route` and `route_from_move` refuse a call exactly when an obstacle, cell, pose, move or place that it gives is out of range. A refused call changes nothing.
 
 Roadmaps (runtime/roadmap.stet and roadmap_file.stet):
-- If `record` succeeds, each move's recorded sweep is exactly the cells that it was given, and so is each stretch's after `record_stretches`. The proofs start there, and say nothing of whether those are the cells that the arm touches.
+- If `record` succeeds, each move's recorded sweep is exactly the cells that it was given, and so is each stretch's after `record_stretches`.
 - What `to_bytes` wrote always loads, with the same grid, poses, moves, stretches and index. Bytes whose CRC-32 is wrong are refused.
-- No cell is stored more than 255 differences away from a whole one, even in a roadmap that was loaded (runtime/index.stet).
+- A cell may be stored as the difference from a neighbor, which may be stored that way too. No such chain has more than 255 differences, even in a roadmap that was loaded (runtime/index.stet).
 
 Running:
 - `from_bytes`, on any bytes, and `Planner.new`, `place`, `remove`, `route` and `route_from_move` never panic and always come to an end, unless memory runs out. Nothing is proved about how long they take.
-- `place`, `remove`, leaving out a named obstacle, and the searches behind `route` and `route_from_move` never allocate.
+- `place` and `remove` never allocate. Nor do `route` and `route_from_move` while they work out what's blocked and search. The rest of those two calls is only tested, as below.
 
 ## What's only tested
 - A move's or a stretch's sweep has every cell that the arm touches there, and none that it stays well away from. This is tried with random points of random arms. That `lay_out` gives each move its own sweep is tried in a roadmap of 5,000 poses, and each stretch in one of 20,000.
