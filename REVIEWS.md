@@ -31,3 +31,39 @@ These were all seen. README.md or NOTES.md allows each one, but it could hurt a 
 
 ### What's called proved
 Each rule that README.md calls proved has claims that say as much. That part was reworded, to be plainer and to put first the gap that all the rules share.
+
+## 2027-01-08, at b98600f
+**One bug found, in how long laying out takes.** No wrong route or blocked move was found. This review looked where the last one didn't, so mostly at `lay_out`'s arguments.
+
+### The bug: with many stations, `lay_out` takes minutes where seconds would do
+**Input.** Take README.md's arm and grid, and `Layout { pose_count: 0 }`. The stations are a regular lattice of poses: every `[a, b, c]` with `a` from -120 to 120, and `b` and `c` from -20 to 60, in steps of 3 degrees, with `c` changing fastest. That's 59,049 stations.
+
+**The right answer** is that roadmap, in a few seconds. Stations are the only way to have the package work out the sweeps for poses of your own, no document limits their number or warns of their cost, and README.md's Speed goes up to 50,000 poses. The same arm and grid take under a second for as many poses that aren't stations, with over half as many moves.
+
+**What it did.** It returned the roadmap after 8 minutes. Twice the stations take about four times as long, or more. It isn't just lattices of angles: the last three rows are a square raster of places for the tip, 100 mm across and centered on (230, 0, 20), with the default `Layout`.
+
+| Stations | Laying out | As many poses, with at most two of them stations |
+|-|-:|-:|
+| 14,161, every 5 degrees | 18 s | 0.2 s |
+| 26,901, every 4 degrees | 67 s | 0.4 s |
+| 59,049, every 3 degrees | 495 s | 0.8 s |
+| A raster of 100 by 100 | 2.4 s | 0.2 s |
+| 200 by 200 | 43 s | 0.7 s |
+| 300 by 300 | 210 s | 1.5 s |
+
+The club's six stations are far from this, and a raster of 2,500 takes 0.2 s.
+
+### What else was tried
+- About 3,600 trays of 9 to 384 stations that the arm can reach, all over the table, for README.md's arm and the club's. None was cut off. Of 1,800 clusters of stations in random poses, with five and six joints, 33 were, as below.
+- One argument changed at a time. A `max_chain` of 0, 8 and 255 blocks the same number of moves, with the default cache and with none. A grid of 32 million cells lays out in 2 s, and so do 64 neighbors. One, three and four cores give files with the same CRC-32.
+- Planners with 8 to 4,096 obstacles, at the ticket's size. In 1,200 requests, naming a part cost the same as removing it. It takes a median of 0.12 ms among 512 obstacles, and 2 ms among 4,096.
+- Noisy sensor frames that fill 2% to 90% of the grid. The slowest took 0.2 s to place.
+- Calls that name no obstacle, before and after `may_touch` was added, with 1 and 8 stretches. The session's times are within their noise.
+- A file joined to itself, and one with a second CRC-32. Both are refused. Of 100,000 altered files with a right CRC-32, the 29,690 that loaded were saved again byte for byte, and planned without a panic.
+- Eight copies of a planner, used at the same time. They answer as they do one after another.
+- `cells_in_box`, on each cell's center and on infinite boxes, with cells from a micrometer to a meter. Rounding may put a point that's on a face in the lower cell, but a laid-out sweep's margin is far wider than that error.
+
+### For the owner to decide
+The last review's seven points still stand, since no code has changed. This one is new.
+
+8. **Nine or more close stations near the joints' limits may be refused as cut off, though a straight move joins each to station 0.** Take the arm in bench/club.stet and the session's grid. Station 0 is (0, 0, 0, 0, 0), and the others are (a, 50, 138, -88, 58) for each whole `a` from 162 to 170. The default `Layout` fails with "no route joins station 1 to station 0". It succeeds without the last station, with no other poses at all, or with 9 neighbors. This happened to 33 of 600 clusters of 9 or 24 with about half of their joints near a limit, and to none of the others. It isn't counted as a bug, since the error says to try more poses or neighbors, and 32 neighbors cured all 16 that were tried again. More poses didn't always.
