@@ -4,7 +4,7 @@
 import armindex { Arm, Axis, Grid, Joint, Layout, Point }
 import random
 import ../offline/vectors { Segment, distance }
-import ./arms { joint, random_arm, random_pose }
+import ./arms { joint, random_arm, random_pose, readme_arm, readme_grid }
 
 // No two of the grid's faces are alike, so none can stand in for another.
 const near = Point { x: -80.0, y: -95.0, z: 30.0 }
@@ -99,6 +99,39 @@ test "a station is accepted exactly when it has half a millimeter of room" (seed
     for _ in 0..5 {
       pose = random_pose(arm, edit rng)
       expect is_accepted(arm, [pose]) == (room(arm, still_count, arm.points(pose)) >= 0.5)
+    }
+  }
+}
+
+// Its middle link is too short for the last one to be checked against the turntable.
+fn arm_with_wide_turntable() -> Arm {
+  joints = readme_arm().joints
+  hinge = Joint { ..joints[1], link: Point { z: 100.0 } }
+  Arm.new(Point {}, [Joint { ..joints[0], radius: 90.0 }, hinge, Joint { ..hinge, high: 170.0 }])
+}
+
+test "a station that has the tip in a wide turntable is refused" {
+  (arm, grid) = (arm_with_wide_turntable(), readme_grid())
+  expect armindex.lay_out(arm, grid, [[0.0, 90.0, 160.0]]) fails :station_collides(0)
+
+  // The first overlaps it by 1.0 mm, and the second is 2.4 mm clear.
+  expect armindex.lay_out(arm, grid, [[0.0, 60.0, 110.0]]) fails :station_collides(0)
+  expect armindex.lay_out(arm, grid, [[0.0, 60.0, 108.0]]).pose(0) == [0.0, 60.0, 108.0]
+}
+
+test "no pose or move that's laid out has the tip in a wide turntable" {
+  arm = arm_with_wide_turntable()
+  map = armindex.lay_out(arm, readme_grid(), [[0.0, 0.0, 0.0]])
+  turntable = Segment { from: Point {}, to: Point { z: 80.0 } }
+  expect map.pose_count() == 2_001 and map.moves().size >= 8_000
+  for id in 0..map.pose_count() {
+    expect turntable.distance_to(arm.points(map.pose(id))[3]) >= 105.0
+  }
+
+  for move in map.moves() {
+    for step in 0..=50 {
+      points = arm.points_between(map.pose(move.from), map.pose(move.to), F64(step) / 50.0)
+      expect turntable.distance_to(points[3]) >= 105.0
     }
   }
 }
