@@ -45,7 +45,9 @@ fn room(arm: Arm, still_count: Int, points: [Point]) -> F64 {
   depth = near.z - points[still_count - 1].z
   if still_count < points.size and depth > 1e-6 { gaps.push(-depth) }
 
-  lines = List.filled_by(arm.joints.size, i => Segment { from: points[i], to: points[i + 1] })
+  // The tip is one more link, with no length and the last link's radius.
+  tip = arm.joints.size
+  lines = List.filled_by(tip + 1, i => Segment { from: points[i], to: points[min(i + 1, tip)] })
   for i, link in arm.joints {
     for end in [i, i + 1] {
       Point { x, y, z } = points[end]
@@ -57,7 +59,7 @@ fn room(arm: Arm, still_count: Int, points: [Point]) -> F64 {
     }
 
     for j in i + 1..lines.size {
-      radii = link.radius + arm.joints[j].radius
+      radii = link.radius + arm.joints[min(j, tip - 1)].radius
       between = lines[i + 1..j].sum(line => distance(line.from, line.to))
       if between > radii + 0.5 { gaps.push(lines[i].gap_to(lines[j]) - radii) }
     }
