@@ -8,7 +8,7 @@
 2. The route that I get uses no blocked move, unless only the obstacle that I named blocks it, and is the cheapest one left. I'm told that there's none only when there's none.
 3. Removing or moving an obstacle never frees a move that another still blocks.
 4. A move's recorded sweep has every cell that the arm touches on the way, so an unblocked move hits nothing. A laid-out stretch's sweep has every cell that the arm touches in that stretch, including at both of its ends.
-5. No move that's laid out takes the arm into the table, into itself, past a joint's limit or out of the grid.
+5. No move that's laid out takes the arm into the table, into itself, past a joint's limit or out of the grid. No pose or move that's laid out puts the tip into a link that it has to clear.
 6. A saved roadmap loads as it was saved, with its stretches, and a damaged one is refused.
 7. Replanning computes no geometry and allocates no memory.
 8. Planning never panics or hangs, on any roadmap that was accepted.
@@ -37,7 +37,8 @@
 - A file from before there were stretches loads with one. A roadmap with one stretch is still saved in that format, and one with more is saved in format 2, which older programs refuse as unknown.
 - A link is a rod with rounded ends. Anything that the arm carries has to fit within its last link.
 - Rule 5 has two exceptions. The mount may rest on the table, and so may the link that pivots on it, whose far end has to be clear. The mount is the links before the first whose end can move, such as a turntable, or a plate whose joint has equal limits. It may come up through the table, but a link that moves can't start under it. And two links aren't checked against each other if they meet at a joint, or if the links between them are at most 0.5 mm longer than their two radii together, so the joints' limits have to keep those apart.
-- README.md has to warn of both exceptions, since the program doesn't. The shaft of a link that pivots lower than its own radius may dip into the table, and a station may put the arm's tip inside a wide link that's close to it along the arm.
+- The tip is checked as one more link, with no length and the last link's radius. So the last link counts among those between it and any other.
+- README.md has to warn of both exceptions, since the program doesn't. The shaft of a link that pivots lower than its own radius may dip into the table, and any link's shaft may pass through a wide link that's close to it along the arm. It also has to say that a roadmap from before the tip was checked has to be laid out again.
 - A pose or a move that comes within 0.5 mm of the table, the grid's edges or the arm itself may be left out. A station that does is refused.
 - Laying out fails if a station can't be joined to the others on an empty table, or if fewer than one pose in 10,000 is clear. Other poses may be cut off.
 - Joints turn, and don't slide or wrap around. Their limits are within ten turns of 0, lengths are at most a kilometer, and a cell is at least a micrometer, so that checking a move ends and rounding stays small.

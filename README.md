@@ -46,7 +46,13 @@ Between one pose and the next, drive the joints so that they start and stop toge
 | `planner.is_blocked(move)` | Says whether a move is blocked, as for the rest of a route that's under way. It counts every obstacle, even one that the route may touch. |
 | `grid.cell(column, row, layer)`, `grid.cells_in_box(low, high)` | Help you to name occupied cells. The second allocates its list. |
 
-The grid's floor is the tabletop, and the arm is kept inside the grid. Two things are up to you: give the joints limits that keep nearby links out of each other, and have the first link that swings pivot at least its radius above the table. NOTES.md has the finer rules.
+The grid's floor is the tabletop, and the arm is kept inside the grid. It's also kept out of itself, and its tip is checked as if it were one more link, with no length and the last link's radius. **A roadmap that was saved before the tip was checked has to be laid out again to gain this.** Until then it gives the routes that it always did.
+
+These are still up to you:
+- Give the joints limits that keep nearby links out of each other. Two links aren't checked against each other if they meet at a joint, or if the links between them are at most 0.5 mm longer than their two radii together. So an elbow or the last link's shaft may still be in a wide turntable while the tip is clear. So may the tip, if the links between the two, including the last, are that short.
+- Have the first link that swings pivot at least its radius above the table.
+
+NOTES.md has the finer rules.
 
 ## Replanning partway through a move
 An obstacle may block the move that's under way, though the arm itself is clear. To tell where, have every move divided into 1 to 16 *stretches*, which are equal shares of its time, each with its own sweep. The default is 1. With the arm above, and `Layout` imported too:
@@ -175,7 +181,7 @@ Running:
 
 ## What's only tested
 - A move's or a stretch's sweep has every cell that the arm touches there, and none that it stays well away from. This is tried with random points of random arms. That `lay_out` gives each move its own sweep is tried in a roadmap of 5,000 poses, and each stretch in one of 20,000.
-- The moves that are laid out stay within the joints' limits, and clear of the table, the grid's edges and the arm itself, and each costs its slowest joint's time. NOTES.md has two exceptions.
+- The moves that are laid out stay within the joints' limits, and clear of the table, the grid's edges and the arm itself, and each costs its slowest joint's time. No pose or move puts the tip into a link that it has to clear. NOTES.md has two exceptions.
 - `record`, `record_stretches` and `lay_out` accept valid input, and keep the angles that they were given. The number of stretches changes no pose, move or cost.
 - Which error a refused call gives.
 - A file from before there were stretches loads with one.

@@ -51,8 +51,10 @@ fn gap_to_edges(arm: Arm, grid: Grid, points: [Point]) -> F64 {
 }
 
 // Links that meet at a joint always overlap, and so do those with only a very short link between
-// them. Only the joints' limits can keep those apart.
+// them. Only the joints' limits can keep those apart. The tip is checked as one more link, with no
+// length, since it can reach into a link that the last one is excused from.
 fn gap_to_itself(arm: Arm, points: [Point]) -> F64 {
+  (tip, tip_radius) = (points[arm.joints.size], arm.joints[arm.joints.size - 1].radius)
   var gap = F64.infinity()
   for i, inner in arm.joints {
     inner_line = Segment { from: points[i], to: points[i + 1] }
@@ -68,6 +70,9 @@ fn gap_to_itself(arm: Arm, points: [Point]) -> F64 {
 
       between += length(arm.joints[j].link)
     }
+
+    thickness = inner.radius + tip_radius
+    if between > thickness + min_gap { gap = min(gap, inner_line.distance_to(tip) - thickness) }
   }
 
   gap
