@@ -1,5 +1,6 @@
+import random
 import ../runtime/grid { Point }
-import ../tests/arms { joint, small_arm, small_grid }
+import ../tests/arms { joint, random_pose, small_arm, small_grid }
 
 const stations: List<List<F64>> = [[-60.0, 60.0, 50.0], [60.0, 60.0, 50.0]]
 const sparse = Layout { pose_count: 40, neighbors: 4 }
@@ -59,6 +60,57 @@ test "stations that can't be joined are refused" {
   corridor = Grid.new(Point { x: -120.0, y: -40.0 }, 40.0, 6, 2, 2)
   bar = Arm.new(Point { z: 40.0 }, [joint(:z, Point { x: 100.0 })])
   expect lay_out(bar, corridor, [[0.0], [10.0], [170.0]], sparse) fails :station_cut_off(2)
+}
+
+// Which poses have a route to pose 0, by trying every move until none helps.
+fn plain_reached(pose_count: Size, moves: [Move]) -> List<Bool> {
+  var is_reached = List.filled_by(pose_count, pose => pose == 0)
+  while moves.first_where(move => is_reached[move.from] != is_reached[move.to]) is some(next) {
+    (is_reached[next.from], is_reached[next.to]) = (true, true)
+  }
+
+  is_reached
+}
+
+// A few clusters of clear poses, in no order.
+fn random_trays(arm: Arm, grid: Grid, edit rng: random.Rng) -> List<List<F64>> {
+  var poses = List<List<F64>>()
+  while poses.size < 8 {
+    center = random_pose(arm, edit rng)
+    for _ in 0..=rng.below(4) {
+      pose = center.map(angle => angle + 10.0 * rng.float())
+      if arm.allows(pose) and is_pose_clear(arm, grid, pose) { poses.push(pose) }
+    }
+  }
+
+  rng.shuffle(edit poses)
+  poses
+}
+
+test "stations gain just the straight moves that they need, or the lowest is refused" (seed: u32) {
+  // The grid is so narrow that many straight moves leave it.
+  (arm, grid) = (small_arm(), Grid.new(Point { x: -180.0, y: -180.0 }, 60.0, 6, 6, 4))
+  var rng = random.new(seed)
+  trays = random_trays(arm, grid, edit rng)
+  layout = Layout { pose_count: u32(4 * rng.below(3)), neighbors: u16(rng.below(4)) }
+
+  poses = trays + spread_poses(arm, grid, layout.pose_count)
+  var expected = join_neighbors(arm, grid, poses, layout.neighbors)
+  for i, station in trays {
+    if not plain_reached(poses.size, expected)[i] and is_move_clear(arm, grid, trays[0], station) {
+      expected.push(Move { from: 0, to: u32(i), cost: arm.cost(trays[0], station) })
+    }
+  }
+
+  map = lay_out(arm, grid, trays, layout) catch :station_cut_off(i) {
+    expect not is_move_clear(arm, grid, trays[0], trays[i])
+    expect plain_reached(poses.size, expected).find(false) == i
+    return
+  }
+
+  expect not plain_reached(poses.size, map.moves())[..trays.size].has(false)
+  expect map.moves().sorted_by(move => (move.from, move.to))
+    == expected.sorted_by(move => (move.from, move.to))
 }
 
 test "a grid that's too small for the arm is refused" {
