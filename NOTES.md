@@ -17,6 +17,7 @@
 11. No open way and route together are cheaper than that answer, and I'm told that there's none only when there's none.
 12. The obstacle that I name is never the reason that I get a dearer route, or none.
 13. Naming an obstacle lasts for that request alone. One that names none gets the same answer as if none had ever been named.
+14. A station that has a clear straight move to station 0 is never reported as cut off, and on an empty table there's a route between any two stations of a laid-out roadmap.
 
 ## Other rules
 - The controller is a 64-bit board. Planning uses whole numbers only, and all of its memory is set aside at the start. Speed comes before memory, so by default that includes a cache of about four times the index's size, which is only written as it's used.
@@ -40,7 +41,8 @@
 - The tip is checked as one more link, with no length and the last link's radius. So the last link counts among those between it and any other.
 - README.md has to warn of both exceptions, since the program doesn't. The shaft of a link that pivots lower than its own radius may dip into the table, and any link's shaft may pass through a wide link that's close to it along the arm. It also has to say that a roadmap from before the tip was checked has to be laid out again.
 - A pose or a move that comes within 0.5 mm of the table, the grid's edges or the arm itself may be left out. A station that does is refused.
-- Laying out fails if a station can't be joined to the others on an empty table, or if fewer than one pose in 10,000 is clear. Other poses may be cut off.
+- The stations are taken in order. One that has no route to station 0, counting the moves added so far, gets the straight move between the two if that's clear. So a network that already joins its stations gains no move.
+- Laying out fails if a station is still cut off after all have been tried, and names the lowest. Other poses may be cut off. It also fails if fewer than one pose in 10,000 is clear.
 - Joints turn, and don't slide or wrap around. Their limits are within ten turns of 0, lengths are at most a kilometer, and a cell is at least a micrometer, so that checking a move ends and rounding stays small.
 - The count of cells, each cost, and the index's size in bytes have to fit in 32 bits. There may be 2^29 poses and 2^32 - 2 moves, so that nothing in a search can overflow. The owner has settled that each stretch counts as a move there, so with 16 stretches there may be 268 million moves.
 - The part of a box that's outside the grid is ignored, since a laid-out arm never goes there.

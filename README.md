@@ -33,7 +33,7 @@ Between one pose and the next, drive the joints so that they start and stop toge
 
 | Call | What it does |
 |-|-|
-| `lay_out(arm, grid, stations, layout)` | Builds a roadmap. Stations are the poses that you need to reach. `Layout` sets how many other poses there are, how many neighbors each has, and how many stretches a move has. |
+| `lay_out(arm, grid, stations, layout)` | Builds a roadmap. Stations are the poses that you need to reach. One that its neighbors don't join to station 0 gets the straight move there, if that's clear. `Layout` sets how many other poses there are, how many neighbors each has, and how many stretches a move has. |
 | `Roadmap.record(grid, poses, moves, sweep)` | Builds one from your own network and sweeps. |
 | `Roadmap.record_stretches(grid, poses, moves, stretch_count, sweep)` | The same with stretches, where `sweep` is `(move, stretch) => cells`. |
 | `map.stretch_count` | Says how many stretches each move has. |
@@ -183,6 +183,7 @@ Running:
 - A move's or a stretch's sweep has every cell that the arm touches there, and none that it stays well away from. This is tried with random points of random arms. That `lay_out` gives each move its own sweep is tried in a roadmap of 5,000 poses, and each stretch in one of 20,000.
 - The moves that are laid out stay within the joints' limits, and clear of the table, the grid's edges and the arm itself, and each costs its slowest joint's time. No pose or move puts the tip into a link that it has to clear. NOTES.md has two exceptions.
 - `record`, `record_stretches` and `lay_out` accept valid input, and keep the angles that they were given. The number of stretches changes no pose, move or cost.
+- On an empty table there's a route between any two stations, and one that has a clear straight move to station 0 is never refused as cut off. This is tried with random clusters of stations.
 - Which error a refused call gives.
 - A file from before there were stretches loads with one.
 - Which of several cheapest routes is chosen. This is compared with a plain Dijkstra from both ends, in small networks, with and without an obstacle named. At real size, naming one is compared with removing it.

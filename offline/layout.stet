@@ -1,5 +1,6 @@
 // Lays out a network of poses for an arm, and records it as a roadmap.
 
+import graph { UnionFind }
 import parallel
 import ../runtime/grid { Grid }
 import ../runtime/network { Move, PoseId }
@@ -63,7 +64,8 @@ pub fn lay_out(arm: Arm, grid: Grid, stations: [List<F64>], layout: Layout = Lay
 
   if stations.size + layout.pose_count > network.max_pose_count { fail :too_large }
   poses = stations + spread_poses(arm, grid, layout.pose_count)
-  moves = order.by_place(arm, poses, join_neighbors(arm, grid, poses, layout.neighbors))
+  nearby = join_neighbors(arm, grid, poses, layout.neighbors)
+  moves = order.by_place(arm, poses, nearby + join_stations(arm, grid, stations, nearby))
   map = Roadmap.record_stretches(grid, poses, moves, layout.stretch_count, (id, stretch) => {
     (from, to) = (moves[id].from, moves[id].to)
     stretch_cells(arm, grid, poses[from], poses[to], stretch, layout.stretch_count)
@@ -138,6 +140,21 @@ fn join_neighbors(arm: Arm, grid: Grid, poses: [List<F64>], neighbors: u16) -> L
   moves.sort_by(move => (move.from, move.to))
   moves.dedup()
   moves
+}
+
+// Returns a straight move from station 0 to each station that has no route to it yet, where the way
+// is clear. Close stations need one when they've only chosen each other as neighbors.
+fn join_stations(arm: Arm, grid: Grid, stations: [List<F64>], moves: [Move]) -> List<Move> {
+  var joined = UnionFind.new(), added = List<Move>()
+  for move in moves { _ = joined.union(move.from, move.to) }
+  for i, station in stations {
+    if joined.find(i) != joined.find(0) and is_move_clear(arm, grid, stations[0], station) {
+      added.push(Move { from: 0, to: u32(i), cost: arm.cost(stations[0], station) })
+      _ = joined.union(0, i)
+    }
+  }
+
+  added
 }
 
 // Returns the moves to a pose's nearest others, cheapest first. Each starts at its lower pose.
