@@ -4,28 +4,7 @@
 import armindex { Cell, Grid, Layout, Planner, Point, Roadmap }
 import random
 import ../bench/club { five_joint_arm }
-
-// How many times longer than its yardstick a placing may take.
-const slack = 10
-const tries = 5
-
-data TooSlow { what: Text, time: Duration, yardstick: Duration }
-
-fn best_time<E>(work: fn() fails E) -> Duration fails E {
-  var best = 24h
-  for _ in 0..tries {
-    start = Clock.monotonic()
-    work()
-    best = min(best, Clock.monotonic() - start)
-  }
-
-  best
-}
-
-fn compare(what: Str, time: Duration, yardstick: Duration) {
-  Console.print("{what}: {time}, against {yardstick}")
-  if time > yardstick * slack { fail TooSlow { what, time, yardstick } }
-}
+import ../bench/timing { best_time, compare, default_tries }
 
 fn table_grid(cell_size: Int) -> Grid {
   (across, up) = (1_040 / cell_size, 640 / cell_size)
@@ -65,7 +44,7 @@ fn check_camera_frames() {
 // The time to place a box in cells that haven't been unpacked yet.
 fn first_placing(map: Roadmap, cache_size: Size?) -> Duration {
   box = box_in(map.grid)
-  var planners = List.filled_by(tries, _ => Planner.new(map, 1, cache_size)), next = 0
+  var planners = List.filled_by(default_tries, _ => Planner.new(map, 1, cache_size)), next = 0
   best_time(() => {
     planners[next].place(0, box)
     next += 1
