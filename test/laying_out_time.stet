@@ -1,6 +1,7 @@
 // Checks that stations take about as long to lay out as other poses do, however many there are.
 
 import armindex { Arm, Grid, Joint, Layout, Planner, Point, Roadmap }
+import random
 import ../bench/timing { best_time, compare }
 
 data WrongRoadmap { move_count: Int, cost: Int? }
@@ -43,4 +44,23 @@ fn check_lattice() {
   check_time("a lattice", stations)
 }
 
-fn main() { check_lattice() }
+// Each tray is a cube of random poses, which is some degrees wide.
+fn check_trays(tray_count: Size, width: F64, edit rng: random.Rng) {
+  var stations = List<List<F64>>()
+  for _ in 0..tray_count {
+    corner = [200.0 * rng.float() - 120.0, 40.0 * rng.float() - 20.0, 40.0 * rng.float() - 20.0]
+    for _ in 0..30_000 / tray_count {
+      stations.push(corner.map(angle => angle + width * rng.float()))
+    }
+  }
+
+  check_time(tray_count.with_noun("tray", "trays"), stations)
+}
+
+fn main() {
+  // A row has the longest routes, and small trays need the most moves to station 0.
+  check_time("a row", List.filled_by(30_000, i => [F64(i) / 125.0 - 120.0, 30.0, 30.0].list()))
+  var rng = random.new(1)
+  for (count, width) in [(1, 40.0), (10, 4.0), (3_000, 0.1)] { check_trays(count, width, edit rng) }
+  check_lattice()
+}
