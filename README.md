@@ -133,6 +133,8 @@ bench/main.stet puts a box in a new place in each of 2,000 frames, and asks for 
 | 5,000 | 24,621 | 83,824 of 20 mm | 0.7 s | 3.8 MB | 10 µs, 440 µs | 8 µs, 210 µs |
 | 50,000 | 239,489 | 670,592 of 10 mm | 24 s, in 0.8 GB | 107 MB | 0.14 ms, 11 ms | 0.08 ms, 4 ms |
 
+Stations cost about what other poses do, and twice as many take about twice as long. With the first example's arm and grid, a lattice of 26,901 stations lays out in 0.6 s, and one of 203,401 in 4 s.
+
 The slow placings are those in cells that haven't been unpacked yet. The slow routes are mostly ties, and in a network where nearly every route ties, such as a lattice of equal costs, both searches run in full.
 
 This is what stretches cost on the session's roadmap, of 20,000 poses and 20 mm cells. The last column is from `session partway`, which puts a box in a new place in each of 2,000 frames and asks from partway through any move.
@@ -190,6 +192,7 @@ Running:
 - `route` and `route_from_move` allocate nothing outside their searches, unless you've written over what one of them lent.
 - `blocked_count` counts the blocked moves, and `grid.cell` and `grid.cells_in_box` name the right cells.
 - Neither repeated cells nor a small `cache_size` makes `place` slow out of proportion. test/placing_time.stet times both.
+- Many stations don't make `lay_out` slow out of proportion. test/laying_out_time.stet times them.
 - A saved roadmap that has been changed, shortened or lengthened is refused. A CRC-32 can miss damage, and then the roadmap is still safe to plan with, but isn't the one that was saved.
 
 Blocked moves, routes and ways out are also compared with plain lists of cells and a plain search, in random networks and at real size, in case a claim says the wrong thing.

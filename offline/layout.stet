@@ -4,7 +4,6 @@ import graph { UnionFind }
 import parallel
 import ../runtime/grid { Grid }
 import ../runtime/network { Move, PoseId }
-import ../runtime/planner { Planner }
 import ../runtime/roadmap { Roadmap, default_max_chain }
 import ../runtime/stretches { StretchCount }
 import ./arm { Arm }
@@ -66,21 +65,13 @@ pub fn lay_out(arm: Arm, grid: Grid, stations: [List<F64>], layout: Layout = Lay
   poses = stations + spread_poses(arm, grid, layout.pose_count)
   nearby = join_neighbors(arm, grid, poses, layout.neighbors)
   moves = order.by_place(arm, poses, nearby + join_stations(arm, grid, stations, nearby))
-  map = Roadmap.record_stretches(grid, poses, moves, layout.stretch_count, (id, stretch) => {
+  Roadmap.record_stretches(grid, poses, moves, layout.stretch_count, (id, stretch) => {
     (from, to) = (moves[id].from, moves[id].to)
     stretch_cells(arm, grid, poses[from], poses[to], stretch, layout.stretch_count)
   }, layout.max_chain) catch e {
     if e is :too_large { fail :too_large }
     panic("a network that's laid out here is valid")
   }
-
-  var planner = Planner.new(map, 0, cache_size: 0)
-  for i in 1..stations.size {
-    route = planner.route(0, u32(i)) catch _ { panic("every station is a pose") }
-    if route is none { fail :station_cut_off(i) }
-  }
-
-  planner.map
 }
 
 // Takes the clear poses of a Halton sequence, which leaves smaller holes than random poses would.
@@ -144,7 +135,8 @@ fn join_neighbors(arm: Arm, grid: Grid, poses: [List<F64>], neighbors: u16) -> L
 
 // Returns a straight move from station 0 to each station that has no route to it yet, where the way
 // is clear. Close stations need one when they've only chosen each other as neighbors.
-fn join_stations(arm: Arm, grid: Grid, stations: [List<F64>], moves: [Move]) -> List<Move> {
+fn join_stations(arm: Arm, grid: Grid, stations: [List<F64>], moves: [Move]) -> List<Move>
+    fails LayoutError {
   var joined = UnionFind.new(), added = List<Move>()
   for move in moves { _ = joined.union(move.from, move.to) }
   for i, station in stations {
@@ -152,6 +144,11 @@ fn join_stations(arm: Arm, grid: Grid, stations: [List<F64>], moves: [Move]) -> 
       added.push(Move { from: 0, to: u32(i), cost: arm.cost(stations[0], station) })
       _ = joined.union(0, i)
     }
+  }
+
+  // This has to come last, since a later station's move may join an earlier one.
+  for i in 0..stations.size {
+    if joined.find(i) != joined.find(0) { fail :station_cut_off(i) }
   }
 
   added
