@@ -54,7 +54,7 @@ fn check_trays(tray_count: Size, width: F64, edit rng: random.Rng) {
     }
   }
 
-  check_time(tray_count.with_noun("tray", "trays"), stations)
+  check_time("{tray_count.with_noun("tray", "trays")}, {width} degrees wide", stations)
 }
 
 fn main() {
@@ -62,5 +62,9 @@ fn main() {
   check_time("a row", List.filled_by(30_000, i => [F64(i) / 125.0 - 120.0, 30.0, 30.0].list()))
   var rng = random.new(1)
   for (count, width) in [(1, 40.0), (10, 4.0), (3_000, 0.1)] { check_trays(count, width, edit rng) }
+
+  // Stations that repeat, or nearly do, all tie as each other's nearest.
+  for (count, width) in [(1, 0.0), (2, 0.0), (2, 0.01)] { check_trays(count, width, edit rng) }
+
   check_lattice()
 }
