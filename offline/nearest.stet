@@ -7,7 +7,13 @@ pub data Neighbor { cost: u32, pose: PoseId }
 
 // A range of the poses that's larger than a leaf is split at its middle. No pose before the middle
 // has a larger angle at the split's joint than the split has, and none from there on has a smaller.
-data Split { joint: Size = 0, angle: F64 = 0.0 }
+data Split {
+  joint: Size = 0,
+  angle: F64 = 0.0,
+  // Each joint's smallest and largest angle in the whole range, and the range's lowest pose.
+  bounds: List<(F64, F64)> = [],
+  lowest: PoseId = 0,
+}
 
 pub type Tree { order: List<PoseId>, angles: List<F64>, split_at: List<Split> }
 
@@ -24,19 +30,21 @@ fn divide(arm: Arm, poses: [List<F64>], edit order: [PoseId], edit split_at: [Sp
   claim terminates
 
   if order.size <= leaf_size { return }
-  spreads = List.filled_by(arm.joints.size, joint => {
+  bounds = List.filled_by(arm.joints.size, joint => {
     var low = F64.infinity(), high = -F64.infinity()
     for pose in order {
       (low, high) = (min(low, poses[pose][joint]), max(high, poses[pose][joint]))
     }
 
-    arm.joints[joint].milliseconds(low, high)
+    (low, high)
   })
 
+  spreads = List.filled_by(bounds.size, i => arm.joints[i].milliseconds(bounds[i].0, bounds[i].1))
   joint = spreads.find_max_by(each => each) else panic("an arm has joints")
   order.sort_by(pose => poses[pose][joint])
   middle = order.size / 2
-  split_at[middle] = Split { joint, angle: poses[order[middle]][joint] }
+  lowest = order.min() else panic("the range is larger than a leaf")
+  split_at[middle] = Split { joint, angle: poses[order[middle]][joint], bounds, lowest }
 
   // allow(deep-input): each call has half of the poses, so it goes fewer than 64 deep.
   divide(arm, poses, edit order[..middle], edit split_at[..middle])
@@ -81,8 +89,13 @@ fn Tree.search(
   }
 
   middle = first + (end - first) / 2
-  Split { joint, angle } = @split_at[middle]
-  (near, far) = if angles[joint] < angle {
+  if found.size == count and not @split_at[middle].may_beat(arm, angles, found[count - 1]) {
+    return
+  }
+
+  // Poses that repeat are in order, so the first half has the ones that win the tie.
+  Split { joint, angle, bounds, .. } = @split_at[middle]
+  (near, far) = if min(angles[joint], bounds[joint].1) <= angle {
     ((first, middle), (middle, end))
   } else {
     ((middle, end), (first, middle))
@@ -94,6 +107,17 @@ fn Tree.search(
   if found.size < count or least <= F64(found[count - 1].cost) {
     @search(arm, pose, angles, count, far.0, far.1, edit found)
   }
+}
+
+// False only if no pose in the split's range comes before one that has been found. By cost alone, a
+// search would have to look at every pose that ties with that one.
+inline fn Split.may_beat(self, arm: Arm, angles: [F64], found: Neighbor) -> Bool {
+  var least = 1.0
+  for i, (low, high) in @bounds {
+    least = max(least, arm.joints[i].milliseconds(angles[i], angles[i].clamp(low, high)))
+  }
+
+  least <= F64(found.cost) - if @lowest < found.pose { 0.0 } else { 1.0 }
 }
 
 inline fn is_before(a: Neighbor, b: Neighbor) -> Bool {
