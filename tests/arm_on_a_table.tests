@@ -1,8 +1,8 @@
 // Tests the whole package, from an arm's description to its route, against the real geometry.
 
-import armindex { Arm, Joint, Layout, Planner, Point }
+import armindex { Arm, Joint, Layout, Planner, Point, Roadmap }
 import random
-import ./arms { random_point_of, small_arm, small_grid }
+import ./arms { random_point_of, readme_arm, readme_grid, small_arm, small_grid }
 import ./plain { PlainMove }
 import ./plain_search { PlainRoute, plain_route }
 
@@ -77,4 +77,19 @@ test "in a laid-out network, each route is the very one that the plain search fi
   }
 
   expect routes >= 50
+}
+
+test "a cache size that's meant as no limit gives the same route as the default" {
+  map = armindex.lay_out(readme_arm(), readme_grid(), [[-60.0, 65.0, 70.0], [60.0, 65.0, 70.0]])
+  bottle =
+    map.grid.cells_in_box(Point { x: 170.0, y: -35.0 }, Point { x: 240.0, y: 35.0, z: 250.0 })
+  var usual = Planner.new(map, 4)
+  usual.place(0, bottle)
+  expected = usual.route(0, 1) else panic("the arm can go around the bottle")
+  for power in [36, 40, 56] {
+    var planner = Planner.new(Roadmap.from_bytes(map.to_bytes()), 4, cache_size: 1 << power)
+    planner.place(0, bottle)
+    route = planner.route(0, 1) else panic("the arm can go around the bottle")
+    expect route.cost == 2_643 and route.moves() == expected.moves()
+  }
 }
