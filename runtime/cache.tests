@@ -14,14 +14,18 @@ fn random_sweep(grid: Grid, edit rng: random.Rng) -> List<Cell> {
   grid.cells_in_box(low, Point { x: low.x + 2.0, y: low.y + 2.0, z: low.z + 1.0 })
 }
 
-fn expect_exact_lookups(grid: Grid, byte_size: Size, edit rng: random.Rng) {
-  sweeps = List.filled_by(total_moves, _ => random_sweep(grid, edit rng))
+fn index_of(grid: Grid, sweeps: [List<Cell>]) -> Index {
   var moves_of_cell = List.filled(grid.cell_count, Runs.new())
   for move, sweep in sweeps {
     for cell in sweep { moves_of_cell[cell].push(u32(move)) }
   }
 
-  index = Index.pack(grid, total_moves, moves_of_cell, 3)
+  Index.pack(grid, u32(sweeps.size), moves_of_cell, 3)
+}
+
+fn expect_exact_lookups(grid: Grid, byte_size: Size, edit rng: random.Rng) {
+  sweeps = List.filled_by(total_moves, _ => random_sweep(grid, edit rng))
+  index = index_of(grid, sweeps)
   var cache = Cache.new(grid, index, byte_size)
   for share in [1.0, 0.7, 0.2, 1.0, 0.9, 0.0] {
     var shape = bits.empty(grid.cell_count), found = bits.empty(total_moves)
@@ -63,4 +67,34 @@ test "a shape may have more cells than one batch" {
     edit found,
   )
   expect found == shape
+}
+
+// Returns whether every cell's lists fitted at once.
+fn Cache.fill(edit self, index: Index) -> Bool {
+  cells = List.filled_by(index.cell_count(), cell => u32(cell))
+  for cell in reverse cells { @unpack(index, cell, 0) }
+  cells.all(cell => @lists.has(cell, 0))
+}
+
+test "a size above the default is kept, unless less would hold every cell" (seed: u32) {
+  var rng = random.new(seed)
+  grid = Grid.new(Point {}, 1.0, 1 + rng.below(6), 1 + rng.below(6), 1 + rng.below(3))
+  share = [0.0, 0.02, 0.2][rng.below(3)]
+  sweeps = List.filled_by(rng.below(4_000), _ => {
+    if rng.chance(share) { random_sweep(grid, edit rng) } else { [] }
+  })
+
+  index = index_of(grid, sweeps)
+  var full = Cache.new(grid, index, 1 << 20)
+  expect full.fill(index)
+
+  // There has to be room for one more cell, or a full cache would be emptied.
+  enough = full.lists.used + lists_per_cell * bundles.most_for(full.lists.word_count)
+  least = Cache.new(grid, index, 0).lists.bundles.size
+  for power in [rng.below(20), 20 + rng.below(36)] {
+    size = ample_size(index) + (1 << power)
+    var cache = Cache.new(grid, index, size)
+    expect cache.lists.bundles.size == max(min(size / bundle_bytes, enough), least)
+    expect size / bundle_bytes < enough or cache.fill(index)
+  }
 }
