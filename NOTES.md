@@ -18,6 +18,7 @@
 12. The obstacle that I name is never the reason that I get a dearer route, or none.
 13. Naming an obstacle lasts for that request alone. One that names none gets the same answer as if none had ever been named.
 14. A station that has a clear straight move to station 0 is never reported as cut off, and on an empty table there's a route between any two stations of a laid-out roadmap.
+15. A roadmap that I've already saved gives the answers that it always has, with any cache size.
 
 ## Other rules
 - The controller is a 64-bit board. Planning uses whole numbers only, and all of its memory is set aside at the start. Speed comes before memory, so by default that includes a cache of about four times the index's size, which is only written as it's used.
@@ -47,5 +48,6 @@
 - The count of cells, each cost, and the index's size in bytes have to fit in 32 bits. There may be 2^29 poses and 2^32 - 2 moves, so that nothing in a search can overflow. The owner has settled that each stretch counts as a move there, so with 16 stretches there may be 268 million moves.
 - The part of a box that's outside the grid is ignored, since a laid-out arm never goes there.
 - A planner's `cache_size` never changes an answer. It's raised if need be, to what one cell could take plus a byte for each cell of the grid, and a full cache is emptied and starts again. It doesn't count the cache's table, of 28 bytes for each cell.
+- A `cache_size` above the default is lowered to just what every cell together takes, if that's less, and such a cache is never emptied. One up to the default isn't measured, so that the planner starts quickly.
 - Rule 7 has one exception. If you store a smaller roadmap's route over the one that `route` or `route_from_move` lent, the next request for a route allocates the memory that you took away.
 - Removing an obstacle that isn't on the table does nothing.

@@ -38,7 +38,7 @@ Between one pose and the next, drive the joints so that they start and stop toge
 | `Roadmap.record_stretches(grid, poses, moves, stretch_count, sweep)` | The same with stretches, where `sweep` is `(move, stretch) => cells`. |
 | `map.stretch_count` | Says how many stretches each move has. |
 | `map.to_bytes()`, `Roadmap.from_bytes(bytes)` | Save and load it. |
-| `Planner.new(map, obstacle_count, cache_size)` | Sets aside all the memory for planning. `cache_size` is optional, and trades speed for memory. |
+| `Planner.new(map, obstacle_count, cache_size)` | Sets aside all the memory for planning. `cache_size` is optional, and trades speed for memory. It's an upper limit, so a huge one, such as 2^40, takes just what the roadmap could fill. |
 | `planner.place(obstacle, cells)` | Puts an obstacle down, or moves it. A sensor's whole frame can be one obstacle. |
 | `planner.remove(obstacle)` | Takes it away. |
 | `planner.route(from, to, may_touch)` | Returns the cheapest route, or none. It's lent by the planner, and is copied if you keep it while you replan. `may_touch` is optional, and names one obstacle that the arm may touch. |
@@ -145,6 +145,8 @@ This is what stretches cost on the session's roadmap, of 20,000 poses and 20 mm 
 | 4 | 30.8 MB | 3 s, in 190 MB | 0.7 s, in 96 MB | 0.10 ms, 2 ms |
 | 8 | 43.7 MB | 4 s, in 290 MB | 1.0 s, in 137 MB | 0.14 ms, 3 ms |
 
+With a `cache_size` above the default, `Planner.new` unpacks the cells once to measure them. That takes 0.1 s with 1 stretch and 0.3 s with 8, and the cache is then at most 55 MB or 230 MB.
+
 While the cache fills, frames are slower: with 8 stretches, the median of the first 100 is 0.6 ms.
 
 `session fetch` names a 30 mm part at a station, among the moving boxes and the camera. With 8 stretches, either kind of request takes a median of 0.07 ms, and 99% take up to about 1 ms. The cells that the named obstacle shares with others may be looked up on every request, which is only slow if the cache can't hold them. With a `cache_size` of 0, that takes 0.2 ms for the part and 3 ms for a box.
@@ -192,6 +194,7 @@ Running:
 - `route` and `route_from_move` allocate nothing outside their searches, unless you've written over what one of them lent.
 - `blocked_count` counts the blocked moves, and `grid.cell` and `grid.cells_in_box` name the right cells.
 - Neither repeated cells nor a small `cache_size` makes `place` slow out of proportion. test/placing_time.stet times both.
+- A huge `cache_size` takes just enough memory to hold every cell at once.
 - Many stations don't make `lay_out` slow out of proportion. test/laying_out_time.stet times them.
 - A saved roadmap that has been changed, shortened or lengthened is refused. A CRC-32 can miss damage, and then the roadmap is still safe to plan with, but isn't the one that was saved.
 

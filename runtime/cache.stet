@@ -71,7 +71,44 @@ pub fn ample_size(index: Index) -> Size {
   3 * index.entries.size + 5 * bundle_bytes * swept_cells
 }
 
+// The size is an upper limit. Measuring an index is slow, so it's only done for a size that's more
+// than ample.
 pub fn Cache.new(grid: Grid, index: Index, byte_size: Size) -> Cache {
+  proved require index.cell_count() == grid.cell_count
+  claim never panics
+  claim result.agrees_with(index)
+
+  limit = byte_size / bundle_bytes
+  wanted = if byte_size > ample_size(index) { bundles_needed(grid, index, limit) } else { limit }
+  Cache.with_bundles(grid, index, wanted)
+}
+
+// How many bundles a cache needs if it's never to be emptied, up to a limit. This unpacks the cells
+// to find out, since a bound from their packed sizes would be many times too large.
+fn bundles_needed(grid: Grid, index: Index, limit: Size) -> Size {
+  proved require index.cell_count() == grid.cell_count
+  claim never panics
+  claim result <= limit
+
+  // Any size would give the same count. With this one, few cells are unpacked twice.
+  var trial = Cache.with_bundles(grid, index, index.entries.size / bundle_bytes)
+  var needed = spare_bundles(trial.lists.word_count)
+  for cell in 0..u32(index.cell_count()) {
+    invariant trial.agrees_with(index)
+
+    if needed >= limit { break }
+    if index.starts[cell] == index.starts[cell + 1] { continue }
+    trial.unpack(index, cell, 0)
+    needed += trial.lists.bundle_count(cell)
+  }
+
+  min(needed, limit)
+}
+
+// The first bundle is never used, and there has to be room for whatever the next cell could take.
+fn spare_bundles(word_count: Size) -> Int { 1 + lists_per_cell * bundles.most_for(word_count) }
+
+fn Cache.with_bundles(grid: Grid, index: Index, wanted: Size) -> Cache {
   proved require index.cell_count() == grid.cell_count
   claim never panics
   claim result.agrees_with(index)
@@ -80,8 +117,8 @@ pub fn Cache.new(grid: Grid, index: Index, byte_size: Size) -> Cache {
 
   // Emptying the cache takes time for each cell of the grid, so it has to be able to store a byte
   // for each before that happens again.
-  least = 1 + lists_per_cell * bundles.most_for(word_count) + grid.cell_count / bundle_bytes
-  capacity = max(byte_size / bundle_bytes, least)
+  least = spare_bundles(word_count) + grid.cell_count / bundle_bytes
+  capacity = max(wanted, least)
   Cache {
     inward: Inward.new(grid, index),
     lists: Lists.new(grid.cell_count, word_count, min(capacity, 1 << 31)),

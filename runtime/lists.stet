@@ -53,6 +53,15 @@ pub spec fn Lists.stored(self, cell: Cell, id: ListId) -> [Bundle]? {
   @bundles[@bounds[cell][id]..@bounds[cell][id + 1]]
 }
 
+// How many bundles the lists that are stored for a cell take.
+pub fn Lists.bundle_count(self, cell: Cell) -> Size {
+  proved require cell < @bounds.size
+  claim never panics
+
+  ids: [ListId; 5] = [0, 1, 2, 3, whole]
+  ids.sum(id => if @has(cell, id) { @get(cell, id).size } else { 0 })
+}
+
 // Whether this many more lists are sure to fit.
 pub inline fn Lists.has_room_for(self, count: u8) -> Bool {
   @used + count * bundles.most_for(@word_count) <= @bundles.size

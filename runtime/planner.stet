@@ -82,6 +82,7 @@ pub spec fn Planner.is_stretch_blocked(self, move: MoveId, stretch: Int, may_tou
 //
 // The cells that obstacles have been in are kept unpacked, in up to cache_size bytes. Unless you
 // choose, that's enough for most of the grid. A smaller cache gives the same answers, more slowly.
+// A larger one takes no more than the roadmap could fill, which takes a moment to measure.
 pub fn Planner.new(take map: Roadmap, obstacle_count: Size, cache_size: Size? = none) -> Planner {
   claim never panics
   claim terminates
