@@ -1,12 +1,17 @@
 // Checks requests that name an obstacle on the club's own roadmap, with eight stretches. Each
-// answer is compared with that of a second planner, from which the obstacle has been removed.
+// answer is compared with that of a second planner, from which the obstacle has been removed. They
+// are also timed, with the smallest cache.
 
-import armindex { Cell, Grid, Layout, MoveId, Planner, Point, PoseId }
+import armindex { Cell, Grid, Layout, MoveId, Planner, Point, PoseId, Roadmap }
 import random
 import ../bench/club { five_joint_arm, part_at, station_count, stations }
 import ../bench/scene { random_box }
+import ../bench/timing { best_time, compare }
 
 const frames = 2_000
+
+// How many times longer than its yardstick a request may take.
+const slack = 3
 
 data Mismatch { frame: Int, what: Text }
 data Request { move: MoveId, place: Int, goal: PoseId }
@@ -27,11 +32,8 @@ fn ask(edit planner: Planner, request: Request, may_touch: Int? = none) -> (Answ
   (from_pose, from_move)
 }
 
-fn main() {
-  grid = Grid.new(Point { x: -520.0, y: -520.0 }, 20.0, 52, 52, 31)
-  layout = Layout { pose_count: 20_000, stretch_count: 8 }
-  map = armindex.lay_out(five_joint_arm(), grid, stations(), layout)
-
+fn check_answers(map: Roadmap) {
+  grid = map.grid
   var planner = Planner.new(map, 4), reference = Planner.new(map, 4), rng = random.new(1)
   var helped = 0, dead_ends = 0
   for frame in 0..frames {
@@ -62,4 +64,33 @@ fn main() {
   if min(helped, dead_ends) < 200 {
     fail Mismatch { frame: frames, what: "too few of one outcome" }
   }
+}
+
+// The time of a request that names obstacle 0, which has to be answered as the reference does.
+fn naming_time(edit planner: Planner, edit reference: Planner) -> Duration {
+  if planner.route(0, 1, may_touch: 0)?.moves() != reference.route(0, 1)?.moves() {
+    fail Mismatch { frame: 0, what: "naming a box that others overlap" }
+  }
+
+  best_time(() => _ = planner.route(0, 1, may_touch: 0))
+}
+
+fn check_same_boxes(map: Roadmap, box: [Cell]) {
+  var planner = Planner.new(map, 8, cache_size: 0), reference = Planner.new(map, 8, cache_size: 0)
+  reference.place(1, box)
+  for obstacle in 0..2 { planner.place(obstacle, box) }
+  with_one = naming_time(edit planner, edit reference)
+
+  for obstacle in 2..8 { planner.place(obstacle, box) }
+  compare("7 others in the same box", naming_time(edit planner, edit reference), with_one, slack)
+}
+
+fn main() {
+  grid = Grid.new(Point { x: -520.0, y: -520.0 }, 20.0, 52, 52, 31)
+  layout = Layout { pose_count: 20_000, stretch_count: 8 }
+  map = armindex.lay_out(five_joint_arm(), grid, stations(), layout)
+  check_answers(map)
+
+  box = grid.cells_in_box(Point { x: 150.0, y: -100.0 }, Point { x: 350.0, y: 100.0, z: 200.0 })
+  check_same_boxes(map, box)
 }
