@@ -85,6 +85,25 @@ fn check_same_boxes(map: Roadmap, box: [Cell]) {
   compare("7 others in the same box", naming_time(edit planner, edit reference), with_one, slack)
 }
 
+// The others are shifted copies of the box, or readings of those. They should take about as long as
+// one obstacle that has all of their cells.
+fn check_random_overlaps(map: Roadmap, box: [Cell], count: Size, edit rng: random.Rng) {
+  others = List.filled_by(count, _ => {
+    shift = map.grid.cell(rng.below(3), rng.below(3), rng.below(3)) else panic("it's in the grid")
+    share = [1.0, 0.9, 0.3][rng.below(3)]
+    box.filter(_ => rng.chance(share)).map(cell => cell + shift)
+  })
+
+  var planner = Planner.new(map, count + 1, cache_size: 0), reference = Planner.new(map, 1)
+  reference.place(0, others.flatten())
+  planner.place(0, box)
+  planner.place(1, others.flatten())
+  as_one = naming_time(edit planner, edit reference)
+
+  for i, cells in others { planner.place(i + 1, cells) }
+  compare("{count} others that overlap", naming_time(edit planner, edit reference), as_one, slack)
+}
+
 fn main() {
   grid = Grid.new(Point { x: -520.0, y: -520.0 }, 20.0, 52, 52, 31)
   layout = Layout { pose_count: 20_000, stretch_count: 8 }
@@ -92,5 +111,7 @@ fn main() {
   check_answers(map)
 
   box = grid.cells_in_box(Point { x: 150.0, y: -100.0 }, Point { x: 350.0, y: 100.0, z: 200.0 })
+  var rng = random.new(1)
+  for count in [7, 20, 63] { check_random_overlaps(map, box, count, edit rng) }
   check_same_boxes(map, box)
 }
