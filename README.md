@@ -116,7 +116,7 @@ The first time that an obstacle is in a cell, the planner unpacks it, and keeps 
 
 With stretches, the index and the obstacles count each stretch as a move, and the blocked stretches are then folded into blocked moves (runtime/stretches.stet). A request from partway reads the bits of its own move's stretches, and searches from each end that it can reach (runtime/planner_way_out.stet).
 
-A request that names an obstacle goes by a second set of blocked stretches, which it builds from the other obstacles' sets. It also looks up the cells that they share with the named one, if they had left those to it.
+A request that names an obstacle goes by a second set of blocked stretches, which it builds from the other obstacles' sets. It also looks up the cells that they share with the named one, if they had left those to it. Each is looked up once, however many of them are in it.
 
 The search runs from both ends (runtime/guided.stet). It's steered by each pose's cost from the first 16 poses, so routes to and from the first 16 stations are the quickest to find. Dijkstra's algorithm only runs to settle a tie (runtime/search.stet). runtime/ways.stet and course.stet have the reasoning behind both searches, and no code. To read any file without its proofs, run `stet doc FILE --code`.
 
@@ -149,7 +149,9 @@ With a `cache_size` above the default, `Planner.new` unpacks the cells once to m
 
 While the cache fills, frames are slower: with 8 stretches, the median of the first 100 is 0.6 ms.
 
-`session fetch` names a 30 mm part at a station, among the moving boxes and the camera. With 8 stretches, either kind of request takes a median of 0.07 ms, and 99% take up to about 1 ms. The cells that the named obstacle shares with others may be looked up on every request, which is only slow if the cache can't hold them. With a `cache_size` of 0, that takes 0.2 ms for the part and 3 ms for a box.
+`session fetch` names a 30 mm part at a station, among the moving boxes and the camera. With 8 stretches, either kind of request takes a median of 0.07 ms, and 99% take up to about 1 ms.
+
+The cells that the named obstacle shares with others may be looked up on every request, which is slow if the cache can't hold them. The time grows with how many cells are shared and how many stretches sweep them, and hardly at all with how many obstacles are in them. With 8 stretches and a `cache_size` of 0, it's 0.2 ms for the part. The box from (150, -100, 0) to (350, 100, 200) has 1,331 cells, and with all of them shared it takes 25 to 40 ms, about as long as placing it, whether one other obstacle is there or seven. With the default cache, that request takes about 0.1 ms.
 
 ## What's proved
 These hold for any roadmap that `lay_out`, `record`, `record_stretches` or `from_bytes` returns, any number of stretches and obstacles, and any `cache_size`.
@@ -194,6 +196,7 @@ Running:
 - `route` and `route_from_move` allocate nothing outside their searches, unless you've written over what one of them lent.
 - `blocked_count` counts the blocked moves, and `grid.cell` and `grid.cells_in_box` name the right cells.
 - Neither repeated cells nor a small `cache_size` makes `place` slow out of proportion. test/placing_time.stet times both.
+- Naming an obstacle takes about as long with many others in its cells as with one. test/real_size_touching.stet times that.
 - A huge `cache_size` takes just enough memory to hold every cell at once.
 - Many stations don't make `lay_out` slow out of proportion. test/laying_out_time.stet times them.
 - A saved roadmap that has been changed, shortened or lengthened is refused. A CRC-32 can miss damage, and then the roadmap is still safe to plan with, but isn't the one that was saved.

@@ -66,6 +66,10 @@ pub spec fn Footprints.occupies(self, obstacle: Int, cell: Int) -> Bool {
   bits.holds(@shape(obstacle), cell)
 }
 
+pub spec fn Footprints.another_occupies(self, obstacle: Int, cell: Int) -> Bool {
+  any other in 0..@obstacle_count() { other != obstacle and @occupies(other, cell) }
+}
+
 pub spec fn Footprints.owns(self, obstacle: Int, cell: Int) -> Bool {
   0 <= obstacle < @by_obstacle.size and bits.holds(@by_obstacle[obstacle].owned, cell)
 }
@@ -102,25 +106,61 @@ pub fn Footprints.given_count(self) -> Int {
   @given_cells().sum(word => word.bits().count_ones())
 }
 
-// Lists the cells that one obstacle owns and another is in.
-pub fn Footprints.list_shared(self, owner: Size, other: Size, edit shared: Words) {
-  proved require max(owner, other) < @obstacle_count(), @cell_count <= 64 * shared.room.size
+// The range of words that an obstacle's cells are in.
+pub fn Footprints.span(self, obstacle: Size) -> (Size, Size) {
+  (@by_obstacle[obstacle].first, @by_obstacle[obstacle].end)
+}
+
+// Fills an empty set with the cells of all the other obstacles, within one's span.
+pub simd fn Footprints.unite_others(self, obstacle: Size, edit cells: [u64]) {
+  proved require obstacle < @obstacle_count(), @cell_count <= 64 * cells.size, bits.is_empty(cells)
   claim never panics
-  claim shared.room.size == old shared.room.size and shared.rises_to(@cell_count.ceil_div(64))
   claim every cell: Int {
-    shared.holds(cell) == (@owns(owner, cell) and @occupies(other, cell))
+    bits.holds(cells, cell)
+      == (64 * @span(obstacle).0 <= cell < 64 * @span(obstacle).1
+        and @another_occupies(obstacle, cell))
+  }
+
+  (first, end) = @span(obstacle)
+  for other, theirs in @by_obstacle {
+    invariant every cell: Int {
+      bits.holds(cells, cell)
+        == (64 * first <= cell < 64 * end
+          and any done in 0..other { done != obstacle and @occupies(done, cell) })
+    }
+
+    if other == obstacle { continue }
+    spec before = cells
+    for at in max(first, theirs.first)..min(end, theirs.end) {
+      invariant every cell: Int {
+        bits.holds(cells, cell)
+          == (bits.holds(before, cell)
+            or (64 * first <= cell < 64 * min(at, end) and @occupies(other, cell)))
+      }
+
+      bits.add_word(edit cells, at, theirs.cells[at])
+    }
+  }
+}
+
+// Lists those of some cells that an obstacle owns.
+pub fn Footprints.list_owned(self, owner: Size, cells: [u64], edit listed: Words) {
+  proved require owner < @obstacle_count(), @cell_count <= 64 * min(cells.size, listed.room.size)
+  claim never panics
+  claim listed.room.size == old listed.room.size and listed.rises_to(@cell_count.ceil_div(64))
+  claim every cell: Int {
+    listed.holds(cell) == (@owns(owner, cell) and bits.holds(cells, cell))
   }
 
   ours = @by_obstacle[owner]
-  theirs = @by_obstacle[other]
-  shared.count = 0
-  for at in max(ours.first, theirs.first)..min(ours.end, theirs.end) {
-    invariant shared.room.size == old shared.room.size and shared.rises_to(at)
+  listed.count = 0
+  for at in ours.first..ours.end {
+    invariant listed.room.size == old listed.room.size and listed.rises_to(at)
     invariant every cell: Int {
-      shared.holds(cell) == (cell < 64 * at and @owns(owner, cell) and @occupies(other, cell))
+      listed.holds(cell) == (cell < 64 * at and @owns(owner, cell) and bits.holds(cells, cell))
     }
 
-    shared.push_unless_empty(u32(at), ours.owned[at] & theirs.cells[at])
+    listed.push_unless_empty(u32(at), ours.owned[at] & cells[at])
   }
 }
 

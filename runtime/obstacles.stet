@@ -16,8 +16,9 @@ pub type Obstacles {
   pub readonly blocks: Blocks,
   pub readonly footprints: Footprints,
   cache: Cache,
-  // Working memory, which holds nothing that matters between calls. `moves_found` is empty then.
+  // Working memory, which holds nothing that matters between calls. The two sets are empty then.
   moves_found: List<u64>,
+  others_cells: List<u64>,
   scratch: Scratch,
   shared_cells: Words,
 }
@@ -41,6 +42,8 @@ spec fn Obstacles.are_ready_for(self, index: Index) -> Bool {
     and @blocks.all.size == bits.words_for(index.move_count)
     and @moves_found.size == @blocks.all.size
     and bits.is_empty(@moves_found)
+    and index.cell_count() <= 64 * @others_cells.size
+    and bits.is_empty(@others_cells)
     and @scratch.is_ready_for(index)
     and index.cell_count() <= 64 * @shared_cells.room.size
     and @cache.agrees_with(index)
@@ -72,6 +75,7 @@ pub fn Obstacles.new(grid: Grid, index: Index, count: Size, cache_size: Size) ->
     footprints: Footprints.new(count, grid.cell_count),
     blocks: Blocks.new(count, index.move_count),
     moves_found: bits.empty(index.move_count),
+    others_cells: bits.empty(grid.cell_count),
     scratch: index.scratch(),
     shared_cells: Words.new(bits.words_for(grid.cell_count)),
   }
@@ -263,13 +267,9 @@ pub fn Obstacles.find_blocked_without(edit self, index: Index, obstacle: Size, e
   @blocks.unite_others(obstacle, edit moves)
 
   // The others' sets aren't enough, since they haven't looked up the cells that this one owns.
-  for other in 0..@count() {
-    invariant @are_ready_for(index) and identical(@cache.inward, old @cache.inward)
-
-    // Each turn covers one more obstacle's shared cells.
-    invariant @are_found_without(index, obstacle, other, moves)
-
-    if other != obstacle { @look_up_shared_cells(index, obstacle, other, edit moves) }
+  shape = @look_up_shared_cells(index, obstacle, edit moves)
+  prove every move: Int {
+    if index.sweeps_any(move, shape) { @block_without(index, obstacle, move) }
   }
 
   prove every move: Int {
@@ -281,59 +281,69 @@ pub fn Obstacles.find_blocked_without(edit self, index: Index, obstacle: Size, e
       }
     }
   } by {
-    others_cells_block(self, index, obstacle, moves, move, @cache.inward.distance(cell) + 1)
+    others_cells_block(self, index, obstacle, shape, moves, move, @cache.inward.distance(cell) + 1)
   }
 }
 
-// Adds the moves that an obstacle would find if it took over its cells from their owner.
+// Adds the moves that the others would find if they took over an obstacle's cells. They're treated
+// as one shape, so that a cell is looked up once, however many of them are in it.
 fn Obstacles.look_up_shared_cells(
   edit self,
   index: Index,
   owner: Size,
-  other: Size,
   edit moves: [u64],
-) {
-  spec shape = (old @footprints).shape(other)
-
-  proved require @are_ready_for(index), max(owner, other) < @count(), moves.size == @blocks.all.size
+) -> ProofOnly<List<u64>> {
+  proved require @are_ready_for(index), owner < @count(), moves.size == @blocks.all.size
   claim never panics
-  claim @are_ready_for(index) and grew_within(index, shape, old moves, moves)
-  claim every cell: Cell {
-    if @footprints.owns(owner, cell) and @footprints.occupies(other, cell) {
-      is_covered(index, @cache.inward, shape, cell, moves)
+  claim @are_ready_for(index) and grew_within(index, result, old moves, moves)
+  claim @are_shared_cells_covered(index, owner, result, moves)
+
+  @footprints.unite_others(owner, edit @others_cells)
+  @footprints.list_owned(owner, @others_cells, edit @shared_cells)
+  @cache.add_moves(index, @others_cells, @shared_cells.room[..@shared_cells.count], edit moves)
+  prove every cell: Cell {
+    if @footprints.owns(owner, cell) and @footprints.another_occupies(owner, cell) {
+      is_covered(index, @cache.inward, @others_cells, cell, moves)
     }
+  } by {
+    prove @footprints.occupies(owner, cell)
+    prove bits.holds(@others_cells, cell)
+    prove @shared_cells.holds(cell)
   }
 
-  @footprints.list_shared(owner, other, edit @shared_cells)
-  cells = @shared_cells.room[..@shared_cells.count]
-  @cache.add_moves(index, @footprints.cells_of(other), cells, edit moves)
+  spec shape = @others_cells
+  (first, end) = @footprints.span(owner)
+  @others_cells[first..end].fill(0)
+  proof_only(shape)
 }
 
-// Whether a set has the others' sets and no move that misses them all, and covers the cells that
-// the first few of them share with the one that's left out.
-spec fn Obstacles.are_found_without(
+// Whether a shape is made of the others' cells, and a set covers those of them that one owns.
+spec fn Obstacles.are_shared_cells_covered(
   self,
   index: Index,
-  obstacle: Int,
-  turns: Int,
+  owner: Int,
+  shape: [u64],
   moves: [u64],
 ) -> Bool {
-  (every move: Int {
+  (every cell: Cell {
+    if bits.holds(shape, cell) { @footprints.another_occupies(owner, cell) }
+  })
+    and every cell: Cell {
+      if @footprints.owns(owner, cell) and @footprints.another_occupies(owner, cell) {
+        is_covered(index, @cache.inward, shape, cell, moves)
+      }
+    }
+}
+
+// Whether a set has the others' sets and no move that misses them all.
+spec fn Obstacles.are_found_without(self, index: Index, obstacle: Int, moves: [u64]) -> Bool {
+  every move: Int {
     if bits.holds(moves, move) {
       @block_without(index, obstacle, move)
     } else {
       not @blocks.another_has(obstacle, move)
     }
-  })
-    and every other in 0..turns {
-      every cell: Cell {
-        if other != obstacle
-            and @footprints.owns(obstacle, cell)
-            and @footprints.occupies(other, cell) {
-          is_covered(index, @cache.inward, @footprints.shape(other), cell, moves)
-        }
-      }
-    }
+  }
 }
 
 // Of the others' cells that a move sweeps, the one that's nearest the middle puts it in the set.
@@ -341,6 +351,7 @@ proof fn others_cells_block(
   obstacles: Obstacles,
   index: Index,
   obstacle: Int,
+  shape: [u64],
   moves: [u64],
   move: Int,
   distance: Int,
@@ -349,7 +360,8 @@ proof fn others_cells_block(
   spec inward = obstacles.cache.inward
 
   require obstacles.agree_with(index), distance >= 0
-  require obstacles.are_found_without(index, obstacle, obstacles.count(), moves)
+  require obstacles.are_found_without(index, obstacle, moves)
+  require obstacles.are_shared_cells_covered(index, obstacle, shape, moves)
 
   claim bits.holds(moves, move) or every other in 0..obstacles.count() {
     other == obstacle
@@ -357,7 +369,8 @@ proof fn others_cells_block(
   }
 
   if distance == 0 or bits.holds(moves, move) { return }
-  others_cells_block(obstacles, index, obstacle, moves, move, distance - 1)
+  others_cells_block(obstacles, index, obstacle, shape, moves, move, distance - 1)
+  prove not cache.sweeps_within(index, inward, shape, distance - 1, move)
   prove every owner in 0..obstacles.count() {
     every cell: Cell {
       if inward.distance(cell) < distance
