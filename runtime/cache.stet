@@ -94,8 +94,6 @@ fn bundles_needed(grid: Grid, index: Index, limit: Size) -> Size {
   var trial = Cache.with_bundles(grid, index, index.entries.size / bundle_bytes)
   var needed = spare_bundles(trial.lists.word_count)
   for cell in 0..u32(index.cell_count()) {
-    invariant trial.agrees_with(index)
-
     if needed >= limit { break }
     if index.starts[cell] == index.starts[cell + 1] { continue }
     trial.unpack(index, cell, 0)

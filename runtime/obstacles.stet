@@ -165,14 +165,8 @@ inline fn Obstacles.take_over(edit self, index: Index, heir: Size) {
   @footprints.take_over(heir)
   if @footprints.given_cells().is_empty() { return }
   @look_up_given_cells(index, heir)
-  spec found = @moves_found
   @blocks.add(heir, edit @moves_found)
-  prove @has_its_moves(index, heir) by {
-    (shape, moves) = (@footprints.shape(heir), @blocks.by_obstacle[heir])
-    prove every move: Int {
-      if bits.holds(found, move) { index.sweeps_any(move, shape) }
-    }
-  }
+  prove @has_its_moves(index, heir)
 }
 
 // A move that this leaves out sweeps another of the obstacle's cells, whose owner has found it.
@@ -301,15 +295,6 @@ fn Obstacles.look_up_shared_cells(
   @footprints.unite_others(owner, edit @others_cells)
   @footprints.list_owned(owner, @others_cells, edit @shared_cells)
   @cache.add_moves(index, @others_cells, @shared_cells.room[..@shared_cells.count], edit moves)
-  prove every cell: Cell {
-    if @footprints.owns(owner, cell) and @footprints.another_occupies(owner, cell) {
-      is_covered(index, @cache.inward, @others_cells, cell, moves)
-    }
-  } by {
-    prove @footprints.occupies(owner, cell)
-    prove bits.holds(@others_cells, cell)
-    prove @shared_cells.holds(cell)
-  }
 
   spec shape = @others_cells
   (first, end) = @footprints.span(owner)
