@@ -280,7 +280,8 @@ pub fn Obstacles.find_blocked_without(edit self, index: Index, obstacle: Size, e
 }
 
 // Adds the moves that the others would find if they took over an obstacle's cells. They're treated
-// as one shape, so that a cell is looked up once, however many of them are in it.
+// as one shape, so that a cell is looked up once, however many of them are in it. That shape is
+// returned for the caller's proof.
 fn Obstacles.look_up_shared_cells(
   edit self,
   index: Index,

@@ -18,10 +18,11 @@ pub fn network(cost_of_move_1: u32 = 100, cost_of_move_2: u32 = 300) -> Roadmap 
   Roadmap.record_stretches(grid, poses, moves, 4, (move, stretch) => [cells[move][stretch]])
 }
 
-// A test that calls this also runs after saving and loading, and with the smallest cache.
+// A test that calls this also runs after saving and loading, and with the extremes of cache size.
 pub fn each_planner(map: Roadmap, obstacle_count: Size = 2) -> Planner {
   used = if each(false, true) { Roadmap.from_bytes(map.to_bytes()) } else { map }
-  Planner.new(used, obstacle_count, cache_size: if each(false, true) { 0 } else { none })
+  cache_sizes: List<Size?> = [none, 0, 1 << 56]
+  Planner.new(used, obstacle_count, each(cache_sizes))
 }
 
 // A bar makes half a turn in 2 s.
