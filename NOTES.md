@@ -1,7 +1,7 @@
 # Notes
 
 ## Open questions about the spec
-- **Should naming a part also excuse a sensor's reading of it?** It doesn't. A reading that's placed as another obstacle still blocks in the part's cells, since the planner can't tell the part from a hand that's on it. So leave the part's cells out of that reading.
+None.
 
 ## Rules that must always hold
 1. A move is blocked exactly when its recorded sweep includes an occupied cell. Its sweep is those of its stretches together.
@@ -32,6 +32,7 @@
 - The way to an end of a move is open exactly when no stretch that it travels has an occupied cell in its sweep. From inside a stretch both ways travel it, and from a border each travels only the stretches on its side. The way to an end that the arm is at is always open.
 - If both ends give the same total, the nearer one is chosen, and then the move's first pose.
 - Either kind of request may name one obstacle that the arm may touch. It gets the very answer that it would if that obstacle had been removed, ties included, and the other rules here apply to that table. So any other obstacle still blocks, even in the same cells, and naming one that isn't on the table makes no difference.
+- The owner has settled that naming a part doesn't excuse a sensor's reading of it, since that may be a hand.
 - README.md has to warn that any link may touch the named obstacle, anywhere along the route.
 - Naming a number that isn't one of the planner's obstacles is refused, even from a pose to itself.
 - If a request has several faults, its error names the first of the start, the goal and the obstacle. From partway through a move, it's the first of the move, the place, the goal and the obstacle.
@@ -46,7 +47,7 @@
 - Laying out fails if a station is still cut off after all have been tried, and names the lowest. Other poses may be cut off. It also fails if fewer than one pose in 10,000 is clear.
 - Joints turn, and don't slide or wrap around. Their limits are within ten turns of 0, lengths are at most a kilometer, and a cell is at least a micrometer, so that checking a move ends and rounding stays small.
 - The count of cells, each cost, and the index's size in bytes have to fit in 32 bits. There may be 2^29 poses and 2^32 - 2 moves, so that nothing in a search can overflow. The owner has settled that each stretch counts as a move there, so with 16 stretches there may be 268 million moves.
-- The part of a box that's outside the grid is ignored, since a laid-out arm never goes there.
+- The part of a box that's outside the grid is ignored, since a laid-out arm never goes there. So one that's wholly under it has no cells, and README.md has to warn that a thin part that's read too low blocks nothing.
 - A planner's `cache_size` never changes an answer. It's raised if need be, to what one cell could take plus a byte for each cell of the grid, and a full cache is emptied and starts again. It doesn't count the cache's table, of 28 bytes for each cell.
 - A `cache_size` above the default is lowered to just what every cell together takes, if that's less, and such a cache is never emptied. One up to the default isn't measured, so that the planner starts quickly.
 - Rule 7 has one exception. If you store a smaller roadmap's route over the one that `route` or `route_from_move` lent, the next request for a route allocates the memory that you took away.

@@ -52,6 +52,8 @@ These are still up to you:
 - Give the joints limits that keep nearby links out of each other. Two links aren't checked against each other if they meet at a joint, or if the links between them are at most 0.5 mm longer than their two radii together. So an elbow or the last link's shaft may still be in a wide turntable while the tip is clear. So may the tip, if the links between the two, including the last, are that short.
 - Have the first link that swings pivot at least its radius above the table.
 
+**Warning: a thin part that's read too low blocks nothing.** A box that's wholly under the grid has no cells, and you get no error. So have each box reach above the tabletop.
+
 NOTES.md has the finer rules.
 
 ## Replanning partway through a move
@@ -107,7 +109,7 @@ Fetching it takes 2643 ms, going around the bottle.
 **Warning: any link may touch the named obstacle, anywhere along the route.** It isn't just the tip, or just the last move, so the arm may knock the part over on its way. Only name something that's safe to hit.
 
 - Name the part again whenever you replan, as in `planner.route_from_move(id, place, goal: 1, may_touch: gear)`. `is_blocked` still counts the part, so to check a fetch that's under way, ask again.
-- Every other obstacle still blocks, even in the part's own cells. If a sensor's frame is another obstacle and it sees the part, leave the part's cells out of that frame.
+- Every other obstacle still blocks, even in the part's own cells. That includes a sensor's reading of the part, since it may be a hand. Only leave the part's cells out of a frame if you know that nothing else is in them.
 
 ## How it works
 Moves are numbered so that similar ones are neighbors (offline/order.stet). Each cell stores its moves as runs, most of which take one byte (runtime/runs.stet), or as the difference from a neighboring cell if that's shorter (runtime/index.stet). The arm's geometry is in offline/, and a line in package.stet stops anything in runtime/ from calling it.
