@@ -135,9 +135,9 @@ bench/main.stet puts a box in a new place in each of 2,000 frames, and asks for 
 | 5,000 | 24,621 | 83,824 of 20 mm | 0.7 s | 3.8 MB | 10 µs, 440 µs | 8 µs, 210 µs |
 | 50,000 | 239,489 | 670,592 of 10 mm | 24 s, in 0.8 GB | 107 MB | 0.14 ms, 11 ms | 0.08 ms, 4 ms |
 
-Stations cost about what other poses do, and twice as many take about twice as long. With the first example's arm and grid, a lattice of 26,901 stations lays out in 0.6 s, and one of 203,401 in 4 s.
-
 The slow placings are those in cells that haven't been unpacked yet. The slow routes are mostly ties, and in a network where nearly every route ties, such as a lattice of equal costs, both searches run in full.
+
+Stations cost about what other poses do, and twice as many take about twice as long. With the first example's arm and grid, a lattice of 26,901 stations lays out in 0.6 s, and one of 203,401 in 4 s.
 
 This is what stretches cost on the session's roadmap, of 20,000 poses and 20 mm cells. The last column is from `session partway`, which puts a box in a new place in each of 2,000 frames and asks from partway through any move.
 
@@ -147,9 +147,9 @@ This is what stretches cost on the session's roadmap, of 20,000 poses and 20 mm 
 | 4 | 30.8 MB | 3 s, in 190 MB | 0.7 s, in 96 MB | 0.10 ms, 2 ms |
 | 8 | 43.7 MB | 4 s, in 290 MB | 1.0 s, in 137 MB | 0.14 ms, 3 ms |
 
-With a `cache_size` above the default, `Planner.new` unpacks the cells once to measure them. That takes 0.1 s with 1 stretch and 0.3 s with 8, and the cache is then at most 55 MB or 230 MB.
-
 While the cache fills, frames are slower: with 8 stretches, the median of the first 100 is 0.6 ms.
+
+With a `cache_size` above the default, `Planner.new` unpacks the cells once to measure them. That takes 0.1 s with 1 stretch and 0.3 s with 8, and the cache is then at most 55 MB or 230 MB.
 
 `session fetch` names a 30 mm part at a station, among the moving boxes and the camera. With 8 stretches, either kind of request takes a median of 0.07 ms, and 99% take up to about 1 ms.
 
