@@ -111,7 +111,7 @@ fn Cache.with_bundles(grid: Grid, index: Index, wanted: Size) -> Cache {
   claim never panics
   claim result.agrees_with(index)
 
-  word_count = bits.words_for(index.move_count)
+  word_count = bits.words_for(index.stretch_total)
 
   // Emptying the cache takes time for each cell of the grid, so it has to be able to store a byte
   // for each before that happens again.
@@ -175,7 +175,7 @@ pub simd fn Cache.add_moves(
   cells: [Word],
   edit moves: [u64],
 ) {
-  proved require @agrees_with(index), moves.size == bits.words_for(index.move_count)
+  proved require @agrees_with(index), moves.size == bits.words_for(index.stretch_total)
   proved require every word in cells { is_part_of(word, shape, index.cell_count()) }
   claim never panics
   claim @agrees_with(index) and grew_within(index, shape, old moves, moves)

@@ -1,13 +1,13 @@
 import random
 import ./grid { Point }
 
-const total_moves = 150
+const stretch_total = 150
 
 fn test_grid() -> Grid { Grid.new(Point {}, 1.0, 5, 4, 3) }
 
-// Each move sweeps a box, so neighboring cells have similar sets, as they do for a real arm.
+// Each stretch sweeps a box, so neighboring cells have similar sets, as they do for a real arm.
 fn random_sweeps(edit rng: random.Rng) -> List<List<Cell>> {
-  List.filled_by(total_moves, _ => {
+  List.filled_by(stretch_total, _ => {
     low = Point {
       x: 6.0 * rng.float() - 2.0,
       y: 5.0 * rng.float() - 2.0,
@@ -19,12 +19,12 @@ fn random_sweeps(edit rng: random.Rng) -> List<List<Cell>> {
 }
 
 fn index_of(sweeps: [List<Cell>], max_chain: u8, grid: Grid = test_grid()) -> Index {
-  var moves_of_cell = List.filled(grid.cell_count, Runs.new())
-  for move, sweep in sweeps {
-    for cell in sweep { moves_of_cell[cell].push(u32(move)) }
+  var stretches_of_cell = List.filled(grid.cell_count, Runs.new())
+  for stretch, sweep in sweeps {
+    for cell in sweep { stretches_of_cell[cell].push(u32(stretch)) }
   }
 
-  Index.pack(grid, u32(sweeps.size), moves_of_cell, max_chain)
+  Index.pack(grid, u32(sweeps.size), stretches_of_cell, max_chain)
 }
 
 fn Index.chain_length(self, cell: Cell) -> Int {
@@ -32,15 +32,15 @@ fn Index.chain_length(self, cell: Cell) -> Int {
 }
 
 test "the format, worked by hand" {
-  // Cell 1 is cell 0 with move 6 added. Cell 2 is swept by nothing, and cell 3 has little in common
-  // with its neighbors.
+  // Cell 1 is cell 0 with stretch 6 added. Cell 2 is swept by nothing, and cell 3 has little in
+  // common with its neighbors.
   sweeps: List<List<Cell>> = [[0, 1], [3], [0, 1], [], [0, 1], [], [1]]
   index = index_of(sweeps, 4, Grid.new(Point {}, 1.0, 2, 2, 1))
   expect index.starts == [0, 4, 6, 6, 8]
   expect index.entries == [0, 1, 4 + 1, 4 + 1, 1, 6 * 4 + 1, 0, 4 + 1]
 }
 
-test "the moves that are found are exactly those that sweep a given cell" (seed: u32) {
+test "the stretches that are found are exactly those that sweep a given cell" (seed: u32) {
   var rng = random.new(seed)
   sweeps = random_sweeps(edit rng)
   index = index_of(sweeps, each(0, 1, 3, 255))
@@ -49,10 +49,10 @@ test "the moves that are found are exactly those that sweep a given cell" (seed:
   var scratch = index.scratch()
   for count in [0, 1, 1, 1, 2, 2, 3, 5, 8, 20, 60] {
     cells = List.filled_by(count, _ => u32(rng.below(60)))
-    var found = bits.empty(total_moves)
-    index.add_moves(cells, edit found, edit scratch)
-    for move, sweep in sweeps {
-      expect bits.has(found, u32(move)) == sweep.any(cell => cells.has(cell))
+    var found = bits.empty(stretch_total)
+    index.add_stretches(cells, edit found, edit scratch)
+    for stretch, sweep in sweeps {
+      expect bits.has(found, u32(stretch)) == sweep.any(cell => cells.has(cell))
     }
   }
 }

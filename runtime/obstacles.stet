@@ -39,7 +39,7 @@ pub spec fn Obstacles.agree_with(self, index: Index) -> Bool {
 spec fn Obstacles.are_ready_for(self, index: Index) -> Bool {
   @footprints.obstacle_count() == @count()
     and @footprints.cell_count == index.cell_count()
-    and @blocks.all.size == bits.words_for(index.move_count)
+    and @blocks.all.size == bits.words_for(index.stretch_total)
     and @moves_found.size == @blocks.all.size
     and bits.is_empty(@moves_found)
     and index.cell_count() <= 64 * @others_cells.size
@@ -73,8 +73,8 @@ pub fn Obstacles.new(grid: Grid, index: Index, count: Size, cache_size: Size) ->
   Obstacles {
     cache: Cache.new(grid, index, cache_size),
     footprints: Footprints.new(count, grid.cell_count),
-    blocks: Blocks.new(count, index.move_count),
-    moves_found: bits.empty(index.move_count),
+    blocks: Blocks.new(count, index.stretch_total),
+    moves_found: bits.empty(index.stretch_total),
     others_cells: bits.empty(grid.cell_count),
     scratch: index.scratch(),
     shared_cells: Words.new(bits.words_for(grid.cell_count)),
@@ -96,7 +96,7 @@ pub fn Obstacles.move(edit self, index: Index, obstacle: Size, cells: [Cell]) {
   spec shape = @footprints.shape(obstacle)
   if @footprints.given_count() > index.cell_count() / 4 {
     // So many cells would push everything else out of the cache.
-    index.add_moves(cells, edit @moves_found, edit @scratch)
+    index.add_stretches(cells, edit @moves_found, edit @scratch)
     prove every cell in cells { @footprints.occupies(obstacle, cell) }
     prove every cell: Cell {
       if @footprints.owns(obstacle, cell) { cells.has(cell) }

@@ -96,7 +96,7 @@ pub fn Planner.new(take map: Roadmap, obstacle_count: Size, cache_size: Size? = 
   Planner {
     obstacles: Obstacles.new(map.grid, map.index, obstacle_count, cache_bytes),
     blocked_moves: BlockedMoves.new(u32(map.moves().size), map.stretch_count),
-    others_stretches: bits.empty(map.index.move_count),
+    others_stretches: bits.empty(map.index.stretch_total),
     others_moves: BlockedMoves.new(u32(map.moves().size), map.stretch_count),
     search: Search.new(map.network),
     answer: WayOut { route: routes.with_room_for(map.pose_count()) },
@@ -264,7 +264,7 @@ proof fn blocked_stretches_are_exact(
   require move < planner.map.moves().size, 0 <= stretch < planner.map.stretch_count
   require planner.knows_what_to_avoid(may_touch)
 
-  claim 0 <= number < planner.map.index.move_count
+  claim 0 <= number < planner.map.index.stretch_total
   claim bits.holds(planner.stretches_to_avoid(may_touch), number)
     == planner.is_stretch_blocked(move, stretch, may_touch)
 

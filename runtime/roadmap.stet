@@ -11,7 +11,7 @@ import ./grid { Cell, Grid, Point }
 import ./index { Index }
 import ./network { Move, MoveId, Network, PoseId }
 import ./runs { Runs }
-import ./stretches { StretchCount }
+import ./stretches { StretchCount, StretchId }
 
 // A longer chain of differences makes the index smaller, and an obstacle's edge slower to look up.
 pub const default_max_chain = 8
@@ -47,7 +47,7 @@ pub type Roadmap {
   internal readonly network: Network,
   internal readonly index: Index,
 }
-  claim @index.is_for(@grid) and @index.move_count == @network.moves.size * @stretch_count
+  claim @index.is_for(@grid) and @index.stretch_total == @network.moves.size * @stretch_count
   claim (@joint_count == 0) == (@network.pose_count == 0)
   claim @angles.size == @joint_count * @network.pose_count
     and every angle in @angles { angle.is_finite() }

@@ -17,7 +17,7 @@ test "each sweep is recorded for its own move, across batches" {
   count = 2 * batch_size + 1
   map = Roadmap.record(row_of_cells(), two_poses, List.filled(count, only_move), id => [id % 7])
   var found = bits.empty(count), scratch = map.index.scratch()
-  map.index.add_moves([2], edit found, edit scratch)
+  map.index.add_stretches([2], edit found, edit scratch)
   for id in 0..count { expect bits.has(found, u32(id)) == (id % 7 == 2) }
 }
 

@@ -313,16 +313,16 @@ fn read_moves(bytes: [u8]) -> List<Move> {
   })
 }
 
-fn read_index(bytes: [u8], grid: Grid, move_count: u32) -> Index? {
+fn read_index(bytes: [u8], grid: Grid, stretch_total: u32) -> Index? {
   claim never panics
-  claim if result is some(index) { index.is_for(grid) and index.move_count == move_count }
+  claim if result is some(index) { index.is_for(grid) and index.stretch_total == stretch_total }
   claim every saved: Index {
-    if is_index(bytes, saved) and saved.is_for(grid) and saved.move_count == move_count {
+    if is_index(bytes, saved) and saved.is_for(grid) and saved.stretch_total == stretch_total {
       result == saved
     }
   }
 
   end = 4 * (grid.cell_count + 1)
   if end > bytes.size { return none }
-  Index.restore(grid, move_count, read_u32s(bytes[..end]), bytes[end..])
+  Index.restore(grid, stretch_total, read_u32s(bytes[..end]), bytes[end..])
 }

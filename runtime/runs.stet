@@ -1,4 +1,4 @@
-// Packs a set of move numbers as its runs of consecutive numbers.
+// Packs a set of stretch numbers as its runs of consecutive numbers.
 //
 // A reader starts at number 0. Each byte tells it to pass over a gap, and then to take a run. With
 // the byte's top six bits as n:

@@ -70,7 +70,7 @@ test "gaps and runs of every order of size are read back" {
   expect set == bits_of(members, limit)
 }
 
-test "the highest move number is reached by the longest gaps" {
+test "the highest stretch number is reached by the longest gaps" {
   packed = runs_of([u32.max_value() - 1]).packed()
   var found = List<(Int, u64)>(), position = 0
   for byte in packed {

@@ -1,4 +1,4 @@
-// Builds sets of move numbers, and packs them.
+// Builds sets of stretch numbers, and packs them.
 
 part of runs
 

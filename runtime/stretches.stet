@@ -5,6 +5,9 @@ import ./bits
 
 pub type StretchCount = Int where 1 <= it <= 16
 
+// A stretch's number in the whole roadmap.
+pub type StretchId = u32
+
 // A stretch's number is in range, and gives back its move and its position there.
 pub proof fn numbers_are_distinct(move: Int, stretch: Int, move_count: Int, count: StretchCount) {
   spec number = move * count + stretch

@@ -26,7 +26,7 @@ pub spec fn belongs(index: Index, inward: Inward, cell: Cell, id: ListId, move: 
 pub spec fn are_right(lists: Lists, index: Index, inward: Inward) -> Bool {
   lists.bounds.size == index.cell_count()
     and inward.grid.cell_count == index.cell_count()
-    and lists.word_count == bits.words_for(index.move_count)
+    and lists.word_count == bits.words_for(index.stretch_total)
     and every cell: Cell {
       every id: ListId {
         if lists.stored(cell, id) is some(list) {
