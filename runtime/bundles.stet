@@ -1,4 +1,4 @@
-// Sparse sets of moves, as bundles of words that each fill one of the processor's cache lines.
+// Sparse sets of stretches, as bundles of words that each fill one of the processor's cache lines.
 //
 // Every bundle has the same number of words, so reading one takes no branch that depends on it.
 
@@ -23,12 +23,12 @@ pub inline fn Bundle.position(self, k: Int) -> Int {
   Int(@base) + @offsets[k]
 }
 
-// Whether a move is in one of a bundle's first words.
-pub spec fn Bundle.is_among(self, count: Int, move: Int) -> Bool {
-  any k in 0..min(count, bundle_size) { bits.word_holds(@position(k), @words[k], move) }
+// Whether a stretch is in one of a bundle's first words.
+pub spec fn Bundle.is_among(self, count: Int, stretch: Int) -> Bool {
+  any k in 0..min(count, bundle_size) { bits.word_holds(@position(k), @words[k], stretch) }
 }
 
-pub spec fn Bundle.holds(self, move: Int) -> Bool { @is_among(bundle_size, move) }
+pub spec fn Bundle.holds(self, stretch: Int) -> Bool { @is_among(bundle_size, stretch) }
 
 // Whether the words that have bits are in rising order, and all come before a position.
 pub spec fn Bundle.rises_to(self, end: Int) -> Bool {
@@ -37,8 +37,8 @@ pub spec fn Bundle.rises_to(self, end: Int) -> Bool {
   }
 }
 
-pub spec fn holds(list: [Bundle], move: Int) -> Bool {
-  any bundle in list { bundle.holds(move) }
+pub spec fn holds(list: [Bundle], stretch: Int) -> Bool {
+  any bundle in list { bundle.holds(stretch) }
 }
 
 pub spec fn rises_to(list: [Bundle], end: Int) -> Bool {
@@ -55,7 +55,7 @@ pub inline fn Bundle.add_to(self, edit set: [u64]) {
   for k in 0..bundle_size { bits.add_word(edit set, @position(k), @words[k]) }
 }
 
-// Flips the bits of a list's moves, and marks each word that it changes.
+// Flips the bits of a list's stretches, and marks each word that it changes.
 pub inline fn toggle_and_mark(list: [Bundle], edit set: [u64], edit marks: [u8]) {
   proved require rises_to(list, set.size), is_marked(set, marks)
   claim never panics

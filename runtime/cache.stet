@@ -1,8 +1,8 @@
 // Keeps the index's answers for the cells that obstacles have been in, unpacked into words.
 //
-// A cell of an obstacle only has to add the moves that its inward neighbors in that obstacle lack,
-// since the others are added on a neighbor's turn. So each cell has five lists, and uses the one
-// that fits where it lies. Inside a box that's about one word, and on a face about five.
+// A cell of an obstacle only has to add the stretches that its inward neighbors in that obstacle
+// lack, since the others are added on a neighbor's turn. So each cell has five lists, and uses the
+// one that fits where it lies. Inside a box that's about one word, and on a face about five.
 
 import masks
 import ./bits { Word }
@@ -39,7 +39,7 @@ pub type Cache {
   queue: List<u32>,
   unpacker: Unpacker,
 }
-  claim @unpacker.moves.size == @lists.word_count and @batch.size == batch_size + 64
+  claim @unpacker.stretches.size == @lists.word_count and @batch.size == batch_size + 64
   claim @queue.size == queue_size + bundles.most_for(@lists.word_count) + lead + 8
   claim @lists.bundles.size > lists_per_cell * bundles.most_for(@lists.word_count)
   claim @lists.bounds.size <= 64 * @adds_nothing.size
@@ -52,8 +52,8 @@ pub type Cache {
 // Whether all that the cache has kept agrees with an index.
 pub spec fn Cache.agrees_with(self, index: Index) -> Bool {
   are_right(@lists, index, @inward) and every cell: Cell {
-    every move: Int {
-      not (bits.holds(@adds_nothing, cell) and belongs(index, @inward, cell, 0, move))
+    every stretch: Int {
+      not (bits.holds(@adds_nothing, cell) and belongs(index, @inward, cell, 0, stretch))
     }
   }
 }
@@ -127,88 +127,91 @@ fn Cache.with_bundles(grid: Grid, index: Index, wanted: Size) -> Cache {
   }
 }
 
-// Whether a move sweeps a cell of a shape that's less than some distance from the middle.
+// Whether a stretch sweeps a cell of a shape that's less than some distance from the middle.
 pub spec fn sweeps_within(
   index: Index,
   inward: Inward,
   shape: [u64],
   distance: Int,
-  move: Int,
+  stretch: Int,
 ) -> Bool {
   any cell: Cell {
-    bits.holds(shape, cell) and inward.distance(cell) < distance and index.sweeps(move, cell)
+    bits.holds(shape, cell) and inward.distance(cell) < distance and index.sweeps(stretch, cell)
   }
 }
 
-// Whether a set has each of a cell's moves, apart from any that sweep a shape farther inward.
+// Whether a set has each of a cell's stretches, apart from any that sweep a shape farther inward.
 pub spec fn is_covered(
   index: Index,
   inward: Inward,
   shape: [u64],
   cell: Cell,
-  moves: [u64],
+  stretches: [u64],
 ) -> Bool {
-  every move: Int {
-    if index.sweeps(move, cell) {
-      bits.holds(moves, move) or sweeps_within(index, inward, shape, inward.distance(cell), move)
+  every stretch: Int {
+    if index.sweeps(stretch, cell) {
+      bits.holds(stretches, stretch)
+        or sweeps_within(index, inward, shape, inward.distance(cell), stretch)
     }
   }
 }
 
-// Whether a set has kept its moves, and gained none that misses a shape.
+// Whether a set has kept its stretches, and gained none that misses a shape.
 pub spec fn grew_within(index: Index, shape: [u64], before: [u64], after: [u64]) -> Bool {
-  every move: Int {
-    if bits.holds(before, move) {
-      bits.holds(after, move)
+  every stretch: Int {
+    if bits.holds(before, stretch) {
+      bits.holds(after, stretch)
     } else {
-      not bits.holds(after, move) or index.sweeps_any(move, shape)
+      not bits.holds(after, stretch) or index.sweeps_any(stretch, shape)
     }
   }
 }
 
-// Adds the moves of some of a shape's cells to a bit set. It may leave out a move that also sweeps
-// a cell of the shape that's farther inward, and it adds none that misses the shape.
-pub simd fn Cache.add_moves(
+// Adds the stretches of some of a shape's cells to a bit set. It may leave out a stretch that also
+// sweeps a cell of the shape that's farther inward, and it adds none that misses the shape.
+pub simd fn Cache.add_stretches(
   edit self,
   index: Index,
   shape: [u64],
   cells: [Word],
-  edit moves: [u64],
+  edit stretches: [u64],
 ) {
-  proved require @agrees_with(index), moves.size == bits.words_for(index.stretch_total)
+  proved require @agrees_with(index), stretches.size == bits.words_for(index.stretch_total)
   proved require every word in cells { is_part_of(word, shape, index.cell_count()) }
   claim never panics
-  claim @agrees_with(index) and grew_within(index, shape, old moves, moves)
+  claim @agrees_with(index) and grew_within(index, shape, old stretches, stretches)
   claim every cell: Cell {
-    if bits.is_listed(cells, cells.size, cell) { is_covered(index, @inward, shape, cell, moves) }
+    if bits.is_listed(cells, cells.size, cell) {
+      is_covered(index, @inward, shape, cell, stretches)
+    }
   }
 
   var count: Size = 0
   for done, word in cells {
-    invariant @agrees_with(index) and grew_within(index, shape, old moves, moves)
+    invariant @agrees_with(index) and grew_within(index, shape, old stretches, stretches)
     invariant count < batch_size and every i in 0..count { @batch[i].suits(@inward, shape) }
     invariant every cell: Cell {
       if bits.is_listed(cells, done, cell) {
-        is_covered(index, @inward, shape, cell, moves) or is_batched(@batch, count, cell)
+        is_covered(index, @inward, shape, cell, stretches) or is_batched(@batch, count, cell)
       }
     }
 
     list_lookups(@lists, @inward, shape, word, @adds_nothing[word.at], edit @batch, edit count)
     prove every cell: Cell {
       if word.holds(cell) and not is_batched(@batch, count, cell) {
-        is_covered(index, @inward, shape, cell, moves)
+        is_covered(index, @inward, shape, cell, stretches)
       }
     } by {
-      list_covers_cell(index, @inward, shape, Lookup { cell, list: 0 }, moves)
+      list_covers_cell(index, @inward, shape, Lookup { cell, list: 0 }, stretches)
     }
 
     if count >= batch_size {
-      @add_batch(index, proof_only(shape), count, edit moves)
+      @add_batch(index, proof_only(shape), count, edit stretches)
       count = 0
     }
   }
 
-  @add_batch(index, proof_only(shape), count, edit moves)
+  @add_batch(index, proof_only(shape), count, edit stretches)
 }
 
 // Whether a word is within the grid, and has only cells of a shape.
@@ -236,14 +239,14 @@ proof fn list_covers_cell(
   inward: Inward,
   shape: [u64],
   lookup: Lookup,
-  moves: [u64],
+  stretches: [u64],
 ) {
   require lookup.suits(inward, shape)
-  require every move: Int {
-    if belongs(index, inward, lookup.cell, lookup.list, move) { bits.holds(moves, move) }
+  require every stretch: Int {
+    if belongs(index, inward, lookup.cell, lookup.list, stretch) { bits.holds(stretches, stretch) }
   }
 
-  claim is_covered(index, inward, shape, lookup.cell, moves)
+  claim is_covered(index, inward, shape, lookup.cell, stretches)
 }
 
 // Adds a lookup for each cell of a word, unless it would be of a list 0 that's known to be empty.
@@ -312,37 +315,37 @@ simd fn Cache.add_batch(
   index: Index,
   shape: ProofOnly<List<u64>>,
   count: Size,
-  edit moves: [u64],
+  edit stretches: [u64],
 ) {
-  proved require @agrees_with(index), moves.size == @lists.word_count
+  proved require @agrees_with(index), stretches.size == @lists.word_count
   proved require count <= @batch.size, every i in 0..count { @batch[i].suits(@inward, shape) }
   claim never panics
-  claim @agrees_with(index) and grew_within(index, shape, old moves, moves)
-  claim every i in 0..count { is_covered(index, @inward, shape, @batch[i].cell, moves) }
+  claim @agrees_with(index) and grew_within(index, shape, old stretches, stretches)
+  claim every i in 0..count { is_covered(index, @inward, shape, @batch[i].cell, stretches) }
 
   var queued: Size = 0
   for done in 0..count {
     invariant @agrees_with(index) and is_queue_of(@lists, @queue, queued)
-    invariant every move: Int {
-      (bits.holds(moves, move) or is_queued(@lists, @queue, queued, move))
-        == (bits.holds(old moves, move) or any i in 0..done {
-          belongs(index, @inward, @batch[i].cell, @batch[i].list, move)
+    invariant every stretch: Int {
+      (bits.holds(stretches, stretch) or is_queued(@lists, @queue, queued, stretch))
+        == (bits.holds(old stretches, stretch) or any i in 0..done {
+          belongs(index, @inward, @batch[i].cell, @batch[i].list, stretch)
         })
     }
 
     Lookup { cell, list } = @batch[done]
     if not @lists.has(cell, list) or queued >= queue_size {
       // Unpacking may drop the lists that are in the queue.
-      add_queue(@lists, @queue, replace(edit queued, 0), edit moves)
+      add_queue(@lists, @queue, replace(edit queued, 0), edit stretches)
       @unpack(index, cell, list)
     }
 
     enqueue(@lists, cell, list, edit @queue, edit queued)
   }
 
-  add_queue(@lists, @queue, queued, edit moves)
-  prove every i in 0..count { is_covered(index, @inward, shape, @batch[i].cell, moves) } by {
-    list_covers_cell(index, @inward, shape, @batch[i], moves)
+  add_queue(@lists, @queue, queued, edit stretches)
+  prove every i in 0..count { is_covered(index, @inward, shape, @batch[i].cell, stretches) } by {
+    list_covers_cell(index, @inward, shape, @batch[i], stretches)
   }
 }
 
@@ -352,9 +355,9 @@ spec fn is_queue_of(lists: Lists, queue: [u32], count: Int) -> Bool {
   }
 }
 
-spec fn is_queued(lists: Lists, queue: [u32], count: Int, move: Int) -> Bool {
+spec fn is_queued(lists: Lists, queue: [u32], count: Int, stretch: Int) -> Bool {
   any i in 0..min(count, queue.size) {
-    queue[i] < lists.bundles.size and lists.bundles[queue[i]].holds(move)
+    queue[i] < lists.bundles.size and lists.bundles[queue[i]].holds(stretch)
   }
 }
 
@@ -367,9 +370,9 @@ inline fn enqueue(lists: Lists, cell: Cell, id: ListId, edit queue: [u32], edit 
     count + bundles.most_for(lists.word_count) + lead <= queue.size
   claim never panics
   claim is_queue_of(lists, queue, count)
-  claim every move: Int {
-    is_queued(lists, queue, count, move)
-      == (is_queued(lists, old queue, old count, move) or bundles.holds(list, move))
+  claim every stretch: Int {
+    is_queued(lists, queue, count, stretch)
+      == (is_queued(lists, old queue, old count, stretch) or bundles.holds(list, stretch))
   }
 
   // Nearly every list is done in one pass, which may write past its end.
@@ -393,18 +396,19 @@ inline fn enqueue(lists: Lists, cell: Cell, id: ListId, edit queue: [u32], edit 
   count += end - start
 }
 
-simd fn add_queue(lists: Lists, queue: [u32], count: Size, edit moves: [u64]) {
-  proved require is_queue_of(lists, queue, count), moves.size == lists.word_count
+simd fn add_queue(lists: Lists, queue: [u32], count: Size, edit stretches: [u64]) {
+  proved require is_queue_of(lists, queue, count), stretches.size == lists.word_count
   claim never panics
-  claim every move: Int {
-    bits.holds(moves, move) == (bits.holds(old moves, move) or is_queued(lists, queue, count, move))
+  claim every stretch: Int {
+    bits.holds(stretches, stretch)
+      == (bits.holds(old stretches, stretch) or is_queued(lists, queue, count, stretch))
   }
 
   ahead = queue[..count + lead]
   for i in 0..min(count, lead) { lists.bundles.prefetch(ahead[i]) }
   for i in 0..count {
     lists.bundles.prefetch(ahead[i + lead])
-    lists.bundles[ahead[i]].add_to(edit moves)
+    lists.bundles[ahead[i]].add_to(edit stretches)
   }
 }
 

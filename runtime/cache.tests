@@ -2,9 +2,10 @@ import random
 import ./grid { Point }
 import ./runs { Runs }
 
-const total_moves = 200
+const stretch_total = 200
 
-// Most moves sweep a box, so that neighboring cells have similar sets, and some sweep stray cells.
+// Most stretches sweep a box, so that neighboring cells have similar sets, and some sweep stray
+// cells.
 fn random_sweep(grid: Grid, edit rng: random.Rng) -> List<Cell> {
   if rng.chance(0.2) {
     return List.filled_by(3, _ => u32(rng.below(grid.cell_count)))
@@ -15,37 +16,39 @@ fn random_sweep(grid: Grid, edit rng: random.Rng) -> List<Cell> {
 }
 
 fn index_of(grid: Grid, sweeps: [List<Cell>]) -> Index {
-  var moves_of_cell = List.filled(grid.cell_count, Runs.new())
-  for move, sweep in sweeps {
-    for cell in sweep { moves_of_cell[cell].push(u32(move)) }
+  var stretches_of_cell = List.filled(grid.cell_count, Runs.new())
+  for stretch, sweep in sweeps {
+    for cell in sweep { stretches_of_cell[cell].push(u32(stretch)) }
   }
 
-  Index.pack(grid, u32(sweeps.size), moves_of_cell, 3)
+  Index.pack(grid, u32(sweeps.size), stretches_of_cell, 3)
 }
 
 fn expect_exact_lookups(grid: Grid, byte_size: Size, edit rng: random.Rng) {
-  sweeps = List.filled_by(total_moves, _ => random_sweep(grid, edit rng))
+  sweeps = List.filled_by(stretch_total, _ => random_sweep(grid, edit rng))
   index = index_of(grid, sweeps)
   var cache = Cache.new(grid, index, byte_size)
   for share in [1.0, 0.7, 0.2, 1.0, 0.9, 0.0] {
-    var shape = bits.empty(grid.cell_count), found = bits.empty(total_moves)
+    var shape = bits.empty(grid.cell_count), found = bits.empty(stretch_total)
     for cell in random_sweep(grid, edit rng) + random_sweep(grid, edit rng) {
       if rng.chance(share) { bits.add(edit shape, cell) }
     }
 
-    cache.add_moves(
+    cache.add_stretches(
       index,
       shape,
       List.filled_by(shape.size, at => Word.new(u32(at), shape[at])),
       edit found,
     )
-    for move, sweep in sweeps {
-      expect bits.has(found, u32(move)) == sweep.any(cell => bits.has(shape, cell))
+    for stretch, sweep in sweeps {
+      expect bits.has(found, u32(stretch)) == sweep.any(cell => bits.has(shape, cell))
     }
   }
 }
 
-test "a shape's cells find exactly the moves that sweep it, however small the cache" (seed: u32) {
+test "a shape's cells find exactly the stretches that sweep it, however small the cache" (
+  seed: u32,
+) {
   var rng = random.new(seed)
   grid = Grid.new(Point {}, 1.0, 1 + rng.below(9), 1 + rng.below(9), 1 + rng.below(4))
   expect_exact_lookups(grid, each(0, 1_000, 100_000), edit rng)
@@ -53,14 +56,14 @@ test "a shape's cells find exactly the moves that sweep it, however small the ca
 
 test "a shape may have more cells than one batch" {
   grid = Grid.new(Point {}, 1.0, 70, 3, 3)
-  var moves_of_cell = List.filled(grid.cell_count, Runs.new())
-  for cell, edit moves in moves_of_cell { moves.push(u32(cell)) }
-  index = Index.pack(grid, 630, moves_of_cell, 3)
+  var stretches_of_cell = List.filled(grid.cell_count, Runs.new())
+  for cell, edit stretches in stretches_of_cell { stretches.push(u32(cell)) }
+  index = Index.pack(grid, 630, stretches_of_cell, 3)
 
   var cache = Cache.new(grid, index, each(0, 100_000))
   var shape = bits.empty(630), found = bits.empty(630)
   for cell in 5..u32(625) { bits.add(edit shape, cell) }
-  cache.add_moves(
+  cache.add_stretches(
     index,
     shape,
     List.filled_by(shape.size, at => Word.new(u32(at), shape[at])),

@@ -1,6 +1,7 @@
 // Gives each cell its inward neighbors: on each axis, the next cell toward the middle of the arm's
-// work. An arm that reaches a cell has nearly always come through those, so a cell has few moves
-// that they lack. Any middle would give the same answers, since no walk inward can go in a circle.
+// work. An arm that reaches a cell has nearly always come through those, so a cell has few
+// stretches that they lack. Any middle would give the same answers, since no walk inward can go in
+// a circle.
 
 import ./bits
 import ./grid { Cell, Extent, Grid }
@@ -79,7 +80,7 @@ pub fn Inward.new(grid: Grid, index: Index) -> Inward {
 
     proof coordinates_of(grid, cell, at[0], at[1], at[2])
     mark(edit halves[cell >> 6], cell & 63, at, middle)
-    move_on(grid, edit at, proof_only(cell))
+    go_to_next_cell(grid, edit at, proof_only(cell))
   }
 
   Inward { strides: strides_of(grid), halves, grid: proof_only(grid), middle: proof_only(middle) }
@@ -118,7 +119,7 @@ fn middle_of(grid: Grid, index: Index) -> Coordinates {
     x.add(at[0], size)
     y.add(at[1], size)
     z.add(at[2], size)
-    move_on(grid, edit at, proof_only(cell))
+    go_to_next_cell(grid, edit at, proof_only(cell))
   }
 
   [x.value(), y.value(), z.value()]
@@ -154,7 +155,7 @@ spec fn is_at(grid: Grid, cell: Int, at: Coordinates) -> Bool {
     and cell == (at[2] * grid.rows + at[1]) * grid.columns + at[0]
 }
 
-inline fn move_on(grid: Grid, edit at: Coordinates, cell: ProofOnly<Int>) {
+inline fn go_to_next_cell(grid: Grid, edit at: Coordinates, cell: ProofOnly<Int>) {
   proved require is_at(grid, cell, at), cell < grid.cell_count
   claim never panics
   claim is_at(grid, cell + 1, at)

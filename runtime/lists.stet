@@ -1,4 +1,4 @@
-// The cache's memory: five numbered lists of moves for each cell, any of which may be missing.
+// The cache's memory: five numbered lists of stretches for each cell, any of which may be missing.
 
 import ./bundles { Bundle, bundle_size }
 import ./grid { Cell }
@@ -13,7 +13,7 @@ pub type ListId = u8 where it <= whole and it != 4
 type Bounds = [u32; whole + 2]
 
 pub type Lists {
-  // How many words a set of all the moves takes.
+  // How many words a set of all the stretches takes.
   pub readonly word_count: Size,
   pub readonly bounds: List<Bounds>,
   // The lists are stored one after another from position 1.
@@ -87,7 +87,7 @@ pub inline fn Lists.store(edit self, cell: Cell, id: ListId, edit words: Words) 
   claim @used <= old @used + bundles.most_for(@word_count) and @bounds[cell][id + 1] == @used
   claim @stored(cell, id) is some(list)
     and bundles.rises_to(list, @word_count)
-    and every move: Int { bundles.holds(list, move) == (old words).holds(move) }
+    and every stretch: Int { bundles.holds(list, stretch) == (old words).holds(stretch) }
   claim every other: Cell {
     every its: ListId {
       (other == cell and its == id) or @stored(other, its) == (old self).stored(other, its)

@@ -186,7 +186,7 @@ fn Obstacles.look_up_given_cells(edit self, index: Index, obstacle: Size) {
 
   given = @footprints.given_cells()
 
-  @cache.add_moves(index, @footprints.cells_of(obstacle), given, edit @moves_found)
+  @cache.add_stretches(index, @footprints.cells_of(obstacle), given, edit @moves_found)
 }
 
 pub proof fn blocked_moves_are_exact(obstacles: Obstacles, index: Index, move: Int) {
@@ -295,7 +295,7 @@ fn Obstacles.look_up_shared_cells(
 
   @footprints.unite_others(owner, edit @others_cells)
   @footprints.list_owned(owner, @others_cells, edit @shared_cells)
-  @cache.add_moves(index, @others_cells, @shared_cells.room[..@shared_cells.count], edit moves)
+  @cache.add_stretches(index, @others_cells, @shared_cells.room[..@shared_cells.count], edit moves)
 
   spec shape = @others_cells
   (first, end) = @footprints.span(owner)

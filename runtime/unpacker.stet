@@ -1,8 +1,8 @@
 // Works out the cache's lists for a cell, and stores them.
 //
-// List 0 has a cell's moves that none of its three inward neighbors has. Lists 1 to 3 ignore the
-// neighbor on the x, y or z axis, for when that one is outside the obstacle. The whole list has all
-// of its moves.
+// List 0 has a cell's stretches that none of its three inward neighbors has. Lists 1 to 3 ignore
+// the neighbor on the x, y or z axis, for when that one is outside the obstacle. The whole list has
+// all of its stretches.
 
 import masks
 import ./bits
@@ -14,15 +14,15 @@ import ./lists { ListId, Lists, whole }
 import ./runs { is_marked }
 import ./words { Words }
 
-pub spec fn belongs(index: Index, inward: Inward, cell: Cell, id: ListId, move: Int) -> Bool {
+pub spec fn belongs(index: Index, inward: Inward, cell: Cell, id: ListId, stretch: Int) -> Bool {
   cell < inward.grid.cell_count
-    and index.sweeps(move, cell)
+    and index.sweeps(stretch, cell)
     and (id == whole or every axis in 0..3 {
-      id == axis + 1 or not index.sweeps_base(move, inward.neighbor(cell, axis))
+      id == axis + 1 or not index.sweeps_base(stretch, inward.neighbor(cell, axis))
     })
 }
 
-// Whether each list that's stored has just the moves that belong in it.
+// Whether each list that's stored has just the stretches that belong in it.
 pub spec fn are_right(lists: Lists, index: Index, inward: Inward) -> Bool {
   lists.bounds.size == index.cell_count()
     and inward.grid.cell_count == index.cell_count()
@@ -30,8 +30,8 @@ pub spec fn are_right(lists: Lists, index: Index, inward: Inward) -> Bool {
     and every cell: Cell {
       every id: ListId {
         if lists.stored(cell, id) is some(list) {
-          bundles.rises_to(list, lists.word_count) and every move: Int {
-            bundles.holds(list, move) == belongs(index, inward, cell, id, move)
+          bundles.rises_to(list, lists.word_count) and every stretch: Int {
+            bundles.holds(list, stretch) == belongs(index, inward, cell, id, stretch)
           }
         }
       }
@@ -40,22 +40,23 @@ pub spec fn are_right(lists: Lists, index: Index, inward: Inward) -> Bool {
 
 // Working memory.
 pub type Unpacker {
-  pub readonly moves: List<u64>,
+  pub readonly stretches: List<u64>,
   marks: List<u8>,
-  neighbors_moves: List<[u64; 4]>,
+  neighbors_stretches: List<[u64; 4]>,
   words: Words,
 }
-  claim @moves.size <= 1 << 26 and @marks.size % 64 == 0 and @marks.size >= @moves.size
-  claim @neighbors_moves.size == @moves.size and @words.room.size == @moves.size + bundle_size
-  claim bits.is_empty(@moves) and every mark in @marks { mark == 0 }
+  claim @stretches.size <= 1 << 26 and @marks.size % 64 == 0 and @marks.size >= @stretches.size
+  claim @neighbors_stretches.size == @stretches.size
+    and @words.room.size == @stretches.size + bundle_size
+  claim bits.is_empty(@stretches) and every mark in @marks { mark == 0 }
 
 pub fn Unpacker.new(word_count: Size) -> Unpacker {
   proved require word_count <= 1 << 26
 
   Unpacker {
-    moves: List.filled(word_count, u64(0)),
+    stretches: List.filled(word_count, u64(0)),
     marks: List.filled(word_count.round_up(64), u8(0)),
-    neighbors_moves: List.filled(word_count, [u64(0); 4]),
+    neighbors_stretches: List.filled(word_count, [u64(0); 4]),
     words: Words.new(word_count + bundle_size),
   }
 }
@@ -67,7 +68,7 @@ pub simd fn Unpacker.unpack_whole(
   inward: ProofOnly<Inward>,
   cell: Cell,
 ) {
-  proved require are_right(lists, index, inward), @moves.size == lists.word_count
+  proved require are_right(lists, index, inward), @stretches.size == lists.word_count
   proved require cell < index.cell_count(), lists.has_room_for(1)
   claim never panics
   claim are_right(lists, index, inward) and lists.stored(cell, whole) is not none
@@ -80,21 +81,22 @@ pub simd fn Unpacker.unpack_whole(
   var next: Cell? = cell
   while next is some(link) {
     decreases if next is some(earlier) { earlier + 1 } else { 0 }
-    invariant every move: Int {
-      index.sweeps(move, cell) == (bits.holds(@moves, move) != index.sweeps_base(move, next))
+    invariant every stretch: Int {
+      index.sweeps(stretch, cell)
+        == (bits.holds(@stretches, stretch) != index.sweeps_base(stretch, next))
     }
 
     if lists.has(link, whole) {
-      bundles.toggle_and_mark(lists.get(link, whole), edit @moves, edit @marks)
+      bundles.toggle_and_mark(lists.get(link, whole), edit @stretches, edit @marks)
       next = none
     } else {
       (packed, base) = index.entry(link)
-      runs.toggle_and_mark(packed, edit @moves, edit @marks)
+      runs.toggle_and_mark(packed, edit @stretches, edit @marks)
       next = base
     }
   }
 
-  drain_marked(edit @moves, edit @marks, edit @words)
+  drain_marked(edit @stretches, edit @marks, edit @words)
   lists.store(cell, whole, edit @words)
 }
 
@@ -170,7 +172,7 @@ pub simd fn Unpacker.unpack_differences(
   cell: Cell,
 ) {
   proved require are_right(lists, index, inward),
-    @moves.size == lists.word_count,
+    @stretches.size == lists.word_count,
     lists.has_room_for(7)
   proved require every id: ListId { (lists.stored(cell, id) is not none) == (id == whole) }
   claim never panics
@@ -184,15 +186,15 @@ pub simd fn Unpacker.unpack_differences(
   }
 
   prove lists.stored(cell, whole) is not none
-  forget_neighbors(lists.get(cell, whole), edit @neighbors_moves)
+  forget_neighbors(lists.get(cell, whole), edit @neighbors_stretches)
   for axis in 0..3 {
     invariant are_right(lists, index, inward) and only_gained_wholes(old lists, lists)
-    invariant @moves.size == lists.word_count and lists.has_room_for(u8(7 - axis))
-    invariant are_noted(@neighbors_moves, index, inward, cell, axis)
+    invariant @stretches.size == lists.word_count and lists.has_room_for(u8(7 - axis))
+    invariant are_noted(@neighbors_stretches, index, inward, cell, axis)
 
     neighbor = inward.neighbor(cell, axis) else continue
     @unpack_whole(edit lists, index, proof_only(inward), neighbor)
-    note_neighbor(lists.get(neighbor, whole), axis, edit @neighbors_moves)
+    note_neighbor(lists.get(neighbor, whole), axis, edit @neighbors_stretches)
   }
 
   spec before = lists
@@ -206,25 +208,28 @@ pub simd fn Unpacker.unpack_differences(
     }
 
     prove lists.stored(cell, whole) is not none and (id == 3 or lists.stored(cell, id + 1) is none)
-    list_own(lists.get(cell, whole), id, @neighbors_moves, edit @words)
-    prove every move: Int { @words.holds(move) == belongs(index, inward, cell, id, move) }
+    list_own(lists.get(cell, whole), id, @neighbors_stretches, edit @words)
+    prove every stretch: Int {
+      @words.holds(stretch) == belongs(index, inward, cell, id, stretch)
+    }
+
     lists.store(cell, id, edit @words)
   }
 }
 
-spec fn is_noted(theirs: [[u64; 4]], axis: Axis, move: Int) -> Bool {
-  0 <= move < 64 * theirs.size and has_bit(theirs[move / 64][axis], move % 64)
+spec fn is_noted(theirs: [[u64; 4]], axis: Axis, stretch: Int) -> Bool {
+  0 <= stretch < 64 * theirs.size and has_bit(theirs[stretch / 64][axis], stretch % 64)
 }
 
-// Whether the notes say which of a cell's moves its neighbors on the first axes have.
+// Whether the notes say which of a cell's stretches its neighbors on the first axes have.
 spec fn are_noted(theirs: [[u64; 4]], index: Index, inward: Inward, cell: Cell, axes: Int) -> Bool {
   require cell < inward.grid.cell_count
 
-  every move: Int {
+  every stretch: Int {
     every axis in 0..3 {
-      not index.sweeps(move, cell)
-        or is_noted(theirs, axis, move)
-          == (axis < axes and index.sweeps_base(move, inward.neighbor(cell, axis)))
+      not index.sweeps(stretch, cell)
+        or is_noted(theirs, axis, stretch)
+          == (axis < axes and index.sweeps_base(stretch, inward.neighbor(cell, axis)))
     }
   }
 }
@@ -232,9 +237,9 @@ spec fn are_noted(theirs: [[u64; 4]], index: Index, inward: Inward, cell: Cell, 
 inline fn forget_neighbors(list: [Bundle], edit theirs: [[u64; 4]]) {
   proved require bundles.rises_to(list, theirs.size)
   claim never panics
-  claim every move: Int {
+  claim every stretch: Int {
     every axis in 0..3 {
-      not (bundles.holds(list, move) and is_noted(theirs, axis, move))
+      not (bundles.holds(list, stretch) and is_noted(theirs, axis, stretch))
     }
   }
 
@@ -250,20 +255,20 @@ inline fn forget_neighbors(list: [Bundle], edit theirs: [[u64; 4]]) {
 inline fn note_neighbor(list: [Bundle], axis: Axis, edit theirs: [[u64; 4]]) {
   proved require bundles.rises_to(list, theirs.size)
   claim never panics
-  claim every move: Int {
+  claim every stretch: Int {
     every each in 0..3 {
-      is_noted(theirs, each, move)
-        == (is_noted(old theirs, each, move) or (each == axis and bundles.holds(list, move)))
+      is_noted(theirs, each, stretch)
+        == (is_noted(old theirs, each, stretch) or (each == axis and bundles.holds(list, stretch)))
     }
   }
 
   for bundle in list {
     spec before = theirs
     for k in 0..bundle_size {
-      invariant every move: Int {
+      invariant every stretch: Int {
         every each in 0..3 {
-          is_noted(theirs, each, move)
-            == (is_noted(before, each, move) or (each == axis and bundle.is_among(k, move)))
+          is_noted(theirs, each, stretch)
+            == (is_noted(before, each, stretch) or (each == axis and bundle.is_among(k, stretch)))
         }
       }
 
@@ -272,19 +277,19 @@ inline fn note_neighbor(list: [Bundle], axis: Axis, edit theirs: [[u64; 4]]) {
   }
 }
 
-spec fn is_own(theirs: [[u64; 4]], id: ListId, move: Int) -> Bool {
-  every axis in 0..3 { id == axis + 1 or not is_noted(theirs, axis, move) }
+spec fn is_own(theirs: [[u64; 4]], id: ListId, stretch: Int) -> Bool {
+  every axis in 0..3 { id == axis + 1 or not is_noted(theirs, axis, stretch) }
 }
 
-// Lists those moves of a cell's whole list that belong in another of its lists.
+// Lists those stretches of a cell's whole list that belong in another of its lists.
 inline fn list_own(list: [Bundle], id: ListId, theirs: [[u64; 4]], edit words: Words) {
   proved require bundles.rises_to(list, theirs.size),
     theirs.size < words.room.size,
     theirs.size <= 1 << 26
   claim never panics
   claim words.room.size == old words.room.size and words.rises_to(theirs.size)
-  claim every move: Int {
-    words.holds(move) == (bundles.holds(list, move) and is_own(theirs, id, move))
+  claim every stretch: Int {
+    words.holds(stretch) == (bundles.holds(list, stretch) and is_own(theirs, id, stretch))
   }
 
   words.count = 0
@@ -299,9 +304,10 @@ inline fn list_own(list: [Bundle], id: ListId, theirs: [[u64; 4]], edit words: W
         and end <= theirs.size
       invariant every i in done + 1..list.size { end <= list[i].base }
       invariant every j in k..bundle_size { bundle.words[j] == 0 or end <= bundle.position(j) }
-      invariant every move: Int {
-        words.holds(move)
-          == (before.holds(move) or (bundle.is_among(k, move) and is_own(theirs, id, move)))
+      invariant every stretch: Int {
+        words.holds(stretch)
+          == (before.holds(stretch)
+            or (bundle.is_among(k, stretch) and is_own(theirs, id, stretch)))
       }
 
       at = bundle.position(k)
@@ -316,9 +322,9 @@ inline fn own_bits(ours: u64, id: ListId, theirs: [[u64; 4]], at: Int) -> u64 {
   proved require 0 <= at < theirs.size
   claim never panics
   claim ours != 0 or result == 0
-  claim every move: Int {
-    bits.word_holds(at, result, move)
-      == (bits.word_holds(at, ours, move) and is_own(theirs, id, move))
+  claim every stretch: Int {
+    bits.word_holds(at, result, stretch)
+      == (bits.word_holds(at, ours, stretch) and is_own(theirs, id, stretch))
   }
 
   var own = ours
