@@ -1,101 +1,103 @@
-// Keeps track of which moves are blocked, as obstacles come and go.
+// Keeps track of which stretches are blocked, as obstacles come and go.
 //
-// Each obstacle has its own bit set of moves that it blocks, so there are no counts that could
-// drift. An obstacle's moves are close together, so most of each set is passed over.
+// Each obstacle has its own bit set of stretches that it blocks, so there are no counts that could
+// drift. An obstacle's stretches are close together, so most of each set is passed over.
 
 import ./bits { Line, line_size }
 
 pub type Blocks {
   pub readonly by_obstacle: List<List<u64>>,
-  // The moves that at least one obstacle blocks.
+  // The stretches that at least one obstacle blocks.
   pub readonly all: List<u64>,
 }
   claim @all.size % line_size == 0
   claim every set in @by_obstacle { set.size == @all.size }
-  claim every move: Int {
-    bits.holds(@all, move) == any set in @by_obstacle { bits.holds(set, move) }
+  claim every stretch: Int {
+    bits.holds(@all, stretch) == any set in @by_obstacle { bits.holds(set, stretch) }
   }
 
-pub fn Blocks.new(obstacle_count: Size, move_count: Size) -> Blocks {
-  no_moves = bits.empty(move_count)
-  Blocks { by_obstacle: List.filled(obstacle_count, no_moves), all: no_moves }
+pub fn Blocks.new(obstacle_count: Size, stretch_total: Size) -> Blocks {
+  no_stretches = bits.empty(stretch_total)
+  Blocks { by_obstacle: List.filled(obstacle_count, no_stretches), all: no_stretches }
 }
 
-// Replaces the moves that one obstacle blocks, and empties the set that they came in.
-pub simd fn Blocks.replace(edit self, obstacle: Size, edit moves: [u64]) {
-  require obstacle < @by_obstacle.size, moves.size == @all.size
+// Replaces the stretches that one obstacle blocks, and empties the set that they came in.
+pub simd fn Blocks.replace(edit self, obstacle: Size, edit stretches: [u64]) {
+  require obstacle < @by_obstacle.size, stretches.size == @all.size
   claim never panics
-  claim @by_obstacle == (old @by_obstacle).with_item_at(obstacle, old moves)
-  claim bits.is_empty(moves)
+  claim @by_obstacle == (old @by_obstacle).with_item_at(obstacle, old stretches)
+  claim bits.is_empty(stretches)
 
-  for line_number in 0..moves.size / line_size {
+  for line_number in 0..stretches.size / line_size {
     invariant @has_same_others_as(old self, obstacle)
-    invariant every i in 0..moves.size {
+    invariant every i in 0..stretches.size {
       if i < line_number * line_size {
-        @by_obstacle[obstacle][i] == (old moves)[i] and moves[i] == 0
+        @by_obstacle[obstacle][i] == (old stretches)[i] and stretches[i] == 0
       } else {
-        moves[i] == (old moves)[i]
+        stretches[i] == (old stretches)[i]
       }
     }
 
     at = line_number * line_size
-    line = bits.line_at(moves, at)
-    bits.store_line(edit moves, at, [0; line_size])
+    line = bits.line_at(stretches, at)
+    bits.store_line(edit stretches, at, [0; line_size])
     if not bits.is_same_line(line, bits.line_at(@by_obstacle[obstacle], at)) {
       @replace_line(obstacle, at, line)
     }
   }
 }
 
-// Adds to the moves that one obstacle blocks, and empties the set that they came in.
-pub simd fn Blocks.add(edit self, obstacle: Size, edit moves: [u64]) {
-  require obstacle < @by_obstacle.size, moves.size == @all.size
+// Adds to the stretches that one obstacle blocks, and empties the set that they came in.
+pub simd fn Blocks.add(edit self, obstacle: Size, edit stretches: [u64]) {
+  require obstacle < @by_obstacle.size, stretches.size == @all.size
   claim @has_same_others_as(old self, obstacle)
-  claim every i in 0..@all.size { @all[i] == (old @all)[i] | (old moves)[i] }
-  claim every move: Int {
-    bits.holds(@by_obstacle[obstacle], move)
-      == (bits.holds((old @by_obstacle)[obstacle], move) or bits.holds(old moves, move))
+  claim every i in 0..@all.size { @all[i] == (old @all)[i] | (old stretches)[i] }
+  claim every stretch: Int {
+    bits.holds(@by_obstacle[obstacle], stretch)
+      == (bits.holds((old @by_obstacle)[obstacle], stretch) or bits.holds(old stretches, stretch))
   }
 
-  claim bits.is_empty(moves)
+  claim bits.is_empty(stretches)
   claim never panics
 
-  for line_number in 0..moves.size / line_size {
-    invariant every i in 0..moves.size {
+  for line_number in 0..stretches.size / line_size {
+    invariant every i in 0..stretches.size {
       before = (old @by_obstacle)[obstacle][i]
       if i < line_number * line_size {
-        moves[i] == 0
-          and @all[i] == (old @all)[i] | (old moves)[i]
-          and @by_obstacle[obstacle][i] == before | (old moves)[i]
+        stretches[i] == 0
+          and @all[i] == (old @all)[i] | (old stretches)[i]
+          and @by_obstacle[obstacle][i] == before | (old stretches)[i]
       } else {
-        moves[i] == (old moves)[i]
+        stretches[i] == (old stretches)[i]
           and @all[i] == (old @all)[i]
           and @by_obstacle[obstacle][i] == before
       }
     }
 
     at = line_number * line_size
-    line = bits.line_at(moves, at)
+    line = bits.line_at(stretches, at)
     if not bits.is_same_line(line, [0; line_size]) {
-      bits.store_line(edit moves, at, [0; line_size])
+      bits.store_line(edit stretches, at, [0; line_size])
       @add_line(obstacle, at, line)
     }
   }
 }
 
-pub spec fn Blocks.another_has(self, obstacle: Int, move: Int) -> Bool {
-  any other, set in @by_obstacle { other != obstacle and bits.holds(set, move) }
+pub spec fn Blocks.another_has(self, obstacle: Int, stretch: Int) -> Bool {
+  any other, set in @by_obstacle { other != obstacle and bits.holds(set, stretch) }
 }
 
-// Fills a set with the moves that are in the set of any obstacle but one.
-pub simd fn Blocks.unite_others(self, obstacle: Size, edit moves: [u64]) {
-  require obstacle < @by_obstacle.size, moves.size == @all.size
+// Fills a set with the stretches that are in the set of any obstacle but one.
+pub simd fn Blocks.unite_others(self, obstacle: Size, edit stretches: [u64]) {
+  require obstacle < @by_obstacle.size, stretches.size == @all.size
   claim never panics
-  claim every move: Int { bits.holds(moves, move) == @another_has(obstacle, move) }
+  claim every stretch: Int {
+    bits.holds(stretches, stretch) == @another_has(obstacle, stretch)
+  }
 
-  for line_number in 0..moves.size / line_size {
-    invariant every move in 0..64 * line_number * line_size {
-      bits.holds(moves, move) == @another_has(obstacle, move)
+  for line_number in 0..stretches.size / line_size {
+    invariant every stretch in 0..64 * line_number * line_size {
+      bits.holds(stretches, stretch) == @another_has(obstacle, stretch)
     }
 
     at = line_number * line_size
@@ -109,7 +111,7 @@ pub simd fn Blocks.unite_others(self, obstacle: Size, edit moves: [u64]) {
       )
     }
 
-    bits.store_line(edit moves, at, line)
+    bits.store_line(edit stretches, at, line)
   }
 }
 
@@ -135,17 +137,17 @@ inline fn Blocks.replace_line(edit self, obstacle: Size, at: Size, line: Line) {
 
 inline fn union_at(sets: [List<u64>], at: Size) -> Line {
   proved require every set in sets { at + line_size <= set.size }
-  claim every move: Int {
-    if 64 * at <= move < 64 * (at + line_size) {
-      bits.line_has(result, at, move) == any set in sets { bits.holds(set, move) }
+  claim every stretch: Int {
+    if 64 * at <= stretch < 64 * (at + line_size) {
+      bits.line_has(result, at, stretch) == any set in sets { bits.holds(set, stretch) }
     }
   }
 
   var union = [u64(0); line_size]
   for done, set in sets {
-    invariant every move: Int {
-      if 64 * at <= move < 64 * (at + line_size) {
-        bits.line_has(union, at, move) == any i in 0..done { bits.holds(sets[i], move) }
+    invariant every stretch: Int {
+      if 64 * at <= stretch < 64 * (at + line_size) {
+        bits.line_has(union, at, stretch) == any i in 0..done { bits.holds(sets[i], stretch) }
       }
     }
 

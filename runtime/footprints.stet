@@ -22,7 +22,7 @@ pub type Footprints {
   by_obstacle: List<Footprint>,
   // The cells that have an owner.
   owned: List<u64>,
-  // The cells that the last call gave to its obstacle, and those that the last `move` left.
+  // The cells that the last call gave to its obstacle, and those that the last `place` left.
   pub readonly given: Words,
   pub readonly left: Words,
 }
@@ -166,7 +166,7 @@ pub fn Footprints.list_owned(self, owner: Size, cells: [u64], edit listed: Words
 
 // Puts an obstacle in other cells, and gives it those that no other obstacle owns. After this,
 // `take_over` has to be called for each of the others.
-pub simd fn Footprints.move(edit self, obstacle: Size, cells: [Cell]) {
+pub simd fn Footprints.place(edit self, obstacle: Size, cells: [Cell]) {
   proved require obstacle < @obstacle_count(), every cell in cells { cell < @cell_count }
   claim never panics
   claim @obstacle_count() == old @obstacle_count()
@@ -328,7 +328,7 @@ spec fn is_reassigned(
   }
 }
 
-// Gives an obstacle those of its cells that the last `move` left without an owner.
+// Gives an obstacle those of its cells that the last `place` left without an owner.
 pub fn Footprints.take_over(edit self, obstacle: Size) {
   proved require obstacle < @obstacle_count()
   claim never panics

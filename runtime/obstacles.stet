@@ -1,8 +1,8 @@
-// The obstacles on the table, and the moves that they block.
+// The obstacles on the table, and the stretches that they block.
 //
-// An obstacle's set has the moves of each cell that it owns, apart from any that also sweep one of
-// its cells farther inward. Every occupied cell has an owner. So of the occupied cells that a move
-// sweeps, the one that's nearest the middle blocks it.
+// An obstacle's set has the stretches of each cell that it owns, apart from any that also sweep one
+// of its cells farther inward. Every occupied cell has an owner. So of the occupied cells that a
+// stretch sweeps, the one that's nearest the middle blocks it.
 
 import ./bits
 import ./blocks { Blocks }
@@ -17,7 +17,7 @@ pub type Obstacles {
   pub readonly footprints: Footprints,
   cache: Cache,
   // Working memory, which holds nothing that matters between calls. The two sets are empty then.
-  moves_found: List<u64>,
+  stretches_found: List<u64>,
   others_cells: List<u64>,
   scratch: Scratch,
   shared_cells: Words,
@@ -28,7 +28,7 @@ pub fn Obstacles.count(self) -> Size { @blocks.by_obstacle.size }
 // What holds between calls.
 pub spec fn Obstacles.agree_with(self, index: Index) -> Bool {
   @are_ready_for(index)
-    and (every obstacle in 0..@count() { @has_its_moves(index, obstacle) })
+    and (every obstacle in 0..@count() { @has_its_stretches(index, obstacle) })
     and every obstacle in 0..@count() {
       every cell: Int {
         if @footprints.occupies(obstacle, cell) { @footprints.has_owner(cell) }
@@ -40,8 +40,8 @@ spec fn Obstacles.are_ready_for(self, index: Index) -> Bool {
   @footprints.obstacle_count() == @count()
     and @footprints.cell_count == index.cell_count()
     and @blocks.all.size == bits.words_for(index.stretch_total)
-    and @moves_found.size == @blocks.all.size
-    and bits.is_empty(@moves_found)
+    and @stretches_found.size == @blocks.all.size
+    and bits.is_empty(@stretches_found)
     and index.cell_count() <= 64 * @others_cells.size
     and bits.is_empty(@others_cells)
     and @scratch.is_ready_for(index)
@@ -49,16 +49,18 @@ spec fn Obstacles.are_ready_for(self, index: Index) -> Bool {
     and @cache.agrees_with(index)
 }
 
-// Whether an obstacle's set covers the cells that it owns, and has no move that misses it.
-spec fn Obstacles.has_its_moves(self, index: Index, obstacle: Int) -> Bool {
+// Whether an obstacle's set covers the cells that it owns, and has no stretch that misses it.
+spec fn Obstacles.has_its_stretches(self, index: Index, obstacle: Int) -> Bool {
   require 0 <= obstacle < @count()
 
-  (shape, moves) = (@footprints.shape(obstacle), @blocks.by_obstacle[obstacle])
-  (every move: Int {
-    if bits.holds(moves, move) { index.sweeps_any(move, shape) }
+  (shape, stretches) = (@footprints.shape(obstacle), @blocks.by_obstacle[obstacle])
+  (every stretch: Int {
+    if bits.holds(stretches, stretch) { index.sweeps_any(stretch, shape) }
   })
     and every cell: Cell {
-      if @footprints.owns(obstacle, cell) { is_covered(index, @cache.inward, shape, cell, moves) }
+      if @footprints.owns(obstacle, cell) {
+        is_covered(index, @cache.inward, shape, cell, stretches)
+      }
     }
 }
 
@@ -74,7 +76,7 @@ pub fn Obstacles.new(grid: Grid, index: Index, count: Size, cache_size: Size) ->
     cache: Cache.new(grid, index, cache_size),
     footprints: Footprints.new(count, grid.cell_count),
     blocks: Blocks.new(count, index.stretch_total),
-    moves_found: bits.empty(index.stretch_total),
+    stretches_found: bits.empty(index.stretch_total),
     others_cells: bits.empty(grid.cell_count),
     scratch: index.scratch(),
     shared_cells: Words.new(bits.words_for(grid.cell_count)),
@@ -82,7 +84,7 @@ pub fn Obstacles.new(grid: Grid, index: Index, count: Size, cache_size: Size) ->
 }
 
 // An obstacle that's given no cells is off the table.
-pub fn Obstacles.move(edit self, index: Index, obstacle: Size, cells: [Cell]) {
+pub fn Obstacles.place(edit self, index: Index, obstacle: Size, cells: [Cell]) {
   proved require @agree_with(index), obstacle < @count()
   proved require every cell in cells { cell < index.cell_count() }
   claim never panics
@@ -92,11 +94,11 @@ pub fn Obstacles.move(edit self, index: Index, obstacle: Size, cells: [Cell]) {
     other == obstacle or @footprints.shape(other) == (old @footprints).shape(other)
   }
 
-  @footprints.move(obstacle, cells)
+  @footprints.place(obstacle, cells)
   spec shape = @footprints.shape(obstacle)
   if @footprints.given_count() > index.cell_count() / 4 {
     // So many cells would push everything else out of the cache.
-    index.add_stretches(cells, edit @moves_found, edit @scratch)
+    index.add_stretches(cells, edit @stretches_found, edit @scratch)
     prove every cell in cells { @footprints.occupies(obstacle, cell) }
     prove every cell: Cell {
       if @footprints.owns(obstacle, cell) { cells.has(cell) }
@@ -105,11 +107,11 @@ pub fn Obstacles.move(edit self, index: Index, obstacle: Size, cells: [Cell]) {
     @look_up_given_cells(index, obstacle)
   }
 
-  prove every move: Int {
-    if bits.holds(@moves_found, move) { index.sweeps_any(move, shape) }
+  prove every stretch: Int {
+    if bits.holds(@stretches_found, stretch) { index.sweeps_any(stretch, shape) }
   }
 
-  @blocks.replace(obstacle, edit @moves_found)
+  @blocks.replace(obstacle, edit @stretches_found)
 
   @hand_over_left_cells(index, obstacle)
 }
@@ -117,7 +119,7 @@ pub fn Obstacles.move(edit self, index: Index, obstacle: Size, cells: [Cell]) {
 // Has the other obstacles look up the cells of theirs that one has just left.
 fn Obstacles.hand_over_left_cells(edit self, index: Index, leaver: Size) {
   proved require @are_ready_for(index),
-    every obstacle in 0..@count() { @has_its_moves(index, obstacle) }
+    every obstacle in 0..@count() { @has_its_stretches(index, obstacle) }
   proved require @are_handed_over(leaver, 0)
   claim never panics
   claim @count() == old @count() and @agree_with(index)
@@ -147,10 +149,10 @@ spec fn Obstacles.are_handed_over(self, leaver: Int, turns: Int) -> Bool {
 inline fn Obstacles.take_over(edit self, index: Index, heir: Size) {
   proved require heir < @count(),
     @are_ready_for(index),
-    every obstacle in 0..@count() { @has_its_moves(index, obstacle) }
+    every obstacle in 0..@count() { @has_its_stretches(index, obstacle) }
   claim never panics
   claim @count() == old @count() and @are_ready_for(index)
-  claim every obstacle in 0..@count() { @has_its_moves(index, obstacle) }
+  claim every obstacle in 0..@count() { @has_its_stretches(index, obstacle) }
 
   claim every obstacle: Int {
     @footprints.shape(obstacle) == (old @footprints).shape(obstacle)
@@ -165,11 +167,11 @@ inline fn Obstacles.take_over(edit self, index: Index, heir: Size) {
   @footprints.take_over(heir)
   if @footprints.given_cells().is_empty() { return }
   @look_up_given_cells(index, heir)
-  @blocks.add(heir, edit @moves_found)
-  prove @has_its_moves(index, heir)
+  @blocks.add(heir, edit @stretches_found)
+  prove @has_its_stretches(index, heir)
 }
 
-// A move that this leaves out sweeps another of the obstacle's cells, whose owner has found it.
+// A stretch that this leaves out sweeps another of the obstacle's cells, whose owner has found it.
 fn Obstacles.look_up_given_cells(edit self, index: Index, obstacle: Size) {
   spec shape = (old @footprints).shape(obstacle)
 
@@ -179,123 +181,144 @@ fn Obstacles.look_up_given_cells(edit self, index: Index, obstacle: Size) {
   }
 
   claim never panics
-  claim @cache.agrees_with(index) and grew_within(index, shape, old @moves_found, @moves_found)
+  claim @cache.agrees_with(index)
+    and grew_within(index, shape, old @stretches_found, @stretches_found)
   claim every cell: Cell {
-    if @footprints.given.holds(cell) { is_covered(index, @cache.inward, shape, cell, @moves_found) }
+    if @footprints.given.holds(cell) {
+      is_covered(index, @cache.inward, shape, cell, @stretches_found)
+    }
   }
 
   given = @footprints.given_cells()
 
-  @cache.add_stretches(index, @footprints.cells_of(obstacle), given, edit @moves_found)
+  @cache.add_stretches(index, @footprints.cells_of(obstacle), given, edit @stretches_found)
 }
 
-pub proof fn blocked_moves_are_exact(obstacles: Obstacles, index: Index, move: Int) {
-  require obstacles.agree_with(index), 0 <= move < 1 << 32
-  claim bits.holds(obstacles.blocks.all, move) == any obstacle in 0..obstacles.count() {
+pub proof fn just_occupied_cells_block(obstacles: Obstacles, index: Index, stretch: Int) {
+  require obstacles.agree_with(index), 0 <= stretch < 1 << 32
+  claim bits.holds(obstacles.blocks.all, stretch) == any obstacle in 0..obstacles.count() {
     any cell: Cell {
-      obstacles.footprints.occupies(obstacle, cell) and index.sweeps(move, cell)
+      obstacles.footprints.occupies(obstacle, cell) and index.sweeps(stretch, cell)
     }
   }
 
   prove every obstacle in 0..obstacles.count() {
-    if bits.holds(obstacles.blocks.by_obstacle[obstacle], move) {
-      index.sweeps_any(move, obstacles.footprints.shape(obstacle))
+    if bits.holds(obstacles.blocks.by_obstacle[obstacle], stretch) {
+      index.sweeps_any(stretch, obstacles.footprints.shape(obstacle))
     }
   }
 
   prove every cell: Cell {
-    if obstacles.footprints.has_owner(cell) and index.sweeps(move, cell) {
-      bits.holds(obstacles.blocks.all, move)
+    if obstacles.footprints.has_owner(cell) and index.sweeps(stretch, cell) {
+      bits.holds(obstacles.blocks.all, stretch)
     }
   } by {
-    inner_cells_block(obstacles, index, move, obstacles.cache.inward.distance(cell) + 1)
+    inner_cells_block(obstacles, index, stretch, obstacles.cache.inward.distance(cell) + 1)
   }
 }
 
-proof fn inner_cells_block(obstacles: Obstacles, index: Index, move: Int, distance: Int) {
+proof fn inner_cells_block(obstacles: Obstacles, index: Index, stretch: Int, distance: Int) {
   spec footprints = obstacles.footprints
   spec inward = obstacles.cache.inward
 
-  require obstacles.agree_with(index), 0 <= move < 1 << 32, distance >= 0
+  require obstacles.agree_with(index), 0 <= stretch < 1 << 32, distance >= 0
 
   claim every cell: Cell {
     if inward.distance(cell) < distance
         and footprints.has_owner(cell)
-        and index.sweeps(move, cell) {
-      bits.holds(obstacles.blocks.all, move)
+        and index.sweeps(stretch, cell) {
+      bits.holds(obstacles.blocks.all, stretch)
     }
   }
 
   if distance == 0 { return }
-  inner_cells_block(obstacles, index, move, distance - 1)
+  inner_cells_block(obstacles, index, stretch, distance - 1)
   prove every owner in 0..obstacles.count() {
     every cell: Cell {
       if inward.distance(cell) < distance
           and footprints.owns(owner, cell)
-          and index.sweeps(move, cell) {
-        bits.holds(obstacles.blocks.all, move)
+          and index.sweeps(stretch, cell) {
+        bits.holds(obstacles.blocks.all, stretch)
       }
     }
   } by {
-    prove obstacles.has_its_moves(index, owner)
+    prove obstacles.has_its_stretches(index, owner)
   }
 }
 
-// Whether a move sweeps a cell of any obstacle but one.
-pub spec fn Obstacles.block_without(self, index: Index, obstacle: Int, move: Int) -> Bool {
+// Whether a stretch sweeps a cell of any obstacle but one.
+pub spec fn Obstacles.block_without(self, index: Index, obstacle: Int, stretch: Int) -> Bool {
   any other in 0..@count() {
-    other != obstacle and index.sweeps_any(move, @footprints.shape(other))
+    other != obstacle and index.sweeps_any(stretch, @footprints.shape(other))
   }
 }
 
-// Fills a set with the moves that would still be blocked if one obstacle were taken away.
-pub fn Obstacles.find_blocked_without(edit self, index: Index, obstacle: Size, edit moves: [u64]) {
-  proved require @agree_with(index), obstacle < @count(), moves.size == @blocks.all.size
+// Fills a set with the stretches that would still be blocked if one obstacle were taken away.
+pub fn Obstacles.find_blocked_without(
+  edit self,
+  index: Index,
+  obstacle: Size,
+  edit stretches: [u64],
+) {
+  proved require @agree_with(index), obstacle < @count(), stretches.size == @blocks.all.size
   claim never panics
   claim @agree_with(index)
   claim identical(@footprints, old @footprints) and identical(@blocks, old @blocks)
-  claim every move: Int {
-    bits.holds(moves, move) == @block_without(index, obstacle, move)
+  claim every stretch: Int {
+    bits.holds(stretches, stretch) == @block_without(index, obstacle, stretch)
   }
 
-  @blocks.unite_others(obstacle, edit moves)
+  @blocks.unite_others(obstacle, edit stretches)
 
   // The others' sets aren't enough, since they haven't looked up the cells that this one owns.
-  shape = @look_up_shared_cells(index, obstacle, edit moves)
-  prove every move: Int {
-    if index.sweeps_any(move, shape) { @block_without(index, obstacle, move) }
+  shape = @look_up_shared_cells(index, obstacle, edit stretches)
+  prove every stretch: Int {
+    if index.sweeps_any(stretch, shape) { @block_without(index, obstacle, stretch) }
   }
 
-  prove every move: Int {
+  prove every stretch: Int {
     every cell: Cell {
       every other in 0..@count() {
-        if other != obstacle and @footprints.occupies(other, cell) and index.sweeps(move, cell) {
-          bits.holds(moves, move)
+        if other != obstacle and @footprints.occupies(other, cell) and index.sweeps(stretch, cell) {
+          bits.holds(stretches, stretch)
         }
       }
     }
   } by {
-    others_cells_block(self, index, obstacle, shape, moves, move, @cache.inward.distance(cell) + 1)
+    others_cells_block(
+      self,
+      index,
+      obstacle,
+      shape,
+      stretches,
+      stretch,
+      @cache.inward.distance(cell) + 1,
+    )
   }
 }
 
-// Adds the moves that the others would find if they took over an obstacle's cells. They're treated
-// as one shape, so that a cell is looked up once, however many of them are in it. That shape is
-// returned for the caller's proof.
+// Adds the stretches that the others would find if they took over an obstacle's cells. They're
+// treated as one shape, so that a cell is looked up once, however many of them are in it. That
+// shape is returned for the caller's proof.
 fn Obstacles.look_up_shared_cells(
   edit self,
   index: Index,
   owner: Size,
-  edit moves: [u64],
+  edit stretches: [u64],
 ) -> ProofOnly<List<u64>> {
-  proved require @are_ready_for(index), owner < @count(), moves.size == @blocks.all.size
+  proved require @are_ready_for(index), owner < @count(), stretches.size == @blocks.all.size
   claim never panics
-  claim @are_ready_for(index) and grew_within(index, result, old moves, moves)
-  claim @are_shared_cells_covered(index, owner, result, moves)
+  claim @are_ready_for(index) and grew_within(index, result, old stretches, stretches)
+  claim @are_shared_cells_covered(index, owner, result, stretches)
 
   @footprints.unite_others(owner, edit @others_cells)
   @footprints.list_owned(owner, @others_cells, edit @shared_cells)
-  @cache.add_stretches(index, @others_cells, @shared_cells.room[..@shared_cells.count], edit moves)
+  @cache.add_stretches(
+    index,
+    @others_cells,
+    @shared_cells.room[..@shared_cells.count],
+    edit stretches,
+  )
 
   spec shape = @others_cells
   (first, end) = @footprints.span(owner)
@@ -309,59 +332,59 @@ spec fn Obstacles.are_shared_cells_covered(
   index: Index,
   owner: Int,
   shape: [u64],
-  moves: [u64],
+  stretches: [u64],
 ) -> Bool {
   (every cell: Cell {
     if bits.holds(shape, cell) { @footprints.another_occupies(owner, cell) }
   })
     and every cell: Cell {
       if @footprints.owns(owner, cell) and @footprints.another_occupies(owner, cell) {
-        is_covered(index, @cache.inward, shape, cell, moves)
+        is_covered(index, @cache.inward, shape, cell, stretches)
       }
     }
 }
 
-// Whether a set has the others' sets and no move that misses them all.
-spec fn Obstacles.are_found_without(self, index: Index, obstacle: Int, moves: [u64]) -> Bool {
-  every move: Int {
-    if bits.holds(moves, move) {
-      @block_without(index, obstacle, move)
+// Whether a set has the others' sets and no stretch that misses them all.
+spec fn Obstacles.are_found_without(self, index: Index, obstacle: Int, stretches: [u64]) -> Bool {
+  every stretch: Int {
+    if bits.holds(stretches, stretch) {
+      @block_without(index, obstacle, stretch)
     } else {
-      not @blocks.another_has(obstacle, move)
+      not @blocks.another_has(obstacle, stretch)
     }
   }
 }
 
-// Of the others' cells that a move sweeps, the one that's nearest the middle puts it in the set.
+// Of the others' cells that a stretch sweeps, the one that's nearest the middle puts it in the set.
 proof fn others_cells_block(
   obstacles: Obstacles,
   index: Index,
   obstacle: Int,
   shape: [u64],
-  moves: [u64],
-  move: Int,
+  stretches: [u64],
+  stretch: Int,
   distance: Int,
 ) {
   spec footprints = obstacles.footprints
   spec inward = obstacles.cache.inward
 
   require obstacles.agree_with(index), distance >= 0
-  require obstacles.are_found_without(index, obstacle, moves)
-  require obstacles.are_shared_cells_covered(index, obstacle, shape, moves)
+  require obstacles.are_found_without(index, obstacle, stretches)
+  require obstacles.are_shared_cells_covered(index, obstacle, shape, stretches)
 
-  claim bits.holds(moves, move) or every other in 0..obstacles.count() {
+  claim bits.holds(stretches, stretch) or every other in 0..obstacles.count() {
     other == obstacle
-      or not cache.sweeps_within(index, inward, footprints.shape(other), distance, move)
+      or not cache.sweeps_within(index, inward, footprints.shape(other), distance, stretch)
   }
 
-  if distance == 0 or bits.holds(moves, move) { return }
-  others_cells_block(obstacles, index, obstacle, shape, moves, move, distance - 1)
-  prove not cache.sweeps_within(index, inward, shape, distance - 1, move)
+  if distance == 0 or bits.holds(stretches, stretch) { return }
+  others_cells_block(obstacles, index, obstacle, shape, stretches, stretch, distance - 1)
+  prove not cache.sweeps_within(index, inward, shape, distance - 1, stretch)
   prove every owner in 0..obstacles.count() {
     every cell: Cell {
       if inward.distance(cell) < distance
           and footprints.owns(owner, cell)
-          and index.sweeps(move, cell) {
+          and index.sweeps(stretch, cell) {
         owner == obstacle
       }
     }

@@ -8,7 +8,7 @@ fn random_cube(grid: Grid, side: F64, edit rng: random.Rng) -> List<Cell> {
   grid.cells_in_box(low, Point { x: low.x + side, y: low.y + side, z: low.z + side })
 }
 
-test "without one obstacle, just the others' moves are blocked, whoever owns a cell" (seed: u32) {
+test "without one obstacle, just the others block stretches, whoever owns a cell" (seed: u32) {
   var rng = random.new(seed)
   grid = Grid.new(Point {}, 1.0, 7, 6, 5)
   sweeps = List.filled_by(50, _ => random_cube(grid, F64(rng.below(3)), edit rng))
@@ -26,7 +26,7 @@ test "without one obstacle, just the others' moves are blocked, whoever owns a c
       else => random_cube(grid, 3.0, edit rng)
     }
 
-    obstacles.move(index, moved, cells[moved])
+    obstacles.place(index, moved, cells[moved])
 
     left_out = rng.below(3)
     obstacles.find_blocked_without(index, left_out, edit blocked)

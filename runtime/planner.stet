@@ -36,7 +36,6 @@ PlanError is Shown {
 
 pub type Planner {
   pub readonly map: Roadmap,
-  // Like the index, this counts each stretch as a move.
   obstacles: Obstacles,
   blocked_moves: BlockedMoves,
   // What the other obstacles block. Each request that names an obstacle works these out again.
@@ -148,7 +147,7 @@ pub fn Planner.place(edit self, obstacle: Int, cells: [Cell]) fails PlanError {
   if not (0 <= obstacle < @obstacle_count()) { fail :no_such_obstacle(obstacle) }
   if first_outside(cells, @map.grid.cell_count) is some(cell) { fail :no_such_cell(cell) }
 
-  @obstacles.move(@map.index, obstacle, cells)
+  @obstacles.place(@map.index, obstacle, cells)
   @blocked_moves.update(@obstacles.blocks.all)
   prove every cell in cells { @occupies(obstacle, cell) }
 }
@@ -190,7 +189,7 @@ pub fn Planner.remove(edit self, obstacle: Int) fails PlanError {
 
   if not (0 <= obstacle < @obstacle_count()) { fail :no_such_obstacle(obstacle) }
 
-  @obstacles.move(@map.index, obstacle, [])
+  @obstacles.place(@map.index, obstacle, [])
   @blocked_moves.update(@obstacles.blocks.all)
 }
 
@@ -268,7 +267,7 @@ proof fn blocked_stretches_are_exact(
   claim bits.holds(planner.stretches_to_avoid(may_touch), number)
     == planner.is_stretch_blocked(move, stretch, may_touch)
 
-  obstacles.blocked_moves_are_exact(planner.obstacles, planner.map.index, number)
+  obstacles.just_occupied_cells_block(planner.obstacles, planner.map.index, number)
 }
 
 pub fn Planner.blocked_count(self) -> Int {

@@ -1,16 +1,16 @@
 import random
 import ./bits
 
-// Generated sets are described by stretches that are alternately left out and included, so that
+// Generated sets are described by spans that are alternately left out and included, so that
 // they have runs and gaps of every length.
-type Stretch = Int where 0 <= it <= 300
-type Stretches = List<Stretch> where it.size <= 12
+type Span = Int where 0 <= it <= 300
+type Spans = List<Span> where it.size <= 12
 
 const universe = 3_600
 
-fn members_of(stretches: Stretches) -> List<u32> {
+fn members_of(spans: Spans) -> List<u32> {
   var members = List<u32>(), position = 0
-  for i, length in stretches {
+  for i, length in spans {
     if i % 2 == 1 {
       members.append(List.filled_by(length, k => u32(position + k)))
     }
@@ -47,13 +47,13 @@ test "pushing the last number again changes nothing" {
   expect runs_of([2, 2, 3, 3, 9, 9]).packed() == runs_of([2, 3, 9]).packed()
 }
 
-test "a packed set adds exactly its members" (ours: Stretches, theirs: Stretches) {
+test "a packed set adds exactly its members" (ours: Spans, theirs: Spans) {
   var set = bits_of(members_of(theirs))
   add_to(runs_of(members_of(ours)).packed(), edit set)
   expect set == bits_of(members_of(ours) + members_of(theirs))
 }
 
-test "toggling a difference turns one set into the other" (ours: Stretches, theirs: Stretches) {
+test "toggling a difference turns one set into the other" (ours: Spans, theirs: Spans) {
   difference = runs_of(members_of(ours)).difference(runs_of(members_of(theirs)))
   var set = bits_of(members_of(theirs))
   toggle_in(difference.packed(), edit set)

@@ -202,7 +202,7 @@ pub proof fn last_step_is_exact(
   halves_are_least(ways, from, to, via, before, cost, total)
 }
 
-pub proof fn stretch_is_within(
+pub proof fn part_of_route_is_within(
   ways: Ways,
   poses: [PoseId],
   moves: [MoveId],
@@ -217,7 +217,7 @@ pub proof fn stretch_is_within(
   claim ways.is_within(poses[first], poses[last], cost) and cost >= last - first
 
   if first == last { return }
-  stretch_is_within(ways, poses, moves, first, last - 1)
+  part_of_route_is_within(ways, poses, moves, first, last - 1)
 }
 
 pub proof fn route_is_within(
@@ -230,7 +230,7 @@ pub proof fn route_is_within(
   require ways.is_route(from, to, poses, moves)
   claim ways.is_within(from, to, ways.cost_of(moves))
 
-  stretch_is_within(ways, poses, moves, 0, moves.size)
+  part_of_route_is_within(ways, poses, moves, 0, moves.size)
 }
 
 // The start of a cheapest route has no pose twice, so it fits in a list with room for each once.
@@ -252,7 +252,7 @@ pub proof fn cheapest_route_fits(
     pose < ways.network.pose_count and ways.is_least(poses[0], pose, ways.cost_of(moves[..i]))
   } by {
     (so_far, total) = (ways.cost_of(moves[..i]), ways.cost_of(moves))
-    stretch_is_within(ways, poses, moves, i, moves.size)
+    part_of_route_is_within(ways, poses, moves, i, moves.size)
     routes_join(ways, goal, pose, poses[moves.size], rest, total - so_far)
     halves_are_least(ways, poses[0], goal, pose, so_far, rest + total - so_far, total + rest)
   }
@@ -260,7 +260,7 @@ pub proof fn cheapest_route_fits(
   prove every j in 0..poses.size {
     every i in 0..j { poses[i] != poses[j] }
   } by {
-    stretch_is_within(ways, poses, moves, i, j)
+    part_of_route_is_within(ways, poses, moves, i, j)
     more_is_enough(ways, poses[0], poses[i], ways.cost_of(moves[..i]), ways.cost_of(moves[..j]) - 1)
   }
 
