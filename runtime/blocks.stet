@@ -4,26 +4,30 @@
 // drift. An obstacle's stretches are close together, so most of each set is passed over.
 
 import ./bits { Line, line_size }
+import ./stretches { Blocked }
 
 pub type Blocks {
   pub readonly by_obstacle: List<List<u64>>,
-  // The stretches that at least one obstacle blocks.
-  pub readonly all: List<u64>,
+  // What at least one obstacle blocks. Its moves only follow its stretches after `update_moves`.
+  pub readonly all: Blocked,
 }
-  claim @all.size % line_size == 0
-  claim every set in @by_obstacle { set.size == @all.size }
+  claim @all.stretches.size % line_size == 0
+  claim every set in @by_obstacle { set.size == @all.stretches.size }
   claim every stretch: Int {
-    bits.holds(@all, stretch) == any set in @by_obstacle { bits.holds(set, stretch) }
+    bits.holds(@all.stretches, stretch) == any set in @by_obstacle { bits.holds(set, stretch) }
   }
 
-pub fn Blocks.new(obstacle_count: Size, stretch_total: Size) -> Blocks {
-  no_stretches = bits.empty(stretch_total)
-  Blocks { by_obstacle: List.filled(obstacle_count, no_stretches), all: no_stretches }
+pub fn Blocks.new(obstacle_count: Size, take nothing: Blocked) -> Blocks {
+  proved require bits.is_empty(nothing.stretches), nothing.stretches.size % line_size == 0
+
+  Blocks { by_obstacle: List.filled(obstacle_count, nothing.stretches), all: nothing }
 }
+
+pub inline fn Blocks.update_moves(edit self) { @all.update_moves() }
 
 // Replaces the stretches that one obstacle blocks, and empties the set that they came in.
 pub simd fn Blocks.replace(edit self, obstacle: Size, edit stretches: [u64]) {
-  require obstacle < @by_obstacle.size, stretches.size == @all.size
+  require obstacle < @by_obstacle.size, stretches.size == @all.stretches.size
   claim never panics
   claim @by_obstacle == (old @by_obstacle).with_item_at(obstacle, old stretches)
   claim bits.is_empty(stretches)
@@ -49,9 +53,12 @@ pub simd fn Blocks.replace(edit self, obstacle: Size, edit stretches: [u64]) {
 
 // Adds to the stretches that one obstacle blocks, and empties the set that they came in.
 pub simd fn Blocks.add(edit self, obstacle: Size, edit stretches: [u64]) {
-  require obstacle < @by_obstacle.size, stretches.size == @all.size
+  require obstacle < @by_obstacle.size, stretches.size == @all.stretches.size
   claim @has_same_others_as(old self, obstacle)
-  claim every i in 0..@all.size { @all[i] == (old @all)[i] | (old stretches)[i] }
+  claim every i in 0..@all.stretches.size {
+    @all.stretches[i] == (old @all.stretches)[i] | (old stretches)[i]
+  }
+
   claim every stretch: Int {
     bits.holds(@by_obstacle[obstacle], stretch)
       == (bits.holds((old @by_obstacle)[obstacle], stretch) or bits.holds(old stretches, stretch))
@@ -65,11 +72,11 @@ pub simd fn Blocks.add(edit self, obstacle: Size, edit stretches: [u64]) {
       before = (old @by_obstacle)[obstacle][i]
       if i < line_number * line_size {
         stretches[i] == 0
-          and @all[i] == (old @all)[i] | (old stretches)[i]
+          and @all.stretches[i] == (old @all.stretches)[i] | (old stretches)[i]
           and @by_obstacle[obstacle][i] == before | (old stretches)[i]
       } else {
         stretches[i] == (old stretches)[i]
-          and @all[i] == (old @all)[i]
+          and @all.stretches[i] == (old @all.stretches)[i]
           and @by_obstacle[obstacle][i] == before
       }
     }
@@ -89,7 +96,7 @@ pub spec fn Blocks.another_has(self, obstacle: Int, stretch: Int) -> Bool {
 
 // Fills a set with the stretches that are in the set of any obstacle but one.
 pub simd fn Blocks.unite_others(self, obstacle: Size, edit stretches: [u64]) {
-  require obstacle < @by_obstacle.size, stretches.size == @all.size
+  require obstacle < @by_obstacle.size, stretches.size == @all.stretches.size
   claim never panics
   claim every stretch: Int {
     bits.holds(stretches, stretch) == @another_has(obstacle, stretch)
@@ -103,7 +110,7 @@ pub simd fn Blocks.unite_others(self, obstacle: Size, edit stretches: [u64]) {
     at = line_number * line_size
     has_none = bits.is_same_line(bits.line_at(@by_obstacle[obstacle], at), [0; line_size])
     line = if has_none {
-      bits.line_at(@all, at)
+      bits.line_at(@all.stretches, at)
     } else {
       bits.either(
         union_at(@by_obstacle[..obstacle], at),
@@ -116,7 +123,7 @@ pub simd fn Blocks.unite_others(self, obstacle: Size, edit stretches: [u64]) {
 }
 
 spec fn Blocks.has_same_others_as(self, earlier: Blocks, obstacle: Size) -> Bool {
-  @all.size == earlier.all.size
+  @all.stretches.size == earlier.all.stretches.size
     and @by_obstacle.size == earlier.by_obstacle.size
     and every other in 0..@by_obstacle.size {
       other == obstacle or @by_obstacle[other] == earlier.by_obstacle[other]
@@ -124,15 +131,15 @@ spec fn Blocks.has_same_others_as(self, earlier: Blocks, obstacle: Size) -> Bool
 }
 
 inline fn Blocks.replace_line(edit self, obstacle: Size, at: Size, line: Line) {
-  require obstacle < @by_obstacle.size, at + line_size <= @all.size
+  require obstacle < @by_obstacle.size, at + line_size <= @all.stretches.size
   claim @has_same_others_as(old self, obstacle)
-  claim every i in 0..@all.size {
+  claim every i in 0..@all.stretches.size {
     @by_obstacle[obstacle][i]
       == if at <= i < at + line_size { line[i - at] } else { (old @by_obstacle)[obstacle][i] }
   }
 
   bits.store_line(edit @by_obstacle[obstacle], at, line)
-  bits.store_line(edit @all, at, union_at(@by_obstacle, at))
+  bits.store_line(edit @all.stretches, at, union_at(@by_obstacle, at))
 }
 
 inline fn union_at(sets: [List<u64>], at: Size) -> Line {
@@ -158,13 +165,18 @@ inline fn union_at(sets: [List<u64>], at: Size) -> Line {
 }
 
 inline fn Blocks.add_line(edit self, obstacle: Size, at: Size, line: Line) {
-  require obstacle < @by_obstacle.size, at + line_size <= @all.size
+  require obstacle < @by_obstacle.size, at + line_size <= @all.stretches.size
   claim @has_same_others_as(old self, obstacle)
-  claim every i in 0..@all.size {
-    @all[i] == if at <= i < at + line_size { (old @all)[i] | line[i - at] } else { (old @all)[i] }
+  claim every i in 0..@all.stretches.size {
+    @all.stretches[i]
+      == if at <= i < at + line_size {
+        (old @all.stretches)[i] | line[i - at]
+      } else {
+        (old @all.stretches)[i]
+      }
   }
 
-  claim every i in 0..@all.size {
+  claim every i in 0..@all.stretches.size {
     before = (old @by_obstacle)[obstacle][i]
     @by_obstacle[obstacle][i]
       == if at <= i < at + line_size { before | line[i - at] } else { before }
@@ -172,5 +184,5 @@ inline fn Blocks.add_line(edit self, obstacle: Size, at: Size, line: Line) {
 
   edit set = @by_obstacle[obstacle]
   bits.store_line(edit set, at, bits.either(line, bits.line_at(set, at)))
-  bits.store_line(edit @all, at, bits.either(line, bits.line_at(@all, at)))
+  bits.store_line(edit @all.stretches, at, bits.either(line, bits.line_at(@all.stretches, at)))
 }

@@ -1,4 +1,4 @@
-// The obstacles on the table, and the stretches that they block.
+// The obstacles on the table, and what a request has to avoid because of them.
 //
 // An obstacle's set has the stretches of each cell that it owns, apart from any that also sweep one
 // of its cells farther inward. Every occupied cell has an owner. So of the occupied cells that a
@@ -10,11 +10,15 @@ import ./cache { Cache, grew_within, is_covered }
 import ./footprints { Footprints }
 import ./grid { Cell, Grid }
 import ./index { Index, Scratch }
+import ./roadmap { Roadmap }
+import ./stretches { Blocked }
 import ./words { Words }
 
 pub type Obstacles {
   pub readonly blocks: Blocks,
   pub readonly footprints: Footprints,
+  // What the others block. Each request that names an obstacle works this out again.
+  pub readonly without_named: Blocked,
   cache: Cache,
   // Working memory, which holds nothing that matters between calls. The two sets are empty then.
   stretches_found: List<u64>,
@@ -24,6 +28,18 @@ pub type Obstacles {
 }
 
 pub fn Obstacles.count(self) -> Size { @blocks.by_obstacle.size }
+
+// What a request has to avoid. If it names an obstacle, call `leave_out` first.
+pub inline fn Obstacles.to_avoid(self, may_touch: Int?) -> read Blocked {
+  if may_touch is none { @blocks.all } else { @without_named }
+}
+
+// Whether `to_avoid` is up to date.
+pub spec fn Obstacles.know_what_to_avoid(self, index: Index, may_touch: Int?) -> Bool {
+  @to_avoid(may_touch).is_up_to_date() and every stretch: Int {
+    bits.holds(@to_avoid(may_touch).stretches, stretch) == @block_without(index, may_touch, stretch)
+  }
+}
 
 // What holds between calls.
 pub spec fn Obstacles.agree_with(self, index: Index) -> Bool {
@@ -39,8 +55,9 @@ pub spec fn Obstacles.agree_with(self, index: Index) -> Bool {
 spec fn Obstacles.are_ready_for(self, index: Index) -> Bool {
   @footprints.obstacle_count() == @count()
     and @footprints.cell_count == index.cell_count()
-    and @blocks.all.size == bits.words_for(index.stretch_total)
-    and @stretches_found.size == @blocks.all.size
+    and @blocks.all.has_room_for(index.stretch_total)
+    and @without_named.has_room_for(index.stretch_total)
+    and @stretches_found.size == @blocks.all.stretches.size
     and bits.is_empty(@stretches_found)
     and index.cell_count() <= 64 * @others_cells.size
     and bits.is_empty(@others_cells)
@@ -64,18 +81,21 @@ spec fn Obstacles.has_its_stretches(self, index: Index, obstacle: Int) -> Bool {
     }
 }
 
-pub fn Obstacles.new(grid: Grid, index: Index, count: Size, cache_size: Size) -> Obstacles {
-  proved require index.cell_count() == grid.cell_count
+pub fn Obstacles.new(map: Roadmap, count: Size, cache_size: Size) -> Obstacles {
   claim never panics
-  claim result.agree_with(index) and result.count() == count
+  claim result.agree_with(map.index) and result.count() == count
+  claim result.know_what_to_avoid(map.index, none)
   claim every obstacle: Int {
     every cell: Cell { not result.footprints.occupies(obstacle, cell) }
   }
 
+  (grid, index) = (map.grid, map.index)
+  nothing = Blocked.new(u32(map.moves().size), map.stretch_count)
   Obstacles {
     cache: Cache.new(grid, index, cache_size),
     footprints: Footprints.new(count, grid.cell_count),
-    blocks: Blocks.new(count, index.stretch_total),
+    blocks: Blocks.new(count, nothing),
+    without_named: nothing,
     stretches_found: bits.empty(index.stretch_total),
     others_cells: bits.empty(grid.cell_count),
     scratch: index.scratch(),
@@ -89,6 +109,7 @@ pub fn Obstacles.place(edit self, index: Index, obstacle: Size, cells: [Cell]) {
   proved require every cell in cells { cell < index.cell_count() }
   claim never panics
   claim @count() == old @count() and @agree_with(index)
+  claim @know_what_to_avoid(index, none)
   claim every cell: Cell { @footprints.occupies(obstacle, cell) == cells.has(cell) }
   claim every other: Int {
     other == obstacle or @footprints.shape(other) == (old @footprints).shape(other)
@@ -114,6 +135,12 @@ pub fn Obstacles.place(edit self, index: Index, obstacle: Size, cells: [Cell]) {
   @blocks.replace(obstacle, edit @stretches_found)
 
   @hand_over_left_cells(index, obstacle)
+  @blocks.update_moves()
+  prove every stretch: Int {
+    bits.holds(@blocks.all.stretches, stretch) == @block_without(index, none, stretch)
+  } by {
+    just_occupied_cells_block(self, index, stretch)
+  }
 }
 
 // Has the other obstacles look up the cells of theirs that one has just left.
@@ -194,13 +221,14 @@ fn Obstacles.look_up_given_cells(edit self, index: Index, obstacle: Size) {
   @cache.add_stretches(index, @footprints.cells_of(obstacle), given, edit @stretches_found)
 }
 
-pub proof fn just_occupied_cells_block(obstacles: Obstacles, index: Index, stretch: Int) {
-  require obstacles.agree_with(index), 0 <= stretch < 1 << 32
-  claim bits.holds(obstacles.blocks.all, stretch) == any obstacle in 0..obstacles.count() {
-    any cell: Cell {
-      obstacles.footprints.occupies(obstacle, cell) and index.sweeps(stretch, cell)
+proof fn just_occupied_cells_block(obstacles: Obstacles, index: Index, stretch: Int) {
+  require obstacles.agree_with(index)
+  claim bits.holds(obstacles.blocks.all.stretches, stretch)
+    == any obstacle in 0..obstacles.count() {
+      any cell: Cell {
+        obstacles.footprints.occupies(obstacle, cell) and index.sweeps(stretch, cell)
+      }
     }
-  }
 
   prove every obstacle in 0..obstacles.count() {
     if bits.holds(obstacles.blocks.by_obstacle[obstacle], stretch) {
@@ -210,7 +238,7 @@ pub proof fn just_occupied_cells_block(obstacles: Obstacles, index: Index, stret
 
   prove every cell: Cell {
     if obstacles.footprints.has_owner(cell) and index.sweeps(stretch, cell) {
-      bits.holds(obstacles.blocks.all, stretch)
+      bits.holds(obstacles.blocks.all.stretches, stretch)
     }
   } by {
     inner_cells_block(obstacles, index, stretch, obstacles.cache.inward.distance(cell) + 1)
@@ -221,13 +249,13 @@ proof fn inner_cells_block(obstacles: Obstacles, index: Index, stretch: Int, dis
   spec footprints = obstacles.footprints
   spec inward = obstacles.cache.inward
 
-  require obstacles.agree_with(index), 0 <= stretch < 1 << 32, distance >= 0
+  require obstacles.agree_with(index), distance >= 0
 
   claim every cell: Cell {
     if inward.distance(cell) < distance
         and footprints.has_owner(cell)
         and index.sweeps(stretch, cell) {
-      bits.holds(obstacles.blocks.all, stretch)
+      bits.holds(obstacles.blocks.all.stretches, stretch)
     }
   }
 
@@ -238,7 +266,7 @@ proof fn inner_cells_block(obstacles: Obstacles, index: Index, stretch: Int, dis
       if inward.distance(cell) < distance
           and footprints.owns(owner, cell)
           and index.sweeps(stretch, cell) {
-        bits.holds(obstacles.blocks.all, stretch)
+        bits.holds(obstacles.blocks.all.stretches, stretch)
       }
     }
   } by {
@@ -246,32 +274,26 @@ proof fn inner_cells_block(obstacles: Obstacles, index: Index, stretch: Int, dis
   }
 }
 
-// Whether a stretch sweeps a cell of any obstacle but one.
-pub spec fn Obstacles.block_without(self, index: Index, obstacle: Int, stretch: Int) -> Bool {
+// Whether a stretch sweeps a cell of any obstacle but one that the arm may touch.
+pub spec fn Obstacles.block_without(self, index: Index, may_touch: Int?, stretch: Int) -> Bool {
   any other in 0..@count() {
-    other != obstacle and index.sweeps_any(stretch, @footprints.shape(other))
+    may_touch != other and index.sweeps_any(stretch, @footprints.shape(other))
   }
 }
 
-// Fills a set with the stretches that would still be blocked if one obstacle were taken away.
-pub fn Obstacles.find_blocked_without(
-  edit self,
-  index: Index,
-  obstacle: Size,
-  edit stretches: [u64],
-) {
-  proved require @agree_with(index), obstacle < @count(), stretches.size == @blocks.all.size
+// Works out what would still be blocked if one obstacle were taken away.
+pub fn Obstacles.leave_out(edit self, index: Index, obstacle: Size) {
+  proved require @agree_with(index), obstacle < @count()
+  claim never allocates
   claim never panics
-  claim @agree_with(index)
+  claim @agree_with(index) and @know_what_to_avoid(index, obstacle)
   claim identical(@footprints, old @footprints) and identical(@blocks, old @blocks)
-  claim every stretch: Int {
-    bits.holds(stretches, stretch) == @block_without(index, obstacle, stretch)
-  }
 
-  @blocks.unite_others(obstacle, edit stretches)
+  @blocks.unite_others(obstacle, edit @without_named.stretches)
 
   // The others' sets aren't enough, since they haven't looked up the cells that this one owns.
-  shape = @look_up_shared_cells(index, obstacle, edit stretches)
+  shape = @look_up_shared_cells(index, obstacle)
+  spec stretches = @without_named.stretches
   prove every stretch: Int {
     if index.sweeps_any(stretch, shape) { @block_without(index, obstacle, stretch) }
   }
@@ -295,30 +317,24 @@ pub fn Obstacles.find_blocked_without(
       @cache.inward.distance(cell) + 1,
     )
   }
+
+  @without_named.update_moves()
 }
 
 // Adds the stretches that the others would find if they took over an obstacle's cells. They're
 // treated as one shape, so that a cell is looked up once, however many of them are in it. That
 // shape is returned for the caller's proof.
-fn Obstacles.look_up_shared_cells(
-  edit self,
-  index: Index,
-  owner: Size,
-  edit stretches: [u64],
-) -> ProofOnly<List<u64>> {
-  proved require @are_ready_for(index), owner < @count(), stretches.size == @blocks.all.size
+fn Obstacles.look_up_shared_cells(edit self, index: Index, owner: Size) -> ProofOnly<List<u64>> {
+  proved require @are_ready_for(index), owner < @count()
   claim never panics
-  claim @are_ready_for(index) and grew_within(index, result, old stretches, stretches)
-  claim @are_shared_cells_covered(index, owner, result, stretches)
+  claim @are_ready_for(index)
+  claim grew_within(index, result, old @without_named.stretches, @without_named.stretches)
+  claim @are_shared_cells_covered(index, owner, result, @without_named.stretches)
 
   @footprints.unite_others(owner, edit @others_cells)
   @footprints.list_owned(owner, @others_cells, edit @shared_cells)
-  @cache.add_stretches(
-    index,
-    @others_cells,
-    @shared_cells.room[..@shared_cells.count],
-    edit stretches,
-  )
+  shared = @shared_cells.room[..@shared_cells.count]
+  @cache.add_stretches(index, @others_cells, shared, edit @without_named.stretches)
 
   spec shape = @others_cells
   (first, end) = @footprints.span(owner)

@@ -5,12 +5,12 @@ import ./cache
 import ./costs { max_cost }
 import ./grid { Cell }
 import ./guided { Budget }
-import ./network { Move, MoveId, PoseId }
+import ./network { Move, MoveId, Network, PoseId }
 import ./obstacles { Obstacles }
 import ./roadmap { Roadmap }
 import ./route as routes { Route }
 import ./search { Search }
-import ./stretches { BlockedMoves }
+import ./stretches { Blocked }
 import ./ways { Ways, unreached }
 
 part planner_routes, planner_touching, planner_way_out
@@ -37,19 +37,14 @@ PlanError is Shown {
 pub type Planner {
   pub readonly map: Roadmap,
   obstacles: Obstacles,
-  blocked_moves: BlockedMoves,
-  // What the other obstacles block. Each request that names an obstacle works these out again.
-  others_stretches: List<u64>,
-  others_moves: BlockedMoves,
   search: Search,
   // The latest answer. `route` only uses the route in it.
   answer: WayOut,
 }
   claim @obstacles.agree_with(@map.index) and @search.is_ready_for(@map.network)
-  claim @blocked_moves.is_ready_for(@map.moves().size, @map.stretch_count)
-  claim @blocked_moves.is_up_to_date(@obstacles.blocks.all)
-  claim @others_stretches.size == @obstacles.blocks.all.size
-  claim @others_moves.is_ready_for(@map.moves().size, @map.stretch_count)
+  claim @obstacles.blocks.all.is_ready_for(@map.moves().size, @map.stretch_count)
+  claim @obstacles.without_named.is_ready_for(@map.moves().size, @map.stretch_count)
+  claim @obstacles.know_what_to_avoid(@map.index, none)
 
 // Whether an obstacle is in a cell. The claims of `new`, `place` and `remove` say that these are
 // just the cells that it was last placed in.
@@ -93,10 +88,7 @@ pub fn Planner.new(take map: Roadmap, obstacle_count: Size, cache_size: Size? = 
 
   cache_bytes = cache_size else cache.ample_size(map.index)
   Planner {
-    obstacles: Obstacles.new(map.grid, map.index, obstacle_count, cache_bytes),
-    blocked_moves: BlockedMoves.new(u32(map.moves().size), map.stretch_count),
-    others_stretches: bits.empty(map.index.stretch_total),
-    others_moves: BlockedMoves.new(u32(map.moves().size), map.stretch_count),
+    obstacles: Obstacles.new(map, obstacle_count, cache_bytes),
     search: Search.new(map.network),
     answer: WayOut { route: routes.with_room_for(map.pose_count()) },
     map,
@@ -115,12 +107,7 @@ pub fn Planner.place(edit self, obstacle: Int, cells: [Cell]) fails PlanError {
     == (not (0 <= obstacle < old @obstacle_count())
       or cells.any(cell => cell >= old @map.grid.cell_count))
   claim if fails { identical(self, old self) }
-  claim identical(self, Planner {
-    ..old self,
-    obstacles: @obstacles,
-    blocked_moves: @blocked_moves,
-  })
-
+  claim identical(self, Planner { ..old self, obstacles: @obstacles })
   claim @obstacle_count() == old @obstacle_count()
 
   // The obstacle is in just these cells, and the others are where they were.
@@ -148,7 +135,6 @@ pub fn Planner.place(edit self, obstacle: Int, cells: [Cell]) fails PlanError {
   if first_outside(cells, @map.grid.cell_count) is some(cell) { fail :no_such_cell(cell) }
 
   @obstacles.place(@map.index, obstacle, cells)
-  @blocked_moves.update(@obstacles.blocks.all)
   prove every cell in cells { @occupies(obstacle, cell) }
 }
 
@@ -165,12 +151,7 @@ pub fn Planner.remove(edit self, obstacle: Int) fails PlanError {
   claim terminates
   claim succeeds == (0 <= obstacle < old @obstacle_count())
   claim if fails { identical(self, old self) }
-  claim identical(self, Planner {
-    ..old self,
-    obstacles: @obstacles,
-    blocked_moves: @blocked_moves,
-  })
-
+  claim identical(self, Planner { ..old self, obstacles: @obstacles })
   claim @obstacle_count() == old @obstacle_count()
 
   // The obstacle is in no cell, and the others are where they were.
@@ -190,7 +171,6 @@ pub fn Planner.remove(edit self, obstacle: Int) fails PlanError {
   if not (0 <= obstacle < @obstacle_count()) { fail :no_such_obstacle(obstacle) }
 
   @obstacles.place(@map.index, obstacle, [])
-  @blocked_moves.update(@obstacles.blocks.all)
 }
 
 pub fn Planner.is_blocked(self, move: MoveId) -> Bool {
@@ -201,51 +181,25 @@ pub fn Planner.is_blocked(self, move: MoveId) -> Bool {
   claim result == any obstacle in 0..@obstacle_count() { @is_in_the_way(obstacle, move) }
 
   proof blocked_moves_are_exact(self, move, none)
-  bits.has(@blocked_moves.all(@obstacles.blocks.all), move)
+  bits.has(@obstacles.blocks.all.moves(), move)
 }
 
-// The sets that a request goes by.
-spec fn Planner.stretches_to_avoid(self, may_touch: Int?) -> [u64] {
-  if may_touch is none { @obstacles.blocks.all } else { @others_stretches }
-}
-
-spec fn Planner.moves_to_avoid(self, may_touch: Int?) -> [u64] {
-  if may_touch is none {
-    @blocked_moves.all(@obstacles.blocks.all)
-  } else {
-    @others_moves.all(@others_stretches)
-  }
-}
-
-// Whether those sets are up to date.
 spec fn Planner.knows_what_to_avoid(self, may_touch: Int?) -> Bool {
-  if may_touch is some(obstacle) {
-    @others_moves.is_up_to_date(@others_stretches) and every number: Int {
-      bits.holds(@others_stretches, number)
-        == @obstacles.block_without(@map.index, obstacle, number)
-    }
-  }
+  @obstacles.know_what_to_avoid(@map.index, may_touch)
 }
 
 proof fn blocked_moves_are_exact(planner: Planner, move: MoveId, may_touch: Int?) {
-  spec (map, blocked) = (planner.map, planner.stretches_to_avoid(may_touch))
+  spec (map, blocked) = (planner.map, planner.obstacles.to_avoid(may_touch))
 
   require move < map.moves().size, planner.knows_what_to_avoid(may_touch)
 
-  claim bits.holds(planner.moves_to_avoid(may_touch), move)
-    == any obstacle in 0..planner.obstacle_count() {
-      may_touch != obstacle and planner.is_in_the_way(obstacle, move)
-    }
+  claim bits.holds(blocked.moves(), move) == any obstacle in 0..planner.obstacle_count() {
+    may_touch != obstacle and planner.is_in_the_way(obstacle, move)
+  }
 
-  stretches.moves_follow_their_stretches(
-    if may_touch is none { planner.blocked_moves } else { planner.others_moves },
-    blocked,
-    map.moves().size,
-    map.stretch_count,
-    move,
-  )
+  stretches.moves_follow_their_stretches(blocked, map.moves().size, map.stretch_count, move)
   prove every stretch in 0..map.stretch_count {
-    bits.holds(blocked, move * map.stretch_count + stretch)
+    bits.holds(blocked.stretches, move * map.stretch_count + stretch)
       == planner.is_stretch_blocked(move, stretch, may_touch)
   } by {
     blocked_stretches_are_exact(planner, move, stretch, may_touch)
@@ -264,14 +218,12 @@ proof fn blocked_stretches_are_exact(
   require planner.knows_what_to_avoid(may_touch)
 
   claim 0 <= number < planner.map.index.stretch_total
-  claim bits.holds(planner.stretches_to_avoid(may_touch), number)
+  claim bits.holds(planner.obstacles.to_avoid(may_touch).stretches, number)
     == planner.is_stretch_blocked(move, stretch, may_touch)
-
-  obstacles.just_occupied_cells_block(planner.obstacles, planner.map.index, number)
 }
 
 pub fn Planner.blocked_count(self) -> Int {
   claim never panics
 
-  @blocked_moves.all(@obstacles.blocks.all).sum(word => word.count_ones())
+  @obstacles.blocks.all.moves().sum(word => word.count_ones())
 }

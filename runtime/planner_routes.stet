@@ -52,7 +52,7 @@ pub spec fn Planner.is_best(
 }
 
 spec fn Planner.ways(self, may_touch: Int?) -> Ways {
-  Ways { network: @map.network, blocked: @moves_to_avoid(may_touch) }
+  Ways { network: @map.network, blocked: @obstacles.to_avoid(may_touch).moves() }
 }
 
 // Returns the cheapest route that uses no blocked move, or none if there isn't one. The route is
@@ -107,7 +107,6 @@ pub spec fn Planner.has_same_table_as(self, earlier: Planner) -> Bool {
   identical(@map, earlier.map)
     and identical(@obstacles.footprints, earlier.obstacles.footprints)
     and identical(@obstacles.blocks, earlier.obstacles.blocks)
-    and identical(@blocked_moves, earlier.blocked_moves)
 }
 
 // This is only false if a caller has stored a smaller roadmap's route over the one that was lent.
@@ -130,20 +129,10 @@ fn Planner.prepare_for(edit self, may_touch: Int?) fails PlanError {
 
   if may_touch is some(obstacle) {
     if not (0 <= obstacle < @obstacle_count()) { fail :no_such_obstacle(obstacle) }
-    @leave_out(obstacle)
+    @obstacles.leave_out(@map.index, obstacle)
   }
 
   if not @has_room_for_routes() { @answer.route = routes.with_room_for(@map.pose_count()) }
-}
-
-fn Planner.leave_out(edit self, obstacle: Size) {
-  require obstacle < @obstacle_count()
-  claim never allocates
-  claim never panics
-  claim @has_same_table_as(old self) and @knows_what_to_avoid(obstacle)
-
-  @obstacles.find_blocked_without(@map.index, obstacle, edit @others_stretches)
-  @others_moves.update(@others_stretches)
 }
 
 fn Planner.find_route(edit self, from: PoseId, to: PoseId, may_touch: Int?) -> Bool {
@@ -156,25 +145,7 @@ fn Planner.find_route(edit self, from: PoseId, to: PoseId, may_touch: Int?) -> B
     and @has_room_for_routes()
   claim @is_best(from, to, if result { @answer.route } else { none }, may_touch)
 
-  // The same in the search's terms, in which the answers of several calls can be compared.
-  claim guided.is_unbeaten(
-    @ways(may_touch),
-    from,
-    to,
-    if result { @answer.route.cost } else { unreached },
-  )
-  claim if result {
-    is_open_route(@answer.route, @ways(may_touch), from, to)
-  } else {
-    identical(@answer, old @answer)
-  }
-
-  blocked = if may_touch is none {
-    @blocked_moves.all(@obstacles.blocks.all)
-  } else {
-    @others_moves.all(@others_stretches)
-  }
-
+  blocked = @obstacles.to_avoid(may_touch).moves()
   is_found = @search.find(@map.network, blocked, from, to, edit @answer.route)
   proof search_gives_the_best(
     self,
@@ -184,12 +155,6 @@ fn Planner.find_route(edit self, from: PoseId, to: PoseId, may_touch: Int?) -> B
     may_touch,
   )
   is_found
-}
-
-spec fn is_open_route(route: Route, open: Ways, from: PoseId, to: PoseId) -> Bool {
-  routes.leads(route, open, from, to)
-    and open.is_within(from, to, route.cost)
-    and route.cost <= max_cost
 }
 
 proof fn search_gives_the_best(

@@ -190,16 +190,25 @@ fn Planner.find_way_out(
     and @has_room_for_routes()
   claim @is_best_way_out(move, place, goal, if result { @answer } else { none }, may_touch)
 
+  blocked = @obstacles.to_avoid(may_touch)
+  prove every stretch in 0..@map.stretch_count {
+    bits.holds(blocked.stretches, move * @map.stretch_count + stretch)
+      == @is_stretch_blocked(move, stretch, may_touch)
+  } by {
+    blocked_stretches_are_exact(self, move, stretch, may_touch)
+  }
+
   Move { from, to, cost } = @map.moves()[move]
-  back = Leg { end: from, time: place, is_open: @is_clear_between(move, 0, place, may_touch) }
+  back = Leg { end: from, time: place, is_open: is_clear_between(@map, blocked, move, 0, place) }
   onward = Leg {
     end: to,
     time: cost - place,
-    is_open: @is_clear_between(move, place, cost, may_touch),
+    is_open: is_clear_between(@map, blocked, move, place, cost),
   }
 
   (nearer, farther) = if back.time <= onward.time { (back, onward) } else { (onward, back) }
-  is_found = @go_by_cheaper(nearer, farther, goal, may_touch)
+  is_found =
+    @answer.go_by_cheaper(nearer, farther, goal, @map.network, blocked.moves(), edit @search)
   proof legs_give_the_best(
     self,
     move,
@@ -215,48 +224,58 @@ fn Planner.find_way_out(
 
 // Whether no stretch is blocked between two places on a move. A stretch that only has its border at
 // one of them doesn't count.
-fn Planner.is_clear_between(self, move: MoveId, earlier: u32, later: u32, may_touch: Int?) -> Bool {
-  require move < @map.moves().size, earlier <= later <= @map.moves()[move].cost
-  proved require @knows_what_to_avoid(may_touch)
+fn is_clear_between(
+  map: Roadmap,
+  blocked: Blocked,
+  move: MoveId,
+  earlier: u32,
+  later: u32,
+) -> Bool {
+  require move < map.moves().size, earlier <= later <= map.moves()[move].cost
+  proved require blocked.is_ready_for(map.moves().size, map.stretch_count)
   claim never panics
-  claim result == every stretch in 0..@map.stretch_count {
-    (count, cost) = (@map.stretch_count, @map.moves()[move].cost)
+  claim result == every stretch in 0..map.stretch_count {
+    (count, cost) = (map.stretch_count, map.moves()[move].cost)
     not (earlier * count < (stretch + 1) * cost
       and stretch * cost < later * count
-      and @is_stretch_blocked(move, stretch, may_touch))
+      and bits.holds(blocked.stretches, move * count + stretch))
   }
 
-  (count, cost) = (@map.stretch_count, Int(@map.moves()[move].cost))
-  blocked = if may_touch is none { @obstacles.blocks.all } else { @others_stretches }
+  (count, cost) = (map.stretch_count, Int(map.moves()[move].cost))
   for stretch in earlier * count / cost..(later * count).ceil_div(cost) {
-    proof blocked_stretches_are_exact(self, move, stretch, may_touch)
-    if bits.has(blocked, u32(move * count + stretch)) { return false }
+    proof stretches.numbers_are_distinct(move, stretch, map.moves().size, count)
+    if bits.has(blocked.stretches, u32(move * count + stretch)) { return false }
   }
 
   true
 }
 
 // A tie goes to the nearer leg.
-fn Planner.go_by_cheaper(
+fn WayOut.go_by_cheaper(
   edit self,
   nearer: Leg,
   farther: Leg,
   goal: PoseId,
-  may_touch: Int?,
+  network: Network,
+  blocked: [u64],
+  edit search: Search,
 ) -> Bool {
-  require @has_room_for_routes(), max(nearer.end, max(farther.end, goal)) < @map.pose_count()
-  proved require @knows_what_to_avoid(may_touch)
-  claim never panics
-  claim identical(self, Planner { ..old self, search: @search, answer: @answer })
-    and @has_room_for_routes()
-  claim is_by_cheaper(if result { @answer } else { none }, nearer, farther, @ways(may_touch), goal)
+  spec open = Ways { network, blocked }
 
-  if not @go_by(farther, goal, may_touch) { return @go_by(nearer, goal, may_touch) }
-  farther_total = @answer.total
+  proved require @is_ready_for(network, search), network.moves.size <= 64 * blocked.size
+  proved require max(nearer.end, max(farther.end, goal)) < network.pose_count
+  claim never panics
+  claim @is_ready_for(network, search)
+  claim is_by_cheaper(if result { self } else { none }, nearer, farther, open, goal)
+
+  if not @go_by(farther, goal, network, blocked, edit search) {
+    return @go_by(nearer, goal, network, blocked, edit search)
+  }
 
   // There's only room for one route, so the first has to be found again if it's the cheaper.
-  if @go_by(nearer, goal, may_touch) and @answer.total > farther_total {
-    return @go_by(farther, goal, may_touch)
+  farther_total = @total
+  if @go_by(nearer, goal, network, blocked, edit search) and @total > farther_total {
+    return @go_by(farther, goal, network, blocked, edit search)
   }
 
   true
@@ -264,26 +283,47 @@ fn Planner.go_by_cheaper(
 
 // Makes the answer a leg and the cheapest route from its end. If the leg isn't open or there's no
 // such route, this returns false and leaves the answer alone.
-fn Planner.go_by(edit self, leg: Leg, goal: PoseId, may_touch: Int?) -> Bool {
-  require @has_room_for_routes(), max(leg.end, goal) < @map.pose_count()
-  proved require @knows_what_to_avoid(may_touch)
+fn WayOut.go_by(
+  edit self,
+  leg: Leg,
+  goal: PoseId,
+  network: Network,
+  blocked: [u64],
+  edit search: Search,
+) -> Bool {
+  spec open = Ways { network, blocked }
+
+  proved require @is_ready_for(network, search), network.moves.size <= 64 * blocked.size
+  proved require max(leg.end, goal) < network.pose_count
   claim never panics
-  claim identical(self, Planner { ..old self, search: @search, answer: @answer })
-    and @has_room_for_routes()
+  claim @is_ready_for(network, search)
   claim if result {
-    @answer.is_best_by(leg, @ways(may_touch), goal)
+    @is_best_by(leg, open, goal)
   } else {
-    leg.is_dead_end(@ways(may_touch), goal) and identical(@answer, old @answer)
+    leg.is_dead_end(open, goal) and identical(self, old self)
   }
 
-  if not (leg.is_open and @find_route(leg.end, goal, may_touch)) { return false }
-  @answer.end = leg.end
-  @answer.time_to_end = leg.time
-  @answer.total = leg.time + @answer.route.cost
+  if not (leg.is_open and search.find(network, blocked, leg.end, goal, edit @route)) {
+    return false
+  }
+
+  @end = leg.end
+  @time_to_end = leg.time
+  @total = leg.time + @route.cost
   true
 }
 
 // The rest is for the proof, in the search's terms.
+
+spec fn WayOut.is_ready_for(self, network: Network, search: Search) -> Bool {
+  search.is_ready_for(network) and routes.has_room_for(@route, network.pose_count)
+}
+
+spec fn is_open_route(route: Route, open: Ways, from: PoseId, to: PoseId) -> Bool {
+  routes.leads(route, open, from, to)
+    and open.is_within(from, to, route.cost)
+    and route.cost <= max_cost
+}
 
 spec fn WayOut.is_best_by(self, leg: Leg, open: Ways, goal: PoseId) -> Bool {
   leg.is_open

@@ -22,87 +22,93 @@ pub spec fn has_one_of(set: [u64], move: Int, count: StretchCount) -> Bool {
   any stretch in 0..count { bits.holds(set, move * count + stretch) }
 }
 
-// The moves that have a blocked stretch, as the bit set that a search needs. If a move has just one
-// stretch, both lists are empty, and the stretches' own set is used.
-pub type BlockedMoves {
+// What some obstacles block, as two bit sets. A way out of a move goes by the stretches, and a
+// search goes by `moves()`, which are the moves that have one of them.
+pub type Blocked {
+  // After changing these, call `update_moves`.
+  pub stretches: List<u64>,
   stretch_count: StretchCount,
-  moves: List<u64> = [],
-  // The blocked stretches as of the last update.
-  stretches: List<u64> = [],
+  // Both sets as of the last update. If a move has just one stretch, these are empty, since the
+  // stretches' own set serves for the moves.
+  last_moves: List<u64> = [],
+  last_stretches: List<u64> = [],
 }
-  claim every move in 0..64 * @moves.size {
-    bits.holds(@moves, move) == has_one_of(@stretches, move, @stretch_count)
+  claim every move in 0..64 * @last_moves.size {
+    bits.holds(@last_moves, move) == has_one_of(@last_stretches, move, @stretch_count)
   }
 
-pub spec fn BlockedMoves.is_ready_for(self, move_count: Size, stretch_count: Int) -> Bool {
-  @stretch_count == stretch_count
-    and move_count < 1 << 32
-    and (stretch_count == 1
-      or (@moves.size == bits.words_for(move_count)
-        and @stretches.size == bits.words_for(move_count * stretch_count)))
+pub spec fn Blocked.has_room_for(self, stretch_total: Size) -> Bool {
+  @stretches.size == bits.words_for(stretch_total)
+    and (@stretch_count == 1 or @last_stretches.size == @stretches.size)
 }
 
-pub spec fn BlockedMoves.is_up_to_date(self, blocked_stretches: [u64]) -> Bool {
-  @stretch_count == 1 or @stretches == blocked_stretches
+pub spec fn Blocked.is_ready_for(self, move_count: Size, stretch_count: Int) -> Bool {
+  @stretch_count == stretch_count
+    and move_count < 1 << 32
+    and @has_room_for(move_count * stretch_count)
+    and (stretch_count == 1 or @last_moves.size == bits.words_for(move_count))
+}
+
+pub spec fn Blocked.is_up_to_date(self) -> Bool {
+  @stretch_count == 1 or @last_stretches == @stretches
 }
 
 pub proof fn moves_follow_their_stretches(
-  blocked: BlockedMoves,
-  stretches: [u64],
+  blocked: Blocked,
   move_count: Size,
   count: StretchCount,
   move: Int,
 ) {
-  require blocked.is_ready_for(move_count, count),
-    blocked.is_up_to_date(stretches),
-    0 <= move < move_count
-  claim bits.holds(blocked.all(stretches), move) == has_one_of(stretches, move, count)
+  require blocked.is_ready_for(move_count, count), blocked.is_up_to_date(), 0 <= move < move_count
+  claim bits.holds(blocked.moves(), move) == has_one_of(blocked.stretches, move, count)
 }
 
-pub fn BlockedMoves.new(move_count: u32, stretch_count: StretchCount) -> BlockedMoves {
+// Starts with nothing blocked.
+pub fn Blocked.new(move_count: u32, stretch_count: StretchCount) -> Blocked {
   claim never panics
   claim result.is_ready_for(move_count, stretch_count)
-  claim result.is_up_to_date(bits.empty(move_count * stretch_count))
+  claim result.is_up_to_date() and bits.is_empty(result.stretches)
 
-  if stretch_count == 1 { return BlockedMoves { stretch_count } }
-  BlockedMoves {
+  stretches = bits.empty(move_count * stretch_count)
+  if stretch_count == 1 { return Blocked { stretches, stretch_count } }
+  Blocked {
+    stretches,
     stretch_count,
-    moves: bits.empty(move_count),
-    stretches: bits.empty(move_count * stretch_count),
+    last_moves: bits.empty(move_count),
+    last_stretches: stretches,
   }
 }
 
-// The stretches have to be the ones that `update` was last given.
-pub inline fn BlockedMoves.all(self, blocked_stretches: [u64]) -> [u64] {
-  if @stretch_count == 1 { blocked_stretches } else { @moves }
+pub inline fn Blocked.moves(self) -> [u64] {
+  if @stretch_count == 1 { @stretches } else { @last_moves }
 }
 
-pub fn BlockedMoves.update(edit self, blocked_stretches: [u64]) {
-  require @stretch_count == 1 or blocked_stretches.size == @stretches.size
+pub fn Blocked.update_moves(edit self) {
+  require @stretch_count == 1 or @stretches.size == @last_stretches.size
   claim never panics
-  claim @is_up_to_date(blocked_stretches)
+  claim @is_up_to_date()
 
   if @stretch_count == 1 { return }
 
   // An obstacle's stretches are close together, so most words are passed over.
-  for at in 0..@moves.size {
-    invariant every move in 0..64 * @moves.size {
-      bits.holds(@moves, move)
+  for at in 0..@last_moves.size {
+    invariant every move in 0..64 * @last_moves.size {
+      bits.holds(@last_moves, move)
         == if move < 64 * at {
-          has_one_of(blocked_stretches, move, @stretch_count)
-        } else {
           has_one_of(@stretches, move, @stretch_count)
+        } else {
+          has_one_of(@last_stretches, move, @stretch_count)
         }
     }
 
-    first = min(at * @stretch_count, @stretches.size)
-    end = min(first + @stretch_count, @stretches.size)
-    if blocked_stretches[first..end] != @stretches[first..end] {
-      @moves[at] = word_of_moves(blocked_stretches, at, @stretch_count)
+    first = min(at * @stretch_count, @last_stretches.size)
+    end = min(first + @stretch_count, @last_stretches.size)
+    if @stretches[first..end] != @last_stretches[first..end] {
+      @last_moves[at] = word_of_moves(@stretches, at, @stretch_count)
     }
   }
 
-  @stretches.copy_from(blocked_stretches)
+  @last_stretches.copy_from(@stretches)
 }
 
 // Returns one word of the set of moves that have a stretch in another set.
