@@ -6,7 +6,7 @@
 import ./bits
 import ./costs { Costs, Direction, backward, forward, max_cost }
 import ./course as courses { Course, Progress }
-import ./front { Front, Heading }
+import ./guided_side { GuidedSide, Heading }
 import ./landmarks { least_cost }
 import ./network { Exit, Network, PoseId }
 import ./ways as routes { Ways, unreached }
@@ -14,7 +14,7 @@ import ./ways as routes { Ways, unreached }
 pub type Guided {
   // After a search, both costs are exact for every pose of every cheapest route.
   pub readonly costs: Costs,
-  fronts: [Front; 2],
+  sides: [GuidedSide; 2],
 }
 
 // The cheapest routes are all the same up to the pose where they part, and from where they rejoin.
@@ -22,15 +22,15 @@ pub data Fork { parting: PoseId, rejoining: PoseId }
 
 pub spec fn Guided.is_ready_for(self, network: Network) -> Bool {
   @costs.network == network
-    and @fronts[forward].is_ready_for(network)
-    and @fronts[backward].is_ready_for(network)
+    and @sides[forward].is_ready_for(network)
+    and @sides[backward].is_ready_for(network)
 }
 
 pub fn Guided.new(network: Network) -> Guided {
   claim never panics
   claim result.is_ready_for(network)
 
-  Guided { costs: Costs.new(network), fronts: [Front.new(network), Front.new(network)] }
+  Guided { costs: Costs.new(network), sides: [GuidedSide.new(network), GuidedSide.new(network)] }
 }
 
 // Returns what the cheapest route costs, or none if there's no route.
@@ -110,28 +110,39 @@ simd fn Guided.meet(edit self, network: Network, blocked: [u64], from: PoseId, t
 
   var firsts = [from, to]
   loop {
-    invariant @fronts[forward].is_under_way(ahead, @costs.by_direction[forward])
-    invariant @fronts[backward].is_under_way(behind, @costs.by_direction[backward])
-    invariant every each in 0..2 { @fronts[each].frontier.starts_with(firsts[each]) }
-    decreases @fronts[forward].frontier.turns_left() + @fronts[backward].frontier.turns_left()
+    invariant @sides[forward].is_under_way(ahead, @costs.by_direction[forward])
+    invariant @sides[backward].is_under_way(behind, @costs.by_direction[backward])
+    invariant every each in 0..2 { @sides[each].queue.starts_with(firsts[each]) }
+    decreases @sides[forward].queue.turns_left() + @sides[backward].queue.turns_left()
 
-    // Any route that hasn't been found yet leaves one frontier and crosses the other.
-    floors = @fronts[forward].frontier.floor + @fronts[backward].frontier.floor
+    // Any route that hasn't been found yet passes through a pose in each side's queue.
+    floors = @sides[forward].queue.floor + @sides[backward].queue.floor
     if bound + Int((floors + 1) >> 1) > @costs.cheapest {
       proof floors_are_high_enough(self, ahead)
       return
     }
 
-    side = Int(@fronts[forward].frontier.size() > @fronts[backward].frontier.size())
-    course: ProofOnly<Course> = proof_only(if side == forward { ahead } else { behind })
-    heading = Heading { start: ends[side], goal: ends[1 - side], bound }
-    @fronts[side].advance(edit @costs, network, blocked, side, firsts[side], heading, course)
-    firsts[side] = @fronts[side].first(course, proof_only(@costs.by_direction[side])) else {
-      proof one_side_is_enough(@costs, ways, from, to, side)
+    direction = Int(@sides[forward].queue.size() > @sides[backward].queue.size())
+    course: ProofOnly<Course> = proof_only(if direction == forward { ahead } else { behind })
+    heading = Heading { start: ends[direction], goal: ends[1 - direction], bound }
+    @sides[direction].advance(
+      edit @costs,
+      network,
+      blocked,
+      direction,
+      firsts[direction],
+      heading,
+      course,
+    )
+    firsts[direction] = @sides[direction].first(
+      course,
+      proof_only(@costs.by_direction[direction]),
+    ) else {
+      proof one_side_is_enough(@costs, ways, from, to, direction)
       return
     }
 
-    @costs.prefetch_exits(network, firsts[side])
+    @costs.prefetch_exits(network, firsts[direction])
   }
 }
 
@@ -144,7 +155,7 @@ inline fn Guided.start_at(
 ) {
   @costs.reach(direction, start, 0)
   @costs.prefetch_exits(network, start)
-  @fronts[direction].start_at(start, course, proof_only(@costs.by_direction[direction]))
+  @sides[direction].start_at(start, course, proof_only(@costs.by_direction[direction]))
 }
 
 spec fn are_supported(costs: Costs, ways: Ways, from: PoseId, to: PoseId) -> Bool {
@@ -163,17 +174,17 @@ pub spec fn is_unbeaten(ways: Ways, from: PoseId, to: PoseId, cost: Int) -> Bool
 }
 
 proof fn floors_are_high_enough(guided: Guided, course: Course) {
-  spec (ahead, behind) = (guided.fronts[forward], guided.fronts[backward])
+  spec (ahead, behind) = (guided.sides[forward], guided.sides[backward])
   spec (costs, cheapest) = (guided.costs.by_direction, guided.costs.cheapest)
 
   require ahead.is_under_way(course, costs[forward]),
     behind.is_under_way(course.reversed(), costs[backward])
-  require 2 * (cheapest - course.bound()) < ahead.frontier.floor + behind.frontier.floor
+  require 2 * (cheapest - course.bound()) < ahead.queue.floor + behind.queue.floor
 
   claim is_unbeaten(course.ways, course.start, course.goal, cheapest)
 
-  first = Progress { costs: costs[forward], floor: ahead.frontier.floor }
-  second = Progress { costs: costs[backward], floor: behind.frontier.floor }
+  first = Progress { costs: costs[forward], floor: ahead.queue.floor }
+  second = Progress { costs: costs[backward], floor: behind.queue.floor }
   prove every budget: Budget {
     if course.ways.is_within(course.start, course.goal, budget.cost) { cheapest <= budget.cost }
   } by {
@@ -182,18 +193,30 @@ proof fn floors_are_high_enough(guided: Guided, course: Course) {
 }
 
 // A side that has run out of poses has reached the other end by a cheapest route, if there is one.
-proof fn one_side_is_enough(costs: Costs, ways: Ways, from: PoseId, to: PoseId, side: Direction) {
-  require are_supported(costs, ways, from, to), ways.has_tried_all(costs.by_direction[side])
+proof fn one_side_is_enough(
+  costs: Costs,
+  ways: Ways,
+  from: PoseId,
+  to: PoseId,
+  direction: Direction,
+) {
+  require are_supported(costs, ways, from, to), ways.has_tried_all(costs.by_direction[direction])
   claim is_unbeaten(ways, from, to, costs.cheapest)
 
-  (start, goal) = if side == forward { (from, to) } else { (to, from) }
+  (start, goal) = if direction == forward { (from, to) } else { (to, from) }
   prove every budget: Budget {
     if ways.is_within(from, to, budget.cost) {
       costs.cheapest <= budget.cost and costs.cheapest != unreached
     }
   } by {
     routes.routes_join(ways, to, from, to, 0, budget.cost)
-    routes.finished_search_is_complete(ways, costs.by_direction[side], start, goal, budget.cost)
+    routes.finished_search_is_complete(
+      ways,
+      costs.by_direction[direction],
+      start,
+      goal,
+      budget.cost,
+    )
   }
 }
 

@@ -1,18 +1,19 @@
 // Finds the cheapest route that avoids the blocked moves.
 //
-// The guided search finds every cheapest route, and nearly always there's just one. Among several,
-// the answer is the one that Dijkstra's algorithm from both ends would find, so that it depends
-// only on the network and the blocked moves, and not on how the search is steered.
+// There are two searches, and each has a side that starts from either end. The guided search finds
+// every cheapest route, and nearly always there's just one. If there are several, the tiebreak
+// search chooses the one that Dijkstra's algorithm from both ends would find. So the answer depends
+// only on the network and the blocked moves, and not on how the guided search is steered.
 
 import ./costs { Direction }
 import ./guided { Fork, Guided, is_solved, is_unbeaten }
 import ./network { Network, PoseId }
 import ./route { Rest, Route }
-import ./side { Side }
+import ./tiebreak_side { TiebreakSide }
 import ./ways as routes { Ways, unreached }
 
-// All the working memory that a search needs. The two sides are for settling ties.
-pub type Search { guided: Guided, forward: Side, backward: Side }
+// All the working memory that a search needs. The two sides are the tiebreak search's.
+pub type Search { guided: Guided, forward: TiebreakSide, backward: TiebreakSide }
 
 pub spec fn Search.is_ready_for(self, network: Network) -> Bool {
   @guided.is_ready_for(network)
@@ -26,8 +27,8 @@ pub fn Search.new(network: Network) -> Search {
 
   Search {
     guided: Guided.new(network),
-    forward: Side.new(network.pose_count),
-    backward: Side.new(network.pose_count),
+    forward: TiebreakSide.new(network.pose_count),
+    backward: TiebreakSide.new(network.pose_count),
   }
 }
 
@@ -54,48 +55,56 @@ pub fn Search.find(
 
   cost = @guided.find(network, blocked, from, to) else return false
   choice = if @guided.fork(network, blocked) is some(fork) {
-    @settle(network, blocked, from, to, fork, cost)
+    @break_tie(network, blocked, from, to, fork, cost)
   } else {
-    Choice { middle: from }
+    Choice { middle: from, first_half: :guided, second_half: :guided }
   }
 
-  spec before = costs_in(@guided, costs.forward, @forward, choice.is_before_it)[choice.middle]
+  spec before = costs_in(choice.first_half, @guided, costs.forward, @forward)[choice.middle]
   proof routes.turn_around(ways, from, choice.middle, before)
 
   // Each half is traced outward from the middle, so the first has to be turned around.
   route.start_at(edit found, choice.middle, proof_only(ways))
   first = Half {
     direction: costs.forward,
-    is_settled: choice.is_before_it,
+    traced_by: choice.first_half,
     middle: choice.middle,
     end: from,
   }
 
   first.trace(edit found, @guided, @forward, network, blocked, proof_only(choice.middle))
   route.turn_around(edit found, proof_only(ways), proof_only(choice.middle), proof_only(from))
-  second = Half { ..first, direction: costs.backward, is_settled: choice.is_after_it, end: to }
+  second = Half { ..first, direction: costs.backward, traced_by: choice.second_half, end: to }
   second.trace(edit found, @guided, @backward, network, blocked, proof_only(from))
   true
 }
 
-// A pose on the route, and on which sides of it Dijkstra's algorithm has chosen the way.
-data Choice { middle: PoseId, is_before_it: Bool = false, is_after_it: Bool = false }
+type SearchKind = guided | tiebreak
 
-spec fn costs_in(guided: Guided, direction: Direction, side: Side, is_settled: Bool) -> [Int] {
-  if is_settled { side.costs } else { guided.costs.by_direction[direction] }
+// A pose on the chosen route, and which search to trace each half of that route by. The first half
+// is from the start to that pose, and the second is from there to the goal.
+data Choice { middle: PoseId, first_half: SearchKind, second_half: SearchKind }
+
+spec fn costs_in(
+  kind: SearchKind,
+  guided: Guided,
+  direction: Direction,
+  side: TiebreakSide,
+) -> [Int] {
+  if kind is :tiebreak { side.costs } else { guided.costs.by_direction[direction] }
 }
 
 spec fn Search.can_trace(self, choice: Choice, ways: Ways, from: PoseId, to: PoseId) -> Bool {
-  ahead = costs_in(@guided, costs.forward, @forward, choice.is_before_it)
-  behind = costs_in(@guided, costs.backward, @backward, choice.is_after_it)
+  ahead = costs_in(choice.first_half, @guided, costs.forward, @forward)
+  behind = costs_in(choice.second_half, @guided, costs.backward, @backward)
   ways.is_middle(from, to, ahead, behind, choice.middle, @guided.costs.cheapest)
-    and (not choice.is_before_it or @forward.is_traceable(ways, from))
-    and (not choice.is_after_it or @backward.is_traceable(ways, to))
+    and (choice.first_half is :guided or @forward.is_traceable(ways, from))
+    and (choice.second_half is :guided or @backward.is_traceable(ways, to))
 }
 
 // Runs Dijkstra's algorithm only until its choice is plain. If one side gets past the whole fork
 // before the two meet, that side has made the choice.
-fn Search.settle(
+fn Search.break_tie(
   edit self,
   network: Network,
   blocked: [u64],
@@ -122,8 +131,8 @@ fn Search.settle(
     invariant @backward.is_under_way(ways, to) and @backward.costs[from] != cheapest
     decreases @forward.turns_left() + @backward.turns_left()
 
-    proof side.queue_lasts(@forward, ways, from, to, cheapest)
-    proof side.queue_lasts(@backward, ways, to, from, cheapest)
+    proof tiebreak_side.queue_lasts(@forward, ways, from, to, cheapest)
+    proof tiebreak_side.queue_lasts(@backward, ways, to, from, cheapest)
     meeting = if @forward.queue.size <= @backward.queue.size {
       @forward.advance(@backward, network, blocked, cheapest, proof_only(from))
     } else {
@@ -133,42 +142,42 @@ fn Search.settle(
     spec (ahead, behind) = (@forward.costs, @backward.costs)
     if meeting is some(middle) {
       proof routes.middle_is_exact(ways, from, to, ahead, behind, middle, cheapest)
-      return Choice { middle, is_before_it: true, is_after_it: true }
+      return Choice { middle, first_half: :tiebreak, second_half: :tiebreak }
     }
 
     if @forward.costs[fork.rejoining] == @guided.costs.get(costs.forward, fork.rejoining) {
       spec rest = known.by_direction[costs.backward]
       proof routes.middle_is_exact(ways, from, to, ahead, rest, fork.rejoining, cheapest)
-      return Choice { middle: fork.rejoining, is_before_it: true }
+      return Choice { middle: fork.rejoining, first_half: :tiebreak, second_half: :guided }
     }
 
     if @backward.costs[fork.parting] == @guided.costs.get(costs.backward, fork.parting) {
       spec rest = known.by_direction[costs.forward]
       proof routes.middle_is_exact(ways, from, to, rest, behind, fork.parting, cheapest)
-      return Choice { middle: fork.parting, is_after_it: true }
+      return Choice { middle: fork.parting, first_half: :guided, second_half: :tiebreak }
     }
   }
 }
 
 // The part of a route between its middle and one end.
-data Half { direction: Direction, is_settled: Bool, middle: PoseId, end: PoseId }
+data Half { direction: Direction, traced_by: SearchKind, middle: PoseId, end: PoseId }
 
 // Adds this half's moves to a route that has got as far as the middle.
 fn Half.trace(
   self,
   edit found: Route,
   guided: Guided,
-  side: Side,
+  side: TiebreakSide,
   network: Network,
   blocked: [u64],
   from: ProofOnly<PoseId>,
 ) {
   spec ways = Ways { network, blocked }
-  spec known = costs_in(guided, @direction, side, @is_settled)
+  spec known = costs_in(@traced_by, guided, @direction, side)
   spec total = old found.cost + known[@middle]
 
   proved require guided.costs.network == network, network.moves.size <= 64 * blocked.size
-  proved require ways.supports(@end, known), not @is_settled or side.is_traceable(ways, @end)
+  proved require ways.supports(@end, known), @traced_by is :guided or side.is_traceable(ways, @end)
   proved require from < network.pose_count, route.leads(found, ways, from, @middle)
   proved require ways.is_exact(@end, known, @middle),
     ways.is_least(from, @end, total),
@@ -181,10 +190,9 @@ fn Half.trace(
     invariant found.cost + known[pose] == total
     decreases known[pose]
 
-    way = if @is_settled {
-      side.way_back(network, pose, proof_only(ways), proof_only(@end))
-    } else {
-      guided.way_back(network, blocked, @direction, pose, proof_only(@end))
+    way = match @traced_by {
+      :tiebreak => side.way_back(network, pose, proof_only(ways), proof_only(@end))
+      :guided => guided.way_back(network, blocked, @direction, pose, proof_only(@end))
     }
 
     exit = way else return

@@ -1,15 +1,15 @@
-// Dijkstra's algorithm, from one end of a route.
+// One side of the tiebreak search: Dijkstra's algorithm from one end of a route.
 
 import masks
 import ./bits
 import ./network { Exit, MoveId, Network, PoseId, max_move_cost }
-import ./queue { Entry, Queue }
+import ./tiebreak_queue { Entry, TiebreakQueue }
 import ./ways as routes { Ways, unreached }
 
 // A pose that has been reached, and the last move on the cheapest way to it so far.
 data Visit { pose: PoseId, arrival: MoveId }
 
-pub type Side {
+pub type TiebreakSide {
   // The cheapest way to each pose that has been found so far, and the most that any has cost.
   pub readonly costs: List<Int>,
   highest_cost: Int = 0,
@@ -17,13 +17,13 @@ pub type Side {
   visits: List<Visit>,
   visit_count: u32 = 0,
   visit_to: List<u32>,
-  pub readonly queue: Queue,
+  pub readonly queue: TiebreakQueue,
   // The cost of the last pose that left the queue.
   floor: ProofOnly<Int> = proof_only(0),
 }
 
 // Whether the visits are to just the poses that have a cost. This holds between searches too.
-pub spec fn Side.is_ready_for(self, pose_count: Int) -> Bool {
+pub spec fn TiebreakSide.is_ready_for(self, pose_count: Int) -> Bool {
   @highest_cost >= 0
     and @costs.size == pose_count
     and @visits.size == pose_count
@@ -43,7 +43,7 @@ pub spec fn Side.is_ready_for(self, pose_count: Int) -> Bool {
 }
 
 // Whether the arrivals lead back from each pose that has been reached, for no more than its cost.
-pub spec fn Side.is_traceable(self, ways: Ways, start: PoseId) -> Bool {
+pub spec fn TiebreakSide.is_traceable(self, ways: Ways, start: PoseId) -> Bool {
   @is_ready_for(ways.network.pose_count)
     and ways.supports(start, @costs)
     and every pose in 0..ways.network.pose_count {
@@ -61,18 +61,18 @@ spec fn is_arrival(ways: Ways, costs: [Int], pose: PoseId, id: MoveId) -> Bool {
     and costs[move.other_end(pose)] + move.cost <= costs[pose]
 }
 
-inline fn Side.arrival_at(self, pose: PoseId) -> MoveId { @visits[@visit_to[pose]].arrival }
+inline fn TiebreakSide.arrival_at(self, pose: PoseId) -> MoveId { @visits[@visit_to[pose]].arrival }
 
-spec fn Side.is_queued(self, pose: PoseId) -> Bool {
+spec fn TiebreakSide.is_queued(self, pose: PoseId) -> Bool {
   pose < min(@costs.size, @visit_to.size) and @queue.holds(@visit_to[pose], @costs[pose])
 }
 
-spec fn Side.is_done_with(self, pose: PoseId) -> Bool {
+spec fn TiebreakSide.is_done_with(self, pose: PoseId) -> Bool {
   pose < @costs.size and @costs[pose] != unreached and not @is_queued(pose)
 }
 
 // Whether the poses that have left the queue cost no more than those that are in it.
-spec fn Side.is_in_order(self) -> Bool {
+spec fn TiebreakSide.is_in_order(self) -> Bool {
   require @visit_count <= @visits.size
 
   (every pose: PoseId {
@@ -88,32 +88,32 @@ spec fn Side.is_in_order(self) -> Bool {
     }
 }
 
-spec fn Side.has_tried_all_but(self, ways: Ways, skipped: Int) -> Bool {
+spec fn TiebreakSide.has_tried_all_but(self, ways: Ways, skipped: Int) -> Bool {
   every pose: PoseId {
     if pose != skipped and @is_done_with(pose) { ways.has_tried(@costs, pose) }
   }
 }
 
 // What holds between the steps of a search.
-pub spec fn Side.is_under_way(self, ways: Ways, start: PoseId) -> Bool {
+pub spec fn TiebreakSide.is_under_way(self, ways: Ways, start: PoseId) -> Bool {
   @is_traceable(ways, start) and @is_in_order() and @has_tried_all_but(ways, -1)
 }
 
 // The most poses that can still leave the queue.
-pub spec fn Side.turns_left(self) -> Int { @costs.size - @visit_count + @queue.size }
+pub spec fn TiebreakSide.turns_left(self) -> Int { @costs.size - @visit_count + @queue.size }
 
-pub fn Side.new(pose_count: u32) -> Side {
+pub fn TiebreakSide.new(pose_count: u32) -> TiebreakSide {
   claim result.is_ready_for(pose_count)
 
-  Side {
+  TiebreakSide {
     costs: List.filled(pose_count, unreached),
     visits: List.filled(pose_count, Visit { pose: 0, arrival: 0 }),
     visit_to: List.filled(pose_count, u32(0)),
-    queue: Queue.new(pose_count),
+    queue: TiebreakQueue.new(pose_count),
   }
 }
 
-pub fn Side.start_at(edit self, start: PoseId, ways: ProofOnly<Ways>) {
+pub fn TiebreakSide.start_at(edit self, start: PoseId, ways: ProofOnly<Ways>) {
   proved require @is_ready_for(ways.network.pose_count), start < ways.network.pose_count
   claim never panics
   claim @is_under_way(ways, start) and routes.is_fresh(@costs, start)
@@ -134,9 +134,9 @@ pub fn Side.start_at(edit self, start: PoseId, ways: ProofOnly<Ways>) {
 
 // Tries each exit of the cheapest pose in the queue. Returns the pose where it meets the other side
 // on a route that costs `cheapest`, if it does.
-pub simd fn Side.advance(
+pub simd fn TiebreakSide.advance(
   edit self,
-  other: Side,
+  other: TiebreakSide,
   network: Network,
   blocked: [u64],
   cheapest: Int,
@@ -206,7 +206,7 @@ pub spec fn has_not_arrived(before: [Int], costs: [Int], others: [Int], cheapest
 }
 
 // What holds while a pose's exits are being tried.
-spec fn Side.is_trying(self, ways: Ways, start: PoseId, pose: PoseId, so_far: Int) -> Bool {
+spec fn TiebreakSide.is_trying(self, ways: Ways, start: PoseId, pose: PoseId, so_far: Int) -> Bool {
   @is_traceable(ways, start)
     and @is_in_order()
     and @has_tried_all_but(ways, pose)
@@ -215,7 +215,7 @@ spec fn Side.is_trying(self, ways: Ways, start: PoseId, pose: PoseId, so_far: In
     and so_far == @floor
 }
 
-inline fn Side.take_nearest(
+inline fn TiebreakSide.take_nearest(
   edit self,
   ways: ProofOnly<Ways>,
   start: ProofOnly<PoseId>,
@@ -257,7 +257,7 @@ inline fn is_better(exit: Exit, so_far: Int, costs: [Int], blocked: [u64]) -> Bo
   (so_far + exit.cost < costs[exit.to]) & (not bits.has(blocked, exit.move))
 }
 
-inline fn Side.take_exit(
+inline fn TiebreakSide.take_exit(
   edit self,
   exit: Exit,
   so_far: Int,
@@ -279,7 +279,7 @@ inline fn Side.take_exit(
 }
 
 // Records a cheaper way to a pose, and queues the pose to have its exits tried.
-inline fn Side.offer(edit self, pose: PoseId, cost: Int, arrival: MoveId) {
+inline fn TiebreakSide.offer(edit self, pose: PoseId, cost: Int, arrival: MoveId) {
   proved require @is_ready_for(@costs.size),
     @is_in_order(),
     pose < @costs.size,
@@ -310,7 +310,13 @@ inline fn Side.offer(edit self, pose: PoseId, cost: Int, arrival: MoveId) {
 }
 
 // A side reaches the goal by a cheapest route before its queue runs out.
-pub proof fn queue_lasts(side: Side, ways: Ways, start: PoseId, goal: PoseId, cheapest: Int) {
+pub proof fn queue_lasts(
+  side: TiebreakSide,
+  ways: Ways,
+  start: PoseId,
+  goal: PoseId,
+  cheapest: Int,
+) {
   require side.is_under_way(ways, start),
     ways.is_least(start, goal, cheapest),
     cheapest < unreached,
@@ -325,7 +331,7 @@ pub proof fn queue_lasts(side: Side, ways: Ways, start: PoseId, goal: PoseId, ch
 }
 
 // Returns the way from a pose that has been reached back toward this side's end, or none there.
-pub fn Side.way_back(
+pub fn TiebreakSide.way_back(
   self,
   network: Network,
   pose: PoseId,

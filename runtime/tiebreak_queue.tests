@@ -1,8 +1,8 @@
 type FewPoses = u32 where it < 24
 type Step = offer(FewPoses, u8) | pop
 
-test "a Queue agrees with a plain map of costs" (steps: List<Step>) {
-  var queue = Queue.new(24), model = Map<u32, Int>()
+test "a TiebreakQueue agrees with a plain map of costs" (steps: List<Step>) {
+  var queue = TiebreakQueue.new(24), model = Map<u32, Int>()
 
   // The pops at the end empty the queue, however many offers there were.
   for step in steps + List.filled(24, Step.pop) {

@@ -1,4 +1,4 @@
-// A priority queue of poses, for a search whose priorities never fall below the last one it took.
+// The guided search's priority queue of poses. No priority may be below the last one that it took.
 //
 // It's a radix heap. Adding a pose takes no comparison, which suits a search that adds ten times as
 // many as it ever takes.
@@ -8,7 +8,7 @@ import ./network { PoseId }
 
 pub const max_priority = 3 << 61
 
-pub type Frontier {
+pub type GuidedQueue {
   // Bucket n has the entries whose priority differs from the floor in no more than its last n bits.
   buckets: Buckets,
   pub readonly added: u32 = 0,
@@ -67,34 +67,34 @@ proof fn floor_rises(floor: u64, lowest: u64, priority: u64) {
   }
 }
 
-pub spec fn Frontier.holds(self, priority: Int, pose: PoseId) -> Bool {
+pub spec fn GuidedQueue.holds(self, priority: Int, pose: PoseId) -> Bool {
   any i, entry in @buckets.entries {
     @buckets.has(i) and entry.priority == priority and entry.pose == pose
   }
 }
 
 // Whether a pose is the one that `remove_first` would remove.
-pub spec fn Frontier.starts_with(self, pose: PoseId) -> Bool {
+pub spec fn GuidedQueue.starts_with(self, pose: PoseId) -> Bool {
   claim if result { @holds(@floor, pose) }
 
   @buckets.firsts[0] != 0 and @buckets.entries[@buckets.firsts[0]].pose == pose
 }
 
 // How many poses can be added between one `clear` and the next.
-pub spec fn Frontier.capacity(self) -> Int { @buckets.entries.size - 1 }
+pub spec fn GuidedQueue.capacity(self) -> Int { @buckets.entries.size - 1 }
 
 // The most poses that can still be removed before the next `clear`.
-pub spec fn Frontier.turns_left(self) -> Int { @capacity() - @added + @size() }
+pub spec fn GuidedQueue.turns_left(self) -> Int { @capacity() - @added + @size() }
 
-pub fn Frontier.new(capacity: u32) -> Frontier {
+pub fn GuidedQueue.new(capacity: u32) -> GuidedQueue {
   claim result.capacity() == capacity
 
-  Frontier { buckets: Buckets.new(capacity) }
+  GuidedQueue { buckets: Buckets.new(capacity) }
 }
 
-pub inline fn Frontier.size(self) -> Size { @buckets.size }
+pub inline fn GuidedQueue.size(self) -> Size { @buckets.size }
 
-pub fn Frontier.clear(edit self) {
+pub fn GuidedQueue.clear(edit self) {
   claim @capacity() == (old self).capacity() and @added == 0 and @floor == 0
   claim every priority: Int {
     every pose: PoseId { not @holds(priority, pose) }
@@ -104,7 +104,7 @@ pub fn Frontier.clear(edit self) {
   (@added, @floor) = (0, 0)
 }
 
-pub inline fn Frontier.push(edit self, priority: Int, pose: PoseId) {
+pub inline fn GuidedQueue.push(edit self, priority: Int, pose: PoseId) {
   proved require @floor <= priority <= max_priority,
     @added < @capacity(),
     not @holds(priority, pose)
@@ -123,7 +123,7 @@ pub inline fn Frontier.push(edit self, priority: Int, pose: PoseId) {
 }
 
 // Raises the floor to the lowest priority, and returns a pose that has it.
-pub inline fn Frontier.first(edit self) -> PoseId? {
+pub inline fn GuidedQueue.first(edit self) -> PoseId? {
   claim never panics
   claim @capacity() == (old self).capacity() and @size() == old @size() and @floor >= old @floor
   claim every priority: Int {
@@ -144,7 +144,7 @@ pub inline fn Frontier.first(edit self) -> PoseId? {
 }
 
 // Spreads the first bucket that has any entries over those below it.
-inline fn Frontier.raise_floor(edit self, bucket: Bucket) {
+inline fn GuidedQueue.raise_floor(edit self, bucket: Bucket) {
   proved require bucket > 0,
     has_bit(@buckets.filled, bucket),
     every lower in 0..bucket { not has_bit(@buckets.filled, lower) }
@@ -217,7 +217,7 @@ inline fn lowest_in(all: Buckets, bucket: Bucket) -> u64 {
 }
 
 // Removes the pose that `first` has just returned.
-pub inline fn Frontier.remove_first(edit self) {
+pub inline fn GuidedQueue.remove_first(edit self) {
   proved require any pose: PoseId { @starts_with(pose) }
   claim never panics
   claim @capacity() == (old self).capacity() and @size() == old @size() - 1

@@ -1,11 +1,11 @@
-// A priority queue of numbered items. Unlike a Heap, it can lower an item's cost in place, so it
-// never holds more entries than there are items, and never allocates.
+// The tiebreak search's priority queue of numbered items. Unlike a Heap, it can lower an item's
+// cost in place, so it never holds more entries than there are items, and never allocates.
 //
 // The order in which it gives up equal costs settles ties between routes, so that mustn't change.
 
 pub data Entry { cost: Int, item: u32 }
 
-pub type Queue {
+pub type TiebreakQueue {
   // From position 1 to `size`, these are a binary heap, with the lowest cost first.
   costs: List<Int>,
   items: List<u32>,
@@ -14,14 +14,14 @@ pub type Queue {
   positions: List<u32>,
 } where costs.size == items.size
 
-pub spec fn Queue.item_count(self) -> Int { @positions.size }
+pub spec fn TiebreakQueue.item_count(self) -> Int { @positions.size }
 
-pub spec fn Queue.is_valid(self) -> Bool { @is_valid_around(0) }
+pub spec fn TiebreakQueue.is_valid(self) -> Bool { @is_valid_around(0) }
 
-pub spec fn Queue.holds(self, item: u32, cost: Int) -> Bool { @holds_around(0, item, cost) }
+pub spec fn TiebreakQueue.holds(self, item: u32, cost: Int) -> Bool { @holds_around(0, item, cost) }
 
 // While an entry is being moved, the heap has a gap at one position. A gap of 0 means none.
-spec fn Queue.is_valid_around(self, gap: Int) -> Bool {
+spec fn TiebreakQueue.is_valid_around(self, gap: Int) -> Bool {
   0 <= gap <= @size <= @positions.size < 1 << 32
     and @costs.size == @positions.size + 1
     and (every i in 1..=@size {
@@ -36,7 +36,7 @@ spec fn Queue.is_valid_around(self, gap: Int) -> Bool {
     }
 }
 
-spec fn Queue.holds_around(self, gap: Int, item: u32, cost: Int) -> Bool {
+spec fn TiebreakQueue.holds_around(self, gap: Int, item: u32, cost: Int) -> Bool {
   position = @positions.get(item) else return false
   1 <= position <= min(@size, @costs.size - 1)
     and position != gap
@@ -44,20 +44,20 @@ spec fn Queue.holds_around(self, gap: Int, item: u32, cost: Int) -> Bool {
     and @costs[position] == cost
 }
 
-pub fn Queue.new(item_count: u32) -> Queue {
+pub fn TiebreakQueue.new(item_count: u32) -> TiebreakQueue {
   claim result.is_valid() and result.item_count() == item_count
 
-  Queue {
+  TiebreakQueue {
     costs: List.filled(Int(item_count) + 1, 0),
     items: List.filled(Int(item_count) + 1, u32(0)),
     positions: List.filled(item_count, u32(0)),
   }
 }
 
-pub fn Queue.clear(edit self) { @size = 0 }
+pub fn TiebreakQueue.clear(edit self) { @size = 0 }
 
 // The cheapest item, and then some that are nearly as cheap.
-pub inline fn Queue.first_few(self, count: Size) -> [u32] {
+pub inline fn TiebreakQueue.first_few(self, count: Size) -> [u32] {
   proved require @is_valid()
   claim never panics
   claim every item in result {
@@ -70,7 +70,7 @@ pub inline fn Queue.first_few(self, count: Size) -> [u32] {
 }
 
 // Adds an item that isn't in the queue.
-pub inline fn Queue.push(edit self, entry: Entry) {
+pub inline fn TiebreakQueue.push(edit self, entry: Entry) {
   proved require @is_valid(), max(@size, entry.item) < @item_count()
   proved require every cost: Int { not @holds(entry.item, cost) }
   claim never panics
@@ -82,7 +82,7 @@ pub inline fn Queue.push(edit self, entry: Entry) {
 }
 
 // Lowers the cost of an item that's in the queue.
-pub inline fn Queue.lower(edit self, entry: Entry) {
+pub inline fn TiebreakQueue.lower(edit self, entry: Entry) {
   proved require @is_valid(), any cost: Int { @holds(entry.item, cost) and entry.cost <= cost }
   claim never panics
   claim @is_valid() and @has_changed_to(old self, entry)
@@ -91,7 +91,7 @@ pub inline fn Queue.lower(edit self, entry: Entry) {
 }
 
 // Whether one item has a new cost, and the others are as they were.
-pub spec fn Queue.has_changed_to(self, earlier: Queue, entry: Entry) -> Bool {
+pub spec fn TiebreakQueue.has_changed_to(self, earlier: TiebreakQueue, entry: Entry) -> Bool {
   every item: u32 {
     every cost: Int {
       @holds(item, cost)
@@ -100,7 +100,7 @@ pub spec fn Queue.has_changed_to(self, earlier: Queue, entry: Entry) -> Bool {
   }
 }
 
-pub inline fn Queue.pop(edit self) -> Entry {
+pub inline fn TiebreakQueue.pop(edit self) -> Entry {
   require @size > 0
   proved require @is_valid()
   claim never panics
@@ -137,7 +137,7 @@ pub inline fn Queue.pop(edit self) -> Entry {
 }
 
 // Stores an entry in a gap, or as far above it as its cost calls for.
-inline fn Queue.lift(edit self, start: Int, entry: Entry) {
+inline fn TiebreakQueue.lift(edit self, start: Int, entry: Entry) {
   proved require @may_lift(start, entry)
   claim never panics
   claim @is_valid()
@@ -164,17 +164,17 @@ inline fn Queue.lift(edit self, start: Int, entry: Entry) {
 }
 
 // Whether an entry isn't in the heap, and belongs in its gap or above it.
-spec fn Queue.may_lift(self, gap: Int, entry: Entry) -> Bool {
+spec fn TiebreakQueue.may_lift(self, gap: Int, entry: Entry) -> Bool {
   gap >= 1 and @is_valid_around(gap) and entry.item < @positions.size and every i in 1..=@size {
     (i == gap or @items[i] != entry.item) and (i / 2 != gap or entry.cost <= @costs[i])
   }
 }
 
-inline fn Queue.entry(self, position: Int) -> Entry {
+inline fn TiebreakQueue.entry(self, position: Int) -> Entry {
   Entry { cost: @costs[position], item: @items[position] }
 }
 
-inline fn Queue.put(edit self, position: Int, entry: Entry) {
+inline fn TiebreakQueue.put(edit self, position: Int, entry: Entry) {
   (@costs[position], @items[position]) = (entry.cost, entry.item)
   @positions[entry.item] = u32(position)
 }

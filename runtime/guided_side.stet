@@ -3,14 +3,14 @@
 import ./bits
 import ./costs { Costs, Direction }
 import ./course as courses { Course }
-import ./frontier { Frontier }
+import ./guided_queue { GuidedQueue }
 import ./landmarks { Bearings, least_cost }
 import ./network { Exit, Move, Network, PoseId, max_move_cost }
 import ./ways as routes { Ways, unreached }
 
-pub type Front {
-  pub readonly frontier: Frontier,
-  // The poses whose exits have been tried, and the moves that have added an entry to the frontier.
+pub type GuidedSide {
+  pub readonly queue: GuidedQueue,
+  // The poses whose exits have been tried, and the moves that have added an entry to the queue.
   is_closed: ProofOnly<List<Bool>> = proof_only([]),
   is_spent: ProofOnly<List<Bool>> = proof_only([]),
 }
@@ -47,16 +47,16 @@ inline fn Heading.priority_of(
   2 * cost + (least_cost(bearings, @goal) - least_cost(bearings, @start) - @bound)
 }
 
-pub spec fn Front.is_ready_for(self, network: Network) -> Bool {
-  @frontier.capacity() == network.moves.size + 1
+pub spec fn GuidedSide.is_ready_for(self, network: Network) -> Bool {
+  @queue.capacity() == network.moves.size + 1
 }
 
 // What holds between the steps of a search.
-pub spec fn Front.is_under_way(self, course: Course, costs: [Int]) -> Bool {
+pub spec fn GuidedSide.is_under_way(self, course: Course, costs: [Int]) -> Bool {
   @is_sound(course, costs) and @has_tried_all_but(course.ways, costs, -1)
 }
 
-spec fn Front.is_sound(self, course: Course, costs: [Int]) -> Bool {
+spec fn GuidedSide.is_sound(self, course: Course, costs: [Int]) -> Bool {
   course.is_valid()
     and course.ways.supports(course.start, costs)
     and @is_closed.size == costs.size
@@ -67,23 +67,23 @@ spec fn Front.is_sound(self, course: Course, costs: [Int]) -> Bool {
     and @has_room(course.ways.network, costs)
 }
 
-// Whether the frontier has an entry for each open pose, and otherwise only some that are stale.
-spec fn Front.lists_open_poses(self, course: Course, costs: [Int]) -> Bool {
+// Whether the queue has an entry for each open pose, and otherwise only some that are stale.
+spec fn GuidedSide.lists_open_poses(self, course: Course, costs: [Int]) -> Bool {
   require @is_closed.size == costs.size
 
   (every pose: PoseId {
     if pose < costs.size {
       priority = course.priority(pose, costs[pose])
       if @is_closed[pose] {
-        priority <= @frontier.floor
+        priority <= @queue.floor
       } else {
-        costs[pose] == unreached or @frontier.holds(priority, pose)
+        costs[pose] == unreached or @queue.holds(priority, pose)
       }
     }
   })
     and every priority: Int {
       every pose: PoseId {
-        if @frontier.holds(priority, pose) {
+        if @queue.holds(priority, pose) {
           pose < costs.size
             and priority >= course.priority(pose, costs[pose]) + Int(@is_closed[pose])
         }
@@ -92,12 +92,12 @@ spec fn Front.lists_open_poses(self, course: Course, costs: [Int]) -> Bool {
 }
 
 // A pose's exits are only tried once, so a move adds at most one entry, from its cheaper end.
-spec fn Front.has_room(self, network: Network, costs: [Int]) -> Bool {
+spec fn GuidedSide.has_room(self, network: Network, costs: [Int]) -> Bool {
   require @is_closed.size == costs.size, costs.size == network.pose_count
 
   @is_ready_for(network)
     and @is_spent.size == network.moves.size
-    and @frontier.added == 1 + @is_spent.count_of(true)
+    and @queue.added == 1 + @is_spent.count_of(true)
     and every id, move in network.moves {
       if @is_spent[id] {
         (@is_closed[move.from] and costs[move.to] <= costs[move.from] + move.cost)
@@ -106,7 +106,7 @@ spec fn Front.has_room(self, network: Network, costs: [Int]) -> Bool {
     }
 }
 
-spec fn Front.has_tried_all_but(self, ways: Ways, costs: [Int], skipped: Int) -> Bool {
+spec fn GuidedSide.has_tried_all_but(self, ways: Ways, costs: [Int], skipped: Int) -> Bool {
   every pose: PoseId {
     if pose != skipped and pose < @is_closed.size and @is_closed[pose] {
       ways.has_tried(costs, pose)
@@ -115,24 +115,30 @@ spec fn Front.has_tried_all_but(self, ways: Ways, costs: [Int], skipped: Int) ->
 }
 
 // What holds while a pose's exits are being tried.
-spec fn Front.is_trying(self, course: Course, costs: [Int], pose: PoseId, so_far: Int) -> Bool {
+spec fn GuidedSide.is_trying(
+  self,
+  course: Course,
+  costs: [Int],
+  pose: PoseId,
+  so_far: Int,
+) -> Bool {
   @is_sound(course, costs)
     and @has_tried_all_but(course.ways, costs, pose)
     and pose < costs.size
     and @is_closed[pose]
     and costs[pose] == so_far
-    and course.priority(pose, so_far) == @frontier.floor
+    and course.priority(pose, so_far) == @queue.floor
     and so_far <= (@is_closed.count_of(true) - 1) * max_move_cost
 }
 
-pub fn Front.new(network: Network) -> Front {
+pub fn GuidedSide.new(network: Network) -> GuidedSide {
   claim never panics
   claim result.is_ready_for(network)
 
-  Front { frontier: Frontier.new(u32(network.moves.size + 1)) }
+  GuidedSide { queue: GuidedQueue.new(u32(network.moves.size + 1)) }
 }
 
-pub inline fn Front.start_at(
+pub inline fn GuidedSide.start_at(
   edit self,
   start: PoseId,
   course: ProofOnly<Course>,
@@ -141,16 +147,16 @@ pub inline fn Front.start_at(
   proved require course.is_valid(), @is_ready_for(course.ways.network), start == course.start
   proved require costs.size == course.bearings.size, routes.is_fresh(costs, start)
   claim never panics
-  claim @is_under_way(course, costs) and @frontier.starts_with(start)
+  claim @is_under_way(course, costs) and @queue.starts_with(start)
 
-  @frontier.clear()
-  @frontier.push(0, start)
+  @queue.clear()
+  @queue.push(0, start)
   @is_closed = proof_only(costs.map(_ => false))
   @is_spent = proof_only(course.ways.network.moves.map(_ => false))
 }
 
 // Returns the pose with the lowest priority, or none if this side has run out of poses.
-pub inline fn Front.first(
+pub inline fn GuidedSide.first(
   edit self,
   course: ProofOnly<Course>,
   costs: ProofOnly<List<Int>>,
@@ -158,18 +164,18 @@ pub inline fn Front.first(
   proved require @is_under_way(course, costs)
   claim never panics
   claim @is_under_way(course, costs)
-  claim @frontier.turns_left() == (old @frontier).turns_left()
+  claim @queue.turns_left() == (old @queue).turns_left()
   claim if result is some(first) {
-    @frontier.starts_with(first)
+    @queue.starts_with(first)
   } else {
     course.ways.has_tried_all(costs)
   }
 
-  @frontier.first()
+  @queue.first()
 }
 
-// Tries each exit of the first pose in the frontier.
-pub inline fn Front.advance(
+// Tries each exit of the first pose in the queue.
+pub inline fn GuidedSide.advance(
   edit self,
   edit costs: Costs,
   network: Network,
@@ -181,20 +187,20 @@ pub inline fn Front.advance(
 ) {
   proved require course.ways == Ways { network, blocked }, network.moves.size <= 64 * blocked.size
   proved require costs.network == network, costs.bearings == course.bearings, heading.is_of(course)
-  proved require @is_under_way(course, costs.by_direction[direction]), @frontier.starts_with(pose)
+  proved require @is_under_way(course, costs.by_direction[direction]), @queue.starts_with(pose)
   claim never panics
   claim @is_under_way(course, costs.by_direction[direction])
   claim costs.by_direction[1 - direction] == (old costs).by_direction[1 - direction]
-  claim @frontier.turns_left() < (old @frontier).turns_left()
+  claim @queue.turns_left() < (old @queue).turns_left()
 
   prove pose < network.pose_count and costs.by_direction[direction][pose] != unreached
   exits = costs.exits_of(network, pose)
   proof routes.exits_are_steps(course.ways, pose, exits)
   for exit in exits { costs.prefetch(exit.to) }
 
-  @frontier.remove_first()
+  @queue.remove_first()
   so_far = costs.get(direction, pose)
-  if Int(@frontier.floor) > heading.priority_of(costs, pose, so_far, course) { return }
+  if Int(@queue.floor) > heading.priority_of(costs, pose, so_far, course) { return }
 
   prove not @is_closed[pose]
   @is_closed = proof_only(@is_closed.with_item_at(pose, true))
@@ -214,7 +220,7 @@ pub inline fn Front.advance(
 }
 
 // Adds the entry for a cheaper way to a pose.
-inline fn Front.push(
+inline fn GuidedSide.push(
   edit self,
   priority: Int,
   exit: Exit,
@@ -236,6 +242,6 @@ inline fn Front.push(
   proof routes.others_stay_tried(course.ways, costs, exit.to, cost)
   prove not @is_closed[exit.to] and not @is_spent[exit.move]
   @is_spent = proof_only(@is_spent.with_item_at(exit.move, true))
-  prove @is_spent.count_of(true) == @frontier.added
-  @frontier.push(priority, exit.to)
+  prove @is_spent.count_of(true) == @queue.added
+  @queue.push(priority, exit.to)
 }
