@@ -2,7 +2,7 @@
 
 import ./landmarks { Bearings, least_cost }
 import ./network { PoseId }
-import ./ways as routes { Ways, unreached }
+import ./ways as way_lemmas { Ways, unreached }
 
 // The search as one of its two sides sees it.
 pub spec data Course { ways: Ways, bearings: List<Bearings>, start: PoseId, goal: PoseId }

@@ -9,7 +9,7 @@ import ./course as courses { Course, Progress }
 import ./guided_side { GuidedSide, Heading }
 import ./landmarks { least_cost }
 import ./network { Exit, Network, PoseId }
-import ./ways as routes { Ways, unreached }
+import ./ways as way_lemmas { Ways, unreached }
 
 pub type Guided {
   // After a search, both costs are exact for every pose of every cheapest route.
@@ -69,9 +69,9 @@ proof fn meeting_has_a_route(costs: Costs, ways: Ways, from: PoseId, to: PoseId,
   claim ways.is_least(from, to, costs.cheapest)
 
   (ahead, behind) = (costs.by_direction[forward], costs.by_direction[backward])
-  routes.cost_has_a_route(ways, from, ahead, pose)
-  routes.cost_has_a_route(ways, to, behind, pose)
-  routes.routes_join(ways, from, to, pose, ahead[pose], behind[pose])
+  way_lemmas.cost_has_a_route(ways, from, ahead, pose)
+  way_lemmas.cost_has_a_route(ways, to, behind, pose)
+  way_lemmas.routes_join(ways, from, to, pose, ahead[pose], behind[pose])
 }
 
 pub proof fn meeting_is_exact(costs: Costs, ways: Ways, from: PoseId, to: PoseId, pose: PoseId) {
@@ -81,7 +81,7 @@ pub proof fn meeting_is_exact(costs: Costs, ways: Ways, from: PoseId, to: PoseId
 
   claim ways.is_middle(from, to, ahead, behind, pose, costs.cheapest)
 
-  routes.middle_is_exact(ways, from, to, ahead, behind, pose, costs.cheapest)
+  way_lemmas.middle_is_exact(ways, from, to, ahead, behind, pose, costs.cheapest)
 }
 
 // Searches from both ends, until no route could be cheaper than one that the sides have met on.
@@ -209,8 +209,8 @@ proof fn one_side_is_enough(
       costs.cheapest <= budget.cost and costs.cheapest != unreached
     }
   } by {
-    routes.routes_join(ways, to, from, to, 0, budget.cost)
-    routes.finished_search_is_complete(
+    way_lemmas.routes_join(ways, to, from, to, 0, budget.cost)
+    way_lemmas.finished_search_is_complete(
       ways,
       costs.by_direction[direction],
       start,
@@ -296,9 +296,9 @@ inline fn spread_from(
     and (result == from or costs.by_direction[forward][result] < ahead[pose])
 
   exits = costs.exits_of(network, pose)
-  proof routes.exits_are_steps(ways, pose, exits)
+  proof way_lemmas.exits_are_steps(ways, pose, exits)
   proof meeting_is_exact(costs, ways, from, to, pose)
-  proof routes.an_exit_leads_back(ways, from, ahead, pose, exits)
+  proof way_lemmas.an_exit_leads_back(ways, from, ahead, pose, exits)
 
   spec var nearer = pose
   for done, exit in exits {
@@ -313,7 +313,7 @@ inline fn spread_from(
       or (nearer == pose and every i in 0..done { not ways.leads_back(ahead, pose, exits[i]) })
 
     proof if ways.leads_back(ahead, pose, exit) {
-      routes.way_in_is_way_back(ways, from, costs.by_direction[forward], pose, exit)
+      way_lemmas.way_in_is_way_back(ways, from, costs.by_direction[forward], pose, exit)
     }
 
     cross(edit costs, blocked, forward, pose, exit, proof_only(ways), from, to)
@@ -353,7 +353,13 @@ inline fn cross(
   cost = costs.get(1 - direction, pose) + exit.cost
   if cost < costs.get(1 - direction, exit.to) and not bits.has(blocked, exit.move) {
     spec start = if direction == forward { to } else { from }
-    proof routes.lowering_is_supported(ways, start, costs.by_direction[1 - direction], pose, exit)
+    proof way_lemmas.lowering_is_supported(
+      ways,
+      start,
+      costs.by_direction[1 - direction],
+      pose,
+      exit,
+    )
     costs.reach(1 - direction, exit.to, cost)
   }
 }
@@ -377,11 +383,11 @@ pub fn Guided.way_back(
 
   cost = @costs.get(direction, pose)
   exits = @costs.exits_of(network, pose)
-  proof routes.exits_are_steps(ways, pose, exits)
-  proof routes.an_exit_leads_back(ways, start, known, pose, exits)
+  proof way_lemmas.exits_are_steps(ways, pose, exits)
+  proof way_lemmas.an_exit_leads_back(ways, start, known, pose, exits)
   for exit in exits {
     if @costs.get(direction, exit.to) == cost - exit.cost and not bits.has(blocked, exit.move) {
-      proof routes.way_in_is_way_back(ways, start, known, pose, exit)
+      proof way_lemmas.way_in_is_way_back(ways, start, known, pose, exit)
       return exit
     }
   }

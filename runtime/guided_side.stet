@@ -6,7 +6,7 @@ import ./course as courses { Course }
 import ./guided_queue { GuidedQueue }
 import ./landmarks { Bearings, least_cost }
 import ./network { Exit, Move, Network, PoseId, max_move_cost }
-import ./ways as routes { Ways, unreached }
+import ./ways as way_lemmas { Ways, unreached }
 
 pub type GuidedSide {
   pub readonly queue: GuidedQueue,
@@ -145,7 +145,7 @@ pub inline fn GuidedSide.start_at(
   costs: ProofOnly<List<Int>>,
 ) {
   proved require course.is_valid(), @is_ready_for(course.ways.network), start == course.start
-  proved require costs.size == course.bearings.size, routes.is_fresh(costs, start)
+  proved require costs.size == course.bearings.size, way_lemmas.is_fresh(costs, start)
   claim never panics
   claim @is_under_way(course, costs) and @queue.starts_with(start)
 
@@ -195,7 +195,7 @@ pub inline fn GuidedSide.advance(
 
   prove pose < network.pose_count and costs.by_direction[direction][pose] != unreached
   exits = costs.exits_of(network, pose)
-  proof routes.exits_are_steps(course.ways, pose, exits)
+  proof way_lemmas.exits_are_steps(course.ways, pose, exits)
   for exit in exits { costs.prefetch(exit.to) }
 
   @queue.remove_first()
@@ -216,7 +216,7 @@ pub inline fn GuidedSide.advance(
     costs.reach(direction, exit.to, cost)
   }
 
-  proof routes.all_exits_are_tried(course.ways, costs.by_direction[direction], pose, exits)
+  proof way_lemmas.all_exits_are_tried(course.ways, costs.by_direction[direction], pose, exits)
 }
 
 // Adds the entry for a cheaper way to a pose.
@@ -238,8 +238,8 @@ inline fn GuidedSide.push(
   claim @is_trying(course, costs.with_item_at(exit.to, cost), from, costs[from])
 
   proof courses.no_step_lowers_priority(course, from, exit.to, exit.cost)
-  proof routes.lowering_is_supported(course.ways, course.start, costs, from, exit)
-  proof routes.others_stay_tried(course.ways, costs, exit.to, cost)
+  proof way_lemmas.lowering_is_supported(course.ways, course.start, costs, from, exit)
+  proof way_lemmas.others_stay_tried(course.ways, costs, exit.to, cost)
   prove not @is_closed[exit.to] and not @is_spent[exit.move]
   @is_spent = proof_only(@is_spent.with_item_at(exit.move, true))
   prove @is_spent.count_of(true) == @queue.added

@@ -8,10 +8,10 @@ import ./guided { Budget }
 import ./network { Move, MoveId, Network, PoseId }
 import ./obstacles { Obstacles }
 import ./roadmap { Roadmap }
-import ./route as routes { Route }
+import ./route { Route }
 import ./search { Search }
 import ./stretches { Blocked }
-import ./ways { Ways, unreached }
+import ./ways as way_lemmas { Ways, unreached }
 
 part planner_routes, planner_touching, planner_way_out
 
@@ -90,7 +90,7 @@ pub fn Planner.new(take map: Roadmap, obstacle_count: Size, cache_size: Size? = 
   Planner {
     obstacles: Obstacles.new(map, obstacle_count, cache_bytes),
     search: Search.new(map.network),
-    answer: WayOut { route: routes.with_room_for(map.pose_count()) },
+    answer: WayOut { route: route.with_room_for(map.pose_count()) },
     map,
   }
 }

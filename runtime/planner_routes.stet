@@ -111,7 +111,7 @@ pub spec fn Planner.has_same_table_as(self, earlier: Planner) -> Bool {
 
 // This is only false if a caller has stored a smaller roadmap's route over the one that was lent.
 fn Planner.has_room_for_routes(self) -> Bool {
-  routes.has_room_for(@answer.route, @map.pose_count())
+  route.has_room_for(@answer.route, @map.pose_count())
 }
 
 // A request's other faults are reported before this one's, so check for them first.
@@ -132,7 +132,7 @@ fn Planner.prepare_for(edit self, may_touch: Int?) fails PlanError {
     @obstacles.leave_out(@map.index, obstacle)
   }
 
-  if not @has_room_for_routes() { @answer.route = routes.with_room_for(@map.pose_count()) }
+  if not @has_room_for_routes() { @answer.route = route.with_room_for(@map.pose_count()) }
 }
 
 fn Planner.find_route(edit self, from: PoseId, to: PoseId, may_touch: Int?) -> Bool {
@@ -167,7 +167,7 @@ proof fn search_gives_the_best(
   spec (open, cost) = (planner.ways(may_touch), answer?.cost else unreached)
 
   require planner.knows_what_to_avoid(may_touch), guided.is_unbeaten(open, from, to, cost)
-  require if answer is some(found) { routes.leads(found, open, from, to) }
+  require if answer is some(found) { route.leads(found, open, from, to) }
 
   claim planner.is_best(from, to, answer, may_touch)
 
@@ -179,7 +179,7 @@ proof fn search_gives_the_best(
       }
     }
   } by {
-    ways.route_is_within(open, from, to, poses, moves)
+    way_lemmas.route_is_within(open, from, to, poses, moves)
   }
 }
 

@@ -316,13 +316,13 @@ fn WayOut.go_by(
 // The rest is for the proof, in the search's terms.
 
 spec fn WayOut.is_ready_for(self, network: Network, search: Search) -> Bool {
-  search.is_ready_for(network) and routes.has_room_for(@route, network.pose_count)
+  search.is_ready_for(network) and route.has_room_for(@route, network.pose_count)
 }
 
-spec fn is_open_route(route: Route, open: Ways, from: PoseId, to: PoseId) -> Bool {
-  routes.leads(route, open, from, to)
-    and open.is_within(from, to, route.cost)
-    and route.cost <= max_cost
+spec fn is_open_route(found: Route, open: Ways, from: PoseId, to: PoseId) -> Bool {
+  route.leads(found, open, from, to)
+    and open.is_within(from, to, found.cost)
+    and found.cost <= max_cost
 }
 
 spec fn WayOut.is_best_by(self, leg: Leg, open: Ways, goal: PoseId) -> Bool {
@@ -406,6 +406,6 @@ proof fn legs_give_the_best(
       }
     }
   } by {
-    ways.route_is_within(open, end, goal, poses, moves)
+    way_lemmas.route_is_within(open, end, goal, poses, moves)
   }
 }

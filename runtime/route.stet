@@ -1,7 +1,7 @@
 // A route, and how a search builds one a move at a time.
 
 import ./network { Exit, MoveId, PoseId }
-import ./ways as routes { Ways }
+import ./ways as way_lemmas { Ways }
 
 // Its lists have room for the longest possible route, so that a search can reuse them.
 pub type Route {
@@ -66,7 +66,7 @@ pub inline fn extend(edit route: Route, exit: Exit, ways: ProofOnly<Ways>, rest:
   claim leads(route, ways, rest.from, exit.to) and route.cost == old route.cost + exit.cost
 
   spec (poses, moves) = (route.poses() + [exit.to], route.moves() + [exit.move])
-  proof routes.cheapest_route_fits(ways, poses, moves, rest.goal, rest.cost - exit.cost)
+  proof way_lemmas.cheapest_route_fits(ways, poses, moves, rest.goal, rest.cost - exit.cost)
 
   route.move_room[route.move_count] = exit.move
   route.move_count += 1

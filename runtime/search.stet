@@ -10,7 +10,7 @@ import ./guided { Fork, Guided, is_solved, is_unbeaten }
 import ./network { Network, PoseId }
 import ./route { Rest, Route }
 import ./tiebreak_side { TiebreakSide }
-import ./ways as routes { Ways, unreached }
+import ./ways as way_lemmas { Ways, unreached }
 
 // All the working memory that a search needs. The two sides are the tiebreak search's.
 pub type Search { guided: Guided, forward: TiebreakSide, backward: TiebreakSide }
@@ -61,7 +61,7 @@ pub fn Search.find(
   }
 
   spec before = costs_in(choice.first_half, @guided, costs.forward, @forward)[choice.middle]
-  proof routes.turn_around(ways, from, choice.middle, before)
+  proof way_lemmas.turn_around(ways, from, choice.middle, before)
 
   // Each half is traced outward from the middle, so the first has to be turned around.
   route.start_at(edit found, choice.middle, proof_only(ways))
@@ -123,7 +123,7 @@ fn Search.break_tie(
   claim never panics
   claim @is_ready_for(network) and @can_trace(result, ways, from, to)
 
-  proof routes.turn_around(ways, from, to, cheapest)
+  proof way_lemmas.turn_around(ways, from, to, cheapest)
   @forward.start_at(from, proof_only(ways))
   @backward.start_at(to, proof_only(ways))
   loop {
@@ -141,19 +141,19 @@ fn Search.break_tie(
 
     spec (ahead, behind) = (@forward.costs, @backward.costs)
     if meeting is some(middle) {
-      proof routes.middle_is_exact(ways, from, to, ahead, behind, middle, cheapest)
+      proof way_lemmas.middle_is_exact(ways, from, to, ahead, behind, middle, cheapest)
       return Choice { middle, first_half: :tiebreak, second_half: :tiebreak }
     }
 
     if @forward.costs[fork.rejoining] == @guided.costs.get(costs.forward, fork.rejoining) {
       spec rest = known.by_direction[costs.backward]
-      proof routes.middle_is_exact(ways, from, to, ahead, rest, fork.rejoining, cheapest)
+      proof way_lemmas.middle_is_exact(ways, from, to, ahead, rest, fork.rejoining, cheapest)
       return Choice { middle: fork.rejoining, first_half: :tiebreak, second_half: :guided }
     }
 
     if @backward.costs[fork.parting] == @guided.costs.get(costs.backward, fork.parting) {
       spec rest = known.by_direction[costs.forward]
-      proof routes.middle_is_exact(ways, from, to, rest, behind, fork.parting, cheapest)
+      proof way_lemmas.middle_is_exact(ways, from, to, rest, behind, fork.parting, cheapest)
       return Choice { middle: fork.parting, first_half: :guided, second_half: :tiebreak }
     }
   }

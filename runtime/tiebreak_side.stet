@@ -4,7 +4,7 @@ import masks
 import ./bits
 import ./network { Exit, MoveId, Network, PoseId, max_move_cost }
 import ./tiebreak_queue { Entry, TiebreakQueue }
-import ./ways as routes { Ways, unreached }
+import ./ways as way_lemmas { Ways, unreached }
 
 // A pose that has been reached, and the last move on the cheapest way to it so far.
 data Visit { pose: PoseId, arrival: MoveId }
@@ -116,7 +116,7 @@ pub fn TiebreakSide.new(pose_count: u32) -> TiebreakSide {
 pub fn TiebreakSide.start_at(edit self, start: PoseId, ways: ProofOnly<Ways>) {
   proved require @is_ready_for(ways.network.pose_count), start < ways.network.pose_count
   claim never panics
-  claim @is_under_way(ways, start) and routes.is_fresh(@costs, start)
+  claim @is_under_way(ways, start) and way_lemmas.is_fresh(@costs, start)
 
   for done in 0..@visit_count {
     invariant every pose, cost in @costs {
@@ -157,7 +157,7 @@ pub simd fn TiebreakSide.advance(
 
   (pose, so_far) = @take_nearest(proof_only(ways), start)
   exits = network.exits_of(pose)
-  proof routes.exits_are_steps(ways, pose, exits)
+  proof way_lemmas.exits_are_steps(ways, pose, exits)
   for visit in @queue.first_few(3) { network.prefetch_exits(network.starts[@visits[visit].pose]) }
 
   var first = 0
@@ -194,7 +194,7 @@ pub simd fn TiebreakSide.advance(
     first = end
   }
 
-  proof routes.all_exits_are_tried(ways, @costs, pose, exits)
+  proof way_lemmas.all_exits_are_tried(ways, @costs, pose, exits)
   none
 }
 
@@ -273,8 +273,8 @@ inline fn TiebreakSide.take_exit(
   claim @is_trying(ways, start, from, so_far)
     and @costs == (old @costs).with_item_at(exit.to, so_far + exit.cost)
 
-  proof routes.lowering_is_supported(ways, start, @costs, from, exit)
-  proof routes.others_stay_tried(ways, @costs, exit.to, so_far + exit.cost)
+  proof way_lemmas.lowering_is_supported(ways, start, @costs, from, exit)
+  proof way_lemmas.others_stay_tried(ways, @costs, exit.to, so_far + exit.cost)
   @offer(exit.to, so_far + exit.cost, exit.move)
 }
 
@@ -325,9 +325,9 @@ pub proof fn queue_lasts(
 
   if side.queue.size > 0 { return }
 
-  routes.finished_search_is_complete(ways, side.costs, start, goal, cheapest)
-  routes.cost_has_a_route(ways, start, side.costs, goal)
-  routes.more_is_enough(ways, start, goal, side.costs[goal], cheapest - 1)
+  way_lemmas.finished_search_is_complete(ways, side.costs, start, goal, cheapest)
+  way_lemmas.cost_has_a_route(ways, start, side.costs, goal)
+  way_lemmas.more_is_enough(ways, start, goal, side.costs[goal], cheapest - 1)
 }
 
 // Returns the way from a pose that has been reached back toward this side's end, or none there.
@@ -347,6 +347,6 @@ pub fn TiebreakSide.way_back(
   if @costs[pose] == 0 { return none }
   id = @arrival_at(pose)
   exit = Exit { to: network.moves[id].other_end(pose), move: id, cost: network.moves[id].cost }
-  proof routes.way_in_is_way_back(ways, start, @costs, pose, exit)
+  proof way_lemmas.way_in_is_way_back(ways, start, @costs, pose, exit)
   exit
 }
