@@ -1,8 +1,9 @@
 // Keeps the index's answers for the cells that obstacles have been in, unpacked into words.
 //
 // A cell of an obstacle only has to add the stretches that its inward neighbors in that obstacle
-// lack, since the others are added on a neighbor's turn. So each cell has five lists, and uses the
-// one that fits where it lies. Inside a box that's about one word, and on a face about five.
+// lack, since the others are added on a neighbor's turn. So each cell has five lists (lists.stet),
+// and uses the one that fits where it lies. Inside a box that's about one word, and on a face about
+// five.
 
 import masks
 import ./bits { Word }
@@ -10,11 +11,11 @@ import ./bundles { Bundle, bundle_bytes }
 import ./grid { Cell, Grid }
 import ./index { Index }
 import ./inward { Inward }
-import ./lists { ListId, Lists, whole }
+import ./lists { ListId, Lists, face, interior, whole, x_face, y_face, z_face }
 import ./unpacker { Unpacker, are_right, belongs }
 
-// The list to use, by a bit for each axis whose neighbor is outside the obstacle.
-const list_for: [u8; 8] = [0, 1, 2, whole, 3, whole, whole, whole]
+// The list to use, by a bit for each axis whose neighbor is outside the obstacle. The lowest is x.
+const list_for: [u8; 8] = [interior, x_face, y_face, whole, z_face, whole, whole, whole]
 
 data Lookup { cell: Cell, list: ListId }
 
@@ -32,7 +33,7 @@ const lists_per_cell = 8
 pub type Cache {
   pub readonly inward: Inward,
   lists: Lists,
-  // The cells whose list 0 is known to be empty.
+  // The cells whose interior list is known to be empty.
   adds_nothing: List<u64>,
   // Working memory.
   batch: List<Lookup>,
@@ -45,7 +46,7 @@ pub type Cache {
   claim @lists.bounds.size <= 64 * @adds_nothing.size
   claim every cell: Cell {
     every id: ListId {
-      id == whole or (@lists.stored(cell, id) is none) == (@lists.stored(cell, 0) is none)
+      id == whole or (@lists.stored(cell, id) is none) == (@lists.stored(cell, interior) is none)
     }
   }
 
@@ -53,7 +54,7 @@ pub type Cache {
 pub spec fn Cache.agrees_with(self, index: Index) -> Bool {
   are_right(@lists, index, @inward) and every cell: Cell {
     every stretch: Int {
-      not (bits.holds(@adds_nothing, cell) and belongs(index, @inward, cell, 0, stretch))
+      not (bits.holds(@adds_nothing, cell) and belongs(index, @inward, cell, interior, stretch))
     }
   }
 }
@@ -96,7 +97,7 @@ fn bundles_needed(grid: Grid, index: Index, limit: Size) -> Size {
   for cell in 0..u32(index.cell_count()) {
     if needed >= limit { break }
     if index.starts[cell] == index.starts[cell + 1] { continue }
-    trial.unpack(index, cell, 0)
+    trial.unpack(index, cell, interior)
     needed += trial.lists.bundle_count(cell)
   }
 
@@ -121,7 +122,7 @@ fn Cache.with_bundles(grid: Grid, index: Index, wanted: Size) -> Cache {
     inward: Inward.new(grid, index),
     lists: Lists.new(grid.cell_count, word_count, min(capacity, 1 << 31)),
     adds_nothing: bits.empty(grid.cell_count),
-    batch: List.filled(batch_size + 64, Lookup { cell: 0, list: 0 }),
+    batch: List.filled(batch_size + 64, Lookup { cell: 0, list: interior }),
     queue: List.filled(queue_size + bundles.most_for(word_count) + lead + 8, u32(0)),
     unpacker: Unpacker.new(word_count),
   }
@@ -202,7 +203,7 @@ pub simd fn Cache.add_stretches(
         is_covered(index, @inward, shape, cell, stretches)
       }
     } by {
-      list_covers_cell(index, @inward, shape, Lookup { cell, list: 0 }, stretches)
+      list_covers_cell(index, @inward, shape, Lookup { cell, list: interior }, stretches)
     }
 
     if count >= batch_size {
@@ -226,7 +227,7 @@ spec fn Lookup.suits(self, inward: Inward, shape: [u64]) -> Bool {
   @cell < inward.grid.cell_count
     and bits.holds(shape, @cell)
     and (@list == whole or every axis in 0..3 {
-      @list == axis + 1 or not inward.is_exposed(shape, @cell, axis)
+      @list == face(axis) or not inward.is_exposed(shape, @cell, axis)
     })
 }
 
@@ -249,7 +250,8 @@ proof fn list_covers_cell(
   claim is_covered(index, inward, shape, lookup.cell, stretches)
 }
 
-// Adds a lookup for each cell of a word, unless it would be of a list 0 that's known to be empty.
+// Adds a lookup for each cell of a word, unless it would be of an interior list that's known to be
+// empty.
 inline fn list_lookups(
   lists: Lists,
   inward: Inward,
@@ -268,7 +270,7 @@ inline fn list_lookups(
 
   claim every cell: Cell {
     if word.holds(cell) and not is_batched(batch, count, cell) {
-      has_bit(adds_nothing, cell % 64) and Lookup { cell, list: 0 }.suits(inward, shape)
+      has_bit(adds_nothing, cell % 64) and Lookup { cell, list: interior }.suits(inward, shape)
     }
   }
 
@@ -303,9 +305,9 @@ inline fn list_at(x: u64, y: u64, z: u64, bit: Int) -> ListId {
   require 0 <= bit < 64
   claim never panics
   claim result == whole
-    or ((result == 1 or not has_bit(x, bit))
-      and (result == 2 or not has_bit(y, bit))
-      and (result == 3 or not has_bit(z, bit)))
+    or ((result == x_face or not has_bit(x, bit))
+      and (result == y_face or not has_bit(y, bit))
+      and (result == z_face or not has_bit(z, bit)))
 
   list_for[((x >> bit) & 1) + 2 * ((y >> bit) & 1) + 4 * ((z >> bit) & 1)]
 }
@@ -424,5 +426,5 @@ fn Cache.unpack(edit self, index: Index, cell: Cell, list: ListId) {
   if list == whole { return }
 
   @unpacker.unpack_differences(edit @lists, index, @inward, cell)
-  if @lists.get(cell, 0).is_empty() { bits.add(edit @adds_nothing, cell) }
+  if @lists.get(cell, interior).is_empty() { bits.add(edit @adds_nothing, cell) }
 }

@@ -75,8 +75,8 @@ test "a shape may have more cells than one batch" {
 // Returns whether every cell's lists fitted at once.
 fn Cache.fill(edit self, index: Index) -> Bool {
   cells = List.filled_by(index.cell_count(), cell => u32(cell))
-  for cell in reverse cells { @unpack(index, cell, 0) }
-  cells.all(cell => @lists.has(cell, 0))
+  for cell in reverse cells { @unpack(index, cell, interior) }
+  cells.all(cell => @lists.has(cell, interior))
 }
 
 test "a size above the default is kept, unless less would hold every cell" (seed: u32) {

@@ -2,15 +2,32 @@
 
 import ./bundles { Bundle, bundle_size }
 import ./grid { Cell }
+import ./inward { Axis }
 import ./words { Words }
 
-// The lists are 0 to 3, and this one.
+// A cell's stretches that none of its three inward neighbors has. These are all that it has to add
+// if those neighbors are in the obstacle too.
+pub const interior = 0
+
+// The same, but ignoring the neighbor on one axis, for when that one is outside the obstacle.
+pub const x_face = 1
+pub const y_face = 2
+pub const z_face = 3
+
+// All of a cell's stretches, for when two or three of those neighbors are outside the obstacle.
 pub const whole = 5
 
-pub type ListId = u8 where it <= whole and it != 4
+// A list's number is that of the bound where it starts. It ends at the next bound, which is 0 if
+// the list is missing. The first four are stored together, so each starts where the last one ends.
+// The whole list is stored at another time, so it can't start at bound 4, and there's no list 4.
+pub type ListId = u8 where it <= whole and it != z_face + 1
 
-// List n runs from bound n to the next, which is 0 if the list is missing.
 type Bounds = [u32; whole + 2]
+
+pub const all_lists: [ListId; 5] = [interior, x_face, y_face, z_face, whole]
+
+// The list that ignores the neighbor on an axis.
+pub inline fn face(axis: Axis) -> Int { x_face + axis }
 
 pub type Lists {
   // How many words a set of all the stretches takes.
@@ -58,8 +75,7 @@ pub fn Lists.bundle_count(self, cell: Cell) -> Size {
   proved require cell < @bounds.size
   claim never panics
 
-  ids: [ListId; 5] = [0, 1, 2, 3, whole]
-  ids.sum(id => if @has(cell, id) { @get(cell, id).size } else { 0 })
+  all_lists.sum(id => if @has(cell, id) { @get(cell, id).size } else { 0 })
 }
 
 // Whether this many more lists are sure to fit.
@@ -76,11 +92,11 @@ pub fn Lists.clear(edit self) {
   @used = 1
 }
 
-// Lists 0 to 3 share their bounds, so a cell's have to be stored one straight after another.
+// A cell's interior and face lists share bounds, so each has to be stored straight after the last.
 pub inline fn Lists.store(edit self, cell: Cell, id: ListId, edit words: Words) {
   proved require cell < @bounds.size, @has_room_for(1)
-  proved require id == 0 or id == whole or @bounds[cell][id] == @used
-  proved require id >= 3 or @bounds[cell][id + 2] == 0
+  proved require id == interior or id == whole or @bounds[cell][id] == @used
+  proved require id >= z_face or @bounds[cell][id + 2] == 0
   proved require words.rises_to(@word_count), @word_count + bundle_size <= words.room.size
   claim never panics
   claim words.room.size == old words.room.size

@@ -1,8 +1,4 @@
-// Works out the cache's lists for a cell, and stores them.
-//
-// List 0 has a cell's stretches that none of its three inward neighbors has. Lists 1 to 3 ignore
-// the neighbor on the x, y or z axis, for when that one is outside the obstacle. The whole list has
-// all of its stretches.
+// Works out the cache's lists for a cell, and stores them. lists.stet says what each holds.
 
 import masks
 import ./bits
@@ -10,7 +6,7 @@ import ./bundles { Bundle, bundle_size }
 import ./grid { Cell }
 import ./index { Index }
 import ./inward { Axis, Inward }
-import ./lists { ListId, Lists, whole }
+import ./lists { ListId, Lists, face, interior, whole, z_face }
 import ./runs { is_marked }
 import ./words { Words }
 
@@ -18,7 +14,7 @@ pub spec fn belongs(index: Index, inward: Inward, cell: Cell, id: ListId, stretc
   cell < inward.grid.cell_count
     and index.sweeps(stretch, cell)
     and (id == whole or every axis in 0..3 {
-      id == axis + 1 or not index.sweeps_base(stretch, inward.neighbor(cell, axis))
+      id == face(axis) or not index.sweeps_base(stretch, inward.neighbor(cell, axis))
     })
 }
 
@@ -163,7 +159,7 @@ inline fn drain_marked(edit set: [u64], edit marks: [u8], edit words: Words) {
   }
 }
 
-// Works out lists 0 to 3 from the whole lists of a cell and its neighbors.
+// Works out the interior and face lists from the whole lists of a cell and its neighbors.
 pub simd fn Unpacker.unpack_differences(
   edit self,
   edit lists: Lists,
@@ -198,8 +194,8 @@ pub simd fn Unpacker.unpack_differences(
   }
 
   spec before = lists
-  for id in 0..u8(4) {
-    invariant are_right(lists, index, inward) and lists.has_room_for(4 - id)
+  for id in interior..u8(z_face + 1) {
+    invariant are_right(lists, index, inward) and lists.has_room_for(z_face + 1 - id)
     invariant every other: Cell {
       every its: ListId {
         (lists.stored(other, its) is none)
@@ -207,7 +203,8 @@ pub simd fn Unpacker.unpack_differences(
       }
     }
 
-    prove lists.stored(cell, whole) is not none and (id == 3 or lists.stored(cell, id + 1) is none)
+    prove lists.stored(cell, whole) is not none
+      and (id == z_face or lists.stored(cell, id + 1) is none)
     list_own(lists.get(cell, whole), id, @neighbors_stretches, edit @words)
     prove every stretch: Int {
       @words.holds(stretch) == belongs(index, inward, cell, id, stretch)
@@ -278,7 +275,7 @@ inline fn note_neighbor(list: [Bundle], axis: Axis, edit theirs: [[u64; 4]]) {
 }
 
 spec fn is_own(theirs: [[u64; 4]], id: ListId, stretch: Int) -> Bool {
-  every axis in 0..3 { id == axis + 1 or not is_noted(theirs, axis, stretch) }
+  every axis in 0..3 { id == face(axis) or not is_noted(theirs, axis, stretch) }
 }
 
 // Lists those stretches of a cell's whole list that belong in another of its lists.
@@ -329,7 +326,7 @@ inline fn own_bits(ours: u64, id: ListId, theirs: [[u64; 4]], at: Int) -> u64 {
 
   var own = ours
   for axis in 0..3 {
-    if id != axis + 1 { own &= ~theirs[at][axis] }
+    if id != face(axis) { own &= ~theirs[at][axis] }
   }
 
   own
