@@ -59,68 +59,22 @@ pub spec fn Cache.agrees_with(self, index: Index) -> Bool {
   }
 }
 
-// About how many bytes all the cells would take. Refilling the cache is slow, and memory that's
-// never written costs little.
-pub fn ample_size(index: Index) -> Size {
-  claim never panics
-
-  var swept_cells = 0
-  for cell in 0..index.cell_count() {
-    swept_cells += Int(index.starts[cell] < index.starts[cell + 1])
-  }
-
-  3 * index.entries.size + 5 * bundle_bytes * swept_cells
-}
-
-// The size is an upper limit. Measuring an index is slow, so it's only done for a size that's more
-// than ample.
-pub fn Cache.new(grid: Grid, index: Index, byte_size: Size) -> Cache {
-  proved require index.cell_count() == grid.cell_count
-  claim never panics
-  claim result.agrees_with(index)
-
-  limit = byte_size / bundle_bytes
-  wanted = if byte_size > ample_size(index) { bundles_needed(grid, index, limit) } else { limit }
-  Cache.with_bundles(grid, index, wanted)
-}
-
-// How many bundles a cache needs if it's never to be emptied, up to a limit. This unpacks the cells
-// to find out, since a bound from their packed sizes would be many times too large.
-fn bundles_needed(grid: Grid, index: Index, limit: Size) -> Size {
-  proved require index.cell_count() == grid.cell_count
-  claim never panics
-  claim result <= limit
-
-  // Any size would give the same count. With this one, few cells are unpacked twice.
-  var trial = Cache.with_bundles(grid, index, index.entries.size / bundle_bytes)
-  var needed = spare_bundles(trial.lists.word_count)
-  for cell in 0..u32(index.cell_count()) {
-    if needed >= limit { break }
-    if index.starts[cell] == index.starts[cell + 1] { continue }
-    trial.unpack(index, cell, interior)
-    needed += trial.lists.bundle_count(cell)
-  }
-
-  min(needed, limit)
-}
-
 // The first bundle is never used, and there has to be room for whatever the next cell could take.
-fn spare_bundles(word_count: Size) -> Int { 1 + lists_per_cell * bundles.most_for(word_count) }
+pub fn least_capacity(index: Index) -> Int {
+  1 + lists_per_cell * bundles.most_for(bits.words_for(index.stretch_total))
+}
 
-fn Cache.with_bundles(grid: Grid, index: Index, wanted: Size) -> Cache {
+// The capacity is in bundles, and cache_size.stet chooses it.
+pub fn Cache.new(grid: Grid, index: Index, capacity: Size) -> Cache {
   proved require index.cell_count() == grid.cell_count
+  proved require least_capacity(index) <= capacity <= lists.max_capacity
   claim never panics
   claim result.agrees_with(index)
 
   word_count = bits.words_for(index.stretch_total)
-
-  // Emptying the cache takes time for each cell of the grid, so it has to be able to store a byte
-  // for each before that happens again.
-  least = spare_bundles(word_count) + grid.cell_count / bundle_bytes
-  capacity = max(wanted, least)
   Cache {
     inward: Inward.new(grid, index),
-    lists: Lists.new(grid.cell_count, word_count, min(capacity, 1 << 31)),
+    lists: Lists.new(grid.cell_count, word_count, capacity),
     adds_nothing: bits.empty(grid.cell_count),
     batch: List.filled(batch_size + 64, Lookup { cell: 0, list: interior }),
     queue: List.filled(queue_size + bundles.most_for(word_count) + lead + 8, u32(0)),
@@ -427,4 +381,14 @@ fn Cache.unpack(edit self, index: Index, cell: Cell, list: ListId) {
 
   @unpacker.unpack_differences(edit @lists, index, @inward, cell)
   if @lists.get(cell, interior).is_empty() { bits.add(edit @adds_nothing, cell) }
+}
+
+// Unpacks a cell, and returns how many bundles its lists take.
+pub fn Cache.measure(edit self, index: Index, cell: Cell) -> Size {
+  proved require @agrees_with(index), cell < index.cell_count()
+  claim never panics
+  claim @agrees_with(index)
+
+  @unpack(index, cell, interior)
+  @lists.bundle_count(cell)
 }

@@ -1,4 +1,5 @@
 import random
+import ./cache_size { capacity_for, default_size }
 import ./grid { Point }
 import ./runs { Runs }
 
@@ -24,10 +25,14 @@ fn index_of(grid: Grid, sweeps: [List<Cell>]) -> Index {
   Index.pack(grid, u32(sweeps.size), stretches_of_cell, 3)
 }
 
+fn cache_of_size(grid: Grid, index: Index, byte_size: Size) -> Cache {
+  Cache.new(grid, index, capacity_for(grid, index, byte_size))
+}
+
 fn expect_exact_lookups(grid: Grid, byte_size: Size, edit rng: random.Rng) {
   sweeps = List.filled_by(stretch_total, _ => random_sweep(grid, edit rng))
   index = index_of(grid, sweeps)
-  var cache = Cache.new(grid, index, byte_size)
+  var cache = cache_of_size(grid, index, byte_size)
   for share in [1.0, 0.7, 0.2, 1.0, 0.9, 0.0] {
     var shape = bits.empty(grid.cell_count), found = bits.empty(stretch_total)
     for cell in random_sweep(grid, edit rng) + random_sweep(grid, edit rng) {
@@ -60,7 +65,7 @@ test "a shape may have more cells than one batch" {
   for cell, edit stretches in stretches_of_cell { stretches.push(u32(cell)) }
   index = Index.pack(grid, 630, stretches_of_cell, 3)
 
-  var cache = Cache.new(grid, index, each(0, 100_000))
+  var cache = cache_of_size(grid, index, each(0, 100_000))
   var shape = bits.empty(630), found = bits.empty(630)
   for cell in 5..u32(625) { bits.add(edit shape, cell) }
   cache.add_stretches(
@@ -88,15 +93,15 @@ test "a size above the default is kept, unless less would hold every cell" (seed
   })
 
   index = index_of(grid, sweeps)
-  var full = Cache.new(grid, index, 1 << 20)
+  var full = cache_of_size(grid, index, 1 << 20)
   expect full.fill(index)
 
   // There has to be room for one more cell, or a full cache would be emptied.
   enough = full.lists.used + lists_per_cell * bundles.most_for(full.lists.word_count)
-  least = Cache.new(grid, index, 0).lists.bundles.size
+  least = cache_of_size(grid, index, 0).lists.bundles.size
   for power in [rng.below(20), 20 + rng.below(36)] {
-    size = ample_size(index) + (1 << power)
-    var cache = Cache.new(grid, index, size)
+    size = default_size(index) + (1 << power)
+    var cache = cache_of_size(grid, index, size)
     expect cache.lists.bundles.size == max(min(size / bundle_bytes, enough), least)
     expect size / bundle_bytes < enough or cache.fill(index)
   }

@@ -29,6 +29,9 @@ pub const all_lists: [ListId; 5] = [interior, x_face, y_face, z_face, whole]
 // The list that ignores the neighbor on an axis.
 pub inline fn face(axis: Axis) -> Int { x_face + axis }
 
+// The most bundles that there may be, so that their positions fit easily in 32 bits.
+pub const max_capacity = 1 << 31
+
 pub type Lists {
   // How many words a set of all the stretches takes.
   pub readonly word_count: Size,
@@ -37,7 +40,7 @@ pub type Lists {
   pub readonly bundles: List<Bundle>,
   pub readonly used: Size = 1,
 }
-  claim 1 <= @used <= @bundles.size <= 1 << 31
+  claim 1 <= @used <= @bundles.size <= max_capacity
   claim every bounds in @bounds {
     every id: ListId {
       bounds[id + 1] == 0
@@ -46,7 +49,7 @@ pub type Lists {
   }
 
 pub fn Lists.new(cell_count: Size, word_count: Size, capacity: Size) -> Lists {
-  proved require 1 <= capacity <= 1 << 31
+  proved require 1 <= capacity <= max_capacity
 
   Lists {
     word_count,

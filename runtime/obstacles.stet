@@ -7,6 +7,7 @@
 import ./bits
 import ./blocks { Blocks }
 import ./cache { Cache, grew_within, is_covered }
+import ./cache_size { capacity_for }
 import ./footprints { Footprints }
 import ./grid { Cell, Grid }
 import ./index { Index, Scratch }
@@ -81,7 +82,7 @@ spec fn Obstacles.has_its_stretches(self, index: Index, obstacle: Int) -> Bool {
     }
 }
 
-pub fn Obstacles.new(map: Roadmap, count: Size, cache_size: Size) -> Obstacles {
+pub fn Obstacles.new(map: Roadmap, count: Size, cache_size: Size?) -> Obstacles {
   claim never panics
   claim result.agree_with(map.index) and result.count() == count
   claim result.know_what_to_avoid(map.index, none)
@@ -92,7 +93,7 @@ pub fn Obstacles.new(map: Roadmap, count: Size, cache_size: Size) -> Obstacles {
   (grid, index) = (map.grid, map.index)
   nothing = Blocked.new(u32(map.moves().size), map.stretch_count)
   Obstacles {
-    cache: Cache.new(grid, index, cache_size),
+    cache: Cache.new(grid, index, capacity_for(grid, index, cache_size)),
     footprints: Footprints.new(count, grid.cell_count),
     blocks: Blocks.new(count, nothing),
     without_named: nothing,

@@ -1,7 +1,6 @@
 // The run-time half: occupied cells go in, and routes come out.
 
 import ./bits
-import ./cache
 import ./costs { max_cost }
 import ./grid { Cell }
 import ./guided { Budget }
@@ -86,9 +85,8 @@ pub fn Planner.new(take map: Roadmap, obstacle_count: Size, cache_size: Size? = 
     every cell: Cell { not result.occupies(obstacle, cell) }
   }
 
-  cache_bytes = cache_size else cache.ample_size(map.index)
   Planner {
-    obstacles: Obstacles.new(map, obstacle_count, cache_bytes),
+    obstacles: Obstacles.new(map, obstacle_count, cache_size),
     search: Search.new(map.network),
     answer: WayOut { route: route.with_room_for(map.pose_count()) },
     map,
