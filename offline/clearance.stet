@@ -54,26 +54,25 @@ fn gap_to_edges(arm: Arm, grid: Grid, points: [Point]) -> F64 {
 // them. Only the joints' limits can keep those apart. The tip is checked as one more link, with no
 // length, since it can reach into a link that the last one is excused from.
 fn gap_to_itself(arm: Arm, points: [Point]) -> F64 {
-  (tip, tip_radius) = (points[arm.joints.size], arm.joints[arm.joints.size - 1].radius)
+  tip = arm.joints.size
   var gap = F64.infinity()
   for i, inner in arm.joints {
     inner_line = Segment { from: points[i], to: points[i + 1] }
     var between = 0.0
-    for j in i + 1..arm.joints.size {
-      thickness = inner.radius + arm.joints[j].radius
+    for j in i + 2..=tip {
+      between += length(arm.joints[j - 1].link)
+      thickness = inner.radius + arm.joints[min(j, tip - 1)].radius
       if between > thickness + min_gap {
-        gap = min(
-          gap,
-          inner_line.gap_to(Segment { from: points[j], to: points[j + 1] }) - thickness,
-        )
+        gap = min(gap, distance_to_link(inner_line, points, j) - thickness)
       }
-
-      between += length(arm.joints[j].link)
     }
-
-    thickness = inner.radius + tip_radius
-    if between > thickness + min_gap { gap = min(gap, inner_line.distance_to(tip) - thickness) }
   }
 
   gap
+}
+
+// A link runs from its own point to the next, and the tip is just the last point.
+inline fn distance_to_link(line: Segment, points: [Point], link: Int) -> F64 {
+  end = points.get(link + 1) else return line.distance_to(points[link])
+  line.gap_to(Segment { from: points[link], to: end })
 }
