@@ -1,4 +1,4 @@
-// The club's arm, which both benchmarks use.
+// The club's arm, grid and stations, for the benchmarks and for tests at real size.
 
 import armindex { Arm, Cell, Grid, Joint, Point }
 
@@ -31,6 +31,12 @@ pub fn five_joint_arm() -> Arm {
     Joint { axis: :y, low: -90.0, high: 90.0, speed: 180.0, link: Point { z: 30.0 }, radius: 20.0 },
     Joint { axis: :x, low: -60.0, high: 60.0, speed: 180.0, link: Point { z: 70.0 }, radius: 15.0 },
   ])
+}
+
+// It's 1,040 mm across and 620 mm high, with the arm in the middle.
+pub fn club_grid(cell_size: Int = 20) -> Grid {
+  (across, up) = (1_040.ceil_div(cell_size), 620.ceil_div(cell_size))
+  Grid.new(Point { x: -520.0, y: -520.0 }, F64(cell_size), across, across, up)
 }
 
 pub const station_count = 12

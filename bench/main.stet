@@ -4,7 +4,7 @@
 
 import armindex { Grid, Layout, Planner, Point }
 import random
-import ./club { five_joint_arm }
+import ./club { club_grid, five_joint_arm }
 import ./scene { random_box }
 import ./timing { summary }
 
@@ -72,9 +72,7 @@ fn main() {
     max_chain: u8(argument(2, Layout {}.max_chain, 0, 255)),
   }
 
-  cell_size = argument(1, 20, 1, 1_000)
-  (across, up) = (1_040.ceil_div(cell_size), 620.ceil_div(cell_size))
-  grid = Grid.new(Point { x: -520.0, y: -520.0 }, F64(cell_size), across, across, up)
+  grid = club_grid(cell_size: argument(1, 20, 1, 1_000))
 
   start = Clock.monotonic()
   map = armindex.lay_out(five_joint_arm(), grid, [], layout)

@@ -115,3 +115,16 @@ pub fn random_box(grid: Grid, edit rng: random.Rng) -> List<Cell> {
   top = Point { x: x + half, y: y + half, z: 100.0 + 250.0 * rng.float() }
   grid.cells_in_box(Point { x: x - half, y: y - half }, top)
 }
+
+// A box that's 100 mm square and up to 400 mm high. Its middle is at least some distance from the
+// arm's base, and at most 200 mm more.
+pub fn random_pillar(grid: Grid, nearest: F64, edit rng: random.Rng) -> List<Cell> {
+  (bearing, range) = (rng.float() * 6.3, nearest + 200.0 * rng.float())
+  low = Point { x: range * bearing.cos() - 50.0, y: range * bearing.sin() - 50.0 }
+  grid.cells_in_box(low, Point { x: low.x + 100.0, y: low.y + 100.0, z: 400.0 * rng.float() })
+}
+
+// A box that's 200 mm each way, in front of the arm.
+pub fn large_box(grid: Grid) -> List<Cell> {
+  grid.cells_in_box(Point { x: 150.0, y: -100.0 }, Point { x: 350.0, y: 100.0, z: 200.0 })
+}

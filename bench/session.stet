@@ -9,7 +9,7 @@
 import armindex { Grid, Layout, Planner, Point, Roadmap, Route }
 import io
 import random
-import ./club { five_joint_arm, part_at, station_count, stations }
+import ./club { club_grid, five_joint_arm, part_at, station_count, stations }
 import ./scene { Scene, box_count, random_box }
 import ./timing { summary }
 
@@ -22,7 +22,7 @@ const wanted_part = camera + 1
 data BadArguments {}
 
 fn lay_out(file: Path, stretch_count: Int) {
-  grid = Grid.new(Point { x: -520.0, y: -520.0 }, 20.0, 52, 52, 31)
+  grid = club_grid()
   layout = Layout { pose_count: 20_000, stretch_count }
   start = Clock.monotonic()
   map = armindex.lay_out(five_joint_arm(), grid, stations(), layout)

@@ -3,17 +3,9 @@
 
 import armindex { Cell, Grid, Layout, Planner, Point, Roadmap }
 import random
-import ../bench/club { five_joint_arm }
+import ../bench/club { club_grid, five_joint_arm }
+import ../bench/scene { large_box }
 import ../bench/timing { best_time, compare, default_tries }
-
-fn table_grid(cell_size: Int) -> Grid {
-  (across, up) = (1_040 / cell_size, 640 / cell_size)
-  Grid.new(Point { x: -520.0, y: -520.0 }, F64(cell_size), across, across, up)
-}
-
-fn box_in(grid: Grid) -> List<Cell> {
-  grid.cells_in_box(Point { x: 150.0, y: -100.0 }, Point { x: 350.0, y: 100.0, z: 200.0 })
-}
 
 // A camera has many pixels in each cell, and all but the first should only have to be read.
 fn check_repeats(edit planner: Planner, cells: [Cell], pixel_count: Size) {
@@ -29,9 +21,9 @@ fn check_repeats(edit planner: Planner, cells: [Cell], pixel_count: Size) {
 }
 
 fn check_camera_frames() {
-  grid = table_grid(40)
+  grid = club_grid(40)
   var planner = Planner.new(armindex.lay_out(five_joint_arm(), grid, []), 1)
-  check_repeats(edit planner, box_in(grid).filter(cell => cell % 3 == 0), 640 * 480)
+  check_repeats(edit planner, large_box(grid).filter(cell => cell % 3 == 0), 640 * 480)
 
   // The planner has one way for small obstacles and another for large ones.
   var rng = random.new(1)
@@ -43,7 +35,7 @@ fn check_camera_frames() {
 
 // The time to place a box in cells that haven't been unpacked yet.
 fn first_placing(map: Roadmap, cache_size: Size?) -> Duration {
-  box = box_in(map.grid)
+  box = large_box(map.grid)
   var planners = List.filled_by(default_tries, _ => Planner.new(map, 1, cache_size)), next = 0
   best_time(() => {
     planners[next].place(0, box)
@@ -54,7 +46,7 @@ fn first_placing(map: Roadmap, cache_size: Size?) -> Duration {
 // At worst, a small cache should only mean that every placing unpacks its cells again.
 fn check_small_caches() {
   for cell_size in [40, 20, 10] {
-    map = armindex.lay_out(five_joint_arm(), table_grid(cell_size), [], Layout { pose_count: 200 })
+    map = armindex.lay_out(five_joint_arm(), club_grid(cell_size), [], Layout { pose_count: 200 })
     unpacking = first_placing(map, none)
     for bytes in [100_000, 10_000, 2_000, 0] {
       compare("{bytes} bytes for cells of {cell_size} mm", first_placing(map, bytes), unpacking)

@@ -3,9 +3,10 @@
 
 import armindex { Arm, Grid, Joint, Layout, Move, Planner, Point, Roadmap }
 import random
+import ../bench/club { club_grid }
+import ../bench/scene { random_pillar }
 import ../offline/sweep { swept_cells }
-
-data Mismatch { frame: Int, what: Text }
+import ./mismatch { Mismatch }
 
 // The cheapest cost from pose 0 to each pose, by trying every open move until none helps.
 fn plain_costs(pose_count: u32, open_moves: [Move]) -> List<Int?> {
@@ -44,7 +45,7 @@ fn main() {
     Joint { ..joint, axis: :x, link: Point { z: 70.0 } },
   ])
 
-  grid = Grid.new(Point { x: -520.0, y: -520.0 }, 20.0, 52, 52, 31)
+  grid = club_grid()
   built = armindex.lay_out(arm, grid, [[0.0; 5].list()], Layout { pose_count: 5_000 })
   moves = built.moves()
   sweeps = moves.map(move => swept_cells(arm, grid, built.pose(move.from), built.pose(move.to)))
@@ -52,13 +53,11 @@ fn main() {
   var planner = Planner.new(Roadmap.from_bytes(built.to_bytes()), 4), rng = random.new(1)
   var obstacles = List.filled(4, List<u32>()), routes = 0, dead_ends = 0
   for frame in 0..12 {
-    (bearing, range) = (rng.float() * 6.3, 200.0 + 200.0 * rng.float())
-    low = Point { x: range * bearing.cos() - 50.0, y: range * bearing.sin() - 50.0 }
-    high = Point { x: low.x + 100.0, y: low.y + 100.0, z: 400.0 * rng.float() }
+    pillar = random_pillar(grid, 200.0, edit rng)
 
     // Some obstacles have holes, as a sensor's readings do, and some are taken away.
     share = [1.0, 0.1, 1.0, 0.5, 0.0][frame % 5]
-    obstacles[frame % 4] = grid.cells_in_box(low, high).filter(_ => rng.chance(share))
+    obstacles[frame % 4] = pillar.filter(_ => rng.chance(share))
 
     // Some also lie on the others, as a reading of known boxes does.
     if frame % 3 == 1 {

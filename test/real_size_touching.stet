@@ -4,16 +4,16 @@
 
 import armindex { Cell, Grid, Layout, MoveId, Planner, Point, PoseId, Roadmap }
 import random
-import ../bench/club { five_joint_arm, part_at, station_count, stations }
-import ../bench/scene { random_box }
+import ../bench/club { club_grid, five_joint_arm, part_at, station_count, stations }
+import ../bench/scene { large_box, random_box }
 import ../bench/timing { best_time, compare }
+import ./mismatch { Mismatch }
 
 const frames = 2_000
 
 // How many times longer than its yardstick a request may take.
 const slack = 3
 
-data Mismatch { frame: Int, what: Text }
 data Request { move: MoveId, place: Int, goal: PoseId }
 data Answer { total: Int, poses: List<PoseId>, moves: List<MoveId> }
 
@@ -105,12 +105,12 @@ fn check_random_overlaps(map: Roadmap, box: [Cell], count: Size, edit rng: rando
 }
 
 fn main() {
-  grid = Grid.new(Point { x: -520.0, y: -520.0 }, 20.0, 52, 52, 31)
+  grid = club_grid()
   layout = Layout { pose_count: 20_000, stretch_count: 8 }
   map = armindex.lay_out(five_joint_arm(), grid, stations(), layout)
   check_answers(map)
 
-  box = grid.cells_in_box(Point { x: 150.0, y: -100.0 }, Point { x: 350.0, y: 100.0, z: 200.0 })
+  box = large_box(grid)
   var rng = random.new(1)
   for count in [7, 20, 63] { check_random_overlaps(map, box, count, edit rng) }
   check_same_boxes(map, box)

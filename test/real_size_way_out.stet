@@ -4,13 +4,13 @@
 
 import armindex { Arm, Grid, Layout, Move, Planner, Point, Roadmap, WayOut }
 import random
-import ../bench/club { five_joint_arm, station_count, stations }
+import ../bench/club { club_grid, five_joint_arm, station_count, stations }
+import ../bench/scene { random_pillar }
 import ../offline/sweep { stretch_cells }
+import ./mismatch { Mismatch }
 
 const stretch_count = 8
 const frames = 3_000
-
-data Mismatch { frame: Int, what: Text }
 
 // Whether a stretch that lies partly between two places has an occupied cell.
 fn is_closed(arm: Arm, map: Roadmap, move: Move, places: [Int; 2], is_occupied: [Bool]) -> Bool {
@@ -40,16 +40,13 @@ fn collides(arm: Arm, map: Roadmap, move: Move, places: [Int; 2], is_occupied: [
 
 fn main() {
   arm = five_joint_arm()
-  grid = Grid.new(Point { x: -520.0, y: -520.0 }, 20.0, 52, 52, 31)
+  grid = club_grid()
   map = armindex.lay_out(arm, grid, stations(), Layout { pose_count: 20_000, stretch_count })
 
   var planner = Planner.new(Roadmap.from_bytes(map.to_bytes()), 4), rng = random.new(1)
   var boxes = List.filled(4, List<u32>()), escapes = 0, dead_ends = 0
   for frame in 0..frames {
-    (bearing, range) = (rng.float() * 6.3, 220.0 + 200.0 * rng.float())
-    low = Point { x: range * bearing.cos() - 50.0, y: range * bearing.sin() - 50.0 }
-    high = Point { x: low.x + 100.0, y: low.y + 100.0, z: 400.0 * rng.float() }
-    boxes[frame % 4] = grid.cells_in_box(low, high)
+    boxes[frame % 4] = random_pillar(grid, 220.0, edit rng)
     planner.place(frame % 4, boxes[frame % 4])
     var is_occupied = List.filled(grid.cell_count, false)
     for cell in boxes.flatten() { is_occupied[cell] = true }

@@ -1,11 +1,11 @@
 // Tests that laying out joins the stations, and only refuses one that can't be joined.
 
 import armindex { Arm, Grid, Joint, Layout, Move, Planner, Point }
-import ../bench/club { five_joint_arm }
+import ../bench/club { club_grid, five_joint_arm }
 import ./arms { joint, readme_arm, readme_grid }
 
 test "a row of nine close stations is joined to station 0" {
-  grid = Grid.new(Point { x: -520.0, y: -520.0 }, 20.0, 52, 52, 31)
+  grid = club_grid()
   var stations: List<List<F64>> = [[0.0, 0.0, 0.0, 0.0, 0.0]]
   for turn in 162..=170 { stations.push([F64(turn), 50.0, 138.0, -88.0, 58.0]) }
   var planner = Planner.new(armindex.lay_out(five_joint_arm(), grid, stations), 0)
