@@ -1,30 +1,16 @@
 // Checks that stations take about as long to lay out as other poses do, however many there are.
 
-import armindex { Arm, Grid, Joint, Layout, Planner, Point, Roadmap }
+import armindex { Layout, Planner }
 import random
 import ../bench/timing { best_time, compare }
+import ../tests/readme_example { readme_roadmap }
 
 data WrongRoadmap { move_count: Int, cost: Int? }
 
-// With the arm and the grid of README.md's first example.
-fn lay_out(stations: [List<F64>], layout: Layout) -> Roadmap {
-  hinge = Joint {
-    axis: :y,
-    low: -20.0,
-    high: 120.0,
-    speed: 60.0,
-    link: Point { z: 160.0 },
-    radius: 15.0,
-  }
-
-  turntable = Joint { ..hinge, axis: :z, low: -120.0, link: Point { z: 80.0 }, radius: 30.0 }
-  grid = Grid.new(Point { x: -360.0, y: -360.0 }, 20.0, 36, 36, 22)
-  armindex.lay_out(Arm.new(Point {}, [turntable, hinge, hinge]), grid, stations, layout)
-}
-
 fn check_time(what: Str, stations: [List<F64>]) {
-  others = best_time(() => _ = lay_out([], Layout { pose_count: u32(stations.size) }), tries: 2)
-  time = best_time(() => _ = lay_out(stations, Layout { pose_count: 0 }), tries: 2)
+  others =
+    best_time(() => _ = readme_roadmap([], Layout { pose_count: u32(stations.size) }), tries: 2)
+  time = best_time(() => _ = readme_roadmap(stations, Layout { pose_count: 0 }), tries: 2)
   compare("{stations.size} stations in {what}", time, others)
 }
 
@@ -36,7 +22,7 @@ fn check_lattice() {
     }
   }
 
-  var planner = Planner.new(lay_out(stations, Layout { pose_count: 0 }), 0)
+  var planner = Planner.new(readme_roadmap(stations, Layout { pose_count: 0 }), 0)
   move_count = planner.map.moves().size
   cost = planner.route(0, u32(stations.size - 1))?.cost
   if move_count != 211_864 or cost != 4_020 { fail WrongRoadmap { move_count, cost } }

@@ -2,9 +2,10 @@
 
 import armindex { Arm, Joint, Layout, Planner, Point, Roadmap }
 import random
-import ./arms { random_point_of, readme_arm, readme_grid, small_arm, small_grid }
+import ./arms { random_point_of, small_arm, small_grid }
 import ./plain { PlainMove }
 import ./plain_search { PlainRoute, plain_route }
+import ./readme_example { bottle_cells, readme_roadmap }
 
 fn is_inside(point: Point, low: Point, high: Point) -> Bool {
   low.x <= point.x <= high.x and low.y <= point.y <= high.y and low.z <= point.z <= high.z
@@ -80,9 +81,7 @@ test "in a laid-out network, each route is the very one that the plain search fi
 }
 
 test "a cache size that's meant as no limit gives the same route as the default" {
-  map = armindex.lay_out(readme_arm(), readme_grid(), [[-60.0, 65.0, 70.0], [60.0, 65.0, 70.0]])
-  bottle =
-    map.grid.cells_in_box(Point { x: 170.0, y: -35.0 }, Point { x: 240.0, y: 35.0, z: 250.0 })
+  (map, bottle) = (readme_roadmap(), bottle_cells())
   var usual = Planner.new(map, 4)
   usual.place(0, bottle)
   expected = usual.route(0, 1) else panic("the arm can go around the bottle")

@@ -20,15 +20,6 @@ pub fn small_arm() -> Arm {
 // It has room for all that small_arm can reach above the table.
 pub fn small_grid() -> Grid { Grid.new(Point { x: -240.0, y: -240.0 }, 40.0, 12, 12, 7) }
 
-// The arm and the grid of README.md's first example.
-pub fn readme_arm() -> Arm {
-  hinge = Joint { ..joint(:y, Point { z: 160.0 }, 15.0), low: -20.0, high: 120.0, speed: 60.0 }
-  turntable = Joint { ..hinge, axis: :z, low: -120.0, link: Point { z: 80.0 }, radius: 30.0 }
-  Arm.new(Point {}, [turntable, hinge, hinge])
-}
-
-pub fn readme_grid() -> Grid { Grid.new(Point { x: -360.0, y: -360.0 }, 20.0, 36, 36, 22) }
-
 // Its axes and links point every which way, and some links have no length or no thickness.
 pub fn random_arm(edit rng: random.Rng, max_joints: Size = 4) -> Arm {
   joints = List.filled_by(1 + rng.below(max_joints), _ => {

@@ -4,7 +4,8 @@
 import armindex { Arm, Axis, Grid, Joint, Layout, Point }
 import random
 import ../offline/vectors { Segment, distance }
-import ./arms { joint, random_arm, random_pose, readme_arm, readme_grid }
+import ./arms { joint, random_arm, random_pose }
+import ./readme_example { readme_arm, readme_grid }
 
 // No two of the grid's faces are alike, so none can stand in for another.
 const near = Point { x: -80.0, y: -95.0, z: 30.0 }

@@ -1,20 +1,8 @@
 // Tests the answers that README.md's arm gives, from laying it out to its routes.
 
 import armindex { Cell, Grid, Layout, Move, Planner, Point, Roadmap }
-import ./arms { readme_arm, readme_grid }
-
-const readme_stations: List<List<F64>> = [[-60.0, 65.0, 70.0], [60.0, 65.0, 70.0]]
-
-fn gear_cells() -> List<Cell> {
-  readme_grid().cells_in_box(Point { x: 114.0, y: 209.0 }, Point { x: 144.0, y: 239.0, z: 30.0 })
-}
-
-fn bottle_cells() -> List<Cell> {
-  readme_grid().cells_in_box(Point { x: 170.0, y: -35.0 }, Point { x: 240.0, y: 35.0, z: 250.0 })
-}
-
-fn readme_roadmap(stations: [List<F64>] = readme_stations, layout: Layout = Layout {}) -> Roadmap {
-  armindex.lay_out(readme_arm(), readme_grid(), stations, layout)
+import ./readme_example {
+  bottle_cells, gear_cells, readme_arm, readme_grid, readme_roadmap, readme_stations,
 }
 
 fn sorted_moves(map: Roadmap) -> List<Move> { map.moves().sorted_by(move => (move.from, move.to)) }

@@ -2,7 +2,8 @@
 
 import armindex { Arm, Grid, Joint, Layout, Move, Planner, Point }
 import ../bench/club { club_grid, five_joint_arm }
-import ./arms { joint, readme_arm, readme_grid }
+import ./arms { joint }
+import ./readme_example { bottle_cells, readme_roadmap }
 
 test "a row of nine close stations is joined to station 0" {
   grid = club_grid()
@@ -18,15 +19,14 @@ test "two trays are joined by one move, which a box blocks like any other" {
   turns = List.filled_by(9, i => i - 64) + List.filled_by(9, i => i + 56)
   stations = turns.map(turn => [F64(turn), 65.0, 70.0].list())
   layout = Layout { pose_count: 0, stretch_count: each(1, 8) }
-  map = armindex.lay_out(readme_arm(), readme_grid(), stations, layout)
+  map = readme_roadmap(stations, layout)
   expect map.moves().filter(move => (move.from < 9) != (move.to < 9))
     == [Move { from: 0, to: 9, cost: 2_000 }]
 
   var planner = Planner.new(map, 1)
   expect planner.route(0, 17)?.cost == 2_134
 
-  box = map.grid.cells_in_box(Point { x: 170.0, y: -35.0 }, Point { x: 240.0, y: 35.0, z: 250.0 })
-  planner.place(0, box)
+  planner.place(0, bottle_cells())
   expect planner.route(0, 17) is none
 }
 
