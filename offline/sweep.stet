@@ -1,4 +1,4 @@
-// Works out which cells a move sweeps, or one stretch of it.
+// Works out which cells one stretch of a move sweeps.
 //
 // Each link is looked at in a series of positions, and thickened by the farthest that it can be
 // from the nearest of them. So nothing is missed between one position and the next.
@@ -14,13 +14,9 @@ const max_step = 0.5
 // Links are thickened by this much more, in cells, to cover rounding errors.
 const rounding_margin = 0.001
 
-// Returns every cell that the arm touches between two poses, including those poses. It may also
-// return a cell that the arm only comes near, but none whose center stays 1.12 cells away.
-pub fn swept_cells(arm: Arm, grid: Grid, from: [F64], to: [F64]) -> List<Cell> {
-  stretch_cells(arm, grid, from, to, 0, 1)
-}
-
-// The same, for one of a number of equal stretches of the way, including both of its ends.
+// Returns every cell that the arm touches in one of a number of equal stretches of the way between
+// two poses, including at both of the stretch's ends. It may also return a cell that the arm only
+// comes near, but none whose center stays 1.12 cells away.
 pub fn stretch_cells(
   arm: Arm,
   grid: Grid,

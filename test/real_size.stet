@@ -5,7 +5,7 @@ import armindex { Arm, Grid, Joint, Layout, Move, Planner, Point, Roadmap }
 import random
 import ../bench/club { club_grid }
 import ../bench/scene { random_pillar }
-import ../offline/sweep { swept_cells }
+import ../offline/sweep { stretch_cells }
 import ./mismatch { Mismatch }
 
 // The cheapest cost from pose 0 to each pose, by trying every open move until none helps.
@@ -48,7 +48,9 @@ fn main() {
   grid = club_grid()
   built = armindex.lay_out(arm, grid, [[0.0; 5].list()], Layout { pose_count: 5_000 })
   moves = built.moves()
-  sweeps = moves.map(move => swept_cells(arm, grid, built.pose(move.from), built.pose(move.to)))
+  sweeps = moves.map(move => {
+    stretch_cells(arm, grid, built.pose(move.from), built.pose(move.to), 0, stretch_count: 1)
+  })
 
   var planner = Planner.new(Roadmap.from_bytes(built.to_bytes()), 4), rng = random.new(1)
   var obstacles = List.filled(4, List<u32>()), routes = 0, dead_ends = 0
