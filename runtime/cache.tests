@@ -1,28 +1,18 @@
 import random
+import ../tests/indexes { index_of }
+import ../tests/random_inputs { random_cells }
 import ./cache_size { capacity_for, default_size }
 import ./grid { Point }
-import ./runs { Runs }
 
 const stretch_total = 200
 
 // Most stretches sweep a box, so that neighboring cells have similar sets, and some sweep stray
 // cells.
 fn random_sweep(grid: Grid, edit rng: random.Rng) -> List<Cell> {
-  if rng.chance(0.2) {
-    return List.filled_by(3, _ => u32(rng.below(grid.cell_count)))
-  }
+  if rng.chance(0.2) { return random_cells(grid, 3, edit rng) }
 
   low = grid.center(u32(rng.below(grid.cell_count)))
   grid.cells_in_box(low, Point { x: low.x + 2.0, y: low.y + 2.0, z: low.z + 1.0 })
-}
-
-fn index_of(grid: Grid, sweeps: [List<Cell>]) -> Index {
-  var stretches_of_cell = List.filled(grid.cell_count, Runs.new())
-  for stretch, sweep in sweeps {
-    for cell in sweep { stretches_of_cell[cell].push(u32(stretch)) }
-  }
-
-  Index.pack(grid, u32(sweeps.size), stretches_of_cell, 3)
 }
 
 fn cache_of_size(grid: Grid, index: Index, byte_size: Size) -> Cache {
@@ -61,9 +51,7 @@ test "a shape's cells find exactly the stretches that sweep it, however small th
 
 test "a shape may have more cells than one batch" {
   grid = Grid.new(Point {}, 1.0, 70, 3, 3)
-  var stretches_of_cell = List.filled(grid.cell_count, Runs.new())
-  for cell, edit stretches in stretches_of_cell { stretches.push(u32(cell)) }
-  index = Index.pack(grid, 630, stretches_of_cell, 3)
+  index = index_of(grid, List.filled_by(630, cell => [u32(cell)].list()))
 
   var cache = cache_of_size(grid, index, each(0, 100_000))
   var shape = bits.empty(630), found = bits.empty(630)

@@ -1,4 +1,5 @@
 import random
+import ../tests/indexes { index_of }
 import ./grid { Point }
 
 const stretch_total = 150
@@ -18,15 +19,6 @@ fn random_sweeps(edit rng: random.Rng) -> List<List<Cell>> {
   })
 }
 
-fn index_of(sweeps: [List<Cell>], max_chain: u8, grid: Grid = test_grid()) -> Index {
-  var stretches_of_cell = List.filled(grid.cell_count, Runs.new())
-  for stretch, sweep in sweeps {
-    for cell in sweep { stretches_of_cell[cell].push(u32(stretch)) }
-  }
-
-  Index.pack(grid, u32(sweeps.size), stretches_of_cell, max_chain)
-}
-
 fn Index.chain_length(self, cell: Cell) -> Int {
   if @entry(cell).1 is some(base) { 1 + @chain_length(base) } else { 0 }
 }
@@ -35,7 +27,7 @@ test "the format, worked by hand" {
   // Cell 1 is cell 0 with stretch 6 added. Cell 2 is swept by nothing, and cell 3 has little in
   // common with its neighbors.
   sweeps: List<List<Cell>> = [[0, 1], [3], [0, 1], [], [0, 1], [], [1]]
-  index = index_of(sweeps, 4, Grid.new(Point {}, 1.0, 2, 2, 1))
+  index = index_of(Grid.new(Point {}, 1.0, 2, 2, 1), sweeps, 4)
   expect index.starts == [0, 4, 6, 6, 8]
   expect index.entries == [0, 1, 4 + 1, 4 + 1, 1, 6 * 4 + 1, 0, 4 + 1]
 }
@@ -43,7 +35,7 @@ test "the format, worked by hand" {
 test "the stretches that are found are exactly those that sweep a given cell" (seed: u32) {
   var rng = random.new(seed)
   sweeps = random_sweeps(edit rng)
-  index = index_of(sweeps, each(0, 1, 3, 255))
+  index = index_of(test_grid(), sweeps, each(0, 1, 3, 255))
 
   // The scratch memory is reused, so anything that's left in it would show.
   var scratch = index.scratch()
@@ -61,7 +53,7 @@ test "differences save space, and no chain is longer than was asked for" {
   var rng = random.new(1)
   sweeps = random_sweeps(edit rng)
   max_chain = u8(each(1, 2, 4))
-  index = index_of(sweeps, max_chain)
-  expect index.byte_size() < index_of(sweeps, 0).byte_size()
+  index = index_of(test_grid(), sweeps, max_chain)
+  expect index.byte_size() < index_of(test_grid(), sweeps, 0).byte_size()
   expect List.filled_by(60, cell => index.chain_length(u32(cell))).max() == Int(max_chain)
 }

@@ -1,5 +1,7 @@
 import random
-import ../tests/plain { PlainMove }
+import ../tests/as_plain { as_plain_moves }
+import ../tests/plain
+import ../tests/random_inputs { random_move }
 
 fn expect_no_move_beats_its_bound(all: [Bearings], moves: [Move]) {
   for move in moves { expect least_cost(all[move.from], all[move.to]) <= move.cost }
@@ -8,22 +10,11 @@ fn expect_no_move_beats_its_bound(all: [Bearings], moves: [Move]) {
 test "the bound from a landmark is the cheapest cost, up to the ceiling" (seed: u32) {
   var rng = random.new(seed)
   highest_cost = each(9, 50_000, u32.max_value())
-  moves = List.filled_by(40, _ => {
-    from = rng.below(24)
-    to = (from + 1 + rng.below(23)) % 24
-    Move { from: u32(from), to: u32(to), cost: u32(1 + rng.below(highest_cost)) }
-  })
-
+  moves = List.filled_by(40, _ => random_move(24, 1, highest_cost, edit rng))
   all = survey(24, moves)
   expect_no_move_beats_its_bound(all, moves)
 
-  model = moves.map(move => PlainMove {
-    from: move.from,
-    to: move.to,
-    cost: move.cost,
-    is_blocked: false,
-  })
-
+  model = as_plain_moves(moves, _ => false)
   (landmark, pose) = (rng.below(landmark_count), rng.below(24))
   cheapest = plain.cheapest_cost(model, landmark, pose) else 65_535
   expect least_cost(all[landmark], all[pose]) == min(cheapest, 65_535)

@@ -1,12 +1,8 @@
 import random
+import ../tests/random_inputs { random_cube, random_obstacle }
 import ./grid { Point }
 import ./network { Move }
 import ./roadmap { Roadmap }
-
-fn random_cube(grid: Grid, side: F64, edit rng: random.Rng) -> List<Cell> {
-  low = grid.center(u32(rng.below(grid.cell_count)))
-  grid.cells_in_box(low, Point { x: low.x + side, y: low.y + side, z: low.z + side })
-}
 
 test "without one obstacle, just the others block stretches, whoever owns a cell" (seed: u32) {
   var rng = random.new(seed)
@@ -19,13 +15,8 @@ test "without one obstacle, just the others block stretches, whoever owns a cell
   var cells = List.filled(3, List<Cell>())
   for _ in 0..12 {
     moved = rng.below(3)
-    cells[moved] = match rng.below(8) {
-      0 => []
-      1 => List.filled_by(90, _ => u32(rng.below(grid.cell_count)))
-      2..=4 => cells.flatten().filter(_ => rng.chance(0.4))
-      else => random_cube(grid, 3.0, edit rng)
-    }
-
+    cube = random_cube(grid, 3.0, edit rng)
+    cells[moved] = random_obstacle(grid, cells, cube, edit rng)
     obstacles.place(map.index, moved, cells[moved])
 
     left_out = rng.below(3)

@@ -1,6 +1,8 @@
 import random
+import ../tests/as_plain { as_plain_moves, as_plain_route }
 import ../tests/plain { PlainMove }
-import ../tests/plain_search { PlainRoute, plain_route }
+import ../tests/plain_search { plain_route }
+import ../tests/random_inputs { random_move }
 import ./network { Move }
 import ./bits
 
@@ -27,8 +29,7 @@ fn expect_cheapest_routes(pose_count: u32, moves: [PlainMove], queries: [(u32, u
       expect found.cost == cheapest
       expect found.poses().first() == from and found.poses().last() == to
       expect plain.cost_of_following(moves, found.poses(), found.moves()) == cheapest
-      expect plain_route(pose_count, moves, from, to)
-        == PlainRoute { cost: found.cost, poses: found.poses(), moves: found.moves() }
+      expect plain_route(pose_count, moves, from, to) == as_plain_route(found)
     } else {
       expect cheapest is none
     }
@@ -67,12 +68,9 @@ test "routes in random networks are the cheapest, with many ties or few" (seed: 
   var rng = random.new(seed)
   pose_count = 2 + rng.below(40)
   highest_cost = each(2, 1_000)
-  moves = List.filled_by(rng.below(4 * pose_count), _ => {
-    from = rng.below(pose_count)
-    to = (from + 1 + rng.below(pose_count - 1)) % pose_count
-    PlainMove { from, to, cost: 1 + rng.below(highest_cost), is_blocked: rng.chance(0.3) }
-  })
-
+  move_count = rng.below(4 * pose_count)
+  drawn = List.filled_by(move_count, _ => random_move(pose_count, 1, highest_cost, edit rng))
+  moves = as_plain_moves(drawn, _ => rng.chance(0.3))
   queries = List.filled_by(8, _ => (u32(rng.below(pose_count)), u32(rng.below(pose_count))))
   expect_cheapest_routes(u32(pose_count), moves, queries)
 }

@@ -3,8 +3,8 @@
 import armindex { Arm, Joint, Layout, Planner, Point, Roadmap }
 import random
 import ./arms { random_point_of, small_arm, small_grid }
-import ./plain { PlainMove }
-import ./plain_search { PlainRoute, plain_route }
+import ./as_plain { as_plain_moves, as_plain_route }
+import ./plain_search { plain_route }
 import ./readme_example { bottle_cells, readme_roadmap }
 
 fn is_inside(point: Point, low: Point, high: Point) -> Bool {
@@ -54,16 +54,7 @@ test "in a laid-out network, each route is the very one that the plain search fi
   var planner = Planner.new(map, 1), rng = random.new(1), routes = 0
   for _ in 0..10 {
     planner.place(0, List.filled_by(6, _ => u32(rng.below(map.grid.cell_count))))
-    model = List.filled_by(map.moves().size, id => {
-      move = map.moves()[id]
-      PlainMove {
-        from: move.from,
-        to: move.to,
-        cost: move.cost,
-        is_blocked: planner.is_blocked(u32(id)),
-      }
-    })
-
+    model = as_plain_moves(map.moves(), id => planner.is_blocked(u32(id)))
     for _ in 0..20 {
       (from, to) = (u32(rng.below(150)), u32(rng.below(150)))
       expected = plain_route(150, model, from, to)
@@ -72,7 +63,7 @@ test "in a laid-out network, each route is the very one that the plain search fi
         continue
       }
 
-      expect expected == PlainRoute { cost: route.cost, poses: route.poses(), moves: route.moves() }
+      expect expected == as_plain_route(route)
       routes += 1
     }
   }

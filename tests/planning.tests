@@ -3,7 +3,9 @@
 import armindex { Cell, Grid, Move, Planner, Point, Roadmap }
 import random
 import sim
-import ./plain { PlainMove }
+import ./as_plain { as_plain_moves }
+import ./plain
+import ./random_inputs { cube_at, random_cube, random_move, random_obstacle }
 
 // There are two ways from pose 0 to pose 2. Move 0 goes straight there through cells 0 and 1. Moves
 // 1 and 2 cost more, and go by way of pose 1 and cell 2. Nothing sweeps cell 3.
@@ -124,21 +126,11 @@ type Change = scatter(Obstacle, FewCells) | block(Obstacle, AnyCell) | remove(Ob
 data Step { change: Change, from: AnyPose, to: AnyPose }
 type Steps = List<Step> where it.size <= 12
 
-fn cube_at(grid: Grid, cell: Cell, side: F64) -> List<Cell> {
-  low = grid.center(cell)
-  grid.cells_in_box(low, Point { x: low.x + side, y: low.y + side, z: low.z + side })
-}
-
 test "a planner agrees with plain lists of cells, as obstacles change" (seed: u32, steps: Steps) {
   var rng = random.new(seed)
   grid = Grid.new(Point {}, 1.0, 5, 4, 3)
-  moves = List.filled_by(70, _ => {
-    from = rng.below(pose_count)
-    to = (from + 1 + rng.below(pose_count - 1)) % pose_count
-    Move { from: u32(from), to: u32(to), cost: u32(1 + rng.below(50)) }
-  })
-
-  sweeps = moves.map(_ => cube_at(grid, u32(rng.below(60)), 2.0))
+  moves = List.filled_by(70, _ => random_move(pose_count, 1, 50, edit rng))
+  sweeps = moves.map(_ => random_cube(grid, 2.0, edit rng))
   map = Roadmap.record(grid, List.filled_by(pose_count, i => [F64(i)]), moves, id => sweeps[id])
   var planner = Planner.new(map, 3), obstacles = List.filled(3, List<Cell>())
   for step in steps {
@@ -157,13 +149,7 @@ test "a planner agrees with plain lists of cells, as obstacles change" (seed: u3
     obstacles[obstacle] = cells
 
     occupied = obstacles.flatten()
-    model = List.filled_by(moves.size, id => PlainMove {
-      from: moves[id].from,
-      to: moves[id].to,
-      cost: moves[id].cost,
-      is_blocked: sweeps[id].any(cell => occupied.has(cell)),
-    })
-
+    model = as_plain_moves(moves, id => sweeps[id].any(cell => occupied.has(cell)))
     for id, move in model { expect planner.is_blocked(u32(id)) == move.is_blocked }
     expect planner.blocked_count() == model.count(move => move.is_blocked)
 
@@ -180,20 +166,15 @@ test "a planner agrees with plain lists of cells, as obstacles change" (seed: u3
 test "obstacles that overlap block exactly their cells' moves, whichever goes first" (seed: u32) {
   var rng = random.new(seed)
   grid = Grid.new(Point {}, 1.0, 9, 8, 6)
-  sweeps = List.filled_by(90, _ => cube_at(grid, u32(rng.below(432)), F64(rng.below(3))))
+  sweeps = List.filled_by(90, _ => random_cube(grid, F64(rng.below(3)), edit rng))
   moves = List.filled(90, Move { from: 0, to: 1, cost: 1 })
   map = Roadmap.record(grid, [[0.0], [1.0]], moves, id => sweeps[id])
   var planner = Planner.new(map, 4, cache_size: each(0, 100_000))
   var obstacles = List.filled(4, List<Cell>())
   for _ in 0..16 {
     obstacle = rng.below(4)
-    obstacles[obstacle] = match rng.below(8) {
-      0 => []
-      1 => List.filled_by(120, _ => u32(rng.below(432)))
-      2..=4 => obstacles.flatten().filter(_ => rng.chance(0.4))
-      else => cube_at(grid, u32(rng.below(150)), 3.0)
-    }
-
+    cube = cube_at(grid, u32(rng.below(150)), 3.0)
+    obstacles[obstacle] = random_obstacle(grid, obstacles, cube, edit rng)
     planner.place(obstacle, obstacles[obstacle])
     occupied = Set.of(obstacles.flatten())
     for id, sweep in sweeps {
