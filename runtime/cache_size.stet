@@ -6,8 +6,8 @@ import ./grid { Grid }
 import ./index { Index }
 import ./lists { all_lists, max_capacity }
 
-// About how many times larger the index's entries are once they're unpacked. It's an estimate, and
-// only affects speed and memory.
+// Roughly how many times larger the index's entries are once they're unpacked. It's a low estimate,
+// which gives the club's roadmap room for most of its grid, and more than a session fills.
 const unpacking_growth = 3
 
 // Turns a planner's `cache_size`, which is an upper limit in bytes, into a number of bundles.
@@ -23,7 +23,7 @@ pub fn capacity_for(grid: Grid, index: Index, cache_size: Size?) -> Size {
   within_limits(index, if size > usual { bundles_needed(grid, index, limit) } else { limit })
 }
 
-// About how many bytes all the cells would take. Refilling the cache is slow, and memory that's
+// Enough bytes for most of the cells at once. Refilling the cache is slow, and memory that's
 // never written costs little.
 pub fn default_size(index: Index) -> Size {
   claim never panics
