@@ -199,8 +199,6 @@ proof fn blocked_moves_are_exact(planner: Planner, move: MoveId, may_touch: Int?
   prove every stretch in 0..map.stretch_count {
     bits.holds(blocked.stretches, move * map.stretch_count + stretch)
       == planner.is_stretch_blocked(move, stretch, may_touch)
-  } by {
-    blocked_stretches_are_exact(planner, move, stretch, may_touch)
   }
 }
 

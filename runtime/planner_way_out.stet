@@ -243,7 +243,6 @@ fn is_clear_between(
 
   (count, cost) = (map.stretch_count, Int(map.moves()[move].cost))
   for stretch in earlier * count / cost..(later * count).ceil_div(cost) {
-    proof stretches.numbers_are_distinct(move, stretch, map.moves().size, count)
     if bits.has(blocked.stretches, u32(move * count + stretch)) { return false }
   }
 
